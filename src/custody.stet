@@ -1,0 +1,130 @@
+// A node's store, and the rules for taking and giving up custody.
+//
+// A store survives crashes, and each method here is one atomic write to it. An answer is only
+// returned once the write is done, so a node can't acknowledge what it hasn't saved.
+//
+// "I have saved it" isn't enough for an acknowledgment to say. If A hands a message to B, and B
+// hands it back while its first acknowledgment is still on the way, each would hear that the other
+// has it. So every copy has a hop number. A node saves a copy with a higher number than the one it
+// was offered, and gives up its copy only for a higher number than its own. The copy with the
+// highest number is then never dropped until the message has been delivered.
+import ./message { Message, MessageId, NodeId, Seconds }
+
+pub data Custody { message: Message, hop: Size }
+pub data Delivery { message: Message, arrived: Seconds }
+pub data Offer { message: Message, hop: Size }
+
+// A reply to an offer.
+pub type Answer =
+  | saved(id: MessageId, hop: Size)
+  | delivered(id: MessageId)
+  | no_room(id: MessageId)
+
+pub fn Answer.id(self) -> MessageId {
+  match self {
+    :saved(id, _) | :delivered(id) | :no_room(id) => id
+  }
+}
+
+pub type Store {
+  pub readonly owner: NodeId,
+  pub readonly slots: Size,
+  pub readonly held: Map<MessageId, Custody> = Map(),
+  pub readonly inbox: Map<MessageId, Delivery> = Map(),
+}
+  // A store never holds more messages than it has slots.
+  claim @held.size <= @slots
+  claim every id, custody in @held { custody.message.id == id }
+  // Nobody is shown a message that is addressed to someone else.
+  claim every id, delivery in @inbox {
+    delivery.message.id == id and delivery.message.recipient == @owner
+  }
+  // A message enters an inbox once, and is never replaced or removed.
+  claim every method {
+    every id, delivery in old @inbox { @inbox.get(id) == delivery }
+  }
+
+pub fn Store.new(owner: NodeId, slots: Size) -> Store { Store { owner, slots } }
+
+// Whether this store has the message in its inbox, or holds a copy with at least this hop number.
+pub spec fn Store.covers(self, id: MessageId, hop: Size) -> Bool {
+  @inbox.has(id) or (@held.get(id) is some(custody) and custody.hop >= hop)
+}
+
+// Whether this store has all that the earlier one had.
+pub spec fn Store.keeps_all_of(self, earlier: Store) -> Bool {
+  (every id, _ in earlier.inbox { @inbox.has(id) })
+    and every id, custody in earlier.held { @held.get(id) is some(now) and now.hop >= custody.hop }
+}
+
+pub fn Store.has_room(self) -> Bool { @held.size < @slots }
+
+// Takes custody of a message that was written at this node. Returns false if there's no room.
+pub fn Store.post(edit self, message: Message) -> Bool {
+  require not @held.has(message.id)
+  claim result == (old self).has_room()
+  claim if result { @covers(message.id, 0) } else { identical(self, old self) }
+  claim @keeps_all_of(old self)
+
+  if not @has_room() { return false }
+  @held[message.id] = Custody { message, hop: 0 }
+  true
+}
+
+// Saves the offered message if it can, and returns the answer to send.
+pub fn Store.consider(edit self, offer: Offer, now: Seconds) -> Answer {
+  // An offer never pushes another message out.
+  claim @keeps_all_of(old self)
+
+  // Whatever the answer says has been saved, has been.
+  claim result.id() == offer.message.id
+  claim if result is :saved(id, hop) { hop > offer.hop and @covers(id, hop) }
+  claim if result is :delivered(id) { @inbox.has(id) }
+
+  // A recipient always takes its message, however full it is.
+  claim (result is :delivered(_)) == (offer.message.recipient == @owner)
+
+  // A full relay declines new custody, urgent or not.
+  claim if offer.message.recipient != @owner and not (old @held).has(offer.message.id) {
+    (result is :no_room(_)) == (old @held.size == @slots)
+  }
+
+  claim if result is :no_room(_) { identical(self, old self) }
+
+  message = offer.message
+  if message.recipient == @owner {
+    if not @inbox.has(message.id) { @inbox[message.id] = Delivery { message, arrived: now } }
+    return :delivered(message.id)
+  }
+
+  // A second offer of the same message needs no new slot, so even a full relay acknowledges it.
+  if edit @held.get(message.id) is some(custody) {
+    custody.hop = max(custody.hop, offer.hop + 1)
+    return :saved(message.id, custody.hop)
+  }
+
+  if not @has_room() { return :no_room(message.id) }
+  @held[message.id] = Custody { message, hop: offer.hop + 1 }
+  :saved(message.id, offer.hop + 1)
+}
+
+// Gives up this node's copy if the answer shows that it's safe to. Returns whether it did.
+pub fn Store.hear(edit self, answer: Answer) -> Bool {
+  // A copy is dropped exactly when its message was delivered, or saved with a higher hop number.
+  claim result
+    == ((old @held).get(answer.id()) is some(custody)
+      and (answer is :delivered(_) or (answer is :saved(_, hop) and hop > custody.hop)))
+  claim if result { not @held.has(answer.id()) } else { identical(self, old self) }
+  claim every id, custody in old @held { id == answer.id() or @held.get(id) == custody }
+  claim identical(@inbox, old @inbox)
+
+  custody = @held.get(answer.id()) else return false
+  is_safe_elsewhere = match answer {
+    :saved(_, hop) => hop > custody.hop
+    :delivered(_) => true
+    :no_room(_) => false
+  }
+
+  if is_safe_elsewhere { @held.swap_remove(answer.id()) }
+  is_safe_elsewhere
+}

@@ -1,0 +1,62 @@
+const far_away = 9
+
+fn letter(id: MessageId, is_urgent: Bool = false) -> Message {
+  Message { id, sender: 0, recipient: far_away, is_urgent }
+}
+
+fn Store.offer_of(self, id: MessageId) -> Offer {
+  Offer { message: @held[id].message, hop: @held[id].hop }
+}
+
+test "a sender keeps its copy until it hears the acknowledgment" {
+  var a = Store.new(0, 2), b = Store.new(1, 2)
+  expect a.post(letter(1))
+  _lost = b.consider(a.offer_of(1), 0)
+  expect a.held.has(1) and b.held.has(1)
+
+  expect a.hear(b.consider(a.offer_of(1), 0))
+  expect not a.held.has(1) and b.held.size == 1
+}
+
+test "a full relay declines an urgent message, and the sender keeps it" {
+  var a = Store.new(0, 2), b = Store.new(1, 2)
+  expect b.post(letter(1)) and b.post(letter(2)) and not b.post(letter(3))
+  expect a.post(letter(4, is_urgent: true))
+
+  answer = b.consider(a.offer_of(4), 0)
+  expect answer == :no_room(4) and not a.hear(answer)
+  expect a.held.keys() == [4] and b.held.keys() == [1, 2]
+}
+
+test "a full relay still acknowledges a message that it holds" {
+  var b = Store.new(1, 2)
+  offer = Offer { message: letter(1), hop: 0 }
+  expect b.consider(offer, 0) == :saved(1, 1) and b.post(letter(2))
+  expect b.consider(offer, 0) == :saved(1, 1)
+}
+
+test "a late acknowledgment doesn't release a message that has been handed back" {
+  var a = Store.new(0, 2), b = Store.new(1, 2)
+  expect a.post(letter(1))
+  late = b.consider(a.offer_of(1), 0)
+  expect b.hear(a.consider(b.offer_of(1), 0))
+  expect not a.hear(late) and a.held.has(1)
+}
+
+test "when two offers of one message cross, only one node lets go" {
+  var a = Store.new(0, 2), b = Store.new(1, 2)
+  expect a.post(letter(1))
+  _lost = b.consider(a.offer_of(1), 0)
+  (from_a, from_b) = (a.offer_of(1), b.offer_of(1))
+  (to_a, to_b) = (b.consider(from_a, 0), a.consider(from_b, 0))
+  expect not a.hear(to_a) and b.hear(to_b)
+}
+
+test "a full recipient takes its message, and sees it once" {
+  var recipient = Store.new(far_away, 2)
+  expect recipient.post(Message { id: 1, sender: far_away, recipient: 0 })
+  expect recipient.post(Message { id: 2, sender: far_away, recipient: 0 })
+  expect recipient.consider(Offer { message: letter(3), hop: 0 }, 10) == :delivered(3)
+  expect recipient.consider(Offer { message: letter(3), hop: 4 }, 20) == :delivered(3)
+  expect recipient.inbox.values() == [Delivery { message: letter(3), arrived: 10 }]
+}
