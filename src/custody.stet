@@ -10,9 +10,15 @@
 // highest number is then never dropped until the message has been delivered.
 import ./message { Message, MessageId, NodeId, Seconds }
 
-pub data Custody { message: Message, hop: Size }
+// Which way a message was moving when it came to a node: toward the surface, or away from it.
+pub type Heading = up | down
+
+// A store needs a slot for each heading.
+pub type Slots = Size where it >= 2
+
+pub data Custody { message: Message, hop: Size, heading: Heading }
 pub data Delivery { message: Message, arrived: Seconds }
-pub data Offer { message: Message, hop: Size }
+pub data Offer { message: Message, hop: Size, heading: Heading }
 
 // A reply to an offer.
 pub type Answer =
@@ -28,12 +34,14 @@ pub fn Answer.id(self) -> MessageId {
 
 pub type Store {
   pub readonly owner: NodeId,
-  pub readonly slots: Size,
+  pub readonly slots: Slots,
   pub readonly held: Map<MessageId, Custody> = Map(),
   pub readonly inbox: Map<MessageId, Delivery> = Map(),
 }
   // A store never holds more messages than it has slots.
   claim @held.size <= @slots
+  // Messages with one heading never take every slot.
+  claim count_heading(@held, :up) < @slots and count_heading(@held, :down) < @slots
   claim every id, custody in @held { custody.message.id == id }
   // Nobody is shown a message that is addressed to someone else.
   claim every id, delivery in @inbox {
@@ -44,7 +52,7 @@ pub type Store {
     every id, delivery in old @inbox { @inbox.get(id) == delivery }
   }
 
-pub fn Store.new(owner: NodeId, slots: Size) -> Store { Store { owner, slots } }
+pub fn Store.new(owner: NodeId, slots: Slots) -> Store { Store { owner, slots } }
 
 // Whether this store has the message in its inbox, or holds a copy with at least this hop number.
 pub spec fn Store.covers(self, id: MessageId, hop: Size) -> Bool {
@@ -57,17 +65,28 @@ pub spec fn Store.keeps_all_of(self, earlier: Store) -> Bool {
     and every id, custody in earlier.held { @held.get(id) is some(now) and now.hop >= custody.hop }
 }
 
-pub fn Store.has_room(self) -> Bool { @held.size < @slots }
+pub fn count_heading(held: Map<MessageId, Custody>, heading: Heading) -> Int {
+  held.count((_, custody) => custody.heading == heading)
+}
+
+// If two neighbors filled up with messages for each other, neither could ever move one. So one slot
+// is kept for each heading, and messages that are going up never have to wait for those going down.
+pub fn Store.has_room(self, heading: Heading) -> Bool {
+  // There's always room for a heading that the store holds nothing of.
+  claim if every _, custody in @held { custody.heading != heading } { result }
+
+  @held.size < @slots and count_heading(@held, heading) < @slots - 1
+}
 
 // Takes custody of a message that was written at this node. Returns false if there's no room.
-pub fn Store.post(edit self, message: Message) -> Bool {
+pub fn Store.post(edit self, message: Message, heading: Heading) -> Bool {
   require not @held.has(message.id)
-  claim result == (old self).has_room()
+  claim result == (old self).has_room(heading)
   claim if result { @covers(message.id, 0) } else { identical(self, old self) }
   claim @keeps_all_of(old self)
 
-  if not @has_room() { return false }
-  @held[message.id] = Custody { message, hop: 0 }
+  if not @has_room(heading) { return false }
+  @held[message.id] = Custody { message, hop: 0, heading }
   true
 }
 
@@ -86,8 +105,11 @@ pub fn Store.consider(edit self, offer: Offer, now: Seconds) -> Answer {
 
   // A full relay declines new custody, urgent or not.
   claim if offer.message.recipient != @owner and not (old @held).has(offer.message.id) {
-    (result is :no_room(_)) == (old @held.size == @slots)
+    if old @held.size == @slots { result is :no_room(_) }
   }
+
+  // It only declines for lack of room.
+  claim if (old self).has_room(offer.heading) { result is not :no_room(_) }
 
   claim if result is :no_room(_) { identical(self, old self) }
 
@@ -103,8 +125,8 @@ pub fn Store.consider(edit self, offer: Offer, now: Seconds) -> Answer {
     return :saved(message.id, custody.hop)
   }
 
-  if not @has_room() { return :no_room(message.id) }
-  @held[message.id] = Custody { message, hop: offer.hop + 1 }
+  if not @has_room(offer.heading) { return :no_room(message.id) }
+  @held[message.id] = Custody { message, hop: offer.hop + 1, heading: offer.heading }
   :saved(message.id, offer.hop + 1)
 }
 

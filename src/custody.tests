@@ -5,12 +5,12 @@ fn letter(id: MessageId, is_urgent: Bool = false) -> Message {
 }
 
 fn Store.offer_of(self, id: MessageId) -> Offer {
-  Offer { message: @held[id].message, hop: @held[id].hop }
+  Offer { message: @held[id].message, hop: @held[id].hop, heading: :up }
 }
 
 test "a sender keeps its copy until it hears the acknowledgment" {
   var a = Store.new(0, 2), b = Store.new(1, 2)
-  expect a.post(letter(1))
+  expect a.post(letter(1), :up)
   _lost = b.consider(a.offer_of(1), 0)
   expect a.held.has(1) and b.held.has(1)
 
@@ -20,8 +20,8 @@ test "a sender keeps its copy until it hears the acknowledgment" {
 
 test "a full relay declines an urgent message, and the sender keeps it" {
   var a = Store.new(0, 2), b = Store.new(1, 2)
-  expect b.post(letter(1)) and b.post(letter(2)) and not b.post(letter(3))
-  expect a.post(letter(4, is_urgent: true))
+  expect b.post(letter(1), :up) and b.post(letter(2), :down) and not b.post(letter(3), :up)
+  expect a.post(letter(4, is_urgent: true), :up)
 
   answer = b.consider(a.offer_of(4), 0)
   expect answer == :no_room(4) and not a.hear(answer)
@@ -30,14 +30,14 @@ test "a full relay declines an urgent message, and the sender keeps it" {
 
 test "a full relay still acknowledges a message that it holds" {
   var b = Store.new(1, 2)
-  offer = Offer { message: letter(1), hop: 0 }
-  expect b.consider(offer, 0) == :saved(1, 1) and b.post(letter(2))
+  offer = Offer { message: letter(1), hop: 0, heading: :up }
+  expect b.consider(offer, 0) == :saved(1, 1) and b.post(letter(2), :down)
   expect b.consider(offer, 0) == :saved(1, 1)
 }
 
 test "a late acknowledgment doesn't release a message that has been handed back" {
   var a = Store.new(0, 2), b = Store.new(1, 2)
-  expect a.post(letter(1))
+  expect a.post(letter(1), :up)
   late = b.consider(a.offer_of(1), 0)
   expect b.hear(a.consider(b.offer_of(1), 0))
   expect not a.hear(late) and a.held.has(1)
@@ -45,7 +45,7 @@ test "a late acknowledgment doesn't release a message that has been handed back"
 
 test "when two offers of one message cross, only one node lets go" {
   var a = Store.new(0, 2), b = Store.new(1, 2)
-  expect a.post(letter(1))
+  expect a.post(letter(1), :up)
   _lost = b.consider(a.offer_of(1), 0)
   (from_a, from_b) = (a.offer_of(1), b.offer_of(1))
   (to_a, to_b) = (b.consider(from_a, 0), a.consider(from_b, 0))
@@ -54,9 +54,19 @@ test "when two offers of one message cross, only one node lets go" {
 
 test "a full recipient takes its message, and sees it once" {
   var recipient = Store.new(far_away, 2)
-  expect recipient.post(Message { id: 1, sender: far_away, recipient: 0 })
-  expect recipient.post(Message { id: 2, sender: far_away, recipient: 0 })
-  expect recipient.consider(Offer { message: letter(3), hop: 0 }, 10) == :delivered(3)
-  expect recipient.consider(Offer { message: letter(3), hop: 4 }, 20) == :delivered(3)
+  expect recipient.post(Message { id: 1, sender: far_away, recipient: 0 }, :up)
+  expect recipient.post(Message { id: 2, sender: far_away, recipient: 0 }, :down)
+  expect recipient.consider(Offer { message: letter(3), hop: 0, heading: :up }, 10) == :delivered(3)
+  expect recipient.consider(Offer { message: letter(3), hop: 4, heading: :up }, 20) == :delivered(3)
   expect recipient.inbox.values() == [Delivery { message: letter(3), arrived: 10 }]
+}
+
+test "the last slot is kept for the other heading" {
+  (busy, other) = each((Heading.up, Heading.down), (Heading.down, Heading.up))
+  var relay = Store.new(1, 3)
+  expect relay.post(letter(1), busy) and relay.post(letter(2), busy)
+
+  urgent = letter(3, is_urgent: true)
+  expect relay.consider(Offer { message: urgent, hop: 0, heading: busy }, 0) == :no_room(3)
+  expect relay.consider(Offer { message: letter(4), hop: 0, heading: other }, 0) == :saved(4, 1)
 }
