@@ -1,0 +1,127 @@
+// Every node's store, and the transmissions that are in the air between them.
+//
+// This module has no clock, routes or luck. Its caller may make any node offer any message to any
+// other, and may lose, repeat or deliver any transmission in any order. A crash or a contact that's
+// cut short only loses transmissions. So the claims here hold whatever the simulation does.
+import ./custody { Answer, Heading, Offer, Slots, Store }
+import ./message { Message, MessageId, NodeId, Seconds }
+
+pub type Frame = offer(Offer) | answer(Answer)
+pub data Transmission { from: NodeId, to: NodeId, frame: Frame }
+
+// Names a transmission while it's in the air.
+pub type Ticket = Size
+
+// What a node did with a transmission.
+pub type Reaction =
+  | answered(answer: Answer, reply: Ticket)
+  | heard(answer: Answer, is_released: Bool)
+
+// Whether some node has the message in its inbox, or holds it with at least this hop number.
+pub spec fn is_kept(stores: [Store], id: MessageId, hop: Size) -> Bool {
+  any store in stores { store.covers(id, hop) }
+}
+
+spec fn is_delivered(stores: [Store], id: MessageId) -> Bool {
+  any store in stores { store.inbox.has(id) }
+}
+
+// Whether what an acknowledgment says is still so of the network as a whole.
+spec fn is_backed(stores: [Store], frame: Frame) -> Bool {
+  match frame {
+    :answer(:saved(id, hop)) => is_kept(stores, id, hop)
+    :answer(:delivered(id)) => is_delivered(stores, id)
+    :answer(:no_room(_)) | :offer(_) => true
+  }
+}
+
+pub type Network {
+  pub readonly stores: List<Store>,
+  pub readonly air: Map<Ticket, Transmission> = Map(),
+  next_ticket: Ticket = 0,
+}
+  claim every node, store in @stores { store.owner == node }
+  // However late an acknowledgment arrives, it's safe to believe.
+  claim every _, transmission in @air { is_backed(@stores, transmission.frame) }
+  // No message is lost: one that some node had is still in a store or an inbox.
+  claim every method {
+    every id: MessageId {
+      if is_kept(old @stores, id, 0) { is_kept(@stores, id, 0) }
+    }
+  }
+  // What a recipient has been shown stays in its inbox, unchanged.
+  claim every method {
+    @stores.size == old @stores.size and every node, store in old @stores {
+      every id, delivery in store.inbox { @stores[node].inbox.get(id) == delivery }
+    }
+  }
+  // A node only gives up a copy when a transmission arrives.
+  claim every method except [arrive] {
+    @stores.size == old @stores.size
+      and every node, store in old @stores { @stores[node].keeps_all_of(store) }
+  }
+
+// Makes a network with one node for each item of `slots`.
+pub fn Network.new(slots: [Slots]) -> Network {
+  Network { stores: List.filled_by(slots.size, node => Store.new(node, slots[node])) }
+}
+
+// Gives a new message to its sender's node. Returns false if that has no room for it.
+pub fn Network.post(edit self, message: Message, heading: Heading) -> Bool {
+  claim if result { is_kept(@stores, message.id, 0) }
+
+  @stores[message.sender].post(message, heading)
+}
+
+// Transmits an offer of a message that `from` holds.
+pub fn Network.offer(
+  edit self,
+  from: NodeId,
+  to: NodeId,
+  id: MessageId,
+  heading: Heading,
+) -> Ticket {
+  custody = @stores[from].held[id]
+  offer = Offer { message: custody.message, hop: custody.hop, heading }
+  @transmit(Transmission { from, to, frame: :offer(offer) })
+}
+
+// Puts a second copy of a transmission in the air.
+pub fn Network.repeat(edit self, ticket: Ticket) -> Ticket { @transmit(@air[ticket]) }
+
+pub fn Network.lose(edit self, ticket: Ticket) { @air.swap_remove(ticket) }
+
+// Has a transmission reach its node, which saves what it has to and only then replies.
+pub fn Network.arrive(edit self, ticket: Ticket, now: Seconds) -> Reaction {
+  // A node only drops a message on hearing that it has been saved or delivered.
+  claim every node, store in old @stores {
+    every id, _ in store.held {
+      if not @stores[node].held.has(id) {
+        (old @air).get(ticket) is some(heard)
+          and heard.to == node
+          and heard.frame is :answer(answer)
+          and answer.id() == id
+          and answer is not :no_room(_)
+      }
+    }
+  }
+
+  Transmission { from, to, frame } = @air.swap_remove(ticket) else panic("it isn't in the air")
+  match frame {
+    :offer(offer) => {
+      answer = @stores[to].consider(offer, now)
+      :answered(answer, @transmit(Transmission { from: to, to: from, frame: :answer(answer) }))
+    }
+    :answer(answer) => :heard(answer, @stores[to].hear(answer))
+  }
+}
+
+fn Network.transmit(edit self, take transmission: Transmission) -> Ticket {
+  proved require is_backed(@stores, transmission.frame)
+  claim identical(@stores, old @stores)
+
+  ticket = @next_ticket
+  @next_ticket += 1
+  @air[ticket] = transmission
+  ticket
+}

@@ -1,0 +1,85 @@
+// These tests play an adversary that ignores routes, and does what it likes with transmissions.
+type Node = Int where 0 <= it <= 3
+type Pick = Int where 0 <= it <= 7
+
+type Move =
+  | post(sender: Node, heading: Heading)
+  | offer(from: Node, to: Node, held: Pick, heading: Heading)
+  | arrive(Pick)
+  | repeat(Pick)
+  | lose(Pick)
+
+const recipient = 3
+
+fn Network.pick_ticket(self, pick: Pick) -> Ticket? {
+  if @air.is_empty() { none } else { @air.key_at(pick % @air.size) }
+}
+
+fn Network.play(edit self, move: Move, now: Seconds, edit posted: List<Message>) {
+  match move {
+    :post(sender, heading) => {
+      message = Message { id: posted.size, sender, recipient, text: "number {posted.size}" }
+      if sender != recipient and @post(message, heading) { posted.push(message) }
+    }
+    :offer(from, to, pick, heading) => {
+      ids = @stores[from].held.keys()
+      if from != to and not ids.is_empty() { _ = @offer(from, to, ids[pick % ids.size], heading) }
+    }
+    :arrive(pick) => if @pick_ticket(pick) is some(ticket) { _ = @arrive(ticket, now) }
+    :repeat(pick) => if @pick_ticket(pick) is some(ticket) { _ = @repeat(ticket) }
+    :lose(pick) => if @pick_ticket(pick) is some(ticket) { @lose(ticket) }
+  }
+}
+
+fn Network.has_intact(self, message: Message) -> Bool {
+  @stores[recipient].inbox.get(message.id)?.message == message
+    or @stores.any(store => store.held.get(message.id)?.message == message)
+}
+
+test "whatever happens to transmissions, no message is lost or altered" (moves: List<Move>) {
+  var network = Network.new([2, 2, 3, 2]), posted = List<Message>()
+  network.play(:post(0, :up), 0, edit posted)
+  for now, move in moves {
+    network.play(move, now, edit posted)
+    expect posted.all(message => network.has_intact(message))
+  }
+}
+
+// Tries every order in which two nodes can offer one message to each other, and hear each other.
+fn explore(network: Network, message: Message, moves_left: Int) {
+  expect network.has_intact(message)
+  if moves_left == 0 { return }
+
+  for from in 0..2 {
+    if not network.stores[from].held.has(message.id) { continue }
+    var next = copy network
+    _ = next.offer(from, 1 - from, message.id, :up)
+    explore(next, message, moves_left - 1)
+  }
+
+  for ticket, _ in network.air {
+    var next = copy network
+    _ = next.arrive(ticket, 0)
+    explore(next, message, moves_left - 1)
+  }
+}
+
+test "two nodes that pass a message back and forth never both drop it" {
+  var network = Network.new([2, 2, 2, 2])
+  message = Message { id: 0, sender: 0, recipient }
+  expect network.post(message, :up)
+  explore(network, message, 8)
+}
+
+test "a repeated offer is acknowledged twice, and shown once" {
+  var network = Network.new([2, 2])
+  expect network.post(Message { id: 7, sender: 0, recipient: 1 }, :up)
+  offer = network.offer(0, 1, 7, :up)
+  echo = network.repeat(offer)
+
+  :answered(:delivered(7), first) = network.arrive(offer, 1) else panic("it wasn't delivered")
+  :answered(:delivered(7), second) = network.arrive(echo, 2) else panic("it wasn't acknowledged")
+  expect network.stores[1].inbox.values().map(delivery => delivery.arrived) == [1]
+  expect network.arrive(second, 3) == :heard(:delivered(7), true)
+  expect network.arrive(first, 4) == :heard(:delivered(7), false)
+}
