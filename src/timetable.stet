@@ -1,0 +1,81 @@
+// When each pair of nodes is meant to be in radio contact.
+import ./message { NodeId, Seconds }
+
+// The seconds from `start` up to, but not including, `end`.
+pub data Window { start: Seconds, end: Seconds }
+
+// A contact that first opens at `start`, and again every `period` seconds, `count` times in all.
+pub data Contact {
+  ends: (NodeId, NodeId),
+  start: Seconds,
+  length: Seconds,
+  period: Seconds = 1,
+  count: Int = 1,
+} where ends.0 != ends.1 and length >= 1 and period >= 1 and count >= 1
+
+fn Contact.last_end(self) -> Seconds { @start + (@count - 1) * @period + @length }
+
+// The first of this contact's windows that hasn't closed by `now`.
+fn Contact.next_window(self, now: Seconds) -> Window? {
+  if now >= @last_end() { return none }
+  closed_count = if now < @start + @length { 0 } else { (now - @start - @length) / @period + 1 }
+  start = @start + closed_count * @period
+  Window { start, end: start + @length }
+}
+
+// All of one node's contacts with one peer.
+pub type Link {
+  pub readonly peer: NodeId,
+  contacts: List<Contact> = [],  // in order of their starts
+  over_by: List<Seconds> = [],   // when each contact, and all before it, have closed for good
+}
+
+fn Link.add(edit self, contact: Contact) {
+  @over_by.push(max(contact.last_end(), @over_by.last() else 0))
+  @contacts.push(contact)
+}
+
+// The window that's open at `now`, or else the next to open. Of those that overlap, it's the one
+// that opened first.
+pub fn Link.next_window(self, now: Seconds) -> Window? {
+  var earliest: Window? = none
+  for contact in @contacts[@over_by.partition_point(end => end <= now)..] {
+    if earliest is some(found) and found.start <= contact.start { break }
+    window = contact.next_window(now) else continue
+    if earliest is none or (earliest is some(found) and window.start < found.start) {
+      earliest = window
+    }
+  }
+
+  earliest
+}
+
+// The first second, from `now` on, in which the link is open.
+pub fn Link.next_open(self, now: Seconds) -> Seconds? { max(now, (try @next_window(now)).start) }
+
+pub type Timetable { links: List<List<Link>> }
+
+pub fn Timetable.new(node_count: Size, contacts: [Contact]) -> Timetable {
+  var links = List.filled(node_count, Map<NodeId, Link>())
+  for contact in contacts.sorted_by(contact => contact.start) {
+    (a, b) = contact.ends
+    links[a].get_or_insert(b, Link { peer: b }).add(contact)
+    links[b].get_or_insert(a, Link { peer: a }).add(contact)
+  }
+
+  Timetable { links: links.map(by_peer => by_peer.values()) }
+}
+
+pub fn Timetable.links_of(self, node: NodeId) -> [Link] { @links[node] }
+
+// The window in which the two nodes are in contact at `now`, if they are.
+pub fn Timetable.open_window(self, node: NodeId, peer: NodeId, now: Seconds) -> Window? {
+  link = try @links[node].first_where(link => link.peer == peer)
+  window = try link.next_window(now)
+  if window.start <= now { window } else { none }
+}
+
+// The first second, from `now` on, in which the node is in contact with anyone.
+pub fn Timetable.next_open(self, node: NodeId, now: Seconds) -> Seconds? {
+  @links[node].filter_map(link => link.next_open(now)).min()
+}
