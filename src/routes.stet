@@ -1,0 +1,102 @@
+// Where a message should go next, according to the timetable.
+//
+// The nodes are put in order of depth, and a route climbs for a while and then descends. A message
+// that's heading up then only waits for a slot that's higher up, or for a downward one, and a
+// message that's heading down only waits for a slot that's lower down. The last hop needs no slot.
+// So the waiting can't form a circle, and full relays can't jam, even in a cave with loops.
+//
+// A route that descends and then climbs again has a *turnaround*. It could be part of a circle, so
+// it's only used when the timetable has no route with fewer of them.
+import ./custody { Heading }
+import ./message { NodeId, Seconds }
+import ./timetable { Timetable }
+
+// All kinds follow the same rules. They're listed in the order in which they're given depths.
+pub type Kind = surface | relay | party
+
+pub data Route { first_hop: NodeId, arrival: Seconds, turnarounds: Size }
+
+pub type Routes {
+  pub readonly timetable: Timetable,
+  top_down: List<NodeId>,
+  depths: List<Size>,  // each node's position in top_down
+}
+
+pub fn Routes.new(kinds: [Kind], take timetable: Timetable) -> Routes {
+  top_down = order_by_depth(kinds, timetable)
+  var depths = List<Size>.filled(kinds.size, 0)
+  for depth, node in top_down { depths[node] = depth }
+  Routes { timetable, top_down, depths }
+}
+
+// Each node comes after one that it meets, if that's possible, so that any two connected nodes are
+// joined by a path that climbs and then descends. Parties come as late as they can, because they
+// move, and one that visits both ends of the cave mustn't look like a shortcut between them.
+fn order_by_depth(kinds: [Kind], timetable: Timetable) -> List<NodeId> {
+  var unplaced = List<NodeId>.filled_by(kinds.size, node => node), placed = List<NodeId>()
+  var meets_placed = List.filled(kinds.size, false)
+  while unplaced.find_min_by(node => (not meets_placed[node], Int(kinds[node]))) is some(at) {
+    node = unplaced.remove(at)
+    placed.push(node)
+    for link in timetable.links_of(node) { meets_placed[link.peer] = true }
+  }
+
+  placed
+}
+
+pub fn Routes.heading(self, from: NodeId, to: NodeId) -> Heading {
+  if @depths[to] < @depths[from] { :up } else { :down }
+}
+
+// The heading of a new message. It's free to climb, unless it's already at the top.
+pub fn Routes.first_heading(self, sender: NodeId) -> Heading {
+  if @depths[sender] == 0 { :down } else { :up }
+}
+
+// A message's position, and where it's going.
+pub data Trip { holder: NodeId, heading: Heading, recipient: NodeId }
+
+// Of the routes with the fewest turnarounds, the one that arrives first. A hop takes one second.
+pub fn Routes.best(self, trip: Trip, now: Seconds) -> Route? {
+  var search = Search { trip, reached: List<Reach?>.filled(@depths.size, none) }
+  search.reached[trip.holder] = Reach { first_hop: trip.holder, ready: now }
+
+  var turnarounds: Size = 0
+  if trip.heading is :up { _ = @sweep(edit search, :up) }
+  loop {
+    _ = @sweep(edit search, :down)
+    if search.reached[trip.recipient] is some(Reach { first_hop, ready }) {
+      return Route { first_hop, arrival: ready - 1, turnarounds }
+    }
+
+    turnarounds += 1
+    if not @sweep(edit search, :up) { return none }
+  }
+}
+
+// The earliest that a message could be ready to leave a node, and the first hop on the way there.
+data Reach { first_hop: NodeId, ready: Seconds }
+data Search { trip: Trip, reached: List<Reach?> }
+
+// Extends every route that has been found by any number of hops with this heading, and a last hop
+// with either. Returns whether that reached any node sooner than before.
+fn Routes.sweep(self, edit search: Search, heading: Heading) -> Bool {
+  var is_improved = false
+  for step in 0..@top_down.size {
+    node = @top_down[if heading is :down { step } else { @top_down.size - 1 - step }]
+    here = search.reached[node] else continue
+    if node == search.trip.recipient { continue }
+
+    for link in @timetable.links_of(node) {
+      if @heading(node, link.peer) != heading and link.peer != search.trip.recipient { continue }
+      departure = link.next_open(here.ready) else continue
+      if search.reached[link.peer] is some(there) and there.ready <= departure + 1 { continue }
+
+      first_hop = if node == search.trip.holder { link.peer } else { here.first_hop }
+      search.reached[link.peer] = Reach { first_hop, ready: departure + 1 }
+      is_improved = true
+    }
+  }
+
+  is_improved
+}

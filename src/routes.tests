@@ -1,0 +1,79 @@
+import ./timetable { Contact }
+
+fn once(a: NodeId, b: NodeId, start: Seconds) -> Contact {
+  Contact { ends: (a, b), start, length: 1 }
+}
+
+fn routes_of(kinds: [Kind], contacts: [Contact]) -> Routes {
+  Routes.new(kinds, Timetable.new(kinds.size, contacts))
+}
+
+test "depths follow the contacts, however the nodes are listed, and parties come last" {
+  routes = routes_of(
+    [:party, :relay, :relay, :surface],
+    [once(0, 3, 0), once(0, 1, 0), once(1, 2, 0), once(2, 3, 0)],
+  )
+  expect routes.top_down == [3, 2, 1, 0]
+}
+
+test "a message follows a moving party to where it will be next" {
+  routes = routes_of(
+    [:surface, :relay, :relay, :party],
+    [once(1, 3, 10), once(1, 2, 20), once(2, 3, 30), once(1, 3, 90)],
+  )
+  trip = Trip { holder: 1, heading: :down, recipient: 3 }
+  expect routes.best(trip, 5) == Route { first_hop: 3, arrival: 10, turnarounds: 0 }
+  expect routes.best(trip, 11) == Route { first_hop: 2, arrival: 30, turnarounds: 0 }
+  expect routes.best(trip, 21) == Route { first_hop: 3, arrival: 90, turnarounds: 0 }
+  expect routes.best(trip, 91) is none
+}
+
+test "a message only turns around when nothing else will get it there" {
+  routes = routes_of(
+    [:surface, :relay, :relay, :party],
+    [once(0, 1, 0), once(1, 2, 20), once(1, 3, 30), once(2, 3, 50), once(1, 2, 60), once(1, 3, 70)],
+  )
+  trip = Trip { holder: 2, heading: :down, recipient: 3 }
+  expect routes.best(trip, 10) == Route { first_hop: 3, arrival: 50, turnarounds: 0 }
+  expect routes.best(trip, 51) == Route { first_hop: 1, arrival: 70, turnarounds: 1 }
+}
+
+type Node = Int where 0 <= it <= 4
+type Time = Int where 0 <= it <= 9
+
+// Tries every way of riding the contacts, and returns the least (turnarounds, arrival).
+fn slow_best(routes: Routes, contacts: [Contact], trip: Trip, now: Seconds) -> (Int, Seconds)? {
+  var found = List<(Int, Seconds)>()
+  for contact in contacts {
+    (a, b) = contact.ends
+    if contact.start < now or (a != trip.holder and b != trip.holder) { continue }
+    next = if a == trip.holder { b } else { a }
+    if next == trip.recipient {
+      found.push((0, contact.start))
+      continue
+    }
+
+    is_climb = routes.depths[next] < routes.depths[trip.holder]
+    onward = Trip { ..trip, holder: next, heading: if is_climb { :up } else { :down } }
+    (turnarounds, arrival) = slow_best(routes, contacts, onward, contact.start + 1) else continue
+    found.push((turnarounds + if is_climb and trip.heading is :down { 1 } else { 0 }, arrival))
+  }
+
+  found.min()
+}
+
+test "the best route is as good as the best of every possible journey" (
+  drawn: [(Node, Node, Time); 14],
+  heading: Heading,
+) {
+  contacts = drawn.filter(((a, b, _)) => a != b).map(((a, b, start)) => once(a, b, start))
+  routes = routes_of([:surface, :relay, :relay, :relay, :party], contacts)
+  for holder in 0..5 {
+    for recipient in 0..5 {
+      if holder == recipient { continue }
+      trip = Trip { holder, heading, recipient }
+      expect routes.best(trip, 0).map(route => (Int(route.turnarounds), route.arrival))
+        == slow_best(routes, contacts, trip, 0)
+    }
+  }
+}
