@@ -1,0 +1,56 @@
+import ./timetable { Contact, Timetable }
+
+const top = 0
+const relay = 1
+const party = 2
+
+// The party meets the relay for the first 10 seconds of each minute, and the relay meets the
+// surface from the 5th second to the 15th.
+fn chain() -> Routes {
+  contacts = [
+    Contact { ends: (party, relay), start: 0, length: 10, period: 60, count: 9 },
+    Contact { ends: (relay, top), start: 5, length: 10, period: 60, count: 9 },
+  ]
+  Routes.new([:surface, :relay, :party], Timetable.new(3, contacts))
+}
+
+fn party_holding(messages: [Message]) -> Store {
+  var store = Store.new(party, 9)
+  for message in messages { expect store.post(message, :up) }
+  store
+}
+
+fn letter(id: MessageId, written: Seconds, is_urgent: Bool = false) -> Message {
+  Message { id, sender: party, recipient: top, written, is_urgent }
+}
+
+test "urgent messages go first, and then the oldest" {
+  routine = [letter(1, 30), letter(2, 10), letter(3, 20)]
+  urgent = [letter(4, 50, is_urgent: true), letter(5, 40, is_urgent: true)]
+  forwarder = Forwarder.new()
+  expect forwarder.choose(party_holding(routine), chain(), 60) == [Choice { peer: relay, id: 2 }]
+  expect forwarder.choose(party_holding(routine[..] + urgent), chain(), 60)
+    == [Choice { peer: relay, id: 5 }]
+}
+
+test "nothing is offered between contacts" {
+  expect Forwarder.new().choose(party_holding([letter(1, 0)]), chain(), 10).is_empty()
+}
+
+test "each peer is only offered what's going its way" {
+  var store = Store.new(relay, 4)
+  expect store.post(letter(1, 0), :up)
+  expect store.post(Message { id: 2, sender: top, recipient: party }, :down)
+  expect Forwarder.new().choose(store, chain(), 0) == [Choice { peer: party, id: 2 }]
+  expect Forwarder.new().choose(store, chain(), 5)
+    == [Choice { peer: top, id: 1 }, Choice { peer: party, id: 2 }]
+}
+
+test "a peer that has declined is sent its own messages first, until the contact ends" {
+  store =
+    party_holding([letter(1, 0, is_urgent: true), Message { ..letter(2, 0), recipient: relay }])
+  var forwarder = Forwarder.new()
+  forwarder.hear(relay, :no_room(1), 0)
+  expect forwarder.choose(store, chain(), 1) == [Choice { peer: relay, id: 2 }]
+  expect forwarder.choose(store, chain(), 60) == [Choice { peer: relay, id: 1 }]
+}
