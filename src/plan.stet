@@ -1,0 +1,135 @@
+// The organizer's plan, and how it's read from text. README.md describes the format.
+import ./custody { Slots }
+import ./elapsed
+import ./message { Message, NodeId, Seconds }
+import ./routes { Kind }
+import ./timetable { Contact }
+
+pub data Node { name: Text, kind: Kind, slots: Slots }
+
+pub data Plan {
+  nodes: List<Node> = [],
+  contacts: List<Contact> = [],
+  messages: List<Message> = [],  // numbered from 1, in the order that they're listed
+}
+
+pub data Mistake { line_number: Int, problem: Text }
+
+pub fn parse(text: Str) -> Plan {
+  var plan = Plan {}
+  for index, line in text.trim_prefix("\u{feff}").lines() {
+    // A message's text runs to the end of the line, so a # in it doesn't start a comment.
+    (before_colon, after_colon) = line.cut(':')
+    (command, comment) = before_colon.cut('#')
+    body = if comment is none { after_colon } else { none }
+    var words = Words { words: command.words().list(), body, line_number: index + 1 }
+    if not words.is_used_up() { plan.add_line(edit words) }
+  }
+
+  plan
+}
+
+fn Plan.add_line(edit self, edit words: Words) {
+  match words.next("a keyword") {
+    "contact" => @add_contact(edit words)
+    "message" => @add_message(edit words)
+    keyword => {
+      kind = Kind.from_name(keyword) else words.refuse("a line can't begin with \"{keyword}\"")
+      @add_node(kind, edit words)
+    }
+  }
+
+  words.finish()
+}
+
+// relay NAME slots N
+fn Plan.add_node(edit self, kind: Kind, edit words: Words) {
+  name = words.next("a name")
+  if @nodes.any(node => node.name == name) { words.refuse("there's already a node called {name}") }
+  words.need("slots")
+  slots = Slots.of(words.number()) else {
+    words.refuse("a node needs at least 2 slots, one for each direction, and at most 2^56")
+  }
+
+  @nodes.push(Node { name, kind, slots })
+}
+
+// contact A B at TIME for TIME [every TIME until TIME]
+fn Plan.add_contact(edit self, edit words: Words) {
+  ends = (@node(edit words), @node(edit words))
+  if ends.0 == ends.1 { words.refuse("a contact needs two different nodes") }
+  start = words.time_after("at")
+  length = words.length_after("for")
+  if not words.is_next("every") {
+    @contacts.push(Contact { ends, start, length })
+    return
+  }
+
+  period = words.length_after("every")
+  last_start = words.time_after("until")
+  if period < length { words.refuse("a contact can't repeat before it has ended") }
+  if last_start < start { words.refuse("\"until\" is earlier than \"at\"") }
+  @contacts.push(Contact { ends, start, length, period, count: (last_start - start) / period + 1 })
+}
+
+// message FROM TO at TIME [urgent]: TEXT
+fn Plan.add_message(edit self, edit words: Words) {
+  (sender, recipient) = (@node(edit words), @node(edit words))
+  if sender == recipient { words.refuse("a node can't send a message to itself") }
+  written = words.time_after("at")
+  is_urgent = words.is_next("urgent")
+  if is_urgent { words.need("urgent") }
+  text = words.body.take() else words.refuse("expected a colon, and then the message's text")
+  id = @messages.size + 1
+  @messages.push(Message { id, sender, recipient, written, is_urgent, text: text.trim() })
+}
+
+fn Plan.node(self, edit words: Words) -> NodeId {
+  name = words.next("a node's name")
+  @nodes.find_where(node => node.name == name)
+    else words.refuse("no earlier line declares a node called {name}")
+}
+
+// One line, which is read a word at a time. `body` is what follows its colon.
+type Words { words: List<Str>, body: Str?, line_number: Int, at: Size = 0 }
+
+fn Words.refuse(self, problem: Str) -> never { fail Mistake { line_number: @line_number, problem } }
+
+fn Words.is_used_up(self) -> Bool { @at == @words.size and @body is none }
+fn Words.is_next(self, keyword: Str) -> Bool { @words.get(@at) == keyword }
+
+fn Words.finish(self) {
+  if not @is_used_up() { @refuse("unexpected \"{@words.get(@at) else ":"}\"") }
+}
+
+fn Words.next(edit self, expected: Str) -> Text {
+  word = @words.get(@at) else @refuse("expected {expected}")
+  @at += 1
+  word
+}
+
+// Reads a word with `read`, which returns none if it isn't what's expected.
+fn Words.next_as<T: Owned>(edit self, expected: Str, read: fn(Str) -> T?) -> T {
+  word = @next(expected)
+  read(word) else @refuse("expected {expected}, but found \"{word}\"")
+}
+
+fn Words.need(edit self, keyword: Str) {
+  @next_as("\"{keyword}\"", word => if word == keyword { some(()) } else { none })
+}
+
+fn Words.number(edit self) -> Int { @next_as("a whole number", word => word.parse_digits(10)) }
+
+fn Words.time_after(edit self, keyword: Str) -> Seconds {
+  @need(keyword)
+  @next_as(elapsed.expected_form, elapsed.parse)
+}
+
+fn Words.length_after(edit self, keyword: Str) -> Seconds {
+  length = @time_after(keyword)
+  if length == 0 {
+    @refuse("the time after \"{keyword}\" has to be at least 1s")
+  }
+
+  length
+}

@@ -1,0 +1,64 @@
+const two_nodes = "surface top slots 4\nparty deep slots 2\n"
+
+test "a plan lists nodes, contacts and messages" {
+  plan = parse("""
+    # A comment: it's ignored.
+    {two_nodes}
+    contact top deep at 1m for 5s  # so is this: all of it
+    contact deep top at 1h for 20s every 30m until 2h10m
+    message deep top at 2m urgent: Rope #3 is cut: send another
+    message top deep at 0s:
+    """)
+  expect plan.nodes == [
+    Node { name: "top", kind: :surface, slots: 4 },
+    Node { name: "deep", kind: :party, slots: 2 },
+  ]
+  expect plan.contacts == [
+    Contact { ends: (0, 1), start: 60, length: 5 },
+    Contact { ends: (1, 0), start: 3600, length: 20, period: 1800, count: 3 },
+  ]
+  text = "Rope #3 is cut: send another"
+  expect plan.messages == [
+    Message { id: 1, sender: 1, recipient: 0, written: 120, is_urgent: true, text },
+    Message { id: 2, sender: 0, recipient: 1 },
+  ]
+}
+
+fn problem_with(line: Str) -> Text {
+  _ = parse(two_nodes + line) catch mistake {
+    expect mistake.line_number == 3
+    return mistake.problem
+  }
+
+  "none"
+}
+
+test "a mistake is reported with its line" {
+  expect problem_with("rely a slots 2") == "a line can't begin with \"rely\""
+  expect problem_with(": hello") == "expected a keyword"
+  expect problem_with("relay top slots 2") == "there's already a node called top"
+  expect problem_with("relay a") == "expected \"slots\""
+  expect problem_with("relay a slots -2") == "expected a whole number, but found \"-2\""
+  expect problem_with("relay a slots 1").starts_with("a node needs at least 2 slots")
+  expect problem_with("relay a slots 2 more") == "unexpected \"more\""
+  expect problem_with("relay a slots 2: more") == "unexpected \":\""
+  expect problem_with("contact top sump") == "no earlier line declares a node called sump"
+  expect problem_with("contact top top") == "a contact needs two different nodes"
+  expect problem_with("contact top deep at 5").starts_with("expected a time such as")
+  expect problem_with("contact top deep at 0s for 0s")
+    == "the time after \"for\" has to be at least 1s"
+  expect problem_with("contact top deep at 0s for 1h every 5s until 1d")
+    == "a contact can't repeat before it has ended"
+  expect problem_with("contact top deep at 2h for 5s every 1h until 1h")
+    == "\"until\" is earlier than \"at\""
+  expect problem_with("message top top at 0s: hi") == "a node can't send a message to itself"
+  expect problem_with("message top deep at 0s") == "expected a colon, and then the message's text"
+  expect problem_with("message top deep at 0s urgnet: hi") == "unexpected \"urgnet\""
+}
+
+test "a damaged plan is read or refused, without a panic" (position: u16, new_char: Char?) {
+  var chars = "{two_nodes}contact top deep at 1h for 2s every 3m until 4d\nmessage top deep at 1s: hi".char_list()
+  at = Int(position) % chars.size
+  if new_char is some(char) { chars[at] = char } else { chars.truncate(at) }
+  _ = parse(chars.map(char => "{char}").join("")) catch _ { Plan {} }
+}
