@@ -1,0 +1,137 @@
+// Runs a plan, by having each node follow the rules as time passes.
+//
+// Every change to a store goes through `Network`, so nothing here can lose a message.
+import ./forwarding { Forwarder }
+import ./message { Message, NodeId, Seconds }
+import ./network { Network, Ticket }
+import ./plan { Plan }
+import ./routes { Routes }
+import ./timetable { Timetable }
+
+type Task = write(Message) | turn(NodeId) | arrive(Ticket)
+
+// Within one second, every node chooses its offers before any of them arrives. So an offer and its
+// answer fit in a second, and a message makes at most one hop in that time.
+table phase(task: Task) -> Int {
+  :write(_)  => 0
+  :turn(_)   => 1
+  :arrive(_) => 2
+}
+
+data Scheduled { time: Seconds, sequence: Int, task: Task }
+
+fn runs_before(a: Scheduled, b: Scheduled) -> Bool {
+  (a.time, phase(a.task), a.sequence) < (b.time, phase(b.task), b.sequence)
+}
+
+fn is_more_pressing(a: Message, b: Message) -> Bool {
+  forwarding.precedence(a) < forwarding.precedence(b)
+}
+
+// All that there is to a node, apart from its store.
+type Station {
+  forwarder: Forwarder = Forwarder.new(),
+  // Messages that have been written, and that their authors keep until the node can save them.
+  unsaved: Heap<Message> = Heap(),
+  has_turn_scheduled: Bool = false,
+}
+
+pub type Simulation {
+  pub readonly plan: Plan,
+  pub readonly routes: Routes,
+  pub readonly network: Network,
+  pub readonly now: Seconds = 0,
+  stations: List<Station>,
+  agenda: Heap<Scheduled> = Heap(),
+  scheduled_count: Int = 0,
+}
+
+pub fn Simulation.new(plan: Plan) -> Simulation {
+  timetable = Timetable.new(plan.nodes.size, plan.contacts)
+  var simulation = Simulation {
+    plan,
+    routes: Routes.new(plan.nodes.map(node => node.kind), timetable),
+    network: Network.new(plan.nodes.map(node => node.slots)),
+    stations: plan.nodes.map(_ => Station {}),
+  }
+
+  // Of the messages that are written in one second, the urgent ones get the first slots.
+  for message in plan.messages.sorted_by(forwarding.precedence) {
+    simulation.schedule(message.written, :write(message))
+  }
+
+  simulation
+}
+
+// Runs to the end of the second `until`, or if that's none, until nothing more can happen.
+pub fn Simulation.run(edit self, until: Seconds? = none) {
+  while @agenda.peek() is some(next) and next.time <= (until else next.time) { _ = @step() }
+  @now = until else @now
+}
+
+// Does the next thing that's due. Returns false if there's nothing left.
+pub fn Simulation.step(edit self) -> Bool {
+  Scheduled { time, task, .. } = @agenda.pop(runs_before) else return false
+  @now = time
+  match task {
+    :write(message) => @write(message)
+    :turn(node) => @take_turn(node)
+    :arrive(ticket) => @arrive(ticket)
+  }
+
+  true
+}
+
+// The messages that have been written at this node, and that it hasn't been able to save.
+pub fn Simulation.unsaved_at(self, node: NodeId) -> [Message] {
+  @stations[node].unsaved.unordered()
+}
+
+fn Simulation.schedule(edit self, time: Seconds, take task: Task) {
+  @agenda.push(Scheduled { time, sequence: @scheduled_count, task }, runs_before)
+  @scheduled_count += 1
+}
+
+fn Simulation.write(edit self, message: Message) {
+  @stations[message.sender].unsaved.push(message, is_more_pressing)
+  @post_unsaved(message.sender)
+  @schedule_turn(message.sender, @now)
+}
+
+fn Simulation.post_unsaved(edit self, node: NodeId) {
+  while @stations[node].unsaved.peek() is some(message) {
+    if not @network.post(message, @routes.first_heading(node)) { return }
+    @stations[node].unsaved.pop(is_more_pressing)
+  }
+}
+
+fn Simulation.schedule_turn(edit self, node: NodeId, earliest: Seconds) {
+  if @stations[node].has_turn_scheduled or @network.stores[node].held.is_empty() { return }
+  time = @routes.timetable.next_open(node, earliest) else return
+  @stations[node].has_turn_scheduled = true
+  @schedule(time, :turn(node))
+}
+
+fn Simulation.take_turn(edit self, node: NodeId) {
+  @stations[node].has_turn_scheduled = false
+  for choice in @stations[node].forwarder.choose(@network.stores[node], @routes, @now) {
+    @transmit(@network.offer(node, choice.peer, choice.id, @routes.heading(node, choice.peer)))
+  }
+
+  @schedule_turn(node, @now + 1)
+}
+
+fn Simulation.transmit(edit self, ticket: Ticket) { @schedule(@now, :arrive(ticket)) }
+
+fn Simulation.arrive(edit self, ticket: Ticket) {
+  (peer, node) = (@network.air[ticket].from, @network.air[ticket].to)
+  match @network.arrive(ticket, @now) {
+    :answered(_, reply) => @transmit(reply)
+    :heard(answer, _) => {
+      @stations[node].forwarder.hear(peer, answer, @now)
+      @post_unsaved(node)
+    }
+  }
+
+  @schedule_turn(node, @now + 1)
+}

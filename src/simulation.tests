@@ -1,0 +1,95 @@
+import ./message { MessageId }
+
+fn run_text(text: Str) -> Simulation {
+  var simulation = Simulation.new(plan.parse(text))
+  simulation.run()
+  simulation
+}
+
+// When each message that has arrived did so, in order of their ids.
+fn Simulation.arrivals(self) -> List<(MessageId, Seconds)> {
+  @network.stores
+    .flat_map(store => store.inbox.map((id, delivery) => (id, delivery.arrived)))
+    .sorted()
+}
+
+fn Simulation.is_all_delivered(self) -> Bool {
+  @arrivals().size == @plan.messages.size and @network.stores.all(store => store.held.is_empty())
+}
+
+const chain = "surface top slots 4\nrelay sump slots 4\nparty deep slots 4\n"
+
+test "a message waits at a relay for the next contact" {
+  simulation = run_text("""
+    {chain}
+    contact deep sump at 100s for 5s
+    contact sump top at 50s for 5s every 200s until 1h
+    message deep top at 10s: hello
+    """)
+  expect simulation.arrivals() == [(1, 250)] and simulation.is_all_delivered()
+}
+
+test "a contact carries one message each way in each second, urgent ones first" {
+  simulation = run_text("""
+    {chain}
+    contact sump top at 100s for 2s
+    message sump top at 1s: first
+    message sump top at 2s: second
+    message sump top at 3s urgent: third
+    message top sump at 4s: fourth
+    """)
+  expect simulation.arrivals() == [(1, 101), (3, 100), (4, 100)]
+  expect simulation.network.stores[1].held.keys() == [2]
+}
+
+test "messages wait with their author until there's room, and then urgent ones go first" {
+  var simulation = Simulation.new(plan.parse("""
+    surface top slots 2
+    party deep slots 2
+    contact deep top at 100s for 9s
+    message deep top at 1s: first
+    message deep top at 2s: second
+    message deep top at 3s urgent: third
+    """))
+  simulation.run(until: 99)
+  expect simulation.unsaved_at(1).size == 2
+  simulation.run()
+  expect simulation.arrivals() == [(1, 100), (2, 102), (3, 101)]
+}
+
+test "two relays that fill up with messages for each other's side don't jam" {
+  simulation = run_text("""
+    surface top slots 9
+    relay upper slots 2
+    relay lower slots 2
+    party deep slots 9
+    contact top upper at 0s for 9s every 1m until 1h
+    contact lower deep at 0s for 9s every 1m until 1h
+    contact upper lower at 30s for 9s every 1m until 1h
+    {"message top deep at 0s: down\nmessage deep top at 0s: up\n".repeat(5)}
+    """)
+  expect simulation.is_all_delivered()
+}
+
+test "relays in a loop don't jam when all of their messages want to go the same way round" {
+  var text = ""
+  for node in 0..7 { text.add("relay r{node} slots 2\n") }
+  for node in 0..7 {
+    text.add("contact r{node} r{(node + 1) % 7} at 0s for 3s every 1m until 2h\n")
+    text.add("message r{node} r{(node + 3) % 7} at 0s: onward\n".repeat(3))
+  }
+
+  expect run_text(text).is_all_delivered()
+}
+
+test "mail that's stranded on its way down doesn't block the way up" {
+  simulation = run_text("""
+    {chain}party lost slots 2
+    contact top sump at 0s for 9s every 1m until 1h
+    contact sump lost at 30s for 1s
+    contact deep sump at 10m for 9s
+    {"message top lost at 0s: where are you?\n".repeat(5)}
+    message deep top at 5m: coming out
+    """)
+  expect simulation.arrivals() == [(1, 30), (6, 601)]
+}
