@@ -15,9 +15,11 @@ pub data Plan {
 
 pub data Mistake { line_number: Int, problem: Text }
 
-pub fn parse(text: Str) -> Plan {
+pub fn parse(input: [u8]) -> Plan {
   var plan = Plan {}
-  for index, line in text.trim_prefix("\u{feff}").lines() {
+  for index, bytes in (input.strip_prefix("\u{feff}") else input).split('\n').list() {
+    line = bytes.utf8() else fail Mistake { line_number: index + 1, problem: "it isn't UTF-8" }
+
     // A message's text runs to the end of the line, so a # in it doesn't start a comment.
     (before_colon, after_colon) = line.cut(':')
     (command, comment) = before_colon.cut('#')

@@ -62,3 +62,8 @@ test "a damaged plan is read or refused, without a panic" (position: u16, new_ch
   if new_char is some(char) { chars[at] = char } else { chars.truncate(at) }
   _ = parse(chars.map(char => "{char}").join("")) catch _ { Plan {} }
 }
+
+test "a byte-order mark and Windows line endings are accepted, and other encodings aren't" {
+  expect parse("\u{feff}surface top slots 4\r\n\r\nparty deep slots 2\r\n") == parse(two_nodes)
+  expect parse(['\n', 0xe9]) fails Mistake { line_number: 2, .. }
+}
