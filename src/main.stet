@@ -14,6 +14,7 @@ import ./simulation { Simulation }
 data Options {
   plan: cli.File?,  // the plan, which is read from standard input if it's left out
   until: Text?,     // stop at this time, such as 1d2h30m
+  seed: Int = 1,    // choose a different run of luck
 }
 
 Options is cli.Cli { plan as "PLAN", until as "--until TIME" }
@@ -34,7 +35,7 @@ fn main() -> u8 {
     return io.report(1, "relay: line {mistake.line_number}: {problem}")
   }
 
-  var simulation = Simulation.new(parsed)
+  var simulation = Simulation.new(parsed, options.seed)
   simulation.run(until)
   io.write_stdout(report.render(simulation)) catch e {
     return io.report(3, "relay: the output is incomplete: {e}")

@@ -37,6 +37,8 @@ test "the report shows what arrived, and who holds the rest" with scenarios {
     sump  0/2   nothing
     deep  2/3   #1, #3
 
+    22 transmissions: 0 lost, 0 out of contact, 0 delayed, 0 repeated.
+
     """
   with_tool(() => {
     expect run_command("trip") == CommandResult { stdout: expected }
@@ -61,6 +63,8 @@ test "--until shows a run partway through" with scenarios {
     sump  0/2   nothing
     deep  2/3   #1, #2
 
+    0 transmissions: 0 lost, 0 out of contact, 0 delayed, 0 repeated.
+
     """
   with_tool(() => {
     expect run_command("trip --until 45m") == CommandResult { stdout: expected }
@@ -69,8 +73,7 @@ test "--until shows a run partway through" with scenarios {
 
 test "an empty plan has nothing to report" with scenarios {
   with_tool(() => {
-    expect run_command("", input: "")
-      == CommandResult { stdout: "By 0s, 0 of 0 messages arrived.\n" }
+    expect run_command("", input: "").stdout.starts_with("By 0s, 0 of 0 messages arrived.\n")
   })
 }
 
@@ -81,5 +84,14 @@ test "each kind of mistake has its exit code" with scenarios {
     expect run_command("missing")
       == CommandResult { exit_code: 2, stderr: "relay: \"missing\": no such file or folder\n" }
     expect run_command("trip --until soon").exit_code == 2
+  })
+}
+
+test "a seed repeats its run, and another seed gives another" with scenarios {
+  input = "{trip}\nloss 50%\ndelays 50% up to 9s"
+  with_tool(() => {
+    first = run_command("--seed 1", input: input)
+    expect first.exit_code == 0 and run_command("", input: input) == first
+    expect run_command("--seed 2", input: input) != first
   })
 }

@@ -1,6 +1,7 @@
 // The organizer's plan, and how it's read from text. README.md describes the format.
 import ./custody { Slots }
 import ./elapsed
+import ./faults { Chance, Faults, Setback }
 import ./message { Message, NodeId, Seconds }
 import ./routes { Kind }
 import ./timetable { Contact }
@@ -11,6 +12,7 @@ pub data Plan {
   nodes: List<Node> = [],
   contacts: List<Contact> = [],
   messages: List<Message> = [],  // numbered from 1, in the order that they're listed
+  faults: Faults = Faults {},
 }
 
 pub data Mistake { line_number: Int, problem: Text }
@@ -35,6 +37,10 @@ fn Plan.add_line(edit self, edit words: Words) {
   match words.next("a keyword") {
     "contact" => @add_contact(edit words)
     "message" => @add_message(edit words)
+    "loss" => @faults.loss = words.chance()
+    "delays" => @faults.delays = words.setback()
+    "repeats" => @faults.repeats = words.setback()
+    "cuts" => @faults.cuts = words.chance()
     keyword => {
       kind = Kind.from_name(keyword) else words.refuse("a line can't begin with \"{keyword}\"")
       @add_node(kind, edit words)
@@ -134,4 +140,18 @@ fn Words.length_after(edit self, keyword: Str) -> Seconds {
   }
 
   length
+}
+
+fn Words.chance(edit self) -> Chance {
+  @next_as("a chance from 0% to 100%", word => {
+    percent = try (try word.strip_suffix("%")).to_float()
+    Chance.of(percent / 100.0)
+  })
+}
+
+// CHANCE up to TIME
+fn Words.setback(edit self) -> Setback {
+  chance = @chance()
+  @need("up")
+  Setback { chance, longest: @length_after("to") }
 }

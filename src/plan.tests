@@ -67,3 +67,18 @@ test "a byte-order mark and Windows line endings are accepted, and other encodin
   expect parse("\u{feff}surface top slots 4\r\n\r\nparty deep slots 2\r\n") == parse(two_nodes)
   expect parse(['\n', 0xe9]) fails Mistake { line_number: 2, .. }
 }
+
+test "a plan says how often each fault happens" {
+  expect parse("loss 25%\ndelays 12.5% up to 1m\nrepeats 100% up to 2s\ncuts 50%").faults
+    == Faults {
+      loss: 0.25,
+      delays: Setback { chance: 0.125, longest: 60 },
+      repeats: Setback { chance: 1.0, longest: 2 },
+      cuts: 0.5,
+    }
+}
+
+test "a chance has to be a percentage" {
+  word = each("20", "101%", "-1%", "nan%", "%")
+  expect problem_with("loss {word}") == "expected a chance from 0% to 100%, but found \"{word}\""
+}

@@ -27,6 +27,7 @@ pub fn render(simulation: Simulation) -> Text {
     + section("Arrived", ["#", "From", "To", "Written", "Arrived", "Text"], arrived)
     + section("Not arrived", ["#", "From", "To", "Written", "Where", "Text"], pending)
     + section("Stores", ["Node", "Used", "Holds"], store_rows(simulation))
+    + fault_summary(simulation)
 }
 
 fn delivery_of(simulation: Simulation, message: Message) -> read Delivery? {
@@ -85,4 +86,10 @@ fn store_rows(simulation: Simulation) -> List<List<Text>> {
 fn section(title: Str, take headings: List<Text>, rows: [List<Text>]) -> Text {
   if rows.is_empty() { return "" }
   "\n{title}\n{unicode.format_table([headings] + rows, [])}"
+}
+
+fn fault_summary(simulation: Simulation) -> Text {
+  tally = simulation.radio.tally
+  "\n{tally.sent.with_noun("transmission", "transmissions")}: {tally.lost} lost, "
+    + "{tally.out_of_contact} out of contact, {tally.delayed} delayed, {tally.repeated} repeated.\n"
 }

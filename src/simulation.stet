@@ -1,10 +1,12 @@
 // Runs a plan, by having each node follow the rules as time passes.
 //
 // Every change to a store goes through `Network`, so nothing here can lose a message.
+import random
 import ./forwarding { Forwarder }
 import ./message { Message, NodeId, Seconds }
 import ./network { Network, Ticket }
 import ./plan { Plan }
+import ./radio { Radio }
 import ./routes { Routes }
 import ./timetable { Timetable }
 
@@ -40,18 +42,21 @@ pub type Simulation {
   pub readonly plan: Plan,
   pub readonly routes: Routes,
   pub readonly network: Network,
+  pub readonly radio: Radio,
   pub readonly now: Seconds = 0,
   stations: List<Station>,
   agenda: Heap<Scheduled> = Heap(),
   scheduled_count: Int = 0,
 }
 
-pub fn Simulation.new(plan: Plan) -> Simulation {
+// The same plan and seed always give the same run.
+pub fn Simulation.new(plan: Plan, seed: Int) -> Simulation {
   timetable = Timetable.new(plan.nodes.size, plan.contacts)
   var simulation = Simulation {
     plan,
     routes: Routes.new(plan.nodes.map(node => node.kind), timetable),
     network: Network.new(plan.nodes.map(node => node.slots)),
+    radio: Radio.new(plan.faults, random.stream(seed, 0)),
     stations: plan.nodes.map(_ => Station {}),
   }
 
@@ -121,7 +126,20 @@ fn Simulation.take_turn(edit self, node: NodeId) {
   @schedule_turn(node, @now + 1)
 }
 
-fn Simulation.transmit(edit self, ticket: Ticket) { @schedule(@now, :arrive(ticket)) }
+// What has been delayed still arrives after its contact has ended, though no reply can then be
+// sent.
+fn Simulation.transmit(edit self, ticket: Ticket) {
+  (from, to) = (@network.air[ticket].from, @network.air[ticket].to)
+  match @radio.carry(@routes.timetable, from, to, @now) {
+    :out_of_contact | :lost => @network.lose(ticket)
+    :carried(delay, repeat_after) => {
+      @schedule(@now + delay, :arrive(ticket))
+      if repeat_after is some(wait) {
+        @schedule(@now + delay + wait, :arrive(@network.repeat(ticket)))
+      }
+    }
+  }
+}
 
 fn Simulation.arrive(edit self, ticket: Ticket) {
   (peer, node) = (@network.air[ticket].from, @network.air[ticket].to)

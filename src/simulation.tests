@@ -1,7 +1,7 @@
 import ./message { MessageId }
 
-fn run_text(text: Str) -> Simulation {
-  var simulation = Simulation.new(plan.parse(text))
+fn run_text(text: Str, seed: Int = 1) -> Simulation {
+  var simulation = Simulation.new(plan.parse(text), seed)
   simulation.run()
   simulation
 }
@@ -43,14 +43,17 @@ test "a contact carries one message each way in each second, urgent ones first" 
 }
 
 test "messages wait with their author until there's room, and then urgent ones go first" {
-  var simulation = Simulation.new(plan.parse("""
-    surface top slots 2
-    party deep slots 2
-    contact deep top at 100s for 9s
-    message deep top at 1s: first
-    message deep top at 2s: second
-    message deep top at 3s urgent: third
-    """))
+  var simulation = Simulation.new(
+    plan.parse("""
+      surface top slots 2
+      party deep slots 2
+      contact deep top at 100s for 9s
+      message deep top at 1s: first
+      message deep top at 2s: second
+      message deep top at 3s urgent: third
+      """),
+    seed: 1,
+  )
   simulation.run(until: 99)
   expect simulation.unsaved_at(1).size == 2
   simulation.run()
@@ -92,4 +95,24 @@ test "mail that's stranded on its way down doesn't block the way up" {
     message deep top at 5m: coming out
     """)
   expect simulation.arrivals() == [(1, 30), (6, 601)]
+}
+
+const busy_chain = """
+  {chain}
+  contact deep sump at 0s for 5s every 1m until 9h
+  contact sump top at 30s for 5s every 1m until 9h
+  {"message top deep at 0s: down\nmessage deep top at 0s: up\n".repeat(6)}
+
+  """
+
+test "when nothing gets through, the senders keep their messages" {
+  simulation = run_text(busy_chain + "loss 100%")
+  expect simulation.network.stores.map(store => store.held.size) == [3, 0, 3]
+  expect simulation.unsaved_at(0).size == 3 and simulation.unsaved_at(2).size == 3
+}
+
+test "every message gets through a network that has every fault" (seed: u16) {
+  faults = "loss 40%\ndelays 30% up to 10m\nrepeats 30% up to 1h\ncuts 50%"
+  simulation = run_text(busy_chain + faults, seed)
+  expect simulation.arrivals().size == 12 and simulation.network.air.is_empty()
 }
