@@ -1,6 +1,6 @@
 // How often each thing goes wrong in the simulated network.
 import random { Rng }
-import ./message { Seconds }
+import ./message { NodeId, Seconds }
 
 pub type Chance = F64 where 0.0 <= it <= 1.0
 
@@ -17,4 +17,8 @@ pub data Faults {
   delays: Setback = Setback {},   // of each transmission
   repeats: Setback = Setback {},  // of each transmission
   cuts: Chance = 0.0,             // of each contact
+  crashes: Setback = Setback {},  // of a node, each time that a transmission reaches it
 }
+
+// A crash that the organizer has placed by hand.
+pub data Outage { node: NodeId, start: Seconds, length: Seconds }

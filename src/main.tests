@@ -37,7 +37,7 @@ test "the report shows what arrived, and who holds the rest" with scenarios {
     sump  0/2   nothing
     deep  2/3   #1, #3
 
-    22 transmissions: 0 lost, 0 out of contact, 0 delayed, 0 repeated.
+    22 transmissions: 0 lost, 0 out of contact, 0 delayed, 0 repeated. 0 crashes.
 
     """
   with_tool(() => {
@@ -63,7 +63,7 @@ test "--until shows a run partway through" with scenarios {
     sump  0/2   nothing
     deep  2/3   #1, #2
 
-    0 transmissions: 0 lost, 0 out of contact, 0 delayed, 0 repeated.
+    0 transmissions: 0 lost, 0 out of contact, 0 delayed, 0 repeated. 0 crashes.
 
     """
   with_tool(() => {
@@ -73,7 +73,12 @@ test "--until shows a run partway through" with scenarios {
 
 test "an empty plan has nothing to report" with scenarios {
   with_tool(() => {
-    expect run_command("", input: "").stdout.starts_with("By 0s, 0 of 0 messages arrived.\n")
+    expect run_command("", input: "").stdout == """
+      By 0s, 0 of 0 messages arrived.
+
+      0 transmissions: 0 lost, 0 out of contact, 0 delayed, 0 repeated. 0 crashes.
+
+      """
   })
 }
 
@@ -93,5 +98,12 @@ test "a seed repeats its run, and another seed gives another" with scenarios {
     first = run_command("--seed 1", input: input)
     expect first.exit_code == 0 and run_command("", input: input) == first
     expect run_command("--seed 2", input: input) != first
+  })
+}
+
+test "the report marks a node that's down" with scenarios {
+  with_tool(() => {
+    result = run_command("--until 45m", input: "{trip}\ncrash deep at 40m for 1h")
+    expect result.stdout.contains("deep (down)  2/3   #1, #2\n")
   })
 }

@@ -1,7 +1,7 @@
 // The organizer's plan, and how it's read from text. README.md describes the format.
 import ./custody { Slots }
 import ./elapsed
-import ./faults { Chance, Faults, Setback }
+import ./faults { Chance, Faults, Outage, Setback }
 import ./message { Message, NodeId, Seconds }
 import ./routes { Kind }
 import ./timetable { Contact }
@@ -13,6 +13,7 @@ pub data Plan {
   contacts: List<Contact> = [],
   messages: List<Message> = [],  // numbered from 1, in the order that they're listed
   faults: Faults = Faults {},
+  outages: List<Outage> = [],
 }
 
 pub data Mistake { line_number: Int, problem: Text }
@@ -41,6 +42,8 @@ fn Plan.add_line(edit self, edit words: Words) {
     "delays" => @faults.delays = words.setback()
     "repeats" => @faults.repeats = words.setback()
     "cuts" => @faults.cuts = words.chance()
+    "crashes" => @faults.crashes = words.setback()
+    "crash" => @add_outage(edit words)
     keyword => {
       kind = Kind.from_name(keyword) else words.refuse("a line can't begin with \"{keyword}\"")
       @add_node(kind, edit words)
@@ -90,6 +93,13 @@ fn Plan.add_message(edit self, edit words: Words) {
   text = words.body.take() else words.refuse("expected a colon, and then the message's text")
   id = @messages.size + 1
   @messages.push(Message { id, sender, recipient, written, is_urgent, text: text.trim() })
+}
+
+// crash NODE at TIME for TIME
+fn Plan.add_outage(edit self, edit words: Words) {
+  node = @node(edit words)
+  start = words.time_after("at")
+  @outages.push(Outage { node, start, length: words.length_after("for") })
 }
 
 fn Plan.node(self, edit words: Words) -> NodeId {

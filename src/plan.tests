@@ -82,3 +82,9 @@ test "a chance has to be a percentage" {
   word = each("20", "101%", "-1%", "nan%", "%")
   expect problem_with("loss {word}") == "expected a chance from 0% to 100%, but found \"{word}\""
 }
+
+test "a plan can place crashes by hand, or leave them to chance" {
+  plan = parse(two_nodes + "crash deep at 1m for 5s\ncrashes 25% up to 1h")
+  expect plan.outages == [Outage { node: 1, start: 60, length: 5 }]
+  expect plan.faults.crashes == Setback { chance: 0.25, longest: 3600 }
+}

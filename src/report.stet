@@ -70,13 +70,14 @@ fn row(simulation: Simulation, message: Message, status: Str) -> List<Text> {
 
 fn store_rows(simulation: Simulation) -> List<List<Text>> {
   simulation.network.stores.map(store => {
+    name = simulation.plan.nodes[store.owner].name
     holds = store.held.values().sorted_by(custody => custody.message.id).map(custody => {
       is_spare = delivery_of(simulation, custody.message) is not none
       "#{custody.message.id}{if is_spare { " (spare copy)" } else { "" }}"
     })
 
     [
-      simulation.plan.nodes[store.owner].name,
+      if simulation.is_down(store.owner) { "{name} (down)" } else { name },
       "{store.held.size}/{store.slots}",
       if holds.is_empty() { "nothing" } else { holds.join(", ") },
     ]
@@ -91,5 +92,6 @@ fn section(title: Str, take headings: List<Text>, rows: [List<Text>]) -> Text {
 fn fault_summary(simulation: Simulation) -> Text {
   tally = simulation.radio.tally
   "\n{tally.sent.with_noun("transmission", "transmissions")}: {tally.lost} lost, "
-    + "{tally.out_of_contact} out of contact, {tally.delayed} delayed, {tally.repeated} repeated.\n"
+    + "{tally.out_of_contact} out of contact, {tally.delayed} delayed, {tally.repeated} repeated. "
+    + "{simulation.crash_count.with_noun("crash", "crashes")}.\n"
 }

@@ -1,7 +1,7 @@
 // Runs a plan, by having each node follow the rules as time passes.
 //
 // Every change to a store goes through `Network`, so nothing here can lose a message.
-import random
+import random { Rng }
 import ./forwarding { Forwarder }
 import ./message { Message, NodeId, Seconds }
 import ./network { Network, Ticket }
@@ -10,14 +10,21 @@ import ./radio { Radio }
 import ./routes { Routes }
 import ./timetable { Timetable }
 
-type Task = write(Message) | turn(NodeId) | arrive(Ticket)
+type Task =
+  | crash(node: NodeId, downtime: Seconds)
+  | restart(NodeId)
+  | write(Message)
+  | turn(NodeId)
+  | arrive(Ticket)
 
 // Within one second, every node chooses its offers before any of them arrives. So an offer and its
 // answer fit in a second, and a message makes at most one hop in that time.
 table phase(task: Task) -> Int {
-  :write(_)  => 0
-  :turn(_)   => 1
-  :arrive(_) => 2
+  :crash(_, _) => 0
+  :write(_)    => 1
+  :restart(_)  => 2
+  :turn(_)     => 3
+  :arrive(_)   => 4
 }
 
 data Scheduled { time: Seconds, sequence: Int, task: Task }
@@ -36,6 +43,7 @@ type Station {
   // Messages that have been written, and that their authors keep until the node can save them.
   unsaved: Heap<Message> = Heap(),
   has_turn_scheduled: Bool = false,
+  down_until: Seconds = 0,
 }
 
 pub type Simulation {
@@ -45,6 +53,8 @@ pub type Simulation {
   pub readonly radio: Radio,
   pub readonly now: Seconds = 0,
   stations: List<Station>,
+  crash_rng: Rng,
+  pub readonly crash_count: Int = 0,
   agenda: Heap<Scheduled> = Heap(),
   scheduled_count: Int = 0,
 }
@@ -58,6 +68,11 @@ pub fn Simulation.new(plan: Plan, seed: Int) -> Simulation {
     network: Network.new(plan.nodes.map(node => node.slots)),
     radio: Radio.new(plan.faults, random.stream(seed, 0)),
     stations: plan.nodes.map(_ => Station {}),
+    crash_rng: random.stream(seed, 1),
+  }
+
+  for outage in plan.outages {
+    simulation.schedule(outage.start, :crash(outage.node, outage.length))
   }
 
   // Of the messages that are written in one second, the urgent ones get the first slots.
@@ -79,6 +94,8 @@ pub fn Simulation.step(edit self) -> Bool {
   Scheduled { time, task, .. } = @agenda.pop(runs_before) else return false
   @now = time
   match task {
+    :crash(node, downtime) => @crash(node, downtime)
+    :restart(node) => @restart(node)
     :write(message) => @write(message)
     :turn(node) => @take_turn(node)
     :arrive(ticket) => @arrive(ticket)
@@ -92,13 +109,31 @@ pub fn Simulation.unsaved_at(self, node: NodeId) -> [Message] {
   @stations[node].unsaved.unordered()
 }
 
+pub fn Simulation.is_down(self, node: NodeId) -> Bool { @now < @stations[node].down_until }
+
 fn Simulation.schedule(edit self, time: Seconds, take task: Task) {
   @agenda.push(Scheduled { time, sequence: @scheduled_count, task }, runs_before)
   @scheduled_count += 1
 }
 
+// A crash leaves the store as it is, and wipes the rest of the node's memory.
+fn Simulation.crash(edit self, node: NodeId, downtime: Seconds) {
+  @crash_count += 1
+  edit station = @stations[node]
+  station.forwarder = Forwarder.new()
+  station.down_until = max(station.down_until, @now + downtime)
+  @schedule(@now + downtime, :restart(node))
+}
+
+fn Simulation.restart(edit self, node: NodeId) {
+  if @is_down(node) { return }  // Another crash overlaps this one.
+  @post_unsaved(node)
+  @schedule_turn(node, @now)
+}
+
 fn Simulation.write(edit self, message: Message) {
   @stations[message.sender].unsaved.push(message, is_more_pressing)
+  if @is_down(message.sender) { return }
   @post_unsaved(message.sender)
   @schedule_turn(message.sender, @now)
 }
@@ -119,6 +154,7 @@ fn Simulation.schedule_turn(edit self, node: NodeId, earliest: Seconds) {
 
 fn Simulation.take_turn(edit self, node: NodeId) {
   @stations[node].has_turn_scheduled = false
+  if @is_down(node) { return }
   for choice in @stations[node].forwarder.choose(@network.stores[node], @routes, @now) {
     @transmit(@network.offer(node, choice.peer, choice.id, @routes.heading(node, choice.peer)))
   }
@@ -141,7 +177,30 @@ fn Simulation.transmit(edit self, ticket: Ticket) {
   }
 }
 
+// A node that crashes here does so either before it saves anything, or between saving and replying.
 fn Simulation.arrive(edit self, ticket: Ticket) {
+  node = @network.air[ticket].to
+  if @is_down(node) {
+    @network.lose(ticket)
+    return
+  }
+
+  downtime = @plan.faults.crashes.draw(edit @crash_rng) else {
+    @receive(ticket)
+    return
+  }
+
+  is_saved_first = @crash_rng.chance(0.5)
+  if not is_saved_first {
+    @network.lose(ticket)
+  } else if @network.arrive(ticket, @now) is :answered(_, reply) {
+    @network.lose(reply)
+  }
+
+  @crash(node, downtime)
+}
+
+fn Simulation.receive(edit self, ticket: Ticket) {
   (peer, node) = (@network.air[ticket].from, @network.air[ticket].to)
   match @network.arrive(ticket, @now) {
     :answered(_, reply) => @transmit(reply)

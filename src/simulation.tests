@@ -112,7 +112,49 @@ test "when nothing gets through, the senders keep their messages" {
 }
 
 test "every message gets through a network that has every fault" (seed: u16) {
-  faults = "loss 40%\ndelays 30% up to 10m\nrepeats 30% up to 1h\ncuts 50%"
+  faults = "loss 40%\ndelays 30% up to 10m\nrepeats 30% up to 1h\ncuts 50%\ncrashes 10% up to 2m"
   simulation = run_text(busy_chain + faults, seed)
   expect simulation.arrivals().size == 12 and simulation.network.air.is_empty()
+}
+
+test "a node that's down neither sends nor hears, and comes back with what it had saved" {
+  simulation = run_text("""
+    {chain}
+    contact deep sump at 0s for 5s every 100s until 1h
+    contact sump top at 50s for 5s every 100s until 1h
+    message deep top at 0s: saved by the relay before it crashes
+    message deep top at 90s: offered to it while it's down
+    crash sump at 10s for 100s
+    crash sump at 20s for 132s
+    """)
+  expect simulation.arrivals() == [(1, 152), (2, 250)] and simulation.crash_count == 2
+}
+
+test "a message that's written while its node is down is saved when that restarts" {
+  simulation = run_text("""
+    {chain}
+    contact deep top at 0s for 1h
+    crash deep at 10s for 20s
+    message deep top at 10s: hello
+    """)
+  expect simulation.arrivals() == [(1, 30)]
+}
+
+test "a crash between saving and replying leaves both nodes with a copy" {
+  var copy_counts = Set<Int>()
+  for seed in 0..20 {
+    text = """
+      {chain}
+      contact deep sump at 0s for 1s
+      contact sump top at 1h for 1s
+      message deep top at 0s: hello
+      crashes 100% up to 1s
+      """
+    var simulation = Simulation.new(plan.parse(text), seed)
+    simulation.run(until: 10)
+    expect simulation.network.stores[2].held.has(1)
+    copy_counts.add(simulation.network.stores.count(store => store.held.has(1)))
+  }
+
+  expect copy_counts == Set.of([1, 2])
 }
