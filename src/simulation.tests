@@ -158,3 +158,80 @@ test "a crash between saving and replying leaves both nodes with a copy" {
 
   expect copy_counts == Set.of([1, 2])
 }
+
+// Writes the plan of a connected cave with loops, tiny stores, and contacts that keep coming round.
+fn random_cave(edit rng: Rng) -> Text {
+  size = rng.between(2, 8)
+  var text = ""
+  for node in 0..size {
+    kind = ["surface", "relay", "relay", "party"][rng.below(4)]
+    text.add("{kind} n{node} slots {rng.between(2, 3)}\n")
+  }
+
+  for link in 1..size + rng.below(size) {
+    (a, b) = if link < size { (link, rng.below(link)) } else { two_of(size, edit rng) }
+    text.add("contact n{a} n{b} at {rng.below(60)}s for {rng.between(1, 3)}s")
+    text.add(" every {rng.between(5, 60)}s until 100d\n")
+  }
+
+  for id in 1..=rng.between(1, 30) {
+    (from, to) = two_of(size, edit rng)
+    urgency = if rng.chance(0.3) { "urgent" } else { "" }
+    text.add("message n{from} n{to} at {rng.below(100)}s {urgency}: number {id}\n")
+  }
+
+  text
+}
+
+fn two_of(size: Int, edit rng: Rng) -> (Int, Int) {
+  first = rng.below(size)
+  (first, (first + rng.between(1, size - 1)) % size)
+}
+
+fn random_faults(edit rng: Rng) -> Text {
+  """
+    loss {rng.below(50)}%
+    delays {rng.below(50)}% up to {rng.between(1, 300)}s
+    repeats {rng.below(50)}% up to {rng.between(1, 3000)}s
+    cuts {rng.below(50)}%
+    crashes {rng.below(20)}% up to {rng.between(1, 100)}s
+    """
+}
+
+fn Simulation.has_intact(self, message: Message) -> Bool {
+  @network.stores[message.recipient].inbox.get(message.id)?.message == message
+    or @network.stores.any(store => store.held.get(message.id)?.message == message)
+    or @unsaved_at(message.sender).has(message)
+}
+
+test "in any cave, under any faults, no message is ever missing, and all of them arrive" (
+  seed: u32,
+  has_faults: Bool,
+) {
+  set_time_limit(120s)
+  var rng = random.new(seed), text = random_cave(edit rng)
+  if has_faults { text.add(random_faults(edit rng)) }
+
+  // A jam would last for all 100 days of contacts, and a day is far more than a run needs.
+  var simulation = Simulation.new(plan.parse(text), seed)
+  while simulation.step() {
+    expect simulation.now < 24 * 60 * 60
+    for message in simulation.plan.messages {
+      if message.written < simulation.now { expect simulation.has_intact(message) }
+    }
+  }
+
+  expect simulation.is_all_delivered() and simulation.network.air.is_empty()
+}
+
+test "with no faults or traffic, a message arrives just when its route says" (seed: u32) {
+  var rng = random.new(seed), cave = plan.parse(random_cave(edit rng))
+  cave.messages.truncate(1)
+  message = cave.messages[0]
+  var simulation = Simulation.new(cave, seed)
+  heading = simulation.routes.first_heading(message.sender)
+  trip = routes.Trip { holder: message.sender, heading, recipient: message.recipient }
+  route = simulation.routes.best(trip, message.written) else panic("the cave is connected")
+  simulation.run()
+  expect simulation.arrivals() == [(1, route.arrival)] and route.turnarounds == 0
+}
