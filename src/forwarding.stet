@@ -9,15 +9,14 @@ import ./routes { Routes, Trip }
 pub data Choice { peer: NodeId, id: MessageId }
 
 // What a node remembers of its peers. This is lost in a crash, and no message's safety rests on it.
-pub type Forwarder { declined_at: Map<NodeId, Seconds> }
+pub type Forwarder { just_declined: Set<NodeId> }
 
-pub fn Forwarder.new() -> Forwarder { Forwarder { declined_at: Map() } }
+pub fn Forwarder.new() -> Forwarder { Forwarder { just_declined: Set() } }
 
-pub fn Forwarder.hear(edit self, peer: NodeId, answer: Answer, now: Seconds) {
+pub fn Forwarder.hear(edit self, peer: NodeId, answer: Answer) {
   match answer {
-    :no_room(_) => @declined_at[peer] = now
-    :saved(_, _) => _ = @declined_at.swap_remove(peer)
-    :delivered(_) => {}  // This needed no slot, so it says nothing about the peer's room.
+    :no_room(_) => @just_declined.add(peer)
+    :saved(_, _) | :delivered(_) => @just_declined.swap_remove(peer)
   }
 }
 
@@ -31,10 +30,11 @@ pub fn Forwarder.choose(self, store: Store, routes: Routes, now: Seconds) -> Lis
   }
 
   queues.filter_map((peer, queue) => {
-    window = try routes.timetable.open_window(store.owner, peer, now)
-    has_declined = @declined_at.get(peer) is some(time) and time >= window.start
+    if routes.timetable.open_window(store.owner, peer, now) is none { return none }
 
-    // Once a peer has said that it has no room, the contact is spent first on its own messages.
+    // After each refusal, one message for the peer itself goes first, since that needs no slot.
+    // This carries over to the next contact, or very short ones would only ever be refusals.
+    has_declined = @just_declined.has(peer)
     first = try queue.min_by(message => {
       (has_declined and message.recipient != peer, precedence(message))
     })

@@ -46,11 +46,13 @@ test "each peer is only offered what's going its way" {
     == [Choice { peer: top, id: 1 }, Choice { peer: party, id: 2 }]
 }
 
-test "a peer that has declined is sent its own messages first, until the contact ends" {
+test "a peer that has declined is sent one of its own messages, and then asked again" {
   store =
     party_holding([letter(1, 0, is_urgent: true), Message { ..letter(2, 0), recipient: relay }])
   var forwarder = Forwarder.new()
-  forwarder.hear(relay, :no_room(1), 0)
+  forwarder.hear(relay, :no_room(1))
   expect forwarder.choose(store, chain(), 1) == [Choice { peer: relay, id: 2 }]
-  expect forwarder.choose(store, chain(), 60) == [Choice { peer: relay, id: 1 }]
+  expect forwarder.choose(store, chain(), 60) == [Choice { peer: relay, id: 2 }]
+  forwarder.hear(relay, :delivered(2))
+  expect forwarder.choose(store, chain(), 61) == [Choice { peer: relay, id: 1 }]
 }

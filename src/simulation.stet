@@ -205,7 +205,7 @@ fn Simulation.receive(edit self, ticket: Ticket) {
   match @network.arrive(ticket, @now) {
     :answered(_, reply) => @transmit(reply)
     :heard(answer, _) => {
-      @stations[node].forwarder.hear(peer, answer, @now)
+      @stations[node].forwarder.hear(peer, answer)
       @post_unsaved(node)
     }
   }

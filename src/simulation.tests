@@ -97,6 +97,20 @@ test "mail that's stranded on its way down doesn't block the way up" {
   expect simulation.arrivals() == [(1, 30), (6, 601)]
 }
 
+test "a declined message doesn't use up every short contact with a full relay" {
+  simulation = run_text("""
+    surface top slots 4
+    relay sump slots 2
+    party deep slots 4
+    contact deep sump at 0s for 1s every 60s until 1h
+    contact sump top at 1000s for 1s every 60s until 1h
+    message sump top at 0s: fills the relay
+    message deep top at 0s urgent: declined
+    message deep sump at 0s: needs no slot
+    """)
+  expect simulation.arrivals() == [(1, 1000), (2, 1060), (3, 60)]
+}
+
 const busy_chain = """
   {chain}
   contact deep sump at 0s for 5s every 1m until 9h
