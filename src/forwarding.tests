@@ -28,21 +28,24 @@ test "urgent messages go first, and then the oldest" {
   routine = [letter(1, 30), letter(2, 10), letter(3, 20)]
   urgent = [letter(4, 50, is_urgent: true), letter(5, 40, is_urgent: true)]
   forwarder = Forwarder.new()
-  expect forwarder.choose(party_holding(routine), chain(), 60) == [Choice { peer: relay, id: 2 }]
-  expect forwarder.choose(party_holding(routine[..] + urgent), chain(), 60)
+  expect forwarder.choose(party_holding(routine), chain(), 60).choices
+    == [Choice { peer: relay, id: 2 }]
+  expect forwarder.choose(party_holding(routine[..] + urgent), chain(), 60).choices
     == [Choice { peer: relay, id: 5 }]
 }
 
-test "nothing is offered between contacts" {
-  expect Forwarder.new().choose(party_holding([letter(1, 0)]), chain(), 10).is_empty()
+test "a node is silent until its next contact, and for good if no route is left" {
+  store = party_holding([letter(1, 0)])
+  expect Forwarder.new().choose(store, chain(), 10) == Turn { choices: [], next: 60 }
+  expect Forwarder.new().choose(store, chain(), 600) == Turn { choices: [], next: none }
 }
 
 test "each peer is only offered what's going its way" {
   var store = Store.new(relay, 4)
   expect store.post(letter(1, 0), :up)
   expect store.post(Message { id: 2, sender: top, recipient: party }, :down)
-  expect Forwarder.new().choose(store, chain(), 0) == [Choice { peer: party, id: 2 }]
-  expect Forwarder.new().choose(store, chain(), 5)
+  expect Forwarder.new().choose(store, chain(), 0).choices == [Choice { peer: party, id: 2 }]
+  expect Forwarder.new().choose(store, chain(), 5).choices
     == [Choice { peer: top, id: 1 }, Choice { peer: party, id: 2 }]
 }
 
@@ -51,8 +54,8 @@ test "a peer that has declined is sent one of its own messages, and then asked a
     party_holding([letter(1, 0, is_urgent: true), Message { ..letter(2, 0), recipient: relay }])
   var forwarder = Forwarder.new()
   forwarder.hear(relay, :no_room(1))
-  expect forwarder.choose(store, chain(), 1) == [Choice { peer: relay, id: 2 }]
-  expect forwarder.choose(store, chain(), 60) == [Choice { peer: relay, id: 2 }]
+  expect forwarder.choose(store, chain(), 1).choices == [Choice { peer: relay, id: 2 }]
+  expect forwarder.choose(store, chain(), 60).choices == [Choice { peer: relay, id: 2 }]
   forwarder.hear(relay, :delivered(2))
-  expect forwarder.choose(store, chain(), 61) == [Choice { peer: relay, id: 1 }]
+  expect forwarder.choose(store, chain(), 61).choices == [Choice { peer: relay, id: 1 }]
 }

@@ -14,7 +14,7 @@ import ./timetable { Timetable }
 // All kinds follow the same rules. They're listed in the order in which they're given depths.
 pub type Kind = surface | relay | party
 
-pub data Route { first_hop: NodeId, arrival: Seconds, turnarounds: Size }
+pub data Route { first_hop: NodeId, departure: Seconds, arrival: Seconds, turnarounds: Size }
 
 pub type Routes {
   pub readonly timetable: Timetable,
@@ -59,14 +59,14 @@ pub data Trip { holder: NodeId, heading: Heading, recipient: NodeId }
 // Of the routes with the fewest turnarounds, the one that arrives first. A hop takes one second.
 pub fn Routes.best(self, trip: Trip, now: Seconds) -> Route? {
   var search = Search { trip, reached: List<Reach?>.filled(@depths.size, none) }
-  search.reached[trip.holder] = Reach { first_hop: trip.holder, ready: now }
+  search.reached[trip.holder] = Reach { first_hop: trip.holder, departure: now, ready: now }
 
   var turnarounds: Size = 0
   if trip.heading is :up { _ = @sweep(edit search, :up) }
   loop {
     _ = @sweep(edit search, :down)
-    if search.reached[trip.recipient] is some(Reach { first_hop, ready }) {
-      return Route { first_hop, arrival: ready - 1, turnarounds }
+    if search.reached[trip.recipient] is some(Reach { first_hop, departure, ready }) {
+      return Route { first_hop, departure, arrival: ready - 1, turnarounds }
     }
 
     turnarounds += 1
@@ -75,7 +75,7 @@ pub fn Routes.best(self, trip: Trip, now: Seconds) -> Route? {
 }
 
 // The earliest that a message could be ready to leave a node, and the first hop on the way there.
-data Reach { first_hop: NodeId, ready: Seconds }
+data Reach { first_hop: NodeId, departure: Seconds, ready: Seconds }
 data Search { trip: Trip, reached: List<Reach?> }
 
 // Extends every route that has been found by any number of hops with this heading, and a last hop
@@ -92,8 +92,12 @@ fn Routes.sweep(self, edit search: Search, heading: Heading) -> Bool {
       departure = link.next_open(here.ready) else continue
       if search.reached[link.peer] is some(there) and there.ready <= departure + 1 { continue }
 
-      first_hop = if node == search.trip.holder { link.peer } else { here.first_hop }
-      search.reached[link.peer] = Reach { first_hop, ready: departure + 1 }
+      search.reached[link.peer] = if node == search.trip.holder {
+        Reach { first_hop: link.peer, departure, ready: departure + 1 }
+      } else {
+        Reach { ..here, ready: departure + 1 }
+      }
+
       is_improved = true
     }
   }

@@ -22,9 +22,9 @@ test "a message follows a moving party to where it will be next" {
     [once(1, 3, 10), once(1, 2, 20), once(2, 3, 30), once(1, 3, 90)],
   )
   trip = Trip { holder: 1, heading: :down, recipient: 3 }
-  expect routes.best(trip, 5) == Route { first_hop: 3, arrival: 10, turnarounds: 0 }
-  expect routes.best(trip, 11) == Route { first_hop: 2, arrival: 30, turnarounds: 0 }
-  expect routes.best(trip, 21) == Route { first_hop: 3, arrival: 90, turnarounds: 0 }
+  expect routes.best(trip, 5) == Route { first_hop: 3, departure: 10, arrival: 10, turnarounds: 0 }
+  expect routes.best(trip, 11) == Route { first_hop: 2, departure: 20, arrival: 30, turnarounds: 0 }
+  expect routes.best(trip, 21) == Route { first_hop: 3, departure: 90, arrival: 90, turnarounds: 0 }
   expect routes.best(trip, 91) is none
 }
 
@@ -34,8 +34,8 @@ test "a message only turns around when nothing else will get it there" {
     [once(0, 1, 0), once(1, 2, 20), once(1, 3, 30), once(2, 3, 50), once(1, 2, 60), once(1, 3, 70)],
   )
   trip = Trip { holder: 2, heading: :down, recipient: 3 }
-  expect routes.best(trip, 10) == Route { first_hop: 3, arrival: 50, turnarounds: 0 }
-  expect routes.best(trip, 51) == Route { first_hop: 1, arrival: 70, turnarounds: 1 }
+  expect routes.best(trip, 10) == Route { first_hop: 3, departure: 50, arrival: 50, turnarounds: 0 }
+  expect routes.best(trip, 51) == Route { first_hop: 1, departure: 60, arrival: 70, turnarounds: 1 }
 }
 
 type Node = Int where 0 <= it <= 4

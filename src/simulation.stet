@@ -42,7 +42,7 @@ type Station {
   forwarder: Forwarder = Forwarder.new(),
   // Messages that have been written, and that their authors keep until the node can save them.
   unsaved: Heap<Message> = Heap(),
-  has_turn_scheduled: Bool = false,
+  next_turn: Seconds? = none,
   down_until: Seconds = 0,
 }
 
@@ -145,21 +145,24 @@ fn Simulation.post_unsaved(edit self, node: NodeId) {
   }
 }
 
-fn Simulation.schedule_turn(edit self, node: NodeId, earliest: Seconds) {
-  if @stations[node].has_turn_scheduled or @network.stores[node].held.is_empty() { return }
-  time = @routes.timetable.next_open(node, earliest) else return
-  @stations[node].has_turn_scheduled = true
+fn Simulation.schedule_turn(edit self, node: NodeId, time: Seconds) {
+  if @network.stores[node].held.is_empty() { return }
+  if @stations[node].next_turn is some(planned) and planned <= time { return }
+  @stations[node].next_turn = time
   @schedule(time, :turn(node))
 }
 
 fn Simulation.take_turn(edit self, node: NodeId) {
-  @stations[node].has_turn_scheduled = false
+  if @stations[node].next_turn != @now { return }  // This turn was replaced by an earlier one.
+  @stations[node].next_turn = none
   if @is_down(node) { return }
-  for choice in @stations[node].forwarder.choose(@network.stores[node], @routes, @now) {
+
+  turn = @stations[node].forwarder.choose(@network.stores[node], @routes, @now)
+  for choice in turn.choices {
     @transmit(@network.offer(node, choice.peer, choice.id, @routes.heading(node, choice.peer)))
   }
 
-  @schedule_turn(node, @now + 1)
+  if turn.next is some(time) { @schedule_turn(node, time) }
 }
 
 // What has been delayed still arrives after its contact has ended, though no reply can then be

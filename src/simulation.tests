@@ -111,6 +111,17 @@ test "a declined message doesn't use up every short contact with a full relay" {
   expect simulation.arrivals() == [(1, 1000), (2, 1060), (3, 60)]
 }
 
+test "a permanent contact costs nothing while there's nothing to send over it" {
+  simulation = run_text("""
+    {chain}
+    contact sump top at 0s for 1000000d
+    contact deep sump at 900000d for 1s
+    message top deep at 0s: hello
+    message top deep at 0s: this one is left with no route
+    """)
+  expect simulation.arrivals() == [(1, 900_000 * 24 * 60 * 60)]
+}
+
 const busy_chain = """
   {chain}
   contact deep sump at 0s for 5s every 1m until 9h

@@ -74,8 +74,3 @@ pub fn Timetable.open_window(self, node: NodeId, peer: NodeId, now: Seconds) -> 
   window = try link.next_window(now)
   if window.start <= now { window } else { none }
 }
-
-// The first second, from `now` on, in which the node is in contact with anyone.
-pub fn Timetable.next_open(self, node: NodeId, now: Seconds) -> Seconds? {
-  @links[node].filter_map(link => link.next_open(now)).min()
-}

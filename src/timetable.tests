@@ -1,3 +1,7 @@
+fn Timetable.next_open(self, node: NodeId, now: Seconds) -> Seconds? {
+  (try @links_of(node).first()).next_open(now)
+}
+
 test "a repeating contact is open from each start up to its end" {
   contact = Contact { ends: (0, 1), start: 100, length: 5, period: 60, count: 2 }
   timetable = Timetable.new(3, [contact])
