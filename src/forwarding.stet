@@ -12,33 +12,60 @@ pub data Choice { peer: NodeId, id: MessageId }
 pub data Turn { choices: List<Choice>, next: Seconds? }
 
 // What a node remembers of its peers. This is lost in a crash, and no message's safety rests on it.
-pub type Forwarder { just_declined: Set<NodeId> }
+pub type Forwarder { just_declined: Set<NodeId>, stalls: Map<NodeId, Stall> }
 
-pub fn Forwarder.new() -> Forwarder { Forwarder { just_declined: Set() } }
+// The first and the latest of a run of offers to one peer, none of which it has accepted.
+data Stall { first: Seconds, latest: Seconds }
+
+pub fn Forwarder.new() -> Forwarder { Forwarder { just_declined: Set(), stalls: Map() } }
 
 pub fn Forwarder.hear(edit self, peer: NodeId, answer: Answer) {
   match answer {
     :no_room(_) => @just_declined.add(peer)
-    :saved(_, _) | :delivered(_) => @just_declined.swap_remove(peer)
+    :saved(_, _) | :delivered(_) => {
+      @just_declined.swap_remove(peer)
+      @stalls.swap_remove(peer)
+    }
   }
 }
 
 // Chooses at most one message for each peer, of those whose routes leave this second.
-pub fn Forwarder.choose(self, store: Store, routes: Routes, now: Seconds) -> Turn {
-  var queues = Map<NodeId, List<read Message>>(), by_trip = Map<Trip, Route?>()
+pub fn Forwarder.choose(edit self, store: Store, routes: Routes, now: Seconds) -> Turn {
+  var queues = Map<NodeId, List<read Message>>(), by_trip = Map<Trip, List<Route>>()
   var next: Seconds? = none
   for _, custody in store.held {
     trip = trip_of(store.owner, custody)
-    route = by_trip.get_or_insert_by(trip, () => routes.best(trip, now)) else continue
-    if route.departure == now {
-      queues.get_or_insert(route.first_hop, []).push(custody.message)
-    }
+    for route in by_trip.get_or_insert_by(trip, () => @usable_routes(routes, trip, now)) {
+      if route.departure == now {
+        queues.get_or_insert(route.first_hop, []).push(custody.message)
+      }
 
-    next_try = max(route.departure, now + 1)
-    next = min(next else next_try, next_try)
+      next_try = max(route.departure, now + 1)
+      next = min(next else next_try, next_try)
+    }
   }
 
-  Turn { choices: queues.filter_map((peer, queue) => @first_for(peer, queue)), next }
+  choices = queues.filter_map((peer, queue) => @first_for(peer, queue))
+  for choice in choices {
+    @stalls.get_or_insert(choice.peer, Stall { first: now, latest: now }).latest = now
+  }
+
+  Turn { choices, next }
+}
+
+// The best route, and a detour if that starts with a peer that's silent or full. A node guesses
+// that a stall will go on for as long again as it has lasted, so one missed contact doesn't send a
+// message the long way round. It keeps trying the best route too, and uses whichever accepts first.
+fn Forwarder.usable_routes(self, routes: Routes, trip: Trip, now: Seconds) -> List<Route> {
+  best = routes.best(trip, now) else return []
+  if not @stalls.has(best.first_hop) { return [best] }
+
+  not_before = Map.of_pairs(@stalls.map((peer, stall) => (peer, now + stall.latest - stall.first)))
+  detour = routes.best(trip, now, not_before) else return [best]
+
+  // An extra turnaround could jam the relays on the detour.
+  is_usable = detour.first_hop != best.first_hop and detour.turnarounds == best.turnarounds
+  if is_usable { [best, detour] } else { [best] }
 }
 
 // After each refusal, one message for the peer itself goes first, since that needs no slot. This

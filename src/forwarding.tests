@@ -24,28 +24,31 @@ fn letter(id: MessageId, written: Seconds, is_urgent: Bool = false) -> Message {
   Message { id, sender: party, recipient: top, written, is_urgent }
 }
 
+fn first_turn(store: Store, now: Seconds) -> Turn {
+  var forwarder = Forwarder.new()
+  forwarder.choose(store, chain(), now)
+}
+
 test "urgent messages go first, and then the oldest" {
   routine = [letter(1, 30), letter(2, 10), letter(3, 20)]
   urgent = [letter(4, 50, is_urgent: true), letter(5, 40, is_urgent: true)]
-  forwarder = Forwarder.new()
-  expect forwarder.choose(party_holding(routine), chain(), 60).choices
-    == [Choice { peer: relay, id: 2 }]
-  expect forwarder.choose(party_holding(routine[..] + urgent), chain(), 60).choices
+  expect first_turn(party_holding(routine), 60).choices == [Choice { peer: relay, id: 2 }]
+  expect first_turn(party_holding(routine[..] + urgent), 60).choices
     == [Choice { peer: relay, id: 5 }]
 }
 
 test "a node is silent until its next contact, and for good if no route is left" {
   store = party_holding([letter(1, 0)])
-  expect Forwarder.new().choose(store, chain(), 10) == Turn { choices: [], next: 60 }
-  expect Forwarder.new().choose(store, chain(), 600) == Turn { choices: [], next: none }
+  expect first_turn(store, 10) == Turn { choices: [], next: 60 }
+  expect first_turn(store, 600) == Turn { choices: [], next: none }
 }
 
 test "each peer is only offered what's going its way" {
   var store = Store.new(relay, 4)
   expect store.post(letter(1, 0), :up)
   expect store.post(Message { id: 2, sender: top, recipient: party }, :down)
-  expect Forwarder.new().choose(store, chain(), 0).choices == [Choice { peer: party, id: 2 }]
-  expect Forwarder.new().choose(store, chain(), 5).choices
+  expect first_turn(store, 0).choices == [Choice { peer: party, id: 2 }]
+  expect first_turn(store, 5).choices
     == [Choice { peer: top, id: 1 }, Choice { peer: party, id: 2 }]
 }
 

@@ -57,8 +57,14 @@ pub fn Routes.first_heading(self, sender: NodeId) -> Heading {
 pub data Trip { holder: NodeId, heading: Heading, recipient: NodeId }
 
 // Of the routes with the fewest turnarounds, the one that arrives first. A hop takes one second.
-pub fn Routes.best(self, trip: Trip, now: Seconds) -> Route? {
-  var search = Search { trip, reached: List<Reach?>.filled(@depths.size, none) }
+// `not_before` names peers that the holder doesn't expect to get through to until a later time.
+pub fn Routes.best(
+  self,
+  trip: Trip,
+  now: Seconds,
+  not_before: Map<NodeId, Seconds> = Map(),
+) -> Route? {
+  var search = Search { trip, not_before, reached: List<Reach?>.filled(@depths.size, none) }
   search.reached[trip.holder] = Reach { first_hop: trip.holder, departure: now, ready: now }
 
   var turnarounds: Size = 0
@@ -76,7 +82,7 @@ pub fn Routes.best(self, trip: Trip, now: Seconds) -> Route? {
 
 // The earliest that a message could be ready to leave a node, and the first hop on the way there.
 data Reach { first_hop: NodeId, departure: Seconds, ready: Seconds }
-data Search { trip: Trip, reached: List<Reach?> }
+data Search { trip: Trip, not_before: read Map<NodeId, Seconds>, reached: List<Reach?> }
 
 // Extends every route that has been found by any number of hops with this heading, and a last hop
 // with either. Returns whether that reached any node sooner than before.
@@ -89,10 +95,12 @@ fn Routes.sweep(self, edit search: Search, heading: Heading) -> Bool {
 
     for link in @timetable.links_of(node) {
       if @heading(node, link.peer) != heading and link.peer != search.trip.recipient { continue }
-      departure = link.next_open(here.ready) else continue
+      is_first_hop = node == search.trip.holder
+      not_before = if is_first_hop { search.not_before.get(link.peer) } else { none }
+      departure = link.next_open(max(here.ready, not_before else here.ready)) else continue
       if search.reached[link.peer] is some(there) and there.ready <= departure + 1 { continue }
 
-      search.reached[link.peer] = if node == search.trip.holder {
+      search.reached[link.peer] = if is_first_hop {
         Reach { first_hop: link.peer, departure, ready: departure + 1 }
       } else {
         Reach { ..here, ready: departure + 1 }

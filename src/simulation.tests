@@ -122,6 +122,28 @@ test "a permanent contact costs nothing while there's nothing to send over it" {
   expect simulation.arrivals() == [(1, 900_000 * 24 * 60 * 60)]
 }
 
+// The party can reach the surface in 10 seconds by one relay, or in 500 by the other.
+const two_ways = """
+  surface top slots 4
+  relay quick slots 2
+  relay slow slots 2
+  party deep slots 4
+  contact deep quick at 0s for 2s every 100s until 1d
+  contact quick top at 10s for 2s every 100s until 1d
+  contact deep slow at 50s for 2s every 100s until 1d
+  contact slow top at 550s for 2s every 1000s until 1d
+  message deep top at 0s: hello
+
+  """
+
+test "one missed contact doesn't send a message the long way round" {
+  expect run_text(two_ways + "crash quick at 0s for 50s").arrivals() == [(1, 110)]
+}
+
+test "a message goes round a relay that stays down" {
+  expect run_text(two_ways + "crash quick at 0s for 2d").arrivals() == [(1, 550)]
+}
+
 const busy_chain = """
   {chain}
   contact deep sump at 0s for 5s every 1m until 9h
