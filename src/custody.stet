@@ -65,6 +65,8 @@ pub spec fn Store.keeps_all_of(self, earlier: Store) -> Bool {
     and every id, custody in earlier.held { @held.get(id) is some(now) and now.hop >= custody.hop }
 }
 
+pub fn Store.has(self, id: MessageId) -> Bool { @held.has(id) or @inbox.has(id) }
+
 pub fn count_heading(held: Map<MessageId, Custody>, heading: Heading) -> Int {
   held.count((_, custody) => custody.heading == heading)
 }

@@ -3,10 +3,11 @@
 // Reads an organizer's plan, runs it on a simulated network, and prints what arrived.
 import cli
 import io
+import printf
 import system
 import ./elapsed
 import ./message { Seconds }
-import ./plan
+import ./plan { Plan }
 import ./report
 import ./simulation { Simulation }
 
@@ -15,6 +16,7 @@ data Options {
   plan: cli.File?,  // the plan, which is read from standard input if it's left out
   until: Text?,     // stop at this time, such as 1d2h30m
   seed: Int = 1,    // choose a different run of luck
+  log: Bool,        // print every event before the report
 }
 
 Options is cli.Cli { plan as "PLAN", until as "--until TIME" }
@@ -26,6 +28,20 @@ fn parse_until(option: Text?) -> Seconds? {
     else fail cli.invalid("relay", "--until needs {system.unquoted_line(elapsed.expected_form)}")
 }
 
+fn run(parsed: Plan, until: Seconds?, options: Options) {
+  var simulation = Simulation.new(parsed, options.seed)
+  io.with_stdout(print => {
+    simulation.run(until, event => {
+      if options.log {
+        print("{printf.replace_control_chars(event.line(parsed.nodes))}\n")
+      }
+    })
+
+    if options.log { print("\n") }
+    print(report.render(simulation))
+  })
+}
+
 fn main() -> u8 {
   options = cli.read<Options>("relay") catch e { return cli.report(e) }
   until = parse_until(options.until) catch e { return cli.report(e) }
@@ -35,9 +51,7 @@ fn main() -> u8 {
     return io.report(1, "relay: line {mistake.line_number}: {problem}")
   }
 
-  var simulation = Simulation.new(parsed, options.seed)
-  simulation.run(until)
-  io.write_stdout(report.render(simulation)) catch e {
+  run(parsed, until, options) catch e {
     return io.report(3, "relay: the output is incomplete: {e}")
   }
 

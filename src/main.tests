@@ -107,3 +107,43 @@ test "the report marks a node that's down" with scenarios {
     expect result.stdout.contains("deep (down)  2/3   #1, #2\n")
   })
 }
+
+test "--log tells each message's story before the report" with scenarios {
+  input = """
+    surface top slots 2
+    relay sump slots 2
+    party deep slots 3
+    contact deep sump at 1m for 2s
+    contact sump top at 2m for 2s
+    crash top at 90s for 31s
+    message deep top at 5s: one
+    message deep top at 6s: two
+    """
+  expected = """
+    5s          deep is handed #1 by its author
+    5s          deep saves #1
+    6s          deep is handed #2 by its author
+    6s          deep saves #2
+    1m          deep offers #1 to sump
+    1m          sump saves #1 from deep
+    1m          sump sends deep its acknowledgment of #1
+    1m          deep hears sump's acknowledgment of #1, and drops its copy
+    1m1s        deep offers #2 to sump
+    1m1s        sump has no room for #2 from deep
+    1m1s        sump sends deep its refusal of #2
+    1m1s        deep hears sump's refusal of #2
+    1m30s       top crashes, and is down until 2m1s
+    2m          sump offers #1 to top
+    2m          top misses a transmission from sump
+    2m1s        top restarts
+    2m1s        sump offers #1 to top
+    2m1s        top receives #1 from sump
+    2m1s        top sends sump its acknowledgment of #1
+    2m1s        sump hears top's acknowledgment of #1, and drops its copy
+    """
+  with_tool(() => {
+    report_text = run_command("", input: input).stdout
+    expect run_command("--log", input: input)
+      == CommandResult { stdout: "{expected}\n\n{report_text}" }
+  })
+}

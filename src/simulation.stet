@@ -2,11 +2,12 @@
 //
 // Every change to a store goes through `Network`, so nothing here can lose a message.
 import random { Rng }
+import ./events { Action, Event }
 import ./forwarding { Forwarder }
 import ./message { Message, NodeId, Seconds }
-import ./network { Network, Ticket }
+import ./network { Network, Reaction, Ticket }
 import ./plan { Plan }
-import ./radio { Radio }
+import ./radio { Fate, Radio }
 import ./routes { Routes }
 import ./timetable { Timetable }
 
@@ -43,7 +44,7 @@ type Station {
   // Messages that have been written, and that their authors keep until the node can save them.
   unsaved: Heap<Message> = Heap(),
   next_turn: Seconds? = none,
-  down_until: Seconds = 0,
+  down_until: Seconds? = none,
 }
 
 pub type Simulation {
@@ -57,6 +58,7 @@ pub type Simulation {
   pub readonly crash_count: Int = 0,
   agenda: Heap<Scheduled> = Heap(),
   scheduled_count: Int = 0,
+  latest_events: List<Event> = [],
 }
 
 // The same plan and seed always give the same run.
@@ -84,15 +86,20 @@ pub fn Simulation.new(plan: Plan, seed: Int) -> Simulation {
 }
 
 // Runs to the end of the second `until`, or if that's none, until nothing more can happen.
-pub fn Simulation.run(edit self, until: Seconds? = none) {
-  while @agenda.peek() is some(next) and next.time <= (until else next.time) { _ = @step() }
+pub fn Simulation.run<E>(edit self, until: Seconds?, observe: fn(Event) fails E) {
+  while @agenda.peek() is some(next) and next.time <= (until else next.time) {
+    _ = @step()
+    for event in @latest_events { observe(event) }
+  }
+
   @now = until else @now
 }
 
 // Does the next thing that's due. Returns false if there's nothing left.
-pub fn Simulation.step(edit self) -> Bool {
+fn Simulation.step(edit self) -> Bool {
   Scheduled { time, task, .. } = @agenda.pop(runs_before) else return false
   @now = time
+  @latest_events.clear()
   match task {
     :crash(node, downtime) => @crash(node, downtime)
     :restart(node) => @restart(node)
@@ -109,11 +116,15 @@ pub fn Simulation.unsaved_at(self, node: NodeId) -> [Message] {
   @stations[node].unsaved.unordered()
 }
 
-pub fn Simulation.is_down(self, node: NodeId) -> Bool { @now < @stations[node].down_until }
+pub fn Simulation.is_down(self, node: NodeId) -> Bool { @stations[node].down_until is not none }
 
 fn Simulation.schedule(edit self, time: Seconds, take task: Task) {
   @agenda.push(Scheduled { time, sequence: @scheduled_count, task }, runs_before)
   @scheduled_count += 1
+}
+
+fn Simulation.record(edit self, node: NodeId, action: Action) {
+  @latest_events.push(Event { time: @now, node, action })
 }
 
 // A crash leaves the store as it is, and wipes the rest of the node's memory.
@@ -121,17 +132,22 @@ fn Simulation.crash(edit self, node: NodeId, downtime: Seconds) {
   @crash_count += 1
   edit station = @stations[node]
   station.forwarder = Forwarder.new()
-  station.down_until = max(station.down_until, @now + downtime)
-  @schedule(@now + downtime, :restart(node))
+  until = max(station.down_until else @now, @now + downtime)
+  station.down_until = until
+  @record(node, :crashed(until))
+  @schedule(until, :restart(node))
 }
 
 fn Simulation.restart(edit self, node: NodeId) {
-  if @is_down(node) { return }  // Another crash overlaps this one.
+  if @stations[node].down_until != @now { return }  // Another crash overlaps this one.
+  @stations[node].down_until = none
+  @record(node, :restarted)
   @post_unsaved(node)
   @schedule_turn(node, @now)
 }
 
 fn Simulation.write(edit self, message: Message) {
+  @record(message.sender, :wrote(message.id))
   @stations[message.sender].unsaved.push(message, is_more_pressing)
   if @is_down(message.sender) { return }
   @post_unsaved(message.sender)
@@ -141,6 +157,7 @@ fn Simulation.write(edit self, message: Message) {
 fn Simulation.post_unsaved(edit self, node: NodeId) {
   while @stations[node].unsaved.peek() is some(message) {
     if not @network.post(message, @routes.first_heading(node)) { return }
+    @record(node, :posted(message.id))
     @stations[node].unsaved.pop(is_more_pressing)
   }
 }
@@ -159,7 +176,8 @@ fn Simulation.take_turn(edit self, node: NodeId) {
 
   turn = @stations[node].forwarder.choose(@network.stores[node], @routes, @now)
   for choice in turn.choices {
-    @transmit(@network.offer(node, choice.peer, choice.id, @routes.heading(node, choice.peer)))
+    ticket = @network.offer(node, choice.peer, choice.id, @routes.heading(node, choice.peer))
+    @record(node, :offered(choice.id, choice.peer, @transmit(ticket)))
   }
 
   if turn.next is some(time) { @schedule_turn(node, time) }
@@ -167,9 +185,10 @@ fn Simulation.take_turn(edit self, node: NodeId) {
 
 // What has been delayed still arrives after its contact has ended, though no reply can then be
 // sent.
-fn Simulation.transmit(edit self, ticket: Ticket) {
+fn Simulation.transmit(edit self, ticket: Ticket) -> Fate {
   (from, to) = (@network.air[ticket].from, @network.air[ticket].to)
-  match @radio.carry(@routes.timetable, from, to, @now) {
+  fate = @radio.carry(@routes.timetable, from, to, @now)
+  match fate {
     :out_of_contact | :lost => @network.lose(ticket)
     :carried(delay, repeat_after) => {
       @schedule(@now + delay, :arrive(ticket))
@@ -178,13 +197,15 @@ fn Simulation.transmit(edit self, ticket: Ticket) {
       }
     }
   }
+
+  fate
 }
 
 // A node that crashes here does so either before it saves anything, or between saving and replying.
 fn Simulation.arrive(edit self, ticket: Ticket) {
   node = @network.air[ticket].to
   if @is_down(node) {
-    @network.lose(ticket)
+    @miss(ticket)
     return
   }
 
@@ -195,18 +216,23 @@ fn Simulation.arrive(edit self, ticket: Ticket) {
 
   is_saved_first = @crash_rng.chance(0.5)
   if not is_saved_first {
-    @network.lose(ticket)
-  } else if @network.arrive(ticket, @now) is :answered(_, reply) {
+    @miss(ticket)
+  } else if @update_store(ticket) is :answered(_, reply) {
     @network.lose(reply)
   }
 
   @crash(node, downtime)
 }
 
+fn Simulation.miss(edit self, ticket: Ticket) {
+  @record(@network.air[ticket].to, :missed(@network.air[ticket].from))
+  @network.lose(ticket)
+}
+
 fn Simulation.receive(edit self, ticket: Ticket) {
   (peer, node) = (@network.air[ticket].from, @network.air[ticket].to)
-  match @network.arrive(ticket, @now) {
-    :answered(_, reply) => @transmit(reply)
+  match @update_store(ticket) {
+    :answered(answer, reply) => @record(node, :answered(answer, peer, @transmit(reply)))
     :heard(answer, _) => {
       @stations[node].forwarder.hear(peer, answer)
       @post_unsaved(node)
@@ -214,4 +240,17 @@ fn Simulation.receive(edit self, ticket: Ticket) {
   }
 
   @schedule_turn(node, @now + 1)
+}
+
+fn Simulation.update_store(edit self, ticket: Ticket) -> Reaction {
+  (peer, node) = (@network.air[ticket].from, @network.air[ticket].to)
+  is_known =
+    @network.air[ticket].frame is :offer(offer) and @network.stores[node].has(offer.message.id)
+  reaction = @network.arrive(ticket, @now)
+  @record(node, match reaction {
+    :answered(answer, _) => :considered(answer, peer, is_known)
+    :heard(answer, is_released) => :heard(answer, peer, is_released)
+  })
+
+  reaction
 }

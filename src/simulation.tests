@@ -1,8 +1,12 @@
 import ./message { MessageId }
 
+fn Simulation.run_quietly(edit self, until: Seconds? = none) {
+  @run(until, _ => {})
+}
+
 fn run_text(text: Str, seed: Int = 1) -> Simulation {
   var simulation = Simulation.new(plan.parse(text), seed)
-  simulation.run()
+  simulation.run_quietly()
   simulation
 }
 
@@ -54,9 +58,9 @@ test "messages wait with their author until there's room, and then urgent ones g
       """),
     seed: 1,
   )
-  simulation.run(until: 99)
+  simulation.run_quietly(until: 99)
   expect simulation.unsaved_at(1).size == 2
-  simulation.run()
+  simulation.run_quietly()
   expect simulation.arrivals() == [(1, 100), (2, 102), (3, 101)]
 }
 
@@ -187,6 +191,21 @@ test "a message that's written while its node is down is saved when that restart
   expect simulation.arrivals() == [(1, 30)]
 }
 
+test "a node restarts once, before it saves what was written in that second" {
+  var actions = List<Action>()
+  var simulation = Simulation.new(
+    plan.parse("""
+      {chain}
+      crash deep at 0s for 9s
+      crash deep at 4s for 5s
+      message deep top at 9s: hello
+      """),
+    seed: 1,
+  )
+  simulation.run(none, event => actions.push(event.action))
+  expect actions == [:crashed(9), :crashed(9), :wrote(1), :restarted, :posted(1)]
+}
+
 test "a crash between saving and replying leaves both nodes with a copy" {
   var copy_counts = Set<Int>()
   for seed in 0..20 {
@@ -198,7 +217,7 @@ test "a crash between saving and replying leaves both nodes with a copy" {
       crashes 100% up to 1s
       """
     var simulation = Simulation.new(plan.parse(text), seed)
-    simulation.run(until: 10)
+    simulation.run_quietly(until: 10)
     expect simulation.network.stores[2].held.has(1)
     copy_counts.add(simulation.network.stores.count(store => store.held.has(1)))
   }
@@ -279,6 +298,46 @@ test "with no faults or traffic, a message arrives just when its route says" (se
   heading = simulation.routes.first_heading(message.sender)
   trip = routes.Trip { holder: message.sender, heading, recipient: message.recipient }
   route = simulation.routes.best(trip, message.written) else panic("the cave is connected")
-  simulation.run()
+  simulation.run_quietly()
   expect simulation.arrivals() == [(1, route.arrival)] and route.turnarounds == 0
+}
+
+// This follows custody as the spec words it, from the events alone, and knows nothing of hops.
+test "the log shows that every copy was dropped only after its peer had saved one" (seed: u32) {
+  set_time_limit(120s)
+  var rng = random.new(seed)
+  text = random_cave(edit rng) + random_faults(edit rng)
+  var holding = Set<(NodeId, MessageId)>(), ever_saved = Set<(NodeId, MessageId)>()
+  var seen = List<MessageId>(), down = Set<NodeId>()
+  cave = plan.parse(text)
+  var simulation = Simulation.new(cave, seed)
+  simulation.run(none, event => {
+    node = event.node
+    if down.has(node) {
+      expect event.action is :wrote(_) | :missed(_) | :crashed(_) | :restarted
+    }
+
+    match event.action {
+      :posted(id) | :considered(:saved(id, _), _, false) => {
+        expect holding.count(((holder, _)) => holder == node) < cave.nodes[node].slots
+        expect holding.add((node, id))
+        ever_saved.add((node, id))
+      }
+      :considered(:delivered(id), _, false) => {
+        expect cave.messages[id - 1].recipient == node
+        seen.push(id)
+        ever_saved.add((node, id))
+      }
+      :heard(answer, peer, true) => {
+        id = answer.id()
+        expect peer != node and ever_saved.has((peer, id)) and holding.swap_remove((node, id))
+        expect seen.has(id) or holding.any(((_, held)) => held == id)
+      }
+      :crashed(_) => down.add(node)
+      :restarted => down.swap_remove(node)
+      else => {}
+    }
+  })
+
+  expect seen.sorted() == cave.messages.map(message => message.id) and holding.is_empty()
 }
