@@ -73,11 +73,15 @@ pub fn count_heading(held: Map<MessageId, Custody>, heading: Heading) -> Int {
 
 // If two neighbors filled up with messages for each other, neither could ever move one. So one slot
 // is kept for each heading, and messages that are going up never have to wait for those going down.
+pub fn Store.room(self, heading: Heading) -> Int {
+  min(@slots - @held.size, @slots - 1 - count_heading(@held, heading))
+}
+
 pub fn Store.has_room(self, heading: Heading) -> Bool {
   // There's always room for a heading that the store holds nothing of.
   claim if every _, custody in @held { custody.heading != heading } { result }
 
-  @held.size < @slots and count_heading(@held, heading) < @slots - 1
+  @room(heading) > 0
 }
 
 // Takes custody of a message that was written at this node. Returns false if there's no room.

@@ -77,6 +77,14 @@ fn Forwarder.first_for(self, peer: NodeId, queue: [read Message]) -> Choice? {
   Choice { peer, id: first.id }
 }
 
+// A message with no route would keep its slot for good. So a node doesn't give its last one to such
+// a message of its own, or it could never send anything again.
+pub fn would_clog(store: Store, routes: Routes, message: Message, now: Seconds) -> Bool {
+  heading = routes.first_heading(store.owner)
+  trip = Trip { holder: store.owner, heading, recipient: message.recipient }
+  store.room(heading) == 1 and routes.best(trip, now) is none
+}
+
 // Sorts urgent messages first, and then older ones.
 pub fn precedence(message: Message) -> (Bool, Seconds, MessageId) {
   (not message.is_urgent, message.written, message.id)

@@ -43,6 +43,7 @@ type Station {
   forwarder: Forwarder = Forwarder.new(),
   // Messages that have been written, and that their authors keep until the node can save them.
   unsaved: Heap<Message> = Heap(),
+  turned_away: List<Message> = [],  // These stay with their authors, as they have no route.
   next_turn: Seconds? = none,
   down_until: Seconds? = none,
 }
@@ -112,8 +113,8 @@ fn Simulation.step(edit self) -> Bool {
 }
 
 // The messages that have been written at this node, and that it hasn't been able to save.
-pub fn Simulation.unsaved_at(self, node: NodeId) -> [Message] {
-  @stations[node].unsaved.unordered()
+pub fn Simulation.unsaved_at(self, node: NodeId) -> List<Message> {
+  @stations[node].unsaved.unordered() + @stations[node].turned_away
 }
 
 pub fn Simulation.is_down(self, node: NodeId) -> Bool { @stations[node].down_until is not none }
@@ -156,8 +157,14 @@ fn Simulation.write(edit self, message: Message) {
 
 fn Simulation.post_unsaved(edit self, node: NodeId) {
   while @stations[node].unsaved.peek() is some(message) {
-    if not @network.post(message, @routes.first_heading(node)) { return }
-    @record(node, :posted(message.id))
+    if forwarding.would_clog(@network.stores[node], @routes, message, @now) {
+      @stations[node].turned_away.push(message)
+    } else if @network.post(message, @routes.first_heading(node)) {
+      @record(node, :posted(message.id))
+    } else {
+      return
+    }
+
     @stations[node].unsaved.pop(is_more_pressing)
   }
 }

@@ -148,6 +148,17 @@ test "a message goes round a relay that stays down" {
   expect run_text(two_ways + "crash quick at 0s for 2d").arrivals() == [(1, 550)]
 }
 
+test "messages that have no route don't stop their node from sending others" {
+  simulation = run_text("""
+    {chain}
+    contact top sump at 100s for 9s
+    {"message top deep at 0s urgent: where are you?\n".repeat(5)}
+    message top sump at 10s: hello
+    """)
+  expect simulation.arrivals() == [(6, 100)]
+  expect simulation.network.stores[0].held.size == 2 and simulation.unsaved_at(0).size == 3
+}
+
 const busy_chain = """
   {chain}
   contact deep sump at 0s for 5s every 1m until 9h
