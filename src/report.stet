@@ -23,7 +23,7 @@ pub fn render(simulation: Simulation) -> Text {
   }
 
   total = simulation.plan.messages.size.with_noun("message", "messages")
-  "By {elapsed.format(simulation.now)}, {arrived.size} of {total} arrived.\n"
+  "By {elapsed.format(simulation.now)}, {arrived.size.with_commas()} of {total} arrived.\n"
     + section("Arrived", ["#", "From", "To", "Written", "Arrived", "Text"], arrived)
     + section("Not arrived", ["#", "From", "To", "Written", "Where", "Text"], pending)
     + section("Stores", ["Node", "Used", "Holds"], store_rows(simulation))
@@ -91,7 +91,12 @@ fn section(title: Str, take headings: List<Text>, rows: [List<Text>]) -> Text {
 
 fn fault_summary(simulation: Simulation) -> Text {
   tally = simulation.radio.tally
-  "\n{tally.sent.with_noun("transmission", "transmissions")}: {tally.lost} lost, "
-    + "{tally.out_of_contact} out of contact, {tally.delayed} delayed, {tally.repeated} repeated. "
-    + "{simulation.crash_count.with_noun("crash", "crashes")}.\n"
+  faults = [
+    "{tally.lost.with_commas()} lost",
+    "{tally.out_of_contact.with_commas()} out of contact",
+    "{tally.delayed.with_commas()} delayed",
+    "{tally.repeated.with_commas()} repeated",
+  ]
+  crashes = simulation.crash_count.with_noun("crash", "crashes")
+  "\n{tally.sent.with_noun("transmission", "transmissions")}: {faults.join(", ")}. {crashes}.\n"
 }
