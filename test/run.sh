@@ -1,0 +1,40 @@
+#!/bin/sh
+# Runs the built program, $PROGRAM, on the example plan and on a large one. It starts in an empty
+# folder.
+set -eu
+
+example="$(dirname "$0")/../examples/flood.plan"
+
+expect_text() {
+  grep -qF -- "$2" "$1" || { echo "expected '$2' in $1, but got: $(head -20 "$1")"; exit 1; }
+}
+
+"$PROGRAM" "$example" > out
+expect_text out '5 of 6 messages arrived.'
+expect_text out 'held by survey (no route)'
+
+# The recipient sees a message once, however often it's offered.
+"$PROGRAM" "$example" --log > log
+expect_text log 'top has already received #1'
+[ "$(grep -c 'top receives #1 ' log)" = 1 ]
+
+code=0
+echo 'relay sump slots 1' | "$PROGRAM" 2> err || code=$?
+[ "$code" = 1 ]
+expect_text err 'line 1: a node needs at least 2 slots'
+
+# A chain of 30 relays with the smallest stores, busy in both directions, with every fault.
+awk 'BEGIN {
+  print "surface n0 slots 8"
+  for (i = 1; i <= 30; i++) print "relay n" i " slots 2"
+  print "party n31 slots 8"
+  for (i = 1; i <= 31; i++) print "contact n" i - 1 " n" i " at " i * 7 "s for 4s every 5m until 365d"
+  for (i = 0; i < 1000; i++) {
+    print "message n0 n31 at " i * 20 "m: down " i
+    print "message n31 n0 at " i * 20 "m" (i % 9 ? "" : " urgent") ": up " i
+  }
+  print "loss 20%\ndelays 10% up to 5m\nrepeats 5% up to 1h\ncuts 25%\ncrashes 1% up to 10m"
+}' > large.plan
+"$PROGRAM" large.plan > out
+expect_text out '2,000 of 2,000 messages arrived.'
+[ "$(grep -c ' nothing$' out)" = 32 ]
