@@ -78,6 +78,11 @@ pub fn Store.room(self, heading: Heading) -> Int {
 }
 
 pub fn Store.has_room(self, heading: Heading) -> Bool {
+  // There's room unless the store is full, or the message would leave it all one heading and full.
+  claim result
+    == (@held.size < @slots
+      and (@held.size + 1 < @slots or any _, custody in @held { custody.heading != heading }))
+
   // There's always room for a heading that the store holds nothing of.
   claim if every _, custody in @held { custody.heading != heading } { result }
 

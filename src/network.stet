@@ -68,6 +68,7 @@ pub fn Network.new(slots: [Slots]) -> Network {
 
 // Gives a new message to its sender's node. Returns false if that has no room for it.
 pub fn Network.post(edit self, message: Message, heading: Heading) -> Bool {
+  claim result == (old @stores)[message.sender].has_room(heading)
   claim if result { is_kept(@stores, message.id, 0) }
 
   @stores[message.sender].post(message, heading)
