@@ -9,6 +9,9 @@
   message is to have it added to the inbox, which is one atomic write.
 - **What if the sender's own node is full, or down?** The message waits with its author, and isn't in
   anyone's custody until the node saves it.
+- **Should a message that can never arrive keep its slot?** Here it does, since custody can't be given
+  up. If a party misses its last contact, its mail can fill a relay in one direction for good. The
+  other direction stays open. Letting such mail expire would need the spec's rule to change.
 
 ## Rules that must always hold
 
@@ -22,3 +25,22 @@
 6. **Full relays don't jam each other.** While the same contacts keep coming round, and some
    transmissions get through, every message between connected nodes arrives.
 7. **The report tells the truth.** It lists every message once, as arrived or with where it is.
+
+## Other rules that a user would notice
+
+- A node that only ever carries messages one way uses at most one less than its slots. Its own
+  messages count as going up, except at the top node.
+- Every kind of node can send, receive and carry. Kinds only set the order of depth: each next node is
+  one that meets a node above it, with surfaces before relays before parties, and then as listed.
+- A route that doesn't turn back up is preferred even to a much quicker one that does, and urgency
+  doesn't change that. Rule 6 isn't promised for a message that has to turn back.
+- A message only moves if the timetable has a route for it all the way. One of a node's own that has
+  no route doesn't get that node's last usable slot, and stays with its author instead.
+- A node's own waiting messages get a freed slot before a peer's do, urgent ones first.
+- A node takes a detour round a stalled peer if that's quicker than waiting for as long again as the
+  stall has lasted. It forgets stalls and refusals when it crashes.
+- A node goes on offering once a second through a planned contact, even if that has been cut, or the
+  peer is down or full. The report counts each of those transmissions.
+- A repeating contact last opens at or before its `until`. Contacts that overlap add no capacity.
+- If a plan sets a fault twice, the later line counts. Messages are numbered in the order listed.
+- Without `--until`, the report's time is when the simulation ran out of things to do.

@@ -1,6 +1,6 @@
 // Runs a plan, by having each node follow the rules as time passes.
 //
-// Every change to a store goes through `Network`, so nothing here can lose a message.
+// Every change to a store goes through `Network`, so nothing here can lose a saved message.
 import random { Rng }
 import ./events { Action, Event }
 import ./forwarding { Forwarder }
