@@ -19,6 +19,9 @@ data Stall { first: Seconds, latest: Seconds }
 
 pub fn Forwarder.new() -> Forwarder { Forwarder { just_declined: Set(), stalls: Map() } }
 
+// Whether it remembers no refusal and no stall.
+pub spec fn Forwarder.is_blank(self) -> Bool { @just_declined.is_empty() and @stalls.is_empty() }
+
 pub fn Forwarder.hear(edit self, peer: NodeId, answer: Answer) {
   match answer {
     :no_room(_) => @just_declined.add(peer)

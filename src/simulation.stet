@@ -61,6 +61,10 @@ pub type Simulation {
   scheduled_count: Int = 0,
   latest_events: List<Event> = [],
 }
+  // A node that's down remembers nothing of its peers, and learns nothing until it restarts.
+  claim every station in @stations {
+    if station.down_until is not none { station.forwarder.is_blank() }
+  }
 
 // The same plan and seed always give the same run.
 pub fn Simulation.new(plan: Plan, seed: Int) -> Simulation {
@@ -130,6 +134,9 @@ fn Simulation.record(edit self, node: NodeId, action: Action) {
 
 // A crash leaves the store as it is, and wipes the rest of the node's memory.
 fn Simulation.crash(edit self, node: NodeId, downtime: Seconds) {
+  claim identical(@network, old @network)
+  claim @is_down(node) and @stations[node].forwarder.is_blank()
+
   @crash_count += 1
   edit station = @stations[node]
   station.forwarder = Forwarder.new()
@@ -237,6 +244,8 @@ fn Simulation.miss(edit self, ticket: Ticket) {
 }
 
 fn Simulation.receive(edit self, ticket: Ticket) {
+  proved require not @is_down(@network.air[ticket].to)
+
   (peer, node) = (@network.air[ticket].from, @network.air[ticket].to)
   match @update_store(ticket) {
     :answered(answer, reply) => @record(node, :answered(answer, peer, @transmit(reply)))

@@ -102,18 +102,25 @@ test "mail that's stranded on its way down doesn't block the way up" {
   expect simulation.arrivals() == [(1, 30), (6, 601)]
 }
 
+const full_relay = """
+  surface top slots 4
+  relay sump slots 2
+  party deep slots 4
+  contact deep sump at 0s for 1s every 60s until 1h
+  contact sump top at 1000s for 1s every 60s until 1h
+  message sump top at 0s: fills the relay
+  message deep top at 0s urgent: declined
+  message deep sump at 0s: needs no slot
+
+  """
+
 test "a declined message doesn't use up every short contact with a full relay" {
-  simulation = run_text("""
-    surface top slots 4
-    relay sump slots 2
-    party deep slots 4
-    contact deep sump at 0s for 1s every 60s until 1h
-    contact sump top at 1000s for 1s every 60s until 1h
-    message sump top at 0s: fills the relay
-    message deep top at 0s urgent: declined
-    message deep sump at 0s: needs no slot
-    """)
-  expect simulation.arrivals() == [(1, 1000), (2, 1060), (3, 60)]
+  expect run_text(full_relay).arrivals() == [(1, 1000), (2, 1060), (3, 60)]
+}
+
+test "a node that crashes forgets a refusal, and has to be refused again" {
+  expect run_text(full_relay + "crash deep at 30s for 1s").arrivals()
+    == [(1, 1000), (2, 1060), (3, 120)]
 }
 
 test "a permanent contact costs nothing while there's nothing to send over it" {
@@ -147,6 +154,22 @@ test "one missed contact doesn't send a message the long way round" {
 
 test "a message goes round a relay that stays down" {
   expect run_text(two_ways + "crash quick at 0s for 2d").arrivals() == [(1, 550)]
+}
+
+// When a message is first offered to this node.
+fn first_offer_to(node: NodeId, text: Str) -> Seconds? {
+  var simulation = Simulation.new(plan.parse(text), seed: 1), times = List<Seconds>()
+  simulation.run(none, event => {
+    if event.action is :offered(_, peer, _) and peer == node { times.push(event.time) }
+  })
+
+  times.min()
+}
+
+test "a node that crashes forgets how long its peer has stalled, and so is later to go round it" {
+  (slow, stalled) = (2, two_ways + "crash quick at 0s for 2d\n")
+  expect first_offer_to(slow, stalled) == 350
+  expect first_offer_to(slow, stalled + "crash deep at 340s for 1s") == 550
 }
 
 test "messages that have no route don't stop their node from sending others" {
