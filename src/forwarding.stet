@@ -60,6 +60,10 @@ pub fn Forwarder.choose(edit self, store: Store, routes: Routes, now: Seconds) -
 // that a stall will go on for as long again as it has lasted, so one missed contact doesn't send a
 // message the long way round. It keeps trying the best route too, and uses whichever accepts first.
 fn Forwarder.usable_routes(self, routes: Routes, trip: Trip, now: Seconds) -> List<Route> {
+  // The best route is always tried, and no detour has more turnarounds than it.
+  claim result.first() == routes.best(trip, now)
+  claim every route in result { route.turnarounds == result[0].turnarounds }
+
   best = routes.best(trip, now) else return []
   if not @stalls.has(best.first_hop) { return [best] }
 

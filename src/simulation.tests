@@ -172,6 +172,27 @@ test "a node that crashes forgets how long its peer has stalled, and so is later
   expect first_offer_to(slow, stalled + "crash deep at 340s for 1s") == 550
 }
 
+// By the end of the outage, the node guesses that it will outlast the contacts with the surface.
+test "a message waits for a node that's down, rather than take a detour that turns back up" {
+  text = """
+    surface top slots 4
+    relay west slots 2
+    relay east slots 2
+    relay sump slots 2
+    party camp slots 2
+    contact west top at 0s for 2s every 100s until 10000s
+    contact top east at 10s for 2s every 100s until 1d
+    contact west sump at 20s for 2s every 100s until 1d
+    contact sump east at 30s for 2s every 100s until 1d
+    contact east camp at 40s for 2s every 100s until 1d
+    message west camp at 0s: hello
+    crash top at 0s for 10000s
+    """
+  sump = 3
+  expect first_offer_to(sump, text) is none
+  expect run_text(text).arrivals() == [(1, 10_040)]
+}
+
 test "messages that have no route don't stop their node from sending others" {
   simulation = run_text("""
     {chain}
@@ -296,6 +317,39 @@ test "with no faults or traffic, a message arrives just when its route says" (se
   route = simulation.routes.best(trip, message.written) else panic("the cave is connected")
   simulation.run_quietly()
   expect simulation.arrivals() == [(1, route.arrival)] and route.turnarounds == 0
+}
+
+// Relays could only jam if a message turned back up. The long outages make nodes take detours.
+test "while contacts keep coming round, a message that has gone down never waits to go up" (
+  seed: u32,
+) {
+  set_time_limit(120s)
+  var rng = random.new(seed), cave = random_cave(edit rng) + random_faults(edit rng)
+  size = plan.parse(cave).nodes.size
+  for _ in 0..2 {
+    cave.add("\ncrash n{rng.below(size)} at {rng.below(200)}s for 20m")
+  }
+
+  var simulation = Simulation.new(plan.parse(cave), seed)
+  while simulation.step() {
+    expect simulation.now < 24 * 60 * 60
+    for event in simulation.latest_events {
+      :offered(id, peer, _) = event.action else continue
+      custody = simulation.network.stores[event.node].held[id]
+      if custody.heading is :down and peer != custody.message.recipient {
+        expect simulation.routes.heading(event.node, peer) is :down
+      }
+    }
+
+    for store in simulation.network.stores {
+      for _, custody in store.held {
+        trip = forwarding.trip_of(store.owner, custody)
+        expect simulation.routes.best(trip, simulation.now)?.turnarounds == 0
+      }
+    }
+  }
+
+  expect simulation.is_all_delivered()
 }
 
 // This follows custody as the spec words it, from the events alone, and knows nothing of hops.
