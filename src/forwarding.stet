@@ -32,13 +32,43 @@ pub fn Forwarder.hear(edit self, peer: NodeId, answer: Answer) {
   }
 }
 
+// Whether this hop keeps to the order that rules out jams, or else the timetable has no route that
+// does.
+pub spec fn may_take(routes: Routes, trip: Trip, peer: NodeId, now: Seconds) -> Bool {
+  routes.is_onward(trip, peer) or (routes.best(trip, now) is some(best) and best.turnarounds > 0)
+}
+
+pub spec fn may_offer(
+  store: Store,
+  routes: Routes,
+  id: MessageId,
+  peer: NodeId,
+  now: Seconds,
+) -> Bool {
+  store.held.get(id) is some(custody) and may_take(routes, trip_of(store.owner, custody), peer, now)
+}
+
 // Chooses at most one message for each peer, of those whose routes leave this second.
 pub fn Forwarder.choose(edit self, store: Store, routes: Routes, now: Seconds) -> Turn {
+  claim every choice in result.choices { may_offer(store, routes, choice.id, choice.peer, now) }
+
   var queues = Map<NodeId, List<read Message>>(), by_trip = Map<Trip, List<Route>>()
   var next: Seconds? = none
   for _, custody in store.held {
+    invariant every trip, usable in by_trip {
+      every route in usable { may_take(routes, trip, route.first_hop, now) }
+    }
+
+    invariant every peer, queue in queues {
+      every message in queue { may_offer(store, routes, message.id, peer, now) }
+    }
+
     trip = trip_of(store.owner, custody)
     for route in by_trip.get_or_insert_by(trip, () => @usable_routes(routes, trip, now)) {
+      invariant every peer, queue in queues {
+        every message in queue { may_offer(store, routes, message.id, peer, now) }
+      }
+
       if route.departure == now {
         queues.get_or_insert(route.first_hop, []).push(custody.message)
       }
@@ -63,6 +93,7 @@ fn Forwarder.usable_routes(self, routes: Routes, trip: Trip, now: Seconds) -> Li
   // The best route is always tried, and no detour has more turnarounds than it.
   claim result.first() == routes.best(trip, now)
   claim every route in result { route.turnarounds == result[0].turnarounds }
+  claim every route in result { may_take(routes, trip, route.first_hop, now) }
 
   best = routes.best(trip, now) else return []
   if not @stalls.has(best.first_hop) { return [best] }

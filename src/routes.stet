@@ -21,11 +21,21 @@ pub type Routes {
   top_down: List<NodeId>,
   depths: List<Size>,  // each node's position in top_down
 }
+  // No two nodes have the same depth.
+  claim every node, depth in @depths { @top_down.get(depth) == node }
 
 pub fn Routes.new(kinds: [Kind], take timetable: Timetable) -> Routes {
   top_down = order_by_depth(kinds, timetable)
   var depths = List<Size>.filled(kinds.size, 0)
-  for depth, node in top_down { depths[node] = depth }
+  for depth, node in top_down {
+    invariant depths.size == kinds.size
+    invariant every earlier in top_down[..depth] {
+      earlier < depths.size and top_down.get(depths[earlier]) == earlier
+    }
+
+    depths[node] = depth
+  }
+
   Routes { timetable, top_down, depths }
 }
 
@@ -33,9 +43,13 @@ pub fn Routes.new(kinds: [Kind], take timetable: Timetable) -> Routes {
 // joined by a path that climbs and then descends. Parties come as late as they can, because they
 // move, and one that visits both ends of the cave mustn't look like a shortcut between them.
 fn order_by_depth(kinds: [Kind], timetable: Timetable) -> List<NodeId> {
+  claim every node in 0..kinds.size { result.has(node) }
+
   var unplaced = List<NodeId>.filled_by(kinds.size, node => node), placed = List<NodeId>()
   var meets_placed = List.filled(kinds.size, false)
   while unplaced.find_min_by(node => (not meets_placed[node], Int(kinds[node]))) is some(at) {
+    invariant every node in 0..kinds.size { placed.has(node) or unplaced.has(node) }
+
     node = unplaced.remove(at)
     placed.push(node)
     for link in timetable.links_of(node) { meets_placed[link.peer] = true }
@@ -45,6 +59,9 @@ fn order_by_depth(kinds: [Kind], timetable: Timetable) -> List<NodeId> {
 }
 
 pub fn Routes.heading(self, from: NodeId, to: NodeId) -> Heading {
+  claim if from != to { (result is :down) == @is_below(to, from) }
+  claim (result is :up) == @is_below(from, to)
+
   if @depths[to] < @depths[from] { :up } else { :down }
 }
 
@@ -56,6 +73,21 @@ pub fn Routes.first_heading(self, sender: NodeId) -> Heading {
 // A message's position, and where it's going.
 pub data Trip { holder: NodeId, heading: Heading, recipient: NodeId }
 
+// Whether this hop needs no turnaround: the message is still free to climb, or the hop descends, or
+// it's the last. src/jams.stet shows that messages which wait for such hops can't jam.
+pub spec fn Routes.is_onward(self, trip: Trip, peer: NodeId) -> Bool {
+  peer == trip.recipient
+    or (peer != trip.holder and (trip.heading is :up or @is_below(peer, trip.holder)))
+}
+
+pub spec fn Routes.node_count(self) -> Int { @depths.size }
+pub spec fn Routes.depth_count(self) -> Int { @top_down.size }
+pub spec fn Routes.depth(self, node: NodeId) -> Int { @depths.get(node) else 0 }
+
+pub spec fn Routes.is_below(self, node: NodeId, other: NodeId) -> Bool {
+  @depth(node) > @depth(other)
+}
+
 // Of the routes with the fewest turnarounds, the one that arrives first. A hop takes one second.
 // `not_before` names peers that the holder doesn't expect to get through to until a later time.
 pub fn Routes.best(
@@ -64,12 +96,18 @@ pub fn Routes.best(
   now: Seconds,
   not_before: Map<NodeId, Seconds> = Map(),
 ) -> Route? {
+  // A route that's counted as having no turnaround doesn't begin with one.
+  claim if result is some(route) and route.turnarounds == 0 { @is_onward(trip, route.first_hop) }
+
   var search = Search { trip, not_before, reached: List<Reach?>.filled(@depths.size, none) }
   search.reached[trip.holder] = Reach { first_hop: trip.holder, departure: now, ready: now }
 
   var turnarounds: Size = 0
   if trip.heading is :up { _ = @sweep(edit search, :up) }
   loop {
+    invariant search.trip == trip
+    invariant if turnarounds == 0 { @starts_onward(search) }
+
     _ = @sweep(edit search, :down)
     if search.reached[trip.recipient] is some(Reach { first_hop, departure, ready }) {
       return Route { first_hop, departure, arrival: ready - 1, turnarounds }
@@ -84,16 +122,35 @@ pub fn Routes.best(
 data Reach { first_hop: NodeId, departure: Seconds, ready: Seconds }
 data Search { trip: Trip, not_before: read Map<NodeId, Seconds>, reached: List<Reach?> }
 
+spec fn Routes.starts_onward(self, search: Search) -> Bool {
+  every node, reach in search.reached {
+    if reach is some(found) {
+      @is_onward(search.trip, found.first_hop) or node == found.first_hop == search.trip.holder
+    }
+  }
+}
+
 // Extends every route that has been found by any number of hops with this heading, and a last hop
 // with either. Returns whether that reached any node sooner than before.
 fn Routes.sweep(self, edit search: Search, heading: Heading) -> Bool {
+  spec stays_onward =
+    @starts_onward(old search) and (heading is :down or old search.trip.heading is :up)
+  claim search.trip == old search.trip
+  claim if stays_onward { @starts_onward(search) }
+
   var is_improved = false
   for step in 0..@top_down.size {
+    invariant search.trip == old search.trip
+    invariant if stays_onward { @starts_onward(search) }
+
     node = @top_down[if heading is :down { step } else { @top_down.size - 1 - step }]
     here = search.reached[node] else continue
     if node == search.trip.recipient { continue }
 
     for link in @timetable.links_of(node) {
+      invariant search.trip == old search.trip
+      invariant if stays_onward { @starts_onward(search) }
+
       if @heading(node, link.peer) != heading and link.peer != search.trip.recipient { continue }
       is_first_hop = node == search.trip.holder
       not_before = if is_first_hop { search.not_before.get(link.peer) } else { none }

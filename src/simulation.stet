@@ -184,6 +184,12 @@ fn Simulation.schedule_turn(edit self, node: NodeId, time: Seconds) {
 }
 
 fn Simulation.take_turn(edit self, node: NodeId) {
+  // An offer asks for a slot with its hop's own heading, and only turns back if it has to.
+  claim before Network.offer(network, from, to, id, heading) {
+    heading == (old @routes).heading(from, to)
+      and forwarding.may_offer(network.stores[from], old @routes, id, to, old @now)
+  }
+
   if @stations[node].next_turn != @now { return }  // This turn was replaced by an earlier one.
   @stations[node].next_turn = none
   if @is_down(node) { return }
