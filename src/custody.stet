@@ -65,6 +65,12 @@ pub spec fn Store.keeps_all_of(self, earlier: Store) -> Bool {
     and every id, custody in earlier.held { @held.get(id) is some(now) and now.hop >= custody.hop }
 }
 
+// Whether every message in this store and its inbox is one of these, word for word.
+pub spec fn Store.has_only(self, messages: [Message]) -> Bool {
+  (every _, custody in @held { messages.has(custody.message) })
+    and every _, delivery in @inbox { messages.has(delivery.message) }
+}
+
 pub fn Store.has(self, id: MessageId) -> Bool { @held.has(id) or @inbox.has(id) }
 
 pub fn count_heading(held: Map<MessageId, Custody>, heading: Heading) -> Int {
@@ -96,6 +102,14 @@ pub fn Store.post(edit self, message: Message, heading: Heading) -> Bool {
   claim if result { @covers(message.id, 0) } else { identical(self, old self) }
   claim @keeps_all_of(old self)
 
+  // The message is saved just as it was written, and nothing else changes.
+  claim if result {
+    @held.get(message.id) == Custody { message, hop: 0, heading }
+  }
+
+  claim every id, custody in @held { id == message.id or (old @held).get(id) == custody }
+  claim identical(@inbox, old @inbox)
+
   if not @has_room(heading) { return false }
   @held[message.id] = Custody { message, hop: 0, heading }
   true
@@ -110,6 +124,20 @@ pub fn Store.consider(edit self, offer: Offer, now: Seconds) -> Answer {
   claim result.id() == offer.message.id
   claim if result is :saved(id, hop) { hop > offer.hop and @covers(id, hop) }
   claim if result is :delivered(id) { @inbox.has(id) }
+
+  // Whatever is new here is just what was offered.
+  claim every id, custody in @held {
+    if (old @held).get(id) is some(earlier) {
+      custody.message == earlier.message and custody.heading == earlier.heading
+    } else {
+      custody.message == offer.message and custody.heading == offer.heading
+    }
+  }
+
+  claim every id, delivery in @inbox {
+    (old @inbox).get(id) == delivery
+      or delivery == Delivery { message: offer.message, arrived: now }
+  }
 
   // A recipient always takes its message, however full it is.
   claim (result is :delivered(_)) == (offer.message.recipient == @owner)
@@ -149,6 +177,7 @@ pub fn Store.hear(edit self, answer: Answer) -> Bool {
       and (answer is :delivered(_) or (answer is :saved(_, hop) and hop > custody.hop)))
   claim if result { not @held.has(answer.id()) } else { identical(self, old self) }
   claim every id, custody in old @held { id == answer.id() or @held.get(id) == custody }
+  claim every id, custody in @held { (old @held).get(id) == custody }
   claim identical(@inbox, old @inbox)
 
   custody = @held.get(answer.id()) else return false

@@ -35,14 +35,24 @@ spec fn is_backed(stores: [Store], frame: Frame) -> Bool {
   }
 }
 
+spec fn is_genuine(posted: [Message], frame: Frame) -> Bool {
+  if frame is :offer(offer) { posted.has(offer.message) }
+}
+
 pub type Network {
   pub readonly stores: List<Store>,
   pub readonly air: Map<Ticket, Transmission> = Map(),
   next_ticket: Ticket = 0,
+  // Every message that a node has taken from its author, as it was then. Only proofs keep this.
+  pub readonly posted: ProofOnly<List<Message>> = proof_only([]),
 }
   claim every node, store in @stores { store.owner == node }
   // However late an acknowledgment arrives, it's safe to believe.
   claim every _, transmission in @air { is_backed(@stores, transmission.frame) }
+  // No message is altered or made up: each copy, wherever it is, is one that an author handed in.
+  claim every store in @stores { store.has_only(@posted) }
+  claim every _, transmission in @air { is_genuine(@posted, transmission.frame) }
+  claim every method except [post] { @posted == old @posted }
   // No message is lost: one that some node had is still in a store or an inbox.
   claim every method {
     every id: MessageId {
@@ -63,6 +73,9 @@ pub type Network {
 
 // Makes a network with one node for each item of `slots`.
 pub fn Network.new(slots: [Slots]) -> Network {
+  claim result.posted.is_empty() and result.stores.size == slots.size
+  claim every node, store in result.stores { store.slots == slots[node] }
+
   Network { stores: List.filled_by(slots.size, node => Store.new(node, slots[node])) }
 }
 
@@ -70,8 +83,11 @@ pub fn Network.new(slots: [Slots]) -> Network {
 pub fn Network.post(edit self, message: Message, heading: Heading) -> Bool {
   claim result == (old @stores)[message.sender].has_room(heading)
   claim if result { is_kept(@stores, message.id, 0) }
+  claim @posted == if result { old @posted + [message] } else { old @posted }
 
-  @stores[message.sender].post(message, heading)
+  is_saved = @stores[message.sender].post(message, heading)
+  @posted = proof_only(if is_saved { @posted + [message] } else { @posted })
+  is_saved
 }
 
 // Transmits an offer of a message that `from` holds.
@@ -118,7 +134,7 @@ pub fn Network.arrive(edit self, ticket: Ticket, now: Seconds) -> Reaction {
 }
 
 fn Network.transmit(edit self, take transmission: Transmission) -> Ticket {
-  proved require is_backed(@stores, transmission.frame)
+  proved require is_backed(@stores, transmission.frame) and is_genuine(@posted, transmission.frame)
   claim identical(@stores, old @stores)
 
   ticket = @next_ticket
