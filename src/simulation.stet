@@ -2,6 +2,7 @@
 //
 // Every change to a store goes through `Network`, so nothing here can lose a saved message.
 import random { Rng }
+import ./agenda { Agenda, Scheduled }
 import ./events { Action, Event }
 import ./forwarding { Forwarder }
 import ./message { Message, NodeId, Seconds }
@@ -10,29 +11,6 @@ import ./plan { Plan }
 import ./radio { Fate, Radio }
 import ./routes { Routes }
 import ./timetable { Timetable }
-
-type Task =
-  | crash(node: NodeId, downtime: Seconds)
-  | restart(NodeId)
-  | write(Message)
-  | turn(NodeId)
-  | arrive(Ticket)
-
-// Within one second, every node chooses its offers before any of them arrives. So an offer and its
-// answer fit in a second, and a message makes at most one hop in that time.
-table phase(task: Task) -> Int {
-  :crash(_, _) => 0
-  :write(_)    => 1
-  :restart(_)  => 2
-  :turn(_)     => 3
-  :arrive(_)   => 4
-}
-
-data Scheduled { time: Seconds, sequence: Int, task: Task }
-
-fn runs_before(a: Scheduled, b: Scheduled) -> Bool {
-  (a.time, phase(a.task), a.sequence) < (b.time, phase(b.task), b.sequence)
-}
 
 fn is_more_pressing(a: Message, b: Message) -> Bool {
   forwarding.precedence(a) < forwarding.precedence(b)
@@ -57,8 +35,7 @@ pub type Simulation {
   stations: List<Station>,
   crash_rng: Rng,
   pub readonly crash_count: Int = 0,
-  agenda: Heap<Scheduled> = Heap(),
-  scheduled_count: Int = 0,
+  agenda: Agenda,
   latest_events: List<Event> = [],
 }
   // A node that's down remembers nothing of its peers, and learns nothing until it restarts.
@@ -69,30 +46,44 @@ pub type Simulation {
 // The same plan and seed always give the same run.
 pub fn Simulation.new(plan: Plan, seed: Int) -> Simulation {
   timetable = Timetable.new(plan.nodes.size, plan.contacts)
-  var simulation = Simulation {
+  Simulation {
     plan,
     routes: Routes.new(plan.nodes.map(node => node.kind), timetable),
     network: Network.new(plan.nodes.map(node => node.slots)),
     radio: Radio.new(plan.faults, random.stream(seed, 0)),
     stations: plan.nodes.map(_ => Station {}),
     crash_rng: random.stream(seed, 1),
+    agenda: first_agenda(plan),
   }
+}
 
+fn first_agenda(plan: Plan) -> Agenda {
+  // Each of the plan's messages is to be written, and no others are.
+  claim every message: Message { result.writes_of(message) == plan.messages.count_of(message) }
+
+  var agenda = Agenda.new()
   for outage in plan.outages {
-    simulation.schedule(outage.start, :crash(outage.node, outage.length))
+    invariant every message: Message { agenda.writes_of(message) == 0 }
+
+    agenda.add(outage.start, :crash(outage.node, outage.length))
   }
 
   // Of the messages that are written in one second, the urgent ones get the first slots.
-  for message in plan.messages.sorted_by(forwarding.precedence) {
-    simulation.schedule(message.written, :write(message))
+  in_order = plan.messages.sorted_by(forwarding.precedence)
+  for at, next in in_order {
+    invariant every message: Message {
+      agenda.writes_of(message) == in_order[..at].count_of(message)
+    }
+
+    agenda.add(next.written, :write(next))
   }
 
-  simulation
+  agenda
 }
 
 // Runs to the end of the second `until`, or if that's none, until nothing more can happen.
 pub fn Simulation.run<E>(edit self, until: Seconds?, observe: fn(Event) fails E) {
-  while @agenda.peek() is some(next) and next.time <= (until else next.time) {
+  while @agenda.next_time() is some(time) and time <= (until else time) {
     _ = @step()
     for event in @latest_events { observe(event) }
   }
@@ -102,7 +93,7 @@ pub fn Simulation.run<E>(edit self, until: Seconds?, observe: fn(Event) fails E)
 
 // Does the next thing that's due. Returns false if there's nothing left.
 fn Simulation.step(edit self) -> Bool {
-  Scheduled { time, task, .. } = @agenda.pop(runs_before) else return false
+  Scheduled { time, task, .. } = @agenda.take_next() else return false
   @now = time
   @latest_events.clear()
   match task {
@@ -123,11 +114,6 @@ pub fn Simulation.unsaved_at(self, node: NodeId) -> List<Message> {
 
 pub fn Simulation.is_down(self, node: NodeId) -> Bool { @stations[node].down_until is not none }
 
-fn Simulation.schedule(edit self, time: Seconds, take task: Task) {
-  @agenda.push(Scheduled { time, sequence: @scheduled_count, task }, runs_before)
-  @scheduled_count += 1
-}
-
 fn Simulation.record(edit self, node: NodeId, action: Action) {
   @latest_events.push(Event { time: @now, node, action })
 }
@@ -143,7 +129,7 @@ fn Simulation.crash(edit self, node: NodeId, downtime: Seconds) {
   until = max(station.down_until else @now, @now + downtime)
   station.down_until = until
   @record(node, :crashed(until))
-  @schedule(until, :restart(node))
+  @agenda.add(until, :restart(node))
 }
 
 fn Simulation.restart(edit self, node: NodeId) {
@@ -180,7 +166,7 @@ fn Simulation.schedule_turn(edit self, node: NodeId, time: Seconds) {
   if @network.stores[node].held.is_empty() { return }
   if @stations[node].next_turn is some(planned) and planned <= time { return }
   @stations[node].next_turn = time
-  @schedule(time, :turn(node))
+  @agenda.add(time, :turn(node))
 }
 
 fn Simulation.take_turn(edit self, node: NodeId) {
@@ -211,9 +197,9 @@ fn Simulation.transmit(edit self, ticket: Ticket) -> Fate {
   match fate {
     :out_of_contact | :lost => @network.lose(ticket)
     :carried(delay, repeat_after) => {
-      @schedule(@now + delay, :arrive(ticket))
+      @agenda.add(@now + delay, :arrive(ticket))
       if repeat_after is some(wait) {
-        @schedule(@now + delay + wait, :arrive(@network.repeat(ticket)))
+        @agenda.add(@now + delay + wait, :arrive(@network.repeat(ticket)))
       }
     }
   }
