@@ -43,7 +43,7 @@ fn find_places(simulation: Simulation) -> Map<MessageId, List<Text>> {
       places.get_or_insert(id, []).push("held by {name} ({outlook(simulation, node, custody)})")
     }
 
-    for message in simulation.unsaved_at(node) {
+    for message in simulation.authors.all_at(node) {
       places.get_or_insert(message.id, []).push("with its author ({name} hasn't saved it)")
     }
   }

@@ -3,6 +3,7 @@
 // Every change to a store goes through `Network`, so nothing here can lose a saved message.
 import random { Rng }
 import ./agenda { Agenda, Scheduled }
+import ./authors { Authors }
 import ./events { Action, Event }
 import ./forwarding { Forwarder }
 import ./message { Message, NodeId, Seconds }
@@ -12,16 +13,9 @@ import ./radio { Fate, Radio }
 import ./routes { Routes }
 import ./timetable { Timetable }
 
-fn is_more_pressing(a: Message, b: Message) -> Bool {
-  forwarding.precedence(a) < forwarding.precedence(b)
-}
-
 // All that there is to a node, apart from its store.
 type Station {
   forwarder: Forwarder = Forwarder.new(),
-  // Messages that have been written, and that their authors keep until the node can save them.
-  unsaved: Heap<Message> = Heap(),
-  turned_away: List<Message> = [],  // These stay with their authors, as they have no route.
   next_turn: Seconds? = none,
   down_until: Seconds? = none,
 }
@@ -30,6 +24,7 @@ pub type Simulation {
   pub readonly plan: Plan,
   pub readonly routes: Routes,
   pub readonly network: Network,
+  pub readonly authors: Authors,
   pub readonly radio: Radio,
   pub readonly now: Seconds = 0,
   stations: List<Station>,
@@ -50,6 +45,7 @@ pub fn Simulation.new(plan: Plan, seed: Int) -> Simulation {
     plan,
     routes: Routes.new(plan.nodes.map(node => node.kind), timetable),
     network: Network.new(plan.nodes.map(node => node.slots)),
+    authors: Authors.new(plan.nodes.size),
     radio: Radio.new(plan.faults, random.stream(seed, 0)),
     stations: plan.nodes.map(_ => Station {}),
     crash_rng: random.stream(seed, 1),
@@ -107,11 +103,6 @@ fn Simulation.step(edit self) -> Bool {
   true
 }
 
-// The messages that have been written at this node, and that it hasn't been able to save.
-pub fn Simulation.unsaved_at(self, node: NodeId) -> List<Message> {
-  @stations[node].unsaved.unordered() + @stations[node].turned_away
-}
-
 pub fn Simulation.is_down(self, node: NodeId) -> Bool { @stations[node].down_until is not none }
 
 fn Simulation.record(edit self, node: NodeId, action: Action) {
@@ -120,7 +111,7 @@ fn Simulation.record(edit self, node: NodeId, action: Action) {
 
 // A crash leaves the store as it is, and wipes the rest of the node's memory.
 fn Simulation.crash(edit self, node: NodeId, downtime: Seconds) {
-  claim identical(@network, old @network)
+  claim identical(@network, old @network) and identical(@authors, old @authors)
   claim @is_down(node) and @stations[node].forwarder.is_blank()
 
   @crash_count += 1
@@ -142,23 +133,23 @@ fn Simulation.restart(edit self, node: NodeId) {
 
 fn Simulation.write(edit self, message: Message) {
   @record(message.sender, :wrote(message.id))
-  @stations[message.sender].unsaved.push(message, is_more_pressing)
+  @authors.add(message)
   if @is_down(message.sender) { return }
   @post_unsaved(message.sender)
   @schedule_turn(message.sender, @now)
 }
 
 fn Simulation.post_unsaved(edit self, node: NodeId) {
-  while @stations[node].unsaved.peek() is some(message) {
+  while @authors.next_at(node) is some(message) {
     if forwarding.would_clog(@network.stores[node], @routes, message, @now) {
-      @stations[node].turned_away.push(message)
+      @authors.turn_away_next(node)
     } else if @network.post(message, @routes.first_heading(node)) {
-      @record(node, :posted(message.id))
+      id = message.id
+      @authors.hand_over_next(node)
+      @record(node, :posted(id))
     } else {
       return
     }
-
-    @stations[node].unsaved.pop(is_more_pressing)
   }
 }
 

@@ -60,7 +60,7 @@ test "messages wait with their author until there's room, and then urgent ones g
     seed: 1,
   )
   simulation.run_quietly(until: 99)
-  expect simulation.unsaved_at(1).size == 2
+  expect simulation.authors.all_at(1).size == 2
   simulation.run_quietly()
   expect simulation.arrivals() == [(1, 100), (2, 102), (3, 101)]
 }
@@ -201,7 +201,29 @@ test "messages that have no route don't stop their node from sending others" {
     message top sump at 10s: hello
     """)
   expect simulation.arrivals() == [(6, 100)]
-  expect simulation.network.stores[0].held.size == 2 and simulation.unsaved_at(0).size == 3
+  expect simulation.network.stores[0].held.size == 2 and simulation.authors.all_at(0).size == 3
+}
+
+test "a crash leaves messages with their authors, whether they're waiting or were turned away" {
+  var simulation = Simulation.new(
+    plan.parse("""
+      surface top slots 2
+      relay sump slots 2
+      party deep slots 2
+      contact top sump at 900000s for 9s
+      message top deep at 0s: has no route
+      message top sump at 1s: saved
+      message top sump at 2s: waits for a slot
+      crash top at 10s for {each(1, 800_000)}s
+      """),
+    seed: 1,
+  )
+  simulation.run_quietly(until: 899_999)
+  expect simulation.authors.all_at(0).map(message => message.id).sorted() == [1, 3]
+  expect simulation.network.stores[0].held.keys() == [2]
+  simulation.run_quietly()
+  expect simulation.arrivals() == [(2, 900_000), (3, 900_001)]
+  expect simulation.authors.all_at(0) == [simulation.plan.messages[0]]
 }
 
 const busy_chain = """
@@ -215,7 +237,7 @@ const busy_chain = """
 test "when nothing gets through, the senders keep their messages" {
   simulation = run_text(busy_chain + "loss 100%")
   expect simulation.network.stores.map(store => store.held.size) == [3, 0, 3]
-  expect simulation.unsaved_at(0).size == 3 and simulation.unsaved_at(2).size == 3
+  expect simulation.authors.all_at(0).size == 3 and simulation.authors.all_at(2).size == 3
 }
 
 test "every message gets through a network that has every fault" (seed: u16) {
@@ -284,7 +306,7 @@ test "a crash between saving and replying leaves both nodes with a copy" {
 fn Simulation.has_intact(self, message: Message) -> Bool {
   @network.stores[message.recipient].inbox.get(message.id)?.message == message
     or @network.stores.any(store => store.held.get(message.id)?.message == message)
-    or @unsaved_at(message.sender).has(message)
+    or @authors.all_at(message.sender).has(message)
 }
 
 test "in any cave, under any faults, no message is ever missing, and all of them arrive" (
