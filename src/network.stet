@@ -53,6 +53,8 @@ pub type Network {
   claim every store in @stores { store.has_only(@posted) }
   claim every _, transmission in @air { is_genuine(@posted, transmission.frame) }
   claim every method except [post] { @posted == old @posted }
+  // Each of those is still in a store or an inbox.
+  claim every message in @posted { is_kept(@stores, message.id, 0) }
   // No message is lost: one that some node had is still in a store or an inbox.
   claim every method {
     every id: MessageId {
@@ -60,16 +62,24 @@ pub type Network {
     }
   }
   // What a recipient has been shown stays in its inbox, unchanged.
-  claim every method {
-    @stores.size == old @stores.size and every node, store in old @stores {
-      every id, delivery in store.inbox { @stores[node].inbox.get(id) == delivery }
-    }
-  }
+  claim every method { @keeps_inboxes_of(old self) }
   // A node only gives up a copy when a transmission arrives.
-  claim every method except [arrive] {
-    @stores.size == old @stores.size
-      and every node, store in old @stores { @stores[node].keeps_all_of(store) }
+  claim every method except [arrive] { @keeps_all_of(old self) }
+  // A store never changes its size.
+  claim every method {
+    every node, store in old @stores { @stores.get(node)?.slots == store.slots }
   }
+
+pub spec fn Network.keeps_inboxes_of(self, earlier: Network) -> Bool {
+  @stores.size == earlier.stores.size and every node, store in earlier.stores {
+    every id, delivery in store.inbox { @stores[node].inbox.get(id) == delivery }
+  }
+}
+
+pub spec fn Network.keeps_all_of(self, earlier: Network) -> Bool {
+  @stores.size == earlier.stores.size
+    and every node, store in earlier.stores { @stores[node].keeps_all_of(store) }
+}
 
 // Makes a network with one node for each item of `slots`.
 pub fn Network.new(slots: [Slots]) -> Network {

@@ -1,6 +1,7 @@
 // Runs a plan, by having each node follow the rules as time passes.
 //
-// Every change to a store goes through `Network`, so nothing here can lose a saved message.
+// The claims on `Simulation` account for each of the plan's messages, and every method has to keep
+// them.
 import random { Rng }
 import ./agenda { Agenda, Scheduled }
 import ./authors { Authors }
@@ -33,6 +34,20 @@ pub type Simulation {
   agenda: Agenda,
   latest_events: List<Event> = [],
 }
+  // Each of the plan's messages is in just one state: still to be written, with its author, or
+  // saved. No other message is in any of them. `Network` answers for those that have been saved.
+  claim every message: Message {
+    @agenda.writes_of(message) + @authors.copies_of(message) + @network.posted.count_of(message)
+      == @plan.messages.count_of(message)
+  }
+  claim @network.stores.size == @authors.node_count() == @plan.nodes.size
+  // Each store has the size that the organizer gave it.
+  claim every node, store in @network.stores { @plan.nodes.get(node)?.slots == store.slots }
+  claim every method { identical(@plan, old @plan) }
+  // What a recipient has been shown stays in its inbox, unchanged.
+  claim every method { @network.keeps_inboxes_of(old @network) }
+  // A node only gives up a copy when a transmission arrives.
+  claim every method { Network.arrive called or @network.keeps_all_of(old @network) }
   // A node that's down remembers nothing of its peers, and learns nothing until it restarts.
   claim every station in @stations {
     if station.down_until is not none { station.forwarder.is_blank() }
@@ -40,6 +55,8 @@ pub type Simulation {
 
 // The same plan and seed always give the same run.
 pub fn Simulation.new(plan: Plan, seed: Int) -> Simulation {
+  claim identical(result.plan, plan)
+
   timetable = Timetable.new(plan.nodes.size, plan.contacts)
   Simulation {
     plan,
@@ -77,8 +94,17 @@ fn first_agenda(plan: Plan) -> Agenda {
   agenda
 }
 
+pub spec fn Simulation.is_up_to_date(self) -> Bool {
+  every message: Message {
+    if @agenda.writes_of(message) > 0 { message.written > @now }
+  }
+}
+
 // Runs to the end of the second `until`, or if that's none, until nothing more can happen.
 pub fn Simulation.run<E>(edit self, until: Seconds?, observe: fn(Event) fails E) {
+  // When it stops, each message whose time has come has been written.
+  claim if succeeds { @is_up_to_date() }
+
   while @agenda.next_time() is some(time) and time <= (until else time) {
     _ = @step()
     for event in @latest_events { observe(event) }
@@ -90,12 +116,15 @@ pub fn Simulation.run<E>(edit self, until: Seconds?, observe: fn(Event) fails E)
 // Does the next thing that's due. Returns false if there's nothing left.
 fn Simulation.step(edit self) -> Bool {
   Scheduled { time, task, .. } = @agenda.take_next() else return false
+
+  // A message goes straight from the agenda to its author, so that it's always accounted for.
+  if task is :write(message) { @authors.add(message) }
   @now = time
   @latest_events.clear()
   match task {
     :crash(node, downtime) => @crash(node, downtime)
     :restart(node) => @restart(node)
-    :write(message) => @write(message)
+    :write(message) => @notice(message)
     :turn(node) => @take_turn(node)
     :arrive(ticket) => @arrive(ticket)
   }
@@ -131,9 +160,9 @@ fn Simulation.restart(edit self, node: NodeId) {
   @schedule_turn(node, @now)
 }
 
-fn Simulation.write(edit self, message: Message) {
+// Tells a node of a message that has just been written there.
+fn Simulation.notice(edit self, message: Message) {
   @record(message.sender, :wrote(message.id))
-  @authors.add(message)
   if @is_down(message.sender) { return }
   @post_unsaved(message.sender)
   @schedule_turn(message.sender, @now)
