@@ -29,6 +29,8 @@ fn parse_until(option: Text?) -> Seconds? {
 }
 
 fn run(parsed: Plan, until: Seconds?, options: Options) {
+  proved require parsed.is_valid()
+
   var simulation = Simulation.new(parsed, options.seed)
   io.with_stdout(print => {
     simulation.run(until, event => {

@@ -16,11 +16,24 @@ pub data Plan {
   outages: List<Outage> = [],
 }
 
+// Whether no two messages share a number, and each is from one of the nodes to another.
+pub spec fn Plan.is_valid(self) -> Bool {
+  every at, message in @messages {
+    message.id == at + 1
+      and message.sender != message.recipient
+      and max(message.sender, message.recipient) < @nodes.size
+  }
+}
+
 pub data Mistake { line_number: Int, problem: Text }
 
 pub fn parse(input: [u8]) -> Plan {
+  claim if succeeds { result.is_valid() }
+
   var plan = Plan {}
   for index, bytes in (input.strip_prefix("\u{feff}") else input).split('\n').list() {
+    invariant plan.is_valid()
+
     line = bytes.utf8() else fail Mistake { line_number: index + 1, problem: "it isn't UTF-8" }
 
     // A message's text runs to the end of the line, so a # in it doesn't start a comment.
@@ -35,6 +48,8 @@ pub fn parse(input: [u8]) -> Plan {
 }
 
 fn Plan.add_line(edit self, edit words: Words) {
+  claim if (old self).is_valid() { @is_valid() }
+
   match words.next("a keyword") {
     "contact" => @add_contact(edit words)
     "message" => @add_message(edit words)

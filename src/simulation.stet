@@ -40,6 +40,7 @@ pub type Simulation {
     @agenda.writes_of(message) + @authors.copies_of(message) + @network.posted.count_of(message)
       == @plan.messages.count_of(message)
   }
+  claim @plan.is_valid()
   claim @network.stores.size == @authors.node_count() == @plan.nodes.size
   // Each store has the size that the organizer gave it.
   claim every node, store in @network.stores { @plan.nodes.get(node)?.slots == store.slots }
@@ -53,8 +54,36 @@ pub type Simulation {
     if station.down_until is not none { station.forwarder.is_blank() }
   }
 
+// No message is lost or altered. At any point of a run, each is still to be written, or else is
+// with its author, in a store or in its recipient's inbox, just as the plan has it.
+pub proof fn no_message_is_lost(simulation: Simulation, message: Message) {
+  require simulation.plan.messages.has(message)
+
+  spec stores = simulation.network.stores
+  claim simulation.agenda.writes_of(message) > 0
+    or simulation.authors.copies_of(message) > 0
+    or (any store in stores { store.held.get(message.id)?.message == message })
+    or stores[message.recipient].inbox.get(message.id)?.message == message
+
+  no_copy_is_altered(simulation, message)
+}
+
+// Whatever is kept or shown under a message's number is that message: its sender, recipient, time,
+// urgency and text. Only its recipient is shown it, and its author no longer has it.
+pub proof fn no_copy_is_altered(simulation: Simulation, message: Message) {
+  require simulation.plan.messages.has(message)
+  claim every node, store in simulation.network.stores {
+    (if store.held.get(message.id) is some(custody) { custody.message == message })
+      and (if store.inbox.get(message.id) is some(delivery) {
+        delivery.message == message and node == message.recipient
+      })
+      and if store.has(message.id) { simulation.authors.copies_of(message) == 0 }
+  }
+}
+
 // The same plan and seed always give the same run.
 pub fn Simulation.new(plan: Plan, seed: Int) -> Simulation {
+  proved require plan.is_valid()
   claim identical(result.plan, plan)
 
   timetable = Timetable.new(plan.nodes.size, plan.contacts)
