@@ -31,6 +31,9 @@ fn parse_until(option: Text?) -> Seconds? {
 fn run(parsed: Plan, until: Seconds?, options: Options) {
   proved require parsed.is_valid()
 
+  // The report is of the organizer's plan, as it was run.
+  claim before report.render(simulation) { identical(simulation.plan, parsed) }
+
   var simulation = Simulation.new(parsed, options.seed)
   io.with_stdout(print => {
     simulation.run(until, event => {

@@ -1,25 +1,20 @@
 // What the organizer sees after a run: what arrived, and who holds the rest.
-//
-// All of it is read from the nodes themselves, and not from a record of what should have happened.
 import unicode
-import ./custody { Custody, Delivery }
+import ./custody { Delivery }
 import ./elapsed
 import ./forwarding
 import ./message { Message, MessageId, NodeId }
 import ./simulation { Simulation }
+import ./whereabouts { Whereabouts }
 
 pub fn render(simulation: Simulation) -> Text {
-  places = find_places(simulation)
+  proved require simulation.is_up_to_date()
+
   var arrived = List<List<Text>>(), pending = List<List<Text>>()
-  for message in simulation.plan.messages {
-    if delivery_of(simulation, message) is some(delivery) {
-      arrived.push(row(simulation, delivery.message, elapsed.format(delivery.arrived)))
-    } else if message.written > simulation.now {
-      pending.push(row(simulation, message, "not written yet"))
-    } else {
-      found = places.get(message.id) else panic("message {message.id} has been lost")
-      pending.push(row(simulation, message, found.join(" and ")))
-    }
+  for at, place in whereabouts.find_all(simulation) {
+    message = simulation.plan.messages[at]
+    edit rows = if place is :arrived(_) { arrived } else { pending }
+    rows.push(row(simulation, message, describe(simulation, message, place)))
   }
 
   total = simulation.plan.messages.size.with_noun("message", "messages")
@@ -34,24 +29,22 @@ fn delivery_of(simulation: Simulation, message: Message) -> read Delivery? {
   simulation.network.stores[message.recipient].inbox.get(message.id)
 }
 
-// Describes every place where each message is, apart from inboxes.
-fn find_places(simulation: Simulation) -> Map<MessageId, List<Text>> {
-  var places = Map<MessageId, List<Text>>()
-  for node, store in simulation.network.stores {
-    name = simulation.plan.nodes[node].name
-    for id, custody in store.held {
-      places.get_or_insert(id, []).push("held by {name} ({outlook(simulation, node, custody)})")
+fn describe(simulation: Simulation, message: Message, place: Whereabouts) -> Text {
+  nodes = simulation.plan.nodes
+  match place {
+    :arrived(time) => elapsed.format(time)
+    :held_by(holders) => {
+      holders
+        .map(node => "held by {nodes[node].name} ({outlook(simulation, node, message.id)})")
+        .join(" and ")
     }
-
-    for message in simulation.authors.all_at(node) {
-      places.get_or_insert(message.id, []).push("with its author ({name} hasn't saved it)")
-    }
+    :with_author => "with its author ({nodes[message.sender].name} hasn't saved it)"
+    :unwritten => "not written yet"
   }
-
-  places
 }
 
-fn outlook(simulation: Simulation, holder: NodeId, custody: Custody) -> Text {
+fn outlook(simulation: Simulation, holder: NodeId, id: MessageId) -> Text {
+  custody = simulation.network.stores[holder].held[id]
   route = simulation.routes.best(forwarding.trip_of(holder, custody), simulation.now + 1)
     else return "no route"
   "due {elapsed.format(route.arrival)} at best"
