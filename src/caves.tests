@@ -1,5 +1,6 @@
 // Generated plans, for tests of whole runs.
 import random { Rng }
+import ./elapsed
 
 // Writes the plan of a connected cave with loops, tiny stores, and contacts that keep coming round.
 pub fn random_cave(edit rng: Rng) -> Text {
@@ -20,6 +21,38 @@ pub fn random_cave(edit rng: Rng) -> Text {
     (from, to) = two_of(size, edit rng)
     urgency = if rng.chance(0.3) { "urgent" } else { "" }
     text.add("message n{from} n{to} at {rng.below(100)}s {urgency}: number {id}\n")
+  }
+
+  text
+}
+
+// Writes the plan of a cave where much never arrives: contacts run out, some nodes meet nobody, and
+// outages overlap or last for years. Its messages are the last lines, and their texts may be long.
+pub fn ragged_cave(edit rng: Rng) -> Text {
+  size = rng.between(2, 6)
+  var text = random_faults(edit rng) + "\n"
+  for node in 0..size {
+    kind = ["surface", "relay", "party"][rng.below(3)]
+    text.add("{kind} n{node} slots {rng.between(2, 5)}\n")
+  }
+
+  for _ in 0..rng.below(3 * size) {
+    (a, b) = two_of(size, edit rng)
+    start = rng.below(200)
+    text.add("contact n{a} n{b} at {start}s for {rng.between(1, 5)}s")
+    text.add(" every {rng.between(5, 40)}s until {start + rng.below(100)}s\n")
+  }
+
+  for _ in 0..rng.below(5) {
+    length = rng.between(1, 9) * 10.pow(rng.below(9))
+    text.add("crash n{rng.below(size)} at {rng.below(200)}s for {length}s\n")
+  }
+
+  for id in 1..=rng.between(1, 20) {
+    (from, to) = two_of(size, edit rng)
+    urgency = if rng.chance(0.3) { " urgent" } else { "" }
+    words = " café: #2".repeat(rng.below(3) * rng.below(200))
+    text.add("message n{from} n{to} at {elapsed.format(rng.below(200))}{urgency}: {id}{words}\n")
   }
 
   text
