@@ -66,4 +66,7 @@ fn describe_fate(fate: Fate) -> Text {
 }
 
 expect describe_fate(:carried(0, none)) == "" and describe_fate(:lost) == " (lost)"
+expect describe_fate(:out_of_contact) == " (out of contact)"
+expect verb_for_offer(:saved(1, 1), true) == "already holds"
+expect verb_for_offer(:delivered(1), true) == "has already received"
 expect describe_fate(:carried(5, 60)) == " (delayed 5s) (repeated 1m later)"

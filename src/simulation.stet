@@ -198,6 +198,8 @@ fn Simulation.notice(edit self, message: Message) {
 }
 
 fn Simulation.post_unsaved(edit self, node: NodeId) {
+  proved require not @is_down(node)
+
   while @authors.next_at(node) is some(message) {
     if forwarding.would_clog(@network.stores[node], @routes, message, @now) {
       @authors.turn_away_next(node)
@@ -219,6 +221,8 @@ fn Simulation.schedule_turn(edit self, node: NodeId, time: Seconds) {
 }
 
 fn Simulation.take_turn(edit self, node: NodeId) {
+  claim if (old self).is_down(node) { Network.offer never called }
+
   // An offer asks for a slot with its hop's own heading, and only turns back if it has to.
   claim before Network.offer(network, from, to, id, heading) {
     heading == (old @routes).heading(from, to)
@@ -300,6 +304,8 @@ fn Simulation.receive(edit self, ticket: Ticket) {
 }
 
 fn Simulation.update_store(edit self, ticket: Ticket) -> Reaction {
+  proved require not @is_down(@network.air[ticket].to)
+
   (peer, node) = (@network.air[ticket].from, @network.air[ticket].to)
   is_known =
     @network.air[ticket].frame is :offer(offer) and @network.stores[node].has(offer.message.id)

@@ -1,4 +1,4 @@
-import ./caves { random_cave, random_faults }
+import ./caves { ragged_cave, random_cave, random_faults }
 import ./message { MessageId }
 
 fn Simulation.run_quietly(edit self, until: Seconds? = none) {
@@ -63,6 +63,32 @@ test "messages wait with their author until there's room, and then urgent ones g
   expect simulation.authors.all_at(1).size == 2
   simulation.run_quietly()
   expect simulation.arrivals() == [(1, 100), (2, 102), (3, 101)]
+}
+
+test "of the messages that are written in one second, an urgent one gets the only slot" {
+  simulation = run_text("""
+    surface top slots 2
+    party deep slots 2
+    contact deep top at 100s for 1s
+    message deep top at 1s: routine
+    message deep top at 1s urgent: urgent
+    """)
+  expect simulation.arrivals() == [(2, 100)]
+}
+
+test "waiting messages go oldest first, however they're listed, and before a peer's" {
+  simulation = run_text("""
+    surface top slots 2
+    relay sump slots 2
+    party deep slots 2
+    contact sump top at 100s for 9s
+    contact deep sump at 100s for 9s
+    message sump top at 3s: third
+    message sump top at 2s: second
+    message sump top at 1s: first
+    message deep top at 0s urgent: from a peer
+    """)
+  expect simulation.arrivals() == [(1, 102), (2, 101), (3, 100), (4, 104)]
 }
 
 test "two relays that fill up with messages for each other's side don't jam" {
@@ -412,4 +438,36 @@ test "the log shows that every copy was dropped only after its peer had saved on
   })
 
   expect seen.sorted() == cave.messages.map(message => message.id) and holding.is_empty()
+}
+
+test "each transmission arrives just when the radio said, and each outage lasts its full time" (
+  seed: u32,
+) {
+  set_time_limit(120s)
+  var rng = random.new(seed)
+  cave = plan.parse(ragged_cave(edit rng))
+  var due = List<(Seconds, NodeId, NodeId)>(), arrived = List<(Seconds, NodeId, NodeId)>()
+  var simulation = Simulation.new(cave, seed), latest = 0
+  simulation.run(none, event => {
+    Event { time, node, action } = event
+    expect time >= latest
+    latest = time
+    if cave.outages.any(it => it.node == node and it.start <= time < it.start + it.length) {
+      expect action is :wrote(_) | :missed(_) | :crashed(_)
+    }
+
+    match action {
+      :offered(_, to, :carried(delay, repeat_after))
+          | :answered(_, to, :carried(delay, repeat_after)) => {
+        due.push((time + delay, node, to))
+        if repeat_after is some(wait) { due.push((time + delay + wait, node, to)) }
+      }
+      :considered(_, from, _) | :heard(_, from, _) | :missed(from) =>
+        arrived.push((time, from, node))
+      else => {}
+    }
+  })
+
+  expect arrived.sorted() == due.sorted() and simulation.network.air.is_empty()
+  expect every node in 0..cave.nodes.size { not simulation.is_down(node) }
 }
