@@ -103,7 +103,13 @@ fn Forwarder.usable_routes(self, routes: Routes, trip: Trip, now: Seconds) -> Li
 
   // An extra turnaround could jam the relays on the detour.
   is_usable = detour.first_hop != best.first_hop and detour.turnarounds == best.turnarounds
-  if is_usable { [best, detour] } else { [best] }
+  if not is_usable { return [best] }
+
+  // The detour's peer may have stalled too. That counts against choosing it, but mustn't put off
+  // the offer: the guess moves on with the clock, so its time would never come.
+  departure = routes.timetable.next_open(trip.holder, detour.first_hop, now)
+    else panic("a route begins with a contact")
+  [best, Route { ..detour, departure }]
 }
 
 // After each refusal, one message for the peer itself goes first, since that needs no slot. This

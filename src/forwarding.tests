@@ -62,3 +62,22 @@ test "a peer that has declined is sent one of its own messages, and then asked a
   forwarder.hear(relay, :delivered(2))
   expect forwarder.choose(store, chain(), 61).choices == [Choice { peer: relay, id: 1 }]
 }
+
+test "a peer that accepts is no longer gone round, and one that declines still is" {
+  (quick, slow, deep) = (1, 2, 3)
+  contacts = [
+    Contact { ends: (deep, quick), start: 0, length: 1000 },
+    Contact { ends: (deep, slow), start: 0, length: 1000 },
+    Contact { ends: (quick, top), start: 0, length: 1000 },
+    Contact { ends: (slow, top), start: 150, length: 1 },
+  ]
+  routes = Routes.new([:surface, :relay, :relay, :party], Timetable.new(4, contacts))
+  var store = Store.new(deep, 2), forwarder = Forwarder.new()
+  expect store.post(Message { id: 1, sender: deep, recipient: top }, :up)
+  for now in 0..100 { _ = forwarder.choose(store, routes, now) }
+
+  answer = each(Answer.saved(2, 1), Answer.delivered(2), Answer.no_room(1))
+  forwarder.hear(quick, answer)
+  expect forwarder.choose(store, routes, 100).choices.map(choice => choice.peer)
+    == if answer is :no_room(_) { [quick, slow][..] } else { [quick][..] }
+}

@@ -182,6 +182,30 @@ test "a message goes round a relay that stays down" {
   expect run_text(two_ways + "crash quick at 0s for 2d").arrivals() == [(1, 550)]
 }
 
+// The quick relay would always be the better way, but it's down for as long as there are contacts.
+const only_a_detour = """
+  surface top slots 4
+  relay quick slots 2
+  relay slow slots 2
+  party deep slots 4
+  contact deep quick at 0s for 2s every 100s until 1d
+  contact quick top at 10s for 2s every 100s until 1d
+  contact deep slow at 50s for 2s every 100s until 1d
+  contact slow top at 20s for 2s every 100s until 1d
+  message deep top at 0s: hello
+  crash quick at 0s for 2d
+
+  """
+
+test "a detour is tried again after its own peer has missed a contact" {
+  expect run_text(only_a_detour).arrivals() == [(1, 220)]
+  expect run_text(only_a_detour + "crash slow at 150s for 2s").arrivals() == [(1, 320)]
+}
+
+test "a message goes round a relay that stays down, however lossy the way round is" (seed: u16) {
+  expect run_text(only_a_detour + "loss 40%\ncuts 30%", seed).arrivals().size == 1
+}
+
 // When a message is first offered to this node.
 fn first_offer_to(node: NodeId, text: Str) -> Seconds? {
   var simulation = Simulation.new(plan.parse(text), seed: 1), times = List<Seconds>()

@@ -68,9 +68,17 @@ pub fn Timetable.new(node_count: Size, contacts: [Contact]) -> Timetable {
 
 pub fn Timetable.links_of(self, node: NodeId) -> [Link] { @links[node] }
 
+fn Timetable.link(self, node: NodeId, peer: NodeId) -> read Link? {
+  @links[node].first_where(link => link.peer == peer)
+}
+
+// The first second, from `now` on, in which the two nodes are in contact.
+pub fn Timetable.next_open(self, node: NodeId, peer: NodeId, now: Seconds) -> Seconds? {
+  (try @link(node, peer)).next_open(now)
+}
+
 // The window in which the two nodes are in contact at `now`, if they are.
 pub fn Timetable.open_window(self, node: NodeId, peer: NodeId, now: Seconds) -> Window? {
-  link = try @links[node].first_where(link => link.peer == peer)
-  window = try link.next_window(now)
+  window = try (try @link(node, peer)).next_window(now)
   if window.start <= now { window } else { none }
 }

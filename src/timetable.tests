@@ -1,15 +1,11 @@
-fn Timetable.next_open(self, node: NodeId, now: Seconds) -> Seconds? {
-  (try @links_of(node).first()).next_open(now)
-}
-
 test "a repeating contact is open from each start up to its end" {
   contact = Contact { ends: (0, 1), start: 100, length: 5, period: 60, count: 2 }
   timetable = Timetable.new(3, [contact])
   open = List.filled_by(300, now => now).filter(now => timetable.open_window(1, 0, now) is not none)
   expect open == [100, 101, 102, 103, 104, 160, 161, 162, 163, 164]
   expect timetable.open_window(0, 1, 162) == Window { start: 160, end: 165 }
-  expect timetable.next_open(0, 105) == 160 and timetable.next_open(0, 165) is none
-  expect timetable.next_open(2, 0) is none and timetable.open_window(0, 2, 100) is none
+  expect timetable.next_open(0, 1, 105) == 160 and timetable.next_open(0, 1, 165) is none
+  expect timetable.next_open(2, 0, 0) is none and timetable.open_window(0, 2, 100) is none
 }
 
 type Small = Int where 1 <= it <= 6
@@ -31,7 +27,7 @@ test "unsorted and overlapping contacts agree with a list of every open second" 
   }))
 
   for now in 0..60 {
-    expect timetable.next_open(0, now) == open.filter(second => second >= now).min()
+    expect timetable.next_open(0, 1, now) == open.filter(second => second >= now).min()
     expect (timetable.open_window(1, 0, now) is not none) == open.has(now)
   }
 }
