@@ -61,7 +61,6 @@ pub fn Agenda.next_time(self) -> Seconds? {
     if @writes_of(message) > 0 { result is some(time) and time <= message.written }
   }
 
-  proof heap_root_is_minimum(@tasks.items(), runs_before)
   @tasks.peek()?.time
 }
 

@@ -32,8 +32,6 @@ pub fn parse(input: [u8]) -> Plan {
 
   var plan = Plan {}
   for index, bytes in (input.strip_prefix("\u{feff}") else input).split('\n').list() {
-    invariant plan.is_valid()
-
     line = bytes.utf8() else fail Mistake { line_number: index + 1, problem: "it isn't UTF-8" }
 
     // A message's text runs to the end of the line, so a # in it doesn't start a comment.

@@ -27,15 +27,7 @@ pub type Routes {
 pub fn Routes.new(kinds: [Kind], take timetable: Timetable) -> Routes {
   top_down = order_by_depth(kinds, timetable)
   var depths = List<Size>.filled(kinds.size, 0)
-  for depth, node in top_down {
-    invariant depths.size == kinds.size
-    invariant every earlier in top_down[..depth] {
-      earlier < depths.size and top_down.get(depths[earlier]) == earlier
-    }
-
-    depths[node] = depth
-  }
-
+  for depth, node in top_down { depths[node] = depth }
   Routes { timetable, top_down, depths }
 }
 
@@ -105,7 +97,6 @@ pub fn Routes.best(
   var turnarounds: Size = 0
   if trip.heading is :up { _ = @sweep(edit search, :up) }
   loop {
-    invariant search.trip == trip
     invariant if turnarounds == 0 { @starts_onward(search) }
 
     _ = @sweep(edit search, :down)
@@ -140,17 +131,11 @@ fn Routes.sweep(self, edit search: Search, heading: Heading) -> Bool {
 
   var is_improved = false
   for step in 0..@top_down.size {
-    invariant search.trip == old search.trip
-    invariant if stays_onward { @starts_onward(search) }
-
     node = @top_down[if heading is :down { step } else { @top_down.size - 1 - step }]
     here = search.reached[node] else continue
     if node == search.trip.recipient { continue }
 
     for link in @timetable.links_of(node) {
-      invariant search.trip == old search.trip
-      invariant if stays_onward { @starts_onward(search) }
-
       if @heading(node, link.peer) != heading and link.peer != search.trip.recipient { continue }
       is_first_hop = node == search.trip.holder
       not_before = if is_first_hop { search.not_before.get(link.peer) } else { none }

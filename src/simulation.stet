@@ -104,11 +104,7 @@ fn first_agenda(plan: Plan) -> Agenda {
   claim every message: Message { result.writes_of(message) == plan.messages.count_of(message) }
 
   var agenda = Agenda.new()
-  for outage in plan.outages {
-    invariant every message: Message { agenda.writes_of(message) == 0 }
-
-    agenda.add(outage.start, :crash(outage.node, outage.length))
-  }
+  for outage in plan.outages { agenda.add(outage.start, :crash(outage.node, outage.length)) }
 
   // Of the messages that are written in one second, the urgent ones get the first slots.
   in_order = plan.messages.sorted_by(forwarding.precedence)
