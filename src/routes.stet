@@ -25,6 +25,8 @@ pub type Routes {
   claim every node, depth in @depths { @top_down.get(depth) == node }
 
 pub fn Routes.new(kinds: [Kind], take timetable: Timetable) -> Routes {
+  claim result.node_count() == kinds.size
+
   top_down = order_by_depth(kinds, timetable)
   var depths = List<Size>.filled(kinds.size, 0)
   for depth, node in top_down { depths[node] = depth }

@@ -41,10 +41,12 @@ pub type Simulation {
       == @plan.messages.count_of(message)
   }
   claim @plan.is_valid()
-  claim @network.stores.size == @authors.node_count() == @plan.nodes.size
+  claim @network.stores.size == @authors.node_count() == @routes.node_count() == @plan.nodes.size
   // Each store has the size that the organizer gave it.
   claim every node, store in @network.stores { @plan.nodes.get(node)?.slots == store.slots }
-  claim every method { identical(@plan, old @plan) }
+  claim every method {
+    identical(@plan, old @plan) and identical(@routes, old @routes)
+  }
   // What a recipient has been shown stays in its inbox, unchanged.
   claim every method { @network.keeps_inboxes_of(old @network) }
   // A node only gives up a copy when a transmission arrives.
@@ -119,6 +121,7 @@ fn first_agenda(plan: Plan) -> Agenda {
   agenda
 }
 
+// Whether all the messages that are still to be written belong to a later second.
 pub spec fn Simulation.is_up_to_date(self) -> Bool {
   every message: Message {
     if @agenda.writes_of(message) > 0 { message.written > @now }
@@ -129,6 +132,11 @@ pub spec fn Simulation.is_up_to_date(self) -> Bool {
 pub fn Simulation.run<E>(edit self, until: Seconds?, observe: fn(Event) fails E) {
   // When it stops, each message whose time has come has been written.
   claim if succeeds { @is_up_to_date() }
+
+  // These three have the claims on when a node may act, so nothing may go round them.
+  claim never uses Network.post except [Simulation.post_unsaved]
+  claim never uses Network.offer except [Simulation.take_turn]
+  claim never uses Network.arrive except [Simulation.update_store]
 
   while @agenda.next_time() is some(time) and time <= (until else time) {
     _ = @step()
@@ -166,7 +174,7 @@ fn Simulation.record(edit self, node: NodeId, action: Action) {
 // A crash leaves the store as it is, and wipes the rest of the node's memory.
 fn Simulation.crash(edit self, node: NodeId, downtime: Seconds) {
   claim identical(@network, old @network) and identical(@authors, old @authors)
-  claim @is_down(node) and @stations[node].forwarder.is_blank()
+  claim @is_down(node) and identical(@stations[node].forwarder, Forwarder.new())
 
   @crash_count += 1
   edit station = @stations[node]
