@@ -15,8 +15,9 @@
 
 ## Rules that must always hold
 
-1. **No message is lost.** Once a node has saved it, it's in some node's store or in its recipient's
-   inbox, whatever the network does.
+1. **No message is lost or altered.** Its author keeps it until a node has saved it. From then on
+   it's in some node's store or in its recipient's inbox, as it was written, whatever the network
+   does.
 2. **A node keeps a message until it hears that another has saved it.** A lost acknowledgment leaves
    both with a copy.
 3. **Two nodes never each drop a message believing that the other has it.**
