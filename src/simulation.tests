@@ -116,6 +116,24 @@ test "relays in a loop don't jam when all of their messages want to go the same 
   expect run_text(text).is_all_delivered()
 }
 
+// The lower relay is tried at the surface before it's carried in, to a place below the camp.
+test "a radio check at the surface doesn't make a chain of relays jam" {
+  simulation = run_text("""
+    surface top slots 8
+    relay upper slots 4
+    party camp slots 4
+    relay lower slots 4
+    party deep slots 8
+    contact top lower at 0s for 10s
+    contact top upper at 1h for 10s every 1h until 1d
+    contact upper camp at 1h10m for 10s every 1h until 1d
+    contact camp lower at 1h20m for 10s every 1h until 1d
+    contact lower deep at 1h30m for 10s every 1h until 1d
+    {"message top deep at 5h: down\nmessage deep top at 5h: up\n".repeat(6)}
+    """)
+  expect simulation.is_all_delivered()
+}
+
 test "mail that's stranded on its way down doesn't block the way up" {
   simulation = run_text("""
     {chain}party lost slots 2
