@@ -26,6 +26,20 @@ pub fn random_cave(edit rng: Rng) -> Text {
   text
 }
 
+// Writes contacts between any of a random cave's nodes, as they're carried in on its first day and
+// out on its last. Each may be brief, or last for hours, or repeat for a while.
+pub fn passing_contacts(size: Int, edit rng: Rng) -> Text {
+  var text = ""
+  for _ in 0..rng.between(1, 3 * size) {
+    (a, b) = two_of(size, edit rng)
+    (day, hour) = ([0, 0, 99, 100][rng.below(4)], rng.below(12))
+    length = ["1s", "5h", "9s every 10m until {day}d{hour + 6}h"][rng.below(3)]
+    text.add("contact n{a} n{b} at {day}d{hour}h for {length}\n")
+  }
+
+  text
+}
+
 // Writes the plan of a cave where much never arrives: contacts run out, some nodes meet nobody, and
 // outages overlap or last for years. Its messages are the last lines, and their texts may be long.
 pub fn ragged_cave(edit rng: Rng) -> Text {

@@ -1,4 +1,4 @@
-import ./caves { ragged_cave, random_cave, random_faults }
+import ./caves { passing_contacts, ragged_cave, random_cave, random_faults }
 import ./message { MessageId }
 
 fn Simulation.run_quietly(edit self, until: Seconds? = none) {
@@ -431,6 +431,31 @@ test "while contacts keep coming round, a message that has gone down never waits
       }
     }
 
+    for store in simulation.network.stores {
+      for _, custody in store.held {
+        trip = forwarding.trip_of(store.owner, custody)
+        expect simulation.routes.best(trip, simulation.now)?.turnarounds == 0
+      }
+    }
+  }
+
+  expect simulation.is_all_delivered()
+}
+
+test "whoever meets on the way in or out, what's written in between arrives without waiting" (
+  seed: u32,
+) {
+  set_time_limit(120s)
+  var rng = random.new(seed), text = random_cave(edit rng)
+  text.add(passing_contacts(plan.parse(text).nodes.size, edit rng))
+  var cave = plan.parse(text)
+  day = 24 * 60 * 60
+  for edit message in cave.messages { message.written += day }
+
+  // No hop turns back up, so more traffic couldn't have jammed it either.
+  var simulation = Simulation.new(cave, seed)
+  while simulation.step() {
+    expect simulation.now < 2 * day
     for store in simulation.network.stores {
       for _, custody in store.held {
         trip = forwarding.trip_of(store.owner, custody)
