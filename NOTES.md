@@ -33,6 +33,8 @@
   messages count as going up, except at the top node.
 - Every kind of node can send, receive and carry. Kinds only set the order of depth: each next node is
   one that meets a node above it, with surfaces before relays before parties, and then as listed.
+- A meeting in passing doesn't set a node's depth. It's in passing if the node is also joined to those
+  above it by contacts that come round for more than twice as long.
 - A route that doesn't turn back up is preferred even to a much quicker one that does, and urgency
   doesn't change that. Rule 6 isn't promised for a message that has to turn back.
 - A message only moves if the timetable has a route for it all the way. One of a node's own that has

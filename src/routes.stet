@@ -35,21 +35,59 @@ pub fn Routes.new(kinds: [Kind], take timetable: Timetable) -> Routes {
 
 // Each node comes after one that it meets, if that's possible, so that any two connected nodes are
 // joined by a path that climbs and then descends. Parties come as late as they can, because they
-// move, and one that visits both ends of the cave mustn't look like a shortcut between them.
+// move, and one that visits both ends of the cave mustn't look like a shortcut between them. Nor
+// may a meeting in passing, since the path is needed long after that's over.
 fn order_by_depth(kinds: [Kind], timetable: Timetable) -> List<NodeId> {
   claim every node in 0..kinds.size { result.has(node) }
 
   var unplaced = List<NodeId>.filled_by(kinds.size, node => node), placed = List<NodeId>()
-  var meets_placed = List.filled(kinds.size, false)
-  while unplaced.find_min_by(node => (not meets_placed[node], Int(kinds[node]))) is some(at) {
+  var frontier = Frontier.new(kinds.size)
+  while unplaced.find_min_by(node => (not frontier.is_ready(node, timetable), Int(kinds[node])))
+      is some(at) {
     invariant every node in 0..kinds.size { placed.has(node) or unplaced.has(node) }
 
     node = unplaced.remove(at)
     placed.push(node)
-    for link in timetable.links_of(node) { meets_placed[link.peer] = true }
+    frontier.place(node, timetable)
   }
 
   placed
+}
+
+// Which nodes have been given a depth, and the lifetime of each node's longest link to one of them.
+type Frontier { is_placed: List<Bool>, lifetimes: List<Seconds?> }
+
+fn Frontier.new(node_count: Size) -> Frontier {
+  Frontier { is_placed: List.filled(node_count, false), lifetimes: List.filled(node_count, none) }
+}
+
+fn Frontier.place(edit self, node: NodeId, timetable: Timetable) {
+  @is_placed[node] = true
+  for link in timetable.links_of(node) {
+    @lifetimes[link.peer] = max(@lifetimes[link.peer] else 0, link.lifetime())
+  }
+}
+
+// Whether this node meets a placed one, and not just in passing. It's in passing if it's also
+// joined to one by way of other nodes, whose links come round for more than twice as long. The
+// margin keeps links that last about as long as each other from overruling the order of kinds.
+fn Frontier.is_ready(self, node: NodeId, timetable: Timetable) -> Bool {
+  lifetime = @lifetimes[node] else return false
+  var seen = Set.of([node]), unvisited: List<NodeId> = [node]
+  var is_joined = false, comes_round = false
+  while unvisited.pop() is some(here) {
+    for link in timetable.links_of(here) {
+      if link.lifetime() <= 2 * lifetime { continue }
+      if link.comes_round() { comes_round = true }
+      if @is_placed[link.peer] {
+        is_joined = true
+      } else if seen.add(link.peer) {
+        unvisited.push(link.peer)
+      }
+    }
+  }
+
+  not (is_joined and comes_round)
 }
 
 pub fn Routes.heading(self, from: NodeId, to: NodeId) -> Heading {

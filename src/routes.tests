@@ -16,6 +16,35 @@ test "depths follow the contacts, however the nodes are listed, and parties come
   expect routes.top_down == [3, 2, 1, 0]
 }
 
+fn regular(a: NodeId, b: NodeId, count: Int = 100) -> Contact {
+  Contact { ends: (a, b), start: 0, length: 1, period: 10, count }
+}
+
+test "a meeting in passing sets no depth, whether the lasting link repeats, is listed or stays open" {
+  lasting: List<Contact> = match each(0..3) {
+    0 => [regular(0, 2)]
+    1 => List.filled_by(100, at => once(0, 2, at * 10))
+    else => [Contact { ends: (0, 2), start: 0, length: 1000 }]
+  }
+
+  contacts = lasting + [regular(2, 1), once(0, 1, 0), once(0, 1, 2000)]
+  expect routes_of([:surface, :relay, :relay], contacts).top_down == [0, 2, 1]
+}
+
+test "a party that visits both ends comes last, unless it outlasts the relays twice over" {
+  (rounds, top_down) = each((199, [0, 1, 2, 3]), (200, [0, 1, 3, 2]))
+  contacts = [regular(0, 1, 200), regular(1, 2), regular(0, 3, rounds), regular(3, 2, rounds)]
+  expect routes_of([:surface, :relay, :relay, :party], contacts).top_down == top_down[..]
+}
+
+test "where no contact comes round, the lengths of contacts don't change the depths" {
+  long = [
+    Contact { ends: (0, 2), start: 0, length: 900 },
+    Contact { ends: (2, 1), start: 950, length: 9 },
+  ]
+  expect routes_of([:surface, :relay, :party], long[..] + [once(0, 1, 990)]).top_down == [0, 1, 2]
+}
+
 test "a message follows a moving party to where it will be next" {
   routes = routes_of(
     [:surface, :relay, :relay, :party],

@@ -249,10 +249,10 @@ test "a message waits for a node that's down, rather than take a detour that tur
     relay sump slots 2
     party camp slots 2
     contact west top at 0s for 2s every 100s until 10000s
-    contact top east at 10s for 2s every 100s until 1d
-    contact west sump at 20s for 2s every 100s until 1d
-    contact sump east at 30s for 2s every 100s until 1d
-    contact east camp at 40s for 2s every 100s until 1d
+    contact top east at 10s for 2s every 100s until 15000s
+    contact west sump at 20s for 2s every 100s until 15000s
+    contact sump east at 30s for 2s every 100s until 15000s
+    contact east camp at 40s for 2s every 100s until 15000s
     message west camp at 0s: hello
     crash top at 0s for 10000s
     """

@@ -28,12 +28,25 @@ pub type Link {
   pub readonly peer: NodeId,
   contacts: List<Contact> = [],  // in order of their starts
   over_by: List<Seconds> = [],   // when each contact, and all before it, have closed for good
+  longest_break: Seconds = 0,    // from one of those times to the start of the next contact
+  window_count: Int = 0,
 }
 
 fn Link.add(edit self, contact: Contact) {
+  if @over_by.last() is some(end) { @longest_break = max(@longest_break, contact.start - end) }
   @over_by.push(max(contact.last_end(), @over_by.last() else 0))
   @contacts.push(contact)
+  @window_count += contact.count
 }
+
+// The time from its first contact to its last, less the longest break. So nodes that only meet on
+// the way in and on the way out don't have a lasting link.
+pub fn Link.lifetime(self) -> Seconds {
+  @over_by[@over_by.size - 1] - @contacts[0].start - @longest_break
+}
+
+// Whether it opens more often than once on the way in and once on the way out.
+pub fn Link.comes_round(self) -> Bool { @window_count > 2 }
 
 // The window that's open at `now`, or else the next to open. Of those that overlap, it's the one
 // that opened first.
