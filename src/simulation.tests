@@ -220,6 +220,10 @@ test "a detour is tried again after its own peer has missed a contact" {
   expect run_text(only_a_detour + "crash slow at 150s for 2s").arrivals() == [(1, 320)]
 }
 
+test "a detour is still tried when its peer has been down for over half of the timetable" {
+  expect run_text(only_a_detour + "crash slow at 0s for 13h").arrivals() == [(1, 46_920)]
+}
+
 test "a message goes round a relay that stays down, however lossy the way round is" (seed: u16) {
   expect run_text(only_a_detour + "loss 40%\ncuts 30%", seed).arrivals().size == 1
 }
