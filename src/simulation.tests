@@ -228,6 +228,30 @@ test "a message goes round a relay that stays down, however lossy the way round 
   expect run_text(only_a_detour + "loss 40%\ncuts 30%", seed).arrivals().size == 1
 }
 
+test "of several relays that are down, the first to come back soon carries the message" (
+  seed: u32,
+) {
+  set_time_limit(120s)
+  var rng = random.new(seed), text = "surface top slots 2\nparty deep slots 2\n"
+  var restarts = List<Seconds>()
+  for relay in 0..rng.between(2, 4) {
+    text.add("relay r{relay} slots 2\n")
+    for end in ["top", "deep"] {
+      text.add("contact r{relay} {end} at {rng.below(20)}s for {rng.between(1, 3)}s")
+      text.add(" every {rng.between(5, 20)}s until 1h\n")
+    }
+
+    // Only the first is sure to be back while there are contacts left.
+    restart = rng.between(1, if relay == 0 { 3300 } else { 20_000 })
+    text.add("crash r{relay} at 0s for {restart}s\n")
+    restarts.push(restart)
+  }
+
+  first_restart = restarts.min() else panic("there are relays")
+  arrivals = run_text(text + "message deep top at 0s: hello").arrivals()
+  expect arrivals.size == 1 and arrivals[0].1 <= first_restart + 200
+}
+
 // When a message is first offered to this node.
 fn first_offer_to(node: NodeId, text: Str) -> Seconds? {
   var simulation = Simulation.new(plan.parse(text), seed: 1), times = List<Seconds>()
