@@ -41,8 +41,8 @@
   no route doesn't get that node's last usable slot, and stays with its author instead.
 - A node's own waiting messages get a freed slot before a peer's do, urgent ones first.
 - A node takes a detour round a stalled peer if that's quicker than waiting for as long again as the
-  stall has lasted. It keeps offering on that detour even if its peer stalls too. A detour never
-  adds a turn back up. A node forgets stalls and refusals when it crashes.
+  stall has lasted. If the detour's peer stalls too, it keeps offering to both, and looks for a way
+  round both. A detour never adds a turn back up. A node forgets stalls and refusals when it crashes.
 - A node goes on offering once a second through a planned contact, even if that has been cut, or the
   peer is down or full. The report counts each of those transmissions.
 - A repeating contact last opens at or before its `until`. Contacts that overlap add no capacity.

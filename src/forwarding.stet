@@ -86,9 +86,10 @@ pub fn Forwarder.choose(edit self, store: Store, routes: Routes, now: Seconds) -
   Turn { choices, next }
 }
 
-// The best route, and a detour if that starts with a peer that's silent or full. A node guesses
-// that a stall will go on for as long again as it has lasted, so one missed contact doesn't send a
-// message the long way round. It keeps trying the best route too, and uses whichever accepts first.
+// The best route, then a detour if that starts with a peer that's silent or full, then another if
+// the detour does too, and so on. A node guesses that a stall will go on for as long again as it
+// has lasted, so one missed contact doesn't send a message the long way round. A guess only ever
+// adds a route. The node keeps trying them all, and uses whichever accepts first.
 fn Forwarder.usable_routes(self, routes: Routes, trip: Trip, now: Seconds) -> List<Route> {
   // The best route is always tried, and no detour has more turnarounds than it.
   claim result.first() == routes.best(trip, now)
@@ -96,20 +97,18 @@ fn Forwarder.usable_routes(self, routes: Routes, trip: Trip, now: Seconds) -> Li
   claim every route in result { may_take(routes, trip, route.first_hop, now) }
 
   best = routes.best(trip, now) else return []
-  if not @stalls.has(best.first_hop) { return [best] }
+  var usable: List<Route> = [best], peer = best.first_hop, not_before = Map<NodeId, Seconds>()
+  while @stalls.get(peer) is some(stall) {
+    not_before[peer] = now + stall.latest - stall.first
+    detour = routes.best(trip, now, not_before) else break
+    peer = detour.first_hop
 
-  not_before = Map.of_pairs(@stalls.map((peer, stall) => (peer, now + stall.latest - stall.first)))
-  detour = routes.best(trip, now, not_before) else return [best]
+    // Either it's quicker to wait, or an extra turnaround could jam the relays on the detour.
+    if not_before.has(peer) or detour.turnarounds != best.turnarounds { break }
+    usable.push(detour)
+  }
 
-  // An extra turnaround could jam the relays on the detour.
-  is_usable = detour.first_hop != best.first_hop and detour.turnarounds == best.turnarounds
-  if not is_usable { return [best] }
-
-  // The detour's peer may have stalled too. That counts against choosing it, but mustn't put off
-  // the offer: the guess moves on with the clock, so its time would never come.
-  departure = routes.timetable.next_open(trip.holder, detour.first_hop, now)
-    else panic("a route begins with a contact")
-  [best, Route { ..detour, departure }]
+  usable
 }
 
 // After each refusal, one message for the peer itself goes first, since that needs no slot. This
