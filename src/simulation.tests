@@ -178,6 +178,35 @@ test "a permanent contact costs nothing while there's nothing to send over it" {
   expect simulation.arrivals() == [(1, 900_000 * 24 * 60 * 60)]
 }
 
+// How many turns this node has on the agenda, including any that were replaced by earlier ones.
+fn Simulation.booked_turn_count(self, node: NodeId) -> Int {
+  var rest = copy @agenda, count = 0
+  while rest.take_next() is some(next) {
+    if next.task == :turn(node) { count += 1 }
+  }
+
+  count
+}
+
+test "a full relay that keeps refusing takes up no more memory as it waits" {
+  var simulation = Simulation.new(
+    plan.parse("""
+      surface top slots 4
+      relay sump slots 2
+      party deep slots 2
+      contact top sump at 0s for 30d
+      contact sump deep at 30d for 9s
+      message top deep at 0s: fills the relay
+      message top deep at 0s: declined every second
+      """),
+    seed: 1,
+  )
+  simulation.run_quietly(until: 1000)
+
+  // One turn is after its latest refusal, and one is at its next contact.
+  expect simulation.booked_turn_count(1) == 2
+}
+
 // The party can reach the surface in 10 seconds by one relay, or in 500 by the other.
 const two_ways = """
   surface top slots 4
