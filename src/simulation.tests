@@ -524,6 +524,20 @@ test "whoever meets on the way in or out, what's written in between arrives with
   expect simulation.is_all_delivered()
 }
 
+// A node only waits for the next second, or for the next opening of one of its links.
+test "however long a run has gone on, a node has only a few turns on the agenda" (seed: u32) {
+  set_time_limit(120s)
+  var rng = random.new(seed)
+  var simulation = Simulation.new(plan.parse(random_cave(edit rng) + random_faults(edit rng)), seed)
+  for until in 0..600 by 10 {
+    simulation.run_quietly(until)
+    for node in 0..simulation.plan.nodes.size {
+      expect simulation.booked_turn_count(node)
+        <= simulation.routes.timetable.links_of(node).size + 1
+    }
+  }
+}
+
 // This follows custody as the spec words it, from the events alone, and knows nothing of hops.
 test "the log shows that every copy was dropped only after its peer had saved one" (seed: u32) {
   set_time_limit(120s)
