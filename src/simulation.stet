@@ -18,6 +18,7 @@ import ./timetable { Timetable }
 type Station {
   forwarder: Forwarder = Forwarder.new(),
   next_turn: Seconds? = none,
+  booked_turns: Set<Seconds> = Set(),  // those on the agenda, even if they've been replaced
   down_until: Seconds? = none,
 }
 
@@ -221,7 +222,7 @@ fn Simulation.schedule_turn(edit self, node: NodeId, time: Seconds) {
   if @network.stores[node].held.is_empty() { return }
   if @stations[node].next_turn is some(planned) and planned <= time { return }
   @stations[node].next_turn = time
-  @agenda.add(time, :turn(node))
+  if @stations[node].booked_turns.add(time) { @agenda.add(time, :turn(node)) }
 }
 
 fn Simulation.take_turn(edit self, node: NodeId) {
@@ -233,6 +234,7 @@ fn Simulation.take_turn(edit self, node: NodeId) {
       and forwarding.may_offer(network.stores[from], old @routes, id, to, old @now)
   }
 
+  @stations[node].booked_turns.swap_remove(@now)
   if @stations[node].next_turn != @now { return }  // This turn was replaced by an earlier one.
   @stations[node].next_turn = none
   if @is_down(node) { return }
