@@ -35,6 +35,19 @@ spec fn is_backed(stores: [Store], frame: Frame) -> Bool {
   }
 }
 
+// Whether a node has itself saved what it acknowledges, and only declined for lack of room. A new
+// copy has to have the offer's heading, or it could climb again after it had gone down.
+spec fn is_true_answer(answer: Answer, offer: Offer, before: Store, after: Store) -> Bool {
+  answer.id() == offer.message.id and match answer {
+    :saved(id, _) => {
+      after.held.get(id) is some(custody)
+        and (before.held.has(id) or custody.heading == offer.heading)
+    }
+    :delivered(id) => after.inbox.has(id)
+    :no_room(_) => not before.has_room(offer.heading) and offer.message.recipient != before.owner
+  }
+}
+
 spec fn is_genuine(posted: [Message], frame: Frame) -> Bool {
   if frame is :offer(offer) { posted.has(offer.message) }
 }
@@ -108,6 +121,14 @@ pub fn Network.offer(
   id: MessageId,
   heading: Heading,
 ) -> Ticket {
+  // The offer goes to that node, and asks for a slot with that heading.
+  claim @air.get(result) is some(sent)
+    and sent.from == from
+    and sent.to == to
+    and sent.frame is :offer(offered)
+    and offered.message.id == id
+    and offered.heading == heading
+
   custody = @stores[from].held[id]
   offer = Offer { message: custody.message, hop: custody.hop, heading }
   @transmit(Transmission { from, to, frame: :offer(offer) })
@@ -131,6 +152,13 @@ pub fn Network.arrive(edit self, ticket: Ticket, now: Seconds) -> Reaction {
           and answer is not :no_room(_)
       }
     }
+  }
+
+  // An offer is answered by the node that it reached, and truly.
+  claim if (old @air).get(ticket) is some(heard) and heard.frame is :offer(offer) {
+    result is :answered(answer, reply)
+      and @air.get(reply) == Transmission { from: heard.to, to: heard.from, frame: :answer(answer) }
+      and is_true_answer(answer, offer, (old @stores)[heard.to], @stores[heard.to])
   }
 
   Transmission { from, to, frame } = @air.swap_remove(ticket) else panic("it isn't in the air")
