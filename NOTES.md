@@ -10,8 +10,20 @@
 - **What if the sender's own node is full, or down?** The message waits with its author, and isn't in
   anyone's custody until the node saves it.
 - **Should a message that can never arrive keep its slot?** Here it does, since custody can't be given
-  up. If a party misses its last contact, its mail can fill a relay in one direction for good. The
-  other direction stays open. Letting such mail expire would need the spec's rule to change.
+  up. If a party misses its last contact, its mail can fill a relay for good, and so can a spare copy
+  whose last acknowledgment was lost. Mail that came from above and mail that came from below block
+  both directions between them, even to urgent messages. Letting such mail expire would need the
+  spec's rule to change.
+- **Should the order of depth change as the expedition goes on?** Here it's fixed. If a relay meets
+  the surface for the first half of the expedition or more, and then only a camp that's ordered below
+  it, messages have to turn back up at the camp, and the two can jam for good. Changing the order
+  would need a rule for the messages that are already on their way.
+- **Should a message turn back up to arrive much sooner, or to get round a node that stays down?**
+  Here it doesn't, since that risks a jam. So an urgent message waits for a weekly contact rather
+  than take an hourly route with a turn. And one that has reached a relay whose only way on is down
+  or full waits there, though the node that it came from had another way.
+- **Should a run stop when it's stuck?** Here it goes on offering until the contacts run out. With
+  contacts `until 1000000d`, that can take hours unless `--until` is given.
 
 ## Rules that must always hold
 
@@ -23,8 +35,9 @@
 3. **Two nodes never each drop a message believing that the other has it.**
 4. **A recipient sees each message only once,** and nobody else is shown it.
 5. **A full relay declines new custody,** even of an urgent message, and evicts nothing.
-6. **Full relays don't jam each other.** While the same contacts keep coming round, and some
-   transmissions get through, every message between connected nodes arrives.
+6. **Full relays don't jam each other.** While the same contacts keep coming round, and some offers
+   and their answers get through on each, every message between connected nodes arrives. That isn't
+   promised for a message that has to turn back up, or that's behind one that can never arrive.
 7. **The report tells the truth.** It lists every message once, as arrived or with where it is.
 
 ## Other rules that a user would notice
@@ -35,16 +48,19 @@
   one that meets a node above it, with surfaces before relays before parties, and then as listed.
 - A meeting in passing doesn't set a node's depth. It's in passing if the node is also joined to those
   above it by contacts that come round for more than twice as long.
-- A route that doesn't turn back up is preferred even to a much quicker one that does, and urgency
-  doesn't change that. Rule 6 isn't promised for a message that has to turn back.
 - A message only moves if the timetable has a route for it all the way. One of a node's own that has
   no route doesn't get that node's last usable slot, and stays with its author instead.
 - A node's own waiting messages get a freed slot before a peer's do, urgent ones first.
 - A node takes a detour round a stalled peer if that's quicker than waiting for as long again as the
   stall has lasted. If the detour's peer stalls too, it keeps offering to both, and looks for a way
-  round both. A detour never adds a turn back up. A node forgets stalls and refusals when it crashes.
+  round both. A detour only avoids a stalled peer as its first hop, and never adds a turn back up. A
+  node forgets stalls and refusals when it crashes.
 - A node goes on offering once a second through a planned contact, even if that has been cut, or the
   peer is down or full. The report counts each of those transmissions.
-- A repeating contact last opens at or before its `until`. Contacts that overlap add no capacity.
+- A repeating contact last opens at or before its `until`. Contacts that overlap add no capacity,
+  and a cut in the one that opened first silences the others until its planned end.
+- An answer is only sent during a contact. So an offer that's delayed past the end gets none.
 - If a plan sets a fault twice, the later line counts. Messages are numbered in the order listed.
+- The report's "due" and "no route" come from the timetable alone. They don't allow for a node that's
+  down or full, or for a delayed offer that's still in the air.
 - Without `--until`, the report's time is when the simulation ran out of things to do.
