@@ -2,28 +2,7 @@
 
 ## Open questions about the spec
 
-- **Do nodes know the contacts in advance?** Here they do. Each node has the organizer's timetable
-  and a clock. It doesn't know which contacts will be cut short, or who has crashed.
-- **Does a recipient's inbox count against its small store?** Here it doesn't. The inbox survives
-  crashes and has no limit, so a full node still takes a message that is addressed to it. To "see" a
-  message is to have it added to the inbox, which is one atomic write.
-- **What if the sender's own node is full, or down?** The message waits with its author, and isn't in
-  anyone's custody until the node saves it.
-- **Should a message that can never arrive keep its slot?** Here it does, since custody can't be given
-  up. If a party misses its last contact, its mail can fill a relay for good, and so can a spare copy
-  whose last acknowledgment was lost. Mail that came from above and mail that came from below block
-  both directions between them, even to urgent messages. Letting such mail expire would need the
-  spec's rule to change.
-- **Should the order of depth change as the expedition goes on?** Here it's fixed. If a relay meets
-  the surface for the first half of the expedition or more, and then only a camp that's ordered below
-  it, messages have to turn back up at the camp, and the two can jam for good. Changing the order
-  would need a rule for the messages that are already on their way.
-- **Should a message turn back up to arrive much sooner, or to get round a node that stays down?**
-  Here it doesn't, since that risks a jam. So an urgent message waits for a weekly contact rather
-  than take an hourly route with a turn. And one that has reached a relay whose only way on is down
-  or full waits there, though the node that it came from had another way.
-- **Should a run stop when it's stuck?** Here it goes on offering until the contacts run out. With
-  contacts `until 1000000d`, that can take hours unless `--until` is given.
+There are none.
 
 ## Rules that must always hold
 
@@ -42,6 +21,17 @@
 
 ## Other rules that a user would notice
 
+- Each node has the organizer's timetable and a clock. It doesn't know which contacts will be cut
+  short, or who has crashed.
+- An inbox takes no slot. It survives crashes and has no limit, so a full node still takes a message
+  that's addressed to it. To "see" a message is to have it added to the inbox, in one atomic write.
+- A message waits with its author while its node is full or down, and isn't in anyone's custody until
+  the node saves it.
+- Mail that can never arrive keeps its slot, and never expires. So does a spare copy whose last
+  acknowledgment was lost. Such mail can block a relay in both directions, even to urgent messages.
+- A message doesn't turn back just to arrive sooner. An urgent one waits for a weekly contact rather
+  than take an hourly route with a turn.
+- A stuck run goes on offering until its contacts run out.
 - A node that only ever carries messages one way uses at most one less than its slots. Its own
   messages count as going up, except at the top node.
 - Every kind of node can send, receive and carry. Kinds only set the order of depth: each next node is
