@@ -3,8 +3,9 @@
 // A node offers each peer its most pressing message, again and again until that's answered. So a
 // lost transmission is simply retried, and a routine message can't slip ahead of an urgent one.
 import ./custody { Answer, Custody, Store }
+import ./depths { Trip }
 import ./message { Message, MessageId, NodeId, Seconds }
-import ./routes { Route, Routes, Trip }
+import ./routes { Route, Routes }
 
 pub data Choice { peer: NodeId, id: MessageId }
 
@@ -35,7 +36,8 @@ pub fn Forwarder.hear(edit self, peer: NodeId, answer: Answer) {
 // Whether this hop keeps to the order that rules out jams, or else the timetable has no route that
 // does.
 pub spec fn may_take(routes: Routes, trip: Trip, peer: NodeId, now: Seconds) -> Bool {
-  routes.is_onward(trip, peer) or (routes.best(trip, now) is some(best) and best.turnarounds > 0)
+  routes.order.is_onward(trip, peer)
+    or (routes.best(trip, now) is some(best) and best.turnarounds > 0)
 }
 
 pub spec fn may_offer(
@@ -123,7 +125,7 @@ fn Forwarder.first_for(self, peer: NodeId, queue: [read Message]) -> Choice? {
 // A message with no route would keep its slot for good. So a node doesn't give its last one to such
 // a message of its own, or it could never send anything again.
 pub fn would_clog(store: Store, routes: Routes, message: Message, now: Seconds) -> Bool {
-  heading = routes.first_heading(store.owner)
+  heading = routes.order.first_heading(store.owner)
   trip = Trip { holder: store.owner, heading, recipient: message.recipient }
   store.room(heading) == 1 and routes.best(trip, now) is none
 }

@@ -4,49 +4,49 @@
 // higher, or has begun to descend, or has descended lower. So the one that's furthest along is
 // free.
 import ./custody { Custody, Heading, Store }
+import ./depths { Order }
 import ./forwarding { trip_of }
 import ./message { MessageId, NodeId }
-import ./routes { Routes }
 
 // Whether each node that the message could go to next, without a turnaround, would take it.
-pub spec fn is_free(routes: Routes, stores: [Store], holder: NodeId, custody: Custody) -> Bool {
-  require holder < stores.size == routes.node_count()
+pub spec fn is_free(order: Order, stores: [Store], holder: NodeId, custody: Custody) -> Bool {
+  require holder < stores.size == order.node_count()
 
   every peer, store in stores {
-    if routes.is_onward(trip_of(holder, custody), peer) and peer != custody.message.recipient {
-      store.has_room(routes.heading(holder, peer))
+    if order.is_onward(trip_of(holder, custody), peer) and peer != custody.message.recipient {
+      store.has_room(order.heading(holder, peer))
     }
   }
 }
 
 // A limit on the hops that a message could still make without a turnaround.
-spec fn hops_left(routes: Routes, holder: NodeId, heading: Heading) -> Int {
+spec fn hops_left(order: Order, holder: NodeId, heading: Heading) -> Int {
   match heading {
-    :up => routes.depth(holder) + routes.depth_count()
-    :down => routes.depth_count() - 1 - routes.depth(holder)
+    :up => order.depth(holder) + order.top_down.size
+    :down => order.top_down.size - 1 - order.depth(holder)
   }
 }
 
 // However the stores are filled, as long as any message is held, there's one that's free to move.
-pub proof fn some_message_is_free(routes: Routes, stores: [Store], holder: NodeId, id: MessageId) {
-  require holder < stores.size == routes.node_count(), stores[holder].held.has(id)
-  decreases hops_left(routes, holder, stores[holder].held[id].heading)
+pub proof fn some_message_is_free(order: Order, stores: [Store], holder: NodeId, id: MessageId) {
+  require holder < stores.size == order.node_count(), stores[holder].held.has(id)
+  decreases hops_left(order, holder, stores[holder].held[id].heading)
   claim any node, store in stores {
-    any _, custody in store.held { is_free(routes, stores, node, custody) }
+    any _, custody in store.held { is_free(order, stores, node, custody) }
   }
 
   trip = trip_of(holder, stores[holder].held[id])
   prove every peer, store in stores {
     every blocker, custody in store.held {
-      if routes.is_onward(trip, peer)
+      if order.is_onward(trip, peer)
           and peer != trip.recipient
-          and custody.heading == routes.heading(holder, peer) {
+          and custody.heading == order.heading(holder, peer) {
         any node, other in stores {
-          any _, free in other.held { is_free(routes, stores, node, free) }
+          any _, free in other.held { is_free(order, stores, node, free) }
         }
       }
     }
   } by {
-    some_message_is_free(routes, stores, peer, blocker)
+    some_message_is_free(order, stores, peer, blocker)
   }
 }

@@ -1,9 +1,9 @@
 // The organizer's plan, and how it's read from text. README.md describes the format.
 import ./custody { Slots }
+import ./depths { Kind }
 import ./elapsed
 import ./faults { Chance, Faults, Outage, Setback }
 import ./message { Message, NodeId, Seconds }
-import ./routes { Kind }
 import ./timetable { Contact }
 
 pub data Node { name: Text, kind: Kind, slots: Slots }

@@ -13,7 +13,7 @@ test "depths follow the contacts, however the nodes are listed, and parties come
     [:party, :relay, :relay, :surface],
     [once(0, 3, 0), once(0, 1, 0), once(1, 2, 0), once(2, 3, 0)],
   )
-  expect routes.top_down == [3, 2, 1, 0]
+  expect routes.order.top_down == [3, 2, 1, 0]
 }
 
 fn regular(a: NodeId, b: NodeId, count: Int = 100) -> Contact {
@@ -28,13 +28,13 @@ test "a meeting in passing sets no depth, whether the lasting link repeats, is l
   }
 
   contacts = lasting + [regular(2, 1), once(0, 1, 0), once(0, 1, 2000)]
-  expect routes_of([:surface, :relay, :relay], contacts).top_down == [0, 2, 1]
+  expect routes_of([:surface, :relay, :relay], contacts).order.top_down == [0, 2, 1]
 }
 
 test "a party that visits both ends comes last, unless it outlasts the relays twice over" {
   (rounds, top_down) = each((199, [0, 1, 2, 3]), (200, [0, 1, 3, 2]))
   contacts = [regular(0, 1, 200), regular(1, 2), regular(0, 3, rounds), regular(3, 2, rounds)]
-  expect routes_of([:surface, :relay, :relay, :party], contacts).top_down == top_down[..]
+  expect routes_of([:surface, :relay, :relay, :party], contacts).order.top_down == top_down[..]
 }
 
 test "where no contact comes round, the lengths of contacts don't change the depths" {
@@ -42,7 +42,8 @@ test "where no contact comes round, the lengths of contacts don't change the dep
     Contact { ends: (0, 2), start: 0, length: 900 },
     Contact { ends: (2, 1), start: 950, length: 9 },
   ]
-  expect routes_of([:surface, :relay, :party], long[..] + [once(0, 1, 990)]).top_down == [0, 1, 2]
+  expect routes_of([:surface, :relay, :party], long[..] + [once(0, 1, 990)]).order.top_down
+    == [0, 1, 2]
 }
 
 test "a message follows a moving party to where it will be next" {
@@ -70,6 +71,10 @@ test "a message only turns around when nothing else will get it there" {
 type Node = Int where 0 <= it <= 4
 type Time = Int where 0 <= it <= 9
 
+fn depth_of(order: Order, node: NodeId) -> Int {
+  order.top_down.find(node) else panic("every node has a depth")
+}
+
 // Tries every way of riding the contacts, and returns the least (turnarounds, arrival).
 fn slow_best(routes: Routes, contacts: [Contact], trip: Trip, now: Seconds) -> (Int, Seconds)? {
   var found = List<(Int, Seconds)>()
@@ -82,7 +87,7 @@ fn slow_best(routes: Routes, contacts: [Contact], trip: Trip, now: Seconds) -> (
       continue
     }
 
-    is_climb = routes.depths[next] < routes.depths[trip.holder]
+    is_climb = depth_of(routes.order, next) < depth_of(routes.order, trip.holder)
     onward = Trip { ..trip, holder: next, heading: if is_climb { :up } else { :down } }
     (turnarounds, arrival) = slow_best(routes, contacts, onward, contact.start + 1) else continue
     found.push((turnarounds + if is_climb and trip.heading is :down { 1 } else { 0 }, arrival))

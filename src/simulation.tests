@@ -1,4 +1,5 @@
 import ./caves { passing_contacts, ragged_cave, random_cave, random_faults }
+import ./depths { Trip }
 import ./message { MessageId }
 
 fn Simulation.run_quietly(edit self, until: Seconds? = none) {
@@ -459,8 +460,8 @@ test "with no faults or traffic, a message arrives just when its route says" (se
   cave.messages.truncate(1)
   message = cave.messages[0]
   var simulation = Simulation.new(cave, seed)
-  heading = simulation.routes.first_heading(message.sender)
-  trip = routes.Trip { holder: message.sender, heading, recipient: message.recipient }
+  heading = simulation.routes.order.first_heading(message.sender)
+  trip = Trip { holder: message.sender, heading, recipient: message.recipient }
   route = simulation.routes.best(trip, message.written) else panic("the cave is connected")
   simulation.run_quietly()
   expect simulation.arrivals() == [(1, route.arrival)] and route.turnarounds == 0
@@ -484,7 +485,7 @@ test "while contacts keep coming round, a message that has gone down never waits
       :offered(id, peer, _) = event.action else continue
       custody = simulation.network.stores[event.node].held[id]
       if custody.heading is :down and peer != custody.message.recipient {
-        expect simulation.routes.heading(event.node, peer) is :down
+        expect simulation.routes.order.heading(event.node, peer) is :down
       }
     }
 
