@@ -147,3 +147,82 @@ test "--log tells each message's story before the report" with scenarios {
       == CommandResult { stdout: "{expected}\n\n{report_text}" }
   })
 }
+
+fn expect_report(arguments: Str, input: Str, report: Str) {
+  with_tool(() => {
+    expect run_command(arguments, input: input) == CommandResult { stdout: report }
+  })
+}
+
+test "an entrance that has shut doesn't jam the relays" with scenarios {
+  input = """
+    surface top slots 4
+    relay upper slots 2
+    party camp slots 2
+    relay lower slots 2
+    party deep slots 4
+    contact top lower at 0s for 10s every 1h until 16d
+    contact top upper at 0s for 10s every 1h until 30d
+    contact upper camp at 10m for 10s every 1h until 30d
+    contact camp lower at 30m for 10s every 1h until 30d
+    contact lower deep at 20m for 10s every 1h until 30d
+    message top deep at 20d: Rain tonight
+    message deep top at 20d: Staying at camp
+    """
+  expect_report("--until 21d", input, """
+    By 21d, 2 of 2 messages arrived.
+
+    Arrived
+    #  From  To    Written  Arrived   Text
+    1  top   deep  20d      20d1h20m  Rain tonight
+    2  deep  top   20d      20d2h     Staying at camp
+
+    Stores
+    Node   Used  Holds
+    top    0/4   nothing
+    upper  0/2   nothing
+    camp   0/2   nothing
+    lower  0/2   nothing
+    deep   0/4   nothing
+
+    16 transmissions: 0 lost, 0 out of contact, 0 delayed, 0 repeated. 0 crashes.
+
+    """)
+}
+
+test "a relay that waited at the surface doesn't jam the others once it's carried in"
+    with scenarios {
+  input = """
+    surface top slots 4
+    relay upper slots 2
+    party camp slots 2
+    relay lower slots 2
+    party deep slots 4
+    contact top lower at 0s for 10s every 1h until 16d
+    contact top upper at 0s for 10s every 1h until 30d
+    contact upper camp at 10m for 10s every 1h until 30d
+    contact camp lower at 17d30m for 10s every 1h until 30d
+    contact lower deep at 17d20m for 10s every 1h until 30d
+    message top deep at 20d: Rain tonight
+    message deep top at 20d: Staying at camp
+    """
+  expect_report("--until 21d", input, """
+    By 21d, 2 of 2 messages arrived.
+
+    Arrived
+    #  From  To    Written  Arrived   Text
+    1  top   deep  20d      20d1h20m  Rain tonight
+    2  deep  top   20d      20d2h     Staying at camp
+
+    Stores
+    Node   Used  Holds
+    top    0/4   nothing
+    upper  0/2   nothing
+    camp   0/2   nothing
+    lower  0/2   nothing
+    deep   0/4   nothing
+
+    16 transmissions: 0 lost, 0 out of contact, 0 delayed, 0 repeated. 0 crashes.
+
+    """)
+}
