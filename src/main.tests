@@ -226,3 +226,39 @@ test "a relay that waited at the surface doesn't jam the others once it's carrie
 
     """)
 }
+
+test "mail doesn't wait for an entrance that has yet to open" with scenarios {
+  input = """
+    surface top slots 4
+    relay upper slots 2
+    party camp slots 2
+    relay lower slots 2
+    party deep slots 4
+    contact top lower at 10d for 10s every 1h until 30d
+    contact top upper at 0s for 10s every 1h until 30d
+    contact upper camp at 10m for 10s every 1h until 30d
+    contact camp lower at 30m for 10s every 1h until 30d
+    contact lower deep at 20m for 10s every 1h until 30d
+    message top deep at 1d: Rain tonight
+    message deep top at 1d: Staying at camp
+    """
+  expect_report("--until 2d", input, """
+    By 2d, 2 of 2 messages arrived.
+
+    Arrived
+    #  From  To    Written  Arrived  Text
+    1  top   deep  1d       1d1h20m  Rain tonight
+    2  deep  top   1d       1d2h     Staying at camp
+
+    Stores
+    Node   Used  Holds
+    top    0/4   nothing
+    upper  0/2   nothing
+    camp   0/2   nothing
+    lower  0/2   nothing
+    deep   0/4   nothing
+
+    16 transmissions: 0 lost, 0 out of contact, 0 delayed, 0 repeated. 0 crashes.
+
+    """)
+}
