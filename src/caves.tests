@@ -1,6 +1,7 @@
 // Generated plans, for tests of whole runs.
 import random { Rng }
 import ./elapsed
+import ./plan { Plan }
 
 // Writes the plan of a connected cave with loops, tiny stores, and contacts that keep coming round.
 pub fn random_cave(edit rng: Rng) -> Text {
@@ -35,6 +36,26 @@ pub fn passing_contacts(size: Int, edit rng: Rng) -> Text {
     (day, hour) = ([0, 0, 99, 100][rng.below(4)], rng.below(12))
     length = ["1s", "5h", "9s every 10m until {day}d{hour + 6}h"][rng.below(3)]
     text.add("contact n{a} n{b} at {day}d{hour}h for {length}\n")
+  }
+
+  text
+}
+
+// Writes links between nodes of a random cave that don't otherwise meet. None is open from day 90
+// to day 92. Each has closed by then, or opens later, or both, and may be the cave's longest.
+pub fn other_days_links(cave: Plan, edit rng: Rng) -> Text {
+  var text = ""
+  for _ in 0..rng.between(1, 2 * cave.nodes.size) {
+    (a, b) = two_of(cave.nodes.size, edit rng)
+    if cave.contacts.any(contact => contact.ends == (a, b) or contact.ends == (b, a)) { continue }
+    if text.contains("n{a} n{b} ") or text.contains("n{b} n{a} ") { continue }
+    (closes, opens) = (rng.between(1, 89), rng.between(92, 99))
+    rounds = "for 2s every {rng.between(5, 600)}s until"
+    earlier = ["0s for {closes}d", "0s {rounds} {closes}d"][rng.below(2)]
+    later = "{opens}d {rounds} {opens + rng.below(2) * 900}d1h"
+    which = rng.below(3)
+    if which != 0 { text.add("contact n{a} n{b} at {earlier}\n") }
+    if which != 1 { text.add("contact n{a} n{b} at {later}\n") }
   }
 
   text

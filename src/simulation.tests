@@ -1,4 +1,4 @@
-import ./caves { passing_contacts, ragged_cave, random_cave, random_faults }
+import ./caves { other_days_links, passing_contacts, ragged_cave, random_cave, random_faults }
 import ./depths { Trip }
 import ./message { MessageId }
 
@@ -523,6 +523,28 @@ test "whoever meets on the way in or out, what's written in between arrives with
   }
 
   expect simulation.is_all_delivered()
+}
+
+// Runs a plan with each of its messages written this much later.
+fn run_later(text: Str, delay: Seconds, until: Seconds) -> Simulation {
+  var cave = plan.parse(text)
+  for edit message in cave.messages { message.written += delay }
+  var simulation = Simulation.new(cave, seed: 1)
+  simulation.run_quietly(until)
+  simulation
+}
+
+test "mail arrives just as it would without the links that have closed or have yet to open" (
+  seed: u32,
+) {
+  set_time_limit(120s)
+  var rng = random.new(seed)
+  cave = random_cave(edit rng)
+  day = 24 * 60 * 60
+  without = run_later(cave, 90 * day, until: 91 * day)
+  changed = cave + other_days_links(plan.parse(cave), edit rng)
+  expect without.is_all_delivered()
+  expect run_later(changed, 90 * day, until: 91 * day).arrivals() == without.arrivals()
 }
 
 // A node only waits for the next second, or for the next opening of one of its links.
