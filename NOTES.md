@@ -17,7 +17,9 @@ There are none.
 6. **Full relays don't jam each other.** While the same contacts keep coming round, and some offers
    and their answers get through on each, every message between connected nodes arrives. That isn't
    promised for a message that has to turn back up, or that's behind one that can never arrive.
-7. **The report tells the truth.** It lists every message once, as arrived or with where it is.
+7. **Links that have closed, or have yet to open, don't jam mail** that sets out through empty relays
+   on the links that are coming round. Nor do they hold it up.
+8. **The report tells the truth.** It lists every message once, as arrived or with where it is.
 
 ## Other rules that a user would notice
 
@@ -38,6 +40,11 @@ There are none.
   one that meets a node above it, with surfaces before relays before parties, and then as listed.
 - A meeting in passing doesn't set a node's depth. It's in passing if the node is also joined to those
   above it by contacts that come round for more than twice as long.
+- A link sets no depth before it opens or after it has closed, if other links then come round
+  together, for more than two rounds of the slowest, and join the node to those above it or to a
+  surface. The same goes for a pause of over two rounds, in a link that has at most two. A wait of
+  under a minute for a link is just sat out.
+- Mail for a link that has yet to open sets out at once, and keeps its slot while it waits there.
 - A message only moves if the timetable has a route for it all the way. One of a node's own that has
   no route doesn't get that node's last usable slot, and stays with its author instead.
 - A node's own waiting messages get a freed slot before a peer's do, urgent ones first.

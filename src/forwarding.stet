@@ -36,7 +36,7 @@ pub fn Forwarder.hear(edit self, peer: NodeId, answer: Answer) {
 // Whether this hop keeps to the order that rules out jams, or else the timetable has no route that
 // does.
 pub spec fn may_take(routes: Routes, trip: Trip, peer: NodeId, now: Seconds) -> Bool {
-  routes.order.is_onward(trip, peer)
+  routes.order(now).is_onward(trip, peer)
     or (routes.best(trip, now) is some(best) and best.turnarounds > 0)
 }
 
@@ -79,6 +79,9 @@ pub fn Forwarder.choose(edit self, store: Store, routes: Routes, now: Seconds) -
       next = min(next else next_try, next_try)
     }
   }
+
+  // A new order of depth may open a route that leaves sooner.
+  if next is some(time) { next = min(time, routes.next_change(now) else time) }
 
   choices = queues.filter_map((peer, queue) => @first_for(peer, queue))
   for choice in choices {
@@ -125,7 +128,7 @@ fn Forwarder.first_for(self, peer: NodeId, queue: [read Message]) -> Choice? {
 // A message with no route would keep its slot for good. So a node doesn't give its last one to such
 // a message of its own, or it could never send anything again.
 pub fn would_clog(store: Store, routes: Routes, message: Message, now: Seconds) -> Bool {
-  heading = routes.order.first_heading(store.owner)
+  heading = routes.order(now).first_heading(store.owner)
   trip = Trip { holder: store.owner, heading, recipient: message.recipient }
   store.room(heading) == 1 and routes.best(trip, now) is none
 }

@@ -14,14 +14,43 @@ import ./timetable { Timetable }
 
 pub data Route { first_hop: NodeId, departure: Seconds, arrival: Seconds, turnarounds: Size }
 
-pub type Routes { pub readonly timetable: Timetable, pub readonly order: Order }
+// A new order of depth, and when it takes over.
+data Change { time: Seconds, order: Order }
+
+pub type Routes { pub readonly timetable: Timetable, first_order: Order, changes: List<Change> }
+  claim every change in @changes { change.order.node_count() == @node_count() }
+
+pub spec fn Routes.node_count(self) -> Int { @first_order.node_count() }
 
 pub fn Routes.new(kinds: [Kind], take timetable: Timetable) -> Routes {
-  claim result.order.node_count() == kinds.size
+  claim result.node_count() == kinds.size
 
-  order = Order.new(kinds, timetable)
-  Routes { timetable, order }
+  first_order = Order.new(kinds, timetable, 0)
+  var changes = List<Change>()
+  for time in timetable.changes() {
+    order = Order.new(kinds, timetable, time)
+    if order.top_down != (changes.last()?.order.top_down else first_order.top_down) {
+      changes.push(Change { time, order })
+    }
+  }
+
+  Routes { timetable, first_order, changes }
 }
+
+fn Routes.changes_by(self, now: Seconds) -> Size {
+  @changes.partition_point(change => change.time <= now)
+}
+
+// The order that every node follows at this time. They all work it out from the same timetable.
+pub fn Routes.order(self, now: Seconds) -> read Order {
+  claim result.node_count() == @node_count()
+
+  count = @changes_by(now)
+  if count == 0 { @first_order } else { @changes[count - 1].order }
+}
+
+// When the order of depth next changes.
+pub fn Routes.next_change(self, now: Seconds) -> Seconds? { @changes.get(@changes_by(now))?.time }
 
 // Of the routes with the fewest turnarounds, the one that arrives first. A hop takes one second.
 // `not_before` names peers that the holder doesn't expect to get through to until a later time.
@@ -33,24 +62,25 @@ pub fn Routes.best(
 ) -> Route? {
   // A route that's counted as having no turnaround doesn't begin with one.
   claim if result is some(route) and route.turnarounds == 0 {
-    @order.is_onward(trip, route.first_hop)
+    @order(now).is_onward(trip, route.first_hop)
   }
 
-  var search = Search { trip, not_before, reached: List<Reach?>.filled(@order.top_down.size, none) }
+  order = @order(now)
+  var search = Search { trip, not_before, reached: List<Reach?>.filled(order.top_down.size, none) }
   search.reached[trip.holder] = Reach { first_hop: trip.holder, departure: now, ready: now }
 
   var turnarounds: Size = 0
-  if trip.heading is :up { _ = @sweep(edit search, :up) }
+  if trip.heading is :up { _ = @sweep(order, edit search, :up) }
   loop {
-    invariant if turnarounds == 0 { @starts_onward(search) }
+    invariant if turnarounds == 0 { starts_onward(order, search) }
 
-    _ = @sweep(edit search, :down)
+    _ = @sweep(order, edit search, :down)
     if search.reached[trip.recipient] is some(Reach { first_hop, departure, ready }) {
       return Route { first_hop, departure, arrival: ready - 1, turnarounds }
     }
 
     turnarounds += 1
-    if not @sweep(edit search, :up) { return none }
+    if not @sweep(order, edit search, :up) { return none }
   }
 }
 
@@ -58,31 +88,30 @@ pub fn Routes.best(
 data Reach { first_hop: NodeId, departure: Seconds, ready: Seconds }
 data Search { trip: Trip, not_before: read Map<NodeId, Seconds>, reached: List<Reach?> }
 
-spec fn Routes.starts_onward(self, search: Search) -> Bool {
+spec fn starts_onward(order: Order, search: Search) -> Bool {
   every node, reach in search.reached {
     if reach is some(found) {
-      @order.is_onward(search.trip, found.first_hop)
-        or node == found.first_hop == search.trip.holder
+      order.is_onward(search.trip, found.first_hop) or node == found.first_hop == search.trip.holder
     }
   }
 }
 
 // Extends every route that has been found by any number of hops with this heading, and a last hop
 // with either. Returns whether that reached any node sooner than before.
-fn Routes.sweep(self, edit search: Search, heading: Heading) -> Bool {
+fn Routes.sweep(self, order: Order, edit search: Search, heading: Heading) -> Bool {
   spec stays_onward =
-    @starts_onward(old search) and (heading is :down or old search.trip.heading is :up)
+    starts_onward(order, old search) and (heading is :down or old search.trip.heading is :up)
   claim search.trip == old search.trip
-  claim if stays_onward { @starts_onward(search) }
+  claim if stays_onward { starts_onward(order, search) }
 
   var is_improved = false
-  for step in 0..@order.top_down.size {
-    node = @order.top_down[if heading is :down { step } else { @order.top_down.size - 1 - step }]
+  for step in 0..order.top_down.size {
+    node = order.top_down[if heading is :down { step } else { order.top_down.size - 1 - step }]
     here = search.reached[node] else continue
     if node == search.trip.recipient { continue }
 
     for link in @timetable.links_of(node) {
-      if @order.heading(node, link.peer) != heading and link.peer != search.trip.recipient {
+      if order.heading(node, link.peer) != heading and link.peer != search.trip.recipient {
         continue
       }
 

@@ -13,7 +13,7 @@ test "depths follow the contacts, however the nodes are listed, and parties come
     [:party, :relay, :relay, :surface],
     [once(0, 3, 0), once(0, 1, 0), once(1, 2, 0), once(2, 3, 0)],
   )
-  expect routes.order.top_down == [3, 2, 1, 0]
+  expect routes.order(0).top_down == [3, 2, 1, 0]
 }
 
 fn regular(a: NodeId, b: NodeId, count: Int = 100) -> Contact {
@@ -28,13 +28,13 @@ test "a meeting in passing sets no depth, whether the lasting link repeats, is l
   }
 
   contacts = lasting + [regular(2, 1), once(0, 1, 0), once(0, 1, 2000)]
-  expect routes_of([:surface, :relay, :relay], contacts).order.top_down == [0, 2, 1]
+  expect routes_of([:surface, :relay, :relay], contacts).order(0).top_down == [0, 2, 1]
 }
 
 test "a party that visits both ends comes last, unless it outlasts the relays twice over" {
   (rounds, top_down) = each((199, [0, 1, 2, 3]), (200, [0, 1, 3, 2]))
   contacts = [regular(0, 1, 200), regular(1, 2), regular(0, 3, rounds), regular(3, 2, rounds)]
-  expect routes_of([:surface, :relay, :relay, :party], contacts).order.top_down == top_down[..]
+  expect routes_of([:surface, :relay, :relay, :party], contacts).order(0).top_down == top_down[..]
 }
 
 test "where no contact comes round, the lengths of contacts don't change the depths" {
@@ -42,8 +42,73 @@ test "where no contact comes round, the lengths of contacts don't change the dep
     Contact { ends: (0, 2), start: 0, length: 900 },
     Contact { ends: (2, 1), start: 950, length: 9 },
   ]
-  expect routes_of([:surface, :relay, :party], long[..] + [once(0, 1, 990)]).order.top_down
+  expect routes_of([:surface, :relay, :party], long[..] + [once(0, 1, 990)]).order(0).top_down
     == [0, 1, 2]
+}
+
+// Nodes 0, 2 and 1 form a chain from 0s to 9990s, and an entrance joins 0 to 1 with these contacts.
+fn with_entrance(entrance: [Contact]) -> Routes {
+  routes_of([:surface, :relay, :relay], [regular(0, 2, 1000), regular(2, 1, 1000)][..] + entrance)
+}
+
+fn spell(a: NodeId, b: NodeId, start: Seconds, count: Int) -> Contact {
+  Contact { ..regular(a, b, count), start }
+}
+
+test "the order changes just as an entrance opens, pauses, opens again and shuts" {
+  routes = with_entrance([spell(0, 1, 1000, 301), spell(0, 1, 5000, 301)])
+  (by_chain, by_entrance) = ([0, 2, 1], [0, 1, 2])
+  expect routes.first_order.top_down == by_chain
+  expect routes.changes.first_items(4).map(change => change.time) == [1000, 4001, 5000, 8001]
+  for (now, top_down) in [
+    (999, by_chain),
+    (1000, by_entrance),
+    (4000, by_entrance),
+    (4001, by_chain),
+  ] {
+    expect routes.order(now).top_down == top_down
+  }
+}
+
+test "the order stays put for a link that begins a little late, rests each night, or is slow" {
+  entrance: List<Contact> = match each(0..4) {
+    0 => [spell(0, 1, 59, 1000)]
+    1 => List.filled_by(10, day => spell(0, 1, day * 1000, 100 - 50 * min(9 - day, 1)))
+    2 => [Contact { ..regular(0, 1, 11), period: 1000 }]
+    else => List.filled_by(11, week => once(0, 1, week * 1000))
+  }
+
+  routes = with_entrance(entrance)
+  expect routes.first_order.top_down == [0, 1, 2] and routes.changes.is_empty()
+}
+
+test "the order stays put while slow links take turns to begin" {
+  hourly = [(0, 2, 600), (2, 1, 1200), (0, 1, 7200)].map(((a, b, start)) => {
+    Contact { ends: (a, b), start, length: 10, period: 3600, count: 100 }
+  })
+
+  routes = routes_of([:surface, :relay, :relay], hourly)
+  expect routes.first_order.top_down == [0, 1, 2] and routes.changes.is_empty()
+}
+
+test "links that stay open cover for one that has closed" {
+  open = [(0, 2, 900), (2, 1, 900), (0, 1, 600)].map(((a, b, length)) => {
+    Contact { ends: (a, b), start: 0, length }
+  })
+
+  expect routes_of([:surface, :relay, :relay], open).order(600).top_down == [0, 2, 1]
+}
+
+test "a party that goes back and forth doesn't cover for a link that's yet to be rigged" {
+  visits = List.filled_by(8, visit => spell(visit % 2, 2, visit * 500, 51))
+  routes = routes_of([:surface, :relay, :party], visits + [spell(0, 1, 3000, 700)])
+  expect routes.first_order.top_down == [0, 1, 2] and routes.changes.is_empty()
+}
+
+test "a part of the cave that's cut off keeps its order, unless it has a surface of its own" {
+  (kind, top_down) = each((Kind.relay, [0, 2, 1]), (Kind.surface, [0, 1, 2]))
+  routes = routes_of([:surface, kind, :relay], [regular(0, 2, 600), regular(2, 1, 1000)])
+  expect routes.order(0).top_down == [0, 2, 1] and routes.order(7000).top_down == top_down[..]
 }
 
 test "a message follows a moving party to where it will be next" {
@@ -87,7 +152,7 @@ fn slow_best(routes: Routes, contacts: [Contact], trip: Trip, now: Seconds) -> (
       continue
     }
 
-    is_climb = depth_of(routes.order, next) < depth_of(routes.order, trip.holder)
+    is_climb = depth_of(routes.order(0), next) < depth_of(routes.order(0), trip.holder)
     onward = Trip { ..trip, holder: next, heading: if is_climb { :up } else { :down } }
     (turnarounds, arrival) = slow_best(routes, contacts, onward, contact.start + 1) else continue
     found.push((turnarounds + if is_climb and trip.heading is :down { 1 } else { 0 }, arrival))

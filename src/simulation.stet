@@ -42,10 +42,7 @@ pub type Simulation {
       == @plan.messages.count_of(message)
   }
   claim @plan.is_valid()
-  claim @network.stores.size
-    == @authors.node_count()
-    == @routes.order.node_count()
-    == @plan.nodes.size
+  claim @network.stores.size == @authors.node_count() == @routes.node_count() == @plan.nodes.size
   // Each store has the size that the organizer gave it.
   claim every node, store in @network.stores { @plan.nodes.get(node)?.slots == store.slots }
   claim every method {
@@ -211,7 +208,7 @@ fn Simulation.post_unsaved(edit self, node: NodeId) {
   while @authors.next_at(node) is some(message) {
     if forwarding.would_clog(@network.stores[node], @routes, message, @now) {
       @authors.turn_away_next(node)
-    } else if @network.post(message, @routes.order.first_heading(node)) {
+    } else if @network.post(message, @routes.order(@now).first_heading(node)) {
       id = message.id
       @authors.hand_over_next(node)
       @record(node, :posted(id))
@@ -233,7 +230,7 @@ fn Simulation.take_turn(edit self, node: NodeId) {
 
   // An offer asks for a slot with its hop's own heading, and only turns back if it has to.
   claim before Network.offer(network, from, to, id, heading) {
-    heading == (old @routes).order.heading(from, to)
+    heading == (old @routes).order(old @now).heading(from, to)
       and forwarding.may_offer(network.stores[from], old @routes, id, to, old @now)
   }
 
@@ -244,7 +241,8 @@ fn Simulation.take_turn(edit self, node: NodeId) {
 
   turn = @stations[node].forwarder.choose(@network.stores[node], @routes, @now)
   for choice in turn.choices {
-    ticket = @network.offer(node, choice.peer, choice.id, @routes.order.heading(node, choice.peer))
+    ticket =
+      @network.offer(node, choice.peer, choice.id, @routes.order(@now).heading(node, choice.peer))
     @record(node, :offered(choice.id, choice.peer, @transmit(ticket)))
   }
 

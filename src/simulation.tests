@@ -135,6 +135,33 @@ test "a radio check at the surface doesn't make a chain of relays jam" {
   expect simulation.is_all_delivered()
 }
 
+test "mail that's waiting for a late entrance sets out as soon as a chain has been rigged" {
+  simulation = run_text("""
+    surface top slots 4
+    relay upper slots 2
+    party camp slots 2
+    relay lower slots 2
+    party deep slots 4
+    contact top lower at 10d for 10s every 1h until 30d
+    contact top upper at 0s for 10s every 1h until 30d
+    contact upper camp at 10m for 10s every 1h until 30d
+    contact camp lower at 2d30m for 10s every 1h until 30d
+    contact lower deep at 20m for 10s every 1h until 30d
+    message top deep at 1d: hello
+    """)
+  expect simulation.arrivals() == [(1, (2 * 24 * 60 + 140) * 60)]
+}
+
+// If the order of depth changed as the last link opened, at 55s, it would catch the stores full.
+test "a busy cave doesn't jam as its links begin, all within a minute" {
+  seed = 1_595_391_785
+  var rng = random.new(seed)
+  cave = plan.parse(random_cave(edit rng) + random_faults(edit rng))
+  var simulation = Simulation.new(cave, seed)
+  simulation.run_quietly(until: 24 * 60 * 60)
+  expect simulation.is_all_delivered()
+}
+
 test "mail that's stranded on its way down doesn't block the way up" {
   simulation = run_text("""
     {chain}party lost slots 2
@@ -460,7 +487,7 @@ test "with no faults or traffic, a message arrives just when its route says" (se
   cave.messages.truncate(1)
   message = cave.messages[0]
   var simulation = Simulation.new(cave, seed)
-  heading = simulation.routes.order.first_heading(message.sender)
+  heading = simulation.routes.order(message.written).first_heading(message.sender)
   trip = Trip { holder: message.sender, heading, recipient: message.recipient }
   route = simulation.routes.best(trip, message.written) else panic("the cave is connected")
   simulation.run_quietly()
@@ -485,7 +512,7 @@ test "while contacts keep coming round, a message that has gone down never waits
       :offered(id, peer, _) = event.action else continue
       custody = simulation.network.stores[event.node].held[id]
       if custody.heading is :down and peer != custody.message.recipient {
-        expect simulation.routes.order.heading(event.node, peer) is :down
+        expect simulation.routes.order(event.time).heading(event.node, peer) is :down
       }
     }
 
