@@ -162,6 +162,26 @@ test "a busy cave doesn't jam as its links begin, all within a minute" {
   expect simulation.is_all_delivered()
 }
 
+// The lower relay is down for the party's last contact there, so its message has to go back up.
+test "mail that's on its way when a link closes doesn't jam a relay that has a slot free" {
+  simulation = run_text("""
+    surface top slots 4
+    relay upper slots 2
+    relay lower slots 2
+    party deep slots 2
+    party moving slots 2
+    contact top upper at 0s for 1s every 1h until 2d
+    contact upper lower at 10m for 1s every 1h until 2d
+    contact lower deep at 20m for 1s every 1h until 2d
+    contact lower moving at 30m for 1s every 1h until 5h30m
+    contact upper moving at 9h for 1s every 1h until 2d
+    crash lower at 5h20m for 20m
+    message top moving at 5h: turns back
+    message upper deep at 6h: meets it
+    """)
+  expect simulation.is_all_delivered()
+}
+
 test "mail that's stranded on its way down doesn't block the way up" {
   simulation = run_text("""
     {chain}party lost slots 2
