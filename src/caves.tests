@@ -14,8 +14,7 @@ pub fn random_cave(edit rng: Rng) -> Text {
 
   for link in 1..size + rng.below(size) {
     (a, b) = if link < size { (link, rng.below(link)) } else { two_of(size, edit rng) }
-    text.add("contact n{a} n{b} at {rng.below(60)}s for {rng.between(1, 3)}s")
-    text.add(" every {rng.between(5, 60)}s until 100d\n")
+    text.add(regular_contact(a, b, edit rng))
   }
 
   for id in 1..=rng.between(1, 30) {
@@ -59,6 +58,37 @@ pub fn other_days_links(cave: Plan, edit rng: Rng) -> Text {
   }
 
   text
+}
+
+// Writes the plan of a chain that changes while its mail is on its way. A party moves from one node
+// to another, and a shortcut closes or opens. Losses make the mail miss contacts that it counted
+// on.
+pub fn changing_chain(edit rng: Rng) -> Text {
+  size = rng.between(4, 7)
+  var text = "loss 30%\nparty moving slots 2\n"
+  for node in 0..size {
+    text.add("relay n{node} slots 2\n")
+    if node > 0 { text.add(regular_contact(node - 1, node, edit rng)) }
+  }
+
+  (before, after) = two_of(size, edit rng)
+  text.add("contact n{before} moving at 0s for 1s every 30s until {rng.between(100, 200)}s\n")
+  text.add("contact n{after} moving at 300s for 1s every 30s until 100d\n")
+  (a, b) = two_of(size, edit rng)
+  (start, end) = if rng.chance(0.5) { ("0s", "150s") } else { ("150s", "100d") }
+  text.add("contact n{a} n{b} at {start} for 1s every 10s until {end}\n")
+  for _ in 0..rng.between(1, 10) {
+    (from, to) = two_of(size, edit rng)
+    text.add("message n{from} moving at {rng.below(200)}s: to the party\n")
+    text.add("message n{from} n{to} at {rng.below(400)}s: along the chain\n")
+  }
+
+  text
+}
+
+fn regular_contact(a: Int, b: Int, edit rng: Rng) -> Text {
+  start = rng.below(60)
+  "contact n{a} n{b} at {start}s for {rng.between(1, 3)}s every {rng.between(5, 60)}s until 100d\n"
 }
 
 // Writes the plan of a cave where much never arrives: contacts run out, some nodes meet nobody, and

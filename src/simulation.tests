@@ -1,4 +1,6 @@
-import ./caves { other_days_links, passing_contacts, ragged_cave, random_cave, random_faults }
+import ./caves {
+  changing_chain, other_days_links, passing_contacts, ragged_cave, random_cave, random_faults,
+}
 import ./depths { Trip }
 import ./message { MessageId }
 
@@ -592,6 +594,26 @@ test "mail arrives just as it would without the links that have closed or have y
   changed = cave + other_days_links(plan.parse(cave), edit rng)
   expect without.is_all_delivered()
   expect run_later(changed, 90 * day, until: 91 * day).arrivals() == without.arrivals()
+}
+
+// Whether some node has every slot taken, and one of them by a message that has come down to it and
+// has no way on but to climb again.
+fn Simulation.has_cornered_message(self) -> Bool {
+  @network.stores.any(store => {
+    store.held.size == store.slots and store.held.any((_, custody) => {
+      route = @routes.best(forwarding.trip_of(store.owner, custody), @now)
+      custody.heading is :down and route?.turnarounds != 0
+    })
+  })
+}
+
+test "when the cave changes under its mail, that only jams at a node with every slot taken" (
+  seed: u32,
+) {
+  set_time_limit(120s)
+  var rng = random.new(seed)
+  simulation = run_later(changing_chain(edit rng), 0, until: 4 * 60 * 60)
+  expect simulation.is_all_delivered() or simulation.has_cornered_message()
 }
 
 // A node only waits for the next second, or for the next opening of one of its links.
