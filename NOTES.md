@@ -44,6 +44,8 @@ There are none.
   together, for more than two rounds of the slowest, and join the node to those above it or to a
   surface. The same goes for a pause of over two rounds, in a link that has at most two. A wait of
   under a minute for a link is just sat out.
+- A message that came down and has to go back up counts as going up once it's been refused, if its
+  own node is refusing mail too and has a slot to count it against.
 - Mail for a link that has yet to open sets out at once, and keeps its slot while it waits there.
 - A message only moves if the timetable has a route for it all the way. One of a node's own that has
   no route doesn't get that node's last usable slot, and stays with its author instead.

@@ -10,7 +10,8 @@
 // highest number is then never dropped until the message has been delivered.
 import ./message { Message, MessageId, NodeId, Seconds }
 
-// Which way a message was moving when it came to a node: toward the surface, or away from it.
+// Which of a node's slots a message counts against. That's normally the way that it was moving when
+// it came: toward the surface, or away from it.
 pub type Heading = up | down
 
 // A store needs a slot for each heading.
@@ -167,6 +168,25 @@ pub fn Store.consider(edit self, offer: Offer, now: Seconds) -> Answer {
   if not @has_room(offer.heading) { return :no_room(message.id) }
   @held[message.id] = Custody { message, hop: offer.hop + 1, heading: offer.heading }
   :saved(message.id, offer.hop + 1)
+}
+
+// Counts a message as going up, unless that would leave no slot for those coming down.
+pub fn Store.turn_up(edit self, id: MessageId) {
+  require @held.has(id)
+
+  // A store that isn't full can always do so.
+  claim if old @held.size < @slots { @held.get(id)?.heading == :up }
+
+  // Nothing else changes.
+  claim every other, custody in old @held {
+    @held.get(other) == custody
+      or (other == id and @held.get(id) == Custody { ..custody, heading: :up })
+  }
+
+  claim every other, _ in @held { (old @held).has(other) }
+  claim identical(@inbox, old @inbox)
+
+  if count_heading(@held, :up) + 1 < @slots { @held[id].heading = :up }
 }
 
 // Gives up this node's copy if the answer shows that it's safe to. Returns whether it did.

@@ -70,3 +70,12 @@ test "the last slot is kept for the other heading" {
   expect relay.consider(Offer { message: urgent, hop: 0, heading: busy }, 0) == :no_room(3)
   expect relay.consider(Offer { message: letter(4), hop: 0, heading: other }, 0) == :saved(4, 1)
 }
+
+test "a message that turns back up frees its slot for others, but doesn't take the last" {
+  var relay = Store.new(1, 2)
+  expect relay.post(letter(1), :down) and not relay.has_room(:down)
+  relay.turn_up(1)
+  expect relay.post(letter(2), :down)
+  relay.turn_up(2)
+  expect relay.held.map((_, custody) => custody.heading) == [:up, :down]
+}

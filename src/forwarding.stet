@@ -3,25 +3,35 @@
 // A node offers each peer its most pressing message, again and again until that's answered. So a
 // lost transmission is simply retried, and a routine message can't slip ahead of an urgent one.
 import ./custody { Answer, Custody, Store }
-import ./depths { Trip }
+import ./depths { Order, Trip }
 import ./message { Message, MessageId, NodeId, Seconds }
 import ./routes { Route, Routes }
 
 pub data Choice { peer: NodeId, id: MessageId }
 
 // What a node offers now, and when it will next have something to offer if it hears nothing.
-pub data Turn { choices: List<Choice>, next: Seconds? }
+pub data Turn {
+  choices: List<Choice>,
+  next: Seconds?,
+  in_the_way: List<MessageId> = [],  // These should give up their slots for mail that's going down.
+}
 
 // What a node remembers of its peers. This is lost in a crash, and no message's safety rests on it.
-pub type Forwarder { just_declined: Set<NodeId>, stalls: Map<NodeId, Stall> }
+pub type Forwarder {
+  just_declined: Set<NodeId> = Set(),
+  stalls: Map<NodeId, Stall> = Map(),
+  refused: Set<NodeId> = Set(),  // the peers whose latest offers this node had no room for
+}
 
 // The first and the latest of a run of offers to one peer, none of which it has accepted.
 data Stall { first: Seconds, latest: Seconds }
 
-pub fn Forwarder.new() -> Forwarder { Forwarder { just_declined: Set(), stalls: Map() } }
+pub fn Forwarder.new() -> Forwarder { Forwarder {} }
 
 // Whether it remembers no refusal and no stall.
-pub spec fn Forwarder.is_blank(self) -> Bool { @just_declined.is_empty() and @stalls.is_empty() }
+pub spec fn Forwarder.is_blank(self) -> Bool {
+  @just_declined.is_empty() and @stalls.is_empty() and @refused.is_empty()
+}
 
 pub fn Forwarder.hear(edit self, peer: NodeId, answer: Answer) {
   match answer {
@@ -31,6 +41,11 @@ pub fn Forwarder.hear(edit self, peer: NodeId, answer: Answer) {
       @stalls.swap_remove(peer)
     }
   }
+}
+
+// Notes how this node answered a peer's offer.
+pub fn Forwarder.note_offer(edit self, peer: NodeId, answer: Answer) {
+  if answer is :no_room(_) { @refused.add(peer) } else { @refused.swap_remove(peer) }
 }
 
 // Whether this hop keeps to the order that rules out jams, or else the timetable has no route that
@@ -88,7 +103,18 @@ pub fn Forwarder.choose(edit self, store: Store, routes: Routes, now: Seconds) -
     @stalls.get_or_insert(choice.peer, Stall { first: now, latest: now }).latest = now
   }
 
-  Turn { choices, next }
+  blocking = choices.filter(choice => @is_in_the_way(store, routes.order(now), choice))
+  Turn { choices, next, in_the_way: blocking.map(choice => choice.id) }
+}
+
+// Whether a message that came down is waiting for room to go back up, while this node refuses other
+// mail. Each may be waiting for the other's slot.
+fn Forwarder.is_in_the_way(self, store: Store, order: Order, choice: Choice) -> Bool {
+  custody = store.held[choice.id]
+  is_turning = custody.heading is :down
+    and order.heading(store.owner, choice.peer) is :up
+    and choice.peer != custody.message.recipient
+  is_turning and @just_declined.has(choice.peer) and not @refused.is_empty()
 }
 
 // The best route, then a detour if that starts with a peer that's silent or full, then another if

@@ -134,6 +134,9 @@ pub fn Network.offer(
   @transmit(Transmission { from, to, frame: :offer(offer) })
 }
 
+// Has a node count a message that it holds as going up, if it can.
+pub fn Network.turn_up(edit self, node: NodeId, id: MessageId) { @stores[node].turn_up(id) }
+
 // Puts a second copy of a transmission in the air.
 pub fn Network.repeat(edit self, ticket: Ticket) -> Ticket { @transmit(@air[ticket]) }
 

@@ -246,6 +246,7 @@ fn Simulation.take_turn(edit self, node: NodeId) {
     @record(node, :offered(choice.id, choice.peer, @transmit(ticket)))
   }
 
+  for id in turn.in_the_way { @network.turn_up(node, id) }
   if turn.next is some(time) { @schedule_turn(node, time) }
 }
 
@@ -300,7 +301,10 @@ fn Simulation.receive(edit self, ticket: Ticket) {
 
   (peer, node) = (@network.air[ticket].from, @network.air[ticket].to)
   match @update_store(ticket) {
-    :answered(answer, reply) => @record(node, :answered(answer, peer, @transmit(reply)))
+    :answered(answer, reply) => {
+      @stations[node].forwarder.note_offer(peer, answer)
+      @record(node, :answered(answer, peer, @transmit(reply)))
+    }
     :heard(answer, _) => {
       @stations[node].forwarder.hear(peer, answer)
       @post_unsaved(node)
