@@ -262,3 +262,179 @@ test "mail doesn't wait for an entrance that has yet to open" with scenarios {
 
     """)
 }
+
+test "mail turns back from a relay that stays down, and goes round it" with scenarios {
+  input = """
+    surface top slots 4
+    relay east slots 3
+    relay sump slots 3
+    relay west slots 3
+    party deep slots 4
+    contact top east at 10m for 1s every 12h until 5d
+    contact east sump at 20m for 1s every 1h until 5d
+    contact sump deep at 30m for 1s every 1h until 5d
+    contact top west at 1h for 1s every 12h until 5d
+    contact west deep at 1h30m for 1s every 1h until 5d
+    crash sump at 0s for 30d
+    message top deep at 5m urgent: Flood coming, get high
+    """
+  expect_report("--until 1d", input, """
+    By 1d, 1 of 1 message arrived.
+
+    Arrived
+    #  From  To    Written  Arrived  Text
+    1  top   deep  5m       13h30m   [urgent] Flood coming, get high
+
+    Stores
+    Node         Used  Holds
+    top          0/4   nothing
+    east         0/3   nothing
+    sump (down)  0/3   nothing
+    west         0/3   nothing
+    deep         0/4   nothing
+
+    20 transmissions: 0 lost, 0 out of contact, 0 delayed, 0 repeated. 1 crash.
+
+    """)
+}
+
+test "mail turns back through several relays, and none hands it back" with scenarios {
+  input = """
+    surface top slots 4
+    relay east slots 3
+    relay pitch slots 3
+    relay sump slots 3
+    relay west slots 3
+    party deep slots 4
+    contact top east at 10m for 10s every 13h until 5d
+    contact east pitch at 15m for 10s every 12h until 5d
+    contact pitch sump at 20m for 1s every 1h until 5d
+    contact sump deep at 30m for 1s every 1h until 5d
+    contact top west at 1h for 10s every 13h until 5d
+    contact west deep at 1h30m for 1s every 1h until 5d
+    crash sump at 0s for 30d
+    message top deep at 5m: Bring the drill out
+    """
+  expect_report("--until 1d", input, """
+    By 1d, 1 of 1 message arrived.
+
+    Arrived
+    #  From  To    Written  Arrived  Text
+    1  top   deep  5m       14h30m   Bring the drill out
+
+    Stores
+    Node         Used  Holds
+    top          0/4   nothing
+    east         0/3   nothing
+    pitch        0/3   nothing
+    sump (down)  0/3   nothing
+    west         0/3   nothing
+    deep         0/4   nothing
+
+    24 transmissions: 0 lost, 0 out of contact, 0 delayed, 0 repeated. 1 crash.
+
+    """)
+}
+
+test "mail on its way up turns back too, urgent messages first" with scenarios {
+  input = """
+    surface top slots 4
+    relay sump slots 3
+    relay east slots 3
+    relay west slots 3
+    party deep slots 4
+    contact deep east at 10m for 10s every 12h until 5d
+    contact east sump at 20m for 1s every 1h until 5d
+    contact sump top at 30m for 10s every 1h until 5d
+    contact deep west at 1h for 10s every 12h until 5d
+    contact west top at 1h30m for 10s every 1h until 5d
+    crash sump at 0s for 30d
+    message deep top at 2m: At camp
+    message deep top at 5m urgent: Need a stretcher
+    """
+  expect_report("--until 1d", input, """
+    By 1d, 2 of 2 messages arrived.
+
+    Arrived
+    #  From  To   Written  Arrived   Text
+    1  deep  top  2m       13h30m1s  At camp
+    2  deep  top  5m       13h30m    [urgent] Need a stretcher
+
+    Stores
+    Node         Used  Holds
+    top          0/4   nothing
+    sump (down)  0/3   nothing
+    east         0/3   nothing
+    west         0/3   nothing
+    deep         0/4   nothing
+
+    28 transmissions: 0 lost, 0 out of contact, 0 delayed, 0 repeated. 1 crash.
+
+    """)
+}
+
+test "a relay that comes back before its mail has turned back carries it" with scenarios {
+  input = """
+    surface top slots 4
+    relay east slots 3
+    relay sump slots 3
+    relay west slots 3
+    party deep slots 4
+    contact top east at 10m for 1s every 12h until 5d
+    contact east sump at 20m for 1s every 1h until 5d
+    contact sump deep at 30m for 1s every 1h until 5d
+    contact top west at 1h for 1s every 12h until 5d
+    contact west deep at 1h30m for 1s every 1h until 5d
+    crash sump at 0s for 6h
+    message top deep at 5m urgent: Flood coming, get high
+    """
+  expect_report("--until 1d", input, """
+    By 1d, 1 of 1 message arrived.
+
+    Arrived
+    #  From  To    Written  Arrived  Text
+    1  top   deep  5m       6h30m    [urgent] Flood coming, get high
+
+    Stores
+    Node  Used  Holds
+    top   0/4   nothing
+    east  0/3   nothing
+    sump  0/3   nothing
+    west  0/3   nothing
+    deep  0/4   nothing
+
+    12 transmissions: 0 lost, 0 out of contact, 0 delayed, 0 repeated. 1 crash.
+
+    """)
+}
+
+test "mail with no way round waits for the relay to come back" with scenarios {
+  input = """
+    surface top slots 4
+    relay east slots 3
+    relay sump slots 3
+    party deep slots 4
+    contact top east at 10m for 1s every 12h until 5d
+    contact east sump at 20m for 1s every 1h until 5d
+    contact sump deep at 30m for 1s every 1h until 5d
+    crash sump at 0s for 2d
+    message top deep at 5m urgent: Flood coming, get high
+    """
+  expect_report("--until 3d", input, """
+    By 3d, 1 of 1 message arrived.
+
+    Arrived
+    #  From  To    Written  Arrived  Text
+    1  top   deep  5m       2d30m    [urgent] Flood coming, get high
+
+    Stores
+    Node  Used  Holds
+    top   0/4   nothing
+    east  0/3   nothing
+    sump  0/3   nothing
+    deep  0/4   nothing
+
+    54 transmissions: 0 lost, 0 out of contact, 0 delayed, 0 repeated. 1 crash.
+
+    """)
+}
