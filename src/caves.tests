@@ -86,6 +86,36 @@ pub fn changing_chain(edit rng: Rng) -> Text {
   text
 }
 
+// Writes the plan of a ring with a few shortcuts, whose nodes are listed in any order. Up to three
+// are down for good. Each message goes between two nodes that the rest still join.
+pub fn cave_with_dead_nodes(slots: Int, most_messages: Int, edit rng: Rng) -> Text {
+  size = rng.between(5, 10)
+  var text = "", links = List.filled_by(size, node => (Int(node), (node + 1) % size))
+  var listed = List.filled_by(size, node => Int(node))
+  rng.shuffle(edit listed)
+  for node in listed { text.add("relay n{node} slots {slots}\n") }
+  for _ in 0..rng.below(5) { links.push(two_of(size, edit rng)) }
+  for (a, b) in links { text.add(regular_contact(a, b, edit rng)) }
+
+  dead = List.filled_by(rng.between(1, 3), _ => rng.between(2, size - 1))
+  for node in dead { text.add("crash n{node} at 0s for 200d\n") }
+
+  var joined: List<Int> = [0]
+  for _ in 0..size {
+    for (a, b) in links {
+      if joined.has(a) and not dead.has(b) { joined.push_unique(b) }
+      if joined.has(b) and not dead.has(a) { joined.push_unique(a) }
+    }
+  }
+
+  for _ in 0..rng.between(1, most_messages) {
+    (from, to) = two_of(joined.size, edit rng)
+    text.add("message n{joined[from]} n{joined[to]} at {rng.below(600)}s: hello\n")
+  }
+
+  text
+}
+
 fn regular_contact(a: Int, b: Int, edit rng: Rng) -> Text {
   start = rng.below(60)
   "contact n{a} n{b} at {start}s for {rng.between(1, 3)}s every {rng.between(5, 60)}s until 100d\n"

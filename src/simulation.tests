@@ -1,5 +1,6 @@
 import ./caves {
-  changing_chain, other_days_links, passing_contacts, ragged_cave, random_cave, random_faults,
+  cave_with_dead_nodes, changing_chain, other_days_links, passing_contacts, ragged_cave,
+  random_cave, random_faults,
 }
 import ./depths { Trip }
 import ./message { MessageId }
@@ -614,6 +615,16 @@ test "when the cave changes under its mail, that only jams at a node with every 
   var rng = random.new(seed)
   simulation = run_later(changing_chain(edit rng), 0, until: 4 * 60 * 60)
   expect simulation.is_all_delivered() or simulation.has_cornered_message()
+}
+
+test "whichever nodes stay down, all mail that has a way round with room on it arrives" (
+  seed: u32,
+  has_faults: Bool,
+) {
+  set_time_limit(120s)
+  var rng = random.new(seed), text = cave_with_dead_nodes(slots: 13, most_messages: 12, edit rng)
+  if has_faults { text.add(random_faults(edit rng)) }
+  expect run_later(text, 0, until: 24 * 60 * 60).is_all_delivered()
 }
 
 // A node only waits for the next second, or for the next opening of one of its links.
