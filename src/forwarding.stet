@@ -5,7 +5,7 @@
 import ./custody { Answer, Custody, Store }
 import ./depths { Order, Trip }
 import ./message { Message, MessageId, NodeId, Seconds }
-import ./routes { Route, Routes }
+import ./routes { Limits, Route, Routes }
 
 pub data Choice { peer: NodeId, id: MessageId }
 
@@ -131,7 +131,7 @@ fn Forwarder.usable_routes(self, routes: Routes, trip: Trip, now: Seconds) -> Li
   var usable: List<Route> = [best], peer = best.first_hop, not_before = Map<NodeId, Seconds>()
   while @stalls.get(peer) is some(stall) {
     not_before[peer] = now + stall.latest - stall.first
-    detour = routes.best(trip, now, not_before) else break
+    detour = routes.best(trip, now, Limits { not_before: copy not_before }) else break
     peer = detour.first_hop
 
     // Either it's quicker to wait, or an extra turnaround could jam the relays on the detour.

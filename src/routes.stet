@@ -14,6 +14,13 @@ import ./timetable { Timetable }
 
 pub data Route { first_hop: NodeId, departure: Seconds, arrival: Seconds, turnarounds: Size }
 
+// What a search has to allow for, besides the timetable.
+pub data Limits {
+  not_before: Map<NodeId, Seconds> = Map(),  // when the holder expects to get through to a peer
+  avoided: List<NodeId> = [],                // No hop goes to one of these.
+  deadline: Seconds? = none,                 // The route has to arrive before this.
+}
+
 // A new order of depth, and when it takes over.
 data Change { time: Seconds, order: Order }
 
@@ -53,20 +60,14 @@ pub fn Routes.order(self, now: Seconds) -> read Order {
 pub fn Routes.next_change(self, now: Seconds) -> Seconds? { @changes.get(@changes_by(now))?.time }
 
 // Of the routes with the fewest turnarounds, the one that arrives first. A hop takes one second.
-// `not_before` names peers that the holder doesn't expect to get through to until a later time.
-pub fn Routes.best(
-  self,
-  trip: Trip,
-  now: Seconds,
-  not_before: Map<NodeId, Seconds> = Map(),
-) -> Route? {
+pub fn Routes.best(self, trip: Trip, now: Seconds, limits: Limits = Limits {}) -> Route? {
   // A route that's counted as having no turnaround doesn't begin with one.
   claim if result is some(route) and route.turnarounds == 0 {
     @order(now).is_onward(trip, route.first_hop)
   }
 
   order = @order(now)
-  var search = Search { trip, not_before, reached: List<Reach?>.filled(order.top_down.size, none) }
+  var search = Search { trip, limits, reached: List<Reach?>.filled(order.top_down.size, none) }
   search.reached[trip.holder] = Reach { first_hop: trip.holder, departure: now, ready: now }
 
   var turnarounds: Size = 0
@@ -86,7 +87,7 @@ pub fn Routes.best(
 
 // The earliest that a message could be ready to leave a node, and the first hop on the way there.
 data Reach { first_hop: NodeId, departure: Seconds, ready: Seconds }
-data Search { trip: Trip, not_before: read Map<NodeId, Seconds>, reached: List<Reach?> }
+data Search { trip: Trip, limits: read Limits, reached: List<Reach?> }
 
 spec fn starts_onward(order: Order, search: Search) -> Bool {
   every node, reach in search.reached {
@@ -115,9 +116,11 @@ fn Routes.sweep(self, order: Order, edit search: Search, heading: Heading) -> Bo
         continue
       }
 
+      if search.limits.avoided.has(link.peer) { continue }
       is_first_hop = node == search.trip.holder
-      not_before = if is_first_hop { search.not_before.get(link.peer) } else { none }
+      not_before = if is_first_hop { search.limits.not_before.get(link.peer) } else { none }
       departure = link.next_open(max(here.ready, not_before else here.ready)) else continue
+      if search.limits.deadline is some(deadline) and departure >= deadline { continue }
       if search.reached[link.peer] is some(there) and there.ready <= departure + 1 { continue }
 
       search.reached[link.peer] = if is_first_hop {

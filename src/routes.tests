@@ -176,3 +176,24 @@ test "the best route is as good as the best of every possible journey" (
     }
   }
 }
+
+test "a route within limits is as good as the best of the journeys that keep to them" (
+  drawn: [(Node, Node, Time); 14],
+  heading: Heading,
+  avoided: Node,
+  deadline: Time,
+) {
+  contacts = drawn.filter(((a, b, _)) => a != b).map(((a, b, start)) => once(a, b, start))
+  routes = routes_of([:surface, :relay, :relay, :relay, :party], contacts)
+  limits = Limits { avoided: [avoided], deadline }
+  allowed =
+    contacts.filter(it => it.ends.0 != avoided and it.ends.1 != avoided and it.start < deadline)
+  for holder in 0..5 {
+    for recipient in 0..5 {
+      if holder == recipient or holder == avoided { continue }
+      trip = Trip { holder, heading, recipient }
+      expect routes.best(trip, 0, limits).map(route => (Int(route.turnarounds), route.arrival))
+        == slow_best(routes, allowed, trip, 0)
+    }
+  }
+}
