@@ -8,6 +8,7 @@
 // has it. So every copy has a hop number. A node saves a copy with a higher number than the one it
 // was offered, and gives up its copy only for a higher number than its own. The copy with the
 // highest number is then never dropped until the message has been delivered.
+import ./bypass { Bypass }
 import ./message { Message, MessageId, NodeId, Seconds }
 
 // Which of a node's slots a message counts against. That's normally the way that it was moving when
@@ -17,9 +18,9 @@ pub type Heading = up | down
 // A store needs a slot for each heading.
 pub type Slots = Size where it >= 2
 
-pub data Custody { message: Message, hop: Size, heading: Heading }
+pub data Custody { message: Message, hop: Size, heading: Heading, bypass: Bypass = Bypass {} }
 pub data Delivery { message: Message, arrived: Seconds }
-pub data Offer { message: Message, hop: Size, heading: Heading }
+pub data Offer { message: Message, hop: Size, heading: Heading, bypass: Bypass = Bypass {} }
 
 // A reply to an offer.
 pub type Answer =
@@ -160,13 +161,15 @@ pub fn Store.consider(edit self, offer: Offer, now: Seconds) -> Answer {
   }
 
   // A second offer of the same message needs no new slot, so even a full relay acknowledges it.
+  bypass = offer.bypass.saved_by(@owner)
   if edit @held.get(message.id) is some(custody) {
+    if offer.hop >= custody.hop { custody.bypass.add(bypass) }
     custody.hop = max(custody.hop, offer.hop + 1)
     return :saved(message.id, custody.hop)
   }
 
   if not @has_room(offer.heading) { return :no_room(message.id) }
-  @held[message.id] = Custody { message, hop: offer.hop + 1, heading: offer.heading }
+  @held[message.id] = Custody { message, hop: offer.hop + 1, heading: offer.heading, bypass }
   :saved(message.id, offer.hop + 1)
 }
 

@@ -32,9 +32,10 @@ fn first_turn(store: Store, now: Seconds) -> Turn {
 test "urgent messages go first, and then the oldest" {
   routine = [letter(1, 30), letter(2, 10), letter(3, 20)]
   urgent = [letter(4, 50, is_urgent: true), letter(5, 40, is_urgent: true)]
-  expect first_turn(party_holding(routine), 60).choices == [Choice { peer: relay, id: 2 }]
+  expect first_turn(party_holding(routine), 60).choices
+    == [Choice { peer: relay, id: 2, heading: :up }]
   expect first_turn(party_holding(routine[..] + urgent), 60).choices
-    == [Choice { peer: relay, id: 5 }]
+    == [Choice { peer: relay, id: 5, heading: :up }]
 }
 
 test "a node is silent until its next contact, and for good if no route is left" {
@@ -47,9 +48,9 @@ test "each peer is only offered what's going its way" {
   var store = Store.new(relay, 4)
   expect store.post(letter(1, 0), :up)
   expect store.post(Message { id: 2, sender: top, recipient: party }, :down)
-  expect first_turn(store, 0).choices == [Choice { peer: party, id: 2 }]
+  expect first_turn(store, 0).choices == [Choice { peer: party, id: 2, heading: :down }]
   expect first_turn(store, 5).choices
-    == [Choice { peer: top, id: 1 }, Choice { peer: party, id: 2 }]
+    == [Choice { peer: top, id: 1, heading: :up }, Choice { peer: party, id: 2, heading: :down }]
 }
 
 test "a peer that has declined is sent one of its own messages, and then asked again" {
@@ -57,10 +58,13 @@ test "a peer that has declined is sent one of its own messages, and then asked a
     party_holding([letter(1, 0, is_urgent: true), Message { ..letter(2, 0), recipient: relay }])
   var forwarder = Forwarder.new()
   forwarder.hear(relay, :no_room(1))
-  expect forwarder.choose(store, chain(), 1).choices == [Choice { peer: relay, id: 2 }]
-  expect forwarder.choose(store, chain(), 60).choices == [Choice { peer: relay, id: 2 }]
+  expect forwarder.choose(store, chain(), 1).choices
+    == [Choice { peer: relay, id: 2, heading: :up }]
+  expect forwarder.choose(store, chain(), 60).choices
+    == [Choice { peer: relay, id: 2, heading: :up }]
   forwarder.hear(relay, :delivered(2))
-  expect forwarder.choose(store, chain(), 61).choices == [Choice { peer: relay, id: 1 }]
+  expect forwarder.choose(store, chain(), 61).choices
+    == [Choice { peer: relay, id: 1, heading: :up }]
 }
 
 test "a peer that accepts is no longer gone round, and one that declines still is" {

@@ -3,6 +3,7 @@
 // This module has no clock, routes or luck. Its caller may make any node offer any message to any
 // other, and may lose, repeat or deliver any transmission in any order. A crash or a contact that's
 // cut short only loses transmissions. So the claims here hold whatever the simulation does.
+import ./bypass { Bypass }
 import ./custody { Answer, Heading, Offer, Slots, Store }
 import ./message { Message, MessageId, NodeId, Seconds }
 
@@ -120,6 +121,7 @@ pub fn Network.offer(
   to: NodeId,
   id: MessageId,
   heading: Heading,
+  bypass: Bypass = Bypass {},
 ) -> Ticket {
   // The offer goes to that node, and asks for a slot with that heading.
   claim @air.get(result) is some(sent)
@@ -128,9 +130,10 @@ pub fn Network.offer(
     and sent.frame is :offer(offered)
     and offered.message.id == id
     and offered.heading == heading
+    and offered.bypass == bypass
 
   custody = @stores[from].held[id]
-  offer = Offer { message: custody.message, hop: custody.hop, heading }
+  offer = Offer { message: custody.message, hop: custody.hop, heading, bypass }
   @transmit(Transmission { from, to, frame: :offer(offer) })
 }
 

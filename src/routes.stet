@@ -66,6 +66,10 @@ pub fn Routes.best(self, trip: Trip, now: Seconds, limits: Limits = Limits {}) -
     @order(now).is_onward(trip, route.first_hop)
   }
 
+  claim if result is some(route) and route.first_hop != trip.holder {
+    not limits.avoided.has(route.first_hop)
+  }
+
   order = @order(now)
   var search = Search { trip, limits, reached: List<Reach?>.filled(order.top_down.size, none) }
   search.reached[trip.holder] = Reach { first_hop: trip.holder, departure: now, ready: now }

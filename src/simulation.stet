@@ -6,7 +6,7 @@ import random { Rng }
 import ./agenda { Agenda, Scheduled }
 import ./authors { Authors }
 import ./events { Action, Event }
-import ./forwarding { Forwarder }
+import ./forwarding { Choice, Forwarder }
 import ./message { Message, NodeId, Seconds }
 import ./network { Network, Reaction, Ticket }
 import ./plan { Plan }
@@ -228,10 +228,14 @@ fn Simulation.schedule_turn(edit self, node: NodeId, time: Seconds) {
 fn Simulation.take_turn(edit self, node: NodeId) {
   claim if (old self).is_down(node) { Network.offer never called }
 
-  // An offer asks for a slot with its hop's own heading, and only turns back if it has to.
-  claim before Network.offer(network, from, to, id, heading) {
-    heading == (old @routes).order(old @now).heading(from, to)
-      and forwarding.may_offer(network.stores[from], old @routes, id, to, old @now)
+  // Each offer is one that the rules for forwarding allow.
+  claim before Network.offer(network, from, peer, id, heading, bypass) {
+    (old @stations)[node].forwarder.may_offer(
+      network.stores[from],
+      old @routes,
+      Choice { peer, id, heading, bypass },
+      old @now,
+    )
   }
 
   @stations[node].booked_turns.swap_remove(@now)
@@ -241,8 +245,7 @@ fn Simulation.take_turn(edit self, node: NodeId) {
 
   turn = @stations[node].forwarder.choose(@network.stores[node], @routes, @now)
   for choice in turn.choices {
-    ticket =
-      @network.offer(node, choice.peer, choice.id, @routes.order(@now).heading(node, choice.peer))
+    ticket = @network.offer(node, choice.peer, choice.id, choice.heading, choice.bypass)
     @record(node, :offered(choice.id, choice.peer, @transmit(ticket)))
   }
 

@@ -348,8 +348,7 @@ test "a node that crashes forgets how long its peer has stalled, and so is later
   expect first_offer_to(slow, stalled + "crash deep at 340s for 1s") == 550
 }
 
-// By the end of the outage, the node guesses that it will outlast the contacts with the surface.
-test "a message waits for a node that's down, rather than take a detour that turns back up" {
+test "a message goes round a node that's down, even by a way that descends and then climbs" {
   text = """
     surface top slots 4
     relay west slots 2
@@ -365,8 +364,96 @@ test "a message waits for a node that's down, rather than take a detour that tur
     crash top at 0s for 10000s
     """
   sump = 3
-  expect first_offer_to(sump, text) is none
-  expect run_text(text).arrivals() == [(1, 10_040)]
+  expect first_offer_to(sump, text) == 20
+  expect run_text(text).arrivals() == [(1, 40)]
+}
+
+const minute = 60
+const hour = 60 * minute
+
+// The quick way down is by east and sump, and the other is by west. If sump is silent, the message
+// turns back at 12h10m, on a guess that runs out at 23h10m.
+const two_branches = """
+  surface top slots 4
+  relay east slots 3
+  relay sump slots 2
+  relay west slots 3
+  party deep slots 4
+  contact top east at 10m for 10s every 12h until 20d
+  contact east sump at 20m for 1s every 1h until 20d
+  contact sump deep at 30m for 1s every 1h until 20d
+  contact top west at 1h for 10s every 12h until 20d
+  contact west deep at 1h30m for 1s every 1h until 20d
+  message top deep at 5m: hello
+
+  """
+
+test "a message doesn't turn back from a relay that answers that it's full" {
+  simulation = run_text(
+    two_branches + """
+      party late slots 2
+      contact top sump at 0s for 1s
+      contact sump late at 3d for 1s
+      message top late at 0s: fills sump
+      """
+  )
+  expect simulation.arrivals() == [(1, 72 * hour + 30 * minute), (2, 72 * hour)]
+}
+
+test "a crash doesn't make a node hand a message back into a dead end" {
+  text = "crash sump at 0s for 30d\ncrash top at 12h10m1s for 1s"
+  expect run_text(two_branches + text).arrivals() == [(1, 13 * hour + 30 * minute)]
+}
+
+test "a dead end is open again just as the guess runs out" {
+  (extra, arrival) = each(("23h9m59s", 24 * hour), ("23h10m", 23 * hour))
+  simulation = run_text(
+    two_branches + """
+      contact top east at {extra} for 1s
+      crash sump at 0s for 12h15m
+      crash west at 0s for 30d
+      """
+  )
+  expect simulation.arrivals() == [(1, arrival + 30 * minute)]
+}
+
+test "a relay that comes back after mail has turned back from it carries later mail" {
+  text = "crash sump at 0s for 1d\nmessage top deep at 3d: later"
+  expect run_text(two_branches + text).arrivals()
+    == [(1, 13 * hour + 30 * minute), (2, 72 * hour + 30 * minute)]
+}
+
+test "a message doesn't turn back from its own recipient" {
+  (top, text) = (0, two_branches + "crash deep at 0s for 3d")
+  expect first_offer_to(top, text) is none
+  expect run_text(text).arrivals() == [(1, 72 * hour + 30 * minute)]
+}
+
+test "a slow way round that needs no turn doesn't hide a quick one that does" {
+  text = "crash sump at 0s for 30d\ncontact east deep at 6d for 1s every 7d until 20d"
+  expect run_text(two_branches + text).arrivals() == [(1, 13 * hour + 30 * minute)]
+}
+
+test "a message doesn't go to and fro between two dead ends, though their nodes keep forgetting" {
+  var text = """
+    surface top slots 2
+    relay slow slots 2
+    party deep slots 2
+    contact top slow at 3d for 1s every 3d until 20d
+    contact slow deep at 30m for 1s every 1h until 20d
+    message top deep at 0s: hello
+
+    """
+  for side in ["east", "west"] {
+    text.add("relay {side} slots 2\nrelay {side}_sump slots 2\ncrash {side}_sump at 0s for 30d\n")
+    for step, link in ["top {side}", "{side} {side}_sump", "{side}_sump deep"] {
+      text.add("contact {link} at {10 + 10 * step}m for 1s every 1h until 20d\n")
+    }
+
+    for time in 0..480 by 6 { text.add("crash {side} at {time}h for 1s\n") }
+  }
+
+  expect run_text(text).arrivals() == [(1, 72 * hour + 30 * minute)]
 }
 
 test "messages that have no route don't stop their node from sending others" {
@@ -517,8 +604,8 @@ test "with no faults or traffic, a message arrives just when its route says" (se
   expect simulation.arrivals() == [(1, route.arrival)] and route.turnarounds == 0
 }
 
-// Relays could only jam if a message turned back up. The long outages make nodes take detours.
-test "while contacts keep coming round, a message that has gone down never waits to go up" (
+// Relays could only jam if a message had to turn back up. The long outages make nodes take detours.
+test "while contacts keep coming round, no message has to turn, and only a silence makes one" (
   seed: u32,
 ) {
   set_time_limit(120s)
@@ -528,12 +615,16 @@ test "while contacts keep coming round, a message that has gone down never waits
     cave.add("\ncrash n{rng.below(size)} at {rng.below(200)}s for 20m")
   }
 
-  var simulation = Simulation.new(plan.parse(cave), seed)
+  var simulation = Simulation.new(plan.parse(cave), seed), unanswered = Set<(NodeId, NodeId)>()
   while simulation.step() {
     expect simulation.now < 24 * 60 * 60
+    with_silent_peers = unanswered.map(((node, _)) => node)
     for event in simulation.latest_events {
+      if event.action is :heard(_, from, _) { unanswered.swap_remove((event.node, from)) }
       :offered(id, peer, _) = event.action else continue
+      unanswered.add((event.node, peer))
       custody = simulation.network.stores[event.node].held[id]
+      if with_silent_peers.has(event.node) or not custody.bypass.is_blank() { continue }
       if custody.heading is :down and peer != custody.message.recipient {
         expect simulation.routes.order(event.time).heading(event.node, peer) is :down
       }

@@ -1,0 +1,42 @@
+// What a message carries once it has set out round a silent relay.
+//
+// Only the node next to a relay can tell that it's silent. The others would hand the message
+// straight back, so that node's guess is offered and saved along with it.
+import ./message { NodeId, Seconds }
+
+// A relay was first found silent at `since`, and is guessed to be back at `until`.
+pub data Guess { since: Seconds, until: Seconds }
+
+pub data Bypass {
+  dead_ends: Map<NodeId, Guess> = Map(),
+  deadline: Seconds? = none,  // when it would have arrived by waiting, which the way round beats
+}
+
+pub fn Bypass.is_blank(self) -> Bool { @dead_ends.is_empty() and @deadline is none }
+
+pub spec fn Bypass.is_closed(self, relay: NodeId, now: Seconds) -> Bool {
+  @dead_ends.get(relay) is some(guess) and now < guess.until
+}
+
+// The relays whose guesses have yet to run out.
+pub fn Bypass.closed(self, now: Seconds) -> List<NodeId> {
+  claim every relay: NodeId { result.has(relay) == @is_closed(relay, now) }
+
+  @dead_ends.filter_map((relay, guess) => if now < guess.until { relay } else { none })
+}
+
+// Adds what has been found since.
+pub fn Bypass.add(edit self, newer: Bypass) {
+  for relay, guess in newer.dead_ends {
+    edit known = @dead_ends.get_or_insert(relay, guess)
+    known = Guess { since: min(known.since, guess.since), until: max(known.until, guess.until) }
+  }
+
+  if not newer.is_blank() { @deadline = newer.deadline }
+}
+
+// A relay that has saved the message is no dead end.
+pub fn Bypass.saved_by(take self, relay: NodeId) -> Bypass {
+  @dead_ends.swap_remove(relay)
+  self
+}

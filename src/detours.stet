@@ -1,0 +1,137 @@
+// Which routes a node tries for a message, when its peers are silent or full.
+//
+// A node guesses that a stall will go on for as long again as it has lasted, so one missed contact
+// doesn't send a message the long way round. Its own guess only ever adds a route. It keeps trying
+// them all, and uses whichever accepts first.
+import ./bypass { Bypass, Guess }
+import ./depths { Trip }
+import ./message { NodeId, Seconds }
+import ./routes { Limits, Route, Routes }
+
+// The first and the latest of a run of offers to one peer.
+data Stall { first: Seconds, latest: Seconds }
+
+fn Stall.length(self) -> Seconds { @latest - @first }
+
+pub type Stalls { unaccepted: Map<NodeId, Stall>, unanswered: Map<NodeId, Stall> }
+
+pub fn Stalls.new() -> Stalls { Stalls { unaccepted: Map(), unanswered: Map() } }
+
+pub spec fn Stalls.is_empty(self) -> Bool { @unaccepted.is_empty() and @unanswered.is_empty() }
+pub spec fn Stalls.has_silence(self) -> Bool { not @unanswered.is_empty() }
+
+// If no answer comes, the silence counts from `since`, unless it had already begun.
+pub fn Stalls.note_offered(edit self, peer: NodeId, since: Seconds, now: Seconds) {
+  @unaccepted.get_or_insert(peer, Stall { first: now, latest: now }).latest = now
+  @unanswered.get_or_insert(peer, Stall { first: since, latest: now }).latest = now
+}
+
+pub fn Stalls.note_heard(edit self, peer: NodeId) { @unanswered.swap_remove(peer) }
+pub fn Stalls.note_accepted(edit self, peer: NodeId) { @unaccepted.swap_remove(peer) }
+
+// All that a message's routes depend on, so that those with the same course can share a search.
+pub data Course { trip: Trip, closed: List<NodeId>, deadline: Seconds? }
+
+pub fn Course.new(trip: Trip, bypass: Bypass, now: Seconds) -> Course {
+  deadline = if bypass.deadline is some(time) and now < time { time } else { none }
+  Course { trip, closed: bypass.closed(now), deadline }
+}
+
+pub spec fn Course.is_plain(self) -> Bool { @closed.is_empty() and @deadline is none }
+
+// A route, and what the nodes along it have to be told.
+pub data Way { route: Route, found: Bypass = Bypass {} }
+
+// Whether this hop keeps to the order that rules out jams, or else the timetable has no route that
+// does.
+pub spec fn is_in_order(routes: Routes, trip: Trip, peer: NodeId, now: Seconds) -> Bool {
+  routes.order(now).is_onward(trip, peer)
+    or (routes.best(trip, now) is some(best) and best.turnarounds > 0)
+}
+
+// A way doesn't start with a relay that's closed, and only leaves the order because of a silence.
+pub spec fn Stalls.may_take(self, routes: Routes, course: Course, way: Way, now: Seconds) -> Bool {
+  not course.closed.has(way.route.first_hop)
+    and if course.is_plain() and not @has_silence() {
+      is_in_order(routes, course.trip, way.route.first_hop, now) and way.found.is_blank()
+    }
+}
+
+// The best route, then another if that starts with a peer that's silent or full, then another if
+// that one does too, and so on.
+pub fn Stalls.usable_ways(self, routes: Routes, course: Course, now: Seconds) -> List<Way> {
+  claim every way in result { @may_take(routes, course, way, now) }
+
+  // The best route is always tried, and no detour round a full peer has more turnarounds than it.
+  claim if course.is_plain() { result.first()?.route == routes.best(course.trip, now) }
+  claim every way in result {
+    if way.found.is_blank() { way.route.turnarounds == result[0].route.turnarounds }
+  }
+
+  // A message keeps to its way round for as long as that beats the wait, even if it has more turns.
+  trip = course.trip
+  var limits = Limits { avoided: course.closed, deadline: course.deadline }
+  if course.deadline is not none and routes.best(trip, now, limits) is none {
+    limits.deadline = none
+  }
+
+  best = routes.best(trip, now, limits) else return []
+  var usable: List<Way> = [Way { route: best }]
+  var peer = best.first_hop
+  var silent = Map<NodeId, Guess>()
+  while @unaccepted.get(peer) is some(stall) {
+    limits.not_before[peer] = now + stall.length()
+    if @guess(routes, trip, peer, now) is some(guess) { silent[peer] = guess }
+    way = way_round(routes, trip, limits, silent, now)
+      else detour(routes, trip, limits, best, now)
+      else break
+    peer = way.route.first_hop
+    usable.push(way)
+  }
+
+  usable
+}
+
+// The guess at a silent relay. There's no way round a recipient, so that has none. Nor has a relay
+// that has gone untried for longer than it was silent, or it might never be tried again.
+fn Stalls.guess(self, routes: Routes, trip: Trip, peer: NodeId, now: Seconds) -> Guess? {
+  silence = try @unanswered.get(peer)
+  if peer == trip.recipient { return none }
+  next_chance = routes.timetable.next_open(trip.holder, peer, silence.latest + 1) else now
+  if now > max(next_chance, silence.latest + silence.length()) { return none }
+  Guess { since: silence.first, until: now + silence.length() }
+}
+
+// A route by another peer. An extra turnaround isn't worth it, as it could jam the relays there.
+fn detour(routes: Routes, trip: Trip, limits: Limits, best: Route, now: Seconds) -> Way? {
+  route = try untried_route(routes, trip, limits, now)
+  if route.turnarounds == best.turnarounds { Way { route } } else { none }
+}
+
+// A route that avoids the silent relays altogether, and beats waiting for any of them. It may turn.
+fn way_round(
+  routes: Routes,
+  trip: Trip,
+  limits: Limits,
+  silent: Map<NodeId, Guess>,
+  now: Seconds,
+) -> Way? {
+  if silent.is_empty() { return none }
+  deadline = silent.filter_map((relay, guess) => arrival_by(routes, trip, relay, guess.until)).min()
+  round = Limits { ..limits, avoided: limits.avoided + silent.keys(), deadline }
+  route = try untried_route(routes, trip, round, now)
+  Way { route, found: Bypass { dead_ends: silent, deadline } }
+}
+
+// The best route, unless that's to wait for a stalled peer.
+fn untried_route(routes: Routes, trip: Trip, limits: Limits, now: Seconds) -> Route? {
+  route = try routes.best(trip, now, limits)
+  if limits.not_before.has(route.first_hop) { none } else { route }
+}
+
+// When a message would arrive by way of this relay, if that's back at the given time.
+fn arrival_by(routes: Routes, trip: Trip, relay: NodeId, back: Seconds) -> Seconds? {
+  departure = try routes.timetable.next_open(trip.holder, relay, back)
+  heading = routes.order(departure).heading(trip.holder, relay)
+  routes.best(Trip { ..trip, holder: relay, heading }, departure + 1)?.arrival
+}
