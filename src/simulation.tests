@@ -456,6 +456,26 @@ test "a message doesn't go to and fro between two dead ends, though their nodes 
   expect run_text(text).arrivals() == [(1, 72 * hour + 30 * minute)]
 }
 
+test "a message that has turned back gets past one that's still heading for the dead end" {
+  simulation = run_text("""
+    surface top slots 3
+    relay sump slots 2
+    relay upper slots 2
+    relay lower slots 2
+    relay west slots 2
+    party deep slots 3
+    contact deep lower at 0m for 1s every 12h until 20d
+    contact lower upper at 10m for 1s every 6h until 20d
+    contact upper sump at 20m for 1s every 1h until 20d
+    contact sump top at 30m for 1s every 1h until 20d
+    contact deep west at 40m for 1s every 1h until 20d
+    contact west top at 50m for 1s every 12h until 20d
+    crash sump at 0s for 30d
+    {"message deep top at 0s: hello\n".repeat(each(2, 3))}
+    """)
+  expect simulation.is_all_delivered()
+}
+
 test "messages that have no route don't stop their node from sending others" {
   simulation = run_text("""
     {chain}
@@ -716,6 +736,15 @@ test "whichever nodes stay down, all mail that has a way round with room on it a
   var rng = random.new(seed), text = cave_with_dead_nodes(slots: 13, most_messages: 12, edit rng)
   if has_faults { text.add(random_faults(edit rng)) }
   expect run_later(text, 0, until: 24 * 60 * 60).is_all_delivered()
+}
+
+test "mail that goes round dead nodes only jams if two stores have every slot taken" (seed: u32) {
+  set_time_limit(120s)
+  var rng = random.new(seed)
+  text = cave_with_dead_nodes(slots: 2, most_messages: 30, edit rng)
+  simulation = run_later(text, 0, until: 24 * hour)
+  expect simulation.is_all_delivered()
+    or simulation.network.stores.count(store => store.held.size == store.slots) >= 2
 }
 
 // A node only waits for the next second, or for the next opening of one of its links.
