@@ -42,8 +42,10 @@ pub type Store {
 }
   // A store never holds more messages than it has slots.
   claim @held.size <= @slots
-  // Messages with one heading never take every slot.
-  claim count_heading(@held, :up) < @slots and count_heading(@held, :down) < @slots
+  // Messages with one heading never take every slot, unless the last was lent to an offer.
+  claim every method except [consider] {
+    if (old self).is_two_way() { @is_two_way() }
+  }
   claim every id, custody in @held { custody.message.id == id }
   // Nobody is shown a message that is addressed to someone else.
   claim every id, delivery in @inbox {
@@ -55,6 +57,11 @@ pub type Store {
   }
 
 pub fn Store.new(owner: NodeId, slots: Slots) -> Store { Store { owner, slots } }
+
+// Whether neither heading has taken every slot.
+pub spec fn Store.is_two_way(self) -> Bool {
+  count_heading(@held, :up) < @slots and count_heading(@held, :down) < @slots
+}
 
 // Whether this store has the message in its inbox, or holds a copy with at least this hop number.
 pub spec fn Store.covers(self, id: MessageId, hop: Size) -> Bool {
@@ -91,8 +98,8 @@ pub fn Store.has_room(self, heading: Heading) -> Bool {
     == (@held.size < @slots
       and (@held.size + 1 < @slots or any _, custody in @held { custody.heading != heading }))
 
-  // There's always room for a heading that the store holds nothing of.
-  claim if every _, custody in @held { custody.heading != heading } { result }
+  // There's always room for a heading that the store holds nothing of, unless its slot is lent.
+  claim if @is_two_way() and (every _, custody in @held { custody.heading != heading }) { result }
 
   @room(heading) > 0
 }
@@ -117,8 +124,9 @@ pub fn Store.post(edit self, message: Message, heading: Heading) -> Bool {
   true
 }
 
-// Saves the offered message if it can, and returns the answer to send.
-pub fn Store.consider(edit self, offer: Offer, now: Seconds) -> Answer {
+// Saves the offered message if it can, and returns the answer to send. With `may_lend`, it can
+// have the slot that's kept for the other heading.
+pub fn Store.consider(edit self, offer: Offer, now: Seconds, may_lend: Bool = false) -> Answer {
   // An offer never pushes another message out.
   claim @keeps_all_of(old self)
 
@@ -151,6 +159,8 @@ pub fn Store.consider(edit self, offer: Offer, now: Seconds) -> Answer {
 
   // It only declines for lack of room.
   claim if (old self).has_room(offer.heading) { result is not :no_room(_) }
+  claim if may_lend and old @held.size < @slots { result is not :no_room(_) }
+  claim if not may_lend and (old self).is_two_way() { @is_two_way() }
 
   claim if result is :no_room(_) { identical(self, old self) }
 
@@ -168,7 +178,8 @@ pub fn Store.consider(edit self, offer: Offer, now: Seconds) -> Answer {
     return :saved(message.id, custody.hop)
   }
 
-  if not @has_room(offer.heading) { return :no_room(message.id) }
+  fits = if may_lend { @held.size < @slots } else { @has_room(offer.heading) }
+  if not fits { return :no_room(message.id) }
   @held[message.id] = Custody { message, hop: offer.hop + 1, heading: offer.heading, bypass }
   :saved(message.id, offer.hop + 1)
 }

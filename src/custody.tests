@@ -79,3 +79,11 @@ test "a message that turns back up frees its slot for others, but doesn't take t
   relay.turn_up(2)
   expect relay.held.map((_, custody) => custody.heading) == [:up, :down]
 }
+
+test "the last slot can be lent, but a full relay still declines" {
+  var relay = Store.new(1, 2)
+  expect relay.post(letter(1), :up)
+  offer = Offer { message: letter(2), hop: 0, heading: :up }
+  expect relay.consider(offer, 0, may_lend: true) == :saved(2, 1)
+  expect relay.consider(Offer { ..offer, message: letter(3) }, 0, may_lend: true) == :no_room(3)
+}

@@ -3,7 +3,7 @@
 // A node offers each peer its most pressing message, again and again until that's answered. So a
 // lost transmission is simply retried, and a routine message can't slip ahead of an urgent one.
 import ./bypass { Bypass }
-import ./custody { Answer, Custody, Heading, Store }
+import ./custody { Answer, Custody, Heading, Offer, Store }
 import ./depths { Trip }
 import ./detours { Course, Stalls, Way }
 import ./message { Message, MessageId, NodeId, Seconds }
@@ -20,7 +20,7 @@ pub data Turn {
 
 // What a node remembers of its peers. This is lost in a crash, and no message's safety rests on it.
 pub type Forwarder {
-  just_declined: Set<NodeId> = Set(),
+  just_declined: Map<NodeId, MessageId> = Map(),
   stalls: Stalls = Stalls.new(),
   refused: Set<NodeId> = Set(),  // the peers whose latest offers this node had no room for
 }
@@ -35,7 +35,7 @@ pub spec fn Forwarder.is_blank(self) -> Bool {
 pub fn Forwarder.hear(edit self, peer: NodeId, answer: Answer) {
   @stalls.note_heard(peer)
   match answer {
-    :no_room(_) => @just_declined.add(peer)
+    :no_room(id) => @just_declined[peer] = id
     :saved(_, _) | :delivered(_) => {
       @just_declined.swap_remove(peer)
       @stalls.note_accepted(peer)
@@ -129,6 +129,14 @@ fn Forwarder.is_in_the_way(self, store: Store, choice: Choice) -> Bool {
   is_turning =
     custody.heading is :down and choice.heading is :up and choice.peer != custody.message.recipient
   is_turning and @just_declined.has(choice.peer) and not @refused.is_empty()
+}
+
+// Whether this node and the peer each have a message for the other, and one of those is on a way
+// round a silent relay. They may then have the same heading, and can only pass if a slot is lent.
+pub fn Forwarder.is_head_on(self, store: Store, peer: NodeId, offer: Offer) -> Bool {
+  id = @just_declined.get(peer) else return false
+  declined = store.held.get(id) else return false
+  not (offer.bypass.is_blank() and declined.bypass.is_blank())
 }
 
 // After each refusal, one message for the peer itself goes first, since that needs no slot. This

@@ -27,9 +27,11 @@ spec fn hops_left(order: Order, holder: NodeId, heading: Heading) -> Int {
   }
 }
 
-// However the stores are filled, as long as any message is held, there's one that's free to move.
+// However the stores are filled, as long as any message is held and no slot is lent, there's one
+// that's free to move.
 pub proof fn some_message_is_free(order: Order, stores: [Store], holder: NodeId, id: MessageId) {
   require holder < stores.size == order.node_count(), stores[holder].held.has(id)
+  require every store in stores { store.is_two_way() }
   decreases hops_left(order, holder, stores[holder].held[id].heading)
   claim any node, store in stores {
     any _, custody in store.held { is_free(order, stores, node, custody) }

@@ -146,7 +146,7 @@ pub fn Network.repeat(edit self, ticket: Ticket) -> Ticket { @transmit(@air[tick
 pub fn Network.lose(edit self, ticket: Ticket) { @air.swap_remove(ticket) }
 
 // Has a transmission reach its node, which saves what it has to and only then replies.
-pub fn Network.arrive(edit self, ticket: Ticket, now: Seconds) -> Reaction {
+pub fn Network.arrive(edit self, ticket: Ticket, now: Seconds, may_lend: Bool = false) -> Reaction {
   // A node only drops a message on hearing that it has been saved or delivered.
   claim every node, store in old @stores {
     every id, _ in store.held {
@@ -167,10 +167,14 @@ pub fn Network.arrive(edit self, ticket: Ticket, now: Seconds) -> Reaction {
       and is_true_answer(answer, offer, (old @stores)[heard.to], @stores[heard.to])
   }
 
+  claim every node, store in old @stores {
+    if not may_lend and store.is_two_way() { @stores[node].is_two_way() }
+  }
+
   Transmission { from, to, frame } = @air.swap_remove(ticket) else panic("it isn't in the air")
   match frame {
     :offer(offer) => {
-      answer = @stores[to].consider(offer, now)
+      answer = @stores[to].consider(offer, now, may_lend)
       :answered(answer, @transmit(Transmission { from: to, to: from, frame: :answer(answer) }))
     }
     :answer(answer) => :heard(answer, @stores[to].hear(answer))

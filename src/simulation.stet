@@ -323,7 +323,9 @@ fn Simulation.update_store(edit self, ticket: Ticket) -> Reaction {
   (peer, node) = (@network.air[ticket].from, @network.air[ticket].to)
   is_known =
     @network.air[ticket].frame is :offer(offer) and @network.stores[node].has(offer.message.id)
-  reaction = @network.arrive(ticket, @now)
+  may_lend = @network.air[ticket].frame is :offer(offer)
+    and @stations[node].forwarder.is_head_on(@network.stores[node], peer, offer)
+  reaction = @network.arrive(ticket, @now, may_lend)
   @record(node, match reaction {
     :answered(answer, _) => :considered(answer, peer, is_known)
     :heard(answer, is_released) => :heard(answer, peer, is_released)
