@@ -30,11 +30,11 @@ pub fn Stalls.note_heard(edit self, peer: NodeId) { @unanswered.swap_remove(peer
 pub fn Stalls.note_accepted(edit self, peer: NodeId) { @unaccepted.swap_remove(peer) }
 
 // All that a message's routes depend on, so that those with the same course can share a search.
-pub data Course { trip: Trip, closed: List<NodeId>, deadline: Seconds? }
+pub data Course { trip: Trip, closed: List<NodeId>, dead_ends: List<NodeId>, deadline: Seconds? }
 
 pub fn Course.new(trip: Trip, bypass: Bypass, now: Seconds) -> Course {
   deadline = if bypass.deadline is some(time) and now < time { time } else { none }
-  Course { trip, closed: bypass.closed(now), deadline }
+  Course { trip, closed: bypass.closed(now), dead_ends: bypass.dead_ends.keys(), deadline }
 }
 
 pub spec fn Course.is_plain(self) -> Bool { @closed.is_empty() and @deadline is none }
@@ -84,6 +84,7 @@ pub fn Stalls.usable_ways(self, routes: Routes, course: Course, now: Seconds) ->
     if @guess(routes, trip, peer, now) is some(guess) { silent[peer] = guess }
     way = way_round(routes, trip, limits, silent, now)
       else detour(routes, trip, limits, best, now)
+      else @way_on(routes, course, limits, peer, now)
       else break
     peer = way.route.first_hop
     usable.push(way)
@@ -121,6 +122,27 @@ fn way_round(
   round = Limits { ..limits, avoided: limits.avoided + silent.keys(), deadline }
   route = try untried_route(routes, trip, round, now)
   Way { route, found: Bypass { dead_ends: silent, deadline } }
+}
+
+// When its guesses have run out, a message may head back for a dead end and find the way there
+// full. It then goes on round, with guesses that are renewed for as long as that wait.
+fn Stalls.way_on(
+  self,
+  routes: Routes,
+  course: Course,
+  limits: Limits,
+  peer: NodeId,
+  now: Seconds,
+) -> Way? {
+  has_reopened = course.dead_ends.size > course.closed.size
+  if not has_reopened or course.dead_ends.has(peer) or @unanswered.has(peer) { return none }
+
+  deadline = routes.best(course.trip, now, limits)?.arrival
+  route = try routes.best(course.trip, now, Limits { avoided: course.dead_ends, deadline })
+  if limits.not_before.has(route.first_hop) { return none }
+  guess = Guess { since: now, until: limits.not_before[peer] }
+  dead_ends = Map.of(course.dead_ends, relay => (relay, guess))
+  Way { route, found: Bypass { dead_ends, deadline } }
 }
 
 // The best route, unless that's to wait for a stalled peer.

@@ -476,6 +476,30 @@ test "a message that has turned back gets past one that's still heading for the 
   expect simulation.is_all_delivered()
 }
 
+// The order of depth puts the junction above the west branch, so the way round has a turn in it.
+test "a message whose guess runs out goes on round if the way back to the dead end is full" {
+  simulation = run_text("""
+    surface top slots 3
+    relay sump slots 2
+    relay junction slots 2
+    relay west slots 3
+    relay east slots 2
+    relay pitch slots 2
+    party deep slots 2
+    contact deep junction at 12m for 1s every 6h until 20d
+    contact top east at 12m for 10s every 6h until 20d
+    contact east sump at 47m for 1s every 12h until 20d
+    contact sump junction at 46m for 10s every 2h until 20d
+    contact top west at 34m for 1s every 1h until 20d
+    contact west pitch at 39m for 1s every 6h until 20d
+    contact pitch junction at 4m for 10s every 6h until 20d
+    crash sump at 0s for 30d
+    message deep top at 605m: up
+    {[157, 304, 559, 1641, 1668].map(time => "message top deep at {time}m: down").join("\n")}
+    """)
+  expect simulation.is_all_delivered()
+}
+
 test "messages that have no route don't stop their node from sending others" {
   simulation = run_text("""
     {chain}
