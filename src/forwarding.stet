@@ -70,6 +70,8 @@ pub spec fn Forwarder.may_offer(
 // A message that could be offered this second.
 data Candidate { custody: read Custody, way: Way }
 
+fn Candidate.is_round(self) -> Bool { not (@custody.bypass.is_blank() and @way.found.is_blank()) }
+
 // Chooses at most one message for each peer, of those whose routes leave this second.
 pub fn Forwarder.choose(edit self, store: Store, routes: Routes, now: Seconds) -> Turn {
   claim every choice in result.choices { (old self).may_offer(store, routes, choice, now) }
@@ -118,7 +120,7 @@ fn Candidate.choice(self, holder: NodeId, routes: Routes, now: Seconds) -> Choic
 
   heading = routes.order(now).heading(holder, peer)
   onward = Trip { holder: peer, heading, recipient: @custody.message.recipient }
-  must_climb = not bypass.is_blank() and routes.best(onward, now + 1)?.turnarounds != 0
+  must_climb = @is_round() and routes.best(onward, now + 1)?.turnarounds != 0
   Choice { peer, id: @custody.message.id, heading: if must_climb { :up } else { heading }, bypass }
 }
 
@@ -141,11 +143,16 @@ pub fn Forwarder.is_head_on(self, store: Store, peer: NodeId, offer: Offer) -> B
 
 // After each refusal, one message for the peer itself goes first, since that needs no slot. This
 // carries over to the next contact, or very short ones would only ever be refusals.
+//
+// Mail on a way round may get a slot that other mail can't, or the reverse. So after a refusal, the
+// two kinds take turns.
 fn Forwarder.first_for(self, peer: NodeId, queue: [Candidate]) -> Candidate? {
-  has_declined = @just_declined.has(peer)
+  id = @just_declined.get(peer) else return queue.min_by(it => precedence(it.custody.message))
+  was_round = queue.any(it => it.custody.message.id == id and it.is_round())
   queue.min_by(candidate => {
     message = candidate.custody.message
-    (has_declined and message.recipient != peer, precedence(message))
+    needs_slot = message.recipient != peer
+    (needs_slot, needs_slot and candidate.is_round() == was_round, precedence(message))
   })
 }
 

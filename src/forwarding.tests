@@ -1,3 +1,4 @@
+import ./bypass { Guess }
 import ./timetable { Contact, Timetable }
 
 const top = 0
@@ -84,4 +85,21 @@ test "a peer that accepts is no longer gone round, and one that declines still i
   forwarder.hear(quick, answer)
   expect forwarder.choose(store, routes, 100).choices.map(choice => choice.peer)
     == if answer is :no_room(_) { [quick, slow][..] } else { [quick][..] }
+}
+
+// The party holds a message of its own, and a later one that avoids some other relay until 50s.
+fn party_with_turned_message() -> Store {
+  var store = party_holding([letter(1, 0)])
+  bypass = Bypass { dead_ends: Map.of_pairs([(NodeId(9), Guess { since: 0, until: 50 })]) }
+  _ = store.consider(Offer { message: letter(2, 1), hop: 0, heading: :up, bypass }, 0)
+  store
+}
+
+test "while a peer declines, mail on a way round takes turns with other mail" {
+  store = party_with_turned_message()
+  var forwarder = Forwarder.new()
+  for now, id in [1, 2, 1, 2] {
+    expect forwarder.choose(store, chain(), now).choices.map(choice => choice.id) == [id]
+    forwarder.hear(relay, :no_room(id))
+  }
 }
