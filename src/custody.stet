@@ -39,6 +39,9 @@ pub type Store {
   pub readonly slots: Slots,
   pub readonly held: Map<MessageId, Custody> = Map(),
   pub readonly inbox: Map<MessageId, Delivery> = Map(),
+  // How many offers in a row a peer may miss before it counts as silent. Crashes mustn't reset
+  // this.
+  pub readonly patience: Int = 1,
 }
   // A store never holds more messages than it has slots.
   claim @held.size <= @slots
@@ -202,6 +205,8 @@ pub fn Store.turn_up(edit self, id: MessageId) {
 
   if count_heading(@held, :up) + 1 < @slots { @held[id].heading = :up }
 }
+
+pub fn Store.double_patience(edit self) { @patience *= 2 }
 
 // Gives up this node's copy if the answer shows that it's safe to. Returns whether it did.
 pub fn Store.hear(edit self, answer: Answer) -> Bool {

@@ -8,10 +8,15 @@ import ./depths { Trip }
 import ./message { NodeId, Seconds }
 import ./routes { Limits, Route, Routes }
 
-// The first and the latest of a run of offers to one peer.
-data Stall { first: Seconds, latest: Seconds }
+// A run of offers to one peer.
+data Stall { first: Seconds, latest: Seconds, count: Int = 0 }
 
 fn Stall.length(self) -> Seconds { @latest - @first }
+
+fn Stall.add(edit self, now: Seconds) {
+  @latest = now
+  @count += 1
+}
 
 pub type Stalls { unaccepted: Map<NodeId, Stall>, unanswered: Map<NodeId, Stall> }
 
@@ -22,9 +27,11 @@ pub spec fn Stalls.has_silence(self) -> Bool { not @unanswered.is_empty() }
 
 // If no answer comes, the silence counts from `since`, unless it had already begun.
 pub fn Stalls.note_offered(edit self, peer: NodeId, since: Seconds, now: Seconds) {
-  @unaccepted.get_or_insert(peer, Stall { first: now, latest: now }).latest = now
-  @unanswered.get_or_insert(peer, Stall { first: since, latest: now }).latest = now
+  @unaccepted.get_or_insert(peer, Stall { first: now, latest: now }).add(now)
+  @unanswered.get_or_insert(peer, Stall { first: since, latest: now }).add(now)
 }
+
+pub fn Stalls.unanswered_count(self, peer: NodeId) -> Int { @unanswered.get(peer)?.count else 0 }
 
 pub fn Stalls.note_heard(edit self, peer: NodeId) { @unanswered.swap_remove(peer) }
 pub fn Stalls.note_accepted(edit self, peer: NodeId) { @unaccepted.swap_remove(peer) }
@@ -37,7 +44,9 @@ pub fn Course.new(trip: Trip, bypass: Bypass, now: Seconds) -> Course {
   Course { trip, closed: bypass.closed(now), dead_ends: bypass.dead_ends.keys(), deadline }
 }
 
-pub spec fn Course.is_plain(self) -> Bool { @closed.is_empty() and @deadline is none }
+pub spec fn Course.is_plain(self) -> Bool {
+  @closed.is_empty() and @dead_ends.is_empty() and @deadline is none
+}
 
 // A route, and what the nodes along it have to be told.
 pub data Way { route: Route, found: Bypass = Bypass {} }
@@ -59,7 +68,13 @@ pub spec fn Stalls.may_take(self, routes: Routes, course: Course, way: Way, now:
 
 // The best route, then another if that starts with a peer that's silent or full, then another if
 // that one does too, and so on.
-pub fn Stalls.usable_ways(self, routes: Routes, course: Course, now: Seconds) -> List<Way> {
+pub fn Stalls.usable_ways(
+  self,
+  routes: Routes,
+  course: Course,
+  patience: Int,
+  now: Seconds,
+) -> List<Way> {
   claim every way in result { @may_take(routes, course, way, now) }
 
   // The best route is always tried, and no detour round a full peer has more turnarounds than it.
@@ -81,7 +96,10 @@ pub fn Stalls.usable_ways(self, routes: Routes, course: Course, now: Seconds) ->
   var silent = Map<NodeId, Guess>()
   while @unaccepted.get(peer) is some(stall) {
     limits.not_before[peer] = now + stall.length()
-    if @guess(routes, trip, peer, now) is some(guess) { silent[peer] = guess }
+    if @unanswered_count(peer) > patience and @guess(routes, trip, peer, now) is some(guess) {
+      silent[peer] = guess
+    }
+
     way = way_round(routes, trip, limits, silent, now)
       else detour(routes, trip, limits, best, now)
       else @way_on(routes, course, limits, peer, now)

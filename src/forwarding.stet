@@ -32,6 +32,13 @@ pub spec fn Forwarder.is_blank(self) -> Bool {
   @just_declined.is_empty() and @stalls.is_empty() and @refused.is_empty()
 }
 
+// Whether a peer that has just spoken had counted as silent. The node then grows more patient, or a
+// lossy radio would keep turning mail back, and its spare copies would fill the stores.
+pub fn Forwarder.was_silent(self, store: Store, peer: NodeId) -> Bool {
+  missed = @stalls.unanswered_count(peer) - 1  // It may be answering the latest offer.
+  missed > store.patience
+}
+
 pub fn Forwarder.hear(edit self, peer: NodeId, answer: Answer) {
   @stalls.note_heard(peer)
   match answer {
@@ -80,7 +87,10 @@ pub fn Forwarder.choose(edit self, store: Store, routes: Routes, now: Seconds) -
   var next: Seconds? = none
   for _, custody in store.held {
     course = Course.new(trip_of(store.owner, custody), custody.bypass, now)
-    for way in by_course.get_or_insert_by(course, () => @stalls.usable_ways(routes, course, now)) {
+    for way in by_course.get_or_insert_by(
+      course,
+      () => @stalls.usable_ways(routes, course, store.patience, now),
+    ) {
       if way.route.departure == now {
         queues.get_or_insert(way.route.first_hop, []).push(Candidate { custody, way })
       }

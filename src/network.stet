@@ -140,6 +140,8 @@ pub fn Network.offer(
 // Has a node count a message that it holds as going up, if it can.
 pub fn Network.turn_up(edit self, node: NodeId, id: MessageId) { @stores[node].turn_up(id) }
 
+pub fn Network.double_patience(edit self, node: NodeId) { @stores[node].double_patience() }
+
 // Puts a second copy of a transmission in the air.
 pub fn Network.repeat(edit self, ticket: Ticket) -> Ticket { @transmit(@air[ticket]) }
 

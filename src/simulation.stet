@@ -303,6 +303,10 @@ fn Simulation.receive(edit self, ticket: Ticket) {
   proved require not @is_down(@network.air[ticket].to)
 
   (peer, node) = (@network.air[ticket].from, @network.air[ticket].to)
+  if @stations[node].forwarder.was_silent(@network.stores[node], peer) {
+    @network.double_patience(node)
+  }
+
   match @update_store(ticket) {
     :answered(answer, reply) => {
       @stations[node].forwarder.note_offer(peer, answer)

@@ -157,12 +157,20 @@ test "mail that's waiting for a late entrance sets out as soon as a chain has be
 
 // If the order of depth changed as the last link opened, at 55s, it would catch the stores full.
 test "a busy cave doesn't jam as its links begin, all within a minute" {
-  seed = 1_595_391_785
+  expect day_in_faulty_cave(seed: 1_595_391_785).is_all_delivered()
+}
+
+// Each lost acknowledgment makes a spare copy, and each false alarm could turn one back.
+test "a lossy radio doesn't keep spare copies going round in circles" {
+  expect day_in_faulty_cave(seed: each(769, 2409)).is_all_delivered()
+}
+
+fn day_in_faulty_cave(seed: Int) -> Simulation {
   var rng = random.new(seed)
   cave = plan.parse(random_cave(edit rng) + random_faults(edit rng))
   var simulation = Simulation.new(cave, seed)
   simulation.run_quietly(until: 24 * 60 * 60)
-  expect simulation.is_all_delivered()
+  simulation
 }
 
 // The lower relay is down for the party's last contact there, so its message has to go back up.
@@ -421,6 +429,12 @@ test "a relay that comes back after mail has turned back from it carries later m
   text = "crash sump at 0s for 1d\nmessage top deep at 3d: later"
   expect run_text(two_branches + text).arrivals()
     == [(1, 13 * hour + 30 * minute), (2, 72 * hour + 30 * minute)]
+}
+
+test "a node grows more patient when a silent peer speaks again, and stays so after a crash" {
+  (downtime, patience) = each(("1h", 1), ("2h", 2), ("6h", 2), ("30d", 1))
+  simulation = run_text(two_branches + "crash sump at 0s for {downtime}\ncrash east at 2d for 1s")
+  expect simulation.network.stores.map(store => store.patience) == [1, patience, 1, 1, 1]
 }
 
 test "a message doesn't turn back from its own recipient" {
