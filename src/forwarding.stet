@@ -143,12 +143,13 @@ fn Forwarder.is_in_the_way(self, store: Store, choice: Choice) -> Bool {
   is_turning and @just_declined.has(choice.peer) and not @refused.is_empty()
 }
 
-// Whether this node and the peer each have a message for the other, and one of those is on a way
-// round a silent relay. They may then have the same heading, and can only pass if a slot is lent.
-pub fn Forwarder.is_head_on(self, store: Store, peer: NodeId, offer: Offer) -> Bool {
+// Whether this node and the peer each have a message for the other, and one of those is avoiding a
+// silent relay. They may then have the same heading, and can only pass if a slot is lent. That
+// risks a jam, so it isn't done once the guess has run out and every way is open again.
+pub fn Forwarder.is_head_on(self, store: Store, peer: NodeId, offer: Offer, now: Seconds) -> Bool {
   id = @just_declined.get(peer) else return false
   declined = store.held.get(id) else return false
-  not (offer.bypass.is_blank() and declined.bypass.is_blank())
+  not (offer.bypass.closed(now).is_empty() and declined.bypass.closed(now).is_empty())
 }
 
 // After each refusal, one message for the peer itself goes first, since that needs no slot. This

@@ -103,3 +103,17 @@ test "while a peer declines, mail on a way round takes turns with other mail" {
     forwarder.hear(relay, :no_room(id))
   }
 }
+
+test "a slot is only lent to a peer that has declined, and while a guess is in force" {
+  store = party_with_turned_message()
+  plain = Offer { message: letter(3, 0), hop: 0, heading: :up }
+  turned = Offer { ..plain, bypass: store.held[2].bypass }
+  var forwarder = Forwarder.new()
+  expect not forwarder.is_head_on(store, relay, turned, 0)
+  forwarder.hear(relay, :no_room(1))
+  expect forwarder.is_head_on(store, relay, turned, 0)
+  expect not forwarder.is_head_on(store, relay, plain, 0)
+  forwarder.hear(relay, :no_room(2))
+  expect forwarder.is_head_on(store, relay, plain, 49)
+  expect not forwarder.is_head_on(store, relay, turned, 50)
+}

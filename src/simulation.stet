@@ -328,7 +328,7 @@ fn Simulation.update_store(edit self, ticket: Ticket) -> Reaction {
   is_known =
     @network.air[ticket].frame is :offer(offer) and @network.stores[node].has(offer.message.id)
   may_lend = @network.air[ticket].frame is :offer(offer)
-    and @stations[node].forwarder.is_head_on(@network.stores[node], peer, offer)
+    and @stations[node].forwarder.is_head_on(@network.stores[node], peer, offer, @now)
   reaction = @network.arrive(ticket, @now, may_lend)
   @record(node, match reaction {
     :answered(answer, _) => :considered(answer, peer, is_known)
