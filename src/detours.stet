@@ -136,8 +136,11 @@ fn way_round(
   now: Seconds,
 ) -> Way? {
   if silent.is_empty() { return none }
+  avoided = limits.avoided + silent.keys()
+  if routes.best(trip, now, Limits { avoided }) is none { return none }  // This is only for speed.
+
   deadline = silent.filter_map((relay, guess) => arrival_by(routes, trip, relay, guess.until)).min()
-  round = Limits { ..limits, avoided: limits.avoided + silent.keys(), deadline }
+  round = Limits { ..limits, avoided, deadline }
   route = try untried_route(routes, trip, round, now)
   Way { route, found: Bypass { dead_ends: silent, deadline } }
 }
