@@ -48,8 +48,8 @@ pub spec fn Course.is_plain(self) -> Bool {
   @closed.is_empty() and @dead_ends.is_empty() and @deadline is none
 }
 
-// A route, and what the nodes along it have to be told.
-pub data Way { route: Route, found: Bypass = Bypass {} }
+// A route, and what the nodes along it have to be told. That's shared by all of its messages.
+pub data Way { route: Route, found: Frozen<Bypass> = Frozen.of(Bypass {}) }
 
 // Whether this hop keeps to the order that rules out jams, or else the timetable has no route that
 // does.
@@ -142,7 +142,7 @@ fn way_round(
   deadline = silent.filter_map((relay, guess) => arrival_by(routes, trip, relay, guess.until)).min()
   round = Limits { ..limits, avoided, deadline }
   route = try untried_route(routes, trip, round, now)
-  Way { route, found: Bypass { dead_ends: silent, deadline } }
+  Way { route, found: Frozen.of(Bypass { dead_ends: silent, deadline }) }
 }
 
 // When its guesses have run out, a message may head back for a dead end and find the way there
@@ -163,7 +163,7 @@ fn Stalls.way_on(
   if limits.not_before.has(route.first_hop) { return none }
   guess = Guess { since: now, until: limits.not_before[peer] }
   dead_ends = Map.of(course.dead_ends, relay => (relay, guess))
-  Way { route, found: Bypass { dead_ends, deadline } }
+  Way { route, found: Frozen.of(Bypass { dead_ends, deadline }) }
 }
 
 // The best route, unless that's to wait for a stalled peer.
