@@ -27,6 +27,13 @@ pub fn Bypass.closed(self, now: Seconds) -> List<NodeId> {
 
 // Adds what has been found since.
 pub fn Bypass.add(edit self, newer: Bypass) {
+  // No guess is cut short.
+  claim every relay, guess in old @dead_ends {
+    @dead_ends.get(relay) is some(kept) and kept.until >= guess.until
+  }
+
+  claim if newer.is_blank() { identical(self, old self) }
+
   for relay, guess in newer.dead_ends {
     edit known = @dead_ends.get_or_insert(relay, guess)
     known = Guess { since: min(known.since, guess.since), until: max(known.until, guess.until) }

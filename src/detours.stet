@@ -37,7 +37,13 @@ pub fn Stalls.note_heard(edit self, peer: NodeId) { @unanswered.swap_remove(peer
 pub fn Stalls.note_accepted(edit self, peer: NodeId) { @unaccepted.swap_remove(peer) }
 
 // All that a message's routes depend on, so that those with the same course can share a search.
-pub data Course { trip: Trip, closed: List<NodeId>, dead_ends: List<NodeId>, deadline: Seconds? }
+pub type Course {
+  trip: Trip,
+  dead_ends: List<NodeId>,
+  pub readonly closed: List<NodeId>,  // those whose guesses have yet to run out
+  deadline: Seconds?,
+}
+  claim every relay in @closed { @dead_ends.has(relay) }
 
 pub fn Course.new(trip: Trip, bypass: Bypass, now: Seconds) -> Course {
   deadline = if bypass.deadline is some(time) and now < time { time } else { none }
@@ -60,7 +66,7 @@ pub spec fn is_in_order(routes: Routes, trip: Trip, peer: NodeId, now: Seconds) 
 
 // A way doesn't start with a relay that's closed, and only leaves the order because of a silence.
 pub spec fn Stalls.may_take(self, routes: Routes, course: Course, way: Way, now: Seconds) -> Bool {
-  not course.closed.has(way.route.first_hop)
+  (way.route.first_hop == course.trip.holder or not course.closed.has(way.route.first_hop))
     and if course.is_plain() and not @has_silence() {
       is_in_order(routes, course.trip, way.route.first_hop, now) and way.found.is_blank()
     }
@@ -95,6 +101,10 @@ pub fn Stalls.usable_ways(
   var peer = best.first_hop
   var silent = Map<NodeId, Guess>()
   while @unaccepted.get(peer) is some(stall) {
+    invariant limits.avoided == course.closed
+    invariant if not @has_silence() { silent.is_empty() }
+    invariant every way in usable { @may_take(routes, course, way, now) }
+
     limits.not_before[peer] = now + stall.length()
     if @unanswered_count(peer) > patience and @guess(routes, trip, peer, now) is some(guess) {
       silent[peer] = guess
@@ -155,6 +165,8 @@ fn Stalls.way_on(
   peer: NodeId,
   now: Seconds,
 ) -> Way? {
+  claim if result is some(way) { @may_take(routes, course, way, now) }
+
   has_reopened = course.dead_ends.size > course.closed.size
   if not has_reopened or course.dead_ends.has(peer) or @unanswered.has(peer) { return none }
 

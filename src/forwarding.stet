@@ -66,7 +66,7 @@ pub spec fn Forwarder.may_offer(
   now: Seconds,
 ) -> Bool {
   store.held.get(choice.id) is some(custody)
-    and not custody.bypass.is_closed(choice.peer, now)
+    and (choice.peer == store.owner or not custody.bypass.is_closed(choice.peer, now))
     and if custody.bypass.is_blank() and not @stalls.has_silence() {
       detours.is_in_order(routes, trip_of(store.owner, custody), choice.peer, now)
         and choice.heading == routes.order(now).heading(store.owner, choice.peer)
@@ -79,6 +79,22 @@ data Candidate { custody: read Custody, way: Way }
 
 fn Candidate.is_round(self) -> Bool { not (@custody.bypass.is_blank() and @way.found.is_blank()) }
 
+spec fn Candidate.is_allowed(
+  self,
+  stalls: Stalls,
+  store: Store,
+  routes: Routes,
+  now: Seconds,
+) -> Bool {
+  peer = @way.route.first_hop
+  store.held.get(@custody.message.id) is some(held)
+    and identical(held, @custody)
+    and (peer == store.owner or not held.bypass.is_closed(peer, now))
+    and if held.bypass.is_blank() and not stalls.has_silence() {
+      detours.is_in_order(routes, trip_of(store.owner, held), peer, now) and @way.found.is_blank()
+    }
+}
+
 // Chooses at most one message for each peer, of those whose routes leave this second.
 pub fn Forwarder.choose(edit self, store: Store, routes: Routes, now: Seconds) -> Turn {
   claim every choice in result.choices { (old self).may_offer(store, routes, choice, now) }
@@ -86,11 +102,23 @@ pub fn Forwarder.choose(edit self, store: Store, routes: Routes, now: Seconds) -
   var queues = Map<NodeId, List<Candidate>>(), by_course = Map<Course, List<Way>>()
   var next: Seconds? = none
   for _, custody in store.held {
+    invariant every known, ways in by_course {
+      every way in ways { @stalls.may_take(routes, known, way, now) }
+    }
+
+    invariant every _, queue in queues {
+      every candidate in queue { candidate.is_allowed(@stalls, store, routes, now) }
+    }
+
     course = Course.new(trip_of(store.owner, custody), custody.bypass, now)
     for way in by_course.get_or_insert_by(
       course,
       () => @stalls.usable_ways(routes, course, store.patience, now),
     ) {
+      invariant every _, queue in queues {
+        every candidate in queue { candidate.is_allowed(@stalls, store, routes, now) }
+      }
+
       if way.route.departure == now {
         queues.get_or_insert(way.route.first_hop, []).push(Candidate { custody, way })
       }
@@ -124,6 +152,11 @@ fn sooner(planned: Seconds?, time: Seconds) -> Seconds { min(planned else time, 
 // A way round may lead down to a node that the message has to climb out of. It then asks for a slot
 // for going up, so that it can always take a route with no turnaround if the relay comes back.
 fn Candidate.choice(self, holder: NodeId, routes: Routes, now: Seconds) -> Choice {
+  claim result.peer == @way.route.first_hop and result.id == @custody.message.id
+  claim if not @is_round() {
+    result.heading == routes.order(now).heading(holder, result.peer) and result.bypass.is_blank()
+  }
+
   peer = @way.route.first_hop
   var bypass = @custody.bypass
   bypass.add(@way.found)

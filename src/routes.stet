@@ -66,6 +66,7 @@ pub fn Routes.best(self, trip: Trip, now: Seconds, limits: Limits = Limits {}) -
     @order(now).is_onward(trip, route.first_hop)
   }
 
+  // Nor does any route begin with a node that's to be avoided.
   claim if result is some(route) and route.first_hop != trip.holder {
     not limits.avoided.has(route.first_hop)
   }
@@ -78,6 +79,7 @@ pub fn Routes.best(self, trip: Trip, now: Seconds, limits: Limits = Limits {}) -
   if trip.heading is :up { _ = @sweep(order, edit search, :up) }
   loop {
     invariant if turnarounds == 0 { starts_onward(order, search) }
+    invariant starts_clear(search) and search.limits.avoided == limits.avoided
 
     _ = @sweep(order, edit search, :down)
     if search.reached[trip.recipient] is some(Reach { first_hop, departure, ready }) {
@@ -101,12 +103,21 @@ spec fn starts_onward(order: Order, search: Search) -> Bool {
   }
 }
 
+spec fn starts_clear(search: Search) -> Bool {
+  every reach in search.reached {
+    if reach is some(found) {
+      found.first_hop == search.trip.holder or not search.limits.avoided.has(found.first_hop)
+    }
+  }
+}
+
 // Extends every route that has been found by any number of hops with this heading, and a last hop
 // with either. Returns whether that reached any node sooner than before.
 fn Routes.sweep(self, order: Order, edit search: Search, heading: Heading) -> Bool {
   spec stays_onward =
     starts_onward(order, old search) and (heading is :down or old search.trip.heading is :up)
-  claim search.trip == old search.trip
+  claim search.trip == old search.trip and search.limits.avoided == old search.limits.avoided
+  claim if starts_clear(old search) { starts_clear(search) }
   claim if stays_onward { starts_onward(order, search) }
 
   var is_improved = false
