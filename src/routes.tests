@@ -70,6 +70,11 @@ test "the order changes just as an entrance opens, pauses, opens again and shuts
   }
 }
 
+test "an extra meeting while an entrance is open doesn't hide a later pause" {
+  routes = with_entrance([spell(0, 1, 0, 601), once(0, 1, 505), once(0, 1, 9000)])
+  expect routes.order(7000).top_down == [0, 2, 1]
+}
+
 test "the order stays put for a link that begins a little late, rests each night, or is slow" {
   entrance: List<Contact> = match each(0..4) {
     0 => [spell(0, 1, 59, 1000)]

@@ -59,7 +59,8 @@ fn Link.add(edit self, contact: Contact) {
 
 // A pause is a gap of over two rounds, before or after a contact that repeats.
 fn Link.add_to_spells(edit self, contact: Contact) {
-  rhythm = max(contact.rhythm(), @contacts.last().map(last => last.rhythm()) else 0)
+  last_to_close = @contacts.get(@over_by.partition_point(end => end != @over_by.last()))
+  rhythm = max(contact.rhythm(), last_to_close.map(last => last.rhythm()) else 0)
   if edit @spells.last() is some(spell)
       and (rhythm == 0 or contact.start - spell.end <= 2 * rhythm) {
     spell.end = max(spell.end, contact.last_end())
