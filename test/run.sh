@@ -38,3 +38,14 @@ awk 'BEGIN {
 "$PROGRAM" large.plan > out
 expect_text out '2,000 of 2,000 messages arrived.'
 [ "$(grep -c ' nothing$' out)" = 32 ]
+
+# The same chain with no faults, but with its middle relay dead, and a slow way round from end to end.
+grep -E '^(surface|relay|party|contact|message) ' large.plan > dead.plan
+cat >> dead.plan <<'END'
+relay west slots 8
+contact n0 west at 1h for 10s every 2h until 365d
+contact west n31 at 2h for 10s every 2h until 365d
+crash n15 at 0s for 400d
+END
+"$PROGRAM" dead.plan > out
+expect_text out '2,000 of 2,000 messages arrived.'
