@@ -2,7 +2,10 @@
 
 ## Open questions about the spec
 
-There are none.
+- **Is a rare jam a fair price for going round silent relays?** A node can't tell a dead relay from a
+  run of bad luck, so mail also turns back on a lossy radio, and can then fill neighboring stores for
+  good. That happened in 3 of 20,000 busy rings with two slots a node and heavy faults, all of which
+  would have cleared if nothing turned back. For now, mail goes round, and rule 6 has that exception.
 
 ## Rules that must always hold
 
@@ -16,10 +19,15 @@ There are none.
 5. **A full relay declines new custody,** even of an urgent message, and evicts nothing.
 6. **Full relays don't jam each other.** While the same contacts keep coming round, and some offers
    and their answers get through on each, every message between connected nodes arrives. That isn't
-   promised for a message that has to turn back up, or that's behind one that can never arrive.
+   promised for a message that has to turn back up, or that's behind one that can never arrive, or
+   where mail that went round a silent relay has left stores with every slot taken.
 7. **Links that have closed, or have yet to open, don't jam mail** that sets out through empty relays
    on the links that are coming round. Nor do they hold it up.
-8. **The report tells the truth.** It lists every message once, as arrived or with where it is.
+8. **A relay that stays down doesn't strand mail** that has another way round, with room on it and
+   contacts that keep coming.
+9. **Turning back never keeps a message going round in circles** when it could arrive. Rules 1 to 5
+   hold for it too.
+10. **The report tells the truth.** It lists every message once, as arrived or with where it is.
 
 ## Other rules that a user would notice
 
@@ -31,11 +39,11 @@ There are none.
   the node saves it.
 - Mail that can never arrive keeps its slot, and never expires. So does a spare copy whose last
   acknowledgment was lost. Such mail can block a relay in both directions, even to urgent messages.
-- A message doesn't turn back just to arrive sooner. An urgent one waits for a weekly contact rather
-  than take an hourly route with a turn.
+- A message doesn't turn back just to arrive sooner, unless a relay is silent. An urgent one waits for
+  a weekly contact rather than take an hourly route with a turn.
 - A stuck run goes on offering until its contacts run out.
-- A node that only ever carries messages one way uses at most one less than its slots. Its own
-  messages count as going up, except at the top node.
+- A node that only ever carries messages one way uses at most one less than its slots, unless it
+  lends the last. Its own messages count as going up, except at the top node.
 - Every kind of node can send, receive and carry. Kinds only set the order of depth: each next node is
   one that meets a node above it, with surfaces before relays before parties, and then as listed.
 - A meeting in passing doesn't set a node's depth. It's in passing if the node is also joined to those
@@ -52,8 +60,18 @@ There are none.
 - A node's own waiting messages get a freed slot before a peer's do, urgent ones first.
 - A node takes a detour round a stalled peer if that's quicker than waiting for as long again as the
   stall has lasted. If the detour's peer stalls too, it keeps offering to both, and looks for a way
-  round both. A detour only avoids a stalled peer as its first hop, and never adds a turn back up. A
-  node forgets stalls and refusals when it crashes.
+  round both. A node forgets stalls, silences and refusals when it crashes.
+- A detour only avoids a stalled peer as its first hop, and never adds a turn back up. That's all that
+  a full peer or a silent recipient gets. For a silent relay, a way round (see README.md) comes first.
+- A silence runs from the first unanswered offer to the latest, and anything heard from the peer ends
+  it. If the guess runs out while the node has nothing to offer, it tries the relay again before it
+  turns more mail back.
+- Of the ways round that beat the wait, a message takes one with the fewest turns. It keeps to that
+  after the guess has run out, for as long as it still beats the wait.
+- If a message heads back for a dead end and finds the way there full, it goes on round, and its guess
+  is renewed for as long as it has been refused.
+- A message on a way round counts as going up while it still has to climb. While a peer declines, such
+  mail takes turns with other mail, whichever is urgent.
 - A node goes on offering once a second through a planned contact, even if that has been cut, or the
   peer is down or full. The report counts each of those transmissions.
 - A repeating contact last opens at or before its `until`. Contacts that overlap add no capacity,

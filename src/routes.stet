@@ -6,7 +6,7 @@
 // So the waiting can't form a circle, and full relays can't jam, even in a cave with loops.
 //
 // A route that descends and then climbs again has a *turnaround*. It could be part of a circle, so
-// it's only used when the timetable has no route with fewer of them.
+// it's only used when the timetable has no route with fewer of them, within the search's limits.
 import ./custody { Heading }
 import ./depths { Kind, Order, Trip }
 import ./message { NodeId, Seconds }
