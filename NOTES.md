@@ -70,8 +70,8 @@
   after the guess has run out, for as long as it still beats the wait.
 - If a message heads back for a dead end and finds the way there full, it goes on round, and its guess
   is renewed for as long as it has been refused.
-- A message on a way round counts as going up while it still has to climb. While a peer declines, such
-  mail takes turns with other mail, whichever is urgent.
+- A message on a way round counts as going up while it still has to climb. While two nodes refuse
+  each other, such mail takes turns with other mail, whichever is urgent.
 - A node goes on offering once a second through a planned contact, even if that has been cut, or the
   peer is down or full. The report counts each of those transmissions.
 - A repeating contact last opens at or before its `until`. Contacts that overlap add no capacity,

@@ -137,8 +137,7 @@ pub fn Forwarder.choose(edit self, store: Store, routes: Routes, now: Seconds) -
     .filter_map((peer, queue) => @first_for(peer, queue))
     .map(first => first.choice(store.owner, routes, now))
   for choice in choices {
-    // A message remembers a silence, so that guesses keep growing even if nodes crash and forget
-    // it.
+    // A message remembers a silence, so that guesses keep growing even if nodes keep crashing.
     since = choice.bypass.dead_ends.get(choice.peer)?.since else now
     @stalls.note_offered(choice.peer, since, now)
   }
@@ -188,15 +187,20 @@ pub fn Forwarder.is_head_on(self, store: Store, peer: NodeId, offer: Offer, now:
 // After each refusal, one message for the peer itself goes first, since that needs no slot. This
 // carries over to the next contact, or very short ones would only ever be refusals.
 //
-// Mail on a way round may get a slot that other mail can't, or the reverse. So after a refusal, the
-// two kinds take turns.
+// Mail on a way round may get a slot that other mail can't, or the reverse. So while two nodes
+// refuse each other, the two kinds take turns.
 fn Forwarder.first_for(self, peer: NodeId, queue: [Candidate]) -> Candidate? {
   id = @just_declined.get(peer) else return queue.min_by(it => precedence(it.custody.message))
+  is_mutual = @refused.has(peer)
   was_round = queue.any(it => it.custody.message.id == id and it.is_round())
   queue.min_by(candidate => {
     message = candidate.custody.message
     needs_slot = message.recipient != peer
-    (needs_slot, needs_slot and candidate.is_round() == was_round, precedence(message))
+    (
+      needs_slot,
+      needs_slot and is_mutual and candidate.is_round() == was_round,
+      precedence(message),
+    )
   })
 }
 

@@ -95,10 +95,12 @@ fn party_with_turned_message() -> Store {
   store
 }
 
-test "while a peer declines, mail on a way round takes turns with other mail" {
+test "mail on a way round takes turns with other mail, but only while two nodes refuse each other" {
   store = party_with_turned_message()
   var forwarder = Forwarder.new()
-  for now, id in [1, 2, 1, 2] {
+  (answer, ids) = each((Answer.no_room(3), [1, 2, 1, 2]), (Answer.saved(3, 1), [1, 1, 1, 1]))
+  forwarder.note_offer(relay, answer)
+  for now, id in ids {
     expect forwarder.choose(store, chain(), now).choices.map(choice => choice.id) == [id]
     forwarder.hear(relay, :no_room(id))
   }
