@@ -155,6 +155,53 @@ test "mail that's waiting for a late entrance sets out as soon as a chain has be
   expect simulation.arrivals() == [(1, (2 * 24 * 60 + 140) * 60)]
 }
 
+// Writes hourly contacts from 8h to 18h, for each day from `first` up to, but not including, `end`.
+fn day_shifts(link: Str, first: Int, end: Int, past: Str = "") -> Text {
+  List
+    .filled_by(end - first, at => first + at)
+    .map(day => "contact {link} at {day}d8h{past} for 10s every 1h until {day}d18h\n")
+    .join("")
+}
+
+const camp_nodes = """
+  surface top slots 4
+  relay upper slots 2
+  party camp slots 2
+  relay lower slots 2
+  party deep slots 4
+
+  """
+
+test "an entrance that has yet to open doesn't hold up mail on a chain that rests each night" {
+  var text = camp_nodes + "contact top lower at 25d for 10s every 1h until 60d\n"
+  text.add(day_shifts("top upper", 0, 30) + day_shifts("upper camp", 0, 30, "10m"))
+  text.add(day_shifts("camp lower", 0, 30, "30m") + day_shifts("lower deep", 0, 30, "20m"))
+  text.add("message top deep at 20d17h: Rain tonight\nmessage deep top at 20d17h: Staying at camp")
+  expect run_text(text).arrivals() == [(1, 512 * hour + 20 * minute), (2, 513 * hour)]
+}
+
+test "an entrance that's shut for weeks doesn't jam the relays, however its contacts are listed" {
+  entrance = match each(0..3) {
+    0 => day_shifts("top lower", 0, 16) + day_shifts("top lower", 40, 56)
+    1 => [0, 4, 8, 12, 16, 40, 44, 48, 52]
+      .map(day => "contact top lower at {day}d for 9s\n")
+      .join("")
+    else => "contact top lower at 0s for 16d\ncontact top lower at 44d for 16d\n"
+  }
+
+  simulation = run_text(
+    camp_nodes + entrance + """
+      contact top upper at 0s for 10s every 1h until 30d
+      contact upper camp at 10m for 10s every 1h until 30d
+      contact camp lower at 30m for 10s every 1h until 30d
+      contact lower deep at 20m for 10s every 1h until 30d
+      message top deep at 20d: Rain tonight
+      message deep top at 20d: Staying at camp
+      """
+  )
+  expect simulation.arrivals() == [(1, 481 * hour + 20 * minute), (2, 482 * hour)]
+}
+
 // If the order of depth changed as the last link opened, at 55s, it would catch the stores full.
 test "a busy cave doesn't jam as its links begin, all within a minute" {
   expect day_in_faulty_cave(seed: 1_595_391_785).is_all_delivered()
