@@ -60,6 +60,47 @@ pub fn other_days_links(cave: Plan, edit rng: Rng) -> Text {
   text
 }
 
+// Writes the plan of a chain whose mail is written on day 20, and then a shortcut that's closed at
+// that time. It has shut, or opens later, or both. Each link is listed in its own way. No store
+// fills, since a link that stays open would then carry a refusal every second for hours.
+pub fn chain_and_shortcut(edit rng: Rng) -> (Text, Text) {
+  size = rng.between(4, 7)
+  var chain = "surface n0 slots 7\n", shortcut = ""
+  for node in reverse 1..size { chain.add("relay n{node} slots 7\n") }
+  for node in 1..size {
+    chain.add(listed_link(node - 1, node, rng.below(2) * 16, 32, edit rng))
+  }
+
+  for _ in 0..rng.between(2, 6) {
+    (from, to) = two_of(size, edit rng)
+    chain.add("message n{from} n{to} at 20d{rng.below(24)}h: hello\n")
+  }
+
+  (far, which) = (rng.between(2, size - 1), rng.below(3))
+  if which != 0 {
+    shortcut.add(listed_link(0, far, 0, rng.between(10, 19), edit rng))
+  }
+
+  if which != 1 {
+    shortcut.add(listed_link(0, far, 34, rng.between(40, 70), edit rng))
+  }
+
+  (chain, shortcut)
+}
+
+// Writes contacts for each day from `first` up to, but not including, `end`. They repeat
+// throughout, stay open, rest each night, or are listed one by one.
+fn listed_link(a: Int, b: Int, first: Int, end: Int, edit rng: Rng) -> Text {
+  (link, past) = ("contact n{a} n{b} at", rng.below(60))
+  days = List.filled_by(end - first, at => first + at)
+  match rng.below(4) {
+    0 => "{link} {first}d{past}m for 2s every {rng.between(1, 12)}h until {end}d\n"
+    1 => "{link} {first}d for {end - first}d\n"
+    2 => days.map(day => "{link} {day}d8h{past}m for 2s every 1h until {day}d18h\n").join("")
+    else => days.map(day => "{link} {day}d6h{past}m for 9s\n{link} {day}d18h for 9s\n").join("")
+  }
+}
+
 // Writes the plan of a chain that changes while its mail is on its way. A party moves from one node
 // to another, and a shortcut closes or opens. Losses make the mail miss contacts that it counted
 // on.

@@ -1,6 +1,6 @@
 import ./caves {
-  cave_with_dead_nodes, changing_chain, other_days_links, passing_contacts, ragged_cave,
-  random_cave, random_faults,
+  cave_with_dead_nodes, chain_and_shortcut, changing_chain, other_days_links, passing_contacts,
+  ragged_cave, random_cave, random_faults,
 }
 import ./depths { Trip }
 import ./message { MessageId }
@@ -791,6 +791,17 @@ test "mail arrives just as it would without the links that have closed or have y
   changed = cave + other_days_links(plan.parse(cave), edit rng)
   expect without.is_all_delivered()
   expect run_later(changed, 90 * day, until: 91 * day).arrivals() == without.arrivals()
+}
+
+test "a shortcut that's closed changes no arrival, however the links' contacts are listed" (
+  seed: u32,
+) {
+  set_time_limit(120s)
+  var rng = random.new(seed)
+  (cave, shortcut) = chain_and_shortcut(edit rng)
+  without = run_text(cave)
+  expect without.is_all_delivered()
+  expect run_text(cave + shortcut).arrivals() == without.arrivals()
 }
 
 // Whether some node has every slot taken, and one of them by a message that has come down to it and
