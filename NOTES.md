@@ -50,8 +50,12 @@
   above it by contacts that come round for more than twice as long.
 - A link sets no depth before it opens or after it has closed, if other links then come round
   together, for more than two rounds of the slowest, and join the node to those above it or to a
-  surface. The same goes for a pause of over two rounds, in a link that has at most two. A wait of
-  under a minute for a link is just sat out.
+  surface. The same goes for a pause of over two rounds, unless it's only a rest, such as a night.
+- A pause is a rest if the link has two others that are at least half as long, or if it's under a
+  minute. In a link with only one or two pauses, it's a rest if it's between meetings of under an
+  hour. A link is still coming round while it rests.
+- A party's link only stands in for a closed one if the longest rest before one of its stays is at
+  most a quarter longer than the shortest. So mail doesn't come to rely on a party that wanders.
 - A message that came down and has to go back up counts as going up once it's been refused, if its
   own node is refusing mail too and has a slot to count it against.
 - Mail for a link that has yet to open sets out at once, and keeps its slot while it waits there.

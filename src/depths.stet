@@ -103,6 +103,7 @@ fn Frontier.is_idle(self, node: NodeId, link_up: Link) -> Bool {
   var seen = Set.of([node]), unvisited: List<(NodeId, Cover)> = [(node, Cover.of(lull))]
   while unvisited.pop() is some((here, cover)) {
     for link in @timetable.links_of(here) {
+      if @is_wandering(here, link) { continue }
       further = cover.along(link, @now) else continue
       if not seen.add(link.peer) { continue }
       if @is_placed[link.peer] or @kinds[link.peer] is :surface { return true }
@@ -111,6 +112,14 @@ fn Frontier.is_idle(self, node: NodeId, link_up: Link) -> Bool {
   }
 
   false
+}
+
+// Whether this is a party's link that comes and goes at no steady rate. If mail relied on that, it
+// would follow the party about for days.
+fn Frontier.is_wandering(self, node: NodeId, link: Link) -> Bool {
+  (@kinds[node] is :party or @kinds[link.peer] is :party)
+    and link.spell(@now) is some(spell)
+    and not spell.is_steady()
 }
 
 // Whether the node is also joined to a placed one by way of other nodes, whose links come round for

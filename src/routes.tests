@@ -104,10 +104,29 @@ test "links that stay open cover for one that has closed" {
   expect routes_of([:surface, :relay, :relay], open).order(600).top_down == [0, 2, 1]
 }
 
-test "a party that goes back and forth doesn't cover for a link that's yet to be rigged" {
-  visits = List.filled_by(8, visit => spell(visit % 2, 2, visit * 500, 51))
-  routes = routes_of([:surface, :relay, :party], visits + [spell(0, 1, 3000, 700)])
+// Node 2 visits nodes 0 and 1 in turn, for this many rounds each, and those are joined from 9000s.
+fn with_visits(kind: Kind, stays: [Int]) -> Routes {
+  visits = List.filled_by(stays.size, at => spell(at % 2, 2, stays[..at].sum() * 10, stays[at]))
+  routes_of([:surface, :relay, kind], visits + [spell(0, 1, 9000, 700)])
+}
+
+const uneven_stays = [50, 20, 20, 50, 50, 50, 50, 50, 50, 50]
+
+test "a party that wanders back and forth doesn't cover for a link that's yet to be rigged" {
+  routes = with_visits(:party, uneven_stays)
   expect routes.first_order.top_down == [0, 1, 2] and routes.changes.is_empty()
+}
+
+test "a party that keeps steady hours does cover for it, and so does a relay that doesn't" {
+  expect with_visits(:party, List.filled(10, 50)).order(1000).top_down == [0, 2, 1]
+  expect with_visits(:relay, uneven_stays).order(1000).top_down == [0, 2, 1]
+}
+
+test "a party's brief meetings cover for a closed link, however unevenly they're listed" {
+  meetings = List.filled_by(90, at => once(2, 1, at * 100 + at % 2 * 70))
+  routes =
+    routes_of([:surface, :relay, :party], meetings + [regular(0, 2, 900), regular(0, 1, 600)])
+  expect routes.order(0).top_down == [0, 1, 2] and routes.order(7000).top_down == [0, 2, 1]
 }
 
 test "a part of the cave that's cut off keeps its order, unless it has a surface of its own" {

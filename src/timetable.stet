@@ -28,13 +28,37 @@ fn Contact.rhythm(self) -> Seconds {
   if @count > 1 { @period } else { 0 }
 }
 
-// A run of contacts with no pause in it, such as a party's stay beside a relay.
-pub data Spell { start: Seconds, end: Seconds, window_count: Int }
+// A run of contacts with no lull in it, such as a party's stay beside a relay.
+pub data Spell { start: Seconds, end: Seconds, window_count: Int, rests: Rests? = none }
 
-// The usual time from one opening to the next, or 0 if it's open throughout.
+pub data Rests { shortest: Seconds, longest: Seconds }
+
+// How long mail may have to wait for the next opening, or 0 if it's open throughout.
 pub fn Spell.round(self) -> Seconds {
-  if @window_count == 1 { 0 } else { (@end - @start) / (@window_count - 1) }
+  if @window_count == 1 { return 0 }
+  max((@end - @start) / (@window_count - 1), @rests?.longest else 0)
 }
+
+// Whether its rests are all about as long as each other: none is over a quarter longer.
+pub fn Spell.is_steady(self) -> Bool {
+  rests = @rests else return true
+  rests.longest - rests.shortest <= rests.shortest / 4
+}
+
+// The wait for a brief meeting is an ordinary round, and isn't counted with the rests.
+fn Spell.resume(edit self, next: Spell) {
+  if not next.is_brief() {
+    rest = next.start - @end
+    known = @rests else Rests { shortest: rest, longest: rest }
+    @rests = Rests { shortest: min(known.shortest, rest), longest: max(known.longest, rest) }
+  }
+
+  @end = next.end
+  @window_count += next.window_count
+}
+
+// Whether it's a single meeting of under an hour.
+fn Spell.is_brief(self) -> Bool { @window_count == 1 and @end - @start < 60 * 60 }
 
 // A time when a link is closed, and not just between rounds. It has no end if that's for good.
 pub data Lull { start: Seconds, end: Seconds? }
@@ -57,12 +81,11 @@ fn Link.add(edit self, contact: Contact) {
   @window_count += contact.count
 }
 
-// A pause is a gap of over two rounds, before or after a contact that repeats.
+// A gap of up to two rounds, before or after a contact that repeats, is no pause.
 fn Link.add_to_spells(edit self, contact: Contact) {
   last_to_close = @contacts.get(@over_by.partition_point(end => end != @over_by.last()))
   rhythm = max(contact.rhythm(), last_to_close.map(last => last.rhythm()) else 0)
-  if edit @spells.last() is some(spell)
-      and (rhythm == 0 or contact.start - spell.end <= 2 * rhythm) {
+  if edit @spells.last() is some(spell) and contact.start - spell.end <= 2 * rhythm {
     spell.end = max(spell.end, contact.last_end())
     spell.window_count += contact.count
   } else {
@@ -72,6 +95,30 @@ fn Link.add_to_spells(edit self, contact: Contact) {
       window_count: contact.count,
     })
   }
+}
+
+// Joins the spells on each side of a pause that's only a rest, such as a night. That's one that
+// comes round, with two others at least half as long. If the link has too few pauses to tell, it's
+// one between brief meetings.
+fn Link.join_rests(edit self) {
+  pauses = List.filled_by(@spells.size - 1, at => @spells[at + 1].start - @spells[at].end)
+  third_longest = pauses.sorted().reversed().get(2)
+  var joined: List<Spell> = [@spells[0]]
+  for at, pause in pauses {
+    next = @spells[at + 1]
+    is_rest = match third_longest {
+      some(usual) => pause <= 2 * usual
+      none => @spells[at].is_brief() and next.is_brief()
+    }
+
+    if is_rest or pause < shortest_lull {
+      joined[joined.size - 1].resume(next)
+    } else {
+      joined.push(next)
+    }
+  }
+
+  @spells = joined
 }
 
 fn Link.spells_over(self, now: Seconds) -> Size {
@@ -87,15 +134,12 @@ pub fn Link.spell(self, now: Seconds) -> Spell? {
 // Mail may as well wait this long. A lull can change the order of depth, and that risks a jam.
 const shortest_lull: Seconds = 60
 
-// The lull that the link is in: it has yet to open, has closed for good, or has paused. A link that
-// pauses more often than after the way in and before the way out, as it may each night, is taken to
-// be coming round all the while.
+// The lull that the link is in: it has yet to open, has closed for good, or is between spells.
 pub fn Link.lull(self, now: Seconds) -> Lull? {
   over = @spells_over(now)
   start = if over == 0 { 0 } else { @spells[over - 1].end }
   next = @spells.get(over) else return Lull { start, end: none }
-  is_routine = over > 0 and @spells.size > 3
-  if next.start <= now or next.start - start < shortest_lull or is_routine { return none }
+  if next.start <= now or next.start - start < shortest_lull { return none }
   Lull { start, end: next.start }
 }
 
@@ -134,6 +178,10 @@ pub fn Timetable.new(node_count: Size, contacts: [Contact]) -> Timetable {
     (a, b) = contact.ends
     links[a].get_or_insert(b, Link { peer: b }).add(contact)
     links[b].get_or_insert(a, Link { peer: a }).add(contact)
+  }
+
+  for edit by_peer in links {
+    for _, edit link in by_peer { link.join_rests() }
   }
 
   Timetable { links: links.map(by_peer => by_peer.values()) }
