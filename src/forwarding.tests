@@ -106,6 +106,29 @@ test "mail on a way round takes turns with other mail, but only while two nodes 
   }
 }
 
+// The relay's first message has to climb again beyond the party, so it asks for a slot for going
+// up.
+test "a refused message doesn't hide one that asks the same peer for its other slot" {
+  (far, deep) = (3, 4)
+  contacts = [(top, relay), (relay, party), (top, far), (party, deep), (party, 5), (5, far)]
+  timetable = Timetable.new(6, contacts.map(ends => Contact { ends, start: 0, length: 99 }))
+  routes = Routes.new([:surface, :relay, :party, :relay, :party, :relay], timetable)
+  bypass = Bypass { dead_ends: Map.of_pairs([(NodeId(top), Guess { since: 0, until: 50 })]) }
+  var store = Store.new(relay, 2), forwarder = Forwarder.new()
+  for (id, recipient, heading) in [(1, far, Heading.up), (2, deep, Heading.down)] {
+    _ = store.consider(
+      Offer { message: Message { id, sender: top, recipient }, hop: 0, heading, bypass },
+      0,
+    )
+  }
+
+  for now, (id, heading) in [(1, Heading.up), (2, Heading.down), (1, Heading.up)] {
+    expect forwarder.choose(store, routes, now).choices
+      == [Choice { peer: party, id, heading, bypass }]
+    forwarder.hear(party, :no_room(id))
+  }
+}
+
 test "a slot is only lent to a peer that has declined, and while a guess is in force" {
   store = party_with_turned_message()
   plain = Offer { message: letter(3, 0), hop: 0, heading: :up }
