@@ -157,6 +157,21 @@ pub fn cave_with_dead_nodes(slots: Int, most_messages: Int, edit rng: Rng) -> Te
   text
 }
 
+// Writes the plan of a ring with the smallest stores, and far more mail than they hold.
+pub fn crowded_ring(edit rng: Rng) -> Text {
+  size = rng.between(5, 9)
+  var text = "", listed = List.filled_by(size, node => Int(node))
+  rng.shuffle(edit listed)
+  for node in listed { text.add("relay n{node} slots 2\n") }
+  for node in 0..size { text.add(regular_contact(node, (node + 1) % size, edit rng)) }
+  for _ in 0..rng.between(20, 40) {
+    (from, to) = two_of(size, edit rng)
+    text.add("message n{from} n{to} at {rng.below(100)}s: hello\n")
+  }
+
+  text
+}
+
 fn regular_contact(a: Int, b: Int, edit rng: Rng) -> Text {
   start = rng.below(60)
   "contact n{a} n{b} at {start}s for {rng.between(1, 3)}s every {rng.between(5, 60)}s until 100d\n"

@@ -1,6 +1,6 @@
 import ./caves {
-  cave_with_dead_nodes, chain_and_shortcut, changing_chain, other_days_links, passing_contacts,
-  ragged_cave, random_cave, random_faults,
+  cave_with_dead_nodes, chain_and_shortcut, changing_chain, crowded_ring, other_days_links,
+  passing_contacts, ragged_cave, random_cave, random_faults,
 }
 import ./depths { Trip }
 import ./message { MessageId }
@@ -210,6 +210,16 @@ test "a busy cave doesn't jam as its links begin, all within a minute" {
 // Each lost acknowledgment makes a spare copy, and each false alarm could turn one back.
 test "a lossy radio doesn't keep spare copies going round in circles" {
   expect day_in_faulty_cave(seed: each(769, 2409)).is_all_delivered()
+}
+
+test "a lossy radio doesn't jam a crowded ring whose relays all work" {
+  set_time_limit(120s)
+  seed = each(0..100)
+  var rng = random.new(seed)
+  cave = plan.parse(crowded_ring(edit rng) + random_faults(edit rng))
+  var simulation = Simulation.new(cave, seed)
+  simulation.run_quietly(until: 12 * hour)
+  expect simulation.is_all_delivered()
 }
 
 fn day_in_faulty_cave(seed: Int) -> Simulation {
