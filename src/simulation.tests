@@ -853,6 +853,36 @@ test "mail that goes round dead nodes only jams if two stores have every slot ta
     or simulation.network.stores.count(store => store.held.size == store.slots) >= 2
 }
 
+// This counts the unanswered offers from the events alone. A lent slot can jam, so it ends the run.
+test "if every relay comes back, all mail arrives, unless a long silence has a slot lent" (
+  seed: u32,
+  has_faults: Bool,
+) {
+  set_time_limit(120s)
+  var rng = random.new(seed), text = crowded_ring(edit rng)
+  text.add("crash n{rng.below(5)} at {rng.below(300)}s for {rng.between(1, 300)}s\n")
+  if has_faults { text.add(random_faults(edit rng)) }
+
+  var simulation = Simulation.new(plan.parse(text), seed)
+  var unanswered = Map<(NodeId, NodeId), Int>(), longest_silence = 0
+  while simulation.step() {
+    expect simulation.now < 72 * hour
+    for event in simulation.latest_events {
+      if event.action is :heard(_, peer, _) { unanswered.swap_remove((event.node, peer)) }
+      :offered(_, peer, _) = event.action else continue
+      unanswered.increment((event.node, peer))
+      longest_silence = max(longest_silence, unanswered[(event.node, peer)])
+    }
+
+    if simulation.network.stores.any(store => min(store.room(:up), store.room(:down)) < 0) {
+      expect longest_silence > 8
+      return
+    }
+  }
+
+  expect simulation.is_all_delivered()
+}
+
 // A node only waits for the next second, or for the next opening of one of its links.
 test "however long a run has gone on, a node has only a few turns on the agenda" (seed: u32) {
   set_time_limit(120s)
