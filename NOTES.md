@@ -74,8 +74,9 @@
   after the guess has run out, for as long as it still beats the wait.
 - If a message heads back for a dead end and finds the way there full, it goes on round, and its guess
   is renewed for as long as it has been refused.
-- A message on a way round counts as going up while it still has to climb. While two nodes refuse
-  each other, such mail takes turns with other mail, whichever is urgent.
+- A message on a way round counts as going up while it still has to climb. At a peer that
+  declines, mail that's going up takes turns with mail that's going down, whichever is urgent. While
+  two nodes refuse each other, so does mail on a way round with other mail.
 - A node goes on offering once a second through a planned contact, even if that has been cut, or the
   peer is down or full. The report counts each of those transmissions.
 - A repeating contact last opens at or before its `until`. Contacts that overlap add no capacity,

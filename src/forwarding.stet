@@ -75,7 +75,7 @@ pub spec fn Forwarder.may_offer(
 }
 
 // A message that could be offered this second.
-data Candidate { custody: read Custody, way: Way }
+data Candidate { custody: read Custody, way: Way, heading: Heading }
 
 fn Candidate.is_round(self) -> Bool { not (@custody.bypass.is_blank() and @way.found.is_blank()) }
 
@@ -91,7 +91,9 @@ spec fn Candidate.is_allowed(
     and identical(held, @custody)
     and (peer == store.owner or not held.bypass.is_closed(peer, now))
     and if held.bypass.is_blank() and not stalls.has_silence() {
-      detours.is_in_order(routes, trip_of(store.owner, held), peer, now) and @way.found.is_blank()
+      detours.is_in_order(routes, trip_of(store.owner, held), peer, now)
+        and @way.found.is_blank()
+        and @heading == routes.order(now).heading(store.owner, peer)
     }
 }
 
@@ -100,7 +102,7 @@ pub fn Forwarder.choose(edit self, store: Store, routes: Routes, now: Seconds) -
   claim every choice in result.choices { (old self).may_offer(store, routes, choice, now) }
 
   var queues = Map<NodeId, List<Candidate>>(), by_course = Map<Course, List<Way>>()
-  var next: Seconds? = none
+  var next: Seconds? = none, climbs = Map<Trip, Bool>()
   for _, custody in store.held {
     invariant every known, ways in by_course {
       every way in ways { @stalls.may_take(routes, known, way, now) }
@@ -120,7 +122,8 @@ pub fn Forwarder.choose(edit self, store: Store, routes: Routes, now: Seconds) -
       }
 
       if way.route.departure == now {
-        queues.get_or_insert(way.route.first_hop, []).push(Candidate { custody, way })
+        heading = heading_to_ask(routes, store.owner, custody, way, now, edit climbs)
+        queues.get_or_insert(way.route.first_hop, []).push(Candidate { custody, way, heading })
       }
 
       next = sooner(next, max(way.route.departure, now + 1))
@@ -133,9 +136,7 @@ pub fn Forwarder.choose(edit self, store: Store, routes: Routes, now: Seconds) -
   // A new order of depth may open a route that leaves sooner.
   if next is some(time) { next = sooner(routes.next_change(now), time) }
 
-  choices = queues
-    .filter_map((peer, queue) => @first_for(peer, queue))
-    .map(first => first.choice(store.owner, routes, now))
+  choices = queues.filter_map((peer, queue) => @first_for(peer, queue)).map(first => first.choice())
   for choice in choices {
     // A message remembers a silence, so that guesses keep growing even if nodes keep crashing.
     since = choice.bypass.dead_ends.get(choice.peer)?.since else now
@@ -150,20 +151,35 @@ fn sooner(planned: Seconds?, time: Seconds) -> Seconds { min(planned else time, 
 
 // A way round may lead down to a node that the message has to climb out of. It then asks for a slot
 // for going up, so that it can always take a route with no turnaround if the relay comes back.
-fn Candidate.choice(self, holder: NodeId, routes: Routes, now: Seconds) -> Choice {
-  claim result.peer == @way.route.first_hop and result.id == @custody.message.id
-  claim if not @is_round() {
-    result.heading == routes.order(now).heading(holder, result.peer) and result.bypass.is_blank()
+fn heading_to_ask(
+  routes: Routes,
+  holder: NodeId,
+  custody: Custody,
+  way: Way,
+  now: Seconds,
+  edit climbs: Map<Trip, Bool>,  // the searches that have been made in this second
+) -> Heading {
+  claim if custody.bypass.is_blank() and way.found.is_blank() {
+    result == routes.order(now).heading(holder, way.route.first_hop)
   }
 
-  peer = @way.route.first_hop
+  peer = way.route.first_hop
+  heading = routes.order(now).heading(holder, peer)
+  if custody.bypass.is_blank() and way.found.is_blank() { return heading }
+
+  onward = Trip { holder: peer, heading, recipient: custody.message.recipient }
+  must_climb = climbs.get_or_insert_by(onward, () => routes.best(onward, now + 1)?.turnarounds != 0)
+  if must_climb { :up } else { heading }
+}
+
+fn Candidate.choice(self) -> Choice {
+  claim result.peer == @way.route.first_hop and result.id == @custody.message.id
+  claim result.heading == @heading
+  claim if not @is_round() { result.bypass.is_blank() }
+
   var bypass = @custody.bypass
   bypass.add(@way.found)
-
-  heading = routes.order(now).heading(holder, peer)
-  onward = Trip { holder: peer, heading, recipient: @custody.message.recipient }
-  must_climb = @is_round() and routes.best(onward, now + 1)?.turnarounds != 0
-  Choice { peer, id: @custody.message.id, heading: if must_climb { :up } else { heading }, bypass }
+  Choice { peer: @way.route.first_hop, id: @custody.message.id, heading: @heading, bypass }
 }
 
 // Whether a message that came down is waiting for room to go back up, while this node refuses other
@@ -187,18 +203,20 @@ pub fn Forwarder.is_head_on(self, store: Store, peer: NodeId, offer: Offer, now:
 // After each refusal, one message for the peer itself goes first, since that needs no slot. This
 // carries over to the next contact, or very short ones would only ever be refusals.
 //
-// Mail on a way round may get a slot that other mail can't, or the reverse. So while two nodes
-// refuse each other, the two kinds take turns.
+// A refused message mustn't hide one that could get another slot. So the two headings take turns.
+// While two nodes refuse each other, so do mail on a way round, which may borrow one, and other
+// mail.
 fn Forwarder.first_for(self, peer: NodeId, queue: [Candidate]) -> Candidate? {
   id = @just_declined.get(peer) else return queue.min_by(it => precedence(it.custody.message))
   is_mutual = @refused.has(peer)
-  was_round = queue.any(it => it.custody.message.id == id and it.is_round())
+  declined = queue.first_where(it => it.custody.message.id == id)
   queue.min_by(candidate => {
     message = candidate.custody.message
     needs_slot = message.recipient != peer
     (
       needs_slot,
-      needs_slot and is_mutual and candidate.is_round() == was_round,
+      needs_slot and candidate.heading == declined?.heading,
+      needs_slot and is_mutual and candidate.is_round() == declined.map(it => it.is_round()),
       precedence(message),
     )
   })
