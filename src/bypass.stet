@@ -4,8 +4,9 @@
 // straight back, so that node's guess is offered and saved along with it.
 import ./message { NodeId, Seconds }
 
-// A relay was first found silent at `since`, and is guessed to be back at `until`.
-pub data Guess { since: Seconds, until: Seconds }
+// A relay was first found silent at `since`, and is guessed to be back at `until`. The guess is
+// firm if the silence was too long to be put down to bad luck.
+pub data Guess { since: Seconds, until: Seconds, is_firm: Bool = false }
 
 pub data Bypass {
   dead_ends: Map<NodeId, Guess> = Map(),
@@ -25,6 +26,11 @@ pub fn Bypass.closed(self, now: Seconds) -> List<NodeId> {
   @dead_ends.filter_map((relay, guess) => if now < guess.until { relay } else { none })
 }
 
+// Whether a firm guess has yet to run out.
+pub fn Bypass.is_firm(self, now: Seconds) -> Bool {
+  @dead_ends.any((_, guess) => guess.is_firm and now < guess.until)
+}
+
 // Adds what has been found since.
 pub fn Bypass.add(edit self, newer: Bypass) {
   // No guess is cut short.
@@ -36,7 +42,11 @@ pub fn Bypass.add(edit self, newer: Bypass) {
 
   for relay, guess in newer.dead_ends {
     edit known = @dead_ends.get_or_insert(relay, guess)
-    known = Guess { since: min(known.since, guess.since), until: max(known.until, guess.until) }
+    known = Guess {
+      since: min(known.since, guess.since),
+      until: max(known.until, guess.until),
+      is_firm: known.is_firm or guess.is_firm,
+    }
   }
 
   if not newer.is_blank() { @deadline = newer.deadline }

@@ -106,9 +106,7 @@ pub fn Stalls.usable_ways(
     invariant every way in usable { @may_take(routes, course, way, now) }
 
     limits.not_before[peer] = now + stall.length()
-    if @unanswered_count(peer) > patience and @guess(routes, trip, peer, now) is some(guess) {
-      silent[peer] = guess
-    }
+    if @guess(routes, trip, peer, patience, now) is some(guess) { silent[peer] = guess }
 
     way = way_round(routes, trip, limits, silent, now)
       else detour(routes, trip, limits, best, now)
@@ -121,14 +119,29 @@ pub fn Stalls.usable_ways(
   usable
 }
 
+// A silence has to be this many times longer than a node's patience for its guess to be firm. A
+// larger number would make jams on a lossy radio rarer, and mail slower to get round a dead relay.
+const firmness = 8
+
 // The guess at a silent relay. There's no way round a recipient, so that has none. Nor has a relay
 // that has gone untried for longer than it was silent, or it might never be tried again.
-fn Stalls.guess(self, routes: Routes, trip: Trip, peer: NodeId, now: Seconds) -> Guess? {
+fn Stalls.guess(
+  self,
+  routes: Routes,
+  trip: Trip,
+  peer: NodeId,
+  patience: Int,
+  now: Seconds,
+) -> Guess? {
   silence = try @unanswered.get(peer)
-  if peer == trip.recipient { return none }
+  if silence.count <= patience or peer == trip.recipient { return none }
   next_chance = routes.timetable.next_open(trip.holder, peer, silence.latest + 1) else now
   if now > max(next_chance, silence.latest + silence.length()) { return none }
-  Guess { since: silence.first, until: now + silence.length() }
+  Guess {
+    since: silence.first,
+    until: now + silence.length(),
+    is_firm: silence.count > firmness * patience,
+  }
 }
 
 // A route by another peer. An extra turnaround isn't worth it, as it could jam the relays there.

@@ -77,7 +77,9 @@ pub spec fn Forwarder.may_offer(
 // A message that could be offered this second.
 data Candidate { custody: read Custody, way: Way, heading: Heading }
 
-fn Candidate.is_round(self) -> Bool { not (@custody.bypass.is_blank() and @way.found.is_blank()) }
+fn Candidate.may_borrow(self, now: Seconds) -> Bool {
+  @custody.bypass.is_firm(now) or @way.found.is_firm(now)
+}
 
 spec fn Candidate.is_allowed(
   self,
@@ -136,7 +138,8 @@ pub fn Forwarder.choose(edit self, store: Store, routes: Routes, now: Seconds) -
   // A new order of depth may open a route that leaves sooner.
   if next is some(time) { next = sooner(routes.next_change(now), time) }
 
-  choices = queues.filter_map((peer, queue) => @first_for(peer, queue)).map(first => first.choice())
+  choices =
+    queues.filter_map((peer, queue) => @first_for(peer, queue, now)).map(first => first.choice())
   for choice in choices {
     // A message remembers a silence, so that guesses keep growing even if nodes keep crashing.
     since = choice.bypass.dead_ends.get(choice.peer)?.since else now
@@ -175,7 +178,7 @@ fn heading_to_ask(
 fn Candidate.choice(self) -> Choice {
   claim result.peer == @way.route.first_hop and result.id == @custody.message.id
   claim result.heading == @heading
-  claim if not @is_round() { result.bypass.is_blank() }
+  claim if @custody.bypass.is_blank() and @way.found.is_blank() { result.bypass.is_blank() }
 
   var bypass = @custody.bypass
   bypass.add(@way.found)
@@ -193,11 +196,12 @@ fn Forwarder.is_in_the_way(self, store: Store, choice: Choice) -> Bool {
 
 // Whether this node and the peer each have a message for the other, and one of those is avoiding a
 // silent relay. They may then have the same heading, and can only pass if a slot is lent. That
-// risks a jam, so it isn't done once the guess has run out and every way is open again.
+// risks a jam, so it's only done for a firm guess. Otherwise they wait until every way is open
+// again.
 pub fn Forwarder.is_head_on(self, store: Store, peer: NodeId, offer: Offer, now: Seconds) -> Bool {
   id = @just_declined.get(peer) else return false
   declined = store.held.get(id) else return false
-  not (offer.bypass.closed(now).is_empty() and declined.bypass.closed(now).is_empty())
+  offer.bypass.is_firm(now) or declined.bypass.is_firm(now)
 }
 
 // After each refusal, one message for the peer itself goes first, since that needs no slot. This
@@ -206,7 +210,7 @@ pub fn Forwarder.is_head_on(self, store: Store, peer: NodeId, offer: Offer, now:
 // A refused message mustn't hide one that could get another slot. So the two headings take turns.
 // While two nodes refuse each other, so do mail on a way round, which may borrow one, and other
 // mail.
-fn Forwarder.first_for(self, peer: NodeId, queue: [Candidate]) -> Candidate? {
+fn Forwarder.first_for(self, peer: NodeId, queue: [Candidate], now: Seconds) -> Candidate? {
   id = @just_declined.get(peer) else return queue.min_by(it => precedence(it.custody.message))
   is_mutual = @refused.has(peer)
   declined = queue.first_where(it => it.custody.message.id == id)
@@ -216,7 +220,9 @@ fn Forwarder.first_for(self, peer: NodeId, queue: [Candidate]) -> Candidate? {
     (
       needs_slot,
       needs_slot and candidate.heading == declined?.heading,
-      needs_slot and is_mutual and candidate.is_round() == declined.map(it => it.is_round()),
+      needs_slot
+        and is_mutual
+        and candidate.may_borrow(now) == declined.map(it => it.may_borrow(now)),
       precedence(message),
     )
   })

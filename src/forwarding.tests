@@ -88,9 +88,9 @@ test "a peer that accepts is no longer gone round, and one that declines still i
 }
 
 // The party holds a message of its own, and a later one that avoids some other relay until 50s.
-fn party_with_turned_message() -> Store {
+fn party_with_turned_message(is_firm: Bool = true) -> Store {
   var store = party_holding([letter(1, 0)])
-  bypass = Bypass { dead_ends: Map.of_pairs([(NodeId(9), Guess { since: 0, until: 50 })]) }
+  bypass = Bypass { dead_ends: Map.of_pairs([(NodeId(9), Guess { since: 0, until: 50, is_firm })]) }
   _ = store.consider(Offer { message: letter(2, 1), hop: 0, heading: :up, bypass }, 0)
   store
 }
@@ -141,4 +141,12 @@ test "a slot is only lent to a peer that has declined, and while a guess is in f
   forwarder.hear(relay, :no_room(2))
   expect forwarder.is_head_on(store, relay, plain, 49)
   expect not forwarder.is_head_on(store, relay, turned, 50)
+}
+
+test "no slot is lent for a guess that isn't firm" {
+  store = party_with_turned_message(is_firm: false)
+  turned = Offer { message: letter(3, 0), hop: 0, heading: :up, bypass: store.held[2].bypass }
+  var forwarder = Forwarder.new()
+  forwarder.hear(relay, :no_room(2))
+  expect not forwarder.is_head_on(store, relay, turned, 0)
 }
