@@ -571,6 +571,33 @@ test "a message whose guess runs out goes on round if the way back to the dead e
   expect simulation.is_all_delivered()
 }
 
+// Only the junction knows that its own message, for the surface, is going round the sump.
+test "the node that finds a relay silent lends its free slot to mail that's coming the other way" {
+  simulation = run_text("""
+    surface top slots 4
+    relay fork slots 3
+    party camp slots 3
+    relay west slots 2
+    relay pitch slots 4
+    relay sump slots 2
+    relay junction slots 2
+    party deep slots 4
+    contact top pitch at 0s for 10s every 2h until 20d
+    contact pitch fork at 0s for 10s every 1h until 20d
+    contact fork sump at 0s for 1s every 2h until 20d
+    contact sump junction at 0s for 10s every 1h until 20d
+    contact fork camp at 0s for 10s every 1h until 20d
+    contact camp west at 48m for 1s every 12h until 20d
+    contact west junction at 0s for 1s every 12h until 20d
+    contact junction deep at 0s for 10s every 1h until 20d
+    crash sump at 0s for 30d
+    {["24h", "25h", "28h"].map(time => "message deep top at {time}: up").join("\n")}
+    message top deep at 23m: down
+    {[4, 16, 22, 32, 45].map(time => "message top deep at {time}h: down").join("\n")}
+    """)
+  expect simulation.is_all_delivered()
+}
+
 test "messages that have no route don't stop their node from sending others" {
   simulation = run_text("""
     {chain}
