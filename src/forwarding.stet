@@ -21,6 +21,7 @@ pub data Turn {
 // What a node remembers of its peers. This is lost in a crash, and no message's safety rests on it.
 pub type Forwarder {
   just_declined: Map<NodeId, MessageId> = Map(),
+  last_sent: Map<NodeId, Bypass> = Map(),  // the guesses in the latest offer to each peer
   stalls: Stalls = Stalls.new(),
   refused: Set<NodeId> = Set(),  // the peers whose latest offers this node had no room for
 }
@@ -29,7 +30,7 @@ pub fn Forwarder.new() -> Forwarder { Forwarder {} }
 
 // Whether it remembers no refusal and no stall.
 pub spec fn Forwarder.is_blank(self) -> Bool {
-  @just_declined.is_empty() and @stalls.is_empty() and @refused.is_empty()
+  @just_declined.is_empty() and @last_sent.is_empty() and @stalls.is_empty() and @refused.is_empty()
 }
 
 // Whether a peer that has just spoken had counted as silent. The node then grows more patient, or a
@@ -144,6 +145,7 @@ pub fn Forwarder.choose(edit self, store: Store, routes: Routes, now: Seconds) -
     // A message remembers a silence, so that guesses keep growing even if nodes keep crashing.
     since = choice.bypass.dead_ends.get(choice.peer)?.since else now
     @stalls.note_offered(choice.peer, since, now)
+    @last_sent[choice.peer] = choice.bypass
   }
 
   blocking = choices.filter(choice => @is_in_the_way(store, choice))
@@ -201,7 +203,10 @@ fn Forwarder.is_in_the_way(self, store: Store, choice: Choice) -> Bool {
 pub fn Forwarder.is_head_on(self, store: Store, peer: NodeId, offer: Offer, now: Seconds) -> Bool {
   id = @just_declined.get(peer) else return false
   declined = store.held.get(id) else return false
-  offer.bypass.is_firm(now) or declined.bypass.is_firm(now)
+
+  // This node's own guess goes out with an offer, but isn't in the copy that it holds.
+  is_own_firm = @last_sent.get(peer) is some(sent) and sent.is_firm(now)
+  is_own_firm or offer.bypass.is_firm(now) or declined.bypass.is_firm(now)
 }
 
 // After each refusal, one message for the peer itself goes first, since that needs no slot. This

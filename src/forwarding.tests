@@ -143,6 +143,23 @@ test "a slot is only lent to a peer that has declined, and while a guess is in f
   expect not forwarder.is_head_on(store, relay, turned, 50)
 }
 
+test "a node lends a slot for its own guess, once another peer has missed nine offers" {
+  (east, deep) = (2, 3)
+  contacts = [(deep, relay), (relay, top), (deep, east), (east, top)]
+  timetable = Timetable.new(4, contacts.map(ends => Contact { ends, start: 0, length: 99 }))
+  routes = Routes.new([:surface, :relay, :relay, :party], timetable)
+  var store = Store.new(deep, 2), forwarder = Forwarder.new()
+  expect store.post(Message { id: 1, sender: deep, recipient: top }, :up)
+  plain = Offer { message: letter(2, 0), hop: 0, heading: :up }
+  for now in 0..12 {
+    for choice in forwarder.choose(store, routes, now).choices {
+      if choice.peer == relay { forwarder.hear(relay, :no_room(1)) }
+    }
+
+    expect forwarder.is_head_on(store, relay, plain, now) == (now >= 9)
+  }
+}
+
 test "no slot is lent for a guess that isn't firm" {
   store = party_with_turned_message(is_firm: false)
   turned = Offer { message: letter(3, 0), hop: 0, heading: :up, bypass: store.held[2].bypass }
