@@ -2,10 +2,12 @@
 
 ## Open questions about the spec
 
-- **Is a rare jam a fair price for going round silent relays?** A node can't tell a dead relay from a
-  run of bad luck, so mail also turns back on a lossy radio, and can then fill neighboring stores for
-  good. That happened in 3 of 20,000 busy rings with two slots a node and heavy faults, all of which
-  would have cleared if nothing turned back. For now, mail goes round, and rule 6 has that exception.
+- **Is the risk of a jam a fair price for getting crowded mail round a dead relay?** Rule 8 needs a
+  node to lend its last slot when mail meets head on. A lent slot can end in a jam that outlasts the
+  silence, and a node can't tell a dead relay from a long outage. In rings with two slots a node and
+  20 to 60 messages at once, that jams about 1 in 80 that have long outages, and 1 in 300 that have a
+  very bad radio. With no lending, those clear, but 1 in 15 busy caves with a dead relay strands mail.
+  For now, a slot is lent after a long silence, and rule 6 has that exception.
 
 ## Rules that must always hold
 
@@ -20,7 +22,7 @@
 6. **Full relays don't jam each other.** While the same contacts keep coming round, and some offers
    and their answers get through on each, every message between connected nodes arrives. That isn't
    promised for a message that has to turn back up, or that's behind one that can never arrive, or
-   where mail that went round a silent relay has left stores with every slot taken.
+   once a slot has been lent to mail that's going round a long silence.
 7. **Links that have closed, or have yet to open, don't jam mail** that sets out through empty relays
    on the links that are coming round. Nor do they hold it up.
 8. **A relay that stays down doesn't strand mail** that has another way round, with room on it and
@@ -76,7 +78,7 @@
   is renewed for as long as it has been refused.
 - A message on a way round counts as going up while it still has to climb. At a peer that
   declines, mail that's going up takes turns with mail that's going down, whichever is urgent. While
-  two nodes refuse each other, so does mail on a way round with other mail.
+  two nodes refuse each other, so does mail that may borrow a slot with other mail.
 - A node goes on offering once a second through a planned contact, even if that has been cut, or the
   peer is down or full. The report counts each of those transmissions.
 - A repeating contact last opens at or before its `until`. Contacts that overlap add no capacity,
