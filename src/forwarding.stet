@@ -139,8 +139,12 @@ pub fn Forwarder.choose(edit self, store: Store, routes: Routes, now: Seconds) -
   // A new order of depth may open a route that leaves sooner.
   if next is some(time) { next = sooner(routes.next_change(now), time) }
 
-  choices =
-    queues.filter_map((peer, queue) => @first_for(peer, queue, now)).map(first => first.choice())
+  firsts = queues.filter_map((peer, queue) => @first_for(peer, queue, now))
+  prove every first in firsts { first.is_allowed(@stalls, store, routes, now) }
+
+  choices = firsts.map(first => first.choice())
+  prove every choice in choices { @may_offer(store, routes, choice, now) }
+
   for choice in choices {
     // A message remembers a silence, so that guesses keep growing even if nodes keep crashing.
     since = choice.bypass.dead_ends.get(choice.peer)?.since else now
