@@ -212,6 +212,13 @@ test "a lossy radio doesn't keep spare copies going round in circles" {
   expect day_in_faulty_cave(seed: each(769, 2409)).is_all_delivered()
 }
 
+test "spare copies on a way round don't go to and fro between two nodes that both lead on" {
+  set_time_limit(120s)
+  var rng = random.new(667_610_662)
+  text = cave_with_dead_nodes(slots: 13, most_messages: 12, edit rng) + random_faults(edit rng)
+  expect run_later(text, 0, until: 24 * hour).is_all_delivered()
+}
+
 test "a lossy radio doesn't jam a crowded ring whose relays all work" {
   set_time_limit(120s)
   seed = each(0..100)
