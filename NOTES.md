@@ -74,6 +74,8 @@
   turns more mail back.
 - Of the ways round that beat the wait, a message takes one with the fewest turns. It keeps to that
   after the guess has run out, for as long as it still beats the wait.
+- While a guess is in force, a message that has gone down only climbs again if that's needed for its
+  way round, and not just to arrive sooner.
 - If a message heads back for a dead end and finds the way there full, it goes on round, and its guess
   is renewed for as long as it has been refused.
 - A message on a way round counts as going up while it still has to climb. At a peer that

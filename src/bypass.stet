@@ -10,7 +10,8 @@ pub data Guess { since: Seconds, until: Seconds, is_firm: Bool = false }
 
 pub data Bypass {
   dead_ends: Map<NodeId, Guess> = Map(),
-  deadline: Seconds? = none,  // when it would have arrived by waiting, which the way round beats
+  deadline: Seconds? = none,    // when it would have arrived by waiting, which the way round beats
+  is_descending: Bool = false,  // whether its latest hop went down, whichever slot it took
 }
 
 pub fn Bypass.is_blank(self) -> Bool { @dead_ends.is_empty() and @deadline is none }
@@ -49,7 +50,10 @@ pub fn Bypass.add(edit self, newer: Bypass) {
     }
   }
 
-  if not newer.is_blank() { @deadline = newer.deadline }
+  if not newer.is_blank() {
+    @deadline = newer.deadline
+    @is_descending = newer.is_descending
+  }
 }
 
 // A relay that has saved the message is no dead end.

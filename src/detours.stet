@@ -4,6 +4,7 @@
 // doesn't send a message the long way round. Its own guess only ever adds a route. It keeps trying
 // them all, and uses whichever accepts first.
 import ./bypass { Bypass, Guess }
+import ./custody { Heading }
 import ./depths { Trip }
 import ./message { NodeId, Seconds }
 import ./routes { Limits, Route, Routes }
@@ -45,9 +46,13 @@ pub type Course {
 }
   claim every relay in @closed { @dead_ends.has(relay) }
 
+// While a guess is in force, climbing after a hop down counts as a turn, even from a slot for going
+// up. Otherwise two nodes could keep handing a message back to each other.
 pub fn Course.new(trip: Trip, bypass: Bypass, now: Seconds) -> Course {
+  closed = bypass.closed(now)
+  heading = if bypass.is_descending and not closed.is_empty() { Heading.down } else { trip.heading }
   deadline = if bypass.deadline is some(time) and now < time { time } else { none }
-  Course { trip, closed: bypass.closed(now), dead_ends: bypass.dead_ends.keys(), deadline }
+  Course { trip: Trip { ..trip, heading }, closed, dead_ends: bypass.dead_ends.keys(), deadline }
 }
 
 pub spec fn Course.is_plain(self) -> Bool {

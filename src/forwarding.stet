@@ -4,7 +4,7 @@
 // lost transmission is simply retried, and a routine message can't slip ahead of an urgent one.
 import ./bypass { Bypass }
 import ./custody { Answer, Custody, Heading, Offer, Store }
-import ./depths { Trip }
+import ./depths { Order, Trip }
 import ./detours { Course, Stalls, Way }
 import ./message { Message, MessageId, NodeId, Seconds }
 import ./routes { Routes }
@@ -142,7 +142,7 @@ pub fn Forwarder.choose(edit self, store: Store, routes: Routes, now: Seconds) -
   firsts = queues.filter_map((peer, queue) => @first_for(peer, queue, now))
   prove every first in firsts { first.is_allowed(@stalls, store, routes, now) }
 
-  choices = firsts.map(first => first.choice())
+  choices = firsts.map(first => first.choice(store.owner, routes.order(now)))
   prove every choice in choices { @may_offer(store, routes, choice, now) }
 
   for choice in choices {
@@ -181,14 +181,16 @@ fn heading_to_ask(
   if must_climb { :up } else { heading }
 }
 
-fn Candidate.choice(self) -> Choice {
+fn Candidate.choice(self, holder: NodeId, order: Order) -> Choice {
   claim result.peer == @way.route.first_hop and result.id == @custody.message.id
   claim result.heading == @heading
   claim if @custody.bypass.is_blank() and @way.found.is_blank() { result.bypass.is_blank() }
 
   var bypass = @custody.bypass
   bypass.add(@way.found)
-  Choice { peer: @way.route.first_hop, id: @custody.message.id, heading: @heading, bypass }
+  peer = @way.route.first_hop
+  bypass.is_descending = not bypass.is_blank() and order.heading(holder, peer) is :down
+  Choice { peer, id: @custody.message.id, heading: @heading, bypass }
 }
 
 // Whether a message that came down is waiting for room to go back up, while this node refuses other

@@ -124,7 +124,7 @@ test "a refused message doesn't hide one that asks the same peer for its other s
 
   for now, (id, heading) in [(1, Heading.up), (2, Heading.down), (1, Heading.up)] {
     expect forwarder.choose(store, routes, now).choices
-      == [Choice { peer: party, id, heading, bypass }]
+      == [Choice { peer: party, id, heading, bypass: Bypass { ..bypass, is_descending: true } }]
     forwarder.hear(party, :no_room(id))
   }
 }
