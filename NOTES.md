@@ -2,12 +2,7 @@
 
 ## Open questions about the spec
 
-- **Is the risk of a jam a fair price for getting crowded mail round a dead relay?** Rule 8 needs a
-  node to lend its last slot when mail meets head on. A lent slot can end in a jam that outlasts the
-  silence, and a node can't tell a dead relay from a long outage. In rings with two slots a node and
-  20 to 60 messages at once, that jams about 1 in 80 that have long outages, and 1 in 300 that have a
-  very bad radio. With no lending, those clear, but 1 in 15 busy caves with a dead relay strands mail.
-  For now, a slot is lent after a long silence, and rule 6 has that exception.
+There are none.
 
 ## Rules that must always hold
 
@@ -21,8 +16,8 @@
 5. **A full relay declines new custody,** even of an urgent message, and evicts nothing.
 6. **Full relays don't jam each other.** While the same contacts keep coming round, and some offers
    and their answers get through on each, every message between connected nodes arrives. That isn't
-   promised for a message that has to turn back up, or that's behind one that can never arrive, or
-   once a slot has been lent to mail that's going round a long silence.
+   promised for a message that has to turn back up, or that's behind one that can never arrive. Once
+   every relay is back, a slot that was lent leaves no jam.
 7. **Links that have closed, or have yet to open, don't jam mail** that sets out through empty relays
    on the links that are coming round. Nor do they hold it up.
 8. **A relay that stays down doesn't strand mail** that has another way round, with room on it and
@@ -30,6 +25,10 @@
 9. **Turning back never keeps a message going round in circles** when it could arrive. Rules 1 to 5
    hold for it too.
 10. **The report tells the truth.** It lists every message once, as arrived or with where it is.
+11. **A node with a reserve only declines an urgent offer** if it holds another urgent message that's
+    going the same way. A reserved slot is never lent, and never holds routine mail.
+12. **A party writes exactly one receipt for each alarm that it sees,** whatever is repeated or
+    crashes. Rules 1 to 5 hold for that receipt too. Nobody is confirmed who wasn't warned.
 
 ## Other rules that a user would notice
 
