@@ -18,7 +18,22 @@ pub type Heading = up | down
 // A store needs a slot for each heading.
 pub type Slots = Size where it >= 2
 
-pub data Custody { message: Message, hop: Size, heading: Heading, bypass: Bypass = Bypass {} }
+// Each pool of slots works like a store of its own. The reserve is only for urgent mail.
+pub type Pool = ordinary | reserve
+
+// Whether a store of this size can have this reserve. One of 0 is no reserve.
+pub fn can_reserve(slots: Slots, reserve: Size) -> Bool {
+  reserve == 0 or 2 <= reserve <= slots - 2
+}
+
+pub data Custody {
+  message: Message,
+  hop: Size,
+  heading: Heading,
+  bypass: Bypass = Bypass {},
+  pool: Pool = :ordinary,
+}
+
 pub data Delivery { message: Message, arrived: Seconds }
 pub data Offer { message: Message, hop: Size, heading: Heading, bypass: Bypass = Bypass {} }
 
@@ -37,6 +52,7 @@ pub fn Answer.id(self) -> MessageId {
 pub type Store {
   pub readonly owner: NodeId,
   pub readonly slots: Slots,
+  pub readonly reserve: Size,  // how many of those slots are for urgent mail
   pub readonly held: Map<MessageId, Custody> = Map(),
   pub readonly inbox: Map<MessageId, Delivery> = Map(),
   // How many offers in a row a peer may miss before it counts as silent. Crashes mustn't reset
@@ -45,6 +61,18 @@ pub type Store {
 }
   // A store never holds more messages than it has slots.
   claim @held.size <= @slots
+  claim can_reserve(@slots, @reserve)
+  claim @free(:ordinary) >= 0 and @free(:reserve) >= 0
+  claim @free(:ordinary) + @free(:reserve) == @slots - @held.size
+  // A reserve holds only urgent mail, and always keeps a slot for each heading.
+  claim every _, custody in @held { custody.pool is :ordinary or custody.message.is_urgent }
+  claim @reserve == 0 or max(@count(:reserve, :up), @count(:reserve, :down)) < @reserve
+  // A message stays in the pool that it took.
+  claim every method {
+    every id, custody in old @held {
+      if @held.get(id) is some(kept) { kept.pool == custody.pool }
+    }
+  }
   // Messages with one heading never take every slot, unless the last was lent to an offer.
   claim every method except [consider] {
     if (old self).is_two_way() { @is_two_way() }
@@ -59,11 +87,15 @@ pub type Store {
     every id, delivery in old @inbox { @inbox.get(id) == delivery }
   }
 
-pub fn Store.new(owner: NodeId, slots: Slots) -> Store { Store { owner, slots } }
+pub fn Store.new(owner: NodeId, slots: Slots, reserve: Size = 0) -> Store {
+  require can_reserve(slots, reserve)
 
-// Whether neither heading has taken every slot.
+  Store { owner, slots, reserve }
+}
+
+// Whether neither heading has taken every ordinary slot.
 pub spec fn Store.is_two_way(self) -> Bool {
-  count_heading(@held, :up) < @slots and count_heading(@held, :down) < @slots
+  max(@count(:ordinary, :up), @count(:ordinary, :down)) < @size(:ordinary)
 }
 
 // Whether this store has the message in its inbox, or holds a copy with at least this hop number.
@@ -85,50 +117,68 @@ pub spec fn Store.has_only(self, messages: [Message]) -> Bool {
 
 pub fn Store.has(self, id: MessageId) -> Bool { @held.has(id) or @inbox.has(id) }
 
-pub fn count_heading(held: Map<MessageId, Custody>, heading: Heading) -> Int {
-  held.count((_, custody) => custody.heading == heading)
+pub fn Store.size(self, pool: Pool) -> Int {
+  if pool is :reserve { @reserve } else { @slots - @reserve }
 }
+
+pub fn Store.count(self, pool: Pool, heading: Heading) -> Int {
+  @held.count((_, custody) => custody.pool == pool and custody.heading == heading)
+}
+
+pub fn Store.free(self, pool: Pool) -> Int { @size(pool) - @count(pool, :up) - @count(pool, :down) }
 
 // If two neighbors filled up with messages for each other, neither could ever move one. So one slot
 // is kept for each heading, and messages that are going up never have to wait for those going down.
-pub fn Store.room(self, heading: Heading) -> Int {
-  min(@slots - @held.size, @slots - 1 - count_heading(@held, heading))
+pub fn Store.room(self, heading: Heading, pool: Pool = :ordinary) -> Int {
+  min(@free(pool), @size(pool) - 1 - @count(pool, heading))
 }
 
-pub fn Store.has_room(self, heading: Heading) -> Bool {
-  // There's room unless the store is full, or the message would leave it all one heading and full.
+pub fn Store.has_room(self, heading: Heading, pool: Pool = :ordinary) -> Bool {
+  // There's room unless the pool is full, or the message would leave it all one heading and full.
   claim result
-    == (@held.size < @slots
-      and (@held.size + 1 < @slots or any _, custody in @held { custody.heading != heading }))
+    == (@free(pool) > 0
+      and (@free(pool) > 1
+        or any _, custody in @held { custody.pool == pool and custody.heading != heading }))
 
-  // There's always room for a heading that the store holds nothing of, unless its slot is lent.
-  claim if @is_two_way() and (every _, custody in @held { custody.heading != heading }) { result }
+  // There's always room for a heading that a pool holds nothing of, unless its slot is lent.
+  claim if every _, custody in @held { custody.pool != pool or custody.heading != heading } {
+    result or if pool is :reserve { @reserve == 0 } else { not @is_two_way() }
+  }
 
-  @room(heading) > 0
+  @room(heading, pool) > 0
+}
+
+// Where a new message would go: in the reserve if it may and can, or else in an ordinary slot.
+pub fn Store.pool_for(self, heading: Heading, may_use_reserve: Bool) -> Pool? {
+  if may_use_reserve and @has_room(heading, :reserve) { return :reserve }
+  if @has_room(heading) { :ordinary } else { none }
 }
 
 // Takes custody of a message that was written at this node. Returns false if there's no room.
-pub fn Store.post(edit self, message: Message, heading: Heading) -> Bool {
+pub fn Store.post(edit self, message: Message, heading: Heading, has_route: Bool = true) -> Bool {
   require not @held.has(message.id)
-  claim result == (old self).has_room(heading)
+
+  spec fits_reserve = message.is_urgent and has_route and (old self).has_room(heading, :reserve)
+  claim result == (fits_reserve or (old self).has_room(heading))
   claim if result { @covers(message.id, 0) } else { identical(self, old self) }
   claim @keeps_all_of(old self)
 
   // The message is saved just as it was written, and nothing else changes.
   claim if result {
-    @held.get(message.id) == Custody { message, hop: 0, heading }
+    @held.get(message.id)
+      == Custody { message, hop: 0, heading, pool: if fits_reserve { :reserve } else { :ordinary } }
   }
 
   claim every id, custody in @held { id == message.id or (old @held).get(id) == custody }
   claim identical(@inbox, old @inbox)
 
-  if not @has_room(heading) { return false }
-  @held[message.id] = Custody { message, hop: 0, heading }
+  pool = @pool_for(heading, message.is_urgent and has_route) else return false
+  @held[message.id] = Custody { message, hop: 0, heading, pool }
   true
 }
 
 // Saves the offered message if it can, and returns the answer to send. With `may_lend`, it can
-// have the slot that's kept for the other heading.
+// have the ordinary slot that's kept for the other heading.
 pub fn Store.consider(edit self, offer: Offer, now: Seconds, may_lend: Bool = false) -> Answer {
   // An offer never pushes another message out.
   claim @keeps_all_of(old self)
@@ -162,8 +212,21 @@ pub fn Store.consider(edit self, offer: Offer, now: Seconds, may_lend: Bool = fa
 
   // It only declines for lack of room.
   claim if (old self).has_room(offer.heading) { result is not :no_room(_) }
-  claim if may_lend and old @held.size < @slots { result is not :no_room(_) }
+  claim if may_lend and (old self).free(:ordinary) > 0 { result is not :no_room(_) }
   claim if not may_lend and (old self).is_two_way() { @is_two_way() }
+
+  // A new urgent message takes a reserved slot if it can.
+  claim if offer.message.recipient != @owner and not (old @held).has(offer.message.id) {
+    (@held.get(offer.message.id)?.pool == :reserve)
+      == (offer.message.is_urgent and (old self).has_room(offer.heading, :reserve))
+  }
+
+  // A node with a reserve only declines urgent mail if it holds some that's going the same way.
+  claim if @reserve > 0 and offer.message.is_urgent and result is :no_room(_) {
+    any _, custody in @held {
+      custody.message.is_urgent and custody.heading == offer.heading
+    }
+  }
 
   claim if result is :no_room(_) { identical(self, old self) }
 
@@ -181,9 +244,9 @@ pub fn Store.consider(edit self, offer: Offer, now: Seconds, may_lend: Bool = fa
     return :saved(message.id, custody.hop)
   }
 
-  fits = if may_lend { @held.size < @slots } else { @has_room(offer.heading) }
-  if not fits { return :no_room(message.id) }
-  @held[message.id] = Custody { message, hop: offer.hop + 1, heading: offer.heading, bypass }
+  lent: Pool? = if may_lend and @free(:ordinary) > 0 { :ordinary } else { none }
+  pool = @pool_for(offer.heading, message.is_urgent) else lent else return :no_room(message.id)
+  @held[message.id] = Custody { message, hop: offer.hop + 1, heading: offer.heading, bypass, pool }
   :saved(message.id, offer.hop + 1)
 }
 
@@ -191,8 +254,8 @@ pub fn Store.consider(edit self, offer: Offer, now: Seconds, may_lend: Bool = fa
 pub fn Store.turn_up(edit self, id: MessageId) {
   require @held.has(id)
 
-  // A store that isn't full can always do so.
-  claim if old @held.size < @slots { @held.get(id)?.heading == :up }
+  // It can always do so if the message's pool isn't full.
+  claim if (old self).free((old @held)[id].pool) > 0 { @held.get(id)?.heading == :up }
 
   // Nothing else changes.
   claim every other, custody in old @held {
@@ -203,7 +266,8 @@ pub fn Store.turn_up(edit self, id: MessageId) {
   claim every other, _ in @held { (old @held).has(other) }
   claim identical(@inbox, old @inbox)
 
-  if count_heading(@held, :up) + 1 < @slots { @held[id].heading = :up }
+  pool = @held[id].pool
+  if @count(pool, :up) + 1 < @size(pool) { @held[id].heading = :up }
 }
 
 pub fn Store.double_patience(edit self) { @patience *= 2 }

@@ -87,3 +87,34 @@ test "the last slot can be lent, but a full relay still declines" {
   expect relay.consider(offer, 0, may_lend: true) == :saved(2, 1)
   expect relay.consider(Offer { ..offer, message: letter(3) }, 0, may_lend: true) == :no_room(3)
 }
+
+// The pool in which an offered message is saved, if it is.
+fn Store.pool_given(edit self, message: Message, heading: Heading) -> Pool? {
+  _ = @consider(Offer { message, hop: 0, heading }, 0)
+  @held.get(message.id)?.pool
+}
+
+test "urgent mail takes the reserve and then ordinary slots, and each keeps one for either heading" {
+  var relay = Store.new(1, 4, reserve: 2)
+  for (first, heading) in [(1, Heading.up), (4, Heading.down)] {
+    expect relay.pool_given(letter(first, is_urgent: true), heading) == :reserve
+    expect relay.pool_given(letter(first + 1, is_urgent: true), heading) == :ordinary
+    expect relay.pool_given(letter(first + 2, is_urgent: true), heading) is none
+  }
+}
+
+test "routine mail can't have a reserved slot, even when urgent mail has taken its own" {
+  var relay = Store.new(1, 4, reserve: 2)
+  for id in 1..=2 { expect relay.post(letter(id, is_urgent: true), :up) }
+  expect relay.hear(:delivered(1))
+  expect relay.pool_given(letter(2, is_urgent: true), :up) == :ordinary
+  expect relay.pool_given(letter(3), :up) is none and not relay.post(letter(3), :up)
+}
+
+test "a message that turns back up doesn't take the reserve's last slot for coming down" {
+  var relay = Store.new(1, 6, reserve: 2)
+  expect relay.post(letter(1, is_urgent: true), :up)
+    and relay.post(letter(2, is_urgent: true), :down)
+  relay.turn_up(2)
+  expect relay.held[2].heading == :down
+}

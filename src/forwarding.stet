@@ -239,12 +239,11 @@ fn Forwarder.first_for(self, peer: NodeId, queue: [Candidate], now: Seconds) -> 
   })
 }
 
-// A message with no route would keep its slot for good. So a node doesn't give its last one to such
-// a message of its own, or it could never send anything again.
-pub fn would_clog(store: Store, routes: Routes, message: Message, now: Seconds) -> Bool {
-  heading = routes.order(now).first_heading(store.owner)
-  trip = Trip { holder: store.owner, heading, recipient: message.recipient }
-  store.room(heading) == 1 and routes.best(trip, now) is none
+// Whether the timetable has a route for a message that's still with its author.
+pub fn has_route(routes: Routes, message: Message, now: Seconds) -> Bool {
+  heading = routes.order(now).first_heading(message.sender)
+  routes.best(Trip { holder: message.sender, heading, recipient: message.recipient }, now)
+    is not none
 }
 
 // Sorts urgent messages first, and then older ones.

@@ -438,3 +438,88 @@ test "mail with no way round waits for the relay to come back" with scenarios {
 
     """)
 }
+
+test "a reserve gets urgent mail past routine mail" with scenarios {
+  input = """
+    surface top slots 8
+    relay r1 slots 5 reserve 2
+    relay r2 slots 5 reserve 2
+    party near slots 4
+    party far slots 4
+    contact top r1 at 0s for 10s every 10m until 3d
+    contact r1 r2 at 5m for 10s every 10m until 3d
+    contact r2 near at 7m for 10s every 10m until 3d
+    contact r2 far at 22h for 10s every 1d until 3d
+    message top far at 1h: Football scores
+    message top far at 1h: Menu
+    message top far at 1h: Crossword
+    message top far at 1h: Letter from home
+    message top near at 2h urgent: Flood coming, get high
+    """
+  expect_report("--until 3h", input, """
+    By 3h, 1 of 5 messages arrived.
+
+    Arrived
+    #  From  To    Written  Arrived  Text
+    5  top   near  2h       2h7m     [urgent] Flood coming, get high
+
+    Not arrived
+    #  From  To   Written  Where                         Text
+    1  top   far  1h       held by r2 (due 22h at best)  Football scores
+    2  top   far  1h       held by r2 (due 22h at best)  Menu
+    3  top   far  1h       held by r1 (due 22h at best)  Crossword
+    4  top   far  1h       held by r1 (due 22h at best)  Letter from home
+
+    Stores
+    Node  Used  Holds
+    top   0/8   nothing
+    r1    2/5   #3, #4
+    r2    2/5   #1, #2
+    near  0/4   nothing
+    far   0/4   nothing
+
+    252 transmissions: 0 lost, 0 out of contact, 0 delayed, 0 repeated. 0 crashes.
+
+    """)
+}
+
+test "urgent mail takes an ordinary slot when the reserve has none for it" with scenarios {
+  input = """
+    surface top slots 8
+    relay sump slots 4 reserve 2
+    party deep slots 4
+    contact top sump at 10m for 5s every 1h until 1d
+    contact sump deep at 5h for 5s every 5h until 1d
+    message top deep at 1m urgent: Rain
+    message top deep at 2m urgent: More rain
+    message top deep at 3m urgent: Stay put
+    message top deep at 0s: Menu
+    """
+  expect_report("--until 50m", input, """
+    By 50m, 0 of 4 messages arrived.
+
+    Not arrived
+    #  From  To    Written  Where                          Text
+    1  top   deep  1m       held by sump (due 5h at best)  [urgent] Rain
+    2  top   deep  2m       held by sump (due 5h at best)  [urgent] More rain
+    3  top   deep  3m       held by top (due 5h at best)   [urgent] Stay put
+    4  top   deep  0s       held by top (due 5h at best)   Menu
+
+    Stores
+    Node  Used  Holds
+    top   2/8   #3, #4
+    sump  2/4   #1, #2
+    deep  0/4   nothing
+
+    10 transmissions: 0 lost, 0 out of contact, 0 delayed, 0 repeated. 0 crashes.
+
+    """)
+}
+
+test "a reserve that leaves one ordinary slot is a mistake" with scenarios {
+  with_tool(() => {
+    problem = "a reserve needs at least 2 slots, and has to leave at least 2 ordinary ones"
+    expect run_command("", input: "surface top slots 4 reserve 2\nrelay sump slots 5 reserve 4\n")
+      == CommandResult { exit_code: 1, stderr: "relay: line 2: {problem}\n" }
+  })
+}

@@ -45,7 +45,10 @@ spec fn is_true_answer(answer: Answer, offer: Offer, before: Store, after: Store
         and (before.held.has(id) or custody.heading == offer.heading)
     }
     :delivered(id) => after.inbox.has(id)
-    :no_room(_) => not before.has_room(offer.heading) and offer.message.recipient != before.owner
+    :no_room(_) => {
+      before.pool_for(offer.heading, offer.message.is_urgent) is none
+        and offer.message.recipient != before.owner
+    }
   }
 }
 
@@ -79,9 +82,11 @@ pub type Network {
   claim every method { @keeps_inboxes_of(old self) }
   // A node only gives up a copy when a transmission arrives.
   claim every method except [arrive] { @keeps_all_of(old self) }
-  // A store never changes its size.
+  // A store never changes its size, or its reserve's.
   claim every method {
-    every node, store in old @stores { @stores.get(node)?.slots == store.slots }
+    every node, store in old @stores {
+      @stores.get(node) is some(now) and now.slots == store.slots and now.reserve == store.reserve
+    }
   }
 
 pub spec fn Network.keeps_inboxes_of(self, earlier: Network) -> Bool {
@@ -95,21 +100,28 @@ pub spec fn Network.keeps_all_of(self, earlier: Network) -> Bool {
     and every node, store in earlier.stores { @stores[node].keeps_all_of(store) }
 }
 
-// Makes a network with one node for each item of `slots`.
-pub fn Network.new(slots: [Slots]) -> Network {
+// Makes a network with one node for each item of `slots` and `reserves`.
+pub fn Network.new(slots: [Slots], reserves: [Size]) -> Network {
+  require reserves.size == slots.size
   claim result.posted.is_empty() and result.stores.size == slots.size
-  claim every node, store in result.stores { store.slots == slots[node] }
+  claim every node, store in result.stores {
+    store.slots == slots[node] and store.reserve == reserves[node]
+  }
 
-  Network { stores: List.filled_by(slots.size, node => Store.new(node, slots[node])) }
+  Network {
+    stores: List.filled_by(slots.size, node => Store.new(node, slots[node], reserves[node])),
+  }
 }
 
 // Gives a new message to its sender's node. Returns false if that has no room for it.
-pub fn Network.post(edit self, message: Message, heading: Heading) -> Bool {
-  claim result == (old @stores)[message.sender].has_room(heading)
+pub fn Network.post(edit self, message: Message, heading: Heading, has_route: Bool = true) -> Bool {
+  claim result
+    == ((old @stores)[message.sender].pool_for(heading, message.is_urgent and has_route)
+      is not none)
   claim if result { is_kept(@stores, message.id, 0) }
   claim @posted == if result { old @posted + [message] } else { old @posted }
 
-  is_saved = @stores[message.sender].post(message, heading)
+  is_saved = @stores[message.sender].post(message, heading, has_route)
   @posted = proof_only(if is_saved { @posted + [message] } else { @posted })
   is_saved
 }

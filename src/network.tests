@@ -37,7 +37,7 @@ fn Network.has_intact(self, message: Message) -> Bool {
 }
 
 test "whatever happens to transmissions, no message is lost or altered" (moves: List<Move>) {
-  var network = Network.new([2, 2, 3, 2]), posted = List<Message>()
+  var network = Network.new([2, 2, 3, 2], [0; 4]), posted = List<Message>()
   network.play(:post(0, :up), 0, edit posted)
   for now, move in moves {
     network.play(move, now, edit posted)
@@ -65,14 +65,14 @@ fn explore(network: Network, message: Message, moves_left: Int) {
 }
 
 test "two nodes that pass a message back and forth never both drop it" {
-  var network = Network.new([2, 2, 2, 2])
+  var network = Network.new([2, 2, 2, 2], [0; 4])
   message = Message { id: 0, sender: 0, recipient }
   expect network.post(message, :up)
   explore(network, message, 8)
 }
 
 test "a repeated offer is acknowledged twice, and shown once" {
-  var network = Network.new([2, 2])
+  var network = Network.new([2, 2], [0; 2])
   expect network.post(Message { id: 7, sender: 0, recipient: 1 }, :up)
   offer = network.offer(0, 1, 7, :up)
   echo = network.repeat(offer)

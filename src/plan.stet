@@ -1,12 +1,12 @@
 // The organizer's plan, and how it's read from text. README.md describes the format.
-import ./custody { Slots }
+import ./custody { Slots, can_reserve }
 import ./depths { Kind }
 import ./elapsed
 import ./faults { Chance, Faults, Outage, Setback }
 import ./message { Message, NodeId, Seconds }
 import ./timetable { Contact }
 
-pub data Node { name: Text, kind: Kind, slots: Slots }
+pub data Node { name: Text, kind: Kind, slots: Slots, reserve: Size = 0 }
 
 pub data Plan {
   nodes: List<Node> = [],
@@ -66,7 +66,7 @@ fn Plan.add_line(edit self, edit words: Words) {
   words.finish()
 }
 
-// relay NAME slots N
+// relay NAME slots N [reserve N]
 fn Plan.add_node(edit self, kind: Kind, edit words: Words) {
   name = words.next("a name")
   if @nodes.any(node => node.name == name) { words.refuse("there's already a node called {name}") }
@@ -75,7 +75,8 @@ fn Plan.add_node(edit self, kind: Kind, edit words: Words) {
     words.refuse("a node needs at least 2 slots, one for each direction, and at most 2^56")
   }
 
-  @nodes.push(Node { name, kind, slots })
+  reserve = if words.is_next("reserve") { words.reserve(slots) } else { 0 }
+  @nodes.push(Node { name, kind, slots, reserve })
 }
 
 // contact A B at TIME for TIME [every TIME until TIME]
@@ -150,6 +151,15 @@ fn Words.need(edit self, keyword: Str) {
 }
 
 fn Words.number(edit self) -> Int { @next_as("a whole number", word => word.parse_digits(10)) }
+
+fn Words.reserve(edit self, slots: Slots) -> Size {
+  @need("reserve")
+  if Size.of(@number()) is some(reserve) and reserve > 0 and can_reserve(slots, reserve) {
+    return reserve
+  }
+
+  @refuse("a reserve needs at least 2 slots, and has to leave at least 2 ordinary ones")
+}
 
 fn Words.time_after(edit self, keyword: Str) -> Seconds {
   @need(keyword)

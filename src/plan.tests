@@ -88,3 +88,16 @@ test "a plan can place crashes by hand, or leave them to chance" {
   expect plan.outages == [Outage { node: 1, start: 60, length: 5 }]
   expect plan.faults.crashes == Setback { chance: 0.25, longest: 3600 }
 }
+
+test "any kind of node can have a reserve" {
+  kind = each(Kind.all)
+  expect parse("{kind.name} a slots 4 reserve 2").nodes
+    == [Node { name: "a", kind, slots: 4, reserve: 2 }]
+}
+
+test "a reserve and the ordinary slots each need a slot for either direction" {
+  expect problem_with("relay a slots 5 reserve {each(0, 1, 4, 5, 6, Int.max_value())}")
+    == "a reserve needs at least 2 slots, and has to leave at least 2 ordinary ones"
+  expect problem_with("relay a slots 5 reserve") == "expected a whole number"
+  expect problem_with("relay a slots 5 reserve 3") == "none"
+}

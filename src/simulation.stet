@@ -43,8 +43,12 @@ pub type Simulation {
   }
   claim @plan.is_valid()
   claim @network.stores.size == @authors.node_count() == @routes.node_count() == @plan.nodes.size
-  // Each store has the size that the organizer gave it.
-  claim every node, store in @network.stores { @plan.nodes.get(node)?.slots == store.slots }
+  // Each store has the size and the reserve that the organizer gave it.
+  claim every node, store in @network.stores {
+    @plan.nodes.get(node) is some(given)
+      and given.slots == store.slots
+      and given.reserve == store.reserve
+  }
   claim every method {
     identical(@plan, old @plan) and identical(@routes, old @routes)
   }
@@ -93,7 +97,7 @@ pub fn Simulation.new(plan: Plan, seed: Int) -> Simulation {
   Simulation {
     plan,
     routes: Routes.new(plan.nodes.map(node => node.kind), timetable),
-    network: Network.new(plan.nodes.map(node => node.slots)),
+    network: Network.new(plan.nodes.map(node => node.slots), plan.nodes.map(node => node.reserve)),
     authors: Authors.new(plan.nodes.size),
     radio: Radio.new(plan.faults, random.stream(seed, 0)),
     stations: plan.nodes.map(_ => Station {}),
@@ -202,18 +206,23 @@ fn Simulation.notice(edit self, message: Message) {
   @schedule_turn(message.sender, @now)
 }
 
+// A message with no route would keep its slot for good. So a node doesn't give a reserved slot or
+// its last ordinary one to such a message of its own, or it could never send anything again.
 fn Simulation.post_unsaved(edit self, node: NodeId) {
   proved require not @is_down(node)
 
   while @authors.next_at(node) is some(message) {
-    if forwarding.would_clog(@network.stores[node], @routes, message, @now) {
-      @authors.turn_away_next(node)
-    } else if @network.post(message, @routes.order(@now).first_heading(node)) {
+    heading = @routes.order(@now).first_heading(node)
+    if @network.stores[node].pool_for(heading, message.is_urgent) is none { return }
+
+    has_route = forwarding.has_route(@routes, message, @now)
+    would_clog = not has_route and @network.stores[node].room(heading) <= 1
+    if not would_clog and @network.post(message, heading, has_route) {
       id = message.id
       @authors.hand_over_next(node)
       @record(node, :posted(id))
     } else {
-      return
+      @authors.turn_away_next(node)
     }
   }
 }

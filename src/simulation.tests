@@ -1002,3 +1002,23 @@ test "each transmission arrives just when the radio said, and each outage lasts 
   expect arrived.sorted() == due.sorted() and simulation.network.air.is_empty()
   expect every node in 0..cave.nodes.size { not simulation.is_down(node) }
 }
+
+test "urgent mail that has no route gets no reserved slot, and doesn't hold up any that has one" {
+  routine_count = each(0..3)
+  simulation = run_later(
+    """
+      surface top slots 6 reserve 3
+      party near slots 2
+      party lost slots 2
+      contact top near at 100s for 1s
+      message top near at 2s urgent: Flood coming
+      {"message top lost at 1s urgent: Flood coming\n".repeat(3)}
+      {"message top near at 0s: Menu\n".repeat(routine_count)}
+      """,
+    0,
+    until: 99,
+  )
+  held = simulation.network.stores[0].held.values()
+  expect held.filter(it => it.pool is :reserve).map(it => it.message.id) == [1]
+  expect held.count(it => it.message.recipient == 2) == if routine_count == 0 { 1 } else { 0 }
+}
