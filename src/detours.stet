@@ -19,23 +19,58 @@ fn Stall.add(edit self, now: Seconds) {
   @count += 1
 }
 
-pub type Stalls { unaccepted: Map<NodeId, Stall>, unanswered: Map<NodeId, Stall> }
+pub type Stalls {
+  unaccepted: Map<NodeId, Stall> = Map(),
+  unanswered: Map<NodeId, Stall> = Map(),
+  urgent: Map<NodeId, Stall> = Map(),  // the urgent offers among the unaccepted
+  reserving: Set<NodeId> = Set(),      // the peers that are refusing mail, and have a reserve
+}
 
-pub fn Stalls.new() -> Stalls { Stalls { unaccepted: Map(), unanswered: Map() } }
+pub fn Stalls.new() -> Stalls { Stalls {} }
 
-pub spec fn Stalls.is_empty(self) -> Bool { @unaccepted.is_empty() and @unanswered.is_empty() }
+pub spec fn Stalls.is_empty(self) -> Bool {
+  @unaccepted.is_empty() and @unanswered.is_empty() and @urgent.is_empty() and @reserving.is_empty()
+}
+
 pub spec fn Stalls.has_silence(self) -> Bool { not @unanswered.is_empty() }
 
 // If no answer comes, the silence counts from `since`, unless it had already begun.
-pub fn Stalls.note_offered(edit self, peer: NodeId, since: Seconds, now: Seconds) {
+pub fn Stalls.note_offered(
+  edit self,
+  peer: NodeId,
+  since: Seconds,
+  now: Seconds,
+  is_urgent: Bool = false,
+) {
   @unaccepted.get_or_insert(peer, Stall { first: now, latest: now }).add(now)
   @unanswered.get_or_insert(peer, Stall { first: since, latest: now }).add(now)
+  if is_urgent {
+    @urgent.get_or_insert(peer, Stall { first: now, latest: now }).add(now)
+  }
 }
 
 pub fn Stalls.unanswered_count(self, peer: NodeId) -> Int { @unanswered.get(peer)?.count else 0 }
 
 pub fn Stalls.note_heard(edit self, peer: NodeId) { @unanswered.swap_remove(peer) }
-pub fn Stalls.note_accepted(edit self, peer: NodeId) { @unaccepted.swap_remove(peer) }
+pub fn Stalls.note_reserving(edit self, peer: NodeId) { @reserving.add(peer) }
+pub fn Stalls.is_reserving(self, peer: NodeId) -> Bool { @reserving.has(peer) }
+
+// Whether urgent mail may have other ways to go than routine mail has.
+pub fn Stalls.depend_on_urgency(self) -> Bool { not @reserving.is_empty() }
+
+pub fn Stalls.note_accepted(edit self, peer: NodeId) {
+  @unaccepted.swap_remove(peer)
+  @urgent.swap_remove(peer)
+  @reserving.swap_remove(peer)
+}
+
+// How long this peer has kept mail waiting. If it has a reserve, its refusals of routine mail say
+// nothing of its room for urgent mail. Its silence counts for both.
+fn Stalls.wait(self, peer: NodeId, is_urgent: Bool) -> Seconds? {
+  stall = try @unaccepted.get(peer)
+  if not is_urgent or not @reserving.has(peer) { return stall.length() }
+  [@urgent.get(peer)?.length(), @unanswered.get(peer)?.length()].filter_map(length => length).max()
+}
 
 // All that a message's routes depend on, so that those with the same course can share a search.
 pub type Course {
@@ -43,16 +78,23 @@ pub type Course {
   dead_ends: List<NodeId>,
   pub readonly closed: List<NodeId>,  // those whose guesses have yet to run out
   deadline: Seconds?,
+  is_urgent: Bool,
 }
   claim every relay in @closed { @dead_ends.has(relay) }
 
 // While a guess is in force, climbing after a hop down counts as a turn, even from a slot for going
 // up. Otherwise two nodes could keep handing a message back to each other.
-pub fn Course.new(trip: Trip, bypass: Bypass, now: Seconds) -> Course {
+pub fn Course.new(trip: Trip, bypass: Bypass, now: Seconds, is_urgent: Bool = false) -> Course {
   closed = bypass.closed(now)
   heading = if bypass.is_descending and not closed.is_empty() { Heading.down } else { trip.heading }
   deadline = if bypass.deadline is some(time) and now < time { time } else { none }
-  Course { trip: Trip { ..trip, heading }, closed, dead_ends: bypass.dead_ends.keys(), deadline }
+  Course {
+    trip: Trip { ..trip, heading },
+    closed,
+    dead_ends: bypass.dead_ends.keys(),
+    deadline,
+    is_urgent,
+  }
 }
 
 pub spec fn Course.is_plain(self) -> Bool {
@@ -105,12 +147,12 @@ pub fn Stalls.usable_ways(
   var usable: List<Way> = [Way { route: best }]
   var peer = best.first_hop
   var silent = Map<NodeId, Guess>()
-  while @unaccepted.get(peer) is some(stall) {
+  while @wait(peer, course.is_urgent) is some(wait) {
     invariant limits.avoided == course.closed
     invariant if not @has_silence() { silent.is_empty() }
     invariant every way in usable { @may_take(routes, course, way, now) }
 
-    limits.not_before[peer] = now + stall.length()
+    limits.not_before[peer] = now + wait
     if @guess(routes, trip, peer, patience, now) is some(guess) { silent[peer] = guess }
 
     way = way_round(routes, trip, limits, silent, now)

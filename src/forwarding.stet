@@ -40,10 +40,13 @@ pub fn Forwarder.was_silent(self, store: Store, peer: NodeId) -> Bool {
   missed > store.patience
 }
 
-pub fn Forwarder.hear(edit self, peer: NodeId, answer: Answer) {
+pub fn Forwarder.hear(edit self, peer: NodeId, answer: Answer, has_reserve: Bool = false) {
   @stalls.note_heard(peer)
   match answer {
-    :no_room(id) => @just_declined[peer] = id
+    :no_room(id) => {
+      @just_declined[peer] = id
+      if has_reserve { @stalls.note_reserving(peer) }
+    }
     :saved(_, _) | :delivered(_) => {
       @just_declined.swap_remove(peer)
       @stalls.note_accepted(peer)
@@ -115,7 +118,8 @@ pub fn Forwarder.choose(edit self, store: Store, routes: Routes, now: Seconds) -
       every candidate in queue { candidate.is_allowed(@stalls, store, routes, now) }
     }
 
-    course = Course.new(trip_of(store.owner, custody), custody.bypass, now)
+    is_urgent = custody.message.is_urgent and @stalls.depend_on_urgency()
+    course = Course.new(trip_of(store.owner, custody), custody.bypass, now, is_urgent)
     for way in by_course.get_or_insert_by(
       course,
       () => @stalls.usable_ways(routes, course, store.patience, now),
@@ -148,7 +152,7 @@ pub fn Forwarder.choose(edit self, store: Store, routes: Routes, now: Seconds) -
   for choice in choices {
     // A message remembers a silence, so that guesses keep growing even if nodes keep crashing.
     since = choice.bypass.dead_ends.get(choice.peer)?.since else now
-    @stalls.note_offered(choice.peer, since, now)
+    @stalls.note_offered(choice.peer, since, now, store.held[choice.id].message.is_urgent)
     @last_sent[choice.peer] = choice.bypass
   }
 
@@ -220,18 +224,21 @@ pub fn Forwarder.is_head_on(self, store: Store, peer: NodeId, offer: Offer, now:
 //
 // A refused message mustn't hide one that could get another slot. So the two headings take turns.
 // While two nodes refuse each other, so do mail on a way round, which may borrow one, and other
-// mail.
+// mail. Urgent mail needn't wait its turn after routine mail, if the peer has a reserve.
 fn Forwarder.first_for(self, peer: NodeId, queue: [Candidate], now: Seconds) -> Candidate? {
   id = @just_declined.get(peer) else return queue.min_by(it => precedence(it.custody.message))
   is_mutual = @refused.has(peer)
   declined = queue.first_where(it => it.custody.message.id == id)
+  is_reserve_untried = @stalls.is_reserving(peer) and declined?.custody.message.is_urgent == false
   queue.min_by(candidate => {
     message = candidate.custody.message
     needs_slot = message.recipient != peer
+    is_same_heading = candidate.heading == declined?.heading
+    takes_turns = needs_slot and not (is_same_heading and message.is_urgent and is_reserve_untried)
     (
       needs_slot,
-      needs_slot and candidate.heading == declined?.heading,
-      needs_slot
+      takes_turns and is_same_heading,
+      takes_turns
         and is_mutual
         and candidate.may_borrow(now) == declined.map(it => it.may_borrow(now)),
       precedence(message),

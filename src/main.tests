@@ -523,3 +523,44 @@ test "a reserve that leaves one ordinary slot is a mistake" with scenarios {
       == CommandResult { exit_code: 1, stderr: "relay: line 2: {problem}\n" }
   })
 }
+
+test "a reserve's refusals of routine mail don't send urgent mail on a detour" with scenarios {
+  input = """
+    surface top slots 8
+    relay east slots 4 reserve 2
+    relay west slots 4
+    party team slots 4
+    party far slots 4
+    contact top east at 20m for 2s every 1h until 3d
+    contact top west at 10m for 2s every 1h until 3d
+    contact east team at 30m for 2s every 1h until 3d
+    contact west team at 3h for 2s every 4h until 3d
+    contact east far at 22h for 2s every 1d until 3d
+    message top far at 0s: Football scores
+    message top far at 0s: Menu
+    message top team at 8h urgent: Flood coming, get high
+    """
+  expect_report("--until 12h", input, """
+    By 12h, 1 of 3 messages arrived.
+
+    Arrived
+    #  From  To    Written  Arrived  Text
+    3  top   team  8h       8h30m    [urgent] Flood coming, get high
+
+    Not arrived
+    #  From  To   Written  Where                           Text
+    1  top   far  0s       held by east (due 22h at best)  Football scores
+    2  top   far  0s       held by top (due 22h at best)   Menu
+
+    Stores
+    Node  Used  Holds
+    top   1/8   #2
+    east  1/4   #1
+    west  0/4   nothing
+    team  0/4   nothing
+    far   0/4   nothing
+
+    50 transmissions: 0 lost, 0 out of contact, 0 delayed, 0 repeated. 0 crashes.
+
+    """)
+}

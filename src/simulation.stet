@@ -322,7 +322,7 @@ fn Simulation.receive(edit self, ticket: Ticket) {
       @record(node, :answered(answer, peer, @transmit(reply)))
     }
     :heard(answer, _) => {
-      @stations[node].forwarder.hear(peer, answer)
+      @stations[node].forwarder.hear(peer, answer, has_reserve: @plan.nodes[peer].reserve > 0)
       @post_unsaved(node)
     }
   }
