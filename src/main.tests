@@ -564,3 +564,17 @@ test "a reserve's refusals of routine mail don't send urgent mail on a detour" w
 
     """)
 }
+
+test "an alarm with nobody to warn is a mistake" with scenarios {
+  input = """
+    surface top slots 4
+    party deep slots 4
+    alarm top at 1h: Flood coming
+    alarm deep at 2h: Rockfall
+    contact top deep at 3h for 10s
+    """
+  with_tool(() => {
+    expect run_command("", input: input)
+      == CommandResult { exit_code: 1, stderr: "relay: line 4: this alarm has no party to warn\n" }
+  })
+}

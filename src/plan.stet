@@ -3,7 +3,7 @@ import ./custody { Slots, can_reserve }
 import ./depths { Kind }
 import ./elapsed
 import ./faults { Chance, Faults, Outage, Setback }
-import ./message { Message, NodeId, Seconds }
+import ./message { Message, MessageId, NodeId, Seconds }
 import ./timetable { Contact }
 
 pub data Node { name: Text, kind: Kind, slots: Slots, reserve: Size = 0 }
@@ -11,18 +11,38 @@ pub data Node { name: Text, kind: Kind, slots: Slots, reserve: Size = 0 }
 pub data Plan {
   nodes: List<Node> = [],
   contacts: List<Contact> = [],
-  messages: List<Message> = [],  // numbered from 1, in the order that they're listed
+  messages: List<Message> = [],               // numbered from 1, in the order that they're listed
+  alarms: Map<MessageId, MessageId> = Map(),  // each alarm message's number, and its receipt's
   faults: Faults = Faults {},
   outages: List<Outage> = [],
 }
 
-// Whether no two messages share a number, and each is from one of the nodes to another.
+// Whether no two messages or receipts share a number, and each message is from one of the nodes to
+// another.
 pub spec fn Plan.is_valid(self) -> Bool {
-  every at, message in @messages {
-    message.id == at + 1
-      and message.sender != message.recipient
-      and max(message.sender, message.recipient) < @nodes.size
-  }
+  (every at, message in @messages { message.id == at + 1 and @can_send(message) })
+    and (every alarm, receipt in @alarms { 1 <= alarm <= @messages.size < receipt })
+    and every alarm, receipt in @alarms {
+      every other, its_receipt in @alarms { (alarm < other) == (receipt < its_receipt) }
+    }
+}
+
+spec fn Plan.can_send(self, message: Message) -> Bool {
+  message.sender != message.recipient and max(message.sender, message.recipient) < @nodes.size
+}
+
+// A line that writes mail. Its numbers aren't known until every party has been declared.
+data Draft {
+  sender: NodeId,
+  recipient: NodeId?,  // An alarm has none.
+  written: Seconds,
+  is_urgent: Bool,
+  text: Text,
+  line_number: Int,
+}
+
+spec fn Draft.is_among(self, node_count: Int) -> Bool {
+  @sender < node_count and if @recipient is some(node) { node != @sender and node < node_count }
 }
 
 pub data Mistake { line_number: Int, problem: Text }
@@ -30,8 +50,11 @@ pub data Mistake { line_number: Int, problem: Text }
 pub fn parse(input: [u8]) -> Plan {
   claim if succeeds { result.is_valid() }
 
-  var plan = Plan {}
+  var plan = Plan {}, drafts = List<Draft>()
   for index, bytes in (input.strip_prefix("\u{feff}") else input).split('\n').list() {
+    invariant plan.messages.is_empty() and plan.alarms.is_empty()
+    invariant every draft in drafts { draft.is_among(plan.nodes.size) }
+
     line = bytes.utf8() else fail Mistake { line_number: index + 1, problem: "it isn't UTF-8" }
 
     // A message's text runs to the end of the line, so a # in it doesn't start a comment.
@@ -39,18 +62,18 @@ pub fn parse(input: [u8]) -> Plan {
     (command, comment) = before_colon.cut('#')
     body = if comment is none { after_colon } else { none }
     var words = Words { words: command.words().list(), body, line_number: index + 1 }
-    if not words.is_used_up() { plan.add_line(edit words) }
+    if not words.is_used_up() { plan.add_line(edit words, edit drafts) }
   }
 
+  plan.add_mail(drafts)
   plan
 }
 
-fn Plan.add_line(edit self, edit words: Words) {
-  claim if (old self).is_valid() { @is_valid() }
-
+fn Plan.add_line(edit self, edit words: Words, edit drafts: List<Draft>) {
   match words.next("a keyword") {
     "contact" => @add_contact(edit words)
-    "message" => @add_message(edit words)
+    "message" => drafts.push(@message(edit words))
+    "alarm" => drafts.push(@alarm(edit words))
     "loss" => @faults.loss = words.chance()
     "delays" => @faults.delays = words.setback()
     "repeats" => @faults.repeats = words.setback()
@@ -98,15 +121,71 @@ fn Plan.add_contact(edit self, edit words: Words) {
 }
 
 // message FROM TO at TIME [urgent]: TEXT
-fn Plan.add_message(edit self, edit words: Words) {
+fn Plan.message(self, edit words: Words) -> Draft {
   (sender, recipient) = (@node(edit words), @node(edit words))
   if sender == recipient { words.refuse("a node can't send a message to itself") }
   written = words.time_after("at")
   is_urgent = words.is_next("urgent")
   if is_urgent { words.need("urgent") }
-  text = words.body.take() else words.refuse("expected a colon, and then the message's text")
-  id = @messages.size + 1
-  @messages.push(Message { id, sender, recipient, written, is_urgent, text: text.trim() })
+  Draft {
+    sender,
+    recipient,
+    written,
+    is_urgent,
+    text: words.text(),
+    line_number: words.line_number,
+  }
+}
+
+// alarm FROM at TIME: TEXT
+fn Plan.alarm(self, edit words: Words) -> Draft {
+  sender = @node(edit words)
+  written = words.time_after("at")
+  text = words.text()
+  Draft { sender, recipient: none, written, is_urgent: true, text, line_number: words.line_number }
+}
+
+// Numbers the messages as they're listed, and then the receipts.
+fn Plan.add_mail(edit self, drafts: [Draft]) {
+  proved require @messages.is_empty() and @alarms.is_empty()
+  proved require every draft in drafts { draft.is_among(@nodes.size) }
+  claim if succeeds { @is_valid() }
+
+  var alarms = List<MessageId>()
+  for draft in drafts {
+    Draft { sender, written, is_urgent, text, .. } = draft
+    for recipient in draft.recipients(@nodes) {
+      id = @messages.size + 1
+      @messages.push(Message { id, sender, recipient, written, is_urgent, text })
+      if draft.recipient is none { alarms.push(id) }
+    }
+  }
+
+  for at, alarm in alarms { @alarms[alarm] = @messages.size + at + 1 }
+}
+
+fn Draft.recipients(self, nodes: [Node]) -> List<NodeId> {
+  // An alarm goes to every party but its sender.
+  claim if succeeds {
+    every node: NodeId {
+      result.has(node) == match @recipient {
+        some(recipient) => node == recipient
+        none => nodes.get(node)?.kind == :party and node != @sender
+      }
+    }
+  }
+
+  if @recipient is some(recipient) { return [recipient] }
+  var parties = List<NodeId>()
+  for id, node in nodes {
+    if node.kind is :party and id != @sender { parties.push(id) }
+  }
+
+  if parties.is_empty() {
+    fail Mistake { line_number: @line_number, problem: "this alarm has no party to warn" }
+  }
+
+  parties
 }
 
 // crash NODE at TIME for TIME
@@ -148,6 +227,11 @@ fn Words.next_as<T: Owned>(edit self, expected: Str, read: fn(Str) -> T?) -> T {
 
 fn Words.need(edit self, keyword: Str) {
   @next_as("\"{keyword}\"", word => if word == keyword { some(()) } else { none })
+}
+
+fn Words.text(edit self) -> Text {
+  text = @body.take() else @refuse("expected a colon, and then the message's text")
+  text.trim()
 }
 
 fn Words.number(edit self) -> Int { @next_as("a whole number", word => word.parse_digits(10)) }

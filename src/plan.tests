@@ -101,3 +101,40 @@ test "a reserve and the ordinary slots each need a slot for either direction" {
   expect problem_with("relay a slots 5 reserve") == "expected a whole number"
   expect problem_with("relay a slots 5 reserve 3") == "none"
 }
+
+test "an alarm is a message to each other party, numbered at its place, and receipts come last" {
+  plan = parse("""
+    {two_nodes}
+    message top deep at 9s: Menu
+    alarm top at 5s: Flood: #2 pitch
+    relay sump slots 2
+    party late slots 2
+    message sump top at 0s urgent: Battery low
+    alarm late at 1s: Rockfall
+    """)
+  flood = Message {
+    id: 2,
+    sender: 0,
+    recipient: 1,
+    written: 5,
+    is_urgent: true,
+    text: "Flood: #2 pitch",
+  }
+
+  expect plan.messages == [
+    Message { id: 1, sender: 0, recipient: 1, written: 9, text: "Menu" },
+    flood,
+    Message { ..flood, id: 3, recipient: 3 },
+    Message { id: 4, sender: 2, recipient: 0, is_urgent: true, text: "Battery low" },
+    Message { id: 5, sender: 3, recipient: 1, written: 1, is_urgent: true, text: "Rockfall" },
+  ]
+  expect plan.alarms.keys() == [2, 3, 5] and plan.alarms.values() == [6, 7, 8]
+}
+
+test "a mistake in an alarm is reported with its line" {
+  expect problem_with("alarm deep at 0s: hi\nrelay a slots 2") == "this alarm has no party to warn"
+  expect problem_with("alarm top at 0s") == "expected a colon, and then the message's text"
+  expect problem_with("alarm top at 0s urgent: hi") == "unexpected \"urgent\""
+  expect problem_with("alarm a at 0s: hi\nparty a slots 2")
+    == "no earlier line declares a node called a"
+}
