@@ -172,6 +172,34 @@ pub fn crowded_ring(edit rng: Rng) -> Text {
   text
 }
 
+// Gives about half of a plan's nodes the smallest reserve, on top of the slots that they have.
+pub fn add_reserves(edit cave: Plan, edit rng: Rng) {
+  for edit node in cave.nodes {
+    if rng.chance(0.5) {
+      node.slots += 2
+      node.reserve = 2
+    }
+  }
+}
+
+// Writes a few alarms from a cave's nodes, and one more party, so that there's somebody to warn.
+fn random_alarms(size: Int, edit rng: Rng) -> Text {
+  var text = "\n"
+  for _ in 0..rng.between(1, 4) {
+    text.add("alarm n{rng.below(size)} at {rng.below(100)}s: Flood coming\n")
+  }
+
+  text + "party n{size} slots 2\n" + regular_contact(size, rng.below(size), edit rng)
+}
+
+// A random cave with reserves, alarms and every fault.
+pub fn alarmed_cave(edit rng: Rng) -> Plan {
+  text = random_cave(edit rng) + random_faults(edit rng)
+  var cave = plan.parse(text + random_alarms(plan.parse(text).nodes.size, edit rng))
+  add_reserves(edit cave, edit rng)
+  cave
+}
+
 fn regular_contact(a: Int, b: Int, edit rng: Rng) -> Text {
   start = rng.below(60)
   "contact n{a} n{b} at {start}s for {rng.between(1, 3)}s every {rng.between(5, 60)}s until 100d\n"

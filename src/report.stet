@@ -11,13 +11,14 @@ pub fn render(simulation: Simulation) -> Text {
   proved require simulation.is_up_to_date()
 
   var arrived = List<List<Text>>(), pending = List<List<Text>>()
-  for at, place in whereabouts.find_all(simulation) {
-    message = simulation.plan.messages[at]
+  mail = simulation.mail()
+  for at, place in whereabouts.find_all(simulation, mail) {
+    message = mail[at]
     edit rows = if place is :arrived(_) { arrived } else { pending }
     rows.push(row(simulation, message, describe(simulation, message, place)))
   }
 
-  total = simulation.plan.messages.size.with_noun("message", "messages")
+  total = mail.size.with_noun("message", "messages")
   "By {elapsed.format(simulation.now)}, {arrived.size.with_commas()} of {total} arrived.\n"
     + section("Arrived", ["#", "From", "To", "Written", "Arrived", "Text"], arrived)
     + section("Not arrived", ["#", "From", "To", "Written", "Where", "Text"], pending)

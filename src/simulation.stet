@@ -1,16 +1,17 @@
 // Runs a plan, by having each node follow the rules as time passes.
 //
-// The claims on `Simulation` account for each of the plan's messages, and every method has to keep
-// them.
+// The claims on `Simulation` account for each of the plan's messages and each receipt, and every
+// method has to keep them.
 import random { Rng }
 import ./agenda { Agenda, Scheduled }
 import ./authors { Authors }
 import ./events { Action, Event }
 import ./forwarding { Choice, Forwarder }
-import ./message { Message, NodeId, Seconds }
+import ./message { Message, MessageId, NodeId, Seconds }
 import ./network { Network, Reaction, Ticket }
 import ./plan { Plan }
 import ./radio { Fate, Radio }
+import ./receipts
 import ./routes { Routes }
 import ./timetable { Timetable }
 
@@ -27,6 +28,8 @@ pub type Simulation {
   pub readonly routes: Routes,
   pub readonly network: Network,
   pub readonly authors: Authors,
+  // those written, by their alarms' numbers
+  pub readonly receipts: Map<MessageId, Message> = Map(),
   pub readonly radio: Radio,
   pub readonly now: Seconds = 0,
   stations: List<Station>,
@@ -36,10 +39,23 @@ pub type Simulation {
   latest_events: List<Event> = [],
 }
   // Each of the plan's messages is in just one state: still to be written, with its author, or
-  // saved. No other message is in any of them. `Network` answers for those that have been saved.
+  // saved. So is each receipt, and no other message. `Network` answers for those that are saved.
   claim every message: Message {
     @agenda.writes_of(message) + @authors.copies_of(message) + @network.posted.count_of(message)
-      == @plan.messages.count_of(message)
+      == @plan.messages.count_of(message) + if @is_receipt(message) { 1 } else { 0 }
+  }
+  // Each alarm that has been seen has its one receipt.
+  claim every store in @network.stores {
+    every id, _ in store.inbox {
+      if @plan.alarms.has(id) { @receipts.has(id) }
+    }
+  }
+  // Nothing else has a receipt.
+  claim every alarm, receipt in @receipts {
+    @plan.alarms.get(alarm) == receipt.id
+      and @network.stores.get(receipt.sender) is some(store)
+      and store.inbox.get(alarm) is some(delivery)
+      and receipts.answers(receipt, delivery)
   }
   claim @plan.is_valid()
   claim @network.stores.size == @authors.node_count() == @routes.node_count() == @plan.nodes.size
@@ -61,10 +77,26 @@ pub type Simulation {
     if station.down_until is not none { station.forwarder.is_blank() }
   }
 
-// No message is lost or altered. At any point of a run, each is still to be written, or else is
-// with its author, in a store or in its recipient's inbox, just as the plan has it.
+pub spec fn Simulation.is_receipt(self, message: Message) -> Bool {
+  any _, receipt in @receipts { receipt == message }
+}
+
+pub spec fn Simulation.is_mail(self, message: Message) -> Bool {
+  @plan.messages.has(message) or @is_receipt(message)
+}
+
+// The plan's messages, and the receipts that have been written, in order of their numbers.
+pub fn Simulation.mail(self) -> List<Message> {
+  claim every message: Message { result.has(message) == @is_mail(message) }
+  claim result.size == @plan.messages.size + @receipts.size
+
+  @plan.messages + @receipts.values().sorted_by(receipt => receipt.id)
+}
+
+// No message or receipt is lost or altered. At any point of a run, each is still to be written, or
+// else is with its author, in a store or in its recipient's inbox, just as it was written.
 pub proof fn no_message_is_lost(simulation: Simulation, message: Message) {
-  require simulation.plan.messages.has(message)
+  require simulation.is_mail(message)
 
   spec stores = simulation.network.stores
   claim simulation.agenda.writes_of(message) > 0
@@ -78,7 +110,7 @@ pub proof fn no_message_is_lost(simulation: Simulation, message: Message) {
 // Whatever is kept or shown under a message's number is that message: its sender, recipient, time,
 // urgency and text. Only its recipient is shown it, and its author no longer has it.
 pub proof fn no_copy_is_altered(simulation: Simulation, message: Message) {
-  require simulation.plan.messages.has(message)
+  require simulation.is_mail(message)
   claim every node, store in simulation.network.stores {
     (if store.held.get(message.id) is some(custody) { custody.message == message })
       and (if store.inbox.get(message.id) is some(delivery) {
@@ -316,8 +348,10 @@ fn Simulation.receive(edit self, ticket: Ticket) {
     @network.double_patience(node)
   }
 
+  receipt_count = @receipts.size
   match @update_store(ticket) {
     :answered(answer, reply) => {
+      if @receipts.size > receipt_count { @post_unsaved(node) }
       @stations[node].forwarder.note_offer(peer, answer)
       @record(node, :answered(answer, peer, @transmit(reply)))
     }
@@ -339,10 +373,25 @@ fn Simulation.update_store(edit self, ticket: Ticket) -> Reaction {
   may_lend = @network.air[ticket].frame is :offer(offer)
     and @stations[node].forwarder.is_head_on(@network.stores[node], peer, offer, @now)
   reaction = @network.arrive(ticket, @now, may_lend)
+
+  // A receipt is with its author as soon as the alarm is in the inbox, so no crash can come
+  // between.
+  receipt = if reaction is :answered(:delivered(id), _)
+      and not @receipts.has(id)
+      and @plan.alarms.get(id) is some(number) {
+    written = receipts.write(number, @network.stores[node].inbox[id])
+    @authors.add(written)
+    @receipts[id] = written
+    some(number)
+  } else {
+    none
+  }
+
   @record(node, match reaction {
     :answered(answer, _) => :considered(answer, peer, is_known)
     :heard(answer, is_released) => :heard(answer, peer, is_released)
   })
 
+  if receipt is some(number) { @record(node, :wrote(number)) }
   reaction
 }

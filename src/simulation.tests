@@ -1,6 +1,6 @@
 import ./caves {
-  cave_with_dead_nodes, chain_and_shortcut, changing_chain, crowded_ring, other_days_links,
-  passing_contacts, ragged_cave, random_cave, random_faults,
+  alarmed_cave, cave_with_dead_nodes, chain_and_shortcut, changing_chain, crowded_ring,
+  other_days_links, passing_contacts, ragged_cave, random_cave, random_faults,
 }
 import ./depths { Trip }
 import ./message { MessageId }
@@ -23,7 +23,8 @@ fn Simulation.arrivals(self) -> List<(MessageId, Seconds)> {
 }
 
 fn Simulation.is_all_delivered(self) -> Bool {
-  @arrivals().size == @plan.messages.size and @network.stores.all(store => store.held.is_empty())
+  @arrivals().size == @plan.messages.size + @plan.alarms.size
+    and @network.stores.all(store => store.held.is_empty())
 }
 
 const chain = "surface top slots 4\nrelay sump slots 4\nparty deep slots 4\n"
@@ -1021,4 +1022,65 @@ test "urgent mail that has no route gets no reserved slot, and doesn't hold up a
   held = simulation.network.stores[0].held.values()
   expect held.filter(it => it.pool is :reserve).map(it => it.message.id) == [1]
   expect held.count(it => it.message.recipient == 2) == if routine_count == 0 { 1 } else { 0 }
+}
+
+const one_alarm = """
+  surface top slots 2
+  party deep slots 2
+  contact top deep at 10s for 9s every 1m until 1h
+  alarm top at 0s: Flood coming
+
+  """
+
+test "a receipt is offered from the second after its alarm arrived, and gets none itself" {
+  expect run_text(one_alarm).arrivals() == [(1, 10), (2, 11)]
+}
+
+test "a receipt waits with its author while the node is full, and then goes before routine mail" {
+  text = one_alarm + "message deep top at 0s: Menu\n".repeat(2)
+  expect run_text(text).arrivals() == [(1, 10), (2, 10), (3, 12), (4, 11)]
+}
+
+test "a party whose node crashes as an alarm arrives has its receipt just if it saw the alarm" {
+  var seen_counts = Set<Int>()
+  for seed in 0..20 {
+    var simulation = Simulation.new(plan.parse(one_alarm + "crashes 100% up to 1s"), seed)
+    simulation.run_quietly(until: 10)
+    deep = simulation.network.stores[1]
+    expect simulation.authors.all_at(1).size == deep.inbox.size and deep.held.is_empty()
+    seen_counts.add(deep.inbox.size)
+  }
+
+  expect seen_counts == Set.of([0, 1])
+}
+
+test "under any faults, each alarm gets one receipt as it's seen, and that's never missing" (
+  seed: u32,
+) {
+  set_time_limit(120s)
+  var rng = random.new(seed)
+  cave = alarmed_cave(edit rng)
+  alarms = cave.messages.filter(message => message.text == "Flood coming")
+  var simulation = Simulation.new(cave, seed), due = List<Message>(), written = List<MessageId>()
+  while simulation.step() {
+    expect simulation.now < 24 * hour
+    for Event { time, node, action } in simulation.latest_events {
+      if action is :wrote(id) and id > cave.messages.size { written.push(id) }
+      :considered(:delivered(id), _, false) = action else continue
+      at = alarms.find_where(alarm => alarm.id == id) else continue
+      due.push(Message {
+        id: cave.messages.size + at + 1,
+        sender: node,
+        recipient: alarms[at].sender,
+        written: time,
+        is_urgent: true,
+        text: "Receipt for #{id}",
+      })
+    }
+
+    expect written == due.map(receipt => receipt.id)
+    expect due.all(receipt => simulation.has_intact(receipt))
+  }
+
+  expect due.size == alarms.size and simulation.is_all_delivered()
 }

@@ -1,4 +1,4 @@
-// Where each of the plan's messages is, for the report.
+// Where each message is, for the report.
 //
 // It's read from the nodes themselves, and not from a record of what should have happened.
 import ./message { Message, MessageId, NodeId, Seconds }
@@ -39,20 +39,19 @@ pub spec fn is_so(whereabouts: Whereabouts, message: Message, simulation: Simula
   }
 }
 
-// One answer for each of the plan's messages, in the same order.
-pub fn find_all(simulation: Simulation) -> List<Whereabouts> {
+// One answer for each of these messages, in the same order.
+pub fn find_all(simulation: Simulation, messages: [Message]) -> List<Whereabouts> {
   proved require simulation.is_up_to_date()
-  claim result.size == simulation.plan.messages.size
-  claim every at, message in simulation.plan.messages { is_so(result[at], message, simulation) }
+  proved require every message in messages { simulation.is_mail(message) }
+  claim result.size == messages.size
+  claim every at, message in messages { is_so(result[at], message, simulation) }
 
   holders = find_holders(simulation.network.stores)
   unsaved = find_unsaved(simulation)
   var found = List<Whereabouts>()
-  for at, message in simulation.plan.messages {
+  for at, message in messages {
     invariant found.size == at
-    invariant every done in 0..at {
-      is_so(found[done], simulation.plan.messages[done], simulation)
-    }
+    invariant every done in 0..at { is_so(found[done], messages[done], simulation) }
 
     proof no_message_is_lost(simulation, message)
     proof no_copy_is_altered(simulation, message)
