@@ -578,3 +578,141 @@ test "an alarm with nobody to warn is a mistake" with scenarios {
       == CommandResult { exit_code: 1, stderr: "relay: line 4: this alarm has no party to warn\n" }
   })
 }
+
+test "an alarm warns every party, even one that's declared later, and each confirms"
+    with scenarios {
+  input = """
+    surface top slots 8
+    relay sump slots 6 reserve 3
+    party rigging slots 4
+    alarm top at 1h: Flood coming, get high
+    party survey slots 4
+    contact top sump at 0s for 10s every 30m until 1d
+    contact sump rigging at 10m for 10s every 1h until 1d
+    contact sump survey at 20m for 1s every 1h until 1d
+    message rigging top at 5m: Pitch is rigged
+    """
+  expect_report("--until 4h", input, """
+    By 4h, 5 of 5 messages arrived.
+
+    Arrived
+    #  From     To       Written  Arrived  Text
+    1  top      rigging  1h       1h10m    [urgent] Flood coming, get high
+    2  top      survey   1h       1h20m    [urgent] Flood coming, get high
+    3  rigging  top      5m       30m      Pitch is rigged
+    4  rigging  top      1h10m    1h30m    [urgent] Receipt for #1
+    5  survey   top      1h20m    2h30m    [urgent] Receipt for #2
+
+    Roll call
+    #  Party    Warned  Confirmed
+    1  rigging  1h10m   1h30m
+    2  survey   1h20m   2h30m
+
+    Stores
+    Node     Used  Holds
+    top      0/8   nothing
+    sump     0/6   nothing
+    rigging  0/4   nothing
+    survey   0/4   nothing
+
+    20 transmissions: 0 lost, 0 out of contact, 0 delayed, 0 repeated. 0 crashes.
+
+    """)
+}
+
+test "the roll call shows a party that an alarm can't reach" with scenarios {
+  input = """
+    surface top slots 8
+    relay sump slots 6 reserve 3
+    party a slots 4
+    party b slots 4
+    contact top sump at 0s for 10s every 1h until 2d
+    contact sump a at 2h30m for 10s
+    contact sump b at 40m for 10s every 1h until 2d
+    message top a at 1h: Supper at eight
+    message top a at 1h: Bring the drill out
+    alarm top at 5h: Flood coming, get high
+    crash a at 2h for 1h
+    """
+  expect_report("--until 8h", input, """
+    By 8h, 2 of 5 messages arrived.
+
+    Arrived
+    #  From  To   Written  Arrived  Text
+    4  top   b    5h       5h40m    [urgent] Flood coming, get high
+    6  b     top  5h40m    6h       [urgent] Receipt for #4
+
+    Not arrived
+    #  From  To  Written  Where                    Text
+    1  top   a   1h       held by sump (no route)  Supper at eight
+    2  top   a   1h       held by sump (no route)  Bring the drill out
+    3  top   a   5h       held by top (no route)   [urgent] Flood coming, get high
+
+    Roll call
+    #  Party  Warned  Confirmed
+    3  a      no      no
+    4  b      5h40m   6h
+
+    Stores
+    Node  Used  Holds
+    top   1/8   #3
+    sump  2/6   #1, #2
+    a     0/4   nothing
+    b     0/4   nothing
+
+    22 transmissions: 0 lost, 0 out of contact, 0 delayed, 0 repeated. 1 crash.
+
+    """)
+}
+
+test "the roll call shows receipts on their way, and alarms that have yet to be written"
+    with scenarios {
+  input = """
+    surface top slots 4
+    relay sump slots 6 reserve 3
+    party a slots 4
+    party b slots 4
+    party c slots 4 reserve 2
+    contact top sump at 0s for 10s every 1h until 1d
+    contact sump a at 10m for 10s every 1h until 1d
+    contact sump b at 20m for 10s every 1h until 1d
+    contact sump c at 30m for 1s every 1h until 1d
+    alarm a at 1h: Rockfall at the second pitch
+    alarm top at 9h: Everyone out
+    """
+  expect_report("--until 1h45m", input, """
+    By 1h45m, 2 of 7 messages arrived.
+
+    Arrived
+    #  From  To  Written  Arrived  Text
+    1  a     b   1h       1h20m    [urgent] Rockfall at the second pitch
+    2  a     c   1h       1h30m    [urgent] Rockfall at the second pitch
+
+    Not arrived
+    #  From  To  Written  Where                             Text
+    3  top   a   9h       not written yet                   [urgent] Everyone out
+    4  top   b   9h       not written yet                   [urgent] Everyone out
+    5  top   c   9h       not written yet                   [urgent] Everyone out
+    6  b     a   1h20m    held by sump (due 2h10m at best)  [urgent] Receipt for #1
+    7  c     a   1h30m    held by c (due 3h10m at best)     [urgent] Receipt for #2
+
+    Roll call
+    #  Party  Warned  Confirmed
+    1  b      1h20m   no
+    2  c      1h30m   no
+    3  a      no      no
+    4  b      no      no
+    5  c      no      no
+
+    Stores
+    Node  Used  Holds
+    top   0/4   nothing
+    sump  1/6   #6
+    a     0/4   nothing
+    b     0/4   nothing
+    c     1/4   #7
+
+    10 transmissions: 0 lost, 0 out of contact, 0 delayed, 0 repeated. 0 crashes.
+
+    """)
+}

@@ -3,7 +3,8 @@ import unicode
 import ./custody { Delivery }
 import ./elapsed
 import ./forwarding
-import ./message { Message, MessageId, NodeId }
+import ./message { Message, MessageId, NodeId, Seconds }
+import ./roll_call
 import ./simulation { Simulation }
 import ./whereabouts { Whereabouts }
 
@@ -22,6 +23,7 @@ pub fn render(simulation: Simulation) -> Text {
   "By {elapsed.format(simulation.now)}, {arrived.size.with_commas()} of {total} arrived.\n"
     + section("Arrived", ["#", "From", "To", "Written", "Arrived", "Text"], arrived)
     + section("Not arrived", ["#", "From", "To", "Written", "Where", "Text"], pending)
+    + section("Roll call", ["#", "Party", "Warned", "Confirmed"], roll_rows(simulation))
     + section("Stores", ["Node", "Used", "Holds"], store_rows(simulation))
     + fault_summary(simulation)
 }
@@ -61,6 +63,22 @@ fn row(simulation: Simulation, message: Message, status: Str) -> List<Text> {
     if message.is_urgent { "[urgent] {message.text}" } else { message.text },
   ]
 }
+
+fn roll_rows(simulation: Simulation) -> List<List<Text>> {
+  simulation.plan.alarms.keys().map(alarm => roll_row(simulation, alarm))
+}
+
+fn roll_row(simulation: Simulation, alarm: MessageId) -> List<Text> {
+  roll = roll_call.find(simulation, alarm)
+  [
+    "{alarm}",
+    simulation.plan.nodes[roll.party].name,
+    time_or_no(roll.warned),
+    time_or_no(roll.confirmed),
+  ]
+}
+
+fn time_or_no(time: Seconds?) -> Text { elapsed.format(time else return "no") }
 
 fn store_rows(simulation: Simulation) -> List<List<Text>> {
   simulation.network.stores.map(store => {
