@@ -10,6 +10,7 @@
 // highest number is then never dropped until the message has been delivered.
 import ./bypass { Bypass }
 import ./message { Message, MessageId, NodeId, Seconds }
+import ./swaps { Pledge }
 
 // Which of a node's slots a message counts against. That's normally the way that it was moving when
 // it came: toward the surface, or away from it.
@@ -35,6 +36,7 @@ pub data Custody {
 }
 
 pub data Delivery { message: Message, arrived: Seconds }
+
 pub data Offer { message: Message, hop: Size, heading: Heading, bypass: Bypass = Bypass {} }
 
 // A reply to an offer.
@@ -58,12 +60,15 @@ pub type Store {
   // How many offers in a row a peer may miss before it counts as silent. Crashes mustn't reset
   // this.
   pub readonly patience: Int = 1,
+  pub readonly pledge: Pledge? = none,
+  pub readonly in_pledged_slot: MessageId = 0,  // the latest message to have had that slot
 }
   // A store never holds more messages than it has slots.
   claim @held.size <= @slots
   claim can_reserve(@slots, @reserve)
   claim @free(:ordinary) >= 0 and @free(:reserve) >= 0
-  claim @free(:ordinary) + @free(:reserve) == @slots - @held.size
+  claim @free(:ordinary) + @free(:reserve)
+    == @slots - @held.size - if @is_keeping_slot() { 1 } else { 0 }
   // A reserve holds only urgent mail, and always keeps a slot for each heading.
   claim every _, custody in @held { custody.pool is :ordinary or custody.message.is_urgent }
   claim @reserve == 0 or max(@count(:reserve, :up), @count(:reserve, :down)) < @reserve
@@ -121,8 +126,18 @@ pub fn Store.size(self, pool: Pool) -> Int {
   if pool is :reserve { @reserve } else { @slots - @reserve }
 }
 
+// Only a message in an ordinary slot for going up can be swapped.
+pub fn Custody.can_swap(self) -> Bool { @pool is :ordinary and @heading is :up }
+
+// Whether a pledged slot stands empty.
+pub fn Store.is_keeping_slot(self) -> Bool {
+  @pledge is not none and @held.get(@in_pledged_slot)?.can_swap() != true
+}
+
+// A pledged slot counts as taken, even while it's empty.
 pub fn Store.count(self, pool: Pool, heading: Heading) -> Int {
-  @held.count((_, custody) => custody.pool == pool and custody.heading == heading)
+  kept = if pool is :ordinary and heading is :up and @is_keeping_slot() { 1 } else { 0 }
+  kept + @held.count((_, custody) => custody.pool == pool and custody.heading == heading)
 }
 
 pub fn Store.free(self, pool: Pool) -> Int { @size(pool) - @count(pool, :up) - @count(pool, :down) }
@@ -138,11 +153,18 @@ pub fn Store.has_room(self, heading: Heading, pool: Pool = :ordinary) -> Bool {
   claim result
     == (@free(pool) > 0
       and (@free(pool) > 1
+        or (pool is :ordinary and heading is :down and @is_keeping_slot())
         or any _, custody in @held { custody.pool == pool and custody.heading != heading }))
 
-  // There's always room for a heading that a pool holds nothing of, unless its slot is lent.
+  // There's always room for a heading that a pool holds nothing of, unless its slot is lent or
+  // pledged.
   claim if every _, custody in @held { custody.pool != pool or custody.heading != heading } {
-    result or if pool is :reserve { @reserve == 0 } else { not @is_two_way() }
+    result
+      or if pool is :reserve {
+        @reserve == 0
+      } else {
+        not @is_two_way() or (heading is :up and @is_keeping_slot())
+      }
   }
 
   @room(heading, pool) > 0
@@ -268,6 +290,29 @@ pub fn Store.turn_up(edit self, id: MessageId) {
 
   pool = @held[id].pool
   if @count(pool, :up) + 1 < @size(pool) { @held[id].heading = :up }
+}
+
+pub fn Store.can_pledge(self, id: MessageId) -> Bool {
+  @pledge is none and @held.get(id)?.can_swap() == true
+}
+
+pub fn Store.make_pledge(edit self, pledge: Pledge) {
+  require pledge.borrower == @owner and @can_pledge(pledge.id)
+
+  @pledge = pledge
+  @in_pledged_slot = pledge.id
+}
+
+// A late release of an earlier pledge does nothing.
+pub fn Store.release(edit self, pledge: Pledge?) {
+  if @pledge == pledge { @pledge = none }
+}
+
+// Ends a pledge whose link has closed. Returns whether there was one.
+pub fn Store.lapse(edit self, now: Seconds) -> Bool {
+  is_over = @pledge is some(pledge) and pledge.until <= now
+  if is_over { @pledge = none }
+  is_over
 }
 
 pub fn Store.double_patience(edit self) { @patience *= 2 }

@@ -118,3 +118,40 @@ test "a message that turns back up doesn't take the reserve's last slot for comi
   relay.turn_up(2)
   expect relay.held[2].heading == :down
 }
+
+const pledge = Pledge { borrower: 0, lender: 1, id: 1, made: 10, until: 99 }
+
+fn borrower() -> Store {
+  var store = Store.new(0, 2)
+  expect store.post(letter(1), :up)
+  store.make_pledge(pledge)
+  store
+}
+
+test "a pledged slot is kept after its message has left, and mail still goes down past it" {
+  var store = borrower()
+  expect store.hear(:saved(1, 1))
+  expect not store.post(letter(2), :up) and store.pool_given(letter(2), :up) is none
+  expect store.post(letter(3), :down)
+  store.turn_up(3)
+  expect store.held[3].heading == :down
+}
+
+test "a pledge lasts until it's released, or its link closes" {
+  var store = borrower()
+  expect store.hear(:saved(1, 1))
+  store.release(Pledge { ..pledge, made: 9 })
+  store.release(none)
+  expect not store.lapse(98) and not store.has_room(:up)
+  if each(false, true) { store.release(pledge) } else { expect store.lapse(99) }
+  expect store.has_room(:up)
+}
+
+test "a reserved slot can't be pledged, nor can one for going down, nor a second slot" {
+  var store = Store.new(0, 5, reserve: 2)
+  expect store.post(letter(1), :up) and store.post(letter(2), :up)
+  expect store.post(letter(3, is_urgent: true), :up) and store.post(letter(4), :down)
+  expect store.held.keys().filter(id => store.can_pledge(id)) == [1, 2]
+  store.make_pledge(pledge)
+  expect not store.can_pledge(2)
+}
