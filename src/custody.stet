@@ -37,7 +37,13 @@ pub data Custody {
 
 pub data Delivery { message: Message, arrived: Seconds }
 
-pub data Offer { message: Message, hop: Size, heading: Heading, bypass: Bypass = Bypass {} }
+pub data Offer {
+  message: Message,
+  hop: Size,
+  heading: Heading,
+  bypass: Bypass = Bypass {},
+  pledge: Pledge? = none,  // any that its sender has made to this peer
+}
 
 // A reply to an offer.
 pub type Answer =

@@ -8,6 +8,7 @@ import ./depths { Order, Trip }
 import ./detours { Course, Stalls, Way }
 import ./message { Message, MessageId, NodeId, Seconds }
 import ./routes { Routes }
+import ./swaps { Pledge }
 
 pub data Choice { peer: NodeId, id: MessageId, heading: Heading, bypass: Bypass = Bypass {} }
 
@@ -16,6 +17,14 @@ pub data Turn {
   choices: List<Choice>,
   next: Seconds?,
   in_the_way: List<MessageId> = [],  // These should give up their slots for mail that's going down.
+  pledge: Pledge? = none,            // This is to be made before the offers are sent.
+}
+
+// What a node needs to remember of an offer that it has refused.
+pub data Request { bypass: Bypass = Bypass {}, is_pledged: Bool = false }
+
+pub fn Request.of(offer: Offer) -> Request {
+  Request { bypass: offer.bypass, is_pledged: offer.pledge is not none }
 }
 
 // What a node remembers of its peers. This is lost in a crash, and no message's safety rests on it.
@@ -23,7 +32,7 @@ pub type Forwarder {
   just_declined: Map<NodeId, MessageId> = Map(),
   last_sent: Map<NodeId, Bypass> = Map(),  // the guesses in the latest offer to each peer
   stalls: Stalls = Stalls.new(),
-  refused: Set<NodeId> = Set(),  // the peers whose latest offers this node had no room for
+  refused: Map<NodeId, Request> = Map(),  // each peer's latest offer, if there was no room for it
 }
 
 pub fn Forwarder.new() -> Forwarder { Forwarder {} }
@@ -54,10 +63,17 @@ pub fn Forwarder.hear(edit self, peer: NodeId, answer: Answer, has_reserve: Bool
   }
 }
 
+pub fn Forwarder.note_heard(edit self, peer: NodeId) { @stalls.note_heard(peer) }
+
 // Notes how this node answered a peer's offer.
-pub fn Forwarder.note_offer(edit self, peer: NodeId, answer: Answer) {
+pub fn Forwarder.note_offer(
+  edit self,
+  peer: NodeId,
+  answer: Answer,
+  take request: Request = Request {},
+) {
   @stalls.note_heard(peer)
-  if answer is :no_room(_) { @refused.add(peer) } else { @refused.swap_remove(peer) }
+  if answer is :no_room(_) { @refused[peer] = request } else { @refused.swap_remove(peer) }
 }
 
 // A message isn't offered to a relay that's closed to it. Unless it or its node has met a silence,
@@ -157,7 +173,8 @@ pub fn Forwarder.choose(edit self, store: Store, routes: Routes, now: Seconds) -
   }
 
   blocking = choices.filter(choice => @is_in_the_way(store, choice))
-  Turn { choices, next, in_the_way: blocking.map(choice => choice.id) }
+  pledge = @pledge_for(store, routes, choices, now)
+  Turn { choices, next, in_the_way: blocking.map(choice => choice.id), pledge }
 }
 
 fn sooner(planned: Seconds?, time: Seconds) -> Seconds { min(planned else time, time) }
@@ -217,6 +234,36 @@ pub fn Forwarder.is_head_on(self, store: Store, peer: NodeId, offer: Offer, now:
   // This node's own guess goes out with an offer, but isn't in the copy that it holds.
   is_own_firm = @last_sent.get(peer) is some(sent) and sent.is_firm(now)
   is_own_firm or offer.bypass.is_firm(now) or declined.bypass.is_firm(now)
+}
+
+// The pledge to make, if one of these offers has met the peer's mail head on. A swap ties up a slot
+// at each node, so it's only tried for a firm guess. Other mail waits until every way is open
+// again.
+fn Forwarder.pledge_for(
+  self,
+  store: Store,
+  routes: Routes,
+  choices: [Choice],
+  now: Seconds,
+) -> Pledge? {
+  for choice in choices {
+    request = @refused.get(choice.peer) else continue
+    if not choice.bypass.is_firm(now) and not request.bypass.is_firm(now) { continue }
+    needs_slot_up = choice.heading is :up and choice.peer != store.held[choice.id].message.recipient
+    if not needs_slot_up or not store.can_pledge(choice.id) { continue }
+
+    // A node can't lend while it's pledged, so of two that each have a slot to lend, only one asks.
+    is_asked = choices.any(other => @refused.get(other.peer)?.is_pledged == true)
+    if store.free(:ordinary) > 0 and (is_asked or choice.peer < store.owner) { continue }
+
+    // The lender has to have a chance to repay before their link closes.
+    until = routes.timetable.spell_end(store.owner, choice.peer, now) else continue
+    if now + 1 < until {
+      return Pledge { borrower: store.owner, lender: choice.peer, id: choice.id, made: now, until }
+    }
+  }
+
+  none
 }
 
 // After each refusal, one message for the peer itself goes first, since that needs no slot. This

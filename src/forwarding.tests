@@ -211,3 +211,37 @@ test "routine messages that take turns don't hide an urgent one from a peer with
     forwarder.hear(party, :no_room(id), has_reserve: true)
   }
 }
+
+fn firm_request(is_pledged: Bool = false) -> Request {
+  Request { bypass: party_with_turned_message().held[2].bypass, is_pledged }
+}
+
+test "of two nodes that refuse each other, the first pledges unless it's asked, or else a full one" {
+  (node, peer) = each((1, 2), (2, 1))
+  (is_full, is_asked) = (each(false, true), each(false, true))
+  contacts = [(top, peer), (peer, node)].map(ends => Contact { ends, start: 0, length: 9 })
+  routes = Routes.new([:surface, :relay, :relay], Timetable.new(3, contacts))
+  var store = Store.new(node, 2), forwarder = Forwarder.new()
+  expect store.post(letter(1, 0), :up)
+  if is_full { expect store.post(letter(2, 1), :down) }
+  forwarder.note_offer(peer, :no_room(3), firm_request(is_asked))
+  expect forwarder.choose(store, routes, 1).pledge
+    == if is_full or (node < peer and not is_asked) {
+      some(Pledge { borrower: node, lender: peer, id: 1, made: 1, until: 9 })
+    } else {
+      none
+    }
+}
+
+test "no pledge is made in a link's last second, as the loan couldn't be repaid" {
+  contacts = [
+    Contact { ends: (relay, party), start: 0, length: 9 },
+    Contact { ends: (party, top), start: 0, length: 99 },
+  ]
+  routes = Routes.new([:surface, :relay, :party], Timetable.new(3, contacts))
+  var store = Store.new(relay, 2), forwarder = Forwarder.new()
+  expect store.post(letter(1, 0), :up)
+  forwarder.note_offer(party, :no_room(3), firm_request())
+  expect forwarder.choose(store, routes, 7).pledge is not none
+  expect forwarder.choose(store, routes, 8).pledge is none
+}

@@ -6,8 +6,15 @@
 import ./bypass { Bypass }
 import ./custody { Answer, Heading, Offer, Slots, Store }
 import ./message { Message, MessageId, NodeId, Seconds }
+import ./swaps { Pledge }
 
-pub type Frame = offer(Offer) | answer(Answer)
+// A node that has made a pledge asks after it with each offer, or else with a query.
+pub type Frame =
+  | offer(Offer)
+  | answer(Answer, released: Pledge?)
+  | query(Pledge)
+  | reply(released: Pledge?)
+
 pub data Transmission { from: NodeId, to: NodeId, frame: Frame }
 
 // Names a transmission while it's in the air.
@@ -17,6 +24,8 @@ pub type Ticket = Size
 pub type Reaction =
   | answered(answer: Answer, reply: Ticket)
   | heard(answer: Answer, is_released: Bool)
+  | replied(reply: Ticket)
+  | heard_reply
 
 // Whether some node has the message in its inbox, or holds it with at least this hop number.
 pub spec fn is_kept(stores: [Store], id: MessageId, hop: Size) -> Bool {
@@ -30,9 +39,9 @@ spec fn is_delivered(stores: [Store], id: MessageId) -> Bool {
 // Whether what an acknowledgment says is still so of the network as a whole.
 spec fn is_backed(stores: [Store], frame: Frame) -> Bool {
   match frame {
-    :answer(:saved(id, hop)) => is_kept(stores, id, hop)
-    :answer(:delivered(id)) => is_delivered(stores, id)
-    :answer(:no_room(_)) | :offer(_) => true
+    :answer(:saved(id, hop), _) => is_kept(stores, id, hop)
+    :answer(:delivered(id), _) => is_delivered(stores, id)
+    :answer(:no_room(_), _) | :offer(_) | :query(_) | :reply(_) => true
   }
 }
 
@@ -145,9 +154,22 @@ pub fn Network.offer(
     and offered.bypass == bypass
 
   custody = @stores[from].held[id]
-  offer = Offer { message: custody.message, hop: custody.hop, heading, bypass }
+  pledge = if @stores[from].pledge?.lender == to { @stores[from].pledge } else { none }
+  offer = Offer { message: custody.message, hop: custody.hop, heading, bypass, pledge }
   @transmit(Transmission { from, to, frame: :offer(offer) })
 }
+
+pub fn Network.make_pledge(edit self, pledge: Pledge) {
+  @stores[pledge.borrower].make_pledge(pledge)
+}
+
+// Transmits a node's query of whether its pledge is still needed.
+pub fn Network.query(edit self, from: NodeId) -> Ticket {
+  pledge = @stores[from].pledge else panic("it has made no pledge")
+  @transmit(Transmission { from, to: pledge.lender, frame: :query(pledge) })
+}
+
+pub fn Network.lapse(edit self, node: NodeId, now: Seconds) -> Bool { @stores[node].lapse(now) }
 
 // Has a node count a message that it holds as going up, if it can.
 pub fn Network.turn_up(edit self, node: NodeId, id: MessageId) { @stores[node].turn_up(id) }
@@ -167,7 +189,7 @@ pub fn Network.arrive(edit self, ticket: Ticket, now: Seconds, may_lend: Bool = 
       if not @stores[node].held.has(id) {
         (old @air).get(ticket) is some(heard)
           and heard.to == node
-          and heard.frame is :answer(answer)
+          and heard.frame is :answer(answer, _)
           and answer.id() == id
           and answer is not :no_room(_)
       }
@@ -177,7 +199,10 @@ pub fn Network.arrive(edit self, ticket: Ticket, now: Seconds, may_lend: Bool = 
   // An offer is answered by the node that it reached, and truly.
   claim if (old @air).get(ticket) is some(heard) and heard.frame is :offer(offer) {
     result is :answered(answer, reply)
-      and @air.get(reply) == Transmission { from: heard.to, to: heard.from, frame: :answer(answer) }
+      and @air.get(reply) is some(sent)
+      and (sent.from, sent.to) == (heard.to, heard.from)
+      and sent.frame is :answer(given, _)
+      and given == answer
       and is_true_answer(answer, offer, (old @stores)[heard.to], @stores[heard.to])
   }
 
@@ -189,9 +214,22 @@ pub fn Network.arrive(edit self, ticket: Ticket, now: Seconds, may_lend: Bool = 
   match frame {
     :offer(offer) => {
       answer = @stores[to].consider(offer, now, may_lend)
-      :answered(answer, @transmit(Transmission { from: to, to: from, frame: :answer(answer) }))
+      :answered(answer, @transmit(Transmission {
+        from: to,
+        to: from,
+        frame: :answer(answer, offer.pledge),
+      }))
     }
-    :answer(answer) => :heard(answer, @stores[to].hear(answer))
+    :answer(answer, released) => {
+      @stores[to].release(released)
+      :heard(answer, @stores[to].hear(answer))
+    }
+    :query(pledge) =>
+      :replied(@transmit(Transmission { from: to, to: from, frame: :reply(pledge) }))
+    :reply(released) => {
+      @stores[to].release(released)
+      :heard_reply
+    }
   }
 }
 

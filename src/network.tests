@@ -83,3 +83,32 @@ test "a repeated offer is acknowledged twice, and shown once" {
   expect network.arrive(second, 3) == :heard(:delivered(7), true)
   expect network.arrive(first, 4) == :heard(:delivered(7), false)
 }
+
+// Delivers a transmission, and then its reply.
+fn Network.exchange(edit self, ticket: Ticket) {
+  :answered(_, reply) | :replied(reply) = @arrive(ticket, 0) else panic("it gets no reply")
+  _ = @arrive(reply, 0)
+}
+
+const pledge = Pledge { borrower: 0, lender: 1, id: 0, made: 0, until: 99 }
+
+// The first two nodes each have a message for the other, and the first has made a pledge.
+fn head_on() -> Network {
+  var network = Network.new([2, 2, 2, 2], [0; 4])
+  for sender in 0..2 {
+    expect network.post(Message { id: sender, sender, recipient }, :up)
+  }
+
+  network.make_pledge(pledge)
+  network
+}
+
+test "a pledge that isn't taken up is released by its lender, and by nobody else" {
+  var network = head_on()
+  network.exchange(if each(false, true) { network.offer(0, 1, 0, :up) } else { network.query(0) })
+  expect network.stores[0].pledge is none
+
+  network = head_on()
+  network.exchange(network.offer(0, 2, 0, :up))
+  expect network.stores[0].is_keeping_slot()
+}

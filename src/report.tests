@@ -72,7 +72,8 @@ fn Story.add(edit self, event: Event) {
     :posted(id) | :considered(:saved(id, _), _, _) => @holding.add((event.node, id))
     :considered(:delivered(id), _, _) => _ = @arrivals.get_or_insert(id, event.time)
     :heard(answer, _, true) => @holding.swap_remove((event.node, answer.id()))
-    :offered(_, _, fate) | :answered(_, _, fate) => @fates.push(fate)
+    :offered(_, _, fate) | :answered(_, _, fate) | :queried(_, fate) | :replied(_, fate) =>
+      @fates.push(fate)
     :crashed(_) => {
       @down.add(event.node)
       @crash_count += 1

@@ -6,13 +6,14 @@ import random { Rng }
 import ./agenda { Agenda, Scheduled }
 import ./authors { Authors }
 import ./events { Action, Event }
-import ./forwarding { Choice, Forwarder }
+import ./forwarding { Choice, Forwarder, Request }
 import ./message { Message, MessageId, NodeId, Seconds }
 import ./network { Network, Reaction, Ticket }
 import ./plan { Plan }
 import ./radio { Fate, Radio }
 import ./receipts
 import ./routes { Routes }
+import ./swaps { Pledge }
 import ./timetable { Timetable }
 
 // All that there is to a node, apart from its store.
@@ -204,6 +205,8 @@ fn Simulation.step(edit self) -> Bool {
 
 pub fn Simulation.is_down(self, node: NodeId) -> Bool { @stations[node].down_until is not none }
 
+fn Simulation.is_pledged(self, node: NodeId) -> Bool { @network.stores[node].pledge is not none }
+
 fn Simulation.record(edit self, node: NodeId, action: Action) {
   @latest_events.push(Event { time: @now, node, action })
 }
@@ -260,14 +263,14 @@ fn Simulation.post_unsaved(edit self, node: NodeId) {
 }
 
 fn Simulation.schedule_turn(edit self, node: NodeId, time: Seconds) {
-  if @network.stores[node].held.is_empty() { return }
+  if @network.stores[node].held.is_empty() and not @is_pledged(node) { return }
   if @stations[node].next_turn is some(planned) and planned <= time { return }
   @stations[node].next_turn = time
   if @stations[node].booked_turns.add(time) { @agenda.add(time, :turn(node)) }
 }
 
 fn Simulation.take_turn(edit self, node: NodeId) {
-  claim if (old self).is_down(node) { Network.offer never called }
+  claim if (old self).is_down(node) { Network.offer never called and Network.query never called }
 
   // Each offer is one that the rules for forwarding allow.
   claim before Network.offer(network, from, peer, id, heading, bypass) {
@@ -284,7 +287,17 @@ fn Simulation.take_turn(edit self, node: NodeId) {
   @stations[node].next_turn = none
   if @is_down(node) { return }
 
+  if @network.lapse(node, @now) {
+    @record(node, :ended_pledge)
+    @post_unsaved(node)
+  }
+
   turn = @stations[node].forwarder.choose(@network.stores[node], @routes, @now)
+  if turn.pledge is some(pledge) {
+    @network.make_pledge(pledge)
+    @record(node, :pledged(pledge.id, pledge.lender))
+  }
+
   for choice in turn.choices {
     ticket = @network.offer(node, choice.peer, choice.id, choice.heading, choice.bypass)
     @record(node, :offered(choice.id, choice.peer, @transmit(ticket)))
@@ -292,6 +305,19 @@ fn Simulation.take_turn(edit self, node: NodeId) {
 
   for id in turn.in_the_way { @network.turn_up(node, id) }
   if turn.next is some(time) { @schedule_turn(node, time) }
+  @ask_about_pledge(node, turn.choices)
+}
+
+// A node asks its lender in every second of their contacts. An offer saves it a query.
+fn Simulation.ask_about_pledge(edit self, node: NodeId, offers: [Choice]) {
+  Pledge { lender, until, .. } = @network.stores[node].pledge else return
+  chance = @routes.timetable.next_open(node, lender, @now) else until
+  if chance == @now and not offers.any(offer => offer.peer == lender) {
+    ticket = @network.query(node)
+    @record(node, :queried(lender, @transmit(ticket)))
+  }
+
+  @schedule_turn(node, min(max(chance, @now + 1), until))
 }
 
 // What has been delayed still arrives after its contact has ended, though no reply can then be
@@ -328,7 +354,7 @@ fn Simulation.arrive(edit self, ticket: Ticket) {
   is_saved_first = @crash_rng.chance(0.5)
   if not is_saved_first {
     @miss(ticket)
-  } else if @update_store(ticket) is :answered(_, reply) {
+  } else if @update_store(ticket) is :answered(_, reply) | :replied(reply) {
     @network.lose(reply)
   }
 
@@ -348,15 +374,24 @@ fn Simulation.receive(edit self, ticket: Ticket) {
     @network.double_patience(node)
   }
 
+  request = if @network.air[ticket].frame is :offer(offer) { Request.of(offer) } else { Request {} }
   receipt_count = @receipts.size
   match @update_store(ticket) {
     :answered(answer, reply) => {
       if @receipts.size > receipt_count { @post_unsaved(node) }
-      @stations[node].forwarder.note_offer(peer, answer)
+      @stations[node].forwarder.note_offer(peer, answer, request)
       @record(node, :answered(answer, peer, @transmit(reply)))
     }
     :heard(answer, _) => {
       @stations[node].forwarder.hear(peer, answer, has_reserve: @plan.nodes[peer].reserve > 0)
+      @post_unsaved(node)
+    }
+    :replied(reply) => {
+      @stations[node].forwarder.note_heard(peer)
+      @record(node, :replied(peer, @transmit(reply)))
+    }
+    :heard_reply => {
+      @stations[node].forwarder.note_heard(peer)
       @post_unsaved(node)
     }
   }
@@ -372,6 +407,7 @@ fn Simulation.update_store(edit self, ticket: Ticket) -> Reaction {
     @network.air[ticket].frame is :offer(offer) and @network.stores[node].has(offer.message.id)
   may_lend = @network.air[ticket].frame is :offer(offer)
     and @stations[node].forwarder.is_head_on(@network.stores[node], peer, offer, @now)
+  was_pledged = @is_pledged(node)
   reaction = @network.arrive(ticket, @now, may_lend)
 
   // A receipt is with its author as soon as the alarm is in the inbox, so no crash can come
@@ -390,8 +426,11 @@ fn Simulation.update_store(edit self, ticket: Ticket) -> Reaction {
   @record(node, match reaction {
     :answered(answer, _) => :considered(answer, peer, is_known)
     :heard(answer, is_released) => :heard(answer, peer, is_released)
+    :replied(_) => :heard_query(peer)
+    :heard_reply => :heard_reply(peer)
   })
 
+  if was_pledged and not @is_pledged(node) { @record(node, :ended_pledge) }
   if receipt is some(number) { @record(node, :wrote(number)) }
   reaction
 }

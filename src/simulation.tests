@@ -990,12 +990,17 @@ test "each transmission arrives just when the radio said, and each outage lasts 
 
     match action {
       :offered(_, to, :carried(delay, repeat_after))
-          | :answered(_, to, :carried(delay, repeat_after)) => {
+          | :answered(_, to, :carried(delay, repeat_after))
+          | :queried(to, :carried(delay, repeat_after))
+          | :replied(to, :carried(delay, repeat_after)) => {
         due.push((time + delay, node, to))
         if repeat_after is some(wait) { due.push((time + delay + wait, node, to)) }
       }
-      :considered(_, from, _) | :heard(_, from, _) | :missed(from) =>
-        arrived.push((time, from, node))
+      :considered(_, from, _)
+        | :heard(_, from, _)
+        | :heard_query(from)
+        | :heard_reply(from)
+        | :missed(from) => arrived.push((time, from, node))
       else => {}
     }
   })

@@ -215,3 +215,8 @@ pub fn Timetable.open_window(self, node: NodeId, peer: NodeId, now: Seconds) -> 
   window = try (try @link(node, peer)).next_window(now)
   if window.start <= now { window } else { none }
 }
+
+// When the two nodes' link next closes, other than between rounds or for a rest.
+pub fn Timetable.spell_end(self, node: NodeId, peer: NodeId, now: Seconds) -> Seconds? {
+  (try @link(node, peer)).spell(now)?.end
+}
