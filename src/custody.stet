@@ -10,7 +10,7 @@
 // highest number is then never dropped until the message has been delivered.
 import ./bypass { Bypass }
 import ./message { Message, MessageId, NodeId, Seconds }
-import ./swaps { Pledge }
+import ./swaps { Loan, Pledge }
 
 // Which of a node's slots a message counts against. That's normally the way that it was moving when
 // it came: toward the surface, or away from it.
@@ -43,6 +43,7 @@ pub data Offer {
   heading: Heading,
   bypass: Bypass = Bypass {},
   pledge: Pledge? = none,  // any that its sender has made to this peer
+  repays: Pledge? = none,  // the peer's pledge, if this message is owed for it
 }
 
 // A reply to an offer.
@@ -68,6 +69,9 @@ pub type Store {
   pub readonly patience: Int = 1,
   pub readonly pledge: Pledge? = none,
   pub readonly in_pledged_slot: MessageId = 0,  // the latest message to have had that slot
+  pub readonly loan: Loan? = none,
+  // when each peer made the latest that has come here
+  latest_pledges: Map<NodeId, Seconds> = Map(),
 }
   // A store never holds more messages than it has slots.
   claim @held.size <= @slots
@@ -84,9 +88,10 @@ pub type Store {
       if @held.get(id) is some(kept) { kept.pool == custody.pool }
     }
   }
-  // Messages with one heading never take every slot, unless the last was lent to an offer.
-  claim every method except [consider] {
-    if (old self).is_two_way() { @is_two_way() }
+  // The ordinary slots keep one for each heading too, except during a loan.
+  claim @is_two_way() == (@loan is none)
+  claim if @loan is some(loan) {
+    @pledge is none and @has_swappable(loan.owed) and @has_swappable(loan.pledge.id)
   }
   claim every id, custody in @held { custody.message.id == id }
   // Nobody is shown a message that is addressed to someone else.
@@ -135,9 +140,13 @@ pub fn Store.size(self, pool: Pool) -> Int {
 // Only a message in an ordinary slot for going up can be swapped.
 pub fn Custody.can_swap(self) -> Bool { @pool is :ordinary and @heading is :up }
 
+pub fn Store.has_swappable(self, id: MessageId) -> Bool {
+  @held.get(id) is some(custody) and custody.can_swap()
+}
+
 // Whether a pledged slot stands empty.
 pub fn Store.is_keeping_slot(self) -> Bool {
-  @pledge is not none and @held.get(@in_pledged_slot)?.can_swap() != true
+  @pledge is not none and not @has_swappable(@in_pledged_slot)
 }
 
 // A pledged slot counts as taken, even while it's empty.
@@ -205,9 +214,37 @@ pub fn Store.post(edit self, message: Message, heading: Heading, has_route: Bool
   true
 }
 
-// Saves the offered message if it can, and returns the answer to send. With `may_lend`, it can
-// have the ordinary slot that's kept for the other heading.
-pub fn Store.consider(edit self, offer: Offer, now: Seconds, may_lend: Bool = false) -> Answer {
+pub fn Store.offer(self, peer: NodeId, id: MessageId, heading: Heading, bypass: Bypass) -> Offer {
+  var offer = Offer { message: @held[id].message, hop: @held[id].hop, heading, bypass }
+  if @pledge?.lender == peer { offer.pledge = @pledge }
+  if @loan is some(loan) and loan.pledge.borrower == peer and loan.owed == id {
+    offer.repays = loan.pledge
+  }
+
+  offer
+}
+
+// The loan that would let this message have the slot that's kept for mail going down.
+pub fn Store.loan_for(self, offer: Offer, now: Seconds, in_return: MessageId?) -> Loan? {
+  (pledge, owed) = (try offer.pledge, try in_return)
+  is_pledged = pledge.id == offer.message.id and now < pledge.until and offer.heading is :up
+  can_lend = @pledge is none and @has_swappable(owed) and @free(:ordinary) > 0
+  if is_pledged and can_lend { Loan { pledge, owed } } else { none }
+}
+
+// Whether this is the offer that a slot is being kept for.
+pub fn Store.is_repaid_by(self, offer: Offer) -> Bool {
+  @is_keeping_slot() and offer.repays == @pledge and offer.heading is :up
+}
+
+// Saves the offered message if it can, and returns the answer to send. It may lend a slot if it's
+// told of a message to send `in_return`.
+pub fn Store.consider(
+  edit self,
+  offer: Offer,
+  now: Seconds,
+  in_return: MessageId? = none,
+) -> Answer {
   // An offer never pushes another message out.
   claim @keeps_all_of(old self)
 
@@ -240,8 +277,21 @@ pub fn Store.consider(edit self, offer: Offer, now: Seconds, may_lend: Bool = fa
 
   // It only declines for lack of room.
   claim if (old self).has_room(offer.heading) { result is not :no_room(_) }
-  claim if may_lend and (old self).free(:ordinary) > 0 { result is not :no_room(_) }
-  claim if not may_lend and (old self).is_two_way() { @is_two_way() }
+  claim if (old self).loan_for(offer, now, in_return) is not none { result is not :no_room(_) }
+  claim if (old self).is_repaid_by(offer) { result is not :no_room(_) }
+
+  // A slot is only lent to a message whose own is pledged, and if there's another to send back.
+  claim @loan == old @loan
+    or (old @loan is none
+      and @loan is some(loan)
+      and loan.pledge == offer.pledge
+      and loan.pledge.id == offer.message.id
+      and loan.owed == in_return)
+
+  // Only that other message gets the pledged slot.
+  claim @pledge == old @pledge
+  claim @in_pledged_slot == old @in_pledged_slot
+    or (offer.repays == @pledge and @in_pledged_slot == offer.message.id)
 
   // A new urgent message takes a reserved slot if it can.
   claim if offer.message.recipient != @owner and not (old @held).has(offer.message.id) {
@@ -272,8 +322,15 @@ pub fn Store.consider(edit self, offer: Offer, now: Seconds, may_lend: Bool = fa
     return :saved(message.id, custody.hop)
   }
 
-  lent: Pool? = if may_lend and @free(:ordinary) > 0 { :ordinary } else { none }
-  pool = @pool_for(offer.heading, message.is_urgent) else lent else return :no_room(message.id)
+  var pool = Pool.ordinary
+  if @pool_for(offer.heading, message.is_urgent) is some(with_room) {
+    pool = with_room
+  } else if @is_repaid_by(offer) {
+    @in_pledged_slot = message.id
+  } else {
+    @loan = some(@loan_for(offer, now, in_return) else return :no_room(message.id))
+  }
+
   @held[message.id] = Custody { message, hop: offer.hop + 1, heading: offer.heading, bypass, pool }
   :saved(message.id, offer.hop + 1)
 }
@@ -299,7 +356,7 @@ pub fn Store.turn_up(edit self, id: MessageId) {
 }
 
 pub fn Store.can_pledge(self, id: MessageId) -> Bool {
-  @pledge is none and @held.get(id)?.can_swap() == true
+  @pledge is none and @loan is none and @has_swappable(id)
 }
 
 pub fn Store.make_pledge(edit self, pledge: Pledge) {
@@ -307,6 +364,36 @@ pub fn Store.make_pledge(edit self, pledge: Pledge) {
 
   @pledge = pledge
   @in_pledged_slot = pledge.id
+}
+
+// Whether this pledge has come here before, or a later one from the same peer has.
+pub spec fn Store.has_seen(self, pledge: Pledge) -> Bool {
+  @latest_pledges.get(pledge.borrower) is some(latest) and pledge.made <= latest
+}
+
+// Returns whether a peer's pledge is new. Only then can it be lent against, since one that has come
+// before may have been released.
+pub fn Store.note_pledge(edit self, pledge: Pledge) -> Bool {
+  claim result == not (old self).has_seen(pledge) and @has_seen(pledge)
+
+  if @latest_pledges.get(pledge.borrower) is some(latest) and pledge.made <= latest { return false }
+  @latest_pledges[pledge.borrower] = pledge.made
+  true
+}
+
+// The release to send for a peer's pledge, unless a slot is lent against it.
+pub fn Store.release_of(self, pledge: Pledge?) -> Pledge? {
+  if @loan?.pledge == pledge { none } else { pledge }
+}
+
+// The peer and the message of this node's half of a swap, while that's still to be handed over.
+pub fn Store.half_of_swap(self, now: Seconds) -> (NodeId, MessageId)? {
+  claim if result is some((_, id)) { @has_swappable(id) }
+
+  if @loan is some(loan) and now < loan.pledge.until { return (loan.pledge.borrower, loan.owed) }
+  pledge = try @pledge
+  if @in_pledged_slot != pledge.id or @is_keeping_slot() { return none }
+  (pledge.lender, pledge.id)
 }
 
 // A late release of an earlier pledge does nothing.
@@ -341,6 +428,10 @@ pub fn Store.hear(edit self, answer: Answer) -> Bool {
     :no_room(_) => false
   }
 
-  if is_safe_elsewhere { @held.swap_remove(answer.id()) }
-  is_safe_elsewhere
+  if not is_safe_elsewhere { return false }
+
+  // Whichever message leaves an ordinary slot, the one that was lent is free again.
+  if custody.pool is :ordinary { @loan = none }
+  @held.swap_remove(answer.id())
+  true
 }

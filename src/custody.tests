@@ -80,14 +80,6 @@ test "a message that turns back up frees its slot for others, but doesn't take t
   expect relay.held.map((_, custody) => custody.heading) == [:up, :down]
 }
 
-test "the last slot can be lent, but a full relay still declines" {
-  var relay = Store.new(1, 2)
-  expect relay.post(letter(1), :up)
-  offer = Offer { message: letter(2), hop: 0, heading: :up }
-  expect relay.consider(offer, 0, may_lend: true) == :saved(2, 1)
-  expect relay.consider(Offer { ..offer, message: letter(3) }, 0, may_lend: true) == :no_room(3)
-}
-
 // The pool in which an offered message is saved, if it is.
 fn Store.pool_given(edit self, message: Message, heading: Heading) -> Pool? {
   _ = @consider(Offer { message, hop: 0, heading }, 0)
@@ -154,4 +146,31 @@ test "a reserved slot can't be pledged, nor can one for going down, nor a second
   expect store.held.keys().filter(id => store.can_pledge(id)) == [1, 2]
   store.make_pledge(pledge)
   expect not store.can_pledge(2)
+}
+
+test "the last slot can be lent, but a full relay still declines" {
+  var relay = Store.new(1, 2)
+  expect relay.post(letter(2), :up)
+  offer = Offer { message: letter(1), hop: 0, heading: :up, pledge }
+  expect relay.consider(offer, 0, in_return: 2) == :saved(1, 1)
+  another = Offer { ..offer, message: letter(3), pledge: Pledge { ..pledge, id: 3 } }
+  expect relay.consider(another, 0, in_return: 2) == :no_room(3)
+}
+
+test "a slot is only lent against a pledge for that message, which has yet to lapse" {
+  var relay = Store.new(1, 2)
+  expect relay.post(letter(2), :up)
+  offer = Offer { message: letter(1), hop: 0, heading: :up, pledge }
+  expect relay.consider(Offer { ..offer, pledge: none }, 0, in_return: 2) == :no_room(1)
+  expect relay.consider(Offer { ..offer, message: letter(3) }, 0, in_return: 2) == :no_room(3)
+  expect relay.consider(offer, 99, in_return: 2) == :no_room(1)
+  expect relay.consider(offer, 0) == :no_room(1)
+}
+
+test "a reserved slot is never lent" {
+  var relay = Store.new(1, 4, reserve: 2)
+  expect relay.post(letter(2), :up) and relay.post(letter(3), :down)
+  expect relay.post(letter(4, is_urgent: true), :up)
+  offer = Offer { message: letter(1, is_urgent: each(false, true)), hop: 0, heading: :up, pledge }
+  expect relay.consider(offer, 0, in_return: each(2, 4)) == :no_room(1)
 }

@@ -30,7 +30,8 @@ pub fn Request.of(offer: Offer) -> Request {
 // What a node remembers of its peers. This is lost in a crash, and no message's safety rests on it.
 pub type Forwarder {
   just_declined: Map<NodeId, MessageId> = Map(),
-  last_sent: Map<NodeId, Bypass> = Map(),  // the guesses in the latest offer to each peer
+  // the latest message offered to each that could be swapped
+  swappable: Map<NodeId, MessageId> = Map(),
   stalls: Stalls = Stalls.new(),
   refused: Map<NodeId, Request> = Map(),  // each peer's latest offer, if there was no room for it
 }
@@ -39,7 +40,7 @@ pub fn Forwarder.new() -> Forwarder { Forwarder {} }
 
 // Whether it remembers no refusal and no stall.
 pub spec fn Forwarder.is_blank(self) -> Bool {
-  @just_declined.is_empty() and @last_sent.is_empty() and @stalls.is_empty() and @refused.is_empty()
+  @just_declined.is_empty() and @swappable.is_empty() and @stalls.is_empty() and @refused.is_empty()
 }
 
 // Whether a peer that has just spoken had counted as silent. The node then grows more patient, or a
@@ -77,7 +78,8 @@ pub fn Forwarder.note_offer(
 }
 
 // A message isn't offered to a relay that's closed to it. Unless it or its node has met a silence,
-// it only turns back if it has to, and asks for a slot with its hop's own heading.
+// it only turns back if it has to, and asks for a slot with its hop's own heading. In a swap, it
+// goes from one slot for going up to another.
 pub spec fn Forwarder.may_offer(
   self,
   store: Store,
@@ -87,7 +89,9 @@ pub spec fn Forwarder.may_offer(
 ) -> Bool {
   store.held.get(choice.id) is some(custody)
     and (choice.peer == store.owner or not custody.bypass.is_closed(choice.peer, now))
-    and if custody.bypass.is_blank() and not @stalls.has_silence() {
+    and if store.half_of_swap(now) == (choice.peer, choice.id) {
+      custody.heading is :up and choice.heading is :up
+    } else if custody.bypass.is_blank() and not @stalls.has_silence() {
       detours.is_in_order(routes, trip_of(store.owner, custody), choice.peer, now)
         and choice.heading == routes.order(now).heading(store.owner, choice.peer)
         and choice.bypass.is_blank()
@@ -97,8 +101,9 @@ pub spec fn Forwarder.may_offer(
 // A message that could be offered this second.
 data Candidate { custody: read Custody, way: Way, heading: Heading }
 
-fn Candidate.may_borrow(self, now: Seconds) -> Bool {
-  @custody.bypass.is_firm(now) or @way.found.is_firm(now)
+fn Candidate.may_borrow(self, refused: Request, now: Seconds) -> Bool {
+  @custody.can_swap()
+    and (@custody.bypass.is_firm(now) or @way.found.is_firm(now) or refused.bypass.is_firm(now))
 }
 
 spec fn Candidate.is_allowed(
@@ -162,14 +167,32 @@ pub fn Forwarder.choose(edit self, store: Store, routes: Routes, now: Seconds) -
   firsts = queues.filter_map((peer, queue) => @first_for(peer, queue, now))
   prove every first in firsts { first.is_allowed(@stalls, store, routes, now) }
 
-  choices = firsts.map(first => first.choice(store.owner, routes.order(now)))
+  var choices = firsts.map(first => first.choice(store.owner, routes.order(now)))
+
+  // A swap that has begun goes first, and is finished even if the message's route has changed.
+  if store.half_of_swap(now) is some((peer, id)) {
+    bypass = store.held[id].bypass
+    reopens = max(now, bypass.dead_ends.get(peer)?.until else now)
+    chance = routes.timetable.next_open(store.owner, peer, reopens)
+    if chance is some(time) { next = sooner(next, max(time, now + 1)) }
+    if chance == now {
+      var choice = Choice { peer, id, heading: :up, bypass }
+      if queues.get(peer)?.first_where(it => it.custody.message.id == id) is some(routed) {
+        choice.bypass = routed.choice(store.owner, routes.order(now)).bypass
+      }
+
+      choices.retain(other => other.peer != peer)
+      choices.push(choice)
+    }
+  }
+
   prove every choice in choices { @may_offer(store, routes, choice, now) }
 
   for choice in choices {
     // A message remembers a silence, so that guesses keep growing even if nodes keep crashing.
     since = choice.bypass.dead_ends.get(choice.peer)?.since else now
     @stalls.note_offered(choice.peer, since, now, store.held[choice.id].message.is_urgent)
-    @last_sent[choice.peer] = choice.bypass
+    if store.has_swappable(choice.id) { @swappable[choice.peer] = choice.id }
   }
 
   blocking = choices.filter(choice => @is_in_the_way(store, choice))
@@ -223,17 +246,9 @@ fn Forwarder.is_in_the_way(self, store: Store, choice: Choice) -> Bool {
   is_turning and @just_declined.has(choice.peer) and not @refused.is_empty()
 }
 
-// Whether this node and the peer each have a message for the other, and one of those is avoiding a
-// silent relay. They may then have the same heading, and can only pass if a slot is lent. That
-// risks a jam, so it's only done for a firm guess. Otherwise they wait until every way is open
-// again.
-pub fn Forwarder.is_head_on(self, store: Store, peer: NodeId, offer: Offer, now: Seconds) -> Bool {
-  id = @just_declined.get(peer) else return false
-  declined = store.held.get(id) else return false
-
-  // This node's own guess goes out with an offer, but isn't in the copy that it holds.
-  is_own_firm = @last_sent.get(peer) is some(sent) and sent.is_firm(now)
-  is_own_firm or offer.bypass.is_firm(now) or declined.bypass.is_firm(now)
+// The message to send back, if this node lends a slot to a peer that's refusing its mail.
+pub fn Forwarder.in_return(self, peer: NodeId) -> MessageId? {
+  if @just_declined.has(peer) { @swappable.get(peer) } else { none }
 }
 
 // The pledge to make, if one of these offers has met the peer's mail head on. A swap ties up a slot
@@ -274,7 +289,6 @@ fn Forwarder.pledge_for(
 // mail. Urgent mail needn't wait its turn after routine mail, if the peer has a reserve.
 fn Forwarder.first_for(self, peer: NodeId, queue: [Candidate], now: Seconds) -> Candidate? {
   id = @just_declined.get(peer) else return queue.min_by(it => precedence(it.custody.message))
-  is_mutual = @refused.has(peer)
   declined = queue.first_where(it => it.custody.message.id == id)
   is_reserve_untried = @stalls.is_reserving(peer) and declined?.custody.message.is_urgent == false
   queue.min_by(candidate => {
@@ -286,8 +300,8 @@ fn Forwarder.first_for(self, peer: NodeId, queue: [Candidate], now: Seconds) -> 
       needs_slot,
       takes_turns and is_same_heading,
       takes_turns
-        and is_mutual
-        and candidate.may_borrow(now) == declined.map(it => it.may_borrow(now)),
+        and @refused.get(peer) is some(request)
+        and candidate.may_borrow(request, now) == declined.map(it => it.may_borrow(request, now)),
       precedence(message),
     )
   })

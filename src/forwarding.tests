@@ -129,86 +129,38 @@ test "a refused message doesn't hide one that asks the same peer for its other s
   }
 }
 
-test "a slot is only lent to a peer that has declined, and while a guess is in force" {
-  store = party_with_turned_message()
-  plain = Offer { message: letter(3, 0), hop: 0, heading: :up }
-  turned = Offer { ..plain, bypass: store.held[2].bypass }
+test "a slot is only lent to a peer that has declined" {
   var forwarder = Forwarder.new()
-  expect not forwarder.is_head_on(store, relay, turned, 0)
+  _ = forwarder.choose(party_with_turned_message(), chain(), 0)
+  expect forwarder.in_return(relay) is none
   forwarder.hear(relay, :no_room(1))
-  expect forwarder.is_head_on(store, relay, turned, 0)
-  expect not forwarder.is_head_on(store, relay, plain, 0)
-  forwarder.hear(relay, :no_room(2))
-  expect forwarder.is_head_on(store, relay, plain, 49)
-  expect not forwarder.is_head_on(store, relay, turned, 50)
+  expect forwarder.in_return(relay) == 1
 }
 
-test "a node lends a slot for its own guess, once another peer has missed nine offers" {
-  (east, deep) = (2, 3)
-  contacts = [(deep, relay), (relay, top), (deep, east), (east, top)]
+test "a node only borrows from a peer that it has refused, while either has a firm guess" {
+  (is_firm, is_own, now) = (each(false, true), each(false, true), each(49, 50))
+  bypass = party_with_turned_message(is_firm).held[2].bypass
+  (own, peers) = if is_own { (bypass, Bypass {}) } else { (Bypass {}, bypass) }
+  contacts = [(relay, party), (party, top)].map(ends => Contact { ends, start: 0, length: 99 })
+  routes = Routes.new([:surface, :relay, :party], Timetable.new(3, contacts))
+  var store = Store.new(relay, 2), forwarder = Forwarder.new()
+  _ = store.consider(Offer { message: letter(1, 0), hop: 0, heading: :up, bypass: own }, 0)
+  expect forwarder.choose(store, routes, now - 1).pledge is none
+  forwarder.note_offer(party, :no_room(3), Request { bypass: peers })
+  expect (forwarder.choose(store, routes, now).pledge is not none) == (is_firm and now == 49)
+}
+
+test "a node borrows for its own guess, once another peer has missed nine offers" {
+  (deep, west, east) = (1, 2, 3)
+  contacts = [(deep, west), (west, top), (deep, east), (east, top)]
   timetable = Timetable.new(4, contacts.map(ends => Contact { ends, start: 0, length: 99 }))
-  routes = Routes.new([:surface, :relay, :relay, :party], timetable)
+  routes = Routes.new([:surface, :party, :relay, :relay], timetable)
   var store = Store.new(deep, 2), forwarder = Forwarder.new()
   expect store.post(Message { id: 1, sender: deep, recipient: top }, :up)
-  plain = Offer { message: letter(2, 0), hop: 0, heading: :up }
   for now in 0..12 {
-    for choice in forwarder.choose(store, routes, now).choices {
-      if choice.peer == relay { forwarder.hear(relay, :no_room(1)) }
-    }
-
-    expect forwarder.is_head_on(store, relay, plain, now) == (now >= 9)
-  }
-}
-
-test "no slot is lent for a guess that isn't firm" {
-  store = party_with_turned_message(is_firm: false)
-  turned = Offer { message: letter(3, 0), hop: 0, heading: :up, bypass: store.held[2].bypass }
-  var forwarder = Forwarder.new()
-  forwarder.hear(relay, :no_room(2))
-  expect not forwarder.is_head_on(store, relay, turned, 0)
-}
-
-test "urgent mail goes round a peer with a reserve if that's silent, or refuses urgent mail" {
-  (quick, slow, deep) = (1, 2, 3)
-  contacts = [
-    Contact { ends: (deep, quick), start: 0, length: 1000 },
-    Contact { ends: (deep, slow), start: 100, length: 1 },
-    Contact { ends: (quick, top), start: 0, length: 1000 },
-    Contact { ends: (slow, top), start: 150, length: 1 },
-  ]
-  routes = Routes.new([:surface, :relay, :relay, :party], Timetable.new(4, contacts))
-  (has_reserve, was_urgent, is_silent) = (each(false, true), each(false, true), each(false, true))
-  var store = Store.new(deep, 3), forwarder = Forwarder.new()
-  expect store.post(Message { id: 2, sender: deep, recipient: top, is_urgent: was_urgent }, :up)
-  for now in 0..100 {
-    _ = forwarder.choose(store, routes, now)
-    if now < 9 or not is_silent { forwarder.hear(quick, :no_room(2), has_reserve) }
-  }
-
-  expect store.post(Message { id: 1, sender: deep, recipient: top, is_urgent: true }, :up)
-  expect forwarder.choose(store, routes, 100).choices.first_where(it => it.peer == slow)?.id
-    == if has_reserve and not was_urgent and not is_silent { 2 } else { 1 }
-}
-
-// Of the two routine messages, the first has to climb again and may borrow a slot, and the second
-// goes down. So each is the other's opposite, and they could take turns for good.
-test "routine messages that take turns don't hide an urgent one from a peer with a reserve" {
-  (far, deep) = (3, 4)
-  contacts = [(top, relay), (relay, party), (top, far), (party, deep), (party, 5), (5, far)]
-  timetable = Timetable.new(6, contacts.map(ends => Contact { ends, start: 0, length: 99 }))
-  routes = Routes.new([:surface, :relay, :party, :relay, :party, :relay], timetable)
-  var store = Store.new(relay, 4), forwarder = Forwarder.new()
-  for (id, recipient) in [(1, far), (2, far), (3, deep)] {
-    guess = Guess { since: 0, until: 50, is_firm: id == 2 }
-    bypass = Bypass { dead_ends: Map.of_pairs([(NodeId(top), guess)]) }
-    message = Message { id, sender: top, recipient, is_urgent: id == 1 }
-    _ = store.consider(Offer { message, hop: 0, heading: :up, bypass }, 0)
-  }
-
-  forwarder.note_offer(party, :no_room(9))
-  for now, id in [1, 3, 2, 1, 3, 2] {
-    expect forwarder.choose(store, routes, now).choices.map(choice => choice.id) == [id]
-    forwarder.hear(party, :no_room(id), has_reserve: true)
+    expect (forwarder.choose(store, routes, now).pledge?.lender == west) == (now >= 9)
+    forwarder.hear(west, :no_room(1))
+    forwarder.note_offer(west, :no_room(2))
   }
 }
 

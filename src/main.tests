@@ -716,3 +716,38 @@ test "the roll call shows receipts on their way, and alarms that have yet to be 
 
     """)
 }
+
+test "a slot that was lent leaves no jam once both relays are back" with scenarios {
+  input = """
+    surface top slots 2
+    relay r0 slots 2
+    relay r1 slots 2
+    relay r2 slots 2
+    relay r3 slots 2
+    relay r4 slots 2
+    relay r5 slots 2
+    party deep slots 2
+    contact top r0 at 31s for 10s every 1h until 20d
+    contact r0 r1 at 16m25s for 10s every 1h until 20d
+    contact r1 r2 at 47m26s for 10s every 1h until 20d
+    contact r2 deep at 47m47s for 10s every 1h until 20d
+    contact deep r3 at 22m9s for 10s every 1h until 20d
+    contact r3 r4 at 22m45s for 10s every 1h until 20d
+    contact r4 r5 at 23m3s for 10s every 1h until 20d
+    contact r5 top at 55m17s for 10s every 1h until 20d
+    message r2 r4 at 1d1h1m29s: x
+    message r1 r5 at 1d31m58s urgent: x
+    message r2 top at 1d1h47m13s: x
+    message r5 r1 at 1d22m36s: x
+    message top r2 at 1d1m5s: x
+    message deep top at 1d54m3s: x
+    message r0 r2 at 1d51m58s: x
+    message top deep at 1d18m23s: x
+    crash r0 at 1d41m6s for 3h54m47s
+    crash r3 at 1d28m10s for 16h35m17s
+    """
+  with_tool(() => {
+    report = run_command("--until 8d", input: input).stdout
+    expect report.starts_with("By 8d, 8 of 8 messages arrived.\n")
+  })
+}

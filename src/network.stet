@@ -153,9 +153,7 @@ pub fn Network.offer(
     and offered.heading == heading
     and offered.bypass == bypass
 
-  custody = @stores[from].held[id]
-  pledge = if @stores[from].pledge?.lender == to { @stores[from].pledge } else { none }
-  offer = Offer { message: custody.message, hop: custody.hop, heading, bypass, pledge }
+  offer = @stores[from].offer(to, id, heading, bypass)
   @transmit(Transmission { from, to, frame: :offer(offer) })
 }
 
@@ -182,7 +180,12 @@ pub fn Network.repeat(edit self, ticket: Ticket) -> Ticket { @transmit(@air[tick
 pub fn Network.lose(edit self, ticket: Ticket) { @air.swap_remove(ticket) }
 
 // Has a transmission reach its node, which saves what it has to and only then replies.
-pub fn Network.arrive(edit self, ticket: Ticket, now: Seconds, may_lend: Bool = false) -> Reaction {
+pub fn Network.arrive(
+  edit self,
+  ticket: Ticket,
+  now: Seconds,
+  in_return: MessageId? = none,
+) -> Reaction {
   // A node only drops a message on hearing that it has been saved or delivered.
   claim every node, store in old @stores {
     every id, _ in store.held {
@@ -206,26 +209,23 @@ pub fn Network.arrive(edit self, ticket: Ticket, now: Seconds, may_lend: Bool = 
       and is_true_answer(answer, offer, (old @stores)[heard.to], @stores[heard.to])
   }
 
-  claim every node, store in old @stores {
-    if not may_lend and store.is_two_way() { @stores[node].is_two_way() }
-  }
-
   Transmission { from, to, frame } = @air.swap_remove(ticket) else panic("it isn't in the air")
   match frame {
     :offer(offer) => {
-      answer = @stores[to].consider(offer, now, may_lend)
-      :answered(answer, @transmit(Transmission {
-        from: to,
-        to: from,
-        frame: :answer(answer, offer.pledge),
-      }))
+      is_new_pledge = offer.pledge is some(pledge) and @stores[to].note_pledge(pledge)
+      answer = @stores[to].consider(offer, now, if is_new_pledge { in_return } else { none })
+      reply = Frame.answer(answer, @stores[to].release_of(offer.pledge))
+      :answered(answer, @transmit(Transmission { from: to, to: from, frame: reply }))
     }
     :answer(answer, released) => {
       @stores[to].release(released)
       :heard(answer, @stores[to].hear(answer))
     }
-    :query(pledge) =>
-      :replied(@transmit(Transmission { from: to, to: from, frame: :reply(pledge) }))
+    :query(pledge) => {
+      _ = @stores[to].note_pledge(pledge)
+      reply = Frame.reply(@stores[to].release_of(pledge))
+      :replied(@transmit(Transmission { from: to, to: from, frame: reply }))
+    }
     :reply(released) => {
       @stores[to].release(released)
       :heard_reply

@@ -405,10 +405,8 @@ fn Simulation.update_store(edit self, ticket: Ticket) -> Reaction {
   (peer, node) = (@network.air[ticket].from, @network.air[ticket].to)
   is_known =
     @network.air[ticket].frame is :offer(offer) and @network.stores[node].has(offer.message.id)
-  may_lend = @network.air[ticket].frame is :offer(offer)
-    and @stations[node].forwarder.is_head_on(@network.stores[node], peer, offer, @now)
   was_pledged = @is_pledged(node)
-  reaction = @network.arrive(ticket, @now, may_lend)
+  reaction = @network.arrive(ticket, @now, @stations[node].forwarder.in_return(peer))
 
   // A receipt is with its author as soon as the alarm is in the inbox, so no crash can come
   // between.

@@ -888,8 +888,8 @@ test "mail that goes round dead nodes only jams if two stores have every slot ta
     or simulation.network.stores.count(store => store.held.size == store.slots) >= 2
 }
 
-// This counts the unanswered offers from the events alone. A lent slot can jam, so it ends the run.
-test "if every relay comes back, all mail arrives, unless a long silence has a slot lent" (
+// This counts the unanswered offers from the events alone.
+test "if every relay comes back, all mail arrives, and only a long silence has a slot lent" (
   seed: u32,
   has_faults: Bool,
 ) {
@@ -911,7 +911,6 @@ test "if every relay comes back, all mail arrives, unless a long silence has a s
 
     if simulation.network.stores.any(store => min(store.room(:up), store.room(:down)) < 0) {
       expect longest_silence > 8
-      return
     }
   }
 

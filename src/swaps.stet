@@ -13,3 +13,6 @@ pub data Pledge {
   made: Seconds,
   until: Seconds,  // when the two nodes' link closes, and the slot is no more use to the lender
 }
+
+// A slot that has been lent, and the message that's to go to the borrower in return.
+pub data Loan { pledge: Pledge, owed: MessageId }
