@@ -42,8 +42,9 @@ pub data Offer {
   hop: Size,
   heading: Heading,
   bypass: Bypass = Bypass {},
-  pledge: Pledge? = none,  // any that its sender has made to this peer
-  repays: Pledge? = none,  // the peer's pledge, if this message is owed for it
+  pledge: Pledge? = none,       // any that its sender has made to this peer
+  repays: Pledge? = none,       // the peer's pledge, if this message is owed for it
+  has_free_slot: Bool = false,  // whether its sender has an ordinary one, which it might lend
 }
 
 // A reply to an offer.
@@ -216,6 +217,7 @@ pub fn Store.post(edit self, message: Message, heading: Heading, has_route: Bool
 
 pub fn Store.offer(self, peer: NodeId, id: MessageId, heading: Heading, bypass: Bypass) -> Offer {
   var offer = Offer { message: @held[id].message, hop: @held[id].hop, heading, bypass }
+  offer.has_free_slot = @free(:ordinary) > 0
   if @pledge?.lender == peer { offer.pledge = @pledge }
   if @loan is some(loan) and loan.pledge.borrower == peer and loan.owed == id {
     offer.repays = loan.pledge

@@ -21,10 +21,10 @@ pub data Turn {
 }
 
 // What a node needs to remember of an offer that it has refused.
-pub data Request { bypass: Bypass = Bypass {}, is_pledged: Bool = false }
+pub data Request { bypass: Bypass = Bypass {}, has_free_slot: Bool = true }
 
 pub fn Request.of(offer: Offer) -> Request {
-  Request { bypass: offer.bypass, is_pledged: offer.pledge is not none }
+  Request { bypass: offer.bypass, has_free_slot: offer.has_free_slot }
 }
 
 // What a node remembers of its peers. This is lost in a crash, and no message's safety rests on it.
@@ -268,8 +268,9 @@ fn Forwarder.pledge_for(
     if not needs_slot_up or not store.can_pledge(choice.id) { continue }
 
     // A node can't lend while it's pledged, so of two that each have a slot to lend, only one asks.
-    is_asked = choices.any(other => @refused.get(other.peer)?.is_pledged == true)
-    if store.free(:ordinary) > 0 and (is_asked or choice.peer < store.owner) { continue }
+    if not request.has_free_slot or (store.free(:ordinary) > 0 and choice.peer < store.owner) {
+      continue
+    }
 
     // The lender has to have a chance to repay before their link closes.
     until = routes.timetable.spell_end(store.owner, choice.peer, now) else continue

@@ -164,21 +164,21 @@ test "a node borrows for its own guess, once another peer has missed nine offers
   }
 }
 
-fn firm_request(is_pledged: Bool = false) -> Request {
-  Request { bypass: party_with_turned_message().held[2].bypass, is_pledged }
+fn firm_request(has_free_slot: Bool = true) -> Request {
+  Request { bypass: party_with_turned_message().held[2].bypass, has_free_slot }
 }
 
-test "of two nodes that refuse each other, the first pledges unless it's asked, or else a full one" {
+test "of two nodes that refuse each other, only one pledges, and to one with a slot to lend" {
   (node, peer) = each((1, 2), (2, 1))
-  (is_full, is_asked) = (each(false, true), each(false, true))
+  (is_full, can_lend) = (each(false, true), each(false, true))
   contacts = [(top, peer), (peer, node)].map(ends => Contact { ends, start: 0, length: 9 })
   routes = Routes.new([:surface, :relay, :relay], Timetable.new(3, contacts))
   var store = Store.new(node, 2), forwarder = Forwarder.new()
   expect store.post(letter(1, 0), :up)
   if is_full { expect store.post(letter(2, 1), :down) }
-  forwarder.note_offer(peer, :no_room(3), firm_request(is_asked))
+  forwarder.note_offer(peer, :no_room(3), firm_request(can_lend))
   expect forwarder.choose(store, routes, 1).pledge
-    == if is_full or (node < peer and not is_asked) {
+    == if can_lend and (is_full or node < peer) {
       some(Pledge { borrower: node, lender: peer, id: 1, made: 1, until: 9 })
     } else {
       none
