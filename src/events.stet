@@ -14,12 +14,10 @@ pub type Action =
   | considered(Answer, from: NodeId, is_known: Bool)
   | answered(Answer, to: NodeId, Fate)
   | heard(Answer, from: NodeId, is_released: Bool)
-  | pledged(MessageId, to: NodeId)
   | queried(to: NodeId, Fate)
   | heard_query(from: NodeId)
   | replied(to: NodeId, Fate)
-  | heard_reply(from: NodeId)
-  | ended_pledge
+  | heard_reply(from: NodeId, is_released: Bool)
   | missed(from: NodeId)
   | crashed(until: Seconds)
   | restarted
@@ -39,12 +37,12 @@ pub fn Event.line(self, nodes: [Node]) -> Text {
       outcome = if is_released { ", and drops its copy" } else { "" }
       "hears {nodes[from].name}'s {noun_for(answer)} of #{answer.id()}{outcome}"
     }
-    :pledged(id, to) => "pledges #{id}'s slot to {nodes[to].name}"
-    :queried(to, fate) => "asks {nodes[to].name} about its pledge{describe_fate(fate)}"
-    :heard_query(from) => "hears {nodes[from].name} ask about its pledge"
+    :queried(to, fate) => "asks whether to keep a slot for {nodes[to].name}{describe_fate(fate)}"
+    :heard_query(from) => "hears {nodes[from].name} ask whether to keep a slot"
     :replied(to, fate) => "sends {nodes[to].name} its reply{describe_fate(fate)}"
-    :heard_reply(from) => "hears {nodes[from].name}'s reply"
-    :ended_pledge => "is free of its pledge"
+    :heard_reply(from, is_released) => {
+      "hears that {nodes[from].name} {if is_released { "no longer" } else { "still" }} needs the slot"
+    }
     :missed(from) => "misses a transmission from {nodes[from].name}"
     :crashed(until) => "crashes, and is down until {elapsed.format(until)}"
     :restarted => "restarts"

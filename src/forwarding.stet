@@ -101,9 +101,12 @@ pub spec fn Forwarder.may_offer(
 // A message that could be offered this second.
 data Candidate { custody: read Custody, way: Way, heading: Heading }
 
-fn Candidate.may_borrow(self, refused: Request, now: Seconds) -> Bool {
-  @custody.can_swap()
-    and (@custody.bypass.is_firm(now) or @way.found.is_firm(now) or refused.bypass.is_firm(now))
+// Whether it could borrow the peer's free slot. If the peer is full, it's whether it carries a
+// guess that would let the peer borrow.
+fn Candidate.may_start_swap(self, refused: Request, now: Seconds) -> Bool {
+  is_firm = @custody.bypass.is_firm(now) or @way.found.is_firm(now)
+  if not refused.has_free_slot { return is_firm }
+  @custody.can_swap() and (is_firm or refused.bypass.is_firm(now))
 }
 
 spec fn Candidate.is_allowed(
@@ -263,6 +266,7 @@ fn Forwarder.pledge_for(
 ) -> Pledge? {
   for choice in choices {
     request = @refused.get(choice.peer) else continue
+    if not @just_declined.has(choice.peer) { continue }
     if not choice.bypass.is_firm(now) and not request.bypass.is_firm(now) { continue }
     needs_slot_up = choice.heading is :up and choice.peer != store.held[choice.id].message.recipient
     if not needs_slot_up or not store.can_pledge(choice.id) { continue }
@@ -286,8 +290,8 @@ fn Forwarder.pledge_for(
 // carries over to the next contact, or very short ones would only ever be refusals.
 //
 // A refused message mustn't hide one that could get another slot. So the two headings take turns.
-// While two nodes refuse each other, so do mail on a way round, which may borrow one, and other
-// mail. Urgent mail needn't wait its turn after routine mail, if the peer has a reserve.
+// While two nodes refuse each other, so do mail that may start a swap and other mail. Urgent mail
+// needn't wait its turn after routine mail, if the peer has a reserve.
 fn Forwarder.first_for(self, peer: NodeId, queue: [Candidate], now: Seconds) -> Candidate? {
   id = @just_declined.get(peer) else return queue.min_by(it => precedence(it.custody.message))
   declined = queue.first_where(it => it.custody.message.id == id)
@@ -302,7 +306,8 @@ fn Forwarder.first_for(self, peer: NodeId, queue: [Candidate], now: Seconds) -> 
       takes_turns and is_same_heading,
       takes_turns
         and @refused.get(peer) is some(request)
-        and candidate.may_borrow(request, now) == declined.map(it => it.may_borrow(request, now)),
+        and candidate.may_start_swap(request, now)
+          == declined.map(it => it.may_start_swap(request, now)),
       precedence(message),
     )
   })

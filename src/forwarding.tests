@@ -137,7 +137,7 @@ test "a slot is only lent to a peer that has declined" {
   expect forwarder.in_return(relay) == 1
 }
 
-test "a node only borrows from a peer that it has refused, while either has a firm guess" {
+test "a node only borrows while it and its peer refuse each other, and either has a firm guess" {
   (is_firm, is_own, now) = (each(false, true), each(false, true), each(49, 50))
   bypass = party_with_turned_message(is_firm).held[2].bypass
   (own, peers) = if is_own { (bypass, Bypass {}) } else { (Bypass {}, bypass) }
@@ -147,6 +147,8 @@ test "a node only borrows from a peer that it has refused, while either has a fi
   _ = store.consider(Offer { message: letter(1, 0), hop: 0, heading: :up, bypass: own }, 0)
   expect forwarder.choose(store, routes, now - 1).pledge is none
   forwarder.note_offer(party, :no_room(3), Request { bypass: peers })
+  expect forwarder.choose(store, routes, now - 1).pledge is none
+  forwarder.hear(party, :no_room(1))
   expect (forwarder.choose(store, routes, now).pledge is not none) == (is_firm and now == 49)
 }
 
@@ -177,6 +179,7 @@ test "of two nodes that refuse each other, only one pledges, and to one with a s
   expect store.post(letter(1, 0), :up)
   if is_full { expect store.post(letter(2, 1), :down) }
   forwarder.note_offer(peer, :no_room(3), firm_request(can_lend))
+  forwarder.hear(peer, :no_room(2))
   expect forwarder.choose(store, routes, 1).pledge
     == if can_lend and (is_full or node < peer) {
       some(Pledge { borrower: node, lender: peer, id: 1, made: 1, until: 9 })
@@ -194,6 +197,7 @@ test "no pledge is made in a link's last second, as the loan couldn't be repaid"
   var store = Store.new(relay, 2), forwarder = Forwarder.new()
   expect store.post(letter(1, 0), :up)
   forwarder.note_offer(party, :no_room(3), firm_request())
+  forwarder.hear(party, :no_room(1))
   expect forwarder.choose(store, routes, 7).pledge is not none
   expect forwarder.choose(store, routes, 8).pledge is none
 }

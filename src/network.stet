@@ -25,7 +25,7 @@ pub type Reaction =
   | answered(answer: Answer, reply: Ticket)
   | heard(answer: Answer, is_released: Bool)
   | replied(reply: Ticket)
-  | heard_reply
+  | heard_reply(is_released: Bool)
 
 // Whether some node has the message in its inbox, or holds it with at least this hop number.
 pub spec fn is_kept(stores: [Store], id: MessageId, hop: Size) -> Bool {
@@ -228,7 +228,7 @@ pub fn Network.arrive(
     }
     :reply(released) => {
       @stores[to].release(released)
-      :heard_reply
+      :heard_reply(released is not none)
     }
   }
 }

@@ -205,8 +205,6 @@ fn Simulation.step(edit self) -> Bool {
 
 pub fn Simulation.is_down(self, node: NodeId) -> Bool { @stations[node].down_until is not none }
 
-fn Simulation.is_pledged(self, node: NodeId) -> Bool { @network.stores[node].pledge is not none }
-
 fn Simulation.record(edit self, node: NodeId, action: Action) {
   @latest_events.push(Event { time: @now, node, action })
 }
@@ -263,7 +261,7 @@ fn Simulation.post_unsaved(edit self, node: NodeId) {
 }
 
 fn Simulation.schedule_turn(edit self, node: NodeId, time: Seconds) {
-  if @network.stores[node].held.is_empty() and not @is_pledged(node) { return }
+  if @network.stores[node].held.is_empty() and @network.stores[node].pledge is none { return }
   if @stations[node].next_turn is some(planned) and planned <= time { return }
   @stations[node].next_turn = time
   if @stations[node].booked_turns.add(time) { @agenda.add(time, :turn(node)) }
@@ -287,17 +285,10 @@ fn Simulation.take_turn(edit self, node: NodeId) {
   @stations[node].next_turn = none
   if @is_down(node) { return }
 
-  if @network.lapse(node, @now) {
-    @record(node, :ended_pledge)
-    @post_unsaved(node)
-  }
+  if @network.lapse(node, @now) { @post_unsaved(node) }
 
   turn = @stations[node].forwarder.choose(@network.stores[node], @routes, @now)
-  if turn.pledge is some(pledge) {
-    @network.make_pledge(pledge)
-    @record(node, :pledged(pledge.id, pledge.lender))
-  }
-
+  if turn.pledge is some(pledge) { @network.make_pledge(pledge) }
   for choice in turn.choices {
     ticket = @network.offer(node, choice.peer, choice.id, choice.heading, choice.bypass)
     @record(node, :offered(choice.id, choice.peer, @transmit(ticket)))
@@ -390,7 +381,7 @@ fn Simulation.receive(edit self, ticket: Ticket) {
       @stations[node].forwarder.note_heard(peer)
       @record(node, :replied(peer, @transmit(reply)))
     }
-    :heard_reply => {
+    :heard_reply(_) => {
       @stations[node].forwarder.note_heard(peer)
       @post_unsaved(node)
     }
@@ -405,7 +396,6 @@ fn Simulation.update_store(edit self, ticket: Ticket) -> Reaction {
   (peer, node) = (@network.air[ticket].from, @network.air[ticket].to)
   is_known =
     @network.air[ticket].frame is :offer(offer) and @network.stores[node].has(offer.message.id)
-  was_pledged = @is_pledged(node)
   reaction = @network.arrive(ticket, @now, @stations[node].forwarder.in_return(peer))
 
   // A receipt is with its author as soon as the alarm is in the inbox, so no crash can come
@@ -425,10 +415,9 @@ fn Simulation.update_store(edit self, ticket: Ticket) -> Reaction {
     :answered(answer, _) => :considered(answer, peer, is_known)
     :heard(answer, is_released) => :heard(answer, peer, is_released)
     :replied(_) => :heard_query(peer)
-    :heard_reply => :heard_reply(peer)
+    :heard_reply(is_released) => :heard_reply(peer, is_released)
   })
 
-  if was_pledged and not @is_pledged(node) { @record(node, :ended_pledge) }
   if receipt is some(number) { @record(node, :wrote(number)) }
   reaction
 }

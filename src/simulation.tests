@@ -998,7 +998,7 @@ test "each transmission arrives just when the radio said, and each outage lasts 
       :considered(_, from, _)
         | :heard(_, from, _)
         | :heard_query(from)
-        | :heard_reply(from)
+        | :heard_reply(from, _)
         | :missed(from) => arrived.push((time, from, node))
       else => {}
     }
