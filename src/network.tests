@@ -112,3 +112,54 @@ test "a pledge that isn't taken up is released by its lender, and by nobody else
   network.exchange(network.offer(0, 2, 0, :up))
   expect network.stores[0].is_keeping_slot()
 }
+
+test "a pledge that has been released can't be lent against when its offer arrives late" {
+  var network = head_on()
+  late = network.offer(0, 1, 0, :up)
+  network.exchange(network.query(0))
+  expect network.arrive(late, 0, in_return: 1) is :answered(:no_room(0), _)
+}
+
+// Has the two nodes finish any swap, with no help from the others.
+fn Network.finish_swap(edit self) {
+  for node in 0..2 {
+    if @stores[node].half_of_swap(0) is some((peer, id)) { @exchange(@offer(node, peer, id, :up)) }
+  }
+
+  if @stores[0].pledge is not none { @exchange(@query(0)) }
+}
+
+// Tries every order in which a swap's transmissions can be sent and arrive, if they do. Meanwhile
+// the borrower hands mail to a third node, and its author takes any slot that it can.
+fn explore_swap(take network: Network, moves_left: Int) {
+  _ = network.post(Message { id: 10 + moves_left, sender: 0, recipient }, :up)
+  var finished = copy network
+  finished.finish_swap()
+  expect finished.stores.all(store => store.has_room(:down) and store.pledge is none)
+  if moves_left == 0 { return }
+
+  for ticket, _ in network.air {
+    var next = copy network
+    _ = next.arrive(ticket, 0, in_return: 1)
+    explore_swap(next, moves_left - 1)
+  }
+
+  for (from, to) in [(0, 1), (1, 0), (0, recipient)] {
+    for id, _ in network.stores[from].held {
+      var next = copy network
+      ticket = next.offer(from, to, id, :up)
+      if to == recipient { next.exchange(ticket) }
+      explore_swap(next, moves_left - 1)
+    }
+  }
+
+  if network.stores[0].pledge is not none {
+    _ = network.query(0)
+    explore_swap(network, moves_left - 1)
+  }
+}
+
+test "whatever has been lost or delayed, two nodes can finish a swap by themselves" {
+  set_time_limit(120s)
+  explore_swap(head_on(), 7)
+}

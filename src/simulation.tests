@@ -1,6 +1,6 @@
 import ./caves {
-  alarmed_cave, cave_with_dead_nodes, chain_and_shortcut, changing_chain, crowded_ring,
-  other_days_links, passing_contacts, ragged_cave, random_cave, random_faults,
+  add_reserves, alarmed_cave, cave_with_dead_nodes, chain_and_shortcut, changing_chain,
+  crowded_ring, other_days_links, passing_contacts, ragged_cave, random_cave, random_faults,
 }
 import ./depths { Trip }
 import ./message { MessageId }
@@ -1087,4 +1087,89 @@ test "under any faults, each alarm gets one receipt as it's seen, and that's nev
   }
 
   expect due.size == alarms.size and simulation.is_all_delivered()
+}
+
+test "however long the outages, a crowded ring clears once every relay is back" (
+  seed: u32,
+  has_faults: Bool,
+  has_reserves: Bool,
+) {
+  set_time_limit(120s)
+  var rng = random.new(seed), text = crowded_ring(edit rng)
+  for _ in 0..rng.between(1, 3) {
+    text.add("crash n{rng.below(5)} at {rng.below(600)}s for {rng.between(200, 5000)}s\n")
+  }
+
+  if has_faults { text.add(random_faults(edit rng)) }
+  var cave = plan.parse(text)
+  for edit message in cave.messages { message.is_urgent = rng.chance(0.5) }
+  if has_reserves { add_reserves(edit cave, edit rng) }
+
+  var simulation = Simulation.new(cave, seed)
+  simulation.run_quietly(until: 72 * hour)
+  expect simulation.is_all_delivered()
+  expect simulation.network.stores.all(store => store.has_room(:up) and store.has_room(:down))
+}
+
+// The first message turns back from the sump, and meets the second head on. If lower and upper meet
+// every six hours, lower lends a slot at 1d10m.
+const head_on = """
+  surface top slots 3
+  relay sump slots 2
+  relay upper slots 2
+  relay lower slots 2
+  relay west slots 2
+  party deep slots 3
+  contact deep lower at 0m for 1s every 12h until 2d1h
+  contact upper sump at 20m for 1s every 1h until 2d1h
+  contact sump top at 30m for 1s every 1h until 2d1h
+  contact deep west at 40m for 1s every 1h until 2d1h
+  contact west top at 50m for 1s every 12h until 2d1h
+  crash sump at 0s for 1d8h
+  message deep top at 0s: turns back
+  message lower top at 1h: meets it
+
+  """
+
+test "a pledged slot is kept from the node's own mail, even after a crash" {
+  cave = plan.parse(
+    head_on + """
+      contact lower upper at 10m for 1s every 6h until 2d1h
+      crash {each("upper", "lower")} at 1d1h for 1m
+      message upper top at 1d2h urgent: has to wait
+      """
+  )
+  var simulation = Simulation.new(cave, seed: 1), lines = List<Text>()
+  simulation.run_quietly(until: 30 * hour)
+  simulation.run(30 * hour + 10 * minute, event => lines.push(event.line(cave.nodes)))
+  expect lines
+    == [
+      "lower offers #2 to upper",
+      "upper asks whether to keep a slot for lower",
+      "upper saves #2 from lower",
+      "upper sends lower its acknowledgment of #2",
+      "lower hears upper ask whether to keep a slot",
+      "lower sends upper its reply",
+      "lower hears upper's acknowledgment of #2, and drops its copy",
+      "upper hears that lower still needs the slot",
+    ].map(line => "1d6h10m     {line}")
+}
+
+test "a slot isn't kept for a link that has closed" {
+  var simulation = Simulation.new(
+    plan.parse(
+      head_on + """
+        contact lower upper at 10m for 1s every 6h until 1d7h
+        crash {each("upper", "lower")} at 1d6h for 1h
+        message upper top at 1d2h: has to wait
+        """
+    ),
+    seed: 1,
+  )
+  simulation.run_quietly(until: 30 * hour)
+  expect simulation.network.stores[2].is_keeping_slot()
+  simulation.run_quietly(until: 31 * hour)
+  expect simulation.network.stores[2].held.keys() == [3]
+  simulation.run_quietly()
+  expect simulation.is_all_delivered()
 }
