@@ -70,6 +70,8 @@ pub type Store {
   pub readonly patience: Int = 1,
   pub readonly pledge: Pledge? = none,
   pub readonly in_pledged_slot: MessageId = 0,  // the latest message to have had that slot
+  // The latest time at which one of its pledges lapsed. Only proofs keep this.
+  pub readonly lapsed_at: ProofOnly<Seconds> = proof_only(0),
   pub readonly loan: Loan? = none,
   // when each peer made the latest that has come here
   latest_pledges: Map<NodeId, Seconds> = Map(),
@@ -94,6 +96,7 @@ pub type Store {
   claim if @loan is some(loan) {
     @pledge is none and @has_swappable(loan.owed) and @has_swappable(loan.pledge.id)
   }
+  claim if @pledge is some(pledge) { pledge.borrower == @owner }
   claim every id, custody in @held { custody.message.id == id }
   // Nobody is shown a message that is addressed to someone else.
   claim every id, delivery in @inbox {
@@ -280,7 +283,9 @@ pub fn Store.consider(
   // It only declines for lack of room.
   claim if (old self).has_room(offer.heading) { result is not :no_room(_) }
   claim if (old self).loan_for(offer, now, in_return) is not none { result is not :no_room(_) }
-  claim if (old self).is_repaid_by(offer) { result is not :no_room(_) }
+  claim if (old self).is_repaid_by(offer) or (old @held).has(offer.message.id) {
+    result is not :no_room(_)
+  }
 
   // A slot is only lent to a message whose own is pledged, and if there's another to send back.
   claim @loan == old @loan
@@ -406,7 +411,11 @@ pub fn Store.release(edit self, pledge: Pledge?) {
 // Ends a pledge whose link has closed. Returns whether there was one.
 pub fn Store.lapse(edit self, now: Seconds) -> Bool {
   is_over = @pledge is some(pledge) and pledge.until <= now
-  if is_over { @pledge = none }
+  if is_over {
+    @pledge = none
+    @lapsed_at = proof_only(max(@lapsed_at, now))
+  }
+
   is_over
 }
 
@@ -421,6 +430,9 @@ pub fn Store.hear(edit self, answer: Answer) -> Bool {
   claim if result { not @held.has(answer.id()) } else { identical(self, old self) }
   claim every id, custody in old @held { id == answer.id() or @held.get(id) == custody }
   claim every id, custody in @held { (old @held).get(id) == custody }
+
+  // A loan is over once the message that was owed has gone.
+  claim if result and (old @loan)?.owed == answer.id() { @loan is none }
   claim identical(@inbox, old @inbox)
 
   custody = @held.get(answer.id()) else return false

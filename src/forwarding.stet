@@ -89,8 +89,8 @@ pub spec fn Forwarder.may_offer(
 ) -> Bool {
   store.held.get(choice.id) is some(custody)
     and (choice.peer == store.owner or not custody.bypass.is_closed(choice.peer, now))
-    and if store.half_of_swap(now) == (choice.peer, choice.id) {
-      custody.heading is :up and choice.heading is :up
+    and if store.half_of_swap(now) == (choice.peer, choice.id) and choice.heading is :up {
+      custody.heading is :up
     } else if custody.bypass.is_blank() and not @stalls.has_silence() {
       detours.is_in_order(routes, trip_of(store.owner, custody), choice.peer, now)
         and choice.heading == routes.order(now).heading(store.owner, choice.peer)

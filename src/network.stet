@@ -65,6 +65,55 @@ spec fn is_genuine(posted: [Message], frame: Frame) -> Bool {
   if frame is :offer(offer) { posted.has(offer.message) }
 }
 
+// Whether the borrower has the pledged slot empty, or has it filled by the message that it was
+// pledged for or by this other one. That's no longer asked once their link has closed.
+pub spec fn is_honored(stores: [Store], pledge: Pledge, other: MessageId) -> Bool {
+  stores.get(pledge.borrower) is some(borrower)
+    and (pledge.until <= borrower.lapsed_at
+      or (borrower.pledge == pledge
+        and (borrower.in_pledged_slot == pledge.id or borrower.in_pledged_slot == other)))
+}
+
+// Whether a pledge still stands, or else can't be lent against.
+spec fn is_good(stores: [Store], to: NodeId, pledge: Pledge) -> Bool {
+  to == pledge.lender
+    and (is_honored(stores, pledge, pledge.id)
+      or (stores.get(to) is some(lender) and lender.has_seen(pledge)))
+}
+
+// Whether no new loan can be made against this pledge, and nothing but that message is owed for it.
+spec fn owes_at_most(stores: [Store], given: Pledge?, id: MessageId?) -> Bool {
+  if given is some(pledge) {
+    stores.get(pledge.lender) is some(lender)
+      and lender.has_seen(pledge)
+      and if lender.loan is some(loan) and loan.pledge == pledge { loan.owed == id }
+  }
+}
+
+// Whether what a transmission says about pledges is still safe to act on.
+spec fn is_sound(stores: [Store], transmission: Transmission) -> Bool {
+  match transmission.frame {
+    :offer(offer) => {
+      owes_at_most(stores, offer.repays, offer.message.id)
+        and if offer.pledge is some(pledge) { is_good(stores, transmission.to, pledge) }
+    }
+    :query(pledge) => is_good(stores, transmission.to, pledge)
+    :answer(_, released) | :reply(released) => owes_at_most(stores, released, none)
+  }
+}
+
+spec fn pledge_in(frame: Frame) -> Pledge? {
+  match frame {
+    :offer(offer) => offer.pledge
+    :query(pledge) => pledge
+    :answer(_, _) | :reply(_) => none
+  }
+}
+
+spec fn release_in(frame: Frame) -> Pledge? {
+  if frame is :answer(_, released) | :reply(released) { released } else { none }
+}
+
 pub type Network {
   pub readonly stores: List<Store>,
   pub readonly air: Map<Ticket, Transmission> = Map(),
@@ -75,6 +124,18 @@ pub type Network {
   claim every node, store in @stores { store.owner == node }
   // However late an acknowledgment arrives, it's safe to believe.
   claim every _, transmission in @air { is_backed(@stores, transmission.frame) }
+  // For as long as a slot is lent, the borrower keeps one for the message that's owed.
+  claim every store in @stores {
+    if store.loan is some(loan) {
+      loan.pledge.lender == store.owner
+        and store.has_seen(loan.pledge)
+        and is_honored(@stores, loan.pledge, loan.owed)
+    }
+  }
+  claim every store in @stores {
+    if store.pledge is some(pledge) { is_good(@stores, pledge.lender, pledge) }
+  }
+  claim every _, transmission in @air { is_sound(@stores, transmission) }
   // No message is altered or made up: each copy, wherever it is, is one that an author handed in.
   claim every store in @stores { store.has_only(@posted) }
   claim every _, transmission in @air { is_genuine(@posted, transmission.frame) }
@@ -209,6 +270,18 @@ pub fn Network.arrive(
       and is_true_answer(answer, offer, (old @stores)[heard.to], @stores[heard.to])
   }
 
+  // A node that's asked about a pledge releases it, unless it has lent a slot against it.
+  claim if (old @air).get(ticket) is some(heard) and pledge_in(heard.frame) is some(pledge) {
+    result is :answered(_, reply) | :replied(reply)
+      and @air.get(reply) is some(sent)
+      and (release_in(sent.frame) == pledge) == (@stores[heard.to].loan?.pledge != pledge)
+  }
+
+  // The pledge ends when that's heard.
+  claim if (old @air).get(ticket) is some(heard) and release_in(heard.frame) is some(pledge) {
+    @stores[heard.to].pledge != pledge
+  }
+
   Transmission { from, to, frame } = @air.swap_remove(ticket) else panic("it isn't in the air")
   match frame {
     :offer(offer) => {
@@ -235,6 +308,7 @@ pub fn Network.arrive(
 
 fn Network.transmit(edit self, take transmission: Transmission) -> Ticket {
   proved require is_backed(@stores, transmission.frame) and is_genuine(@posted, transmission.frame)
+  proved require is_sound(@stores, transmission)
   claim identical(@stores, old @stores)
 
   ticket = @next_ticket

@@ -151,17 +151,25 @@ fn Plan.add_mail(edit self, drafts: [Draft]) {
   proved require every draft in drafts { draft.is_among(@nodes.size) }
   claim if succeeds { @is_valid() }
 
-  var alarms = List<MessageId>()
+  var alarms = Set<MessageId>()
   for draft in drafts {
     Draft { sender, written, is_urgent, text, .. } = draft
     for recipient in draft.recipients(@nodes) {
       id = @messages.size + 1
       @messages.push(Message { id, sender, recipient, written, is_urgent, text })
-      if draft.recipient is none { alarms.push(id) }
+      if draft.recipient is none { alarms.add(id) }
     }
   }
 
-  for at, alarm in alarms { @alarms[alarm] = @messages.size + at + 1 }
+  var last = @messages.size
+  for at, message in @messages {
+    invariant @is_valid() and last >= @messages.size
+    invariant every alarm, receipt in @alarms { alarm <= at and receipt <= last }
+
+    if not alarms.has(message.id) { continue }
+    last += 1
+    @alarms[message.id] = last
+  }
 }
 
 fn Draft.recipients(self, nodes: [Node]) -> List<NodeId> {

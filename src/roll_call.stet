@@ -1,6 +1,6 @@
 // Who has been warned by each alarm, and whether its sender has heard so.
 import ./message { MessageId, NodeId, Seconds }
-import ./simulation { Simulation }
+import ./simulation { Simulation, no_copy_is_altered, no_receipt_is_made_up }
 
 // When an alarm reached a party, and when that party's receipt came back.
 pub data Roll { party: NodeId, warned: Seconds?, confirmed: Seconds? }
@@ -15,6 +15,8 @@ pub fn find(simulation: Simulation, alarm: MessageId) -> Roll {
   claim result.warned == simulation.receipts.get(alarm)?.written
 
   message = simulation.plan.messages[alarm - 1]
+  proof no_copy_is_altered(simulation, message)
+  proof no_receipt_is_made_up(simulation, alarm, message.sender)
   stores = simulation.network.stores
   Roll {
     party: message.recipient,

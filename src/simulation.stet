@@ -119,6 +119,31 @@ pub proof fn no_copy_is_altered(simulation: Simulation, message: Message) {
       })
       and if store.has(message.id) { simulation.authors.copies_of(message) == 0 }
   }
+
+  prove every other in simulation.network.posted {
+    if other.id == message.id { other == message }
+  } by {
+    numbers_differ(simulation, message, other)
+  }
+}
+
+proof fn numbers_differ(simulation: Simulation, a: Message, b: Message) {
+  require simulation.is_mail(a) and simulation.is_mail(b)
+  claim if a.id == b.id { a == b }
+}
+
+// Whatever has a receipt's number in an inbox is that receipt, so its party has written it.
+pub proof fn no_receipt_is_made_up(simulation: Simulation, alarm: MessageId, node: NodeId) {
+  require simulation.plan.alarms.has(alarm) and node < simulation.network.stores.size
+
+  spec inbox = simulation.network.stores[node].inbox
+  claim if inbox.has(simulation.plan.alarms[alarm]) { simulation.receipts.has(alarm) }
+
+  if inbox.get(simulation.plan.alarms[alarm]) is some(delivery) {
+    prove simulation.network.posted.has(delivery.message)
+    prove not simulation.plan.messages.has(delivery.message)
+    prove simulation.is_receipt(delivery.message)
+  }
 }
 
 // The same plan and seed always give the same run.
@@ -173,7 +198,7 @@ pub fn Simulation.run<E>(edit self, until: Seconds?, observe: fn(Event) fails E)
 
   // These three have the claims on when a node may act, so nothing may go round them.
   claim never uses Network.post except [Simulation.post_unsaved]
-  claim never uses Network.offer except [Simulation.take_turn]
+  claim never uses Network.offer except [Simulation.send_offers]
   claim never uses Network.arrive except [Simulation.update_store]
 
   while @agenda.next_time() is some(time) and time <= (until else time) {
@@ -270,6 +295,19 @@ fn Simulation.schedule_turn(edit self, node: NodeId, time: Seconds) {
 fn Simulation.take_turn(edit self, node: NodeId) {
   claim if (old self).is_down(node) { Network.offer never called and Network.query never called }
 
+  @stations[node].booked_turns.swap_remove(@now)
+  if @stations[node].next_turn != @now { return }  // This turn was replaced by an earlier one.
+  @stations[node].next_turn = none
+  if @is_down(node) { return }
+
+  if @network.lapse(node, @now) { @post_unsaved(node) }
+  offers = @send_offers(node)
+  @ask_about_pledge(node, offers)
+}
+
+fn Simulation.send_offers(edit self, node: NodeId) -> List<Choice> {
+  proved require not @is_down(node)
+
   // Each offer is one that the rules for forwarding allow.
   claim before Network.offer(network, from, peer, id, heading, bypass) {
     (old @stations)[node].forwarder.may_offer(
@@ -280,23 +318,26 @@ fn Simulation.take_turn(edit self, node: NodeId) {
     )
   }
 
-  @stations[node].booked_turns.swap_remove(@now)
-  if @stations[node].next_turn != @now { return }  // This turn was replaced by an earlier one.
-  @stations[node].next_turn = none
-  if @is_down(node) { return }
-
-  if @network.lapse(node, @now) { @post_unsaved(node) }
-
   turn = @stations[node].forwarder.choose(@network.stores[node], @routes, @now)
   if turn.pledge is some(pledge) { @network.make_pledge(pledge) }
+  prove @network.keeps_all_of(old @network)
+  prove every choice in turn.choices {
+    (old @stations)[node].forwarder.may_offer(@network.stores[node], @routes, choice, @now)
+  }
+
   for choice in turn.choices {
     ticket = @network.offer(node, choice.peer, choice.id, choice.heading, choice.bypass)
     @record(node, :offered(choice.id, choice.peer, @transmit(ticket)))
   }
 
-  for id in turn.in_the_way { @network.turn_up(node, id) }
+  for id in turn.in_the_way {
+    invariant @network.keeps_all_of(old @network)
+
+    @network.turn_up(node, id)
+  }
+
   if turn.next is some(time) { @schedule_turn(node, time) }
-  @ask_about_pledge(node, turn.choices)
+  turn.choices
 }
 
 // A node asks its lender in every second of their contacts. An offer saves it a query.
