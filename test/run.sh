@@ -49,3 +49,18 @@ crash n15 at 0s for 400d
 END
 "$PROGRAM" dead.plan > out
 expect_text out '2,000 of 2,000 messages arrived.'
+
+# 200 alarms reach 50 parties, and each is confirmed, past routine mail that waits for a year.
+awk 'BEGIN {
+  print "surface top slots 55 reserve 51\nrelay sump slots 55 reserve 51\nrelay far slots 2"
+  print "contact top sump at 0s for 3m every 10m until 30d\ncontact sump far at 365d for 9s"
+  for (i = 0; i < 9; i++) print "message top far at 0s: Football scores"
+  for (i = 1; i <= 200; i++) print "alarm top at " i "h: Flood coming"
+  for (i = 0; i < 50; i++) {
+    print "party p" i " slots 2\ncontact sump p" i " at 5m for 4s every 10m until 30d"
+  }
+  print "loss 20%\ndelays 10% up to 5m\nrepeats 5% up to 1h\ncuts 25%\ncrashes 0.1% up to 1m"
+}' > alarms.plan
+"$PROGRAM" alarms.plan --until 20d > out
+expect_text out '20,000 of 20,009 messages arrived.'
+[ "$(sed -n '/^Roll call$/,/^$/p' out | grep -cE '^[0-9]+ +p[0-9]+ +[0-9][^ ]* +[0-9]')" = 10000 ]
