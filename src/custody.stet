@@ -64,6 +64,7 @@ pub type Store {
   pub readonly slots: Slots,
   pub readonly reserve: Size,  // how many of those slots are for urgent mail
   pub readonly held: Map<MessageId, Custody> = Map(),
+  reserved_count: Int = 0,  // how many of those are in the reserve
   pub readonly inbox: Map<MessageId, Delivery> = Map(),
   // How many offers in a row a peer may miss before it counts as silent. Crashes mustn't reset
   // this.
@@ -79,9 +80,10 @@ pub type Store {
   // A store never holds more messages than it has slots.
   claim @held.size <= @slots
   claim can_reserve(@slots, @reserve)
-  claim @free(:ordinary) >= 0 and @free(:reserve) >= 0
-  claim @free(:ordinary) + @free(:reserve)
-    == @slots - @held.size - if @is_keeping_slot() { 1 } else { 0 }
+  claim 0
+    <= @free(:ordinary)
+    == @size(:ordinary) - @count(:ordinary, :up) - @count(:ordinary, :down)
+  claim 0 <= @free(:reserve) == @size(:reserve) - @count(:reserve, :up) - @count(:reserve, :down)
   // A reserve holds only urgent mail, and always keeps a slot for each heading.
   claim every _, custody in @held { custody.pool is :ordinary or custody.message.is_urgent }
   claim @reserve == 0 or max(@count(:reserve, :up), @count(:reserve, :down)) < @reserve
@@ -159,7 +161,10 @@ pub fn Store.count(self, pool: Pool, heading: Heading) -> Int {
   kept + @held.count((_, custody) => custody.pool == pool and custody.heading == heading)
 }
 
-pub fn Store.free(self, pool: Pool) -> Int { @size(pool) - @count(pool, :up) - @count(pool, :down) }
+pub fn Store.free(self, pool: Pool) -> Int {
+  if pool is :reserve { return @reserve - @reserved_count }
+  @size(pool) - (@held.size - @reserved_count) - if @is_keeping_slot() { 1 } else { 0 }
+}
 
 // If two neighbors filled up with messages for each other, neither could ever move one. So one slot
 // is kept for each heading, and messages that are going up never have to wait for those going down.
@@ -186,7 +191,7 @@ pub fn Store.has_room(self, heading: Heading, pool: Pool = :ordinary) -> Bool {
       }
   }
 
-  @room(heading, pool) > 0
+  @free(pool) > 0 and @room(heading, pool) > 0
 }
 
 // Where a new message would go: in the reserve if it may and can, or else in an ordinary slot.
@@ -196,10 +201,16 @@ pub fn Store.pool_for(self, heading: Heading, may_use_reserve: Bool) -> Pool? {
 }
 
 // Takes custody of a message that was written at this node. Returns false if there's no room.
-pub fn Store.post(edit self, message: Message, heading: Heading, has_route: Bool = true) -> Bool {
+pub fn Store.post(
+  edit self,
+  message: Message,
+  heading: Heading,
+  may_use_reserve: Bool = true,
+) -> Bool {
   require not @held.has(message.id)
 
-  spec fits_reserve = message.is_urgent and has_route and (old self).has_room(heading, :reserve)
+  spec fits_reserve =
+    message.is_urgent and may_use_reserve and (old self).has_room(heading, :reserve)
   claim result == (fits_reserve or (old self).has_room(heading))
   claim if result { @covers(message.id, 0) } else { identical(self, old self) }
   claim @keeps_all_of(old self)
@@ -213,8 +224,9 @@ pub fn Store.post(edit self, message: Message, heading: Heading, has_route: Bool
   claim every id, custody in @held { id == message.id or (old @held).get(id) == custody }
   claim identical(@inbox, old @inbox)
 
-  pool = @pool_for(heading, message.is_urgent and has_route) else return false
+  pool = @pool_for(heading, message.is_urgent and may_use_reserve) else return false
   @held[message.id] = Custody { message, hop: 0, heading, pool }
+  if pool is :reserve { @reserved_count += 1 }
   true
 }
 
@@ -339,6 +351,7 @@ pub fn Store.consider(
   }
 
   @held[message.id] = Custody { message, hop: offer.hop + 1, heading: offer.heading, bypass, pool }
+  if pool is :reserve { @reserved_count += 1 }
   :saved(message.id, offer.hop + 1)
 }
 
@@ -445,7 +458,7 @@ pub fn Store.hear(edit self, answer: Answer) -> Bool {
   if not is_safe_elsewhere { return false }
 
   // Whichever message leaves an ordinary slot, the one that was lent is free again.
-  if custody.pool is :ordinary { @loan = none }
+  if custody.pool is :ordinary { @loan = none } else { @reserved_count -= 1 }
   @held.swap_remove(answer.id())
   true
 }

@@ -184,14 +184,19 @@ pub fn Network.new(slots: [Slots], reserves: [Size]) -> Network {
 }
 
 // Gives a new message to its sender's node. Returns false if that has no room for it.
-pub fn Network.post(edit self, message: Message, heading: Heading, has_route: Bool = true) -> Bool {
+pub fn Network.post(
+  edit self,
+  message: Message,
+  heading: Heading,
+  may_use_reserve: Bool = true,
+) -> Bool {
   claim result
-    == ((old @stores)[message.sender].pool_for(heading, message.is_urgent and has_route)
+    == ((old @stores)[message.sender].pool_for(heading, message.is_urgent and may_use_reserve)
       is not none)
   claim if result { is_kept(@stores, message.id, 0) }
   claim @posted == if result { old @posted + [message] } else { old @posted }
 
-  is_saved = @stores[message.sender].post(message, heading, has_route)
+  is_saved = @stores[message.sender].post(message, heading, may_use_reserve)
   @posted = proof_only(if is_saved { @posted + [message] } else { @posted })
   is_saved
 }

@@ -271,11 +271,13 @@ fn Simulation.post_unsaved(edit self, node: NodeId) {
 
   while @authors.next_at(node) is some(message) {
     heading = @routes.order(@now).first_heading(node)
-    if @network.stores[node].pool_for(heading, message.is_urgent) is none { return }
+    room = @network.stores[node].room(heading)
+    fits_reserve = message.is_urgent and @network.stores[node].has_room(heading, :reserve)
+    if room <= 0 and not fits_reserve { return }
 
-    has_route = forwarding.has_route(@routes, message, @now)
-    would_clog = not has_route and @network.stores[node].room(heading) <= 1
-    if not would_clog and @network.post(message, heading, has_route) {
+    would_clog = (fits_reserve or room == 1) and not forwarding.has_route(@routes, message, @now)
+    if (room > 1 or not would_clog)
+        and @network.post(message, heading, may_use_reserve: not would_clog) {
       id = message.id
       @authors.hand_over_next(node)
       @record(node, :posted(id))
