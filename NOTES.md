@@ -2,7 +2,10 @@
 
 ## Open questions about the spec
 
-There are none.
+- **Should a pledged slot still be kept once its link has closed?** A crash or bad luck can take a
+  link's last contacts in the middle of a swap. Keeping the slot would let a closed link hold mail up,
+  perhaps for good, against rule 7. So for now the pledge lapses, and the loan counts as mail that was
+  on its way when the cave changed, which rule 6 doesn't cover.
 
 ## Rules that must always hold
 
@@ -39,12 +42,13 @@ There are none.
 - A message waits with its author while its node is full or down, and isn't in anyone's custody until
   the node saves it.
 - Mail that can never arrive keeps its slot, and never expires. So does a spare copy whose last
-  acknowledgment was lost. Such mail can block a relay in both directions, even to urgent messages.
+  acknowledgment was lost. Such mail can block a relay in both directions, even to urgent messages. Only
+  urgent mail can block a reserve.
 - A message doesn't turn back just to arrive sooner, unless a relay is silent. An urgent one waits for
   a weekly contact rather than take an hourly route with a turn.
 - A stuck run goes on offering until its contacts run out.
-- A node that only ever carries messages one way uses at most one less than its slots, unless it
-  lends the last. Its own messages count as going up, except at the top node.
+- A node that only ever carries messages one way leaves one ordinary slot free, unless it lends it,
+  and one of any reserve. Its own messages count as going up, except at the top node.
 - Every kind of node can send, receive and carry. Kinds only set the order of depth: each next node is
   one that meets a node above it, with surfaces before relays before parties, and then as listed.
 - A meeting in passing doesn't set a node's depth. It's in passing if the node is also joined to those
@@ -61,8 +65,9 @@ There are none.
   own node is refusing mail too and has a slot to count it against.
 - Mail for a link that has yet to open sets out at once, and keeps its slot while it waits there.
 - A message only moves if the timetable has a route for it all the way. One of a node's own that has
-  no route doesn't get that node's last usable slot, and stays with its author instead.
-- A node's own waiting messages get a freed slot before a peer's do, urgent ones first.
+  no route doesn't get that node's last usable ordinary slot, and stays with its author instead.
+- A node's own waiting messages get a freed slot before a peer's do, urgent ones first, unless that
+  slot is pledged.
 - A node takes a detour round a stalled peer if that's quicker than waiting for as long again as the
   stall has lasted. If the detour's peer stalls too, it keeps offering to both, and looks for a way
   round both. A node forgets stalls, silences and refusals when it crashes.
@@ -79,7 +84,15 @@ There are none.
   is renewed for as long as it has been refused.
 - A message on a way round counts as going up while it still has to climb. At a peer that
   declines, mail that's going up takes turns with mail that's going down, whichever is urgent. While
-  two nodes refuse each other, so does mail that may borrow a slot with other mail.
+  two nodes refuse each other, so does mail that may start a swap with other mail. If the peer has a
+  reserve and refuses routine mail, urgent mail that's going the same way doesn't wait its turn.
+- A node is in one swap at a time. If both nodes have a slot to lend, the one that's declared first
+  borrows. No swap begins in a link's last second. One that has begun is finished before other mail,
+  even if that's urgent, and even if a message's route has changed.
+- A borrower's query and its reply count as transmissions. It asks in each second of a contact in
+  which it has no offer for the lender.
+- If a node crashes as an alarm enters its inbox, the receipt is written, and waits with its author.
+- An alarm with nobody to warn is only reported if the plan has no other mistake.
 - A node goes on offering once a second through a planned contact, even if that has been cut, or the
   peer is down or full. The report counts each of those transmissions.
 - A repeating contact last opens at or before its `until`. Contacts that overlap add no capacity,
