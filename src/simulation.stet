@@ -328,6 +328,8 @@ fn Simulation.send_offers(edit self, node: NodeId) -> List<Choice> {
   }
 
   for choice in turn.choices {
+    invariant @network.keeps_all_of(old @network)
+
     ticket = @network.offer(node, choice.peer, choice.id, choice.heading, choice.bypass)
     @record(node, :offered(choice.id, choice.peer, @transmit(ticket)))
   }
