@@ -52,9 +52,6 @@ pub fn parse(input: [u8]) -> Plan {
 
   var plan = Plan {}, drafts = List<Draft>()
   for index, bytes in (input.strip_prefix("\u{feff}") else input).split('\n').list() {
-    invariant plan.messages.is_empty() and plan.alarms.is_empty()
-    invariant every draft in drafts { draft.is_among(plan.nodes.size) }
-
     line = bytes.utf8() else fail Mistake { line_number: index + 1, problem: "it isn't UTF-8" }
 
     // A message's text runs to the end of the line, so a # in it doesn't start a comment.

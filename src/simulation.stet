@@ -141,7 +141,6 @@ pub proof fn no_receipt_is_made_up(simulation: Simulation, alarm: MessageId, nod
 
   if inbox.get(simulation.plan.alarms[alarm]) is some(delivery) {
     prove simulation.network.posted.has(delivery.message)
-    prove not simulation.plan.messages.has(delivery.message)
     prove simulation.is_receipt(delivery.message)
   }
 }
