@@ -101,12 +101,15 @@ pub spec fn Forwarder.may_offer(
 // A message that could be offered this second.
 data Candidate { custody: read Custody, way: Way, heading: Heading }
 
-// Whether it could borrow the peer's free slot. If the peer is full, it's whether it carries a
-// guess that would let the peer borrow.
-fn Candidate.may_start_swap(self, refused: Request, now: Seconds) -> Bool {
-  is_firm = @custody.bypass.is_firm(now) or @way.found.is_firm(now)
-  if not refused.has_free_slot { return is_firm }
-  @custody.can_swap() and (is_firm or refused.bypass.is_firm(now))
+fn Candidate.is_firm(self, now: Seconds) -> Bool {
+  @custody.bypass.is_firm(now) or @way.found.is_firm(now)
+}
+
+// Whether it could borrow the peer's free slot, for its own sake or to make way for other mail. If
+// the peer is full, it's whether it carries a guess that would let the peer borrow.
+fn Candidate.may_start_swap(self, refused: Request, makes_way: Bool, now: Seconds) -> Bool {
+  if not refused.has_free_slot { return @is_firm(now) }
+  @custody.can_swap() and (@is_firm(now) or makes_way or refused.bypass.is_firm(now))
 }
 
 spec fn Candidate.is_allowed(
@@ -199,7 +202,7 @@ pub fn Forwarder.choose(edit self, store: Store, routes: Routes, now: Seconds) -
   }
 
   blocking = choices.filter(choice => @is_in_the_way(store, choice))
-  pledge = @pledge_for(store, routes, choices, now)
+  pledge = @pledge_for(store, routes, choices, queues, now)
   Turn { choices, next, in_the_way: blocking.map(choice => choice.id), pledge }
 }
 
@@ -262,12 +265,14 @@ fn Forwarder.pledge_for(
   store: Store,
   routes: Routes,
   choices: [Choice],
+  queues: Map<NodeId, List<Candidate>>,
   now: Seconds,
 ) -> Pledge? {
   for choice in choices {
     request = @refused.get(choice.peer) else continue
     if not @just_declined.has(choice.peer) { continue }
-    if not choice.bypass.is_firm(now) and not request.bypass.is_firm(now) { continue }
+    queue = queues.get(choice.peer) else continue
+    if not queue.any(it => it.is_firm(now)) and not request.bypass.is_firm(now) { continue }
     needs_slot_up = choice.heading is :up and choice.peer != store.held[choice.id].message.recipient
     if not needs_slot_up or not store.can_pledge(choice.id) { continue }
 
@@ -296,6 +301,7 @@ fn Forwarder.first_for(self, peer: NodeId, queue: [Candidate], now: Seconds) -> 
   id = @just_declined.get(peer) else return queue.min_by(it => precedence(it.custody.message))
   declined = queue.first_where(it => it.custody.message.id == id)
   is_reserve_untried = @stalls.is_reserving(peer) and declined?.custody.message.is_urgent == false
+  makes_way = queue.any(it => it.is_firm(now) and not it.custody.can_swap())
   queue.min_by(candidate => {
     message = candidate.custody.message
     needs_slot = message.recipient != peer
@@ -306,8 +312,8 @@ fn Forwarder.first_for(self, peer: NodeId, queue: [Candidate], now: Seconds) -> 
       takes_turns and is_same_heading,
       takes_turns
         and @refused.get(peer) is some(request)
-        and candidate.may_start_swap(request, now)
-          == declined.map(it => it.may_start_swap(request, now)),
+        and candidate.may_start_swap(request, makes_way, now)
+          == declined.map(it => it.may_start_swap(request, makes_way, now)),
       precedence(message),
     )
   })

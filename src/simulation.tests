@@ -888,6 +888,13 @@ test "mail that goes round dead nodes only jams if two stores have every slot ta
     or simulation.network.stores.count(store => store.held.size == store.slots) >= 2
 }
 
+// The message with the guess is in a slot for going down, at a full node, so it can't be swapped.
+test "other mail is swapped to make way for a message that has turned back" {
+  var rng = random.new(6_488_074)
+  text = cave_with_dead_nodes(slots: 2, most_messages: 30, edit rng)
+  expect run_later(text, 0, until: 24 * hour).is_all_delivered()
+}
+
 // This counts the unanswered offers from the events alone.
 test "if every relay comes back, all mail arrives, and only a long silence has a slot lent" (
   seed: u32,
