@@ -2,10 +2,10 @@
 
 ## Open questions about the spec
 
-- **Should a pledged slot still be kept once its link has closed?** A crash or bad luck can take a
-  link's last contacts in the middle of a swap. Keeping the slot would let a closed link hold mail up,
-  perhaps for good, against rule 7. So for now the pledge lapses, and the loan counts as mail that was
-  on its way when the cave changed, which rule 6 doesn't cover.
+- **What should a store do if it's told to shrink below what its mail needs?** The ticket doesn't say.
+  Dropping mail would break rule 1, and giving up the slot that's kept for the other direction would
+  let two relays jam, against rule 6. So for now it gives up what it can at once, and the rest as its
+  mail leaves. If that mail never leaves, the store never gets down to the size that was asked for.
 
 ## Rules that must always hold
 
@@ -32,6 +32,8 @@
     going the same way. A reserved slot is never lent, and never holds routine mail.
 12. **A party writes exactly one receipt for each alarm that it sees,** whatever is repeated or
     crashes. Rules 1 to 5 hold for that receipt too. Nobody is confirmed who wasn't warned.
+13. **No store changes size unless a resize has come due for it.** Its reserve never changes.
+14. **Once resized, a store takes and declines mail just like one declared with that size.**
 
 ## Other rules that a user would notice
 
@@ -91,6 +93,17 @@
   even if that's urgent, and even if a message's route has changed.
 - A borrower's query and its reply count as transmissions. It asks in each second of a contact in
   which it has no offer for the lender.
+- A store that has more slots still to give up works like one of the size that it has reached. It
+  gives up a freed slot before any waiting mail can have it. A later resize replaces what's left to do.
+- A message that comes to count as going up doesn't make its store shrink, since it does so to free a
+  slot for other mail.
+- A lender that grows has a slot for each direction again, so its loan is over.
+- A node that crashes in the second of a resize is down for it. Of the resizes that it has missed, it
+  only takes up the latest.
+- Waiting mail gets a resize's new slots before mail that's written in that second, even if that's
+  urgent. At a restart they all wait together.
+- Resizes of different nodes in one second are logged in the order listed. A line that's replaced by
+  a later one still has to leave 2 ordinary slots.
 - If a node crashes as an alarm enters its inbox, the receipt is written, and waits with its author.
 - An alarm with nobody to warn is only reported if the plan has no other mistake.
 - A node goes on offering once a second through a planned contact, even if that has been cut, or the
@@ -101,4 +114,5 @@
 - If a plan sets a fault twice, the later line counts. Messages are numbered in the order listed.
 - The report's "due" and "no route" come from the timetable alone. They don't allow for a node that's
   down or full, or for a delayed offer that's still in the air.
-- Without `--until`, the report's time is when the simulation ran out of things to do.
+- Without `--until`, the report's time is when the simulation ran out of things to do. A resize is one
+  of those, even if it changes nothing.
