@@ -62,7 +62,8 @@ pub fn Answer.id(self) -> MessageId {
 pub type Store {
   pub readonly owner: NodeId,
   pub readonly slots: Slots,
-  pub readonly reserve: Size,  // how many of those slots are for urgent mail
+  pub readonly target: Slots,  // how many it was last told to have, which may be fewer
+  pub readonly reserve: Size,  // how many of its slots are for urgent mail
   pub readonly held: Map<MessageId, Custody> = Map(),
   reserved_count: Int = 0,  // how many of those are in the reserve
   pub readonly inbox: Map<MessageId, Delivery> = Map(),
@@ -79,7 +80,7 @@ pub type Store {
 }
   // A store never holds more messages than it has slots.
   claim @held.size <= @slots
-  claim can_reserve(@slots, @reserve)
+  claim @target <= @slots and can_reserve(@target, @reserve)
   claim 0
     <= @free(:ordinary)
     == @size(:ordinary) - @count(:ordinary, :up) - @count(:ordinary, :down)
@@ -112,7 +113,7 @@ pub type Store {
 pub fn Store.new(owner: NodeId, slots: Slots, reserve: Size = 0) -> Store {
   require can_reserve(slots, reserve)
 
-  Store { owner, slots, reserve }
+  Store { owner, slots, target: slots, reserve }
 }
 
 // Whether neither heading has taken every ordinary slot.
@@ -198,6 +199,27 @@ pub fn Store.has_room(self, heading: Heading, pool: Pool = :ordinary) -> Bool {
 pub fn Store.pool_for(self, heading: Heading, may_use_reserve: Bool) -> Pool? {
   if may_use_reserve and @has_room(heading, :reserve) { return :reserve }
   if @has_room(heading) { :ordinary } else { none }
+}
+
+// Grows at once. It shrinks as far as it can now, and the rest of the way as slots are freed.
+pub fn Store.resize(edit self, target: Slots) {
+  require can_reserve(target, @reserve)
+
+  @target = target
+  if target > @slots {
+    @slots = target
+    @loan = none  // A new slot takes the place of one that was lent.
+  } else {
+    @shed_slots()
+  }
+}
+
+// Shrinks toward the target. It keeps each slot that's taken or pledged, and one for a heading that
+// has none. Without that, two neighbors could shrink around mail for each other, and jam.
+fn Store.shed_slots(edit self) {
+  if @slots == @target { return }
+  needed = @reserve + max(@count(:ordinary, :up), 1) + max(@count(:ordinary, :down), 1)
+  if needed < @slots { @slots = max(needed, @target) }
 }
 
 // Takes custody of a message that was written at this node. Returns false if there's no room.
@@ -418,14 +440,20 @@ pub fn Store.half_of_swap(self, now: Seconds) -> (NodeId, MessageId)? {
 
 // A late release of an earlier pledge does nothing.
 pub fn Store.release(edit self, pledge: Pledge?) {
-  if @pledge == pledge { @pledge = none }
+  if @pledge == pledge { @end_pledge() }
+}
+
+fn Store.end_pledge(edit self) {
+  frees_slot = @is_keeping_slot()
+  @pledge = none
+  if frees_slot { @shed_slots() }
 }
 
 // Ends a pledge whose link has closed. Returns whether there was one.
 pub fn Store.lapse(edit self, now: Seconds) -> Bool {
   is_over = @pledge is some(pledge) and pledge.until <= now
   if is_over {
-    @pledge = none
+    @end_pledge()
     @lapsed_at = proof_only(max(@lapsed_at, now))
   }
 
@@ -460,5 +488,6 @@ pub fn Store.hear(edit self, answer: Answer) -> Bool {
   // Whichever message leaves an ordinary slot, the one that was lent is free again.
   if custody.pool is :ordinary { @loan = none } else { @reserved_count -= 1 }
   @held.swap_remove(answer.id())
+  if custody.pool is :ordinary { @shed_slots() }
   true
 }

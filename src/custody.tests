@@ -174,3 +174,87 @@ test "a reserved slot is never lent" {
   offer = Offer { message: letter(1, is_urgent: each(false, true)), hop: 0, heading: :up, pledge }
   expect relay.consider(offer, 0, in_return: each(2, 4)) == :no_room(1)
 }
+
+// A store with this many messages for each heading. Those going up are numbered from 1, and those
+// going down from 11.
+fn holding(up: Size, down: Size, slots: Slots, reserve: Size = 0) -> Store {
+  var store = Store.new(0, slots, reserve)
+  for id in 1..=up { expect store.post(letter(id), :up) }
+  for id in 11..=10 + down { expect store.post(letter(id), :down) }
+  store
+}
+
+test "a store whose mail fits its new size is just like one that was declared with it" {
+  (up, down, reserve) = (each(0..3), each(0..2), each(0, 2))
+  (before, after) = (reserve + each(3..7), reserve + each(3..7))
+  var resized = holding(up, down, before, reserve), declared = holding(up, down, after, reserve)
+  resized.resize(after)
+  expect resized.slots == after
+
+  (first, second) = each((Heading.up, Heading.down), (Heading.down, Heading.up))
+  for id in 20..30 {
+    (message, heading) = (letter(id, is_urgent: id % 2 == 0), if id < 27 { first } else { second })
+    expect resized.pool_given(message, heading) == declared.pool_given(message, heading)
+  }
+}
+
+test "a store that holds too much for its new size drops nothing, and shrinks as its mail leaves" {
+  var store = holding(up: 3, down: 2, slots: 9)
+  store.resize(2)
+  expect store.slots == 5 and store.held.size == 5
+  for (id, slots) in [(1, 4), (11, 3), (12, 3), (2, 2), (3, 2)] {
+    expect store.pool_given(letter(20, is_urgent: true), :up) is none
+    expect store.hear(:delivered(id)) and store.slots == slots
+  }
+}
+
+test "a store that's shrinking keeps its reserve, and a slot for the other heading" {
+  var store = holding(up: 3, down: 0, slots: 9, reserve: 2)
+  store.resize(4)
+  expect store.slots == 6 and store.pool_given(letter(4), :up) is none
+  expect store.pool_given(letter(5, is_urgent: true), :up) == :reserve
+  expect store.pool_given(letter(6), :down) == :ordinary
+  expect store.pool_given(letter(7), :down) is none
+}
+
+test "a later resize replaces one that isn't finished" {
+  var store = holding(up: 3, down: 0, slots: 9)
+  store.resize(2)
+  slots = each(3, 4, 7)
+  store.resize(slots)
+  for id in 1..=3 { expect store.hear(:delivered(id)) }
+  expect store.slots == slots
+}
+
+test "a message that turns back up frees its slot for others, even in a store that's shrinking" {
+  var store = holding(up: 0, down: 2, slots: 3)
+  store.resize(2)
+  store.turn_up(11)
+  store.release(none)
+  expect not store.hear(:no_room(11)) and store.pool_given(letter(13), :down) == :ordinary
+}
+
+test "a pledged slot isn't given up until the pledge ends" {
+  var store = holding(up: 2, down: 0, slots: 3)
+  store.make_pledge(pledge)
+  store.resize(2)
+  expect store.hear(:saved(1, 1)) and store.slots == 3
+
+  var repaid = copy store
+  owed = Offer { message: letter(5), hop: 0, heading: :up, repays: pledge }
+  expect repaid.consider(owed, 0) == :saved(5, 1) and repaid.has_room(:down)
+
+  if each(false, true) { store.release(pledge) } else { expect store.lapse(99) }
+  expect store.slots == 2
+}
+
+test "a loan is over if the lender grows, and goes on if it's told to shrink" {
+  var relay = Store.new(1, 3)
+  expect relay.post(letter(2), :up) and relay.post(letter(3), :up)
+  offer = Offer { message: letter(1), hop: 0, heading: :up, pledge }
+  expect relay.consider(offer, 0, in_return: 2) == :saved(1, 1)
+  relay.resize(each(2, 3))
+  expect relay.slots == 3 and relay.half_of_swap(0) == (0, 2) and relay.release_of(pledge) is none
+  relay.resize(4)
+  expect relay.has_room(:down) and not relay.has_room(:up) and relay.release_of(pledge) == pledge
+}

@@ -152,10 +152,12 @@ pub type Network {
   claim every method { @keeps_inboxes_of(old self) }
   // A node only gives up a copy when a transmission arrives.
   claim every method except [arrive] { @keeps_all_of(old self) }
-  // A store never changes its size, or its reserve's.
-  claim every method {
+  // Unless it's told to, a store only changes size to finish shrinking.
+  claim every method except [resize] {
     every node, store in old @stores {
-      @stores.get(node) is some(now) and now.slots == store.slots and now.reserve == store.reserve
+      @stores.get(node) is some(now)
+        and store.target == now.target <= now.slots <= store.slots
+        and now.reserve == store.reserve
     }
   }
 
@@ -237,6 +239,8 @@ pub fn Network.lapse(edit self, node: NodeId, now: Seconds) -> Bool { @stores[no
 
 // Has a node count a message that it holds as going up, if it can.
 pub fn Network.turn_up(edit self, node: NodeId, id: MessageId) { @stores[node].turn_up(id) }
+
+pub fn Network.resize(edit self, node: NodeId, slots: Slots) { @stores[node].resize(slots) }
 
 pub fn Network.double_patience(edit self, node: NodeId) { @stores[node].double_patience() }
 

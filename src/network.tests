@@ -8,6 +8,7 @@ type Move =
   | arrive(Pick)
   | repeat(Pick)
   | lose(Pick)
+  | resize(Node, Pick)
 
 const recipient = 3
 
@@ -28,6 +29,7 @@ fn Network.play(edit self, move: Move, now: Seconds, edit posted: List<Message>)
     :arrive(pick) => if @pick_ticket(pick) is some(ticket) { _ = @arrive(ticket, now) }
     :repeat(pick) => if @pick_ticket(pick) is some(ticket) { _ = @repeat(ticket) }
     :lose(pick) => if @pick_ticket(pick) is some(ticket) { @lose(ticket) }
+    :resize(node, pick) => @resize(node, 2 + pick % 3)
   }
 }
 
