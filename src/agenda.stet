@@ -1,10 +1,12 @@
 // What the simulation has still to do, in the order in which it's due.
 import ./message { Message, NodeId, Seconds }
 import ./network { Ticket }
+import ./resizes { Resize }
 
 pub type Task =
   | crash(node: NodeId, downtime: Seconds)
   | restart(NodeId)
+  | resize(Resize)
   | write(Message)
   | turn(NodeId)
   | arrive(Ticket)
@@ -13,10 +15,11 @@ pub type Task =
 // answer fit in a second, and a message makes at most one hop in that time.
 table phase(task: Task) -> Int {
   :crash(_, _) => 0
-  :write(_)    => 1
-  :restart(_)  => 2
-  :turn(_)     => 3
-  :arrive(_)   => 4
+  :resize(_)   => 1
+  :write(_)    => 2
+  :restart(_)  => 3
+  :turn(_)     => 4
+  :arrive(_)   => 5
 }
 
 pub data Scheduled { time: Seconds, sequence: Int, task: Task }

@@ -1,5 +1,5 @@
 // What happens during a run, and how the log words it.
-import ./custody { Answer }
+import ./custody { Answer, Slots }
 import ./elapsed
 import ./message { MessageId, NodeId, Seconds }
 import ./plan { Node }
@@ -21,6 +21,7 @@ pub type Action =
   | missed(from: NodeId)
   | crashed(until: Seconds)
   | restarted
+  | resized(Slots)
 
 pub fn Event.line(self, nodes: [Node]) -> Text {
   description = match @action {
@@ -46,6 +47,7 @@ pub fn Event.line(self, nodes: [Node]) -> Text {
     :missed(from) => "misses a transmission from {nodes[from].name}"
     :crashed(until) => "crashes, and is down until {elapsed.format(until)}"
     :restarted => "restarts"
+    :resized(slots) => "now has {slots} slots"
   }
 
   "{elapsed.format(@time).pad_end(11)} {nodes[@node].name} {description}"

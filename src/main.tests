@@ -751,3 +751,235 @@ test "a slot that was lent leaves no jam once both relays are back" with scenari
     expect report.starts_with("By 8d, 8 of 8 messages arrived.\n")
   })
 }
+
+test "a relay that grows takes more mail from that second" with scenarios {
+  input = """
+    surface top slots 4
+    relay sump slots 2
+    party deep slots 4
+    contact deep sump at 1h for 3s every 1h until 2h
+    contact sump top at 3h for 10s
+    message deep top at 10m: At camp
+    message deep top at 20m: Need rope
+    message deep top at 30m: All well
+    resize sump at 2h slots 4
+    """
+  expect_report("--until 4h", input, """
+    By 4h, 3 of 3 messages arrived.
+
+    Arrived
+    #  From  To   Written  Arrived  Text
+    1  deep  top  10m      3h       At camp
+    2  deep  top  20m      3h1s     Need rope
+    3  deep  top  30m      3h2s     All well
+
+    Stores
+    Node  Used  Holds
+    top   0/4   nothing
+    sump  0/4   nothing
+    deep  0/4   nothing
+
+    16 transmissions: 0 lost, 0 out of contact, 0 delayed, 0 repeated. 0 crashes.
+
+    """)
+}
+
+test "a relay that shrinks takes less mail" with scenarios {
+  input = """
+    surface top slots 4
+    relay sump slots 6
+    party deep slots 4
+    contact deep sump at 1h for 3s every 2h until 9h
+    contact sump top at 2h for 10s every 2h until 10h
+    message deep top at 10m: At camp
+    message deep top at 20m: Need rope
+    message deep top at 30m: All well
+    resize sump at 45m slots 2
+    """
+  expect_report("--until 3h30m", input, """
+    By 3h30m, 1 of 3 messages arrived.
+
+    Arrived
+    #  From  To   Written  Arrived  Text
+    1  deep  top  10m      2h       At camp
+
+    Not arrived
+    #  From  To   Written  Where                          Text
+    2  deep  top  20m      held by sump (due 4h at best)  Need rope
+    3  deep  top  30m      held by deep (due 6h at best)  All well
+
+    Stores
+    Node  Used  Holds
+    top   0/4   nothing
+    sump  1/2   #2
+    deep  1/4   #3
+
+    14 transmissions: 0 lost, 0 out of contact, 0 delayed, 0 repeated. 0 crashes.
+
+    """)
+}
+
+test "waiting mail takes new slots at once, and only a change of size is logged" with scenarios {
+  input = """
+    surface top slots 4
+    party deep slots 2
+    contact deep top at 5h for 10s
+    message deep top at 10m: At camp
+    message deep top at 20m: Need rope
+    message deep top at 30m urgent: Water rising
+    resize deep at 1h slots 3
+    resize top at 1h slots 4
+    """
+  expect_report("--until 2h --log", input, """
+    10m         deep is handed #1 by its author
+    10m         deep saves #1
+    20m         deep is handed #2 by its author
+    30m         deep is handed #3 by its author
+    1h          deep now has 3 slots
+    1h          deep saves #3
+
+    By 2h, 0 of 3 messages arrived.
+
+    Not arrived
+    #  From  To   Written  Where                                   Text
+    1  deep  top  10m      held by deep (due 5h at best)           At camp
+    2  deep  top  20m      with its author (deep hasn't saved it)  Need rope
+    3  deep  top  30m      held by deep (due 5h at best)           [urgent] Water rising
+
+    Stores
+    Node  Used  Holds
+    top   0/4   nothing
+    deep  2/3   #1, #3
+
+    0 transmissions: 0 lost, 0 out of contact, 0 delayed, 0 repeated. 0 crashes.
+
+    """)
+}
+
+test "a node that's down takes up a resize as it restarts, and a crash doesn't undo it"
+    with scenarios {
+  input = """
+    surface top slots 4
+    party deep slots 2
+    contact deep top at 5h for 10s
+    message deep top at 10m: At camp
+    message deep top at 20m: Need rope
+    crash deep at 1h for 1h
+    resize deep at 1h30m slots 5
+    crash deep at 3h for 10m
+    """
+  expect_report("--until 4h --log", input, """
+    10m         deep is handed #1 by its author
+    10m         deep saves #1
+    20m         deep is handed #2 by its author
+    1h          deep crashes, and is down until 2h
+    2h          deep restarts
+    2h          deep now has 5 slots
+    2h          deep saves #2
+    3h          deep crashes, and is down until 3h10m
+    3h10m       deep restarts
+
+    By 4h, 0 of 2 messages arrived.
+
+    Not arrived
+    #  From  To   Written  Where                          Text
+    1  deep  top  10m      held by deep (due 5h at best)  At camp
+    2  deep  top  20m      held by deep (due 5h at best)  Need rope
+
+    Stores
+    Node  Used  Holds
+    top   0/4   nothing
+    deep  2/5   #1, #2
+
+    0 transmissions: 0 lost, 0 out of contact, 0 delayed, 0 repeated. 2 crashes.
+
+    """)
+}
+
+test "a resize leaves the reserve as it was declared" with scenarios {
+  input = """
+    surface top slots 8
+    relay sump slots 8 reserve 2
+    party deep slots 4
+    contact top sump at 1h for 3s every 1h until 9h
+    contact sump deep at 4h30m for 10s every 1h until 9h
+    resize sump at 30m slots 4
+    message top deep at 40m: Football scores
+    message top deep at 50m: Menu
+    alarm top at 1h30m: Flood coming
+    """
+  expect_report("--until 3h", input, """
+    By 3h, 0 of 3 messages arrived.
+
+    Not arrived
+    #  From  To    Written  Where                             Text
+    1  top   deep  40m      held by sump (due 4h30m at best)  Football scores
+    2  top   deep  50m      held by top (due 4h30m at best)   Menu
+    3  top   deep  1h30m    held by sump (due 4h30m at best)  [urgent] Flood coming
+
+    Roll call
+    #  Party  Warned  Confirmed
+    3  deep   no      no
+
+    Stores
+    Node  Used  Holds
+    top   1/8   #2
+    sump  2/4   #1, #3
+    deep  0/4   nothing
+
+    14 transmissions: 0 lost, 0 out of contact, 0 delayed, 0 repeated. 0 crashes.
+
+    """)
+}
+
+test "a later time replaces an earlier resize, and so does a later line for the same second"
+    with scenarios {
+  input = """
+    surface top slots 4
+    relay sump slots 3
+    contact top sump at 10m for 1s
+    message top sump at 5m: Test
+    resize sump at 2h slots 9
+    resize sump at 2h slots 5
+    resize sump at 1h slots 7
+    resize top at 3h slots 2
+    resize top at 3h1s slots 8
+    """
+  expect_report("--until 3h", input, """
+    By 3h, 1 of 1 message arrived.
+
+    Arrived
+    #  From  To    Written  Arrived  Text
+    1  top   sump  5m       10m      Test
+
+    Stores
+    Node  Used  Holds
+    top   0/2   nothing
+    sump  0/5   nothing
+
+    2 transmissions: 0 lost, 0 out of contact, 0 delayed, 0 repeated. 0 crashes.
+
+    """)
+}
+
+test "a resize that leaves under 2 ordinary slots is a mistake on its line" with scenarios {
+  with_reserve = """
+    surface top slots 4
+    relay sump slots 6 reserve 2
+    resize sump at 1h slots 4
+    resize sump at 2h slots 3
+    """
+  without = """
+    surface top slots 4
+    resize top at 1h slots 2
+    resize top at 2h slots 1
+    """
+  (input, problem) = each(
+    (with_reserve, "4: a resize has to leave at least 2 ordinary slots beside the reserve of 2"),
+    (without, "3: a node needs at least 2 slots, one for each direction, and at most 2^56"),
+  )
+  with_tool(() => {
+    expect run_command("", input: input)
+      == CommandResult { exit_code: 1, stderr: "relay: line {problem}\n" }
+  })
+}

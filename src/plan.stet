@@ -4,6 +4,7 @@ import ./depths { Kind }
 import ./elapsed
 import ./faults { Chance, Faults, Outage, Setback }
 import ./message { Message, MessageId, NodeId, Seconds }
+import ./resizes { Resize }
 import ./timetable { Contact }
 
 pub data Node { name: Text, kind: Kind, slots: Slots, reserve: Size = 0 }
@@ -15,6 +16,7 @@ pub data Plan {
   alarms: Map<MessageId, MessageId> = Map(),  // each alarm message's number, and its receipt's
   faults: Faults = Faults {},
   outages: List<Outage> = [],
+  resizes: List<Resize> = [],
 }
 
 // Whether no two messages or receipts share a number, and each message is from one of the nodes to
@@ -77,6 +79,7 @@ fn Plan.add_line(edit self, edit words: Words, edit drafts: List<Draft>) {
     "cuts" => @faults.cuts = words.chance()
     "crashes" => @faults.crashes = words.setback()
     "crash" => @add_outage(edit words)
+    "resize" => @add_resize(edit words)
     keyword => {
       kind = Kind.from_name(keyword) else words.refuse("a line can't begin with \"{keyword}\"")
       @add_node(kind, edit words)
@@ -90,11 +93,7 @@ fn Plan.add_line(edit self, edit words: Words, edit drafts: List<Draft>) {
 fn Plan.add_node(edit self, kind: Kind, edit words: Words) {
   name = words.next("a name")
   if @nodes.any(node => node.name == name) { words.refuse("there's already a node called {name}") }
-  words.need("slots")
-  slots = Slots.of(words.number()) else {
-    words.refuse("a node needs at least 2 slots, one for each direction, and at most 2^56")
-  }
-
+  slots = words.slots()
   reserve = if words.is_next("reserve") { words.reserve(slots) } else { 0 }
   @nodes.push(Node { name, kind, slots, reserve })
 }
@@ -200,6 +199,19 @@ fn Plan.add_outage(edit self, edit words: Words) {
   @outages.push(Outage { node, start, length: words.length_after("for") })
 }
 
+// resize NODE at TIME slots N
+fn Plan.add_resize(edit self, edit words: Words) {
+  node = @node(edit words)
+  time = words.time_after("at")
+  slots = words.slots()
+  reserve = @nodes[node].reserve
+  if not can_reserve(slots, reserve) {
+    words.refuse("a resize has to leave at least 2 ordinary slots beside the reserve of {reserve}")
+  }
+
+  @resizes.push(Resize { node, time, slots, line_number: words.line_number })
+}
+
 fn Plan.node(self, edit words: Words) -> NodeId {
   name = words.next("a node's name")
   @nodes.find_where(node => node.name == name)
@@ -240,6 +252,12 @@ fn Words.text(edit self) -> Text {
 }
 
 fn Words.number(edit self) -> Int { @next_as("a whole number", word => word.parse_digits(10)) }
+
+fn Words.slots(edit self) -> Slots {
+  @need("slots")
+  Slots.of(@number())
+    else @refuse("a node needs at least 2 slots, one for each direction, and at most 2^56")
+}
 
 fn Words.reserve(edit self, slots: Slots) -> Size {
   @need("reserve")

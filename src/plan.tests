@@ -138,3 +138,21 @@ test "a mistake in an alarm is reported with its line" {
   expect problem_with("alarm a at 0s: hi\nparty a slots 2")
     == "no earlier line declares a node called a"
 }
+
+test "any kind of node can be resized, any number of times" {
+  text = "{each(Kind.all).name} a slots 6 reserve 2\nresize a at 1m slots 4\nresize a at 0s slots 9"
+  expect parse(text).resizes == [
+    Resize { node: 0, time: 60, slots: 4, line_number: 2 },
+    Resize { node: 0, time: 0, slots: 9, line_number: 3 },
+  ]
+}
+
+test "a mistake in a resize is reported with its line" {
+  expect problem_with("resize top at 1h slots {each(0, 1, Int.max_value())}")
+    .starts_with("a node needs at least 2 slots")
+  expect problem_with("resize top slots 4") == "expected \"at\", but found \"slots\""
+  expect problem_with("resize top at 1h") == "expected \"slots\""
+  expect problem_with("resize top at 1h slots 6 reserve 2") == "unexpected \"reserve\""
+  expect problem_with("resize a at 1h slots 4\nrelay a slots 2")
+    == "no earlier line declares a node called a"
+}

@@ -5,6 +5,7 @@
 import random { Rng }
 import ./agenda { Agenda, Scheduled }
 import ./authors { Authors }
+import ./custody { Slots }
 import ./events { Action, Event }
 import ./forwarding { Choice, Forwarder, Request }
 import ./message { Message, MessageId, NodeId, Seconds }
@@ -12,6 +13,7 @@ import ./network { Network, Reaction, Ticket }
 import ./plan { Plan }
 import ./radio { Fate, Radio }
 import ./receipts
+import ./resizes { Resize, Resizes }
 import ./routes { Routes }
 import ./swaps { Pledge }
 import ./timetable { Timetable }
@@ -36,6 +38,7 @@ pub type Simulation {
   stations: List<Station>,
   crash_rng: Rng,
   pub readonly crash_count: Int = 0,
+  resizes: Resizes,
   agenda: Agenda,
   latest_events: List<Event> = [],
 }
@@ -60,11 +63,13 @@ pub type Simulation {
   }
   claim @plan.is_valid()
   claim @network.stores.size == @authors.node_count() == @routes.node_count() == @plan.nodes.size
-  // Each store has the size and the reserve that the organizer gave it.
+  // Each store has the reserve that the organizer gave it. It has the size that it was declared
+  // with, unless its target is from one of its own resizes.
   claim every node, store in @network.stores {
     @plan.nodes.get(node) is some(given)
-      and given.slots == store.slots
       and given.reserve == store.reserve
+      and (given.slots == store.slots == store.target
+        or any resize in @plan.resizes { resize.node == node and resize.slots == store.target })
   }
   claim every method {
     identical(@plan, old @plan) and identical(@routes, old @routes)
@@ -159,6 +164,7 @@ pub fn Simulation.new(plan: Plan, seed: Int) -> Simulation {
     radio: Radio.new(plan.faults, random.stream(seed, 0)),
     stations: plan.nodes.map(_ => Station {}),
     crash_rng: random.stream(seed, 1),
+    resizes: Resizes.new(plan.resizes),
     agenda: first_agenda(plan),
   }
 }
@@ -169,6 +175,7 @@ fn first_agenda(plan: Plan) -> Agenda {
 
   var agenda = Agenda.new()
   for outage in plan.outages { agenda.add(outage.start, :crash(outage.node, outage.length)) }
+  for resize in plan.resizes { agenda.add(resize.time, :resize(resize)) }
 
   // Of the messages that are written in one second, the urgent ones get the first slots.
   in_order = plan.messages.sorted_by(forwarding.precedence)
@@ -219,6 +226,7 @@ fn Simulation.step(edit self) -> Bool {
   match task {
     :crash(node, downtime) => @crash(node, downtime)
     :restart(node) => @restart(node)
+    :resize(resize) => @resize(resize)
     :write(message) => @notice(message)
     :turn(node) => @take_turn(node)
     :arrive(ticket) => @arrive(ticket)
@@ -251,8 +259,35 @@ fn Simulation.restart(edit self, node: NodeId) {
   if @stations[node].down_until != @now { return }  // Another crash overlaps this one.
   @stations[node].down_until = none
   @record(node, :restarted)
+  @take_up_resize(node)
   @post_unsaved(node)
   @schedule_turn(node, @now)
+}
+
+// Tells a node of a resize that has just come due, unless a later line replaces it.
+fn Simulation.resize(edit self, resize: Resize) {
+  node = resize.node
+  if @is_down(node) or @resizes.latest(node, @now) != resize { return }
+
+  (slots, held_count) = (@network.stores[node].slots, @network.stores[node].held.size)
+  @take_up_resize(node)
+  if resize.slots > slots { @post_unsaved(node) }
+  if @network.stores[node].held.size > held_count { @schedule_turn(node, @now) }
+}
+
+fn Simulation.take_up_resize(edit self, node: NodeId) {
+  proved require not @is_down(node)
+
+  due = @resizes.latest(node, @now) else return
+  if due.slots == @network.stores[node].target { return }
+  slots = @network.stores[node].slots
+  @network.resize(node, due.slots)
+  @record_any_new_size(node, slots)
+}
+
+fn Simulation.record_any_new_size(edit self, node: NodeId, earlier: Slots) {
+  slots = @network.stores[node].slots
+  if slots != earlier { @record(node, :resized(slots)) }
 }
 
 // Tells a node of a message that has just been written there.
@@ -301,7 +336,12 @@ fn Simulation.take_turn(edit self, node: NodeId) {
   @stations[node].next_turn = none
   if @is_down(node) { return }
 
-  if @network.lapse(node, @now) { @post_unsaved(node) }
+  slots = @network.stores[node].slots
+  if @network.lapse(node, @now) {
+    @record_any_new_size(node, slots)
+    @post_unsaved(node)
+  }
+
   offers = @send_offers(node)
   @ask_about_pledge(node, offers)
 }
@@ -440,6 +480,7 @@ fn Simulation.update_store(edit self, ticket: Ticket) -> Reaction {
   (peer, node) = (@network.air[ticket].from, @network.air[ticket].to)
   is_known =
     @network.air[ticket].frame is :offer(offer) and @network.stores[node].has(offer.message.id)
+  slots = @network.stores[node].slots
   reaction = @network.arrive(ticket, @now, @stations[node].forwarder.in_return(peer))
 
   // A receipt is with its author as soon as the alarm is in the inbox, so no crash can come
@@ -463,5 +504,6 @@ fn Simulation.update_store(edit self, ticket: Ticket) -> Reaction {
   })
 
   if receipt is some(number) { @record(node, :wrote(number)) }
+  @record_any_new_size(node, slots)
   reaction
 }
