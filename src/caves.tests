@@ -2,6 +2,7 @@
 import random { Rng }
 import ./elapsed
 import ./plan { Plan }
+import ./resizes { Resize }
 
 // Writes the plan of a connected cave with loops, tiny stores, and contacts that keep coming round.
 pub fn random_cave(edit rng: Rng) -> Text {
@@ -179,6 +180,15 @@ pub fn add_reserves(edit cave: Plan, edit rng: Rng) {
       node.slots += 2
       node.reserve = 2
     }
+  }
+}
+
+// Has a plan's stores change to a few small sizes, at times before `end` and in no order.
+pub fn add_resizes(edit cave: Plan, end: Int, edit rng: Rng) {
+  for line_number in 1..=rng.between(1, 8 * cave.nodes.size) {
+    node = rng.below(cave.nodes.size)
+    slots = cave.nodes[node].reserve + [2, 2, 2, 3, 6][rng.below(5)]
+    cave.resizes.push(Resize { node, time: rng.below(end), slots, line_number })
   }
 }
 

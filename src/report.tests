@@ -1,5 +1,5 @@
 import random
-import ./caves { ragged_cave, random_cave, random_faults }
+import ./caves { add_resizes, ragged_cave, random_cave, random_faults }
 import ./events { Event }
 import ./plan
 import ./radio { Fate }
@@ -62,6 +62,7 @@ type Story {
   arrivals: Map<MessageId, Int> = Map(),
   holding: Set<(NodeId, MessageId)> = Set(),
   down: Set<NodeId> = Set(),
+  new_sizes: Map<NodeId, Int> = Map(),
   fates: List<Fate> = [],
   crash_count: Int = 0,
 }
@@ -79,6 +80,7 @@ fn Story.add(edit self, event: Event) {
       @crash_count += 1
     }
     :restarted => @down.swap_remove(event.node)
+    :resized(slots) => @new_sizes[event.node] = slots
     else => {}
   }
 }
@@ -94,12 +96,12 @@ fn Story.status(self, id: MessageId) -> Text {
   if @written.has(id) { "with its author" } else { "not written yet" }
 }
 
-fn Story.store_row(self, node: NodeId, slots: Int) -> List<Text> {
+fn Story.store_row(self, node: NodeId, declared: Int) -> List<Text> {
   ids = @holding.filter_map(((holder, id)) => if holder == node { some(id) } else { none }).sorted()
   holds = ids.map(id => if @arrivals.has(id) { "#{id} (spare copy)" } else { "#{id}" })
   [
     if @down.has(node) { "n{node} (down)" } else { "n{node}" },
-    "{ids.size}/{slots}",
+    "{ids.size}/{@new_sizes.get(node) else declared}",
     if ids.is_empty() { "nothing" } else { holds.join(", ") },
   ]
 }
@@ -128,11 +130,14 @@ fn without_remarks(status: Str) -> Text {
 test "where much goes astray, each row is the organizer's own line and the log's last word on it" (
   seed: u32,
   until: u8?,
+  has_resizes: Bool,
 ) {
   set_time_limit(120s)
   var rng = random.new(seed), story = Story {}
   text = ragged_cave(edit rng)
-  var simulation = Simulation.new(plan.parse(text), seed)
+  var cave = plan.parse(text)
+  if has_resizes { add_resizes(edit cave, 300, edit rng) }
+  var simulation = Simulation.new(cave, seed)
   simulation.run(until.map(time => Int(time)), event => story.add(event))
   report = render(simulation)
 
