@@ -81,6 +81,13 @@ pub type Store {
   // A store never holds more messages than it has slots.
   claim @held.size <= @slots
   claim @target <= @slots and can_reserve(@target, @reserve)
+  // Unless it's told to, it only changes size to finish shrinking.
+  claim every method except [resize] { @target == old @target and @slots <= old @slots }
+  // It does that whenever it can spare a slot that has just been freed. But a message that turns up
+  // frees its slot for the sake of other mail, so that one is left.
+  claim every method except [turn_up] {
+    if @free(:ordinary) > (old self).free(:ordinary) { @is_trimmed() }
+  }
   claim 0
     <= @free(:ordinary)
     == @size(:ordinary) - @count(:ordinary, :up) - @count(:ordinary, :down)
@@ -119,6 +126,14 @@ pub fn Store.new(owner: NodeId, slots: Slots, reserve: Size = 0) -> Store {
 // Whether neither heading has taken every ordinary slot.
 pub spec fn Store.is_two_way(self) -> Bool {
   max(@count(:ordinary, :up), @count(:ordinary, :down)) < @size(:ordinary)
+}
+
+// Whether it has the size that it was told to have, or else can't spare a slot: each ordinary one
+// is taken or pledged, or is the only one for a heading.
+pub spec fn Store.is_trimmed(self) -> Bool {
+  @slots == @target
+    or @free(:ordinary) == 0
+    or (@free(:ordinary) == 1 and min(@count(:ordinary, :up), @count(:ordinary, :down)) == 0)
 }
 
 // Whether this store has the message in its inbox, or holds a copy with at least this hop number.
@@ -204,6 +219,11 @@ pub fn Store.pool_for(self, heading: Heading, may_use_reserve: Bool) -> Pool? {
 // Grows at once. It shrinks as far as it can now, and the rest of the way as slots are freed.
 pub fn Store.resize(edit self, target: Slots) {
   require can_reserve(target, @reserve)
+  claim @target == target and @is_trimmed() and @slots <= max(target, old @slots)
+
+  // No mail is dropped to make it fit, and no pledge is broken.
+  claim identical(@held, old @held) and identical(@inbox, old @inbox) and @pledge == old @pledge
+  claim @loan == if target > old @slots { none } else { old @loan }
 
   @target = target
   if target > @slots {

@@ -172,6 +172,12 @@ pub spec fn Network.keeps_all_of(self, earlier: Network) -> Bool {
     and every node, store in earlier.stores { @stores[node].keeps_all_of(store) }
 }
 
+// What's kept through two changes in a row is kept through both.
+pub proof fn keeping_is_transitive(first: Network, second: Network, third: Network) {
+  require second.keeps_all_of(first) and third.keeps_all_of(second)
+  claim third.keeps_all_of(first)
+}
+
 // Makes a network with one node for each item of `slots` and `reserves`.
 pub fn Network.new(slots: [Slots], reserves: [Size]) -> Network {
   require reserves.size == slots.size
@@ -240,7 +246,12 @@ pub fn Network.lapse(edit self, node: NodeId, now: Seconds) -> Bool { @stores[no
 // Has a node count a message that it holds as going up, if it can.
 pub fn Network.turn_up(edit self, node: NodeId, id: MessageId) { @stores[node].turn_up(id) }
 
-pub fn Network.resize(edit self, node: NodeId, slots: Slots) { @stores[node].resize(slots) }
+pub fn Network.resize(edit self, node: NodeId, slots: Slots) {
+  claim @stores[node].target == slots and @stores[node].reserve == (old @stores)[node].reserve
+  claim every other, store in old @stores { other == node or identical(@stores[other], store) }
+
+  @stores[node].resize(slots)
+}
 
 pub fn Network.double_patience(edit self, node: NodeId) { @stores[node].double_patience() }
 

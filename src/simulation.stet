@@ -71,6 +71,7 @@ pub type Simulation {
       and (given.slots == store.slots == store.target
         or any resize in @plan.resizes { resize.node == node and resize.slots == store.target })
   }
+  claim every resize: Resize { @resizes.in_order.has(resize) == @plan.resizes.has(resize) }
   claim every method {
     identical(@plan, old @plan) and identical(@routes, old @routes)
   }
@@ -202,10 +203,11 @@ pub fn Simulation.run<E>(edit self, until: Seconds?, observe: fn(Event) fails E)
   // When it stops, each message whose time has come has been written.
   claim if succeeds { @is_up_to_date() }
 
-  // These three have the claims on when a node may act, so nothing may go round them.
+  // These four have the claims on when a node may act, so nothing may go round them.
   claim never uses Network.post except [Simulation.post_unsaved]
   claim never uses Network.offer except [Simulation.send_offers]
   claim never uses Network.arrive except [Simulation.update_store]
+  claim never uses Network.resize except [Simulation.take_up_resize]
 
   while @agenda.next_time() is some(time) and time <= (until else time) {
     _ = @step()
@@ -271,12 +273,24 @@ fn Simulation.resize(edit self, resize: Resize) {
 
   (slots, held_count) = (@network.stores[node].slots, @network.stores[node].held.size)
   @take_up_resize(node)
+  spec resized = @network
   if resize.slots > slots { @post_unsaved(node) }
+  proof network.keeping_is_transitive(old @network, resized, @network)
   if @network.stores[node].held.size > held_count { @schedule_turn(node, @now) }
 }
 
 fn Simulation.take_up_resize(edit self, node: NodeId) {
   proved require not @is_down(node)
+
+  // A store is only told to change size by one of its own resizes, whose time has come.
+  claim before Network.resize(_, resized, target) {
+    any resize in (old @plan).resizes {
+      resize.is_due(resized, old @now) and resize.slots == target
+    }
+  }
+
+  // Afterwards it's aiming for the size that counts now.
+  claim if @resizes.latest(node, @now) is some(due) { @network.stores[node].target == due.slots }
 
   due = @resizes.latest(node, @now) else return
   if due.slots == @network.stores[node].target { return }
@@ -302,6 +316,7 @@ fn Simulation.notice(edit self, message: Message) {
 // its last ordinary one to such a message of its own, or it could never send anything again.
 fn Simulation.post_unsaved(edit self, node: NodeId) {
   proved require not @is_down(node)
+  claim @network.keeps_all_of(old @network)
 
   while @authors.next_at(node) is some(message) {
     heading = @routes.order(@now).first_heading(node)
@@ -339,15 +354,22 @@ fn Simulation.take_turn(edit self, node: NodeId) {
   slots = @network.stores[node].slots
   if @network.lapse(node, @now) {
     @record_any_new_size(node, slots)
+    spec lapsed = @network
     @post_unsaved(node)
+    proof network.keeping_is_transitive(old @network, lapsed, @network)
   }
 
+  spec ready = @network
   offers = @send_offers(node)
+  proof network.keeping_is_transitive(old @network, ready, @network)
+  spec offered = @network
   @ask_about_pledge(node, offers)
+  proof network.keeping_is_transitive(old @network, offered, @network)
 }
 
 fn Simulation.send_offers(edit self, node: NodeId) -> List<Choice> {
   proved require not @is_down(node)
+  claim @network.keeps_all_of(old @network)
 
   // Each offer is one that the rules for forwarding allow.
   claim before Network.offer(network, from, peer, id, heading, bypass) {
