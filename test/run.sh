@@ -64,3 +64,26 @@ awk 'BEGIN {
 "$PROGRAM" alarms.plan --until 20d > out
 expect_text out '20,000 of 20,009 messages arrived.'
 [ "$(sed -n '/^Roll call$/,/^$/p' out | grep -cE '^[0-9]+ +p[0-9]+ +[0-9][^ ]* +[0-9]')" = 10000 ]
+
+# The first chain, with every fault, while its relays grow and shrink 100,000 times. The lines are in
+# reverse order of time, and each relay is told last to have 3 slots.
+awk 'BEGIN {
+  for (i = 1; i <= 30; i++) print "resize n" i " at 20d slots 3"
+  for (i = 100000; i > 0; i--) print "resize n" 1 + i % 30 " at " i * 15 "s slots " (i % 7 < 4 ? 2 : i % 11 + 3)
+}' | cat large.plan - > resizes.plan
+"$PROGRAM" resizes.plan > out
+expect_text out '2,000 of 2,000 messages arrived.'
+[ "$(grep -cE ' 0/3 +nothing$' out)" = 30 ]
+
+# A relay that holds 5,000 messages is told to have 2 slots, and gives one up as each message leaves.
+awk 'BEGIN {
+  print "surface top slots 2\nrelay sump slots 2"
+  print "contact sump top at 1d for 1d\nresize sump at 1h slots 9000\nresize sump at 2h slots 2"
+  for (i = 0; i < 5000; i++) print "message sump top at 0s: Survey data"
+}' > shrink.plan
+"$PROGRAM" shrink.plan --until 3h > out
+expect_text out 'sump  5000/5001'
+"$PROGRAM" shrink.plan --log > out
+expect_text out '5,000 of 5,000 messages arrived.'
+expect_text out 'sump  0/2'
+[ "$(grep -c 'sump now has ' out)" = 5001 ]
