@@ -221,6 +221,12 @@ pub fn Store.resize(edit self, target: Slots) {
   require can_reserve(target, @reserve)
   claim @target == target and @is_trimmed() and @slots <= max(target, old @slots)
 
+  // If its mail fits the new size, with an ordinary slot for each heading, it has that size at
+  // once.
+  claim if @reserve + max(@count(:ordinary, :up), 1) + max(@count(:ordinary, :down), 1) <= target {
+    @slots == target
+  }
+
   // No mail is dropped to make it fit, and no pledge is broken.
   claim identical(@held, old @held) and identical(@inbox, old @inbox) and @pledge == old @pledge
   claim @loan == if target > old @slots { none } else { old @loan }
