@@ -96,7 +96,7 @@
 - A store that has more slots still to give up works like one of the size that it has reached. It
   gives up a freed slot before any waiting mail can have it. A later resize replaces what's left to do.
 - A message that comes to count as going up doesn't make its store shrink, since it does so to free a
-  slot for other mail.
+  slot for other mail. Nor does a resize to the size that it was last told to have.
 - A lender that grows has a slot for each direction again, so its loan is over.
 - A node that crashes in the second of a resize is down for it. Of the resizes that it has missed, it
   only takes up the latest.
