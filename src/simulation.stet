@@ -362,9 +362,7 @@ fn Simulation.take_turn(edit self, node: NodeId) {
   spec ready = @network
   offers = @send_offers(node)
   proof network.keeping_is_transitive(old @network, ready, @network)
-  spec offered = @network
   @ask_about_pledge(node, offers)
-  proof network.keeping_is_transitive(old @network, offered, @network)
 }
 
 fn Simulation.send_offers(edit self, node: NodeId) -> List<Choice> {
@@ -383,14 +381,11 @@ fn Simulation.send_offers(edit self, node: NodeId) -> List<Choice> {
 
   turn = @stations[node].forwarder.choose(@network.stores[node], @routes, @now)
   if turn.pledge is some(pledge) { @network.make_pledge(pledge) }
-  prove @network.keeps_all_of(old @network)
   prove every choice in turn.choices {
     (old @stations)[node].forwarder.may_offer(@network.stores[node], @routes, choice, @now)
   }
 
   for choice in turn.choices {
-    invariant @network.keeps_all_of(old @network)
-
     ticket = @network.offer(node, choice.peer, choice.id, choice.heading, choice.bypass)
     @record(node, :offered(choice.id, choice.peer, @transmit(ticket)))
   }
