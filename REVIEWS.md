@@ -112,3 +112,115 @@ run. The plan has no faults and no other mail, so none of the exceptions in NOTE
 - **A stuck run is slow.** 400 messages behind a dead surface, on 30 days of unbroken contact, took 63 s.
 
 Not tried: the jam after a pledge lapses, a limit that the owner has already accepted.
+
+## 2027-01-07, second review, of fc84470
+
+The code hasn't changed since the first review, so its two bugs stand. This one looked elsewhere.
+
+### What was tried
+
+- What a node remembers once trouble is over: the same late mail with and without earlier traffic and
+  outages, in 15,000 caves. That found the bug below.
+- A lone message on 40,000 irregular timetables, against a separate search. It arrived just when it
+  had a route. It also always got round up to three dead nodes, if there was a way.
+- 20,000 plans each of dead relays with roomy stores; tiny stores with long outages, and contacts up
+  to three days apart; shifts, weekends and contacts listed one by one; and links that have closed or
+  have yet to open. The first two had random faults too. Nothing jammed, circled or panicked.
+- 4,000 plans with no resize, against the build from before resizes (1d945f3). The output was the same.
+  `--until` gave the start of the full log, and `--log` didn't change the report.
+- Parties that wander among up to 100 relays. Most runs took seconds. Two with 80 nodes and heavy
+  faults took 2 and 3 minutes, which is counted with the first review's slow stuck runs.
+
+### Bugs
+
+**1. Weeks after a relay is back, and has been heard from, urgent mail is still sent the slow way round
+it.**
+
+```
+surface top slots 4
+relay sump slots 4
+relay west slots 4
+party deep slots 4
+contact deep west at 10m for 10s every 1h until 90d
+contact deep sump at 30m for 10s every 1h until 90d
+contact sump top at 40m for 10s every 1h until 90d
+contact west top at 0s for 10s every 7d until 90d
+crash sump at 0s for 4d
+message deep top at 1h: At camp
+message top deep at 10d: Menu
+message deep top at 32d urgent: Water rising
+message deep top at 60d urgent: Injury
+```
+
+*Right answer:* #3 arrives at 32d40m and #4 at 60d40m, by way of `sump`. README.md says that a message
+takes the route that arrives first, and that another is only tried "if a peer stays silent or full".
+`sump` is neither. It has been up since 4d, it's empty, and it handed `deep` #2 at 10d1h30m. NOTES.md
+says that "anything heard from the peer" ends a silence.
+
+*What it did:* #3 arrives at 35d and #4 at 63d, each three days late. Both go to `west`, and neither is
+ever offered to `sump`. They arrive on time if "At camp" is left out, or if `crash deep at 20d for 1s`
+is added.
+
+Late mail on an empty network was delayed in 102 of 5,000 generated caves that had had one outage, some
+six months before. It was in 6 of 5,000 that had had no fault at all, but only other mail. It never was
+in 5,000 where every node had crashed in between.
+
+### Known limits that could hurt a user, for the owner to decide
+
+- **One repeated transmission can block a relay for good, with nothing lost.** With `--seed 36`, a
+  repeat of #1 reaches `sump` after `survey` has received it and left. `sump` keeps that spare copy,
+  and the flood warning never arrives. README.md and NOTES.md only tell of spare copies that come from
+  a lost acknowledgment.
+
+  ```
+  surface top slots 2
+  relay sump slots 2
+  party survey slots 2
+  party deep slots 2
+  contact top sump at 0s for 10s every 1h until 9d
+  contact sump survey at 1m for 10s
+  contact sump deep at 30m for 10s every 1h until 9d
+  message top survey at 0s: Menu
+  message top deep at 1d urgent: Flood coming
+  repeats 5% up to 30m
+  ```
+
+  Such copies also multiply at each hop. On a chain of 30 relays in unbroken contact, one message took
+  62 transmissions with no faults, 10,656 with `repeats 25% up to 30m`, and 1,433,901 with
+  `repeats 50% up to 1d`.
+- **A lender that dies in a swap silences a healthy neighbor.** Here `upper` is empty, and has a working
+  hourly route to `top`. Its own urgent message waits 26 days, until the link to the dead `lower` closes.
+  At `--until 29d` the report shows `upper` as `0/2`, and says nothing of the pledge.
+
+  ```
+  surface top slots 3
+  relay sump slots 2
+  relay upper slots 2
+  relay lower slots 2
+  relay west slots 2
+  party deep slots 3
+  contact deep lower at 0m for 1s every 12h until 30d
+  contact lower upper at 10m for 1s every 6h until 30d
+  contact upper sump at 20m for 1s every 1h until 30d
+  contact sump top at 30m for 1s every 1h until 30d
+  contact deep west at 40m for 1s every 1h until 30d
+  contact west top at 50m for 1s every 12h until 30d
+  crash sump at 0s for 1d8h
+  crash lower at 1d6h for 90d
+  message deep top at 0s: Need rope
+  message lower top at 1h: Battery low
+  message upper top at 3d urgent: Water rising
+  ```
+- **Patience never wears off, and one peer's silences count for all.** A relay's neighboring party was
+  down for 10 minutes on each of nine days. The relay then took 49 days to turn a flood warning back
+  from another neighbor, which was dead, and which it met for 2s every 6h. Without those outages, the
+  warning arrived in under 2 hours.
+- **A node that restarts each night may never go round a dead relay.** With a one-minute crash each
+  day, as for a change of battery, a party held an urgent message for all 30 days. The way round was
+  empty, and came every two days. Without the crashes, it arrived at 3d11h. Rule 8 in NOTES.md names no
+  such exception, though README.md does.
+- **A way round can close while a node is still waiting.** A party offered an urgent message to a dead
+  relay for 18 hours, meeting an empty relay every hour that would have delivered it at 2d. Then that
+  link closed, and the message never arrived.
+- **A relay's own routine backlog goes before a peer's urgent mail.** Behind 100 routine messages that
+  left at one an hour, an urgent one took four days. With `reserve 2` it took an hour.
