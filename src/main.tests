@@ -983,3 +983,77 @@ test "a resize that leaves under 2 ordinary slots is a mistake on its line" with
       == CommandResult { exit_code: 1, stderr: "relay: line {problem}\n" }
   })
 }
+
+test "a message that has just missed its last contact doesn't take its node's last slot"
+    with scenarios {
+  input = """
+    surface top slots 4
+    party deep slots 2
+    party survey slots 2
+    contact deep survey at 1h for 1s
+    contact deep top at 2h for 10s every 1h until 9h
+    message deep survey at 10m: Need rope
+    message deep survey at 20m: Need bolts
+    message deep top at 90m urgent: Water rising
+    """
+  expect_report("--until 3h", input, """
+    By 3h, 2 of 3 messages arrived.
+
+    Arrived
+    #  From  To      Written  Arrived  Text
+    1  deep  survey  10m      1h       Need rope
+    3  deep  top     1h30m    2h       [urgent] Water rising
+
+    Not arrived
+    #  From  To      Written  Where                                   Text
+    2  deep  survey  20m      with its author (deep hasn't saved it)  Need bolts
+
+    Stores
+    Node    Used  Holds
+    top     0/4   nothing
+    deep    0/2   nothing
+    survey  0/2   nothing
+
+    4 transmissions: 0 lost, 0 out of contact, 0 delayed, 0 repeated. 0 crashes.
+
+    """)
+}
+
+test "a receipt that has just missed its last contact doesn't take a reserved slot" with scenarios {
+  input = """
+    surface top slots 4
+    party deep slots 4 reserve 2
+    party survey slots 2
+    contact survey deep at 1h for 1s
+    contact deep top at 2h for 1s
+    alarm survey at 10m: Flood
+    message deep top at 80m: Menu
+    message deep top at 90m urgent: Water rising
+    """
+  expect_report("--until 3h", input, """
+    By 3h, 2 of 4 messages arrived.
+
+    Arrived
+    #  From    To    Written  Arrived  Text
+    1  survey  deep  10m      1h       [urgent] Flood
+    3  deep    top   1h30m    2h       [urgent] Water rising
+
+    Not arrived
+    #  From  To      Written  Where                                   Text
+    2  deep  top     1h20m    held by deep (no route)                 Menu
+    4  deep  survey  1h       with its author (deep hasn't saved it)  [urgent] Receipt for #1
+
+    Roll call
+    #  Party  Warned  Confirmed
+    1  deep   1h      no
+
+    Stores
+    Node    Used  Holds
+    top     0/4   nothing
+    deep    1/4   #2
+    survey  0/2   nothing
+
+    4 transmissions: 0 lost, 0 out of contact, 0 delayed, 0 repeated. 0 crashes.
+
+    """)
+}
