@@ -247,6 +247,15 @@ pub fn ragged_cave(edit rng: Rng) -> Text {
   text
 }
 
+// A ragged cave with reserves, and an alarm for a party that's only met once.
+pub fn ragged_cave_with_alarm(edit rng: Rng) -> Plan {
+  var text = ragged_cave(edit rng) + "party passing slots 2\nalarm n0 at 0s: Flood coming\n"
+  text.add("contact n0 passing at {rng.below(200)}s for {rng.between(1, 2)}s\n")
+  var cave = plan.parse(text)
+  add_reserves(edit cave, edit rng)
+  cave
+}
+
 fn two_of(size: Int, edit rng: Rng) -> (Int, Int) {
   first = rng.below(size)
   (first, (first + rng.between(1, size - 1)) % size)

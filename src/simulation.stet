@@ -35,6 +35,7 @@ pub type Simulation {
   pub readonly receipts: Map<MessageId, Message> = Map(),
   pub readonly radio: Radio,
   pub readonly now: Seconds = 0,
+  next_offers: Seconds = 0,  // the first second whose offers haven't all been made
   stations: List<Station>,
   crash_rng: Rng,
   pub readonly crash_count: Int = 0,
@@ -224,6 +225,7 @@ fn Simulation.step(edit self) -> Bool {
   // A message goes straight from the agenda to its author, so that it's always accounted for.
   if task is :write(message) { @authors.add(message) }
   @now = time
+  @next_offers = if task is :arrive(_) { time + 1 } else { time }
   @latest_events.clear()
   match task {
     :crash(node, downtime) => @crash(node, downtime)
@@ -317,6 +319,14 @@ fn Simulation.notice(edit self, message: Message) {
 fn Simulation.post_unsaved(edit self, node: NodeId) {
   proved require not @is_down(node)
   claim @network.keeps_all_of(old @network)
+
+  // A message that has missed every route only gets an ordinary slot, and leaves another free.
+  claim before Network.post(network, posted, way, may_use_reserve) {
+    forwarding.has_route(old @routes, posted, old @next_offers)
+      or (network.stores[posted.sender].room(way) > 1
+        and network.stores[posted.sender].pool_for(way, posted.is_urgent and may_use_reserve)
+          == :ordinary)
+  }
 
   while @authors.next_at(node) is some(message) {
     heading = @routes.order(@now).first_heading(node)

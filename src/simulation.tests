@@ -1,7 +1,9 @@
 import ./caves {
   add_reserves, add_resizes, alarmed_cave, cave_with_dead_nodes, chain_and_shortcut, changing_chain,
-  crowded_ring, other_days_links, passing_contacts, ragged_cave, random_cave, random_faults,
+  crowded_ring, other_days_links, passing_contacts, ragged_cave, ragged_cave_with_alarm,
+  random_cave, random_faults,
 }
+import ./custody { Custody }
 import ./depths { Trip }
 import ./message { MessageId }
 
@@ -1033,6 +1035,54 @@ test "urgent mail that has no route gets no reserved slot, and doesn't hold up a
   held = simulation.network.stores[0].held.values()
   expect held.filter(it => it.pool is :reserve).map(it => it.message.id) == [1]
   expect held.count(it => it.message.recipient == 2) == if routine_count == 0 { 1 } else { 0 }
+}
+
+// Whether a ragged cave's contacts could carry a message that's first offered at `start` or later.
+fn could_arrive(cave: Plan, message: Message, start: Seconds) -> Bool {
+  var reached = Set.of([message.sender])
+  for now in start..400 {
+    open = cave.contacts.filter(it => {
+      (round, past) = ((now - it.start) / it.period, (now - it.start) % it.period)
+      now >= it.start
+        and if it.count == 1 {
+          now < it.start + it.length
+        } else {
+          round < it.count and past < it.length
+        }
+    })
+
+    used = open.filter(it => reached.has(it.ends.0) or reached.has(it.ends.1))
+    for contact in used { reached.extend([contact.ends.0, contact.ends.1]) }
+  }
+
+  reached.has(message.recipient)
+}
+
+test "a node's own mail only gets a reserved slot, or its last one, if it could still arrive" (
+  seed: u32,
+) {
+  set_time_limit(120s)
+  var rng = random.new(seed)
+  cave = ragged_cave_with_alarm(edit rng)
+  var simulation = Simulation.new(cave, seed)
+  while simulation.step() {
+    var start = simulation.now, last_ordinary: Custody? = none
+    for Event { time, node, action } in simulation.latest_events {
+      // Nothing is heard in a second until all of its offers have been made.
+      if action is :considered(_, _, _) | :heard(_, _, _) | :heard_reply(_, _) { start = time + 1 }
+      :posted(id) = action else continue
+      custody = simulation.network.stores[node].held[id]
+      if custody.pool is :reserve {
+        expect could_arrive(cave, custody.message, start)
+      } else {
+        last_ordinary = custody
+      }
+    }
+
+    Custody { message, heading, .. } = last_ordinary else continue
+    expect simulation.network.stores[message.sender].has_room(heading)
+      or could_arrive(cave, message, start)
+  }
 }
 
 const one_alarm = """
