@@ -34,6 +34,8 @@
     crashes. Rules 1 to 5 hold for that receipt too. Nobody is confirmed who wasn't warned.
 13. **No store changes size unless a resize has come due for it.** Its reserve never changes.
 14. **Once resized, a store takes and declines mail just like one declared with that size.**
+15. **A node never gives a reserved slot, or its last usable ordinary one, to a message of its own
+    that has already missed every route.**
 
 ## Other rules that a user would notice
 
@@ -66,8 +68,10 @@
 - A message that came down and has to go back up counts as going up once it's been refused, if its
   own node is refusing mail too and has a slot to count it against.
 - Mail for a link that has yet to open sets out at once, and keeps its slot while it waits there.
-- A message only moves if the timetable has a route for it all the way. One of a node's own that has
-  no route doesn't get that node's last usable ordinary slot, and stays with its author instead.
+- A message only moves if the timetable has a route for it all the way. One of a node's own only has
+  a route if it could still be offered in time to take it. So if its slot comes free through an
+  answer, or it's a receipt for an alarm that has just arrived, the route has to leave in a later
+  second. If rule 15 keeps it from a slot, it stays with its author for good.
 - A node's own waiting messages get a freed slot before a peer's do, urgent ones first, unless that
   slot is pledged.
 - A node takes a detour round a stalled peer if that's quicker than waiting for as long again as the

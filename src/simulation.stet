@@ -334,7 +334,8 @@ fn Simulation.post_unsaved(edit self, node: NodeId) {
     fits_reserve = message.is_urgent and @network.stores[node].has_room(heading, :reserve)
     if room <= 0 and not fits_reserve { return }
 
-    would_clog = (fits_reserve or room == 1) and not forwarding.has_route(@routes, message, @now)
+    would_clog =
+      (fits_reserve or room == 1) and not forwarding.has_route(@routes, message, @next_offers)
     if (room > 1 or not would_clog)
         and @network.post(message, heading, may_use_reserve: not would_clog) {
       id = message.id

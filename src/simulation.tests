@@ -619,6 +619,16 @@ test "messages that have no route don't stop their node from sending others" {
   expect simulation.network.stores[0].held.size == 2 and simulation.authors.all_at(0).size == 3
 }
 
+test "a message that's saved in its last contact's last second still goes, if it's in time" {
+  cause = each(
+    "message deep top at 9s: just written",
+    "message deep top at 1s: waits\ncrash deep at 0s for 9s",
+  )
+  expect run_text("surface top slots 2\nparty deep slots 2\ncontact deep top at 9s for 1s\n{cause}")
+      .arrivals()
+    == [(1, 9)]
+}
+
 test "a crash leaves messages with their authors, whether they're waiting or were turned away" {
   var simulation = Simulation.new(
     plan.parse("""
