@@ -1057,3 +1057,25 @@ test "a receipt that has just missed its last contact doesn't take a reserved sl
 
     """)
 }
+
+test "a chain with two surfaces doesn't jam when one of its links first opens at noon"
+    with scenarios {
+  input = """
+    surface top slots 2
+    surface east slots 2
+    relay sump slots 2
+    party deep slots 2
+    contact deep top at 0s for 10s every 1h until 30d
+    contact top sump at 12h for 10s every 1d until 30d
+    contact sump east at 0s for 10s every 1h until 30d
+    message east deep at 1h: Menu
+    message sump deep at 1h: Battery low
+    message deep east at 1h urgent: Water rising
+    """
+  with_tool(() => {
+    report = run_command("--until 12h10s", input: input).stdout
+    expect report.starts_with("By 12h10s, 3 of 3 messages arrived.\n")
+    expect report
+      == run_command("--until 12h10s", input: input.replace("surface east", "relay east")).stdout
+  })
+}
