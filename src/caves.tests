@@ -128,6 +128,41 @@ pub fn changing_chain(edit rng: Rng) -> Text {
   text
 }
 
+// Writes the plan of a cave with no loop, tiny stores and any number of surfaces. Its links open,
+// pause and reopen during the first hour, while its mail is written. Each closes for good in that
+// time with the given chance.
+pub fn changing_tree(closing: F64, edit rng: Rng) -> Text {
+  size = rng.between(3, 8)
+  var text = "", listed = List.filled_by(size, node => Int(node))
+  rng.shuffle(edit listed)
+  for node in listed {
+    kind = ["surface", "surface", "relay", "party"][rng.below(4)]
+    text.add("{kind} n{node} slots {[2, 2, 2, 3][rng.below(4)]}\n")
+  }
+
+  for node in 1..size {
+    link = "contact n{node} n{rng.between(max(node - 2, 0), node - 1)} at"
+    rounds = "for {rng.between(1, 3)}s every {rng.between(5, 60)}s until"
+    var start = rng.below(2) * rng.below(1200)
+    for _ in 0..rng.below(3) {
+      end = start + rng.below(600)
+      text.add("{link} {start}s {rounds} {end}s\n")
+      start = end + rng.between(1, 600)
+    }
+
+    end = if rng.chance(closing) { "{rng.between(start, 3600)}s" } else { "100d" }
+    text.add("{link} {start}s {rounds} {end}\n")
+  }
+
+  for _ in 0..rng.between(1, 40) {
+    (from, to) = two_of(size, edit rng)
+    urgency = if rng.chance(0.3) { "urgent" } else { "" }
+    text.add("message n{from} n{to} at {rng.below(900)}s {urgency}: hello\n")
+  }
+
+  text
+}
+
 // Writes the plan of a ring with a few shortcuts, whose nodes are listed in any order. Up to three
 // are down for good. Each message goes between two nodes that the rest still join.
 pub fn cave_with_dead_nodes(slots: Int, most_messages: Int, edit rng: Rng) -> Text {

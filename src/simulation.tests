@@ -1,7 +1,7 @@
 import ./caves {
   add_reserves, add_resizes, alarmed_cave, cave_with_dead_nodes, chain_and_shortcut, changing_chain,
-  crowded_ring, other_days_links, passing_contacts, ragged_cave, ragged_cave_with_alarm,
-  random_cave, random_faults,
+  changing_tree, crowded_ring, other_days_links, passing_contacts, ragged_cave,
+  ragged_cave_with_alarm, random_cave, random_faults,
 }
 import ./custody { Custody }
 import ./depths { Trip }
@@ -879,6 +879,64 @@ test "when the cave changes under its mail, that only jams at a node with every 
   var rng = random.new(seed)
   simulation = run_later(changing_chain(edit rng), 0, until: 4 * 60 * 60)
   expect simulation.is_all_delivered() or simulation.has_cornered_message()
+}
+
+// src/jams.stet proves that mail can't jam unless some of it has to turn back up.
+fn run_without_turns(text: Str, until: Seconds) -> Simulation {
+  var simulation = Simulation.new(plan.parse(text), seed: 1)
+  for now in 0..3600 by 60 {
+    simulation.run_quietly(until: now)
+    for store in simulation.network.stores {
+      for _, custody in store.held {
+        route = simulation.routes.best(forwarding.trip_of(store.owner, custody), now) else continue
+        expect route.turnarounds == 0
+      }
+    }
+  }
+
+  simulation.run_quietly(until)
+  simulation
+}
+
+test "in a cave with no loop, all mail arrives, however its links open and pause" (
+  seed: u32,
+  has_faults: Bool,
+  has_loop_elsewhere: Bool,
+) {
+  set_time_limit(120s)
+  var rng = random.new(seed), text = changing_tree(closing: 0.0, edit rng)
+  if has_loop_elsewhere {
+    text.add("relay a slots 2\nrelay b slots 2\nrelay c slots 2\n")
+    for link in ["a b", "b c", "c a"] { text.add("contact {link} at 0s for 1d\n") }
+  }
+
+  if has_faults { text.add(random_faults(edit rng)) }
+  expect run_without_turns(text, until: 24 * hour).is_all_delivered()
+}
+
+test "in a cave with no loop whose links close, mail only waits behind some that can never arrive" (
+  seed: u32,
+) {
+  set_time_limit(120s)
+  var rng = random.new(seed)
+  simulation = run_without_turns(changing_tree(closing: 0.2, edit rng), until: 4 * hour)
+
+  // Each message's holder, and the node that it's waiting for if it has a route.
+  waits = simulation.network.stores.flat_map(store => store.held.map((_, custody) => {
+    trip = forwarding.trip_of(store.owner, custody)
+    (store.owner, simulation.routes.best(trip, simulation.now)?.first_hop)
+  }))
+
+  var blocked = Set<NodeId>()
+  for _ in waits {
+    for (holder, next) in waits {
+      if next.map(peer => blocked.has(peer)) else true { blocked.add(holder) }
+    }
+  }
+
+  for (_, next) in waits {
+    if next is some(peer) { expect blocked.has(peer) }
+  }
 }
 
 test "whichever nodes stay down, all mail that has a way round with room on it arrives" (
