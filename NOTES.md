@@ -36,6 +36,8 @@
 14. **Once resized, a store takes and declines mail just like one declared with that size.**
 15. **A node never gives a reserved slot, or its last usable ordinary one, to a message of its own
     that has already missed every route.**
+16. **In a cave with no loop, full relays never jam each other,** however many surfaces it has, and
+    whenever its links open or close. Mail may still wait behind some that can never arrive.
 
 ## Other rules that a user would notice
 
@@ -60,6 +62,8 @@
 - A link sets no depth before it opens or after it has closed, if other links then come round
   together, for more than two rounds of the slowest, and join the node to those above it or to a
   surface. The same goes for a pause of over two rounds, unless it's only a rest, such as a night.
+- Where there's no loop, every link sets depth all the time, so the order never changes. A loop counts
+  even if its links are never open together. Parts of a plan that no link ever joins are separate caves.
 - A pause is a rest if the link has two others that are at least half as long, or if it's under a
   minute. In a link with only one or two pauses, it's a rest if it's between meetings of under an
   hour. A link is still coming round while it rests.

@@ -98,7 +98,11 @@ fn Cover.along(self, link: Link, now: Seconds) -> Cover? {
 
 // Whether this link is in a lull, while others that are coming round join the node to a placed one
 // or to a surface. A part of the cave that's cut off from both keeps its place in the order.
+//
+// So does every node where there's no loop. A new order couldn't open a better route there, and
+// would only make the mail that's on its way turn back up, and perhaps jam.
 fn Frontier.is_idle(self, node: NodeId, link_up: Link) -> Bool {
+  if @timetable.is_in_tree(node) { return false }
   lull = link_up.lull(@now) else return false
   var seen = Set.of([node]), unvisited: List<(NodeId, Cover)> = [(node, Cover.of(lull))]
   while unvisited.pop() is some((here, cover)) {

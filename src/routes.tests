@@ -130,9 +130,16 @@ test "a party's brief meetings cover for a closed link, however unevenly they're
 }
 
 test "a part of the cave that's cut off keeps its order, unless it has a surface of its own" {
-  (kind, top_down) = each((Kind.relay, [0, 2, 1]), (Kind.surface, [0, 1, 2]))
+  (kind, top_down) = each((Kind.relay, [0, 2, 1, 3]), (Kind.surface, [0, 1, 2, 3]))
+  ring = [regular(2, 1, 1000), regular(1, 3, 1000), regular(3, 2, 1000)]
+  routes = routes_of([:surface, kind, :relay, :relay], ring[..] + [regular(0, 2, 600)])
+  expect routes.order(0).top_down == [0, 2, 1, 3] and routes.order(7000).top_down == top_down[..]
+}
+
+test "a cave with no loop keeps its order, even where a part that's cut off has a surface" {
+  kind = each(Kind.relay, Kind.surface)
   routes = routes_of([:surface, kind, :relay], [regular(0, 2, 600), regular(2, 1, 1000)])
-  expect routes.order(0).top_down == [0, 2, 1] and routes.order(7000).top_down == top_down[..]
+  expect routes.first_order.top_down == [0, 2, 1] and routes.changes.is_empty()
 }
 
 test "a message follows a moving party to where it will be next" {

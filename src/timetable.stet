@@ -170,7 +170,7 @@ pub fn Link.next_window(self, now: Seconds) -> Window? {
 // The first second, from `now` on, in which the link is open.
 pub fn Link.next_open(self, now: Seconds) -> Seconds? { max(now, (try @next_window(now)).start) }
 
-pub type Timetable { links: List<List<Link>> }
+pub type Timetable { links: List<List<Link>>, in_trees: Set<NodeId> }
 
 pub fn Timetable.new(node_count: Size, contacts: [Contact]) -> Timetable {
   var links = List.filled(node_count, Map<NodeId, Link>())
@@ -184,8 +184,32 @@ pub fn Timetable.new(node_count: Size, contacts: [Contact]) -> Timetable {
     for _, edit link in by_peer { link.join_rests() }
   }
 
-  Timetable { links: links.map(by_peer => by_peer.values()) }
+  lists = links.map(by_peer => by_peer.values())
+  Timetable { in_trees: nodes_in_trees(lists), links: lists }
 }
+
+// A part of the cave has no loop if it has fewer links than nodes. Each link is listed at both
+// ends.
+fn nodes_in_trees(links: [List<Link>]) -> Set<NodeId> {
+  var seen = Set<NodeId>(), in_trees = Set<NodeId>()
+  for first in 0..links.size {
+    if not seen.add(first) { continue }
+    var joined = List<NodeId>(), unvisited: List<NodeId> = [first]
+    while unvisited.pop() is some(node) {
+      joined.push(node)
+      for link in links[node] {
+        if seen.add(link.peer) { unvisited.push(link.peer) }
+      }
+    }
+
+    if joined.sum(node => links[node].size) / 2 < joined.size { in_trees.extend(joined) }
+  }
+
+  in_trees
+}
+
+// Whether the links that ever join this node to others, directly or not, form no loop.
+pub fn Timetable.is_in_tree(self, node: NodeId) -> Bool { @in_trees.has(node) }
 
 pub fn Timetable.links_of(self, node: NodeId) -> [Link] { @links[node] }
 
