@@ -1079,3 +1079,73 @@ test "a chain with two surfaces doesn't jam when one of its links first opens at
       == run_command("--until 12h10s", input: input.replace("surface east", "relay east")).stdout
   })
 }
+
+test "mail doesn't avoid a relay that has been heard from since its outage" with scenarios {
+  input = """
+    surface top slots 4
+    relay sump slots 4
+    relay west slots 4
+    party deep slots 4
+    contact deep west at 10m for 10s every 1h until 90d
+    contact deep sump at 30m for 10s every 1h until 90d
+    contact sump top at 40m for 10s every 1h until 90d
+    contact west top at 0s for 10s every 7d until 90d
+    crash sump at 0s for 4d
+    message deep top at 1h: At camp
+    message top deep at 4d2h: Menu
+    message deep top at 5d urgent: Water rising
+    """
+  expect_report("--until 8d", input, """
+    By 8d, 3 of 3 messages arrived.
+
+    Arrived
+    #  From  To    Written  Arrived  Text
+    1  deep  top   1h       7d       At camp
+    2  top   deep  4d2h     4d3h30m  Menu
+    3  deep  top   5d       5d40m    [urgent] Water rising
+
+    Stores
+    Node  Used  Holds
+    top   0/4   nothing
+    sump  0/4   nothing
+    west  0/4   nothing
+    deep  0/4   nothing
+
+    852 transmissions: 0 lost, 0 out of contact, 0 delayed, 0 repeated. 1 crash.
+
+    """)
+}
+
+test "mail doesn't avoid a relay for an outage that ended weeks ago" with scenarios {
+  input = """
+    surface top slots 4
+    relay sump slots 4
+    relay west slots 4
+    party deep slots 4
+    contact deep west at 10m for 10s every 1h until 90d
+    contact deep sump at 30m for 10s every 1h until 90d
+    contact sump top at 40m for 10s every 1h until 90d
+    contact west top at 0s for 10s every 7d until 90d
+    crash sump at 0s for 4d
+    message deep top at 1h: At camp
+    message deep top at 32d urgent: Water rising
+    """
+  expect_report("--until 36d", input, """
+    By 36d, 2 of 2 messages arrived.
+
+    Arrived
+    #  From  To   Written  Arrived  Text
+    1  deep  top  1h       7d       At camp
+    2  deep  top  32d      32d40m   [urgent] Water rising
+
+    Stores
+    Node  Used  Holds
+    top   0/4   nothing
+    sump  0/4   nothing
+    west  0/4   nothing
+    deep  0/4   nothing
+
+    848 transmissions: 0 lost, 0 out of contact, 0 delayed, 0 repeated. 1 crash.
+
+    """)
+}
