@@ -291,7 +291,7 @@ pub fn ragged_cave_with_alarm(edit rng: Rng) -> Plan {
   cave
 }
 
-fn two_of(size: Int, edit rng: Rng) -> (Int, Int) {
+pub fn two_of(size: Int, edit rng: Rng) -> (Int, Int) {
   first = rng.below(size)
   (first, (first + rng.between(1, size - 1)) % size)
 }

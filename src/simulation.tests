@@ -1,7 +1,7 @@
 import ./caves {
   add_reserves, add_resizes, alarmed_cave, cave_with_dead_nodes, chain_and_shortcut, changing_chain,
   changing_tree, crowded_ring, other_days_links, passing_contacts, ragged_cave,
-  ragged_cave_with_alarm, random_cave, random_faults,
+  ragged_cave_with_alarm, random_cave, random_faults, two_of,
 }
 import ./custody { Custody }
 import ./depths { Trip }
@@ -496,6 +496,60 @@ test "a relay that comes back after mail has turned back from it carries later m
   text = "crash sump at 0s for 1d\nmessage top deep at 3d: later"
   expect run_text(two_branches + text).arrivals()
     == [(1, 13 * hour + 30 * minute), (2, 72 * hour + 30 * minute)]
+}
+
+// Adds a message between any two of a cave's nodes. Returns when it would arrive in that cave if
+// there had been no other mail, and no outage.
+fn add_late_message(edit cave: Plan, written: Seconds, edit rng: Rng) -> Seconds {
+  (sender, recipient) = two_of(cave.nodes.size, edit rng)
+  late = Message { id: 1, sender, recipient, written, is_urgent: rng.chance(0.5) }
+  var alone = Simulation.new(Plan { ..cave, messages: [late], outages: [] }, seed: 1)
+  alone.run_quietly()
+  cave.messages.push(Message { ..late, id: cave.messages.size + 1 })
+  alone.arrivals()[0].1
+}
+
+test "once earlier outages and crowds are long over, mail arrives as if there had been none" (
+  seed: u32,
+) {
+  set_time_limit(120s)
+  var rng = random.new(seed), text = crowded_ring(edit rng)
+  for _ in 0..rng.below(3) {
+    text.add("crash n{rng.below(5)} at {rng.below(300)}s for {rng.between(1, 1000)}s\n")
+  }
+
+  var cave = plan.parse(text)
+  for edit message in cave.messages { message.is_urgent = rng.chance(0.5) }
+  add_reserves(edit cave, edit rng)
+  arrivals = List.filled_by(9, day => add_late_message(edit cave, (day + 2) * 24 * hour, edit rng))
+  var simulation = Simulation.new(cave, seed)
+  simulation.run_quietly()
+  expect simulation.arrivals().last_items(9).map(((_, time)) => time) == arrivals
+}
+
+// No store fills, and no mail is addressed to the relay, which writes to every node as it restarts.
+test "once a relay has been heard from, mail arrives as if it had never been down" (seed: u32) {
+  set_time_limit(120s)
+  var rng = random.new(seed), text = crowded_ring(edit rng).replace("slots 2", "slots 60")
+  text.add("crash n0 at 0s for 1h\n")
+  for node in 1..plan.parse(text).nodes.size { text.add("message n0 n{node} at 1h: I'm back\n") }
+  var cave = plan.parse(text)
+  cave.messages.retain(message => cave.nodes[message.recipient].name != "n0")
+  for at, edit message in cave.messages { message.id = at + 1 }
+  arrival = add_late_message(edit cave, 90 * minute, edit rng)
+
+  var simulation = Simulation.new(cave, seed), unanswered = Set<(NodeId, NodeId)>()
+  simulation.run(90 * minute - 1, event => match event.action {
+    :offered(_, peer, _) => unanswered.add((event.node, peer))
+    :heard(_, peer, _) | :considered(_, peer, _) => unanswered.swap_remove((event.node, peer))
+    else => {}
+  })
+
+  is_quiet = unanswered.is_empty() and simulation.network.stores.all(it => it.held.is_empty())
+  simulation.run_quietly()
+  if is_quiet {
+    expect simulation.arrivals().last() == (cave.messages.size, arrival)
+  }
 }
 
 test "a node grows more patient when a silent peer speaks again, and stays so after a crash" {
