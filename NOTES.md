@@ -6,6 +6,13 @@
   Dropping mail would break rule 1, and giving up the slot that's kept for the other direction would
   let two relays jam, against rule 6. So for now it gives up what it can at once, and the rest as its
   mail leaves. If that mail never leaves, the store never gets down to the size that was asked for.
+- **Should a message that has already set out round a relay give up its guess at a node that has since
+  heard from that relay?** The ticket says that a past silence then "sends no mail another way", but
+  its rule is about later mail. For now the message keeps its guess, as README.md says and proves.
+- **Should a stall be forgotten for a message that it has already kept waiting?** The ticket says "any
+  stall". But two dead relays that take turns to be the best way would then strand that message,
+  against rule 8. So for now a forgotten stall is taken up again if that message is offered to the peer
+  again, and still isn't accepted.
 
 ## Rules that must always hold
 
@@ -38,6 +45,7 @@
     that has already missed every route.**
 16. **In a cave with no loop, full relays never jam each other,** however many surfaces it has, and
     whenever its links open or close. Mail may still wait behind some that can never arrive.
+17. **A stall that's over sends no later mail the slow way round.**
 
 ## Other rules that a user would notice
 
@@ -84,8 +92,11 @@
 - A detour only avoids a stalled peer as its first hop, and never adds a turn back up. That's all that
   a full peer or a silent recipient gets. For a silent relay, a way round (see README.md) comes first.
 - A silence runs from the first unanswered offer to the latest, and anything heard from the peer ends
-  it. If the guess runs out while the node has nothing to offer, it tries the relay again before it
-  turns more mail back.
+  it. Its time is then left out of the stall, so only the peer's refusals count. A message's memory of
+  a silence doesn't count at a node that has heard from the peer since that began.
+- A stall is forgotten once its guess has run out, and a second of contact with the peer has gone by
+  with no offer. A second is enough, since a contact may never end. At a peer with a reserve, the stall
+  of urgent mail is forgotten by itself. A silence that's forgotten makes the node no more patient.
 - Of the ways round that beat the wait, a message takes one with the fewest turns. It keeps to that
   after the guess has run out, for as long as it still beats the wait.
 - While a guess is in force, a message that has gone down only climbs again if that's needed for its

@@ -3,56 +3,142 @@
 // A node guesses that a stall will go on for as long again as it has lasted, so one missed contact
 // doesn't send a message the long way round. Its own guess only ever adds a route. It keeps trying
 // them all, and uses whichever accepts first.
+//
+// A stall can keep mail from being offered, so it mustn't take an acceptance to end one. A silence
+// ends when the peer is heard from, and any stall is over once it has been left untried for long.
 import ./bypass { Bypass, Guess }
 import ./custody { Heading }
 import ./depths { Trip }
-import ./message { NodeId, Seconds }
+import ./message { MessageId, NodeId, Seconds }
 import ./routes { Limits, Route, Routes }
 
+// One offer to a peer, and the next second in which there could be another.
+pub data Attempt { id: MessageId, is_urgent: Bool, time: Seconds, next_chance: Seconds }
+
 // A run of offers to one peer.
-data Stall { first: Seconds, latest: Seconds, count: Int = 0 }
+data Run { first: Seconds, latest: Seconds, next_chance: Seconds, count: Int = 0 }
 
-fn Stall.length(self) -> Seconds { @latest - @first }
+fn Run.new(first: Seconds) -> Run { Run { first, latest: first, next_chance: first } }
+fn Run.length(self) -> Seconds { @latest - @first }
 
-fn Stall.add(edit self, now: Seconds) {
-  @latest = now
+fn Run.add(edit self, attempt: Attempt) {
+  @latest = attempt.time
+  @next_chance = attempt.next_chance
   @count += 1
+}
+
+// Whether its guess has run out, and a chance to make another offer has gone by.
+fn Run.is_over(self, now: Seconds) -> Bool { now > max(@latest + @length(), @next_chance) }
+
+// The offers that a peer hasn't accepted, less any silences that have ended.
+data Stall {
+  offers: Run,
+  refused: Run? = none,  // those as far as the latest that it refused
+}
+
+fn Stall.new(first: Seconds) -> Stall { Stall { offers: Run.new(first) } }
+
+fn Stall.is_in(self, silence: Run?) -> Bool { silence is some(run) and @offers.latest >= run.first }
+
+// A stall that was nothing but a silence begins again, if that has ended.
+fn Stall.add(edit self, attempt: Attempt, silence: Run?) {
+  if @refused is none and not @is_in(silence) { @offers = Run.new(attempt.time) }
+  @offers.add(attempt)
+}
+
+fn Stall.leave_out(edit self, silence: Run) {
+  if @is_in(silence) {
+    @offers.first += @offers.latest - max(@offers.first, silence.first)
+  }
+}
+
+// How long it has lasted, or none if it's over. Unless the peer is silent, only refusals count.
+fn Stall.length(self, silence: Run?, now: Seconds) -> Seconds? {
+  if @is_in(silence) { return @offers.length() }
+  refused = try @refused
+  if refused.is_over(now) and now > @offers.next_chance { none } else { refused.length() }
 }
 
 pub type Stalls {
   unaccepted: Map<NodeId, Stall> = Map(),
-  unanswered: Map<NodeId, Stall> = Map(),
+  unanswered: Map<NodeId, Run> = Map(),
   urgent: Map<NodeId, Stall> = Map(),  // the urgent offers among the unaccepted
-  reserving: Set<NodeId> = Set(),      // the peers that are refusing mail, and have a reserve
+  reserving: Set<NodeId> = Set(),  // the peers that are refusing mail, and have a reserve
+  tried: Map<NodeId, Set<MessageId>> = Map(),  // what each was offered since it last accepted any
+  heard: Map<NodeId, Seconds> = Map(),  // when each was last heard from
 }
 
 pub fn Stalls.new() -> Stalls { Stalls {} }
 
 pub spec fn Stalls.is_empty(self) -> Bool {
-  @unaccepted.is_empty() and @unanswered.is_empty() and @urgent.is_empty() and @reserving.is_empty()
+  @unaccepted.is_empty()
+    and @unanswered.is_empty()
+    and @urgent.is_empty()
+    and @reserving.is_empty()
+    and @tried.is_empty()
+    and @heard.is_empty()
 }
 
 pub spec fn Stalls.has_silence(self) -> Bool { not @unanswered.is_empty() }
 
-// If no answer comes, the silence counts from `since`, unless it had already begun.
-pub fn Stalls.note_offered(
-  edit self,
-  peer: NodeId,
-  since: Seconds,
-  now: Seconds,
-  is_urgent: Bool = false,
-) {
-  @unaccepted.get_or_insert(peer, Stall { first: now, latest: now }).add(now)
-  @unanswered.get_or_insert(peer, Stall { first: since, latest: now }).add(now)
-  if is_urgent {
-    @urgent.get_or_insert(peer, Stall { first: now, latest: now }).add(now)
+// The peer's silence, unless that's over.
+fn Stalls.silence(self, peer: NodeId, now: Seconds) -> Run? {
+  run = try @unanswered.get(peer)
+  if run.is_over(now) { none } else { run }
+}
+
+// `carried` is any guess at this peer that the message carries. A new silence counts from the
+// beginning of that one, so that guesses keep growing even if nodes keep crashing.
+//
+// A stall that's over is dropped for new mail, but goes on for a message that it has already kept
+// waiting. Otherwise two dead relays could take turns as the best way, and neither be gone round.
+pub fn Stalls.note_offered(edit self, peer: NodeId, attempt: Attempt, carried: Guess?) {
+  now = attempt.time
+  if @tried.get_or_insert(peer, Set()).add(attempt.id) { @drop_what_is_over(peer, now) }
+
+  silence: Run? = @unanswered.get(peer)
+  @unaccepted.get_or_insert(peer, Stall.new(now)).add(attempt, silence)
+  if attempt.is_urgent {
+    @urgent.get_or_insert(peer, Stall.new(now)).add(attempt, silence)
+  }
+
+  var since = carried?.since else now
+  if @heard.get(peer) is some(time) and time >= since { since = now }
+  @unanswered.get_or_insert(peer, Run.new(since)).add(attempt)
+}
+
+fn Stalls.drop_what_is_over(edit self, peer: NodeId, now: Seconds) {
+  silence = @silence(peer, now)
+  if silence is none { @end_silence(peer) }
+  if @unaccepted.get(peer)?.length(silence, now) is none { @unaccepted.swap_remove(peer) }
+  if @urgent.get(peer)?.length(silence, now) is none { @urgent.swap_remove(peer) }
+}
+
+fn Stalls.end_silence(edit self, peer: NodeId) {
+  silence = @unanswered.swap_remove(peer) else return
+  if edit @unaccepted.get(peer) is some(stall) { stall.leave_out(silence) }
+  if edit @urgent.get(peer) is some(stall) { stall.leave_out(silence) }
+}
+
+pub fn Stalls.unanswered_count(self, peer: NodeId, now: Seconds) -> Int {
+  @silence(peer, now)?.count else 0
+}
+
+pub fn Stalls.note_heard(edit self, peer: NodeId, now: Seconds) {
+  @heard[peer] = now
+  @end_silence(peer)
+}
+
+// A refusal is taken to answer the latest offer, however late it comes.
+pub fn Stalls.note_refused(edit self, peer: NodeId, has_reserve: Bool) {
+  if has_reserve { @reserving.add(peer) }
+  edit stall = @unaccepted.get(peer) else return
+  stall.refused = stall.offers
+  if edit @urgent.get(peer) is some(urgent) and urgent.offers.latest == stall.offers.latest {
+    urgent.refused = urgent.offers
   }
 }
 
-pub fn Stalls.unanswered_count(self, peer: NodeId) -> Int { @unanswered.get(peer)?.count else 0 }
-
-pub fn Stalls.note_heard(edit self, peer: NodeId) { @unanswered.swap_remove(peer) }
-pub fn Stalls.note_reserving(edit self, peer: NodeId) { @reserving.add(peer) }
 pub fn Stalls.is_reserving(self, peer: NodeId) -> Bool { @reserving.has(peer) }
 
 // Whether urgent mail may have other ways to go than routine mail has.
@@ -62,14 +148,16 @@ pub fn Stalls.note_accepted(edit self, peer: NodeId) {
   @unaccepted.swap_remove(peer)
   @urgent.swap_remove(peer)
   @reserving.swap_remove(peer)
+  @tried.swap_remove(peer)
 }
 
 // How long this peer has kept mail waiting. If it has a reserve, its refusals of routine mail say
 // nothing of its room for urgent mail. Its silence counts for both.
-fn Stalls.wait(self, peer: NodeId, is_urgent: Bool) -> Seconds? {
+fn Stalls.wait(self, peer: NodeId, is_urgent: Bool, now: Seconds) -> Seconds? {
   stall = try @unaccepted.get(peer)
-  if not is_urgent or not @reserving.has(peer) { return stall.length() }
-  [@urgent.get(peer)?.length(), @unanswered.get(peer)?.length()].filter_map(length => length).max()
+  silence = @silence(peer, now)
+  if not is_urgent or not @reserving.has(peer) { return stall.length(silence, now) }
+  [@urgent.get(peer)?.length(silence, now), silence?.length()].filter_map(length => length).max()
 }
 
 // All that a message's routes depend on, so that those with the same course can share a search.
@@ -147,13 +235,13 @@ pub fn Stalls.usable_ways(
   var usable: List<Way> = [Way { route: best }]
   var peer = best.first_hop
   var silent = Map<NodeId, Guess>()
-  while @wait(peer, course.is_urgent) is some(wait) {
+  while @wait(peer, course.is_urgent, now) is some(wait) {
     invariant limits.avoided == course.closed
     invariant if not @has_silence() { silent.is_empty() }
     invariant every way in usable { @may_take(routes, course, way, now) }
 
     limits.not_before[peer] = now + wait
-    if @guess(routes, trip, peer, patience, now) is some(guess) { silent[peer] = guess }
+    if @guess(trip, peer, patience, now) is some(guess) { silent[peer] = guess }
 
     way = way_round(routes, trip, limits, silent, now)
       else detour(routes, trip, limits, best, now)
@@ -170,20 +258,10 @@ pub fn Stalls.usable_ways(
 // larger number would make jams on a lossy radio rarer, and mail slower to get round a dead relay.
 const firmness = 8
 
-// The guess at a silent relay. There's no way round a recipient, so that has none. Nor has a relay
-// that has gone untried for longer than it was silent, or it might never be tried again.
-fn Stalls.guess(
-  self,
-  routes: Routes,
-  trip: Trip,
-  peer: NodeId,
-  patience: Int,
-  now: Seconds,
-) -> Guess? {
-  silence = try @unanswered.get(peer)
+// The guess at a silent relay. There's no way round a recipient, so that has none.
+fn Stalls.guess(self, trip: Trip, peer: NodeId, patience: Int, now: Seconds) -> Guess? {
+  silence = try @silence(peer, now)
   if silence.count <= patience or peer == trip.recipient { return none }
-  next_chance = routes.timetable.next_open(trip.holder, peer, silence.latest + 1) else now
-  if now > max(next_chance, silence.latest + silence.length()) { return none }
   Guess {
     since: silence.first,
     until: now + silence.length(),
@@ -228,7 +306,9 @@ fn Stalls.way_on(
   claim if result is some(way) { @may_take(routes, course, way, now) }
 
   has_reopened = course.dead_ends.size > course.closed.size
-  if not has_reopened or course.dead_ends.has(peer) or @unanswered.has(peer) { return none }
+  if not has_reopened or course.dead_ends.has(peer) or @silence(peer, now) is not none {
+    return none
+  }
 
   deadline = routes.best(course.trip, now, limits)?.arrival
   route = try routes.best(course.trip, now, Limits { avoided: course.dead_ends, deadline })

@@ -5,7 +5,7 @@
 import ./bypass { Bypass }
 import ./custody { Answer, Custody, Heading, Offer, Store }
 import ./depths { Order, Trip }
-import ./detours { Course, Stalls, Way }
+import ./detours { Attempt, Course, Stalls, Way }
 import ./message { Message, MessageId, NodeId, Seconds }
 import ./routes { Routes }
 import ./swaps { Pledge }
@@ -45,17 +45,23 @@ pub spec fn Forwarder.is_blank(self) -> Bool {
 
 // Whether a peer that has just spoken had counted as silent. The node then grows more patient, or a
 // lossy radio would keep turning mail back, and its spare copies would fill the stores.
-pub fn Forwarder.was_silent(self, store: Store, peer: NodeId) -> Bool {
-  missed = @stalls.unanswered_count(peer) - 1  // It may be answering the latest offer.
+pub fn Forwarder.was_silent(self, store: Store, peer: NodeId, now: Seconds) -> Bool {
+  missed = @stalls.unanswered_count(peer, now) - 1  // It may be answering the latest offer.
   missed > store.patience
 }
 
-pub fn Forwarder.hear(edit self, peer: NodeId, answer: Answer, has_reserve: Bool = false) {
-  @stalls.note_heard(peer)
+pub fn Forwarder.hear(
+  edit self,
+  peer: NodeId,
+  answer: Answer,
+  now: Seconds,
+  has_reserve: Bool = false,
+) {
+  @stalls.note_heard(peer, now)
   match answer {
     :no_room(id) => {
       @just_declined[peer] = id
-      if has_reserve { @stalls.note_reserving(peer) }
+      @stalls.note_refused(peer, has_reserve)
     }
     :saved(_, _) | :delivered(_) => {
       @just_declined.swap_remove(peer)
@@ -64,16 +70,17 @@ pub fn Forwarder.hear(edit self, peer: NodeId, answer: Answer, has_reserve: Bool
   }
 }
 
-pub fn Forwarder.note_heard(edit self, peer: NodeId) { @stalls.note_heard(peer) }
+pub fn Forwarder.note_heard(edit self, peer: NodeId, now: Seconds) { @stalls.note_heard(peer, now) }
 
 // Notes how this node answered a peer's offer.
 pub fn Forwarder.note_offer(
   edit self,
   peer: NodeId,
   answer: Answer,
+  now: Seconds,
   take request: Request = Request {},
 ) {
-  @stalls.note_heard(peer)
+  @stalls.note_heard(peer, now)
   if answer is :no_room(_) { @refused[peer] = request } else { @refused.swap_remove(peer) }
 }
 
@@ -195,9 +202,10 @@ pub fn Forwarder.choose(edit self, store: Store, routes: Routes, now: Seconds) -
   prove every choice in choices { @may_offer(store, routes, choice, now) }
 
   for choice in choices {
-    // A message remembers a silence, so that guesses keep growing even if nodes keep crashing.
-    since = choice.bypass.dead_ends.get(choice.peer)?.since else now
-    @stalls.note_offered(choice.peer, since, now, store.held[choice.id].message.is_urgent)
+    is_urgent = store.held[choice.id].message.is_urgent
+    next_chance = routes.timetable.next_open(store.owner, choice.peer, now + 1) else now
+    attempt = Attempt { id: choice.id, is_urgent, time: now, next_chance }
+    @stalls.note_offered(choice.peer, attempt, choice.bypass.dead_ends.get(choice.peer))
     if store.has_swappable(choice.id) { @swappable[choice.peer] = choice.id }
   }
 

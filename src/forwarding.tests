@@ -58,12 +58,12 @@ test "a peer that has declined is sent one of its own messages, and then asked a
   store =
     party_holding([letter(1, 0, is_urgent: true), Message { ..letter(2, 0), recipient: relay }])
   var forwarder = Forwarder.new()
-  forwarder.hear(relay, :no_room(1))
+  forwarder.hear(relay, :no_room(1), 0)
   expect forwarder.choose(store, chain(), 1).choices
     == [Choice { peer: relay, id: 2, heading: :up }]
   expect forwarder.choose(store, chain(), 60).choices
     == [Choice { peer: relay, id: 2, heading: :up }]
-  forwarder.hear(relay, :delivered(2))
+  forwarder.hear(relay, :delivered(2), 60)
   expect forwarder.choose(store, chain(), 61).choices
     == [Choice { peer: relay, id: 1, heading: :up }]
 }
@@ -79,10 +79,13 @@ test "a peer that accepts is no longer gone round, and one that declines still i
   routes = Routes.new([:surface, :relay, :relay, :party], Timetable.new(4, contacts))
   var store = Store.new(deep, 2), forwarder = Forwarder.new()
   expect store.post(Message { id: 1, sender: deep, recipient: top }, :up)
-  for now in 0..100 { _ = forwarder.choose(store, routes, now) }
+  for now in 0..100 {
+    _ = forwarder.choose(store, routes, now)
+    forwarder.hear(quick, :no_room(1), now)
+  }
 
   answer = each(Answer.saved(2, 1), Answer.delivered(2), Answer.no_room(1))
-  forwarder.hear(quick, answer)
+  forwarder.hear(quick, answer, 99)
   expect forwarder.choose(store, routes, 100).choices.map(choice => choice.peer)
     == if answer is :no_room(_) { [quick, slow][..] } else { [quick][..] }
 }
@@ -99,10 +102,10 @@ test "mail on a way round takes turns with other mail, but only while two nodes 
   store = party_with_turned_message()
   var forwarder = Forwarder.new()
   (answer, ids) = each((Answer.no_room(3), [1, 2, 1, 2]), (Answer.saved(3, 1), [1, 1, 1, 1]))
-  forwarder.note_offer(relay, answer)
+  forwarder.note_offer(relay, answer, 0)
   for now, id in ids {
     expect forwarder.choose(store, chain(), now).choices.map(choice => choice.id) == [id]
-    forwarder.hear(relay, :no_room(id))
+    forwarder.hear(relay, :no_room(id), now)
   }
 }
 
@@ -125,7 +128,7 @@ test "a refused message doesn't hide one that asks the same peer for its other s
   for now, (id, heading) in [(1, Heading.up), (2, Heading.down), (1, Heading.up)] {
     expect forwarder.choose(store, routes, now).choices
       == [Choice { peer: party, id, heading, bypass: Bypass { ..bypass, is_descending: true } }]
-    forwarder.hear(party, :no_room(id))
+    forwarder.hear(party, :no_room(id), now)
   }
 }
 
@@ -133,7 +136,7 @@ test "a slot is only lent to a peer that has declined" {
   var forwarder = Forwarder.new()
   _ = forwarder.choose(party_with_turned_message(), chain(), 0)
   expect forwarder.in_return(relay) is none
-  forwarder.hear(relay, :no_room(1))
+  forwarder.hear(relay, :no_room(1), 0)
   expect forwarder.in_return(relay) == 1
 }
 
@@ -146,9 +149,9 @@ test "a node only borrows while it and its peer refuse each other, and either ha
   var store = Store.new(relay, 2), forwarder = Forwarder.new()
   _ = store.consider(Offer { message: letter(1, 0), hop: 0, heading: :up, bypass: own }, 0)
   expect forwarder.choose(store, routes, now - 1).pledge is none
-  forwarder.note_offer(party, :no_room(3), Request { bypass: peers })
+  forwarder.note_offer(party, :no_room(3), now - 1, Request { bypass: peers })
   expect forwarder.choose(store, routes, now - 1).pledge is none
-  forwarder.hear(party, :no_room(1))
+  forwarder.hear(party, :no_room(1), now - 1)
   expect (forwarder.choose(store, routes, now).pledge is not none) == (is_firm and now == 49)
 }
 
@@ -161,8 +164,8 @@ test "a node borrows for its own guess, once another peer has missed nine offers
   expect store.post(Message { id: 1, sender: deep, recipient: top }, :up)
   for now in 0..12 {
     expect (forwarder.choose(store, routes, now).pledge?.lender == west) == (now >= 9)
-    forwarder.hear(west, :no_room(1))
-    forwarder.note_offer(west, :no_room(2))
+    forwarder.hear(west, :no_room(1), now)
+    forwarder.note_offer(west, :no_room(2), now)
   }
 }
 
@@ -178,8 +181,8 @@ test "of two nodes that refuse each other, only one pledges, and to one with a s
   var store = Store.new(node, 2), forwarder = Forwarder.new()
   expect store.post(letter(1, 0), :up)
   if is_full { expect store.post(letter(2, 1), :down) }
-  forwarder.note_offer(peer, :no_room(3), firm_request(can_lend))
-  forwarder.hear(peer, :no_room(2))
+  forwarder.note_offer(peer, :no_room(3), 0, firm_request(can_lend))
+  forwarder.hear(peer, :no_room(2), 0)
   expect forwarder.choose(store, routes, 1).pledge
     == if can_lend and (is_full or node < peer) {
       some(Pledge { borrower: node, lender: peer, id: 1, made: 1, until: 9 })
@@ -196,8 +199,8 @@ test "no pledge is made in a link's last second, as the loan couldn't be repaid"
   routes = Routes.new([:surface, :relay, :party], Timetable.new(3, contacts))
   var store = Store.new(relay, 2), forwarder = Forwarder.new()
   expect store.post(letter(1, 0), :up)
-  forwarder.note_offer(party, :no_room(3), firm_request())
-  forwarder.hear(party, :no_room(1))
+  forwarder.note_offer(party, :no_room(3), 0, firm_request())
+  forwarder.hear(party, :no_room(1), 0)
   expect forwarder.choose(store, routes, 7).pledge is not none
   expect forwarder.choose(store, routes, 8).pledge is none
 }

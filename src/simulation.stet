@@ -473,7 +473,7 @@ fn Simulation.receive(edit self, ticket: Ticket) {
   proved require not @is_down(@network.air[ticket].to)
 
   (peer, node) = (@network.air[ticket].from, @network.air[ticket].to)
-  if @stations[node].forwarder.was_silent(@network.stores[node], peer) {
+  if @stations[node].forwarder.was_silent(@network.stores[node], peer, @now) {
     @network.double_patience(node)
   }
 
@@ -482,19 +482,19 @@ fn Simulation.receive(edit self, ticket: Ticket) {
   match @update_store(ticket) {
     :answered(answer, reply) => {
       if @receipts.size > receipt_count { @post_unsaved(node) }
-      @stations[node].forwarder.note_offer(peer, answer, request)
+      @stations[node].forwarder.note_offer(peer, answer, @now, request)
       @record(node, :answered(answer, peer, @transmit(reply)))
     }
     :heard(answer, _) => {
-      @stations[node].forwarder.hear(peer, answer, has_reserve: @plan.nodes[peer].reserve > 0)
+      @stations[node].forwarder.hear(peer, answer, @now, has_reserve: @plan.nodes[peer].reserve > 0)
       @post_unsaved(node)
     }
     :replied(reply) => {
-      @stations[node].forwarder.note_heard(peer)
+      @stations[node].forwarder.note_heard(peer, @now)
       @record(node, :replied(peer, @transmit(reply)))
     }
     :heard_reply(_) => {
-      @stations[node].forwarder.note_heard(peer)
+      @stations[node].forwarder.note_heard(peer, @now)
       @post_unsaved(node)
     }
   }

@@ -591,6 +591,29 @@ test "a message doesn't go to and fro between two dead ends, though their nodes 
   expect run_text(text).arrivals() == [(1, 72 * hour + 30 * minute)]
 }
 
+// Each dead relay's second contact of the day goes by while the other looks like the better way.
+test "a message goes round two dead relays that take turns to be its best way" {
+  simulation = run_text("""
+    surface top slots 2
+    relay east slots 2
+    relay west slots 2
+    relay slow slots 2
+    party deep slots 2
+    contact deep east at 0s for 1s every 1d until 30d
+    contact east top at 1h for 1s every 1d until 30d
+    contact deep east at 6h for 1s every 1d until 30d
+    contact deep west at 12h for 1s every 1d until 30d
+    contact west top at 13h for 1s every 1d until 30d
+    contact deep west at 18h for 1s every 1d until 30d
+    contact deep slow at 20h for 1s every 1d until 30d
+    contact slow top at 19h for 1s every 1d until 30d
+    crash east at 0s for 40d
+    crash west at 0s for 40d
+    message deep top at 0s: hello
+    """)
+  expect simulation.arrivals() == [(1, 67 * hour)]
+}
+
 test "a message that has turned back gets past one that's still heading for the dead end" {
   simulation = run_text("""
     surface top slots 3
