@@ -1149,3 +1149,68 @@ test "mail doesn't avoid a relay for an outage that ended weeks ago" with scenar
 
     """)
 }
+
+test "one neighbor's outages don't keep mail waiting at another that's dead" with scenarios {
+  input = """
+    surface top slots 4
+    relay sump slots 4
+    relay west slots 4
+    relay camp slots 4
+    party deep slots 4
+    party survey slots 4
+    contact deep camp at 10m for 10s every 1h until 90d
+    contact camp sump at 20m for 2s every 6h until 90d
+    contact sump top at 30m for 10s every 1h until 90d
+    contact deep west at 40m for 10s every 1h until 90d
+    contact west top at 50m for 10s every 12h until 90d
+    contact camp survey at 0s for 90d
+    crash sump at 11d for 200d
+    message deep top at 12d5h urgent: Water rising
+    crash survey at 1d for 10m
+    message camp survey at 1d: Weather
+    crash survey at 2d for 10m
+    message camp survey at 2d: Weather
+    crash survey at 3d for 10m
+    message camp survey at 3d: Weather
+    crash survey at 4d for 10m
+    message camp survey at 4d: Weather
+    crash survey at 5d for 10m
+    message camp survey at 5d: Weather
+    crash survey at 6d for 10m
+    message camp survey at 6d: Weather
+    crash survey at 7d for 10m
+    message camp survey at 7d: Weather
+    crash survey at 8d for 10m
+    message camp survey at 8d: Weather
+    crash survey at 9d for 10m
+    message camp survey at 9d: Weather
+    """
+  expect_report("--until 14d", input, """
+    By 14d, 10 of 10 messages arrived.
+
+    Arrived
+    #   From  To      Written  Arrived  Text
+    1   deep  top     12d5h    13d50m   [urgent] Water rising
+    2   camp  survey  1d       1d10m    Weather
+    3   camp  survey  2d       2d10m    Weather
+    4   camp  survey  3d       3d10m    Weather
+    5   camp  survey  4d       4d10m    Weather
+    6   camp  survey  5d       5d10m    Weather
+    7   camp  survey  6d       6d10m    Weather
+    8   camp  survey  7d       7d10m    Weather
+    9   camp  survey  8d       8d10m    Weather
+    10  camp  survey  9d       9d10m    Weather
+
+    Stores
+    Node         Used  Holds
+    top          0/4   nothing
+    sump (down)  0/4   nothing
+    west         0/4   nothing
+    camp         0/4   nothing
+    deep         0/4   nothing
+    survey       0/4   nothing
+
+    5,432 transmissions: 0 lost, 0 out of contact, 0 delayed, 0 repeated. 10 crashes.
+
+    """)
+}
