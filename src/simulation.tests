@@ -5,7 +5,10 @@ import ./caves {
 }
 import ./custody { Custody }
 import ./depths { Trip }
+import ./faults { Outage }
 import ./message { MessageId }
+import ./plan { Node }
+import ./timetable { Contact }
 
 fn Simulation.run_quietly(edit self, until: Seconds? = none) {
   @run(until, _ => {})
@@ -556,6 +559,34 @@ test "a node grows more patient when a silent peer speaks again, and stays so af
   (downtime, patience) = each(("1h", 1), ("2h", 2), ("6h", 2), ("30d", 1))
   simulation = run_text(two_branches + "crash sump at 0s for {downtime}\ncrash east at 2d for 1s")
   expect simulation.network.stores.map(store => store.patience) == [1, patience, 1, 1, 1]
+}
+
+// The visitor is only ever in contact with one node, which writes to it during each outage.
+test "whatever the outages of a node's other neighbor, mail gets round dead relays just as soon" (
+  seed: u32,
+) {
+  set_time_limit(120s)
+  var rng = random.new(seed), text = cave_with_dead_nodes(slots: 13, most_messages: 12, edit rng)
+  var cave = plan.parse(text)
+  for edit message in cave.messages { message.written += 24 * hour }
+  (host, visitor) = (cave.messages[0].sender, cave.nodes.size)
+  cave.nodes.push(Node { name: "visitor", kind: :party, slots: 2 })
+  cave.contacts.push(Contact { ends: (host, visitor), start: 0, length: 2400 * hour })
+
+  var outages = List<Outage>()
+  for start in 0..rng.between(1, 9) * hour by hour {
+    id = cave.messages.size + 1
+    cave.messages.push(Message { id, sender: host, recipient: visitor, written: start })
+    outages.push(Outage { node: visitor, start, length: rng.between(1, 600) })
+  }
+
+  [without, after] = [cave, Plan { ..cave, outages: cave.outages + outages }].map(given => {
+    var simulation = Simulation.new(given, seed)
+    simulation.run_quietly(until: 48 * hour)
+    simulation.arrivals().filter(((_, time)) => time >= 24 * hour)
+  }) else panic("there are two runs")
+
+  expect after == without and not after.is_empty()
 }
 
 test "a message doesn't turn back from its own recipient" {
