@@ -10,6 +10,7 @@
 // highest number is then never dropped until the message has been delivered.
 import ./bypass { Bypass }
 import ./message { Message, MessageId, NodeId, Seconds }
+import ./patience { Patience }
 import ./swaps { Loan, Pledge }
 
 // Which of a node's slots a message counts against. That's normally the way that it was moving when
@@ -67,9 +68,7 @@ pub type Store {
   pub readonly held: Map<MessageId, Custody> = Map(),
   reserved_count: Int = 0,  // how many of those are in the reserve
   pub readonly inbox: Map<MessageId, Delivery> = Map(),
-  // How many offers in a row a peer may miss before it counts as silent. Crashes mustn't reset
-  // this.
-  pub readonly patience: Int = 1,
+  pub readonly patience: Patience = Patience.new(),  // Crashes mustn't reset this.
   pub readonly pledge: Pledge? = none,
   pub readonly in_pledged_slot: MessageId = 0,  // the latest message to have had that slot
   // The latest time at which one of its pledges lapsed. Only proofs keep this.
@@ -486,7 +485,7 @@ pub fn Store.lapse(edit self, now: Seconds) -> Bool {
   is_over
 }
 
-pub fn Store.double_patience(edit self) { @patience *= 2 }
+pub fn Store.double_patience(edit self, peer: NodeId) { @patience.double(peer) }
 
 // Gives up this node's copy if the answer shows that it's safe to. Returns whether it did.
 pub fn Store.hear(edit self, answer: Answer) -> Bool {

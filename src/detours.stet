@@ -10,6 +10,7 @@ import ./bypass { Bypass, Guess }
 import ./custody { Heading }
 import ./depths { Trip }
 import ./message { MessageId, NodeId, Seconds }
+import ./patience { Patience }
 import ./routes { Limits, Route, Routes }
 
 // One offer to a peer, and the next second in which there could be another.
@@ -213,7 +214,7 @@ pub fn Stalls.usable_ways(
   self,
   routes: Routes,
   course: Course,
-  patience: Int,
+  patience: Patience,
   now: Seconds,
 ) -> List<Way> {
   claim every way in result { @may_take(routes, course, way, now) }
@@ -241,7 +242,7 @@ pub fn Stalls.usable_ways(
     invariant every way in usable { @may_take(routes, course, way, now) }
 
     limits.not_before[peer] = now + wait
-    if @guess(trip, peer, patience, now) is some(guess) { silent[peer] = guess }
+    if @guess(trip, peer, patience.at(peer), now) is some(guess) { silent[peer] = guess }
 
     way = way_round(routes, trip, limits, silent, now)
       else detour(routes, trip, limits, best, now)

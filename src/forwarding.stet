@@ -43,11 +43,11 @@ pub spec fn Forwarder.is_blank(self) -> Bool {
   @just_declined.is_empty() and @swappable.is_empty() and @stalls.is_empty() and @refused.is_empty()
 }
 
-// Whether a peer that has just spoken had counted as silent. The node then grows more patient, or a
-// lossy radio would keep turning mail back, and its spare copies would fill the stores.
+// Whether a peer that has just spoken had counted as silent. The node then grows more patient with
+// it, or a lossy radio would keep turning mail back, and its spare copies would fill the stores.
 pub fn Forwarder.was_silent(self, store: Store, peer: NodeId, now: Seconds) -> Bool {
   missed = @stalls.unanswered_count(peer, now) - 1  // It may be answering the latest offer.
-  missed > store.patience
+  missed > store.patience.at(peer)
 }
 
 pub fn Forwarder.hear(

@@ -253,7 +253,9 @@ pub fn Network.resize(edit self, node: NodeId, slots: Slots) {
   @stores[node].resize(slots)
 }
 
-pub fn Network.double_patience(edit self, node: NodeId) { @stores[node].double_patience() }
+pub fn Network.double_patience(edit self, node: NodeId, peer: NodeId) {
+  @stores[node].double_patience(peer)
+}
 
 // Puts a second copy of a transmission in the air.
 pub fn Network.repeat(edit self, ticket: Ticket) -> Ticket { @transmit(@air[ticket]) }

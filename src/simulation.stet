@@ -474,7 +474,7 @@ fn Simulation.receive(edit self, ticket: Ticket) {
 
   (peer, node) = (@network.air[ticket].from, @network.air[ticket].to)
   if @stations[node].forwarder.was_silent(@network.stores[node], peer, @now) {
-    @network.double_patience(node)
+    @network.double_patience(node, peer)
   }
 
   request = if @network.air[ticket].frame is :offer(offer) { Request.of(offer) } else { Request {} }

@@ -232,6 +232,10 @@ test "a lossy radio doesn't jam a crowded ring whose relays all work" {
   cave = plan.parse(crowded_ring(edit rng) + random_faults(edit rng))
   var simulation = Simulation.new(cave, seed)
   simulation.run_quietly(until: 12 * hour)
+  expect simulation.arrivals().size == cave.messages.size
+
+  // Spare copies go on for longer, until each node has learned patience with each of its peers.
+  simulation.run_quietly(until: 14 * hour)
   expect simulation.is_all_delivered()
 }
 
@@ -558,7 +562,13 @@ test "once a relay has been heard from, mail arrives as if it had never been dow
 test "a node grows more patient when a silent peer speaks again, and stays so after a crash" {
   (downtime, patience) = each(("1h", 1), ("2h", 2), ("6h", 2), ("30d", 1))
   simulation = run_text(two_branches + "crash sump at 0s for {downtime}\ncrash east at 2d for 1s")
-  expect simulation.network.stores.map(store => store.patience) == [1, patience, 1, 1, 1]
+  (east, sump) = (1, 2)
+  for store in simulation.network.stores {
+    for peer in 0..5 {
+      expect store.patience.at(peer)
+        == if (store.owner, peer) == (east, sump) { patience } else { 1 }
+    }
+  }
 }
 
 // The visitor is only ever in contact with one node, which writes to it during each outage.
