@@ -129,8 +129,8 @@ pub fn changing_chain(edit rng: Rng) -> Text {
 }
 
 // Writes the plan of a cave with no loop, tiny stores and any number of surfaces. Its links open,
-// pause and reopen during the first hour, while its mail is written. Each closes for good in that
-// time with the given chance.
+// pause and reopen during the first hour, while its mail is written. With the given chance, a link
+// closes for good soon after it last opens.
 pub fn changing_tree(closing: F64, edit rng: Rng) -> Text {
   size = rng.between(3, 8)
   var text = "", listed = List.filled_by(size, node => Int(node))
@@ -150,7 +150,7 @@ pub fn changing_tree(closing: F64, edit rng: Rng) -> Text {
       start = end + rng.between(1, 600)
     }
 
-    end = if rng.chance(closing) { "{rng.between(start, 3600)}s" } else { "100d" }
+    end = if rng.chance(closing) { "{start + rng.below(200)}s" } else { "100d" }
     text.add("{link} {start}s {rounds} {end}\n")
   }
 
