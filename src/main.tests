@@ -1214,3 +1214,65 @@ test "one neighbor's outages don't keep mail waiting at another that's dead" wit
 
     """)
 }
+
+test "the time due allows for a change in the order of depth" with scenarios {
+  input = """
+    surface top slots 4
+    relay sump slots 4
+    relay west slots 4
+    party deep slots 4
+    contact sump west at 2d for 10s every 1h until 30d
+    contact top west at 3d for 10s every 1h until 30d
+    contact top deep at 4d for 10s every 1h until 30d
+    contact top sump at 9d for 10s every 1h until 30d
+    message sump deep at 0s: Need rope
+    """
+  expect_report("--until 1h", input, """
+    By 1h, 0 of 1 message arrived.
+
+    Not arrived
+    #  From  To    Written  Where                          Text
+    1  sump  deep  0s       held by sump (due 4d at best)  Need rope
+
+    Stores
+    Node  Used  Holds
+    top   0/4   nothing
+    sump  1/4   #1
+    west  0/4   nothing
+    deep  0/4   nothing
+
+    0 transmissions: 0 lost, 0 out of contact, 0 delayed, 0 repeated. 0 crashes.
+
+    """)
+}
+
+test "a message that waits for links to open arrives when it was due" with scenarios {
+  input = """
+    surface top slots 4
+    relay sump slots 4
+    relay west slots 4
+    party deep slots 4
+    contact sump west at 2d for 10s every 1h until 30d
+    contact top west at 3d for 10s every 1h until 30d
+    contact top deep at 4d for 10s every 1h until 30d
+    contact top sump at 9d for 10s every 1h until 30d
+    message sump deep at 0s: Need rope
+    """
+  expect_report("--until 5d", input, """
+    By 5d, 1 of 1 message arrived.
+
+    Arrived
+    #  From  To    Written  Arrived  Text
+    1  sump  deep  0s       4d       Need rope
+
+    Stores
+    Node  Used  Holds
+    top   0/4   nothing
+    sump  0/4   nothing
+    west  0/4   nothing
+    deep  0/4   nothing
+
+    6 transmissions: 0 lost, 0 out of contact, 0 delayed, 0 repeated. 0 crashes.
+
+    """)
+}
