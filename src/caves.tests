@@ -163,6 +163,24 @@ pub fn changing_tree(closing: F64, edit rng: Rng) -> Text {
   text
 }
 
+// Writes the plan of a cave with loops and no mail, whose links open and close in its first hour.
+pub fn shifting_cave(edit rng: Rng) -> Text {
+  size = rng.between(4, 7)
+  var text = ""
+  for node in 0..size {
+    text.add("{["surface", "relay", "relay", "party"][rng.below(4)]} n{node} slots 2\n")
+  }
+
+  for link in 0..size + rng.below(size) {
+    (a, b) = if link < size { (link, (link + 1) % size) } else { two_of(size, edit rng) }
+    start = rng.below(1800)
+    text.add("contact n{a} n{b} at {start}s for {rng.between(1, 3)}s every {rng.between(5, 60)}s")
+    text.add(" until {start + rng.below(1800)}s\n")
+  }
+
+  text
+}
+
 // Writes the plan of a ring with a few shortcuts, whose nodes are listed in any order. Up to three
 // are down for good. Each message goes between two nodes that the rest still join.
 pub fn cave_with_dead_nodes(slots: Int, most_messages: Int, edit rng: Rng) -> Text {

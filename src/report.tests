@@ -1,5 +1,5 @@
 import random
-import ./caves { add_resizes, ragged_cave, random_cave, random_faults }
+import ./caves { add_resizes, ragged_cave, random_cave, random_faults, shifting_cave, two_of }
 import ./events { Event }
 import ./plan
 import ./radio { Fate }
@@ -181,4 +181,24 @@ test "a message isn't said to be due in a second that's already over" {
   var simulation = Simulation.new(cave, seed: 1)
   simulation.run(until, _ => {})
   expect cells_under(render(simulation), "Not arrived")[0][4] == "held by deep ({remark})"
+}
+
+test "with no faults or other mail, a message arrives just when each report said that it was due" (
+  seed: u32,
+) {
+  set_time_limit(120s)
+  var rng = random.new(seed)
+  text = shifting_cave(edit rng)
+  (from, to) = two_of(plan.parse(text).nodes.size, edit rng)
+  var simulation = Simulation.new(plan.parse(text + "message n{from} n{to} at 0s: hello"), seed)
+  var remarks = Set<Text>()
+  for until in 0..3700 by 37 {
+    simulation.run(until, _ => {})
+    [row] = cells_under(render(simulation), "Not arrived") else break
+    if row[4].starts_with("held by") { remarks.add(row[4].cut_text(" (").1 else "") }
+  }
+
+  arrival = simulation.network.stores[to].inbox.get(1)?.arrived
+  truth = if arrival is some(time) { "due {elapsed.format(time)} at best)" } else { "no route)" }
+  for remark in remarks { expect remark == truth }
 }
