@@ -132,6 +132,7 @@
 - An answer is only sent during a contact. So an offer that's delayed past the end gets none.
 - If a plan sets a fault twice, the later line counts. Messages are numbered in the order listed.
 - The report's "due" and "no route" come from the timetable alone. They don't allow for a node that's
-  down or full, or for a delayed offer that's still in the air.
+  down or full, or for a delayed offer that's still in the air. They do allow for each change in the
+  order of depth, so with no faults and no other mail, a message arrives just when it's due.
 - Without `--until`, the report's time is when the simulation ran out of things to do. A resize is one
   of those, even if it changes nothing.

@@ -48,9 +48,9 @@ fn describe(simulation: Simulation, message: Message, place: Whereabouts) -> Tex
 
 fn outlook(simulation: Simulation, holder: NodeId, id: MessageId) -> Text {
   custody = simulation.network.stores[holder].held[id]
-  route = simulation.routes.best(forwarding.trip_of(holder, custody), simulation.now + 1)
+  arrival = simulation.routes.arrival(forwarding.trip_of(holder, custody), simulation.now + 1)
     else return "no route"
-  "due {elapsed.format(route.arrival)} at best"
+  "due {elapsed.format(arrival)} at best"
 }
 
 fn row(simulation: Simulation, message: Message, status: Str) -> List<Text> {

@@ -91,6 +91,24 @@ pub fn Routes.best(self, trip: Trip, now: Seconds, limits: Limits = Limits {}) -
   }
 }
 
+// When a message would arrive if nothing held it up. Its route is chosen again at each node, and
+// whenever the order of depth changes, so this follows it until no change is left on its way.
+pub fn Routes.arrival(self, start: Trip, since: Seconds) -> Seconds? {
+  var trip = start, now = since
+  loop {
+    route = try @best(trip, now)
+    change = @next_change(now) else return route.arrival
+    if route.arrival < change { return route.arrival }
+    if route.departure >= change {
+      now = change
+    } else {
+      heading = @order(now).heading(trip.holder, route.first_hop)
+      trip = Trip { ..trip, holder: route.first_hop, heading }
+      now = route.departure + 1
+    }
+  }
+}
+
 // The earliest that a message could be ready to leave a node, and the first hop on the way there.
 data Reach { first_hop: NodeId, departure: Seconds, ready: Seconds }
 data Search { trip: Trip, limits: read Limits, reached: List<Reach?> }
