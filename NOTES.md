@@ -2,10 +2,6 @@
 
 ## Open questions about the spec
 
-- **What should a store do if it's told to shrink below what its mail needs?** The ticket doesn't say.
-  Dropping mail would break rule 1, and giving up the slot that's kept for the other direction would
-  let two relays jam, against rule 6. So for now it gives up what it can at once, and the rest as its
-  mail leaves. If that mail never leaves, the store never gets down to the size that was asked for.
 - **Should a message that has already set out round a relay give up its guess at a node that has since
   heard from that relay?** The ticket says that a past silence then "sends no mail another way", but
   its rule is about later mail. For now the message keeps its guess, as README.md says and proves.
@@ -31,7 +27,8 @@
 7. **Links that have closed, or have yet to open, don't jam mail** that sets out through empty relays
    on the links that are coming round. Nor do they hold it up.
 8. **A relay that stays down doesn't strand mail** that has another way round, with room on it and
-   contacts that keep coming.
+   contacts that keep coming. The exception is mail at a node that keeps crashing, and so keeps
+   forgetting the silence (see README.md).
 9. **Turning back never keeps a message going round in circles** when it could arrive. Rules 1 to 5
    hold for it too.
 10. **The report tells the truth.** It lists every message once, as arrived or with where it is.
@@ -55,9 +52,9 @@
   that's addressed to it. To "see" a message is to have it added to the inbox, in one atomic write.
 - A message waits with its author while its node is full or down, and isn't in anyone's custody until
   the node saves it.
-- Mail that can never arrive keeps its slot, and never expires. So does a spare copy whose last
-  acknowledgment was lost. Such mail can block a relay in both directions, even to urgent messages. Only
-  urgent mail can block a reserve.
+- Mail that can never arrive keeps its slot, and never expires. So does a spare copy that has no
+  route, whether a lost acknowledgment or a late repeat left it. Such mail can block a relay in both
+  directions, even to urgent messages. Only urgent mail can block a reserve.
 - A message doesn't turn back just to arrive sooner, unless a relay is silent. An urgent one waits for
   a weekly contact rather than take an hourly route with a turn.
 - A stuck run goes on offering until its contacts run out.
