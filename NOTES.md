@@ -1,15 +1,5 @@
 # Notes
 
-## Open questions about the spec
-
-- **Should a message that has already set out round a relay give up its guess at a node that has since
-  heard from that relay?** The ticket says that a past silence then "sends no mail another way", but
-  its rule is about later mail. For now the message keeps its guess, as README.md says and proves.
-- **Should a stall be forgotten for a message that it has already kept waiting?** The ticket says "any
-  stall". But two dead relays that take turns to be the best way would then strand that message,
-  against rule 8. So for now a forgotten stall is taken up again if that message is offered to the peer
-  again, and still isn't accepted.
-
 ## Rules that must always hold
 
 1. **No message is lost or altered.** Its author keeps it until a node has saved it. From then on
@@ -94,6 +84,10 @@
 - A stall is forgotten once its guess has run out, and a second of contact with the peer has gone by
   with no offer. A second is enough, since a contact may never end. At a peer with a reserve, the stall
   of urgent mail is forgotten by itself. A silence that's forgotten makes the node no more patient.
+- A forgotten stall is taken up again for a message that it has already kept waiting, if that's offered
+  to the peer again and still isn't accepted. Otherwise two dead relays could strand it.
+- A message that has set out round a relay keeps its guess until that runs out, even at a node that has
+  since heard from the relay.
 - Of the ways round that beat the wait, a message takes one with the fewest turns. It keeps to that
   after the guess has run out, for as long as it still beats the wait.
 - While a guess is in force, a message that has gone down only climbs again if that's needed for its
