@@ -1276,3 +1276,256 @@ test "a message that waits for links to open arrives when it was due" with scena
 
     """)
 }
+
+test "a plan is read from a file, with its comments, and the later of two faults counts"
+    with scenarios {
+  file = """
+    # Day one: the sump is rigged.
+    surface top  slots 4
+    relay   sump slots 2  # one slot each way
+    party   deep slots 4
+
+    contact deep sump at 1h for 2s every 1h until 2h
+    contact sump top at 1h30m for 1s
+    message deep top at 10m: Rope #3 is cut: send another
+    message deep top at 20m urgent: Water rising
+    loss 100%
+    loss 0%
+    """
+  expected = """
+    By 1h30m1s, 1 of 2 messages arrived.
+
+    Arrived
+    #  From  To   Written  Arrived  Text
+    2  deep  top  20m      1h30m    [urgent] Water rising
+
+    Not arrived
+    #  From  To   Written  Where                    Text
+    1  deep  top  10m      held by deep (no route)  Rope #3 is cut: send another
+
+    Stores
+    Node  Used  Holds
+    top   0/4   nothing
+    sump  0/2   nothing
+    deep  1/4   #1
+
+    6 transmissions: 0 lost, 0 out of contact, 0 delayed, 0 repeated. 0 crashes.
+
+    """
+  scenarios.run(main, autostart: false, files: [("trip.plan", file)], () => {
+    expect run_command("trip.plan") == CommandResult { stdout: expected }
+  })
+}
+
+test "a lost offer is made again in the next second" with scenarios {
+  input = """
+    surface top slots 2
+    party deep slots 2
+    contact deep top at 1m for 2s every 1m until 2m
+    message deep top at 0s: At camp
+    loss 100%
+    """
+  expect_report("--until 90s --log", input, """
+    0s          deep is handed #1 by its author
+    0s          deep saves #1
+    1m          deep offers #1 to top (lost)
+    1m1s        deep offers #1 to top (lost)
+
+    By 1m30s, 0 of 1 message arrived.
+
+    Not arrived
+    #  From  To   Written  Where                          Text
+    1  deep  top  0s       held by deep (due 2m at best)  At camp
+
+    Stores
+    Node  Used  Holds
+    top   0/2   nothing
+    deep  1/2   #1
+
+    2 transmissions: 2 lost, 0 out of contact, 0 delayed, 0 repeated. 0 crashes.
+
+    """)
+}
+
+test "an offer that's delayed past the end of its contact is saved, and gets no answer"
+    with scenarios {
+  input = """
+    surface top slots 2
+    relay sump slots 2
+    party deep slots 2
+    contact deep sump at 1m for 1s every 1h until 3h
+    contact sump top at 30m for 1s every 1h until 3h
+    message deep top at 0s: At camp
+    delays 100% up to 1s
+    """
+  expect_report("--until 10m --log", input, """
+    0s          deep is handed #1 by its author
+    0s          deep saves #1
+    1m          deep offers #1 to sump (delayed 1s)
+    1m1s        sump saves #1 from deep
+    1m1s        sump sends deep its acknowledgment of #1 (out of contact)
+
+    By 10m, 0 of 1 message arrived.
+
+    Not arrived
+    #  From  To   Written  Where                                                                Text
+    1  deep  top  0s       held by sump (due 30m at best) and held by deep (due 1h30m at best)  At camp
+
+    Stores
+    Node  Used  Holds
+    top   0/2   nothing
+    sump  1/2   #1
+    deep  1/2   #1
+
+    2 transmissions: 0 lost, 1 out of contact, 1 delayed, 0 repeated. 0 crashes.
+
+    """)
+}
+
+test "a repeated offer is answered again, and its message is received once" with scenarios {
+  input = """
+    surface top slots 2
+    party deep slots 2
+    contact deep top at 1m for 5s
+    message deep top at 0s: At camp
+    repeats 100% up to 1s
+    """
+  expect_report("--until 2m --log", input, """
+    0s          deep is handed #1 by its author
+    0s          deep saves #1
+    1m          deep offers #1 to top (repeated 1s later)
+    1m          top receives #1 from deep
+    1m          top sends deep its acknowledgment of #1 (repeated 1s later)
+    1m          deep hears top's acknowledgment of #1, and drops its copy
+    1m1s        top has already received #1 from deep
+    1m1s        top sends deep its acknowledgment of #1 (repeated 1s later)
+    1m1s        deep hears top's acknowledgment of #1
+    1m1s        deep hears top's acknowledgment of #1
+    1m2s        deep hears top's acknowledgment of #1
+
+    By 2m, 1 of 1 message arrived.
+
+    Arrived
+    #  From  To   Written  Arrived  Text
+    1  deep  top  0s       1m       At camp
+
+    Stores
+    Node  Used  Holds
+    top   0/2   nothing
+    deep  0/2   nothing
+
+    3 transmissions: 0 lost, 0 out of contact, 0 delayed, 3 repeated. 0 crashes.
+
+    """)
+}
+
+test "a contact that's cut in its first second carries nothing" with scenarios {
+  input = """
+    surface top slots 2
+    party deep slots 2
+    contact deep top at 1h for 1s every 1h until 3h
+    message deep top at 10m urgent: Water rising
+    cuts 100%
+    """
+  expect_report("--until 5h --seed 7", input, """
+    By 5h, 0 of 1 message arrived.
+
+    Not arrived
+    #  From  To   Written  Where                    Text
+    1  deep  top  10m      held by deep (no route)  [urgent] Water rising
+
+    Stores
+    Node  Used  Holds
+    top   0/2   nothing
+    deep  1/2   #1
+
+    3 transmissions: 0 lost, 3 out of contact, 0 delayed, 0 repeated. 0 crashes.
+
+    """)
+}
+
+test "a crowded relay that shrinks keeps its mail, and gives up slots as that leaves"
+    with scenarios {
+  input = """
+    surface top slots 4
+    relay sump slots 6
+    party deep slots 6
+    contact deep sump at 1h for 4s
+    contact sump top at 3h for 1s every 1h until 9h
+    message deep top at 10m: At camp
+    message deep top at 20m: Need rope
+    message deep top at 30m: Need bolts
+    message deep top at 40m urgent: Water rising
+    resize sump at 2h slots 2
+    """
+  expect_report("--until 4h30m", input, """
+    By 4h30m, 2 of 4 messages arrived.
+
+    Arrived
+    #  From  To   Written  Arrived  Text
+    1  deep  top  10m      4h       At camp
+    4  deep  top  40m      3h       [urgent] Water rising
+
+    Not arrived
+    #  From  To   Written  Where                          Text
+    2  deep  top  20m      held by sump (due 5h at best)  Need rope
+    3  deep  top  30m      held by sump (due 5h at best)  Need bolts
+
+    Stores
+    Node  Used  Holds
+    top   0/4   nothing
+    sump  2/3   #2, #3
+    deep  0/6   nothing
+
+    12 transmissions: 0 lost, 0 out of contact, 0 delayed, 0 repeated. 0 crashes.
+
+    """)
+}
+
+test "two messages that meet head on beside a dead relay are swapped, and both arrive"
+    with scenarios {
+  input = """
+    surface top slots 3
+    relay sump slots 2
+    relay upper slots 2
+    relay lower slots 2
+    relay west slots 2
+    party deep slots 3
+    contact deep lower at 0s for 1s every 12h until 9d
+    contact lower upper at 10m for 1s every 6h until 9d
+    contact upper sump at 20m for 1s every 1h until 9d
+    contact sump top at 30m for 1s every 1h until 9d
+    contact deep west at 40m for 1s every 1h until 9d
+    contact west top at 50m for 1s every 12h until 9d
+    crash sump at 0s for 30d
+    message deep top at 0s: Need rope
+    message lower top at 1h: Battery low
+    """
+  expect_report("--until 9d", input, """
+    By 9d, 2 of 2 messages arrived.
+
+    Arrived
+    #  From   To   Written  Arrived   Text
+    1  deep   top  0s       1d12h50m  Need rope
+    2  lower  top  1h       2d50m     Battery low
+
+    Stores
+    Node         Used  Holds
+    top          0/3   nothing
+    sump (down)  0/2   nothing
+    upper        0/2   nothing
+    lower        0/2   nothing
+    west         0/2   nothing
+    deep         0/3   nothing
+
+    64 transmissions: 0 lost, 0 out of contact, 0 delayed, 0 repeated. 1 crash.
+
+    """)
+}
+
+test "an --until that isn't a time is a wrong option, and is named" with scenarios {
+  with_tool(() => {
+    result = run_command("--until soon", input: "surface top slots 2\n")
+    expect result.exit_code == 2 and result.stdout == "" and result.stderr.contains("--until")
+  })
+}
