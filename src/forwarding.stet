@@ -5,9 +5,10 @@
 import ./bypass { Bypass }
 import ./custody { Answer, Custody, Heading, Offer, Store }
 import ./depths { Order, Trip }
-import ./detours { Attempt, Course, Stalls, Way }
+import ./detours { Course, Way }
 import ./message { Message, MessageId, NodeId, Seconds }
 import ./routes { Routes }
+import ./stalls { Attempt, Stalls }
 import ./swaps { Pledge }
 
 pub data Choice { peer: NodeId, id: MessageId, heading: Heading, bypass: Bypass = Bypass {} }
@@ -145,7 +146,7 @@ pub fn Forwarder.choose(edit self, store: Store, routes: Routes, now: Seconds) -
   var next: Seconds? = none, climbs = Map<Trip, Bool>()
   for _, custody in store.held {
     invariant every known, ways in by_course {
-      every way in ways { @stalls.may_take(routes, known, way, now) }
+      every way in ways { detours.may_take(@stalls, routes, known, way, now) }
     }
 
     invariant every _, queue in queues {
@@ -156,7 +157,7 @@ pub fn Forwarder.choose(edit self, store: Store, routes: Routes, now: Seconds) -
     course = Course.new(trip_of(store.owner, custody), custody.bypass, now, is_urgent)
     for way in by_course.get_or_insert_by(
       course,
-      () => @stalls.usable_ways(routes, course, store.patience, now),
+      () => detours.usable_ways(@stalls, routes, course, store.patience, now),
     ) {
       invariant every _, queue in queues {
         every candidate in queue { candidate.is_allowed(@stalls, store, routes, now) }
