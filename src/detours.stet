@@ -7,8 +7,8 @@ import ./custody { Heading }
 import ./depths { Trip }
 import ./message { NodeId, Seconds }
 import ./patience { Patience }
+import ./peers { Peers }
 import ./routes { Limits, Route, Routes }
-import ./stalls { Stalls }
 
 // All that a message's routes depend on, so that those with the same course can share a search.
 pub type Course {
@@ -50,15 +50,9 @@ pub spec fn is_in_order(routes: Routes, trip: Trip, peer: NodeId, now: Seconds) 
 }
 
 // A way doesn't start with a relay that's closed, and only leaves the order because of a silence.
-pub spec fn may_take(
-  stalls: Stalls,
-  routes: Routes,
-  course: Course,
-  way: Way,
-  now: Seconds,
-) -> Bool {
+pub spec fn may_take(peers: Peers, routes: Routes, course: Course, way: Way, now: Seconds) -> Bool {
   (way.route.first_hop == course.trip.holder or not course.closed.has(way.route.first_hop))
-    and if course.is_plain() and not stalls.has_silence() {
+    and if course.is_plain() and not peers.has_silence() {
       is_in_order(routes, course.trip, way.route.first_hop, now) and way.found.is_blank()
     }
 }
@@ -66,13 +60,13 @@ pub spec fn may_take(
 // The best route, then another if that starts with a peer that's silent or full, then another if
 // that one does too, and so on.
 pub fn usable_ways(
-  stalls: Stalls,
+  peers: Peers,
   routes: Routes,
   course: Course,
   patience: Patience,
   now: Seconds,
 ) -> List<Way> {
-  claim every way in result { may_take(stalls, routes, course, way, now) }
+  claim every way in result { may_take(peers, routes, course, way, now) }
 
   // The best route is always tried, and no detour round a full peer has more turnarounds than it.
   claim if course.is_plain() { result.first()?.route == routes.best(course.trip, now) }
@@ -91,21 +85,22 @@ pub fn usable_ways(
   var usable: List<Way> = [Way { route: best }]
   var peer = best.first_hop
   var silent = Map<NodeId, Guess>()
-  while stalls.wait(peer, course.is_urgent, now) is some(wait) {
+  while peers.at(peer).stalls.wait(course.is_urgent, now) is some(wait) {
     invariant limits.avoided == course.closed
-    invariant if not stalls.has_silence() { silent.is_empty() }
-    invariant every way in usable { may_take(stalls, routes, course, way, now) }
+    invariant if not peers.has_silence() { silent.is_empty() }
+    invariant every way in usable { may_take(peers, routes, course, way, now) }
 
     limits.not_before[peer] = now + wait
 
     // There's no way round a recipient.
-    if peer != trip.recipient and stalls.guess(peer, patience.at(peer), now) is some(guess) {
+    if peer != trip.recipient
+        and peers.at(peer).stalls.guess(patience.at(peer), now) is some(guess) {
       silent[peer] = guess
     }
 
     way = way_round(routes, trip, limits, silent, now)
       else detour(routes, trip, limits, best, now)
-      else way_on(stalls, routes, course, limits, peer, now)
+      else way_on(peers, routes, course, limits, peer, now)
       else break
     peer = way.route.first_hop
     usable.push(way)
@@ -141,17 +136,19 @@ fn way_round(
 // When its guesses have run out, a message may head back for a dead end and find the way there
 // full. It then goes on round, with guesses that are renewed for as long as that wait.
 fn way_on(
-  stalls: Stalls,
+  peers: Peers,
   routes: Routes,
   course: Course,
   limits: Limits,
   peer: NodeId,
   now: Seconds,
 ) -> Way? {
-  claim if result is some(way) { may_take(stalls, routes, course, way, now) }
+  claim if result is some(way) { may_take(peers, routes, course, way, now) }
 
   has_reopened = course.dead_ends.size > course.closed.size
-  if not has_reopened or course.dead_ends.has(peer) or stalls.unanswered_count(peer, now) > 0 {
+  if not has_reopened
+      or course.dead_ends.has(peer)
+      or peers.at(peer).stalls.unanswered_count(now) > 0 {
     return none
   }
 

@@ -3,12 +3,13 @@
 // A node offers each peer its most pressing message, again and again until that's answered. So a
 // lost transmission is simply retried, and a routine message can't slip ahead of an urgent one.
 import ./bypass { Bypass }
-import ./custody { Answer, Custody, Heading, Offer, Store }
+import ./custody { Custody, Heading, Store }
 import ./depths { Order, Trip }
 import ./detours { Course, Way }
 import ./message { Message, MessageId, NodeId, Seconds }
+import ./peers { Peer, Peers, Request }
 import ./routes { Routes }
-import ./stalls { Attempt, Stalls }
+import ./stalls { Attempt }
 import ./swaps { Pledge }
 
 pub data Choice { peer: NodeId, id: MessageId, heading: Heading, bypass: Bypass = Bypass {} }
@@ -21,75 +22,11 @@ pub data Turn {
   pledge: Pledge? = none,            // This is to be made before the offers are sent.
 }
 
-// What a node needs to remember of an offer that it has refused.
-pub data Request { bypass: Bypass = Bypass {}, has_free_slot: Bool = true }
-
-pub fn Request.of(offer: Offer) -> Request {
-  Request { bypass: offer.bypass, has_free_slot: offer.has_free_slot }
-}
-
-// What a node remembers of its peers. This is lost in a crash, and no message's safety rests on it.
-pub type Forwarder {
-  just_declined: Map<NodeId, MessageId> = Map(),
-  // the latest message offered to each that could be swapped
-  swappable: Map<NodeId, MessageId> = Map(),
-  stalls: Stalls = Stalls.new(),
-  refused: Map<NodeId, Request> = Map(),  // each peer's latest offer, if there was no room for it
-}
-
-pub fn Forwarder.new() -> Forwarder { Forwarder {} }
-
-// Whether it remembers no refusal and no stall.
-pub spec fn Forwarder.is_blank(self) -> Bool {
-  @just_declined.is_empty() and @swappable.is_empty() and @stalls.is_empty() and @refused.is_empty()
-}
-
-// Whether a peer that has just spoken had counted as silent. The node then grows more patient with
-// it, or a lossy radio would keep turning mail back, and its spare copies would fill the stores.
-pub fn Forwarder.was_silent(self, store: Store, peer: NodeId, now: Seconds) -> Bool {
-  missed = @stalls.unanswered_count(peer, now) - 1  // It may be answering the latest offer.
-  missed > store.patience.at(peer)
-}
-
-pub fn Forwarder.hear(
-  edit self,
-  peer: NodeId,
-  answer: Answer,
-  now: Seconds,
-  has_reserve: Bool = false,
-) {
-  @stalls.note_heard(peer, now)
-  match answer {
-    :no_room(id) => {
-      @just_declined[peer] = id
-      @stalls.note_refused(peer, has_reserve)
-    }
-    :saved(_, _) | :delivered(_) => {
-      @just_declined.swap_remove(peer)
-      @stalls.note_accepted(peer)
-    }
-  }
-}
-
-pub fn Forwarder.note_heard(edit self, peer: NodeId, now: Seconds) { @stalls.note_heard(peer, now) }
-
-// Notes how this node answered a peer's offer.
-pub fn Forwarder.note_offer(
-  edit self,
-  peer: NodeId,
-  answer: Answer,
-  now: Seconds,
-  take request: Request = Request {},
-) {
-  @stalls.note_heard(peer, now)
-  if answer is :no_room(_) { @refused[peer] = request } else { @refused.swap_remove(peer) }
-}
-
 // A message isn't offered to a relay that's closed to it. Unless it or its node has met a silence,
 // it only turns back if it has to, and asks for a slot with its hop's own heading. In a swap, it
 // goes from one slot for going up to another.
-pub spec fn Forwarder.may_offer(
-  self,
+pub spec fn may_offer(
+  peers: Peers,
   store: Store,
   routes: Routes,
   choice: Choice,
@@ -99,7 +36,7 @@ pub spec fn Forwarder.may_offer(
     and (choice.peer == store.owner or not custody.bypass.is_closed(choice.peer, now))
     and if store.half_of_swap(now) == (choice.peer, choice.id) and choice.heading is :up {
       custody.heading is :up
-    } else if custody.bypass.is_blank() and not @stalls.has_silence() {
+    } else if custody.bypass.is_blank() and not peers.has_silence() {
       detours.is_in_order(routes, trip_of(store.owner, custody), choice.peer, now)
         and choice.heading == routes.order(now).heading(store.owner, choice.peer)
         and choice.bypass.is_blank()
@@ -122,7 +59,7 @@ fn Candidate.may_start_swap(self, refused: Request, makes_way: Bool, now: Second
 
 spec fn Candidate.is_allowed(
   self,
-  stalls: Stalls,
+  peers: Peers,
   store: Store,
   routes: Routes,
   now: Seconds,
@@ -131,7 +68,7 @@ spec fn Candidate.is_allowed(
   store.held.get(@custody.message.id) is some(held)
     and identical(held, @custody)
     and (peer == store.owner or not held.bypass.is_closed(peer, now))
-    and if held.bypass.is_blank() and not stalls.has_silence() {
+    and if held.bypass.is_blank() and not peers.has_silence() {
       detours.is_in_order(routes, trip_of(store.owner, held), peer, now)
         and @way.found.is_blank()
         and @heading == routes.order(now).heading(store.owner, peer)
@@ -139,28 +76,29 @@ spec fn Candidate.is_allowed(
 }
 
 // Chooses at most one message for each peer, of those whose routes leave this second.
-pub fn Forwarder.choose(edit self, store: Store, routes: Routes, now: Seconds) -> Turn {
-  claim every choice in result.choices { (old self).may_offer(store, routes, choice, now) }
+pub fn choose(edit peers: Peers, store: Store, routes: Routes, now: Seconds) -> Turn {
+  claim every choice in result.choices { may_offer(old peers, store, routes, choice, now) }
 
   var queues = Map<NodeId, List<Candidate>>(), by_course = Map<Course, List<Way>>()
   var next: Seconds? = none, climbs = Map<Trip, Bool>()
+  urgency_matters = peers.is_any_reserving()
   for _, custody in store.held {
     invariant every known, ways in by_course {
-      every way in ways { detours.may_take(@stalls, routes, known, way, now) }
+      every way in ways { detours.may_take(peers, routes, known, way, now) }
     }
 
     invariant every _, queue in queues {
-      every candidate in queue { candidate.is_allowed(@stalls, store, routes, now) }
+      every candidate in queue { candidate.is_allowed(peers, store, routes, now) }
     }
 
-    is_urgent = custody.message.is_urgent and @stalls.depend_on_urgency()
+    is_urgent = custody.message.is_urgent and urgency_matters
     course = Course.new(trip_of(store.owner, custody), custody.bypass, now, is_urgent)
     for way in by_course.get_or_insert_by(
       course,
-      () => detours.usable_ways(@stalls, routes, course, store.patience, now),
+      () => detours.usable_ways(peers, routes, course, store.patience, now),
     ) {
       invariant every _, queue in queues {
-        every candidate in queue { candidate.is_allowed(@stalls, store, routes, now) }
+        every candidate in queue { candidate.is_allowed(peers, store, routes, now) }
       }
 
       if way.route.departure == now {
@@ -178,8 +116,8 @@ pub fn Forwarder.choose(edit self, store: Store, routes: Routes, now: Seconds) -
   // A new order of depth may open a route that leaves sooner.
   if next is some(time) { next = sooner(routes.next_change(now), time) }
 
-  firsts = queues.filter_map((peer, queue) => @first_for(peer, queue, now))
-  prove every first in firsts { first.is_allowed(@stalls, store, routes, now) }
+  firsts = queues.filter_map((peer, queue) => first_for(peer, peers.at(peer), queue, now))
+  prove every first in firsts { first.is_allowed(peers, store, routes, now) }
 
   var choices = firsts.map(first => first.choice(store.owner, routes.order(now)))
 
@@ -200,18 +138,18 @@ pub fn Forwarder.choose(edit self, store: Store, routes: Routes, now: Seconds) -
     }
   }
 
-  prove every choice in choices { @may_offer(store, routes, choice, now) }
+  prove every choice in choices { may_offer(peers, store, routes, choice, now) }
 
   for choice in choices {
     is_urgent = store.held[choice.id].message.is_urgent
     next_chance = routes.timetable.next_open(store.owner, choice.peer, now + 1) else now
     attempt = Attempt { id: choice.id, is_urgent, time: now, next_chance }
-    @stalls.note_offered(choice.peer, attempt, choice.bypass.dead_ends.get(choice.peer))
-    if store.has_swappable(choice.id) { @swappable[choice.peer] = choice.id }
+    carried = choice.bypass.dead_ends.get(choice.peer)
+    peers.edit_at(choice.peer).note_offer_sent(attempt, carried, store.has_swappable(choice.id))
   }
 
-  blocking = choices.filter(choice => @is_in_the_way(store, choice))
-  pledge = @pledge_for(store, routes, choices, queues, now)
+  blocking = choices.filter(choice => is_in_the_way(peers, store, choice))
+  pledge = pledge_for(peers, store, routes, choices, queues, now)
   Turn { choices, next, in_the_way: blocking.map(choice => choice.id), pledge }
 }
 
@@ -254,23 +192,18 @@ fn Candidate.choice(self, holder: NodeId, order: Order) -> Choice {
 
 // Whether a message that came down is waiting for room to go back up, while this node refuses other
 // mail. Each may be waiting for the other's slot.
-fn Forwarder.is_in_the_way(self, store: Store, choice: Choice) -> Bool {
+fn is_in_the_way(peers: Peers, store: Store, choice: Choice) -> Bool {
   custody = store.held[choice.id]
   is_turning =
     custody.heading is :down and choice.heading is :up and choice.peer != custody.message.recipient
-  is_turning and @just_declined.has(choice.peer) and not @refused.is_empty()
-}
-
-// The message to send back, if this node lends a slot to a peer that's refusing its mail.
-pub fn Forwarder.in_return(self, peer: NodeId) -> MessageId? {
-  if @just_declined.has(peer) { @swappable.get(peer) } else { none }
+  is_turning and peers.at(choice.peer).refused_by_peer is not none and peers.is_any_refused_here()
 }
 
 // The pledge to make, if one of these offers has met the peer's mail head on. A swap ties up a slot
 // at each node, so it's only tried for a firm guess. Other mail waits until every way is open
 // again.
-fn Forwarder.pledge_for(
-  self,
+fn pledge_for(
+  peers: Peers,
   store: Store,
   routes: Routes,
   choices: [Choice],
@@ -278,8 +211,9 @@ fn Forwarder.pledge_for(
   now: Seconds,
 ) -> Pledge? {
   for choice in choices {
-    request = @refused.get(choice.peer) else continue
-    if not @just_declined.has(choice.peer) { continue }
+    peer = peers.at(choice.peer)
+    request = peer.refused_here else continue
+    if peer.refused_by_peer is none { continue }
     queue = queues.get(choice.peer) else continue
     if not queue.any(it => it.is_firm(now)) and not request.bypass.is_firm(now) { continue }
     needs_slot_up = choice.heading is :up and choice.peer != store.held[choice.id].message.recipient
@@ -306,10 +240,10 @@ fn Forwarder.pledge_for(
 // A refused message mustn't hide one that could get another slot. So the two headings take turns.
 // While two nodes refuse each other, so do mail that may start a swap and other mail. Urgent mail
 // needn't wait its turn after routine mail, if the peer has a reserve.
-fn Forwarder.first_for(self, peer: NodeId, queue: [Candidate], now: Seconds) -> Candidate? {
-  id = @just_declined.get(peer) else return queue.min_by(it => precedence(it.custody.message))
+fn first_for(peer: NodeId, memory: Peer, queue: [Candidate], now: Seconds) -> Candidate? {
+  id = memory.refused_by_peer else return queue.min_by(it => precedence(it.custody.message))
   declined = queue.first_where(it => it.custody.message.id == id)
-  is_reserve_untried = @stalls.is_reserving(peer) and declined?.custody.message.is_urgent == false
+  is_reserve_untried = memory.stalls.is_reserving and declined?.custody.message.is_urgent == false
   makes_way = queue.any(it => it.is_firm(now) and not it.custody.can_swap())
   queue.min_by(candidate => {
     message = candidate.custody.message
@@ -320,7 +254,7 @@ fn Forwarder.first_for(self, peer: NodeId, queue: [Candidate], now: Seconds) -> 
       needs_slot,
       takes_turns and is_same_heading,
       takes_turns
-        and @refused.get(peer) is some(request)
+        and memory.refused_here is some(request)
         and candidate.may_start_swap(request, makes_way, now)
           == declined.map(it => it.may_start_swap(request, makes_way, now)),
       precedence(message),

@@ -1,4 +1,5 @@
 import ./bypass { Guess }
+import ./custody { Answer, Offer }
 import ./timetable { Contact, Timetable }
 
 const top = 0
@@ -26,8 +27,8 @@ fn letter(id: MessageId, written: Seconds, is_urgent: Bool = false) -> Message {
 }
 
 fn first_turn(store: Store, now: Seconds) -> Turn {
-  var forwarder = Forwarder.new()
-  forwarder.choose(store, chain(), now)
+  var peers = Peers.new()
+  choose(edit peers, store, chain(), now)
 }
 
 test "urgent messages go first, and then the oldest" {
@@ -57,14 +58,14 @@ test "each peer is only offered what's going its way" {
 test "a peer that has declined is sent one of its own messages, and then asked again" {
   store =
     party_holding([letter(1, 0, is_urgent: true), Message { ..letter(2, 0), recipient: relay }])
-  var forwarder = Forwarder.new()
-  forwarder.hear(relay, :no_room(1), 0)
-  expect forwarder.choose(store, chain(), 1).choices
+  var peers = Peers.new()
+  peers.edit_at(relay).note_answer_heard(:no_room(1), 0)
+  expect choose(edit peers, store, chain(), 1).choices
     == [Choice { peer: relay, id: 2, heading: :up }]
-  expect forwarder.choose(store, chain(), 60).choices
+  expect choose(edit peers, store, chain(), 60).choices
     == [Choice { peer: relay, id: 2, heading: :up }]
-  forwarder.hear(relay, :delivered(2), 60)
-  expect forwarder.choose(store, chain(), 61).choices
+  peers.edit_at(relay).note_answer_heard(:delivered(2), 60)
+  expect choose(edit peers, store, chain(), 61).choices
     == [Choice { peer: relay, id: 1, heading: :up }]
 }
 
@@ -77,16 +78,16 @@ test "a peer that accepts is no longer gone round, and one that declines still i
     Contact { ends: (slow, top), start: 150, length: 1 },
   ]
   routes = Routes.new([:surface, :relay, :relay, :party], Timetable.new(4, contacts))
-  var store = Store.new(deep, 2), forwarder = Forwarder.new()
+  var store = Store.new(deep, 2), peers = Peers.new()
   expect store.post(Message { id: 1, sender: deep, recipient: top }, :up)
   for now in 0..100 {
-    _ = forwarder.choose(store, routes, now)
-    forwarder.hear(quick, :no_room(1), now)
+    _ = choose(edit peers, store, routes, now)
+    peers.edit_at(quick).note_answer_heard(:no_room(1), now)
   }
 
   answer = each(Answer.saved(2, 1), Answer.delivered(2), Answer.no_room(1))
-  forwarder.hear(quick, answer, 99)
-  expect forwarder.choose(store, routes, 100).choices.map(choice => choice.peer)
+  peers.edit_at(quick).note_answer_heard(answer, 99)
+  expect choose(edit peers, store, routes, 100).choices.map(choice => choice.peer)
     == if answer is :no_room(_) { [quick, slow][..] } else { [quick][..] }
 }
 
@@ -100,12 +101,12 @@ fn party_with_turned_message(is_firm: Bool = true) -> Store {
 
 test "mail on a way round takes turns with other mail, but only while two nodes refuse each other" {
   store = party_with_turned_message()
-  var forwarder = Forwarder.new()
+  var peers = Peers.new()
   (answer, ids) = each((Answer.no_room(3), [1, 2, 1, 2]), (Answer.saved(3, 1), [1, 1, 1, 1]))
-  forwarder.note_offer(relay, answer, 0)
+  peers.edit_at(relay).note_answer_sent(answer, 0)
   for now, id in ids {
-    expect forwarder.choose(store, chain(), now).choices.map(choice => choice.id) == [id]
-    forwarder.hear(relay, :no_room(id), now)
+    expect choose(edit peers, store, chain(), now).choices.map(choice => choice.id) == [id]
+    peers.edit_at(relay).note_answer_heard(:no_room(id), now)
   }
 }
 
@@ -117,7 +118,7 @@ test "a refused message doesn't hide one that asks the same peer for its other s
   timetable = Timetable.new(6, contacts.map(ends => Contact { ends, start: 0, length: 99 }))
   routes = Routes.new([:surface, :relay, :party, :relay, :party, :relay], timetable)
   bypass = Bypass { dead_ends: Map.of_pairs([(NodeId(top), Guess { since: 0, until: 50 })]) }
-  var store = Store.new(relay, 2), forwarder = Forwarder.new()
+  var store = Store.new(relay, 2), peers = Peers.new()
   for (id, recipient, heading) in [(1, far, Heading.up), (2, deep, Heading.down)] {
     _ = store.consider(
       Offer { message: Message { id, sender: top, recipient }, hop: 0, heading, bypass },
@@ -126,33 +127,33 @@ test "a refused message doesn't hide one that asks the same peer for its other s
   }
 
   for now, (id, heading) in [(1, Heading.up), (2, Heading.down), (1, Heading.up)] {
-    expect forwarder.choose(store, routes, now).choices
+    expect choose(edit peers, store, routes, now).choices
       == [Choice { peer: party, id, heading, bypass: Bypass { ..bypass, is_descending: true } }]
-    forwarder.hear(party, :no_room(id), now)
+    peers.edit_at(party).note_answer_heard(:no_room(id), now)
   }
 }
 
 test "a slot is only lent to a peer that has declined" {
-  var forwarder = Forwarder.new()
-  _ = forwarder.choose(party_with_turned_message(), chain(), 0)
-  expect forwarder.in_return(relay) is none
-  forwarder.hear(relay, :no_room(1), 0)
-  expect forwarder.in_return(relay) == 1
+  var peers = Peers.new()
+  _ = choose(edit peers, party_with_turned_message(), chain(), 0)
+  expect peers.at(relay).in_return() is none
+  peers.edit_at(relay).note_answer_heard(:no_room(1), 0)
+  expect peers.at(relay).in_return() == 1
 }
 
 test "a node only borrows while it and its peer refuse each other, and either has a firm guess" {
   (is_firm, is_own, now) = (each(false, true), each(false, true), each(49, 50))
   bypass = party_with_turned_message(is_firm).held[2].bypass
-  (own, peers) = if is_own { (bypass, Bypass {}) } else { (Bypass {}, bypass) }
+  (own, theirs) = if is_own { (bypass, Bypass {}) } else { (Bypass {}, bypass) }
   contacts = [(relay, party), (party, top)].map(ends => Contact { ends, start: 0, length: 99 })
   routes = Routes.new([:surface, :relay, :party], Timetable.new(3, contacts))
-  var store = Store.new(relay, 2), forwarder = Forwarder.new()
+  var store = Store.new(relay, 2), peers = Peers.new()
   _ = store.consider(Offer { message: letter(1, 0), hop: 0, heading: :up, bypass: own }, 0)
-  expect forwarder.choose(store, routes, now - 1).pledge is none
-  forwarder.note_offer(party, :no_room(3), now - 1, Request { bypass: peers })
-  expect forwarder.choose(store, routes, now - 1).pledge is none
-  forwarder.hear(party, :no_room(1), now - 1)
-  expect (forwarder.choose(store, routes, now).pledge is not none) == (is_firm and now == 49)
+  expect choose(edit peers, store, routes, now - 1).pledge is none
+  peers.edit_at(party).note_answer_sent(:no_room(3), now - 1, Request { bypass: theirs })
+  expect choose(edit peers, store, routes, now - 1).pledge is none
+  peers.edit_at(party).note_answer_heard(:no_room(1), now - 1)
+  expect (choose(edit peers, store, routes, now).pledge is not none) == (is_firm and now == 49)
 }
 
 test "a node borrows for its own guess, once another peer has missed nine offers" {
@@ -160,12 +161,12 @@ test "a node borrows for its own guess, once another peer has missed nine offers
   contacts = [(deep, west), (west, top), (deep, east), (east, top)]
   timetable = Timetable.new(4, contacts.map(ends => Contact { ends, start: 0, length: 99 }))
   routes = Routes.new([:surface, :party, :relay, :relay], timetable)
-  var store = Store.new(deep, 2), forwarder = Forwarder.new()
+  var store = Store.new(deep, 2), peers = Peers.new()
   expect store.post(Message { id: 1, sender: deep, recipient: top }, :up)
   for now in 0..12 {
-    expect (forwarder.choose(store, routes, now).pledge?.lender == west) == (now >= 9)
-    forwarder.hear(west, :no_room(1), now)
-    forwarder.note_offer(west, :no_room(2), now)
+    expect (choose(edit peers, store, routes, now).pledge?.lender == west) == (now >= 9)
+    peers.edit_at(west).note_answer_heard(:no_room(1), now)
+    peers.edit_at(west).note_answer_sent(:no_room(2), now)
   }
 }
 
@@ -178,12 +179,12 @@ test "of two nodes that refuse each other, only one pledges, and to one with a s
   (is_full, can_lend) = (each(false, true), each(false, true))
   contacts = [(top, peer), (peer, node)].map(ends => Contact { ends, start: 0, length: 9 })
   routes = Routes.new([:surface, :relay, :relay], Timetable.new(3, contacts))
-  var store = Store.new(node, 2), forwarder = Forwarder.new()
+  var store = Store.new(node, 2), peers = Peers.new()
   expect store.post(letter(1, 0), :up)
   if is_full { expect store.post(letter(2, 1), :down) }
-  forwarder.note_offer(peer, :no_room(3), 0, firm_request(can_lend))
-  forwarder.hear(peer, :no_room(2), 0)
-  expect forwarder.choose(store, routes, 1).pledge
+  peers.edit_at(peer).note_answer_sent(:no_room(3), 0, firm_request(can_lend))
+  peers.edit_at(peer).note_answer_heard(:no_room(2), 0)
+  expect choose(edit peers, store, routes, 1).pledge
     == if can_lend and (is_full or node < peer) {
       some(Pledge { borrower: node, lender: peer, id: 1, made: 1, until: 9 })
     } else {
@@ -197,10 +198,10 @@ test "no pledge is made in a link's last second, as the loan couldn't be repaid"
     Contact { ends: (party, top), start: 0, length: 99 },
   ]
   routes = Routes.new([:surface, :relay, :party], Timetable.new(3, contacts))
-  var store = Store.new(relay, 2), forwarder = Forwarder.new()
+  var store = Store.new(relay, 2), peers = Peers.new()
   expect store.post(letter(1, 0), :up)
-  forwarder.note_offer(party, :no_room(3), 0, firm_request())
-  forwarder.hear(party, :no_room(1), 0)
-  expect forwarder.choose(store, routes, 7).pledge is not none
-  expect forwarder.choose(store, routes, 8).pledge is none
+  peers.edit_at(party).note_answer_sent(:no_room(3), 0, firm_request())
+  peers.edit_at(party).note_answer_heard(:no_room(1), 0)
+  expect choose(edit peers, store, routes, 7).pledge is not none
+  expect choose(edit peers, store, routes, 8).pledge is none
 }

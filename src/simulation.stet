@@ -7,9 +7,10 @@ import ./agenda { Agenda, Scheduled }
 import ./authors { Authors }
 import ./custody { Slots }
 import ./events { Action, Event }
-import ./forwarding { Choice, Forwarder, Request }
+import ./forwarding { Choice }
 import ./message { Message, MessageId, NodeId, Seconds }
 import ./network { Network, Reaction, Ticket }
+import ./peers { Peers, Request }
 import ./plan { Plan }
 import ./radio { Fate, Radio }
 import ./receipts
@@ -20,7 +21,7 @@ import ./timetable { Timetable }
 
 // All that there is to a node, apart from its store.
 type Station {
-  forwarder: Forwarder = Forwarder.new(),
+  peers: Peers = Peers.new(),
   next_turn: Seconds? = none,
   booked_turns: Set<Seconds> = Set(),  // those on the agenda, even if they've been replaced
   down_until: Seconds? = none,
@@ -82,7 +83,7 @@ pub type Simulation {
   claim every method { Network.arrive called or @network.keeps_all_of(old @network) }
   // A node that's down remembers nothing of its peers, and learns nothing until it restarts.
   claim every station in @stations {
-    if station.down_until is not none { station.forwarder.is_blank() }
+    if station.down_until is not none { identical(station.peers, Peers.new()) }
   }
 
 pub spec fn Simulation.is_receipt(self, message: Message) -> Bool {
@@ -248,11 +249,11 @@ fn Simulation.record(edit self, node: NodeId, action: Action) {
 // A crash leaves the store as it is, and wipes the rest of the node's memory.
 fn Simulation.crash(edit self, node: NodeId, downtime: Seconds) {
   claim identical(@network, old @network) and identical(@authors, old @authors)
-  claim @is_down(node) and identical(@stations[node].forwarder, Forwarder.new())
+  claim @is_down(node) and identical(@stations[node].peers, Peers.new())
 
   @crash_count += 1
   edit station = @stations[node]
-  station.forwarder = Forwarder.new()
+  station.peers = Peers.new()
   until = max(station.down_until else @now, @now + downtime)
   station.down_until = until
   @record(node, :crashed(until))
@@ -382,7 +383,8 @@ fn Simulation.send_offers(edit self, node: NodeId) -> List<Choice> {
 
   // Each offer is one that the rules for forwarding allow.
   claim before Network.offer(network, from, peer, id, heading, bypass) {
-    (old @stations)[node].forwarder.may_offer(
+    forwarding.may_offer(
+      (old @stations)[node].peers,
       network.stores[from],
       old @routes,
       Choice { peer, id, heading, bypass },
@@ -390,10 +392,10 @@ fn Simulation.send_offers(edit self, node: NodeId) -> List<Choice> {
     )
   }
 
-  turn = @stations[node].forwarder.choose(@network.stores[node], @routes, @now)
+  turn = forwarding.choose(edit @stations[node].peers, @network.stores[node], @routes, @now)
   if turn.pledge is some(pledge) { @network.make_pledge(pledge) }
   prove every choice in turn.choices {
-    (old @stations)[node].forwarder.may_offer(@network.stores[node], @routes, choice, @now)
+    forwarding.may_offer((old @stations)[node].peers, @network.stores[node], @routes, choice, @now)
   }
 
   for choice in turn.choices {
@@ -473,7 +475,7 @@ fn Simulation.receive(edit self, ticket: Ticket) {
   proved require not @is_down(@network.air[ticket].to)
 
   (peer, node) = (@network.air[ticket].from, @network.air[ticket].to)
-  if @stations[node].forwarder.was_silent(@network.stores[node], peer, @now) {
+  if @stations[node].peers.at(peer).was_silent(@network.stores[node].patience.at(peer), @now) {
     @network.double_patience(node, peer)
   }
 
@@ -482,19 +484,20 @@ fn Simulation.receive(edit self, ticket: Ticket) {
   match @update_store(ticket) {
     :answered(answer, reply) => {
       if @receipts.size > receipt_count { @post_unsaved(node) }
-      @stations[node].forwarder.note_offer(peer, answer, @now, request)
+      @stations[node].peers.edit_at(peer).note_answer_sent(answer, @now, request)
       @record(node, :answered(answer, peer, @transmit(reply)))
     }
     :heard(answer, _) => {
-      @stations[node].forwarder.hear(peer, answer, @now, has_reserve: @plan.nodes[peer].reserve > 0)
+      has_reserve = @plan.nodes[peer].reserve > 0
+      @stations[node].peers.edit_at(peer).note_answer_heard(answer, @now, has_reserve)
       @post_unsaved(node)
     }
     :replied(reply) => {
-      @stations[node].forwarder.note_heard(peer, @now)
+      @stations[node].peers.edit_at(peer).note_heard(@now)
       @record(node, :replied(peer, @transmit(reply)))
     }
     :heard_reply(_) => {
-      @stations[node].forwarder.note_heard(peer, @now)
+      @stations[node].peers.edit_at(peer).note_heard(@now)
       @post_unsaved(node)
     }
   }
@@ -509,7 +512,7 @@ fn Simulation.update_store(edit self, ticket: Ticket) -> Reaction {
   is_known =
     @network.air[ticket].frame is :offer(offer) and @network.stores[node].has(offer.message.id)
   slots = @network.stores[node].slots
-  reaction = @network.arrive(ticket, @now, @stations[node].forwarder.in_return(peer))
+  reaction = @network.arrive(ticket, @now, @stations[node].peers.at(peer).in_return())
 
   // A receipt is with its author as soon as the alarm is in the inbox, so no crash can come
   // between.

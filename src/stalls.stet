@@ -1,4 +1,4 @@
-// How long a node's peers have kept its mail waiting, by being silent or full.
+// How long one peer has kept a node's mail waiting, by being silent or full.
 //
 // A node guesses that a stall will go on for as long again as it has lasted, so one missed contact
 // doesn't send a message the long way round.
@@ -6,7 +6,7 @@
 // A stall can keep mail from being offered, so it mustn't take an acceptance to end one. A silence
 // ends when the peer is heard from, and any stall is over once it has been left untried for long.
 import ./bypass { Guess }
-import ./message { MessageId, NodeId, Seconds }
+import ./message { MessageId, Seconds }
 
 // One offer to a peer, and the next second in which there could be another.
 pub data Attempt { id: MessageId, is_urgent: Bool, time: Seconds, next_chance: Seconds }
@@ -56,30 +56,21 @@ fn Stall.length(self, silence: Run?, now: Seconds) -> Seconds? {
 }
 
 pub type Stalls {
-  unaccepted: Map<NodeId, Stall> = Map(),
-  unanswered: Map<NodeId, Run> = Map(),
-  urgent: Map<NodeId, Stall> = Map(),  // the urgent offers among the unaccepted
-  reserving: Set<NodeId> = Set(),  // the peers that are refusing mail, and have a reserve
-  tried: Map<NodeId, Set<MessageId>> = Map(),  // what each was offered since it last accepted any
-  heard: Map<NodeId, Seconds> = Map(),  // when each was last heard from
+  last_heard: Seconds? = none,
+  unanswered: Run? = none,  // the offers since then
+  unaccepted: Stall? = none,
+  urgent: Stall? = none,                    // the urgent offers among the unaccepted
+  pub readonly is_reserving: Bool = false,  // whether the peer is refusing mail, and has a reserve
+  tried: Set<MessageId> = Set(),            // what it was offered since it last accepted any
 }
 
 pub fn Stalls.new() -> Stalls { Stalls {} }
 
-pub spec fn Stalls.is_empty(self) -> Bool {
-  @unaccepted.is_empty()
-    and @unanswered.is_empty()
-    and @urgent.is_empty()
-    and @reserving.is_empty()
-    and @tried.is_empty()
-    and @heard.is_empty()
-}
-
-pub spec fn Stalls.has_silence(self) -> Bool { not @unanswered.is_empty() }
+pub spec fn Stalls.has_silence(self) -> Bool { @unanswered is not none }
 
 // The peer's silence, unless that's over.
-fn Stalls.silence(self, peer: NodeId, now: Seconds) -> Run? {
-  run = try @unanswered.get(peer)
+fn Stalls.silence(self, now: Seconds) -> Run? {
+  run = try @unanswered
   if run.is_over(now) { none } else { run }
 }
 
@@ -88,72 +79,65 @@ fn Stalls.silence(self, peer: NodeId, now: Seconds) -> Run? {
 //
 // A stall that's over is dropped for new mail, but goes on for a message that it has already kept
 // waiting. Otherwise two dead relays could take turns as the best way, and neither be gone round.
-pub fn Stalls.note_offered(edit self, peer: NodeId, attempt: Attempt, carried: Guess?) {
+pub fn Stalls.note_offered(edit self, attempt: Attempt, carried: Guess?) {
   now = attempt.time
-  if @tried.get_or_insert(peer, Set()).add(attempt.id) { @drop_what_is_over(peer, now) }
+  if @tried.add(attempt.id) { @drop_what_is_over(now) }
 
-  silence: Run? = @unanswered.get(peer)
-  @unaccepted.get_or_insert(peer, Stall.new(now)).add(attempt, silence)
+  if @unaccepted is none { @unaccepted = Stall.new(now) }
+  if edit @unaccepted is some(stall) { stall.add(attempt, @unanswered) }
   if attempt.is_urgent {
-    @urgent.get_or_insert(peer, Stall.new(now)).add(attempt, silence)
+    if @urgent is none { @urgent = Stall.new(now) }
+    if edit @urgent is some(stall) { stall.add(attempt, @unanswered) }
   }
 
   var since = carried?.since else now
-  if @heard.get(peer) is some(time) and time >= since { since = now }
-  @unanswered.get_or_insert(peer, Run.new(since)).add(attempt)
+  if @last_heard is some(time) and time >= since { since = now }
+  var silence = @unanswered else Run.new(since)
+  silence.add(attempt)
+  @unanswered = silence
 }
 
-fn Stalls.drop_what_is_over(edit self, peer: NodeId, now: Seconds) {
-  silence = @silence(peer, now)
-  if silence is none { @end_silence(peer) }
-  if @unaccepted.get(peer)?.length(silence, now) is none { @unaccepted.swap_remove(peer) }
-  if @urgent.get(peer)?.length(silence, now) is none { @urgent.swap_remove(peer) }
+fn Stalls.drop_what_is_over(edit self, now: Seconds) {
+  silence = @silence(now)
+  if silence is none { @end_silence() }
+  if @unaccepted?.length(silence, now) is none { @unaccepted = none }
+  if @urgent?.length(silence, now) is none { @urgent = none }
 }
 
-fn Stalls.end_silence(edit self, peer: NodeId) {
-  silence = @unanswered.swap_remove(peer) else return
-  if edit @unaccepted.get(peer) is some(stall) { stall.leave_out(silence) }
-  if edit @urgent.get(peer) is some(stall) { stall.leave_out(silence) }
+fn Stalls.end_silence(edit self) {
+  silence = @unanswered.take() else return
+  if edit @unaccepted is some(stall) { stall.leave_out(silence) }
+  if edit @urgent is some(stall) { stall.leave_out(silence) }
 }
 
-pub fn Stalls.unanswered_count(self, peer: NodeId, now: Seconds) -> Int {
-  @silence(peer, now)?.count else 0
-}
+pub fn Stalls.unanswered_count(self, now: Seconds) -> Int { @silence(now)?.count else 0 }
 
-pub fn Stalls.note_heard(edit self, peer: NodeId, now: Seconds) {
-  @heard[peer] = now
-  @end_silence(peer)
+pub fn Stalls.note_heard(edit self, now: Seconds) {
+  @last_heard = now
+  @end_silence()
 }
 
 // A refusal is taken to answer the latest offer, however late it comes.
-pub fn Stalls.note_refused(edit self, peer: NodeId, has_reserve: Bool) {
-  if has_reserve { @reserving.add(peer) }
-  edit stall = @unaccepted.get(peer) else return
+pub fn Stalls.note_refused(edit self, has_reserve: Bool) {
+  if has_reserve { @is_reserving = true }
+  edit stall = @unaccepted else return
   stall.refused = stall.offers
-  if edit @urgent.get(peer) is some(urgent) and urgent.offers.latest == stall.offers.latest {
+  if edit @urgent is some(urgent) and urgent.offers.latest == stall.offers.latest {
     urgent.refused = urgent.offers
   }
 }
 
-pub fn Stalls.is_reserving(self, peer: NodeId) -> Bool { @reserving.has(peer) }
-
-// Whether urgent mail may have other ways to go than routine mail has.
-pub fn Stalls.depend_on_urgency(self) -> Bool { not @reserving.is_empty() }
-
-pub fn Stalls.note_accepted(edit self, peer: NodeId) {
-  @unaccepted.swap_remove(peer)
-  @urgent.swap_remove(peer)
-  @reserving.swap_remove(peer)
-  @tried.swap_remove(peer)
+pub fn Stalls.note_accepted(edit self) {
+  self = Stalls { last_heard: @last_heard, unanswered: @unanswered }
 }
 
-// How long this peer has kept mail waiting. If it has a reserve, its refusals of routine mail say
+// How long the peer has kept mail waiting. If it has a reserve, its refusals of routine mail say
 // nothing of its room for urgent mail. Its silence counts for both.
-pub fn Stalls.wait(self, peer: NodeId, is_urgent: Bool, now: Seconds) -> Seconds? {
-  stall = try @unaccepted.get(peer)
-  silence = @silence(peer, now)
-  if not is_urgent or not @reserving.has(peer) { return stall.length(silence, now) }
-  [@urgent.get(peer)?.length(silence, now), silence?.length()].filter_map(length => length).max()
+pub fn Stalls.wait(self, is_urgent: Bool, now: Seconds) -> Seconds? {
+  stall = try @unaccepted
+  silence = @silence(now)
+  if not is_urgent or not @is_reserving { return stall.length(silence, now) }
+  [@urgent?.length(silence, now), silence?.length()].filter_map(length => length).max()
 }
 
 // A silence has to be this many times longer than a node's patience for its guess to be firm. A
@@ -161,8 +145,8 @@ pub fn Stalls.wait(self, peer: NodeId, is_urgent: Bool, now: Seconds) -> Seconds
 const firmness = 8
 
 // The guess at a peer that has missed more offers in a row than the node has patience for.
-pub fn Stalls.guess(self, peer: NodeId, patience: Int, now: Seconds) -> Guess? {
-  silence = try @silence(peer, now)
+pub fn Stalls.guess(self, patience: Int, now: Seconds) -> Guess? {
+  silence = try @silence(now)
   if silence.count <= patience { return none }
   Guess {
     since: silence.first,

@@ -1,5 +1,3 @@
-const peer = 1
-
 // Offers a message at each of these times, on a link that opens for a second in every ten.
 fn Stalls.go_unanswered(
   edit self,
@@ -9,19 +7,19 @@ fn Stalls.go_unanswered(
   carried: Guess? = none,
 ) {
   for time in times {
-    @note_offered(peer, Attempt { id, is_urgent, time, next_chance: time + 10 }, carried)
+    @note_offered(Attempt { id, is_urgent, time, next_chance: time + 10 }, carried)
   }
 }
 
 fn Stalls.be_refused(edit self, times: [Seconds], id: MessageId = 1, is_urgent: Bool = false) {
   for time in times {
     @go_unanswered([time], id, is_urgent)
-    @note_heard(peer, time)
-    @note_refused(peer, has_reserve: true)
+    @note_heard(time)
+    @note_refused(has_reserve: true)
   }
 }
 
-fn Stalls.routine_wait(self, now: Seconds) -> Seconds? { @wait(peer, is_urgent: false, now) }
+fn Stalls.routine_wait(self, now: Seconds) -> Seconds? { @wait(is_urgent: false, now) }
 
 test "a stall is over once its guess has run out and a contact has gone by, and no sooner" {
   var stalls = Stalls.new()
@@ -47,7 +45,7 @@ test "a stall that's over begins again for new mail, and goes on for mail that i
 test "a silence counts for nothing once the peer is heard from, even if it's then full or silent" {
   var stalls = Stalls.new()
   stalls.go_unanswered([0, 10, 20])
-  stalls.note_heard(peer, 25)
+  stalls.note_heard(25)
   expect stalls.routine_wait(25) is none
   if each(false, true) { stalls.be_refused([30, 40]) } else { stalls.go_unanswered([30, 40]) }
   expect stalls.routine_wait(40) == 10
@@ -58,7 +56,7 @@ test "a full peer's stall leaves out a silence that has ended" {
   stalls.be_refused([0, 10, 20])
   stalls.go_unanswered([30, 40, 50])
   expect stalls.routine_wait(50) == 50
-  stalls.note_heard(peer, 55)
+  stalls.note_heard(55)
   expect stalls.routine_wait(60) == 20 and stalls.routine_wait(61) is none
   stalls.be_refused([60])
   expect stalls.routine_wait(60) == 40
@@ -68,17 +66,17 @@ test "a reserve's refusals of urgent mail are forgotten while it goes on refusin
   var stalls = Stalls.new()
   stalls.be_refused([0, 10, 20], id: 2, is_urgent: true)
   stalls.be_refused([30, 40])
-  expect stalls.wait(peer, is_urgent: true, 40) == 20
+  expect stalls.wait(is_urgent: true, 40) == 20
   stalls.be_refused([50])
-  expect stalls.wait(peer, is_urgent: true, 50) is none and stalls.routine_wait(50) == 50
+  expect stalls.wait(is_urgent: true, 50) is none and stalls.routine_wait(50) == 50
   stalls.go_unanswered([60])
-  expect stalls.wait(peer, is_urgent: true, 60) == 0
+  expect stalls.wait(is_urgent: true, 60) == 0
 }
 
 test "a message's memory of a silence only counts if the peer hasn't been heard from since" {
   var stalls = Stalls.new()
   (heard, length) = each((19, 90), (20, 10))
-  stalls.note_heard(peer, heard)
+  stalls.note_heard(heard)
   stalls.go_unanswered([100, 110], carried: Guess { since: 20, until: 90 })
-  expect stalls.silence(peer, 110)?.length() == length
+  expect stalls.silence(110)?.length() == length
 }
