@@ -23,7 +23,7 @@ pub type Peer {
 
 // `carried` is any guess at this peer that the message carries.
 pub fn Peer.note_offer_sent(edit self, attempt: Attempt, carried: Guess?, is_swappable: Bool) {
-  @stalls.note_offered(attempt, carried)
+  @stalls.note_offer_sent(attempt, carried)
   if is_swappable { @swappable = attempt.id }
 }
 
@@ -33,11 +33,11 @@ pub fn Peer.note_answer_heard(edit self, answer: Answer, now: Seconds, has_reser
   match answer {
     :no_room(id) => {
       @refused_by_peer = id
-      @stalls.note_refused(has_reserve)
+      @stalls.note_refused_by_peer(has_reserve)
     }
     :saved(_, _) | :delivered(_) => {
       @refused_by_peer = none
-      @stalls.note_accepted()
+      @stalls.note_accepted_by_peer()
     }
   }
 }

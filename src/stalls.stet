@@ -11,11 +11,11 @@ import ./message { MessageId, Seconds }
 // One offer to a peer, and the next second in which there could be another.
 pub data Attempt { id: MessageId, is_urgent: Bool, time: Seconds, next_chance: Seconds }
 
-// A run of offers to one peer.
-data Run { first: Seconds, latest: Seconds, next_chance: Seconds, count: Int = 0 }
+// A run of offers to one peer. It's timed from `since`, which needn't be its first offer.
+data Run { since: Seconds, latest: Seconds, next_chance: Seconds, count: Int = 0 }
 
-fn Run.new(first: Seconds) -> Run { Run { first, latest: first, next_chance: first } }
-fn Run.length(self) -> Seconds { @latest - @first }
+fn Run.new(since: Seconds) -> Run { Run { since, latest: since, next_chance: since } }
+fn Run.length(self) -> Seconds { @latest - @since }
 
 fn Run.add(edit self, attempt: Attempt) {
   @latest = attempt.time
@@ -29,39 +29,47 @@ fn Run.is_over(self, now: Seconds) -> Bool { now > max(@latest + @length(), @nex
 // The offers that a peer hasn't accepted, less any silences that have ended.
 data Stall {
   offers: Run,
-  refused: Run? = none,  // those as far as the latest that it refused
+  as_of_refusal: Run? = none,  // what `offers` was when the peer last refused one
 }
 
-fn Stall.new(first: Seconds) -> Stall { Stall { offers: Run.new(first) } }
+fn Stall.new(now: Seconds) -> Stall { Stall { offers: Run.new(now) } }
 
-fn Stall.is_in(self, silence: Run?) -> Bool { silence is some(run) and @offers.latest >= run.first }
+fn Stall.is_in(self, silence: Run?) -> Bool { silence is some(run) and @offers.latest >= run.since }
 
 // A stall that was nothing but a silence begins again, if that has ended.
 fn Stall.add(edit self, attempt: Attempt, silence: Run?) {
-  if @refused is none and not @is_in(silence) { @offers = Run.new(attempt.time) }
+  if @as_of_refusal is none and not @is_in(silence) { @offers = Run.new(attempt.time) }
   @offers.add(attempt)
 }
 
+// Takes a silence that has ended out of the stall's length, by timing the stall from that much
+// later. If the peer goes on refusing, the time in which it was silent then doesn't count as full.
 fn Stall.leave_out(edit self, silence: Run) {
   if @is_in(silence) {
-    @offers.first += @offers.latest - max(@offers.first, silence.first)
+    @offers.since += @offers.latest - max(@offers.since, silence.since)
   }
 }
 
 // How long it has lasted, or none if it's over. Unless the peer is silent, only refusals count.
 fn Stall.length(self, silence: Run?, now: Seconds) -> Seconds? {
   if @is_in(silence) { return @offers.length() }
-  refused = try @refused
+  refused = try @as_of_refusal
   if refused.is_over(now) and now > @offers.next_chance { none } else { refused.length() }
 }
+
+// Which offers a stall counts. Urgent mail has one of its own, since a peer with a reserve may have
+// room for that while it refuses the rest.
+type Scope = all_mail | urgent_mail
+
+fn Scope.covers(self, attempt: Attempt) -> Bool { self is :all_mail or attempt.is_urgent }
 
 pub type Stalls {
   last_heard: Seconds? = none,
   unanswered: Run? = none,  // the offers since then
-  unaccepted: Stall? = none,
-  urgent: Stall? = none,                    // the urgent offers among the unaccepted
-  pub readonly is_reserving: Bool = false,  // whether the peer is refusing mail, and has a reserve
-  tried: Set<MessageId> = Set(),            // what it was offered since it last accepted any
+  // The rest goes back to when the peer last accepted a message.
+  unaccepted: Map<Scope, Stall> = Map(),
+  tried: Set<MessageId> = Set(),            // the messages that it has been offered
+  pub readonly is_reserving: Bool = false,  // whether it has refused any, and has a reserve
 }
 
 pub fn Stalls.new() -> Stalls { Stalls {} }
@@ -79,15 +87,14 @@ fn Stalls.silence(self, now: Seconds) -> Run? {
 //
 // A stall that's over is dropped for new mail, but goes on for a message that it has already kept
 // waiting. Otherwise two dead relays could take turns as the best way, and neither be gone round.
-pub fn Stalls.note_offered(edit self, attempt: Attempt, carried: Guess?) {
+pub fn Stalls.note_offer_sent(edit self, attempt: Attempt, carried: Guess?) {
   now = attempt.time
   if @tried.add(attempt.id) { @drop_what_is_over(now) }
 
-  if @unaccepted is none { @unaccepted = Stall.new(now) }
-  if edit @unaccepted is some(stall) { stall.add(attempt, @unanswered) }
-  if attempt.is_urgent {
-    if @urgent is none { @urgent = Stall.new(now) }
-    if edit @urgent is some(stall) { stall.add(attempt, @unanswered) }
+  for scope in Scope.all {
+    if scope.covers(attempt) {
+      @unaccepted.get_or_insert(scope, Stall.new(now)).add(attempt, @unanswered)
+    }
   }
 
   var since = carried?.since else now
@@ -100,14 +107,12 @@ pub fn Stalls.note_offered(edit self, attempt: Attempt, carried: Guess?) {
 fn Stalls.drop_what_is_over(edit self, now: Seconds) {
   silence = @silence(now)
   if silence is none { @end_silence() }
-  if @unaccepted?.length(silence, now) is none { @unaccepted = none }
-  if @urgent?.length(silence, now) is none { @urgent = none }
+  @unaccepted.retain((_, stall) => stall.length(silence, now) is not none)
 }
 
 fn Stalls.end_silence(edit self) {
   silence = @unanswered.take() else return
-  if edit @unaccepted is some(stall) { stall.leave_out(silence) }
-  if edit @urgent is some(stall) { stall.leave_out(silence) }
+  for _, edit stall in @unaccepted { stall.leave_out(silence) }
 }
 
 pub fn Stalls.unanswered_count(self, now: Seconds) -> Int { @silence(now)?.count else 0 }
@@ -118,26 +123,26 @@ pub fn Stalls.note_heard(edit self, now: Seconds) {
 }
 
 // A refusal is taken to answer the latest offer, however late it comes.
-pub fn Stalls.note_refused(edit self, has_reserve: Bool) {
+pub fn Stalls.note_refused_by_peer(edit self, has_reserve: Bool) {
   if has_reserve { @is_reserving = true }
-  edit stall = @unaccepted else return
-  stall.refused = stall.offers
-  if edit @urgent is some(urgent) and urgent.offers.latest == stall.offers.latest {
-    urgent.refused = urgent.offers
+  latest = @unaccepted.get(:all_mail)?.offers.latest else return
+  for _, edit stall in @unaccepted {
+    if stall.offers.latest == latest { stall.as_of_refusal = stall.offers }
   }
 }
 
-pub fn Stalls.note_accepted(edit self) {
+pub fn Stalls.note_accepted_by_peer(edit self) {
   self = Stalls { last_heard: @last_heard, unanswered: @unanswered }
 }
 
 // How long the peer has kept mail waiting. If it has a reserve, its refusals of routine mail say
 // nothing of its room for urgent mail. Its silence counts for both.
 pub fn Stalls.wait(self, is_urgent: Bool, now: Seconds) -> Seconds? {
-  stall = try @unaccepted
+  stall = try @unaccepted.get(:all_mail)
   silence = @silence(now)
   if not is_urgent or not @is_reserving { return stall.length(silence, now) }
-  [@urgent?.length(silence, now), silence?.length()].filter_map(length => length).max()
+  urgent = @unaccepted.get(:urgent_mail)?.length(silence, now)
+  [urgent, silence?.length()].filter_map(length => length).max()
 }
 
 // A silence has to be this many times longer than a node's patience for its guess to be firm. A
@@ -149,7 +154,7 @@ pub fn Stalls.guess(self, patience: Int, now: Seconds) -> Guess? {
   silence = try @silence(now)
   if silence.count <= patience { return none }
   Guess {
-    since: silence.first,
+    since: silence.since,
     until: now + silence.length(),
     is_firm: silence.count > firmness * patience,
   }

@@ -7,7 +7,7 @@ fn Stalls.go_unanswered(
   carried: Guess? = none,
 ) {
   for time in times {
-    @note_offered(Attempt { id, is_urgent, time, next_chance: time + 10 }, carried)
+    @note_offer_sent(Attempt { id, is_urgent, time, next_chance: time + 10 }, carried)
   }
 }
 
@@ -15,7 +15,7 @@ fn Stalls.be_refused(edit self, times: [Seconds], id: MessageId = 1, is_urgent: 
   for time in times {
     @go_unanswered([time], id, is_urgent)
     @note_heard(time)
-    @note_refused(has_reserve: true)
+    @note_refused_by_peer(has_reserve: true)
   }
 }
 
