@@ -1,8 +1,8 @@
 // Messages that have been written, and that their authors keep until the node can save them.
 //
 // An author isn't part of the node, so a crash doesn't touch these.
-import ./forwarding
 import ./message { Message, NodeId }
+import ./queues { precedence }
 
 // What the authors at one node have.
 type Pile {
@@ -14,9 +14,7 @@ spec fn Pile.copies_of(self, message: Message) -> Int {
   @waiting.items().count_of(message) + @turned_away.count_of(message)
 }
 
-fn is_more_pressing(a: Message, b: Message) -> Bool {
-  forwarding.precedence(a) < forwarding.precedence(b)
-}
+fn is_more_pressing(a: Message, b: Message) -> Bool { precedence(a) < precedence(b) }
 
 pub type Authors { piles: List<Pile> }
   // A message stays at the node where it was written.

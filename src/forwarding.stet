@@ -7,7 +7,8 @@ import ./custody { Custody, Heading, Store }
 import ./depths { Order, Trip }
 import ./detours { Course, Way }
 import ./message { Message, MessageId, NodeId, Seconds }
-import ./peers { Peer, Peers, Request }
+import ./peers { Peers }
+import ./queues { Candidate, first_for }
 import ./routes { Routes }
 import ./stalls { Attempt }
 import ./swaps { Pledge }
@@ -43,35 +44,22 @@ pub spec fn may_offer(
     }
 }
 
-// A message that could be offered this second.
-data Candidate { custody: read Custody, way: Way, heading: Heading }
-
-fn Candidate.is_firm(self, now: Seconds) -> Bool {
-  @custody.bypass.is_firm(now) or @way.found.is_firm(now)
-}
-
-// Whether it could borrow the peer's free slot, for its own sake or to make way for other mail. If
-// the peer is full, it's whether it carries a guess that would let the peer borrow.
-fn Candidate.may_start_swap(self, refused: Request, makes_way: Bool, now: Seconds) -> Bool {
-  if not refused.has_free_slot { return @is_firm(now) }
-  @custody.can_swap() and (@is_firm(now) or makes_way or refused.bypass.is_firm(now))
-}
-
-spec fn Candidate.is_allowed(
-  self,
+spec fn is_allowed(
   peers: Peers,
   store: Store,
   routes: Routes,
+  candidate: Candidate,
   now: Seconds,
 ) -> Bool {
-  peer = @way.route.first_hop
-  store.held.get(@custody.message.id) is some(held)
-    and identical(held, @custody)
+  Candidate { custody, way, heading } = candidate
+  peer = way.route.first_hop
+  store.held.get(custody.message.id) is some(held)
+    and identical(held, custody)
     and (peer == store.owner or not held.bypass.is_closed(peer, now))
     and if held.bypass.is_blank() and not peers.has_silence() {
       detours.is_in_order(routes, trip_of(store.owner, held), peer, now)
-        and @way.found.is_blank()
-        and @heading == routes.order(now).heading(store.owner, peer)
+        and way.found.is_blank()
+        and heading == routes.order(now).heading(store.owner, peer)
     }
 }
 
@@ -88,7 +76,7 @@ pub fn choose(edit peers: Peers, store: Store, routes: Routes, now: Seconds) -> 
     }
 
     invariant every _, queue in queues {
-      every candidate in queue { candidate.is_allowed(peers, store, routes, now) }
+      every candidate in queue { is_allowed(peers, store, routes, candidate, now) }
     }
 
     is_urgent = custody.message.is_urgent and urgency_matters
@@ -98,7 +86,7 @@ pub fn choose(edit peers: Peers, store: Store, routes: Routes, now: Seconds) -> 
       () => detours.usable_ways(peers, routes, course, store.patience, now),
     ) {
       invariant every _, queue in queues {
-        every candidate in queue { candidate.is_allowed(peers, store, routes, now) }
+        every candidate in queue { is_allowed(peers, store, routes, candidate, now) }
       }
 
       if way.route.departure == now {
@@ -116,10 +104,10 @@ pub fn choose(edit peers: Peers, store: Store, routes: Routes, now: Seconds) -> 
   // A new order of depth may open a route that leaves sooner.
   if next is some(time) { next = sooner(routes.next_change(now), time) }
 
-  firsts = queues.filter_map((peer, queue) => first_for(peer, peers.at(peer), queue, now))
-  prove every first in firsts { first.is_allowed(peers, store, routes, now) }
+  firsts = queues.filter_map((peer, queue) => first_for(peers.at(peer), queue, now))
+  prove every first in firsts { is_allowed(peers, store, routes, first, now) }
 
-  var choices = firsts.map(first => first.choice(store.owner, routes.order(now)))
+  var choices = firsts.map(first => Choice.of(first, store.owner, routes.order(now)))
 
   // A swap that has begun goes first, and is finished even if the message's route has changed.
   if store.half_of_swap(now) is some((peer, id)) {
@@ -130,7 +118,7 @@ pub fn choose(edit peers: Peers, store: Store, routes: Routes, now: Seconds) -> 
     if chance == now {
       var choice = Choice { peer, id, heading: :up, bypass }
       if queues.get(peer)?.first_where(it => it.custody.message.id == id) is some(routed) {
-        choice.bypass = routed.choice(store.owner, routes.order(now)).bypass
+        choice.bypass = Choice.of(routed, store.owner, routes.order(now)).bypass
       }
 
       choices.retain(other => other.peer != peer)
@@ -178,16 +166,18 @@ fn heading_to_ask(
   if must_climb { :up } else { heading }
 }
 
-fn Candidate.choice(self, holder: NodeId, order: Order) -> Choice {
-  claim result.peer == @way.route.first_hop and result.id == @custody.message.id
-  claim result.heading == @heading
-  claim if @custody.bypass.is_blank() and @way.found.is_blank() { result.bypass.is_blank() }
+fn Choice.of(candidate: Candidate, holder: NodeId, order: Order) -> Choice {
+  claim result.peer == candidate.way.route.first_hop and result.id == candidate.custody.message.id
+  claim result.heading == candidate.heading
+  claim if candidate.custody.bypass.is_blank() and candidate.way.found.is_blank() {
+    result.bypass.is_blank()
+  }
 
-  var bypass = @custody.bypass
-  bypass.add(@way.found)
-  peer = @way.route.first_hop
+  var bypass = candidate.custody.bypass
+  bypass.add(candidate.way.found)
+  peer = candidate.way.route.first_hop
   bypass.is_descending = not bypass.is_blank() and order.heading(holder, peer) is :down
-  Choice { peer, id: @custody.message.id, heading: @heading, bypass }
+  Choice { peer, id: candidate.custody.message.id, heading: candidate.heading, bypass }
 }
 
 // Whether a message that came down is waiting for room to go back up, while this node refuses other
@@ -234,44 +224,11 @@ fn pledge_for(
   none
 }
 
-// After each refusal, one message for the peer itself goes first, since that needs no slot. This
-// carries over to the next contact, or very short ones would only ever be refusals.
-//
-// A refused message mustn't hide one that could get another slot. So the two headings take turns.
-// While two nodes refuse each other, so do mail that may start a swap and other mail. Urgent mail
-// needn't wait its turn after routine mail, if the peer has a reserve.
-fn first_for(peer: NodeId, memory: Peer, queue: [Candidate], now: Seconds) -> Candidate? {
-  id = memory.refused_by_peer else return queue.min_by(it => precedence(it.custody.message))
-  declined = queue.first_where(it => it.custody.message.id == id)
-  is_reserve_untried = memory.stalls.is_reserving and declined?.custody.message.is_urgent == false
-  makes_way = queue.any(it => it.is_firm(now) and not it.custody.can_swap())
-  queue.min_by(candidate => {
-    message = candidate.custody.message
-    needs_slot = message.recipient != peer
-    is_same_heading = candidate.heading == declined?.heading
-    takes_turns = needs_slot and not (is_same_heading and message.is_urgent and is_reserve_untried)
-    (
-      needs_slot,
-      takes_turns and is_same_heading,
-      takes_turns
-        and memory.refused_here is some(request)
-        and candidate.may_start_swap(request, makes_way, now)
-          == declined.map(it => it.may_start_swap(request, makes_way, now)),
-      precedence(message),
-    )
-  })
-}
-
 // Whether the timetable has a route for a message that's still with its author.
 pub fn has_route(routes: Routes, message: Message, now: Seconds) -> Bool {
   heading = routes.order(now).first_heading(message.sender)
   routes.best(Trip { holder: message.sender, heading, recipient: message.recipient }, now)
     is not none
-}
-
-// Sorts urgent messages first, and then older ones.
-pub fn precedence(message: Message) -> (Bool, Seconds, MessageId) {
-  (not message.is_urgent, message.written, message.id)
 }
 
 pub fn trip_of(holder: NodeId, custody: Custody) -> Trip {

@@ -1,5 +1,6 @@
 import ./bypass { Guess }
 import ./custody { Answer, Offer }
+import ./peers { Request }
 import ./timetable { Contact, Timetable }
 
 const top = 0

@@ -12,6 +12,7 @@ import ./message { Message, MessageId, NodeId, Seconds }
 import ./network { Network, Reaction, Ticket }
 import ./peers { Peers, Request }
 import ./plan { Plan }
+import ./queues { precedence }
 import ./radio { Fate, Radio }
 import ./receipts
 import ./resizes { Resize, Resizes }
@@ -181,7 +182,7 @@ fn first_agenda(plan: Plan) -> Agenda {
   for resize in plan.resizes { agenda.add(resize.time, :resize(resize)) }
 
   // Of the messages that are written in one second, the urgent ones get the first slots.
-  in_order = plan.messages.sorted_by(forwarding.precedence)
+  in_order = plan.messages.sorted_by(precedence)
   for at, next in in_order {
     invariant every message: Message {
       agenda.writes_of(message) == in_order[..at].count_of(message)
