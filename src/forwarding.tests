@@ -1,6 +1,5 @@
 import ./bypass { Guess }
 import ./custody { Answer, Offer }
-import ./peers { Request }
 import ./timetable { Contact, Timetable }
 
 const top = 0

@@ -62,6 +62,11 @@ pub fn Peer.was_silent(self, patience: Int, now: Seconds) -> Bool {
   missed > patience
 }
 
+// The peer's latest offer, if each of the two nodes is refusing the other's mail.
+pub fn Peer.head_on_request(self) -> read Request? {
+  if @refused_by_peer is none { none } else { @refused_here }
+}
+
 // The message to send back, if this node lends a slot to a peer that's refusing its mail.
 pub fn Peer.in_return(self) -> MessageId? {
   if @refused_by_peer is none { none } else { @swappable }
