@@ -24,6 +24,12 @@ table phase(task: Task) -> Int {
 
 pub data Scheduled { time: Seconds, sequence: Int, task: Task }
 
+// The first second in which an offer can still be made, once this task is under way. Nothing
+// arrives until all of a second's offers have been chosen, so what it brings about is too late.
+pub fn Scheduled.next_offers(self) -> Seconds {
+  if @task is :arrive(_) { @time + 1 } else { @time }
+}
+
 fn runs_before(a: Scheduled, b: Scheduled) -> Bool {
   (a.time, phase(a.task), a.sequence) < (b.time, phase(b.task), b.sequence)
 }

@@ -6,7 +6,7 @@ import ./bypass { Bypass }
 import ./custody { Custody, Heading, Store }
 import ./depths { Order, Trip }
 import ./detours { Course, Way }
-import ./message { Message, MessageId, NodeId, Seconds }
+import ./message { MessageId, NodeId, Seconds }
 import ./peers { Peers, Request }
 import ./queues { Candidate, first_for }
 import ./routes { Routes }
@@ -284,13 +284,6 @@ fn is_worth_swapping(queue: [Candidate], request: Request, now: Seconds) -> Bool
 // A node can't lend while it's pledged, so of two that each have a slot to lend, only one asks.
 fn is_borrower(store: Store, peer: NodeId, request: Request) -> Bool {
   request.has_free_slot and (store.free(:ordinary) == 0 or store.owner < peer)
-}
-
-// Whether the timetable has a route for a message that's still with its author.
-pub fn has_route(routes: Routes, message: Message, now: Seconds) -> Bool {
-  heading = routes.order(now).first_heading(message.sender)
-  routes.best(Trip { holder: message.sender, heading, recipient: message.recipient }, now)
-    is not none
 }
 
 pub fn trip_of(holder: NodeId, custody: Custody) -> Trip {

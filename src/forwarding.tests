@@ -1,5 +1,6 @@
 import ./bypass { Guess }
 import ./custody { Answer, Offer }
+import ./message { Message }
 import ./timetable { Contact, Timetable }
 
 const top = 0

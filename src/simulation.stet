@@ -3,7 +3,8 @@
 // The claims on `Simulation` account for each of the plan's messages and each receipt, and every
 // method has to keep them.
 import random { Rng }
-import ./agenda { Agenda, Scheduled }
+import ./admission
+import ./agenda { Agenda }
 import ./authors { Authors }
 import ./custody { Slots }
 import ./events { Action, Event }
@@ -37,7 +38,7 @@ pub type Simulation {
   pub readonly receipts: Map<MessageId, Message> = Map(),
   pub readonly radio: Radio,
   pub readonly now: Seconds = 0,
-  next_offers: Seconds = 0,  // the first second whose offers haven't all been made
+  next_offers: Seconds = 0,  // the first second in which a message saved now could be offered
   stations: List<Station>,
   crash_rng: Rng,
   pub readonly crash_count: Int = 0,
@@ -222,14 +223,14 @@ pub fn Simulation.run<E>(edit self, until: Seconds?, observe: fn(Event) fails E)
 
 // Does the next thing that's due. Returns false if there's nothing left.
 fn Simulation.step(edit self) -> Bool {
-  Scheduled { time, task, .. } = @agenda.take_next() else return false
+  due = @agenda.take_next() else return false
 
   // A message goes straight from the agenda to its author, so that it's always accounted for.
-  if task is :write(message) { @authors.add(message) }
-  @now = time
-  @next_offers = if task is :arrive(_) { time + 1 } else { time }
+  if due.task is :write(message) { @authors.add(message) }
+  @now = due.time
+  @next_offers = due.next_offers()
   @latest_events.clear()
-  match task {
+  match due.task {
     :crash(node, downtime) => @crash(node, downtime)
     :restart(node) => @restart(node)
     :resize(resize) => @resize(resize)
@@ -316,15 +317,14 @@ fn Simulation.notice(edit self, message: Message) {
   @schedule_turn(message.sender, @now)
 }
 
-// A message with no route would keep its slot for good. So a node doesn't give a reserved slot or
-// its last ordinary one to such a message of its own, or it could never send anything again.
+// Has a node save its authors' messages, the most pressing first, until one has to wait.
 fn Simulation.post_unsaved(edit self, node: NodeId) {
   proved require not @is_down(node)
   claim @network.keeps_all_of(old @network)
 
   // A message that has missed every route only gets an ordinary slot, and leaves another free.
   claim before Network.post(network, posted, way, may_use_reserve) {
-    forwarding.has_route(old @routes, posted, old @next_offers)
+    admission.has_route(old @routes, posted, old @next_offers)
       or (network.stores[posted.sender].room(way) > 1
         and network.stores[posted.sender].pool_for(way, posted.is_urgent and may_use_reserve)
           == :ordinary)
@@ -332,19 +332,15 @@ fn Simulation.post_unsaved(edit self, node: NodeId) {
 
   while @authors.next_at(node) is some(message) {
     heading = @routes.order(@now).first_heading(node)
-    room = @network.stores[node].room(heading)
-    fits_reserve = message.is_urgent and @network.stores[node].has_room(heading, :reserve)
-    if room <= 0 and not fits_reserve { return }
-
-    would_clog =
-      (fits_reserve or room == 1) and not forwarding.has_route(@routes, message, @next_offers)
-    if (room > 1 or not would_clog)
-        and @network.post(message, heading, may_use_reserve: not would_clog) {
-      id = message.id
-      @authors.hand_over_next(node)
-      @record(node, :posted(id))
-    } else {
-      @authors.turn_away_next(node)
+    match admission.decide(@network.stores[node], @routes, message, heading, @next_offers) {
+      :save(pool) => {
+        id = message.id
+        _ = @network.post(message, heading, may_use_reserve: pool is :reserve)
+        @authors.hand_over_next(node)
+        @record(node, :posted(id))
+      }
+      :wait => return
+      :turn_away => @authors.turn_away_next(node)
     }
   }
 }
