@@ -2,6 +2,7 @@
 import ./custody { Answer, Slots }
 import ./elapsed
 import ./message { MessageId, NodeId, Seconds }
+import ./network { Reaction }
 import ./plan { Node }
 import ./radio { Fate }
 
@@ -22,6 +23,16 @@ pub type Action =
   | crashed(until: Seconds)
   | restarted
   | resized(Slots)
+
+// What the log tells of a node's reaction. `is_known` is whether it already had what was offered.
+pub fn Action.of(reaction: Reaction, from: NodeId, is_known: Bool) -> Action {
+  match reaction {
+    :answered(answer, _) => :considered(answer, from, is_known)
+    :heard(answer, is_released) => :heard(answer, from, is_released)
+    :replied(_) => :heard_query(from)
+    :heard_reply(is_released) => :heard_reply(from, is_released)
+  }
+}
 
 pub fn Event.line(self, nodes: [Node]) -> Text {
   description = match @action {

@@ -6,7 +6,7 @@ import random { Rng }
 import ./admission
 import ./agenda { Agenda }
 import ./authors { Authors }
-import ./custody { Slots }
+import ./custody { Delivery, Slots }
 import ./events { Action, Event }
 import ./forwarding { Choice }
 import ./message { Message, MessageId, NodeId, Seconds }
@@ -210,7 +210,7 @@ pub fn Simulation.run<E>(edit self, until: Seconds?, observe: fn(Event) fails E)
   // These four have the claims on when a node may act, so nothing may go round them.
   claim never uses Network.post except [Simulation.post_unsaved]
   claim never uses Network.offer except [Simulation.send_offers]
-  claim never uses Network.arrive except [Simulation.update_store]
+  claim never uses Network.arrive except [Simulation.take_in]
   claim never uses Network.resize except [Simulation.take_up_resize]
 
   while @agenda.next_time() is some(time) and time <= (until else time) {
@@ -456,7 +456,7 @@ fn Simulation.arrive(edit self, ticket: Ticket) {
   is_saved_first = @crash_rng.chance(0.5)
   if not is_saved_first {
     @miss(ticket)
-  } else if @update_store(ticket) is :answered(_, reply) | :replied(reply) {
+  } else if @take_in(ticket).reaction is :answered(_, reply) | :replied(reply) {
     @network.lose(reply)
   }
 
@@ -477,10 +477,10 @@ fn Simulation.receive(edit self, ticket: Ticket) {
   }
 
   request = if @network.air[ticket].frame is :offer(offer) { Request.of(offer) } else { Request {} }
-  receipt_count = @receipts.size
-  match @update_store(ticket) {
+  Intake { reaction, receipt } = @take_in(ticket)
+  if receipt is not none { @post_unsaved(node) }
+  match reaction {
     :answered(answer, reply) => {
-      if @receipts.size > receipt_count { @post_unsaved(node) }
       @stations[node].peers.edit_at(peer).note_answer_sent(answer, @now, request)
       @record(node, :answered(answer, peer, @transmit(reply)))
     }
@@ -502,7 +502,12 @@ fn Simulation.receive(edit self, ticket: Ticket) {
   @schedule_turn(node, @now + 1)
 }
 
-fn Simulation.update_store(edit self, ticket: Ticket) -> Reaction {
+// What a node did with a transmission, and the number of any receipt that was written for it.
+data Intake { reaction: Reaction, receipt: MessageId? }
+
+// All that has to last of a transmission's arrival, done in one step. So a receipt is with its
+// author as soon as the alarm is in the inbox, and no crash can come between.
+fn Simulation.take_in(edit self, ticket: Ticket) -> Intake {
   proved require not @is_down(@network.air[ticket].to)
 
   (peer, node) = (@network.air[ticket].from, @network.air[ticket].to)
@@ -510,28 +515,30 @@ fn Simulation.update_store(edit self, ticket: Ticket) -> Reaction {
     @network.air[ticket].frame is :offer(offer) and @network.stores[node].has(offer.message.id)
   slots = @network.stores[node].slots
   reaction = @network.arrive(ticket, @now, @stations[node].peers.at(peer).in_return())
-
-  // A receipt is with its author as soon as the alarm is in the inbox, so no crash can come
-  // between.
-  receipt = if reaction is :answered(:delivered(id), _)
-      and not @receipts.has(id)
-      and @plan.alarms.get(id) is some(number) {
-    written = receipts.write(number, @network.stores[node].inbox[id])
-    @authors.add(written)
-    @receipts[id] = written
-    some(number)
+  receipt = if reaction is :answered(:delivered(id), _) {
+    write_any_receipt(@plan, @network.stores[node].inbox[id], edit @receipts, edit @authors)
   } else {
     none
   }
 
-  @record(node, match reaction {
-    :answered(answer, _) => :considered(answer, peer, is_known)
-    :heard(answer, is_released) => :heard(answer, peer, is_released)
-    :replied(_) => :heard_query(peer)
-    :heard_reply(is_released) => :heard_reply(peer, is_released)
-  })
-
+  @record(node, Action.of(reaction, peer, is_known))
   if receipt is some(number) { @record(node, :wrote(number)) }
   @record_any_new_size(node, slots)
-  reaction
+  Intake { reaction, receipt }
+}
+
+// Has a party answer what it has been shown, if that's an alarm with no receipt yet. Returns the
+// new receipt's number.
+fn write_any_receipt(
+  plan: Plan,
+  shown: Delivery,
+  edit written: Map<MessageId, Message>,
+  edit authors: Authors,
+) -> MessageId? {
+  number = try plan.alarms.get(shown.message.id)
+  if written.has(shown.message.id) { return none }
+  receipt = receipts.write(number, shown)
+  authors.add(receipt)
+  written[shown.message.id] = receipt
+  number
 }
