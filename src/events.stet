@@ -14,11 +14,11 @@ pub type Action =
   | offered(MessageId, to: NodeId, Fate)
   | considered(Answer, from: NodeId, is_known: Bool)
   | answered(Answer, to: NodeId, Fate)
-  | heard(Answer, from: NodeId, is_released: Bool)
+  | heard(Answer, from: NodeId, is_copy_dropped: Bool)
   | queried(to: NodeId, Fate)
   | heard_query(from: NodeId)
   | replied(to: NodeId, Fate)
-  | heard_reply(from: NodeId, is_released: Bool)
+  | heard_reply(from: NodeId, is_pledge_released: Bool)
   | missed(from: NodeId)
   | crashed(until: Seconds)
   | restarted
@@ -28,9 +28,9 @@ pub type Action =
 pub fn Action.of(reaction: Reaction, from: NodeId, is_known: Bool) -> Action {
   match reaction {
     :answered(answer, _) => :considered(answer, from, is_known)
-    :heard(answer, is_released) => :heard(answer, from, is_released)
+    :heard(answer, is_copy_dropped) => :heard(answer, from, is_copy_dropped)
     :replied(_) => :heard_query(from)
-    :heard_reply(is_released) => :heard_reply(from, is_released)
+    :heard_reply(is_pledge_released) => :heard_reply(from, is_pledge_released)
   }
 }
 
@@ -45,15 +45,16 @@ pub fn Event.line(self, nodes: [Node]) -> Text {
     :answered(answer, to, fate) => {
       "sends {nodes[to].name} its {noun_for(answer)} of #{answer.id()}{describe_fate(fate)}"
     }
-    :heard(answer, from, is_released) => {
-      outcome = if is_released { ", and drops its copy" } else { "" }
+    :heard(answer, from, is_copy_dropped) => {
+      outcome = if is_copy_dropped { ", and drops its copy" } else { "" }
       "hears {nodes[from].name}'s {noun_for(answer)} of #{answer.id()}{outcome}"
     }
     :queried(to, fate) => "asks whether to keep a slot for {nodes[to].name}{describe_fate(fate)}"
     :heard_query(from) => "hears {nodes[from].name} ask whether to keep a slot"
     :replied(to, fate) => "sends {nodes[to].name} its reply{describe_fate(fate)}"
-    :heard_reply(from, is_released) => {
-      "hears that {nodes[from].name} {if is_released { "no longer" } else { "still" }} needs the slot"
+    :heard_reply(from, is_pledge_released) => {
+      adverb = if is_pledge_released { "no longer" } else { "still" }
+      "hears that {nodes[from].name} {adverb} needs the slot"
     }
     :missed(from) => "misses a transmission from {nodes[from].name}"
     :crashed(until) => "crashes, and is down until {elapsed.format(until)}"

@@ -23,9 +23,9 @@ pub type Ticket = Size
 // What a node did with a transmission.
 pub type Reaction =
   | answered(answer: Answer, reply: Ticket)
-  | heard(answer: Answer, is_released: Bool)
+  | heard(answer: Answer, is_copy_dropped: Bool)
   | replied(reply: Ticket)
-  | heard_reply(is_released: Bool)
+  | heard_reply(is_pledge_released: Bool)
 
 // Whether some node has the message in its inbox, or holds it with at least this hop number.
 pub spec fn is_kept(stores: [Store], id: MessageId, hop: Size) -> Bool {
