@@ -76,6 +76,9 @@ pub type Peers { by_id: Map<NodeId, Peer> = Map() }
 
 pub fn Peers.new() -> Peers { Peers {} }
 
+// Whether it remembers nothing at all, whatever fields a `Peer` has.
+pub spec fn Peers.is_blank(self) -> Bool { identical(self, Peers {}) }
+
 const stranger = Peer {}
 
 pub fn Peers.at(self, peer: NodeId) -> read Peer { @by_id.get(peer) else stranger }

@@ -85,7 +85,7 @@ pub type Simulation {
   claim every method { Network.arrive called or @network.keeps_all_of(old @network) }
   // A node that's down remembers nothing of its peers, and learns nothing until it restarts.
   claim every station in @stations {
-    if station.down_until is not none { identical(station.peers, Peers.new()) }
+    if station.down_until is not none { station.peers.is_blank() }
   }
 
 pub spec fn Simulation.is_receipt(self, message: Message) -> Bool {
