@@ -3,6 +3,8 @@
 // Each node comes after one that it meets, if that's possible, so that any two connected nodes are
 // joined by a path that climbs and then descends. That path has to be one that mail can use, so the
 // order is worked out for a given time, from the links that are coming round then.
+//
+// src/timetable.stet says what a link's rounds, rests, lulls and spells are.
 import ./custody { Heading }
 import ./message { NodeId, Seconds }
 import ./timetable { Link, Lull, Timetable }
@@ -82,7 +84,8 @@ fn Frontier.find_next(self, unplaced: [NodeId]) -> Size {
     else 0
 }
 
-// The part of a lull in which some other links all come round, and the longest of their rounds.
+// The part of a lull in which some other links are all coming round, and the longest of their
+// rounds.
 data Cover { start: Seconds, end: Seconds?, round: Seconds = 0 }
 
 fn Cover.of(lull: Lull) -> Cover { Cover { start: lull.start, end: lull.end } }
@@ -118,7 +121,7 @@ fn Frontier.is_idle(self, node: NodeId, link_up: Link) -> Bool {
   false
 }
 
-// Whether this is a party's link that comes and goes at no steady rate. If mail relied on that, it
+// Whether this is a party's link whose rests aren't steady. If mail relied on that, it
 // would follow the party about for days.
 fn Frontier.is_wandering(self, node: NodeId, link: Link) -> Bool {
   (@kinds[node] is :party or @kinds[link.peer] is :party)
@@ -126,13 +129,13 @@ fn Frontier.is_wandering(self, node: NodeId, link: Link) -> Bool {
     and not spell.is_steady()
 }
 
-// Whether the node is also joined to a placed one by way of other nodes, whose links come round for
-// more than twice as long as this one. The margin keeps links that last about as long as each other
-// from overruling the order of kinds. However long one lasts, it doesn't count in a lull that this
-// one covers.
+// Whether the node is also joined to a placed one by way of other nodes, whose links have more than
+// twice this one's lifetime. The margin keeps links that last about as long as each other from
+// overruling the order of kinds. However long one lasts, it doesn't count in a lull that this one
+// covers.
 fn Frontier.is_in_passing(self, node: NodeId, link_up: Link) -> Bool {
   var seen = Set.of([node]), unvisited: List<NodeId> = [node]
-  var is_joined = false, comes_round = false
+  var is_joined = false, opens_often = false
   while unvisited.pop() is some(here) {
     for link in @timetable.links_of(here) {
       if link.lifetime() <= 2 * link_up.lifetime() { continue }
@@ -140,7 +143,7 @@ fn Frontier.is_in_passing(self, node: NodeId, link_up: Link) -> Bool {
         continue
       }
 
-      if link.comes_round() { comes_round = true }
+      if link.opens_often() { opens_often = true }
       if @is_placed[link.peer] {
         is_joined = true
       } else if seen.add(link.peer) {
@@ -149,7 +152,7 @@ fn Frontier.is_in_passing(self, node: NodeId, link_up: Link) -> Bool {
     }
   }
 
-  is_joined and comes_round
+  is_joined and opens_often
 }
 
 pub fn Order.heading(self, from: NodeId, to: NodeId) -> Heading {

@@ -128,8 +128,7 @@ fn way_round(
   if routes.best(trip, now, Limits { avoided }) is none { return none }  // This is only for speed.
 
   deadline = silent.filter_map((relay, guess) => arrival_by(routes, trip, relay, guess.until)).min()
-  round = Limits { ..limits, avoided, deadline }
-  route = try untried_route(routes, trip, round, now)
+  route = try untried_route(routes, trip, Limits { ..limits, avoided, deadline }, now)
   Way { route, found: Frozen.of(Bypass { dead_ends: silent, deadline }) }
 }
 

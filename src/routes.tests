@@ -55,7 +55,7 @@ fn spell(a: NodeId, b: NodeId, start: Seconds, count: Int) -> Contact {
   Contact { ..regular(a, b, count), start }
 }
 
-test "the order changes just as an entrance opens, pauses, opens again and shuts" {
+test "the order changes just as an entrance opens, has a lull, opens again and shuts" {
   routes = with_entrance([spell(0, 1, 1000, 301), spell(0, 1, 5000, 301)])
   (by_chain, by_entrance) = ([0, 2, 1], [0, 1, 2])
   expect routes.first_order.top_down == by_chain
@@ -70,7 +70,7 @@ test "the order changes just as an entrance opens, pauses, opens again and shuts
   }
 }
 
-test "an extra meeting while an entrance is open doesn't hide a later pause" {
+test "an extra meeting while an entrance is open doesn't hide a later lull" {
   routes = with_entrance([spell(0, 1, 0, 601), once(0, 1, 505), once(0, 1, 9000)])
   expect routes.order(7000).top_down == [0, 2, 1]
 }

@@ -1,4 +1,12 @@
 // When each pair of nodes is meant to be in radio contact.
+//
+// A *contact* is one line of the plan, and opens for one or more *windows*. A *link* is all of two
+// nodes' contacts. Its *round* is how long mail may have to wait for the next window.
+//
+// A *gap* is a time between two of a link's contacts. One of up to two rounds is just the ordinary
+// wait. A longer one is either a *rest*, such as a night, which mail waits through, or a *lull*, in
+// which the link counts as closed. A *spell* runs from one lull to the next, and a link that's in a
+// spell is *coming round*.
 import ./message { NodeId, Seconds }
 
 // The seconds from `start` up to, but not including, `end`.
@@ -23,17 +31,27 @@ fn Contact.next_window(self, now: Seconds) -> Window? {
   Window { start, end: start + @length }
 }
 
-// How often it repeats, or 0 if it doesn't.
-fn Contact.rhythm(self) -> Seconds {
+// That's its period if it repeats. Otherwise the period means nothing, and this is 0.
+fn Contact.round(self) -> Seconds {
   if @count > 1 { @period } else { 0 }
 }
 
-// A run of contacts with no lull in it, such as a party's stay beside a relay.
+// A spell, such as a party's stay beside a relay.
 pub data Spell { start: Seconds, end: Seconds, window_count: Int, rests: Rests? = none }
 
 pub data Rests { shortest: Seconds, longest: Seconds }
 
-// How long mail may have to wait for the next opening, or 0 if it's open throughout.
+fn Spell.of(contact: Contact) -> Spell {
+  Spell { start: contact.start, end: contact.last_end(), window_count: contact.count }
+}
+
+fn Spell.extend(edit self, contact: Contact) {
+  @end = max(@end, contact.last_end())
+  @window_count += contact.count
+}
+
+// A spell has no one period, so its round is the average wait, or else its longest rest. That's 0
+// if it has a single window.
 pub fn Spell.round(self) -> Seconds {
   if @window_count == 1 { return 0 }
   max((@end - @start) / (@window_count - 1), @rests?.longest else 0)
@@ -45,7 +63,7 @@ pub fn Spell.is_steady(self) -> Bool {
   rests.longest - rests.shortest <= rests.shortest / 4
 }
 
-// The wait for a brief meeting is an ordinary round, and isn't counted with the rests.
+// Goes on after a rest. One before a brief meeting isn't measured, as it's an ordinary round.
 fn Spell.resume(edit self, next: Spell) {
   if not next.is_brief() {
     rest = next.start - @end
@@ -60,7 +78,7 @@ fn Spell.resume(edit self, next: Spell) {
 // Whether it's a single meeting of under an hour.
 fn Spell.is_brief(self) -> Bool { @window_count == 1 and @end - @start < 60 * 60 }
 
-// A time when a link is closed, and not just between rounds. It has no end if that's for good.
+// The times before a link first opens and after it last closes are lulls too. The last has no end.
 pub data Lull { start: Seconds, end: Seconds? }
 
 // All of one node's contacts with one peer.
@@ -68,50 +86,49 @@ pub type Link {
   pub readonly peer: NodeId,
   contacts: List<Contact> = [],  // in order of their starts
   over_by: List<Seconds> = [],   // when each contact, and all before it, have closed for good
-  longest_break: Seconds = 0,    // from one of those times to the start of the next contact
+  longest_gap: Seconds = 0,
   window_count: Int = 0,
   spells: List<Spell> = [],
 }
 
 fn Link.add(edit self, contact: Contact) {
-  @add_to_spells(contact)
-  if @over_by.last() is some(end) { @longest_break = max(@longest_break, contact.start - end) }
+  gap = @over_by.last().map(end => contact.start - end)
+  @longest_gap = max(@longest_gap, gap else 0)
+  if gap is some(length) and @is_ordinary_wait(length, contact) {
+    @spells[@spells.size - 1].extend(contact)
+  } else {
+    @spells.push(Spell.of(contact))
+  }
+
   @over_by.push(max(contact.last_end(), @over_by.last() else 0))
   @contacts.push(contact)
   @window_count += contact.count
 }
 
-// A gap of up to two rounds, before or after a contact that repeats, is no pause.
-fn Link.add_to_spells(edit self, contact: Contact) {
-  last_to_close = @contacts.get(@over_by.partition_point(end => end != @over_by.last()))
-  rhythm = max(contact.rhythm(), last_to_close.map(last => last.rhythm()) else 0)
-  if edit @spells.last() is some(spell) and contact.start - spell.end <= 2 * rhythm {
-    spell.end = max(spell.end, contact.last_end())
-    spell.window_count += contact.count
-  } else {
-    @spells.push(Spell {
-      start: contact.start,
-      end: contact.last_end(),
-      window_count: contact.count,
-    })
-  }
+// Whether a gap lasts at most two rounds of the contact before it, or of the next.
+fn Link.is_ordinary_wait(self, gap: Seconds, next: Contact) -> Bool {
+  last_to_close = @contacts[@over_by.partition_point(end => end != @over_by.last())]
+  gap <= 2 * max(last_to_close.round(), next.round())
 }
 
-// Joins the spells on each side of a pause that's only a rest, such as a night. That's one that
-// comes round, with two others at least half as long. If the link has too few pauses to tell, it's
-// one between brief meetings.
+// Mail may as well wait this long. A lull can change the order of depth, and that risks a jam.
+const shortest_lull: Seconds = 60
+
+// Until now, each longer gap has ended a spell. This joins those on each side of a rest, which is a
+// gap that has two others at least half as long. If the link has too few gaps to tell, it's one
+// between brief meetings.
 fn Link.join_rests(edit self) {
-  pauses = List.filled_by(@spells.size - 1, at => @spells[at + 1].start - @spells[at].end)
-  third_longest = pauses.sorted().reversed().get(2)
+  gaps = List.filled_by(@spells.size - 1, at => @spells[at + 1].start - @spells[at].end)
+  third_longest = gaps.sorted().reversed().get(2)
   var joined: List<Spell> = [@spells[0]]
-  for at, pause in pauses {
+  for at, gap in gaps {
     next = @spells[at + 1]
     is_rest = match third_longest {
-      some(usual) => pause <= 2 * usual
+      some(usual) => gap <= 2 * usual
       none => @spells[at].is_brief() and next.is_brief()
     }
 
-    if is_rest or pause < shortest_lull {
+    if is_rest or gap < shortest_lull {
       joined[joined.size - 1].resume(next)
     } else {
       joined.push(next)
@@ -131,9 +148,6 @@ pub fn Link.spell(self, now: Seconds) -> Spell? {
   if spell.start <= max(now, spell.round()) { spell } else { none }
 }
 
-// Mail may as well wait this long. A lull can change the order of depth, and that risks a jam.
-const shortest_lull: Seconds = 60
-
 // The lull that the link is in: it has yet to open, has closed for good, or is between spells.
 pub fn Link.lull(self, now: Seconds) -> Lull? {
   over = @spells_over(now)
@@ -143,14 +157,17 @@ pub fn Link.lull(self, now: Seconds) -> Lull? {
   Lull { start, end: next.start }
 }
 
-// The time from its first contact to its last, less the longest break. So nodes that only meet on
-// the way in and on the way out don't have a lasting link.
+// The time from its first contact to its last, less the longest gap. So nodes that only meet on the
+// way in and on the way out don't have a lasting link.
+//
+// Spells can't give this. They say whether mail can wait for a link now, and to them the gap
+// between two brief meetings is a rest, even if it takes the whole expedition.
 pub fn Link.lifetime(self) -> Seconds {
-  @over_by[@over_by.size - 1] - @contacts[0].start - @longest_break
+  @over_by[@over_by.size - 1] - @contacts[0].start - @longest_gap
 }
 
-// Whether it opens more often than once on the way in and once on the way out.
-pub fn Link.comes_round(self) -> Bool { @window_count > 2 }
+// Whether it has more windows than one on the way in and one on the way out.
+pub fn Link.opens_often(self) -> Bool { @window_count > 2 }
 
 // The window that's open at `now`, or else the next to open. Of those that overlap, it's the one
 // that opened first.
@@ -240,7 +257,7 @@ pub fn Timetable.open_window(self, node: NodeId, peer: NodeId, now: Seconds) -> 
   if window.start <= now { window } else { none }
 }
 
-// When the two nodes' link next closes, other than between rounds or for a rest.
+// When the spell that the two nodes' link is in gives way to a lull.
 pub fn Timetable.spell_end(self, node: NodeId, peer: NodeId, now: Seconds) -> Seconds? {
   (try @link(node, peer)).spell(now)?.end
 }

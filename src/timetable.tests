@@ -31,3 +31,11 @@ test "unsorted and overlapping contacts agree with a list of every open second" 
     expect (timetable.open_window(1, 0, now) is not none) == open.has(now)
   }
 }
+
+test "two brief meetings are one spell, but the gap between them is no part of the link's lifetime" {
+  meetings = [0, 9000].map(start => Contact { ends: (0, 1), start, length: 5 })
+  timetable = Timetable.new(2, meetings)
+  link = timetable.links_of(0)[0]
+  expect link.spell(100)?.end == 9005 and link.lull(100) is none
+  expect link.lifetime() == 10 and not link.opens_often()
+}
