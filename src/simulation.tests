@@ -208,21 +208,29 @@ test "an entrance that's shut for weeks doesn't jam the relays, however its cont
   expect simulation.arrivals() == [(1, 481 * hour + 20 * minute), (2, 482 * hour)]
 }
 
-// If the order of depth changed as the last link opened, at 55s, it would catch the stores full.
+const old_bugs = embed "old_bugs/"
+
+// Runs a plan that once showed a bug, for a day. The seed is the luck that it showed it with.
+fn replay(name: Str, seed: Int = 1) -> Simulation {
+  (_, text) = old_bugs.first_where(file => file.0 == name) else panic("there's no such plan")
+  var simulation = Simulation.new(plan.parse(text), seed)
+  simulation.run_quietly(until: 24 * hour)
+  simulation
+}
+
 test "a busy cave doesn't jam as its links begin, all within a minute" {
-  expect day_in_faulty_cave(seed: 1_595_391_785).is_all_delivered()
+  expect replay("links_begin.plan", seed: 1_595_391_785).is_all_delivered()
 }
 
 // Each lost acknowledgment makes a spare copy, and each false alarm could turn one back.
 test "a lossy radio doesn't keep spare copies going round in circles" {
-  expect day_in_faulty_cave(seed: each(769, 2409)).is_all_delivered()
+  (name, seed) = each(("false_alarms_1.plan", 769), ("false_alarms_2.plan", each(358, 2409)))
+  expect replay(name, seed).is_all_delivered()
 }
 
 test "spare copies on a way round don't go to and fro between two nodes that both lead on" {
   set_time_limit(120s)
-  var rng = random.new(667_610_662)
-  text = cave_with_dead_nodes(slots: 13, most_messages: 12, edit rng) + random_faults(edit rng)
-  expect run_later(text, 0, until: 24 * hour).is_all_delivered()
+  expect replay("to_and_fro.plan").is_all_delivered()
 }
 
 test "a lossy radio doesn't jam a crowded ring whose relays all work" {
@@ -237,14 +245,6 @@ test "a lossy radio doesn't jam a crowded ring whose relays all work" {
   // Spare copies go on for longer, until each node has learned patience with each of its peers.
   simulation.run_quietly(until: 14 * hour)
   expect simulation.is_all_delivered()
-}
-
-fn day_in_faulty_cave(seed: Int) -> Simulation {
-  var rng = random.new(seed)
-  cave = plan.parse(random_cave(edit rng) + random_faults(edit rng))
-  var simulation = Simulation.new(cave, seed)
-  simulation.run_quietly(until: 24 * 60 * 60)
-  simulation
 }
 
 // The lower relay is down for the party's last contact there, so its message has to go back up.
@@ -1078,9 +1078,7 @@ test "mail that goes round dead nodes only jams if two stores have every slot ta
 
 // The message with the guess is in a slot for going down, at a full node, so it can't be swapped.
 test "other mail is swapped to make way for a message that has turned back" {
-  var rng = random.new(6_488_074)
-  text = cave_with_dead_nodes(slots: 2, most_messages: 30, edit rng)
-  expect run_later(text, 0, until: 24 * hour).is_all_delivered()
+  expect replay("make_way.plan").is_all_delivered()
 }
 
 // This counts the unanswered offers from the events alone.
