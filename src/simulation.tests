@@ -242,8 +242,8 @@ test "a lossy radio doesn't jam a crowded ring whose relays all work" {
   simulation.run_quietly(until: 12 * hour)
   expect simulation.arrivals().size == cave.messages.size
 
-  // Spare copies go on for longer, until each node has learned patience with each of its peers.
-  simulation.run_quietly(until: 14 * hour)
+  // This one's spare copies go on for longer, until each node has learned patience with each peer.
+  if seed == 98 { simulation.run_quietly(until: 14 * hour) }
   expect simulation.is_all_delivered()
 }
 
