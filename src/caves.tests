@@ -1,11 +1,13 @@
-// Generated plans, for tests of whole runs.
+// Generated plans, for tests of whole runs. A generator returns a `Plan`, and each `add_` changes
+// one. Nodes are called n0, n1 and so on, but aren't always listed in that order.
 import random { Rng }
 import ./elapsed
+import ./message { Message, Seconds }
 import ./plan { Plan }
 import ./resizes { Resize }
 
-// Writes the plan of a connected cave with loops, tiny stores, and contacts that keep coming round.
-pub fn random_cave(edit rng: Rng) -> Text {
+// A connected cave with loops, tiny stores, and contacts that keep coming round.
+pub fn random_cave(edit rng: Rng) -> Plan {
   size = rng.between(2, 8)
   var text = ""
   for node in 0..size {
@@ -24,12 +26,13 @@ pub fn random_cave(edit rng: Rng) -> Text {
     text.add("message n{from} n{to} at {rng.below(100)}s {urgency}: number {id}\n")
   }
 
-  text
+  plan.parse(text)
 }
 
-// Writes contacts between any of a random cave's nodes, as they're carried in on its first day and
+// Adds contacts between any of a random cave's nodes, as they're carried in on its first day and
 // out on its last. Each may be brief, or last for hours, or repeat for a while.
-pub fn passing_contacts(size: Int, edit rng: Rng) -> Text {
+pub fn add_passing_contacts(edit cave: Plan, edit rng: Rng) {
+  size = cave.nodes.size
   var text = ""
   for _ in 0..rng.between(1, 3 * size) {
     (a, b) = two_of(size, edit rng)
@@ -38,12 +41,12 @@ pub fn passing_contacts(size: Int, edit rng: Rng) -> Text {
     text.add("contact n{a} n{b} at {day}d{hour}h for {length}\n")
   }
 
-  text
+  add_lines(edit cave, text)
 }
 
-// Writes links between nodes of a random cave that don't otherwise meet. None is open from day 90
+// Adds links between nodes of a random cave that don't otherwise meet. None is open from day 90
 // to day 92. Each has closed by then, or opens later, or both, and may be the cave's longest.
-pub fn other_days_links(cave: Plan, edit rng: Rng) -> Text {
+pub fn add_other_days_links(edit cave: Plan, edit rng: Rng) {
   var text = ""
   for _ in 0..rng.between(1, 2 * cave.nodes.size) {
     (a, b) = two_of(cave.nodes.size, edit rng)
@@ -58,13 +61,13 @@ pub fn other_days_links(cave: Plan, edit rng: Rng) -> Text {
     if which != 1 { text.add("contact n{a} n{b} at {later}\n") }
   }
 
-  text
+  add_lines(edit cave, text)
 }
 
-// Writes the plan of a chain whose mail is written on day 20, and then a shortcut that's closed at
+// A chain whose mail is written on day 20, and the same chain with a shortcut that's closed at
 // that time. It has shut, or opens later, or both. Each link is listed in its own way. No store
 // fills, since a link that stays open would then carry a refusal every second for hours.
-pub fn chain_and_shortcut(edit rng: Rng) -> (Text, Text) {
+pub fn chain_and_shortcut(edit rng: Rng) -> (Plan, Plan) {
   size = rng.between(4, 7)
   var chain = "surface n0 slots 7\n", shortcut = ""
   for node in reverse 1..size { chain.add("relay n{node} slots 7\n") }
@@ -86,7 +89,7 @@ pub fn chain_and_shortcut(edit rng: Rng) -> (Text, Text) {
     shortcut.add(listed_link(0, far, 34, rng.between(40, 70), edit rng))
   }
 
-  (chain, shortcut)
+  (plan.parse(chain), plan.parse(chain + shortcut))
 }
 
 // Writes contacts for each day from `first` up to, but not including, `end`. They repeat
@@ -102,10 +105,10 @@ fn listed_link(a: Int, b: Int, first: Int, end: Int, edit rng: Rng) -> Text {
   }
 }
 
-// Writes the plan of a chain that changes while its mail is on its way. A party moves from one node
+// A chain that changes while its mail is on its way. A party moves from one node
 // to another, and a shortcut closes or opens. Losses make the mail miss contacts that it counted
 // on.
-pub fn changing_chain(edit rng: Rng) -> Text {
+pub fn changing_chain(edit rng: Rng) -> Plan {
   size = rng.between(4, 7)
   var text = "loss 30%\nparty moving slots 2\n"
   for node in 0..size {
@@ -125,13 +128,13 @@ pub fn changing_chain(edit rng: Rng) -> Text {
     text.add("message n{from} n{to} at {rng.below(400)}s: along the chain\n")
   }
 
-  text
+  plan.parse(text)
 }
 
-// Writes the plan of a cave with no loop, tiny stores and any number of surfaces. Its links open,
+// A cave with no loop, tiny stores and any number of surfaces. Its links open,
 // pause and reopen during the first hour, while its mail is written. With the given chance, a link
 // closes for good soon after it last opens.
-pub fn changing_tree(closing: F64, edit rng: Rng) -> Text {
+pub fn changing_tree(closing: F64, edit rng: Rng) -> Plan {
   size = rng.between(3, 8)
   var text = "", listed = List.filled_by(size, node => Int(node))
   rng.shuffle(edit listed)
@@ -160,11 +163,11 @@ pub fn changing_tree(closing: F64, edit rng: Rng) -> Text {
     text.add("message n{from} n{to} at {rng.below(900)}s {urgency}: hello\n")
   }
 
-  text
+  plan.parse(text)
 }
 
-// Writes the plan of a cave with loops and no mail, whose links open and close in its first hour.
-pub fn shifting_cave(edit rng: Rng) -> Text {
+// A cave with loops and no mail, whose links open and close in its first hour.
+pub fn shifting_cave(edit rng: Rng) -> Plan {
   size = rng.between(4, 7)
   var text = ""
   for node in 0..size {
@@ -178,12 +181,12 @@ pub fn shifting_cave(edit rng: Rng) -> Text {
     text.add(" until {start + rng.below(1800)}s\n")
   }
 
-  text
+  plan.parse(text)
 }
 
-// Writes the plan of a ring with a few shortcuts, whose nodes are listed in any order. Up to three
+// A ring with a few shortcuts, whose nodes are listed in any order. Up to three
 // are down for good. Each message goes between two nodes that the rest still join.
-pub fn cave_with_dead_nodes(slots: Int, most_messages: Int, edit rng: Rng) -> Text {
+pub fn cave_with_dead_nodes(slots: Int, most_messages: Int, edit rng: Rng) -> Plan {
   size = rng.between(5, 10)
   var text = "", links = List.filled_by(size, node => (Int(node), (node + 1) % size))
   var listed = List.filled_by(size, node => Int(node))
@@ -208,11 +211,11 @@ pub fn cave_with_dead_nodes(slots: Int, most_messages: Int, edit rng: Rng) -> Te
     text.add("message n{joined[from]} n{joined[to]} at {rng.below(600)}s: hello\n")
   }
 
-  text
+  plan.parse(text)
 }
 
-// Writes the plan of a ring with the smallest stores, and far more mail than they hold.
-pub fn crowded_ring(edit rng: Rng) -> Text {
+// A ring with the smallest stores, and far more mail than they hold.
+pub fn crowded_ring(edit rng: Rng) -> Plan {
   size = rng.between(5, 9)
   var text = "", listed = List.filled_by(size, node => Int(node))
   rng.shuffle(edit listed)
@@ -223,7 +226,43 @@ pub fn crowded_ring(edit rng: Rng) -> Text {
     text.add("message n{from} n{to} at {rng.below(100)}s: hello\n")
   }
 
-  text
+  plan.parse(text)
+}
+
+// Adds the nodes, contacts, outages and mail of these lines, as if they came at the end of the
+// plan.
+pub fn add_lines(edit cave: Plan, lines: Str) {
+  require cave.alarms.is_empty()  // Their receipts would need new numbers.
+
+  declared = cave.nodes.map(node => "{node.kind.name} {node.name} slots {node.slots}\n").join("")
+  (added, earlier) = (plan.parse(declared + lines), cave.messages.size)
+  cave.nodes.extend(added.nodes[cave.nodes.size..])
+  cave.contacts.extend(added.contacts)
+  cave.outages.extend(added.outages)
+  cave.messages.extend(added.messages.map(it => Message { ..it, id: earlier + it.id }))
+  for alarm, receipt in added.alarms { cave.alarms[earlier + alarm] = earlier + receipt }
+}
+
+// Has one of a crowded ring's nodes go down, at some time before `end`.
+pub fn add_outage(
+  edit ring: Plan,
+  end: Seconds,
+  shortest: Seconds,
+  longest: Seconds,
+  edit rng: Rng,
+) {
+  (node, start) = (rng.below(5), rng.below(end))
+  add_lines(edit ring, "crash n{node} at {start}s for {rng.between(shortest, longest)}s")
+}
+
+// Makes about half of a plan's messages urgent.
+pub fn add_urgency(edit cave: Plan, edit rng: Rng) {
+  for edit message in cave.messages { message.is_urgent = rng.chance(0.5) }
+}
+
+// Has each of a plan's messages written this much later.
+pub fn add_delay(edit cave: Plan, delay: Seconds) {
+  for edit message in cave.messages { message.written += delay }
 }
 
 // Gives about half of a plan's nodes the smallest reserve, on top of the slots that they have.
@@ -245,20 +284,24 @@ pub fn add_resizes(edit cave: Plan, end: Int, edit rng: Rng) {
   }
 }
 
-// Writes a few alarms from a cave's nodes, and one more party, so that there's somebody to warn.
-fn random_alarms(size: Int, edit rng: Rng) -> Text {
-  var text = "\n"
+// A random cave with every fault.
+pub fn faulty_cave(edit rng: Rng) -> Plan {
+  var cave = random_cave(edit rng)
+  add_faults(edit cave, edit rng)
+  cave
+}
+
+// A faulty cave with reserves and a few alarms, and one more party, so that there's somebody to
+// warn.
+pub fn alarmed_cave(edit rng: Rng) -> Plan {
+  var cave = faulty_cave(edit rng), text = ""
+  size = cave.nodes.size
   for _ in 0..rng.between(1, 4) {
     text.add("alarm n{rng.below(size)} at {rng.below(100)}s: Flood coming\n")
   }
 
-  text + "party n{size} slots 2\n" + regular_contact(size, rng.below(size), edit rng)
-}
-
-// A random cave with reserves, alarms and every fault.
-pub fn alarmed_cave(edit rng: Rng) -> Plan {
-  text = random_cave(edit rng) + random_faults(edit rng)
-  var cave = plan.parse(text + random_alarms(plan.parse(text).nodes.size, edit rng))
+  text.add("party n{size} slots 2\n" + regular_contact(size, rng.below(size), edit rng))
+  add_lines(edit cave, text)
   add_reserves(edit cave, edit rng)
   cave
 }
@@ -268,11 +311,14 @@ fn regular_contact(a: Int, b: Int, edit rng: Rng) -> Text {
   "contact n{a} n{b} at {start}s for {rng.between(1, 3)}s every {rng.between(5, 60)}s until 100d\n"
 }
 
-// Writes the plan of a cave where much never arrives: contacts run out, some nodes meet nobody, and
-// outages overlap or last for years. Its messages are the last lines, and their texts may be long.
-pub fn ragged_cave(edit rng: Rng) -> Text {
+// A cave where much never arrives: contacts run out, some nodes meet nobody, and outages overlap or
+// last for years. Its messages' texts may be long.
+pub fn ragged_cave(edit rng: Rng) -> Plan { plan.parse(write_ragged_cave(edit rng)) }
+
+// The same as an organizer would type it, for comparing a report with that.
+pub fn write_ragged_cave(edit rng: Rng) -> Text {
   size = rng.between(2, 6)
-  var text = random_faults(edit rng) + "\n"
+  var text = write_faults(edit rng) + "\n"
   for node in 0..size {
     kind = ["surface", "relay", "party"][rng.below(3)]
     text.add("{kind} n{node} slots {rng.between(2, 5)}\n")
@@ -302,9 +348,12 @@ pub fn ragged_cave(edit rng: Rng) -> Text {
 
 // A ragged cave with reserves, and an alarm for a party that's only met once.
 pub fn ragged_cave_with_alarm(edit rng: Rng) -> Plan {
-  var text = ragged_cave(edit rng) + "party passing slots 2\nalarm n0 at 0s: Flood coming\n"
-  text.add("contact n0 passing at {rng.below(200)}s for {rng.between(1, 2)}s\n")
-  var cave = plan.parse(text)
+  var cave = ragged_cave(edit rng)
+  add_lines(edit cave, """
+    party passing slots 2
+    alarm n0 at 0s: Flood coming
+    contact n0 passing at {rng.below(200)}s for {rng.between(1, 2)}s
+    """)
   add_reserves(edit cave, edit rng)
   cave
 }
@@ -314,7 +363,11 @@ pub fn two_of(size: Int, edit rng: Rng) -> (Int, Int) {
   (first, (first + rng.between(1, size - 1)) % size)
 }
 
-pub fn random_faults(edit rng: Rng) -> Text {
+pub fn add_faults(edit cave: Plan, edit rng: Rng) {
+  cave.faults = plan.parse(write_faults(edit rng)).faults
+}
+
+fn write_faults(edit rng: Rng) -> Text {
   """
     loss {rng.below(50)}%
     delays {rng.below(50)}% up to {rng.between(1, 300)}s

@@ -1,5 +1,5 @@
 import random
-import ./caves { add_resizes, ragged_cave, random_cave, random_faults, shifting_cave, two_of }
+import ./caves { add_lines, add_resizes, faulty_cave, shifting_cave, two_of, write_ragged_cave }
 import ./events { Event }
 import ./plan
 import ./radio { Fate }
@@ -12,7 +12,7 @@ fn rows_under(report: Str, title: Str) -> List<Text> {
 
 test "the report agrees with the log about where every message is" (seed: u32, until: u8) {
   var rng = random.new(seed)
-  cave = plan.parse(random_cave(edit rng) + random_faults(edit rng))
+  cave = faulty_cave(edit rng)
   var written = Set<MessageId>(), seen = Set<MessageId>(), holding = Set<(NodeId, MessageId)>()
   var simulation = Simulation.new(cave, seed)
   simulation.run(Int(until), event => match event.action {
@@ -134,7 +134,7 @@ test "where much goes astray, each row is the organizer's own line and the log's
 ) {
   set_time_limit(120s)
   var rng = random.new(seed), story = Story {}
-  text = ragged_cave(edit rng)
+  text = write_ragged_cave(edit rng)
   var cave = plan.parse(text)
   if has_resizes { add_resizes(edit cave, 300, edit rng) }
   var simulation = Simulation.new(cave, seed)
@@ -187,10 +187,10 @@ test "with no faults or other mail, a message arrives just when each report said
   seed: u32,
 ) {
   set_time_limit(120s)
-  var rng = random.new(seed)
-  text = shifting_cave(edit rng)
-  (from, to) = two_of(plan.parse(text).nodes.size, edit rng)
-  var simulation = Simulation.new(plan.parse(text + "message n{from} n{to} at 0s: hello"), seed)
+  var rng = random.new(seed), cave = shifting_cave(edit rng)
+  (from, to) = two_of(cave.nodes.size, edit rng)
+  add_lines(edit cave, "message n{from} n{to} at 0s: hello")
+  var simulation = Simulation.new(cave, seed)
   var remarks = Set<Text>()
   for until in 0..3700 by 37 {
     simulation.run(until, _ => {})

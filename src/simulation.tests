@@ -1,7 +1,8 @@
 import ./caves {
-  add_reserves, add_resizes, alarmed_cave, cave_with_dead_nodes, chain_and_shortcut, changing_chain,
-  changing_tree, crowded_ring, other_days_links, passing_contacts, ragged_cave,
-  ragged_cave_with_alarm, random_cave, random_faults, two_of,
+  add_delay, add_faults, add_lines, add_other_days_links, add_outage, add_passing_contacts,
+  add_reserves, add_resizes, add_urgency, alarmed_cave, cave_with_dead_nodes, chain_and_shortcut,
+  changing_chain, changing_tree, crowded_ring, faulty_cave, ragged_cave, ragged_cave_with_alarm,
+  random_cave, two_of,
 }
 import ./custody { Custody }
 import ./depths { Trip }
@@ -236,8 +237,8 @@ test "spare copies on a way round don't go to and fro between two nodes that bot
 test "a lossy radio doesn't jam a crowded ring whose relays all work" {
   set_time_limit(120s)
   seed = each(0..100)
-  var rng = random.new(seed)
-  cave = plan.parse(crowded_ring(edit rng) + random_faults(edit rng))
+  var rng = random.new(seed), cave = crowded_ring(edit rng)
+  add_faults(edit cave, edit rng)
   var simulation = Simulation.new(cave, seed)
   simulation.run_quietly(until: 12 * hour)
   expect simulation.arrivals().size == cave.messages.size
@@ -520,13 +521,12 @@ test "once earlier outages and crowds are long over, mail arrives as if there ha
   seed: u32,
 ) {
   set_time_limit(120s)
-  var rng = random.new(seed), text = crowded_ring(edit rng)
+  var rng = random.new(seed), cave = crowded_ring(edit rng)
   for _ in 0..rng.below(3) {
-    text.add("crash n{rng.below(5)} at {rng.below(300)}s for {rng.between(1, 1000)}s\n")
+    add_outage(edit cave, end: 300, shortest: 1, longest: 1000, edit rng)
   }
 
-  var cave = plan.parse(text)
-  for edit message in cave.messages { message.is_urgent = rng.chance(0.5) }
+  add_urgency(edit cave, edit rng)
   add_reserves(edit cave, edit rng)
   arrivals = List.filled_by(9, day => add_late_message(edit cave, (day + 2) * 24 * hour, edit rng))
   var simulation = Simulation.new(cave, seed)
@@ -537,10 +537,10 @@ test "once earlier outages and crowds are long over, mail arrives as if there ha
 // No store fills, and no mail is addressed to the relay, which writes to every node as it restarts.
 test "once a relay has been heard from, mail arrives as if it had never been down" (seed: u32) {
   set_time_limit(120s)
-  var rng = random.new(seed), text = crowded_ring(edit rng).replace("slots 2", "slots 60")
-  text.add("crash n0 at 0s for 1h\n")
-  for node in 1..plan.parse(text).nodes.size { text.add("message n0 n{node} at 1h: I'm back\n") }
-  var cave = plan.parse(text)
+  var rng = random.new(seed), cave = crowded_ring(edit rng)
+  for edit node in cave.nodes { node.slots = 60 }
+  add_lines(edit cave, "crash n0 at 0s for 1h")
+  for node in 1..cave.nodes.size { add_lines(edit cave, "message n0 n{node} at 1h: I'm back") }
   cave.messages.retain(message => cave.nodes[message.recipient].name != "n0")
   for at, edit message in cave.messages { message.id = at + 1 }
   arrival = add_late_message(edit cave, 90 * minute, edit rng)
@@ -576,9 +576,8 @@ test "whatever the outages of a node's other neighbor, mail gets round dead rela
   seed: u32,
 ) {
   set_time_limit(120s)
-  var rng = random.new(seed), text = cave_with_dead_nodes(slots: 13, most_messages: 12, edit rng)
-  var cave = plan.parse(text)
-  for edit message in cave.messages { message.written += 24 * hour }
+  var rng = random.new(seed), cave = cave_with_dead_nodes(slots: 13, most_messages: 12, edit rng)
+  add_delay(edit cave, 24 * hour)
   (host, visitor) = (cave.messages[0].sender, cave.nodes.size)
   cave.nodes.push(Node { name: "visitor", kind: :party, slots: 2 })
   cave.contacts.push(Contact { ends: (host, visitor), start: 0, length: 2400 * hour })
@@ -857,11 +856,11 @@ test "in any cave, under any faults, no message is ever missing, and all of them
   has_faults: Bool,
 ) {
   set_time_limit(120s)
-  var rng = random.new(seed), text = random_cave(edit rng)
-  if has_faults { text.add(random_faults(edit rng)) }
+  var rng = random.new(seed), cave = random_cave(edit rng)
+  if has_faults { add_faults(edit cave, edit rng) }
 
   // A jam would last for all 100 days of contacts, and a day is far more than a run needs.
-  var simulation = Simulation.new(plan.parse(text), seed)
+  var simulation = Simulation.new(cave, seed)
   while simulation.step() {
     expect simulation.now < 24 * 60 * 60
     for message in simulation.plan.messages {
@@ -873,7 +872,7 @@ test "in any cave, under any faults, no message is ever missing, and all of them
 }
 
 test "with no faults or traffic, a message arrives just when its route says" (seed: u32) {
-  var rng = random.new(seed), cave = plan.parse(random_cave(edit rng))
+  var rng = random.new(seed), cave = random_cave(edit rng)
   cave.messages.truncate(1)
   message = cave.messages[0]
   var simulation = Simulation.new(cave, seed)
@@ -889,13 +888,13 @@ test "while contacts keep coming round, no message has to turn, and only a silen
   seed: u32,
 ) {
   set_time_limit(120s)
-  var rng = random.new(seed), cave = random_cave(edit rng) + random_faults(edit rng)
-  size = plan.parse(cave).nodes.size
+  var rng = random.new(seed), cave = faulty_cave(edit rng)
   for _ in 0..2 {
-    cave.add("\ncrash n{rng.below(size)} at {rng.below(200)}s for 20m")
+    line = "crash n{rng.below(cave.nodes.size)} at {rng.below(200)}s for 20m"
+    add_lines(edit cave, line)
   }
 
-  var simulation = Simulation.new(plan.parse(cave), seed), unanswered = Set<(NodeId, NodeId)>()
+  var simulation = Simulation.new(cave, seed), unanswered = Set<(NodeId, NodeId)>()
   while simulation.step() {
     expect simulation.now < 24 * 60 * 60
     with_silent_peers = unanswered.map(((node, _)) => node)
@@ -925,11 +924,10 @@ test "whoever meets on the way in or out, what's written in between arrives with
   seed: u32,
 ) {
   set_time_limit(120s)
-  var rng = random.new(seed), text = random_cave(edit rng)
-  text.add(passing_contacts(plan.parse(text).nodes.size, edit rng))
-  var cave = plan.parse(text)
+  var rng = random.new(seed), cave = random_cave(edit rng)
+  add_passing_contacts(edit cave, edit rng)
   day = 24 * 60 * 60
-  for edit message in cave.messages { message.written += day }
+  add_delay(edit cave, day)
 
   // No hop turns back up, so more traffic couldn't have jammed it either.
   var simulation = Simulation.new(cave, seed)
@@ -946,10 +944,7 @@ test "whoever meets on the way in or out, what's written in between arrives with
   expect simulation.is_all_delivered()
 }
 
-// Runs a plan with each of its messages written this much later.
-fn run_later(text: Str, delay: Seconds, until: Seconds) -> Simulation {
-  var cave = plan.parse(text)
-  for edit message in cave.messages { message.written += delay }
+fn run_plan(cave: Plan, until: Seconds? = none) -> Simulation {
   var simulation = Simulation.new(cave, seed: 1)
   simulation.run_quietly(until)
   simulation
@@ -959,13 +954,13 @@ test "mail arrives just as it would without the links that have closed or have y
   seed: u32,
 ) {
   set_time_limit(120s)
-  var rng = random.new(seed)
-  cave = random_cave(edit rng)
+  var rng = random.new(seed), cave = random_cave(edit rng)
   day = 24 * 60 * 60
-  without = run_later(cave, 90 * day, until: 91 * day)
-  changed = cave + other_days_links(plan.parse(cave), edit rng)
+  add_delay(edit cave, 90 * day)
+  without = run_plan(cave, until: 91 * day)
+  add_other_days_links(edit cave, edit rng)
   expect without.is_all_delivered()
-  expect run_later(changed, 90 * day, until: 91 * day).arrivals() == without.arrivals()
+  expect run_plan(cave, until: 91 * day).arrivals() == without.arrivals()
 }
 
 test "a shortcut that's closed changes no arrival, however the links' contacts are listed" (
@@ -973,10 +968,10 @@ test "a shortcut that's closed changes no arrival, however the links' contacts a
 ) {
   set_time_limit(120s)
   var rng = random.new(seed)
-  (cave, shortcut) = chain_and_shortcut(edit rng)
-  without = run_text(cave)
+  (cave, with_shortcut) = chain_and_shortcut(edit rng)
+  without = run_plan(cave)
   expect without.is_all_delivered()
-  expect run_text(cave + shortcut).arrivals() == without.arrivals()
+  expect run_plan(with_shortcut).arrivals() == without.arrivals()
 }
 
 // Whether some node has every slot taken, and one of them by a message that has come down to it and
@@ -995,13 +990,13 @@ test "when the cave changes under its mail, that only jams at a node with every 
 ) {
   set_time_limit(120s)
   var rng = random.new(seed)
-  simulation = run_later(changing_chain(edit rng), 0, until: 4 * 60 * 60)
+  simulation = run_plan(changing_chain(edit rng), until: 4 * 60 * 60)
   expect simulation.is_all_delivered() or simulation.has_cornered_message()
 }
 
 // src/jams.stet proves that mail can't jam unless some of it has to turn back up.
-fn run_without_turns(text: Str, until: Seconds) -> Simulation {
-  var simulation = Simulation.new(plan.parse(text), seed: 1)
+fn run_without_turns(cave: Plan, until: Seconds) -> Simulation {
+  var simulation = Simulation.new(cave, seed: 1)
   for now in 0..3600 by 60 {
     simulation.run_quietly(until: now)
     for store in simulation.network.stores {
@@ -1022,14 +1017,14 @@ test "in a cave with no loop, all mail arrives, however its links open and pause
   has_loop_elsewhere: Bool,
 ) {
   set_time_limit(120s)
-  var rng = random.new(seed), text = changing_tree(closing: 0.0, edit rng)
+  var rng = random.new(seed), cave = changing_tree(closing: 0.0, edit rng)
   if has_loop_elsewhere {
-    text.add("relay a slots 2\nrelay b slots 2\nrelay c slots 2\n")
-    for link in ["a b", "b c", "c a"] { text.add("contact {link} at 0s for 1d\n") }
+    add_lines(edit cave, "relay a slots 2\nrelay b slots 2\nrelay c slots 2")
+    for link in ["a b", "b c", "c a"] { add_lines(edit cave, "contact {link} at 0s for 1d") }
   }
 
-  if has_faults { text.add(random_faults(edit rng)) }
-  expect run_without_turns(text, until: 24 * hour).is_all_delivered()
+  if has_faults { add_faults(edit cave, edit rng) }
+  expect run_without_turns(cave, until: 24 * hour).is_all_delivered()
 }
 
 test "in a cave with no loop whose links close, mail only waits behind some that can never arrive" (
@@ -1062,16 +1057,16 @@ test "whichever nodes stay down, all mail that has a way round with room on it a
   has_faults: Bool,
 ) {
   set_time_limit(120s)
-  var rng = random.new(seed), text = cave_with_dead_nodes(slots: 13, most_messages: 12, edit rng)
-  if has_faults { text.add(random_faults(edit rng)) }
-  expect run_later(text, 0, until: 24 * 60 * 60).is_all_delivered()
+  var rng = random.new(seed), cave = cave_with_dead_nodes(slots: 13, most_messages: 12, edit rng)
+  if has_faults { add_faults(edit cave, edit rng) }
+  expect run_plan(cave, until: 24 * 60 * 60).is_all_delivered()
 }
 
 test "mail that goes round dead nodes only jams if two stores have every slot taken" (seed: u32) {
   set_time_limit(120s)
   var rng = random.new(seed)
-  text = cave_with_dead_nodes(slots: 2, most_messages: 30, edit rng)
-  simulation = run_later(text, 0, until: 24 * hour)
+  cave = cave_with_dead_nodes(slots: 2, most_messages: 30, edit rng)
+  simulation = run_plan(cave, until: 24 * hour)
   expect simulation.is_all_delivered()
     or simulation.network.stores.count(store => store.held.size == store.slots) >= 2
 }
@@ -1087,11 +1082,11 @@ test "if every relay comes back, all mail arrives, and only a long silence has a
   has_faults: Bool,
 ) {
   set_time_limit(120s)
-  var rng = random.new(seed), text = crowded_ring(edit rng)
-  text.add("crash n{rng.below(5)} at {rng.below(300)}s for {rng.between(1, 300)}s\n")
-  if has_faults { text.add(random_faults(edit rng)) }
+  var rng = random.new(seed), cave = crowded_ring(edit rng)
+  add_outage(edit cave, end: 300, shortest: 1, longest: 300, edit rng)
+  if has_faults { add_faults(edit cave, edit rng) }
 
-  var simulation = Simulation.new(plan.parse(text), seed)
+  var simulation = Simulation.new(cave, seed)
   var unanswered = Map<(NodeId, NodeId), Int>(), longest_silence = 0
   while simulation.step() {
     expect simulation.now < 72 * hour
@@ -1114,7 +1109,7 @@ test "if every relay comes back, all mail arrives, and only a long silence has a
 test "however long a run has gone on, a node has only a few turns on the agenda" (seed: u32) {
   set_time_limit(120s)
   var rng = random.new(seed)
-  var simulation = Simulation.new(plan.parse(random_cave(edit rng) + random_faults(edit rng)), seed)
+  var simulation = Simulation.new(faulty_cave(edit rng), seed)
   for until in 0..600 by 10 {
     simulation.run_quietly(until)
     for node in 0..simulation.plan.nodes.size {
@@ -1128,10 +1123,9 @@ test "however long a run has gone on, a node has only a few turns on the agenda"
 test "the log shows that every copy was dropped only after its peer had saved one" (seed: u32) {
   set_time_limit(120s)
   var rng = random.new(seed)
-  text = random_cave(edit rng) + random_faults(edit rng)
+  cave = faulty_cave(edit rng)
   var holding = Set<(NodeId, MessageId)>(), ever_saved = Set<(NodeId, MessageId)>()
   var seen = List<MessageId>(), down = Set<NodeId>()
-  cave = plan.parse(text)
   var simulation = Simulation.new(cave, seed)
   simulation.run(none, event => {
     node = event.node
@@ -1169,7 +1163,7 @@ test "each transmission arrives just when the radio said, and each outage lasts 
 ) {
   set_time_limit(120s)
   var rng = random.new(seed)
-  cave = plan.parse(ragged_cave(edit rng))
+  cave = ragged_cave(edit rng)
   var due = List<(Seconds, NodeId, NodeId)>(), arrived = List<(Seconds, NodeId, NodeId)>()
   var simulation = Simulation.new(cave, seed), latest = 0
   simulation.run(none, event => {
@@ -1203,8 +1197,8 @@ test "each transmission arrives just when the radio said, and each outage lasts 
 
 test "urgent mail that has no route gets no reserved slot, and doesn't hold up any that has one" {
   routine_count = each(0..3)
-  simulation = run_later(
-    """
+  simulation = run_plan(
+    plan.parse("""
       surface top slots 6 reserve 3
       party near slots 2
       party lost slots 2
@@ -1212,8 +1206,7 @@ test "urgent mail that has no route gets no reserved slot, and doesn't hold up a
       message top near at 2s urgent: Flood coming
       {"message top lost at 1s urgent: Flood coming\n".repeat(3)}
       {"message top near at 0s: Menu\n".repeat(routine_count)}
-      """,
-    0,
+      """),
     until: 99,
   )
   held = simulation.network.stores[0].held.values()
@@ -1336,14 +1329,13 @@ test "however long the outages, a crowded ring clears once every relay is back" 
   has_reserves: Bool,
 ) {
   set_time_limit(120s)
-  var rng = random.new(seed), text = crowded_ring(edit rng)
+  var rng = random.new(seed), cave = crowded_ring(edit rng)
   for _ in 0..rng.between(1, 3) {
-    text.add("crash n{rng.below(5)} at {rng.below(600)}s for {rng.between(200, 5000)}s\n")
+    add_outage(edit cave, end: 600, shortest: 200, longest: 5000, edit rng)
   }
 
-  if has_faults { text.add(random_faults(edit rng)) }
-  var cave = plan.parse(text)
-  for edit message in cave.messages { message.is_urgent = rng.chance(0.5) }
+  if has_faults { add_faults(edit cave, edit rng) }
+  add_urgency(edit cave, edit rng)
   if has_reserves { add_reserves(edit cave, edit rng) }
 
   var simulation = Simulation.new(cave, seed)
@@ -1560,13 +1552,12 @@ test "however its stores are resized during long outages and swaps, a crowded ri
   has_faults: Bool,
 ) {
   set_time_limit(120s)
-  var rng = random.new(seed), text = crowded_ring(edit rng)
+  var rng = random.new(seed), cave = crowded_ring(edit rng)
   for _ in 0..rng.between(1, 3) {
-    text.add("crash n{rng.below(5)} at {rng.below(600)}s for {rng.between(200, 3000)}s\n")
+    add_outage(edit cave, end: 600, shortest: 200, longest: 3000, edit rng)
   }
 
-  if has_faults { text.add(random_faults(edit rng)) }
-  var cave = plan.parse(text)
+  if has_faults { add_faults(edit cave, edit rng) }
   add_resizes(edit cave, 1500, edit rng)
   expect_resized_and_cleared(cave, seed)
 }
