@@ -9,16 +9,32 @@ import ./depths { Trip }
 import ./faults { Outage }
 import ./message { MessageId }
 import ./plan { Node }
+import ./routes { Route }
 import ./timetable { Contact }
+
+const minute = 60
+const hour = 60 * minute
+const day = 24 * hour
 
 fn Simulation.run_quietly(edit self, until: Seconds? = none) {
   @run(until, _ => {})
 }
 
-fn run_text(text: Str, seed: Int = 1) -> Simulation {
-  var simulation = Simulation.new(plan.parse(text), seed)
-  simulation.run_quietly()
+// Runs a plan to the end of the second `until`, or if that's none, until nothing more can happen.
+fn run_plan(cave: Plan, until: Seconds? = none, seed: Int = 1) -> Simulation {
+  var simulation = Simulation.new(cave, seed)
+  simulation.run_quietly(until)
   simulation
+}
+
+fn run_text(text: Str, until: Seconds? = none, seed: Int = 1) -> Simulation {
+  run_plan(plan.parse(text), until, seed)
+}
+
+fn events_of(cave: Plan, seed: Int = 1) -> List<Event> {
+  var simulation = Simulation.new(cave, seed), events = List<Event>()
+  simulation.run(none, event => events.push(event))
+  events
 }
 
 // When each message that has arrived did so, in order of their ids.
@@ -32,6 +48,39 @@ fn Simulation.is_all_delivered(self) -> Bool {
   @arrivals().size == @plan.messages.size + @plan.alarms.size
     and @network.stores.all(store => store.held.is_empty())
 }
+
+// The best route of each message that's held, with the node that holds it.
+fn Simulation.held_routes(self) -> List<(NodeId, Route?)> {
+  @network.stores.flat_map(store => store.held.map((_, custody) => {
+    (store.owner, @routes.best(forwarding.trip_of(store.owner, custody), @now))
+  }))
+}
+
+// src/jams.stet proves that mail can't jam unless some of it has to turn back up.
+fn Simulation.expect_no_turn_needed(self, may_lack_route: Bool = false) {
+  for (_, route) in @held_routes() {
+    expect route?.turnarounds == 0 or (may_lack_route and route is none)
+  }
+}
+
+// How many offers each node has made to each peer since it last heard from it, by the log alone.
+type Unanswered { counts: Map<(NodeId, NodeId), Int> = Map(), longest_run: Int = 0 }
+
+fn Unanswered.add(edit self, event: Event) {
+  match event.action {
+    :offered(_, peer, _) => {
+      @counts.increment((event.node, peer))
+      @longest_run = max(@longest_run, @counts[(event.node, peer)])
+    }
+    :considered(_, peer, _) | :heard(_, peer, _) | :heard_query(peer) | :heard_reply(peer, _) => {
+      @counts.swap_remove((event.node, peer))
+    }
+    else => {}
+  }
+}
+
+// The nodes that are waiting to hear from a peer.
+fn Unanswered.nodes(self) -> List<NodeId> { @counts.keys().map(((node, _)) => node) }
 
 const chain = "surface top slots 4\nrelay sump slots 4\nparty deep slots 4\n"
 
@@ -59,18 +108,15 @@ test "a contact carries one message each way in each second, urgent ones first" 
 }
 
 test "messages wait with their author until there's room, and then urgent ones go first" {
-  var simulation = Simulation.new(
-    plan.parse("""
-      surface top slots 2
-      party deep slots 2
-      contact deep top at 100s for 9s
-      message deep top at 1s: first
-      message deep top at 2s: second
-      message deep top at 3s urgent: third
-      """),
-    seed: 1,
-  )
-  simulation.run_quietly(until: 99)
+  text = """
+    surface top slots 2
+    party deep slots 2
+    contact deep top at 100s for 9s
+    message deep top at 1s: first
+    message deep top at 2s: second
+    message deep top at 3s urgent: third
+    """
+  var simulation = run_text(text, until: 99)
   expect simulation.authors.all_at(1).size == 2
   simulation.run_quietly()
   expect simulation.arrivals() == [(1, 100), (2, 102), (3, 101)]
@@ -159,14 +205,14 @@ test "mail that's waiting for a late entrance sets out as soon as a chain has be
     contact lower deep at 20m for 10s every 1h until 30d
     message top deep at 1d: hello
     """)
-  expect simulation.arrivals() == [(1, (2 * 24 * 60 + 140) * 60)]
+  expect simulation.arrivals() == [(1, 2 * day + 140 * minute)]
 }
 
 // Writes hourly contacts from 8h to 18h, for each day from `first` up to, but not including, `end`.
 fn day_shifts(link: Str, first: Int, end: Int, past: Str = "") -> Text {
   List
     .filled_by(end - first, at => first + at)
-    .map(day => "contact {link} at {day}d8h{past} for 10s every 1h until {day}d18h\n")
+    .map(date => "contact {link} at {date}d8h{past} for 10s every 1h until {date}d18h\n")
     .join("")
 }
 
@@ -184,14 +230,15 @@ test "an entrance that has yet to open doesn't hold up mail on a chain that rest
   text.add(day_shifts("top upper", 0, 30) + day_shifts("upper camp", 0, 30, "10m"))
   text.add(day_shifts("camp lower", 0, 30, "30m") + day_shifts("lower deep", 0, 30, "20m"))
   text.add("message top deep at 20d17h: Rain tonight\nmessage deep top at 20d17h: Staying at camp")
-  expect run_text(text).arrivals() == [(1, 512 * hour + 20 * minute), (2, 513 * hour)]
+  expect run_text(text).arrivals()
+    == [(1, 21 * day + 8 * hour + 20 * minute), (2, 21 * day + 9 * hour)]
 }
 
 test "an entrance that's shut for weeks doesn't jam the relays, however its contacts are listed" {
   entrance = match each(0..3) {
     0 => day_shifts("top lower", 0, 16) + day_shifts("top lower", 40, 56)
     1 => [0, 4, 8, 12, 16, 40, 44, 48, 52]
-      .map(day => "contact top lower at {day}d for 9s\n")
+      .map(date => "contact top lower at {date}d for 9s\n")
       .join("")
     else => "contact top lower at 0s for 16d\ncontact top lower at 44d for 16d\n"
   }
@@ -206,7 +253,7 @@ test "an entrance that's shut for weeks doesn't jam the relays, however its cont
       message deep top at 20d: Staying at camp
       """
   )
-  expect simulation.arrivals() == [(1, 481 * hour + 20 * minute), (2, 482 * hour)]
+  expect simulation.arrivals() == [(1, 20 * day + 80 * minute), (2, 20 * day + 2 * hour)]
 }
 
 const old_bugs = embed "old_bugs/"
@@ -214,9 +261,7 @@ const old_bugs = embed "old_bugs/"
 // Runs a plan that once showed a bug, for a day. The seed is the luck that it showed it with.
 fn replay(name: Str, seed: Int = 1) -> Simulation {
   (_, text) = old_bugs.first_where(file => file.0 == name) else panic("there's no such plan")
-  var simulation = Simulation.new(plan.parse(text), seed)
-  simulation.run_quietly(until: 24 * hour)
-  simulation
+  run_plan(plan.parse(text), until: day, seed)
 }
 
 test "a busy cave doesn't jam as its links begin, all within a minute" {
@@ -239,8 +284,7 @@ test "a lossy radio doesn't jam a crowded ring whose relays all work" {
   seed = each(0..100)
   var rng = random.new(seed), cave = crowded_ring(edit rng)
   add_faults(edit cave, edit rng)
-  var simulation = Simulation.new(cave, seed)
-  simulation.run_quietly(until: 12 * hour)
+  var simulation = run_plan(cave, until: 12 * hour, seed)
   expect simulation.arrivals().size == cave.messages.size
 
   // This one's spare copies go on for longer, until each node has learned patience with each peer.
@@ -309,7 +353,7 @@ test "a permanent contact costs nothing while there's nothing to send over it" {
     message top deep at 0s: hello
     message top deep at 0s: this one is left with no route
     """)
-  expect simulation.arrivals() == [(1, 900_000 * 24 * 60 * 60)]
+  expect simulation.arrivals() == [(1, 900_000 * day)]
 }
 
 // How many turns this node has on the agenda, including any that were replaced by earlier ones.
@@ -323,19 +367,16 @@ fn Simulation.booked_turn_count(self, node: NodeId) -> Int {
 }
 
 test "a full relay that keeps refusing takes up no more memory as it waits" {
-  var simulation = Simulation.new(
-    plan.parse("""
-      surface top slots 4
-      relay sump slots 2
-      party deep slots 2
-      contact top sump at 0s for 30d
-      contact sump deep at 30d for 9s
-      message top deep at 0s: fills the relay
-      message top deep at 0s: declined every second
-      """),
-    seed: 1,
-  )
-  simulation.run_quietly(until: 1000)
+  text = """
+    surface top slots 4
+    relay sump slots 2
+    party deep slots 2
+    contact top sump at 0s for 30d
+    contact sump deep at 30d for 9s
+    message top deep at 0s: fills the relay
+    message top deep at 0s: declined every second
+    """
+  simulation = run_text(text, until: 1000)
 
   // One turn is after its latest refusal, and one is at its next contact.
   expect simulation.booked_turn_count(1) == 2
@@ -388,7 +429,7 @@ test "a detour is still tried when its peer has been down for over half of the t
 }
 
 test "a message goes round a relay that stays down, however lossy the way round is" (seed: u16) {
-  expect run_text(only_a_detour + "loss 40%\ncuts 30%", seed).arrivals().size == 1
+  expect run_text(only_a_detour + "loss 40%\ncuts 30%", seed: seed).arrivals().size == 1
 }
 
 test "of several relays that are down, the first to come back soon carries the message" (
@@ -417,12 +458,8 @@ test "of several relays that are down, the first to come back soon carries the m
 
 // When a message is first offered to this node.
 fn first_offer_to(node: NodeId, text: Str) -> Seconds? {
-  var simulation = Simulation.new(plan.parse(text), seed: 1), times = List<Seconds>()
-  simulation.run(none, event => {
-    if event.action is :offered(_, peer, _) and peer == node { times.push(event.time) }
-  })
-
-  times.min()
+  events = events_of(plan.parse(text))
+  events.first_where(it => it.action is :offered(_, peer, _) and peer == node)?.time
 }
 
 test "a node that crashes forgets how long its peer has stalled, and so is later to go round it" {
@@ -451,9 +488,6 @@ test "a message goes round a node that's down, even by a way that descends and t
   expect run_text(text).arrivals() == [(1, 40)]
 }
 
-const minute = 60
-const hour = 60 * minute
-
 // The quick way down is by east and sump, and the other is by west. If sump is silent, the message
 // turns back at 12h10m, on a guess that runs out at 23h10m.
 const two_branches = """
@@ -480,7 +514,7 @@ test "a message doesn't turn back from a relay that answers that it's full" {
       message top late at 0s: fills sump
       """
   )
-  expect simulation.arrivals() == [(1, 72 * hour + 30 * minute), (2, 72 * hour)]
+  expect simulation.arrivals() == [(1, 3 * day + 30 * minute), (2, 3 * day)]
 }
 
 test "a crash doesn't make a node hand a message back into a dead end" {
@@ -489,7 +523,7 @@ test "a crash doesn't make a node hand a message back into a dead end" {
 }
 
 test "a dead end is open again just as the guess runs out" {
-  (extra, arrival) = each(("23h9m59s", 24 * hour), ("23h10m", 23 * hour))
+  (extra, arrival) = each(("23h9m59s", day), ("23h10m", 23 * hour))
   simulation = run_text(
     two_branches + """
       contact top east at {extra} for 1s
@@ -503,7 +537,7 @@ test "a dead end is open again just as the guess runs out" {
 test "a relay that comes back after mail has turned back from it carries later mail" {
   text = "crash sump at 0s for 1d\nmessage top deep at 3d: later"
   expect run_text(two_branches + text).arrivals()
-    == [(1, 13 * hour + 30 * minute), (2, 72 * hour + 30 * minute)]
+    == [(1, 13 * hour + 30 * minute), (2, 3 * day + 30 * minute)]
 }
 
 // Adds a message between any two of a cave's nodes. Returns when it would arrive in that cave if
@@ -511,8 +545,7 @@ test "a relay that comes back after mail has turned back from it carries later m
 fn add_late_message(edit cave: Plan, written: Seconds, edit rng: Rng) -> Seconds {
   (sender, recipient) = two_of(cave.nodes.size, edit rng)
   late = Message { id: 1, sender, recipient, written, is_urgent: rng.chance(0.5) }
-  var alone = Simulation.new(Plan { ..cave, messages: [late], outages: [] }, seed: 1)
-  alone.run_quietly()
+  alone = run_plan(Plan { ..cave, messages: [late], outages: [] })
   cave.messages.push(Message { ..late, id: cave.messages.size + 1 })
   alone.arrivals()[0].1
 }
@@ -528,10 +561,8 @@ test "once earlier outages and crowds are long over, mail arrives as if there ha
 
   add_urgency(edit cave, edit rng)
   add_reserves(edit cave, edit rng)
-  arrivals = List.filled_by(9, day => add_late_message(edit cave, (day + 2) * 24 * hour, edit rng))
-  var simulation = Simulation.new(cave, seed)
-  simulation.run_quietly()
-  expect simulation.arrivals().last_items(9).map(((_, time)) => time) == arrivals
+  arrivals = List.filled_by(9, at => add_late_message(edit cave, (at + 2) * day, edit rng))
+  expect run_plan(cave, seed: seed).arrivals().last_items(9).map(((_, time)) => time) == arrivals
 }
 
 // No store fills, and no mail is addressed to the relay, which writes to every node as it restarts.
@@ -545,14 +576,10 @@ test "once a relay has been heard from, mail arrives as if it had never been dow
   for at, edit message in cave.messages { message.id = at + 1 }
   arrival = add_late_message(edit cave, 90 * minute, edit rng)
 
-  var simulation = Simulation.new(cave, seed), unanswered = Set<(NodeId, NodeId)>()
-  simulation.run(90 * minute - 1, event => match event.action {
-    :offered(_, peer, _) => unanswered.add((event.node, peer))
-    :heard(_, peer, _) | :considered(_, peer, _) => unanswered.swap_remove((event.node, peer))
-    else => {}
-  })
-
-  is_quiet = unanswered.is_empty() and simulation.network.stores.all(it => it.held.is_empty())
+  var simulation = Simulation.new(cave, seed), unanswered = Unanswered {}
+  simulation.run(90 * minute - 1, event => unanswered.add(event))
+  is_quiet =
+    unanswered.nodes().is_empty() and simulation.network.stores.all(it => it.held.is_empty())
   simulation.run_quietly()
   if is_quiet {
     expect simulation.arrivals().last() == (cave.messages.size, arrival)
@@ -577,10 +604,10 @@ test "whatever the outages of a node's other neighbor, mail gets round dead rela
 ) {
   set_time_limit(120s)
   var rng = random.new(seed), cave = cave_with_dead_nodes(slots: 13, most_messages: 12, edit rng)
-  add_delay(edit cave, 24 * hour)
+  add_delay(edit cave, day)
   (host, visitor) = (cave.messages[0].sender, cave.nodes.size)
   cave.nodes.push(Node { name: "visitor", kind: :party, slots: 2 })
-  cave.contacts.push(Contact { ends: (host, visitor), start: 0, length: 2400 * hour })
+  cave.contacts.push(Contact { ends: (host, visitor), start: 0, length: 100 * day })
 
   var outages = List<Outage>()
   for start in 0..rng.between(1, 9) * hour by hour {
@@ -590,9 +617,7 @@ test "whatever the outages of a node's other neighbor, mail gets round dead rela
   }
 
   [without, after] = [cave, Plan { ..cave, outages: cave.outages + outages }].map(given => {
-    var simulation = Simulation.new(given, seed)
-    simulation.run_quietly(until: 48 * hour)
-    simulation.arrivals().filter(((_, time)) => time >= 24 * hour)
+    run_plan(given, until: 2 * day, seed).arrivals().filter(((_, time)) => time >= day)
   }) else panic("there are two runs")
 
   expect after == without and not after.is_empty()
@@ -601,7 +626,7 @@ test "whatever the outages of a node's other neighbor, mail gets round dead rela
 test "a message doesn't turn back from its own recipient" {
   (top, text) = (0, two_branches + "crash deep at 0s for 3d")
   expect first_offer_to(top, text) is none
-  expect run_text(text).arrivals() == [(1, 72 * hour + 30 * minute)]
+  expect run_text(text).arrivals() == [(1, 3 * day + 30 * minute)]
 }
 
 test "a slow way round that needs no turn doesn't hide a quick one that does" {
@@ -628,7 +653,7 @@ test "a message doesn't go to and fro between two dead ends, though their nodes 
     for time in 0..480 by 6 { text.add("crash {side} at {time}h for 1s\n") }
   }
 
-  expect run_text(text).arrivals() == [(1, 72 * hour + 30 * minute)]
+  expect run_text(text).arrivals() == [(1, 3 * day + 30 * minute)]
 }
 
 // Each dead relay's second contact of the day goes by while the other looks like the better way.
@@ -747,20 +772,17 @@ test "a message that's saved in its last contact's last second still goes, if it
 }
 
 test "a crash leaves messages with their authors, whether they're waiting or were turned away" {
-  var simulation = Simulation.new(
-    plan.parse("""
-      surface top slots 2
-      relay sump slots 2
-      party deep slots 2
-      contact top sump at 900000s for 9s
-      message top deep at 0s: has no route
-      message top sump at 1s: saved
-      message top sump at 2s: waits for a slot
-      crash top at 10s for {each(1, 800_000)}s
-      """),
-    seed: 1,
-  )
-  simulation.run_quietly(until: 899_999)
+  text = """
+    surface top slots 2
+    relay sump slots 2
+    party deep slots 2
+    contact top sump at 900000s for 9s
+    message top deep at 0s: has no route
+    message top sump at 1s: saved
+    message top sump at 2s: waits for a slot
+    crash top at 10s for {each(1, 800_000)}s
+    """
+  var simulation = run_text(text, until: 899_999)
   expect simulation.authors.all_at(0).map(message => message.id).sorted() == [1, 3]
   expect simulation.network.stores[0].held.keys() == [2]
   simulation.run_quietly()
@@ -784,7 +806,7 @@ test "when nothing gets through, the senders keep their messages" {
 
 test "every message gets through a network that has every fault" (seed: u16) {
   faults = "loss 40%\ndelays 30% up to 10m\nrepeats 30% up to 1h\ncuts 50%\ncrashes 10% up to 2m"
-  simulation = run_text(busy_chain + faults, seed)
+  simulation = run_text(busy_chain + faults, seed: seed)
   expect simulation.arrivals().size == 12 and simulation.network.air.is_empty()
 }
 
@@ -812,17 +834,13 @@ test "a message that's written while its node is down is saved when that restart
 }
 
 test "a node restarts once, before it saves what was written in that second" {
-  var actions = List<Action>()
-  var simulation = Simulation.new(
-    plan.parse("""
-      {chain}
-      crash deep at 0s for 9s
-      crash deep at 4s for 5s
-      message deep top at 9s: hello
-      """),
-    seed: 1,
-  )
-  simulation.run(none, event => actions.push(event.action))
+  cave = plan.parse("""
+    {chain}
+    crash deep at 0s for 9s
+    crash deep at 4s for 5s
+    message deep top at 9s: hello
+    """)
+  actions = events_of(cave).map(event => event.action)
   expect actions == [:crashed(9), :crashed(9), :wrote(1), :restarted, :posted(1)]
 }
 
@@ -836,8 +854,7 @@ test "a crash between saving and replying leaves both nodes with a copy" {
       message deep top at 0s: hello
       crashes 100% up to 1s
       """
-    var simulation = Simulation.new(plan.parse(text), seed)
-    simulation.run_quietly(until: 10)
+    simulation = run_text(text, until: 10, seed)
     expect simulation.network.stores[2].held.has(1)
     copy_counts.add(simulation.network.stores.count(store => store.held.has(1)))
   }
@@ -862,7 +879,7 @@ test "in any cave, under any faults, no message is ever missing, and all of them
   // A jam would last for all 100 days of contacts, and a day is far more than a run needs.
   var simulation = Simulation.new(cave, seed)
   while simulation.step() {
-    expect simulation.now < 24 * 60 * 60
+    expect simulation.now < day
     for message in simulation.plan.messages {
       if message.written < simulation.now { expect simulation.has_intact(message) }
     }
@@ -875,11 +892,10 @@ test "with no faults or traffic, a message arrives just when its route says" (se
   var rng = random.new(seed), cave = random_cave(edit rng)
   cave.messages.truncate(1)
   message = cave.messages[0]
-  var simulation = Simulation.new(cave, seed)
+  simulation = run_plan(cave, seed: seed)
   heading = simulation.routes.order(message.written).first_heading(message.sender)
   trip = Trip { holder: message.sender, heading, recipient: message.recipient }
   route = simulation.routes.best(trip, message.written) else panic("the cave is connected")
-  simulation.run_quietly()
   expect simulation.arrivals() == [(1, route.arrival)] and route.turnarounds == 0
 }
 
@@ -894,14 +910,13 @@ test "while contacts keep coming round, no message has to turn, and only a silen
     add_lines(edit cave, line)
   }
 
-  var simulation = Simulation.new(cave, seed), unanswered = Set<(NodeId, NodeId)>()
+  var simulation = Simulation.new(cave, seed), unanswered = Unanswered {}
   while simulation.step() {
-    expect simulation.now < 24 * 60 * 60
-    with_silent_peers = unanswered.map(((node, _)) => node)
+    expect simulation.now < day
+    with_silent_peers = unanswered.nodes()
     for event in simulation.latest_events {
-      if event.action is :heard(_, from, _) { unanswered.swap_remove((event.node, from)) }
+      unanswered.add(event)
       :offered(id, peer, _) = event.action else continue
-      unanswered.add((event.node, peer))
       custody = simulation.network.stores[event.node].held[id]
       if with_silent_peers.has(event.node) or not custody.bypass.is_blank() { continue }
       if custody.heading is :down and peer != custody.message.recipient {
@@ -909,12 +924,7 @@ test "while contacts keep coming round, no message has to turn, and only a silen
       }
     }
 
-    for store in simulation.network.stores {
-      for _, custody in store.held {
-        trip = forwarding.trip_of(store.owner, custody)
-        expect simulation.routes.best(trip, simulation.now)?.turnarounds == 0
-      }
-    }
+    simulation.expect_no_turn_needed()
   }
 
   expect simulation.is_all_delivered()
@@ -926,28 +936,16 @@ test "whoever meets on the way in or out, what's written in between arrives with
   set_time_limit(120s)
   var rng = random.new(seed), cave = random_cave(edit rng)
   add_passing_contacts(edit cave, edit rng)
-  day = 24 * 60 * 60
   add_delay(edit cave, day)
 
   // No hop turns back up, so more traffic couldn't have jammed it either.
   var simulation = Simulation.new(cave, seed)
   while simulation.step() {
     expect simulation.now < 2 * day
-    for store in simulation.network.stores {
-      for _, custody in store.held {
-        trip = forwarding.trip_of(store.owner, custody)
-        expect simulation.routes.best(trip, simulation.now)?.turnarounds == 0
-      }
-    }
+    simulation.expect_no_turn_needed()
   }
 
   expect simulation.is_all_delivered()
-}
-
-fn run_plan(cave: Plan, until: Seconds? = none) -> Simulation {
-  var simulation = Simulation.new(cave, seed: 1)
-  simulation.run_quietly(until)
-  simulation
 }
 
 test "mail arrives just as it would without the links that have closed or have yet to open" (
@@ -955,7 +953,6 @@ test "mail arrives just as it would without the links that have closed or have y
 ) {
   set_time_limit(120s)
   var rng = random.new(seed), cave = random_cave(edit rng)
-  day = 24 * 60 * 60
   add_delay(edit cave, 90 * day)
   without = run_plan(cave, until: 91 * day)
   add_other_days_links(edit cave, edit rng)
@@ -990,21 +987,16 @@ test "when the cave changes under its mail, that only jams at a node with every 
 ) {
   set_time_limit(120s)
   var rng = random.new(seed)
-  simulation = run_plan(changing_chain(edit rng), until: 4 * 60 * 60)
+  simulation = run_plan(changing_chain(edit rng), until: 4 * hour)
   expect simulation.is_all_delivered() or simulation.has_cornered_message()
 }
 
-// src/jams.stet proves that mail can't jam unless some of it has to turn back up.
+// Looks at the routes in each minute of the first hour, while a changing tree's links change.
 fn run_without_turns(cave: Plan, until: Seconds) -> Simulation {
   var simulation = Simulation.new(cave, seed: 1)
   for now in 0..3600 by 60 {
     simulation.run_quietly(until: now)
-    for store in simulation.network.stores {
-      for _, custody in store.held {
-        route = simulation.routes.best(forwarding.trip_of(store.owner, custody), now) else continue
-        expect route.turnarounds == 0
-      }
-    }
+    simulation.expect_no_turn_needed(may_lack_route: true)
   }
 
   simulation.run_quietly(until)
@@ -1024,7 +1016,7 @@ test "in a cave with no loop, all mail arrives, however its links open and pause
   }
 
   if has_faults { add_faults(edit cave, edit rng) }
-  expect run_without_turns(cave, until: 24 * hour).is_all_delivered()
+  expect run_without_turns(cave, until: day).is_all_delivered()
 }
 
 test "in a cave with no loop whose links close, mail only waits behind some that can never arrive" (
@@ -1035,10 +1027,7 @@ test "in a cave with no loop whose links close, mail only waits behind some that
   simulation = run_without_turns(changing_tree(closing: 0.2, edit rng), until: 4 * hour)
 
   // Each message's holder, and the node that it's waiting for if it has a route.
-  waits = simulation.network.stores.flat_map(store => store.held.map((_, custody) => {
-    trip = forwarding.trip_of(store.owner, custody)
-    (store.owner, simulation.routes.best(trip, simulation.now)?.first_hop)
-  }))
+  waits = simulation.held_routes().map(((holder, route)) => (holder, route?.first_hop))
 
   var blocked = Set<NodeId>()
   for _ in waits {
@@ -1059,14 +1048,14 @@ test "whichever nodes stay down, all mail that has a way round with room on it a
   set_time_limit(120s)
   var rng = random.new(seed), cave = cave_with_dead_nodes(slots: 13, most_messages: 12, edit rng)
   if has_faults { add_faults(edit cave, edit rng) }
-  expect run_plan(cave, until: 24 * 60 * 60).is_all_delivered()
+  expect run_plan(cave, until: day).is_all_delivered()
 }
 
 test "mail that goes round dead nodes only jams if two stores have every slot taken" (seed: u32) {
   set_time_limit(120s)
   var rng = random.new(seed)
   cave = cave_with_dead_nodes(slots: 2, most_messages: 30, edit rng)
-  simulation = run_plan(cave, until: 24 * hour)
+  simulation = run_plan(cave, until: day)
   expect simulation.is_all_delivered()
     or simulation.network.stores.count(store => store.held.size == store.slots) >= 2
 }
@@ -1076,7 +1065,6 @@ test "other mail is swapped to make way for a message that has turned back" {
   expect replay("make_way.plan").is_all_delivered()
 }
 
-// This counts the unanswered offers from the events alone.
 test "if every relay comes back, all mail arrives, and only a long silence has a slot lent" (
   seed: u32,
   has_faults: Bool,
@@ -1086,19 +1074,12 @@ test "if every relay comes back, all mail arrives, and only a long silence has a
   add_outage(edit cave, end: 300, shortest: 1, longest: 300, edit rng)
   if has_faults { add_faults(edit cave, edit rng) }
 
-  var simulation = Simulation.new(cave, seed)
-  var unanswered = Map<(NodeId, NodeId), Int>(), longest_silence = 0
+  var simulation = Simulation.new(cave, seed), unanswered = Unanswered {}
   while simulation.step() {
-    expect simulation.now < 72 * hour
-    for event in simulation.latest_events {
-      if event.action is :heard(_, peer, _) { unanswered.swap_remove((event.node, peer)) }
-      :offered(_, peer, _) = event.action else continue
-      unanswered.increment((event.node, peer))
-      longest_silence = max(longest_silence, unanswered[(event.node, peer)])
-    }
-
+    expect simulation.now < 3 * day
+    for event in simulation.latest_events { unanswered.add(event) }
     if simulation.network.stores.any(store => min(store.room(:up), store.room(:down)) < 0) {
-      expect longest_silence > 8
+      expect unanswered.longest_run > 8
     }
   }
 
@@ -1197,19 +1178,16 @@ test "each transmission arrives just when the radio said, and each outage lasts 
 
 test "urgent mail that has no route gets no reserved slot, and doesn't hold up any that has one" {
   routine_count = each(0..3)
-  simulation = run_plan(
-    plan.parse("""
-      surface top slots 6 reserve 3
-      party near slots 2
-      party lost slots 2
-      contact top near at 100s for 1s
-      message top near at 2s urgent: Flood coming
-      {"message top lost at 1s urgent: Flood coming\n".repeat(3)}
-      {"message top near at 0s: Menu\n".repeat(routine_count)}
-      """),
-    until: 99,
-  )
-  held = simulation.network.stores[0].held.values()
+  text = """
+    surface top slots 6 reserve 3
+    party near slots 2
+    party lost slots 2
+    contact top near at 100s for 1s
+    message top near at 2s urgent: Flood coming
+    {"message top lost at 1s urgent: Flood coming\n".repeat(3)}
+    {"message top near at 0s: Menu\n".repeat(routine_count)}
+    """
+  held = run_text(text, until: 99).network.stores[0].held.values()
   expect held.filter(it => it.pool is :reserve).map(it => it.message.id) == [1]
   expect held.count(it => it.message.recipient == 2) == if routine_count == 0 { 1 } else { 0 }
 }
@@ -1282,8 +1260,7 @@ test "a receipt waits with its author while the node is full, and then goes befo
 test "a party whose node crashes as an alarm arrives has its receipt just if it saw the alarm" {
   var seen_counts = Set<Int>()
   for seed in 0..20 {
-    var simulation = Simulation.new(plan.parse(one_alarm + "crashes 100% up to 1s"), seed)
-    simulation.run_quietly(until: 10)
+    simulation = run_text(one_alarm + "crashes 100% up to 1s", until: 10, seed)
     deep = simulation.network.stores[1]
     expect simulation.authors.all_at(1).size == deep.inbox.size and deep.held.is_empty()
     seen_counts.add(deep.inbox.size)
@@ -1301,7 +1278,7 @@ test "under any faults, each alarm gets one receipt as it's seen, and that's nev
   alarms = cave.messages.filter(message => message.text == "Flood coming")
   var simulation = Simulation.new(cave, seed), due = List<Message>(), written = List<MessageId>()
   while simulation.step() {
-    expect simulation.now < 24 * hour
+    expect simulation.now < day
     for Event { time, node, action } in simulation.latest_events {
       if action is :wrote(id) and id > cave.messages.size { written.push(id) }
       :considered(:delivered(id), _, false) = action else continue
@@ -1338,8 +1315,7 @@ test "however long the outages, a crowded ring clears once every relay is back" 
   add_urgency(edit cave, edit rng)
   if has_reserves { add_reserves(edit cave, edit rng) }
 
-  var simulation = Simulation.new(cave, seed)
-  simulation.run_quietly(until: 72 * hour)
+  simulation = run_plan(cave, until: 3 * day, seed)
   expect simulation.is_all_delivered()
   expect simulation.network.stores.all(store => store.has_room(:up) and store.has_room(:down))
 }
@@ -1372,8 +1348,7 @@ test "a pledged slot is kept from the node's own mail, even after a crash" {
       message upper top at 1d2h urgent: has to wait
       """
   )
-  var simulation = Simulation.new(cave, seed: 1), lines = List<Text>()
-  simulation.run_quietly(until: 30 * hour)
+  var simulation = run_plan(cave, until: 30 * hour), lines = List<Text>()
   simulation.run(30 * hour + 10 * minute, event => lines.push(event.line(cave.nodes)))
   expect lines
     == [
@@ -1389,17 +1364,12 @@ test "a pledged slot is kept from the node's own mail, even after a crash" {
 }
 
 test "a slot isn't kept for a link that has closed" {
-  var simulation = Simulation.new(
-    plan.parse(
-      head_on + """
-        contact lower upper at 10m for 1s every 6h until 1d7h
-        crash {each("upper", "lower")} at 1d6h for 1h
-        message upper top at 1d2h: has to wait
-        """
-    ),
-    seed: 1,
-  )
-  simulation.run_quietly(until: 30 * hour)
+  text = head_on + """
+    contact lower upper at 10m for 1s every 6h until 1d7h
+    crash {each("upper", "lower")} at 1d6h for 1h
+    message upper top at 1d2h: has to wait
+    """
+  var simulation = run_text(text, until: 30 * hour)
   expect simulation.network.stores[2].is_keeping_slot()
   simulation.run_quietly(until: 31 * hour)
   expect simulation.network.stores[2].held.keys() == [3]
@@ -1408,12 +1378,6 @@ test "a slot isn't kept for a link that has closed" {
 }
 
 fn Simulation.sizes(self) -> List<Slots> { @network.stores.map(store => store.slots) }
-
-fn events_of(cave: Plan, seed: Int = 1) -> List<Event> {
-  var simulation = Simulation.new(cave, seed), events = List<Event>()
-  simulation.run(none, event => events.push(event))
-  events
-}
 
 test "two relays that shrink while they're full of messages for each other's side don't jam" {
   cave = plan.parse("""
@@ -1428,8 +1392,7 @@ test "two relays that shrink while they're full of messages for each other's sid
     resize upper at 20s slots 2
     resize lower at 20s slots {each(2, 4)}
     """)
-  var simulation = Simulation.new(cave, seed: 1)
-  simulation.run_quietly(until: 20)
+  var simulation = run_plan(cave, until: 20)
   expect simulation.sizes() == [9, 5, 5, 9]
   simulation.run_quietly()
   expect simulation.is_all_delivered() and simulation.sizes() == [9, 2, cave.resizes[1].slots, 9]
@@ -1517,7 +1480,7 @@ fn size_asked(cave: Plan, node: NodeId, now: Seconds) -> Slots {
 fn expect_resized_and_cleared(cave: Plan, seed: Int) {
   var simulation = Simulation.new(cave, seed), logged = cave.nodes.map(node => node.slots)
   while simulation.agenda.next_time() is some(now) {
-    expect now < 72 * hour
+    expect now < 3 * day
     simulation.run(now, event => {
       :resized(slots) = event.action else return
       (earlier, asked) = (logged[event.node], size_asked(cave, event.node, now))
@@ -1571,8 +1534,7 @@ test "a lender that grows releases its borrower, and leaves no jam if it shrinks
       """
   )
   (upper, lower) = (2, 3)
-  var simulation = Simulation.new(cave, seed: 1)
-  simulation.run_quietly(until: 25 * hour - 1)
+  var simulation = run_plan(cave, until: 25 * hour - 1)
   expect simulation.network.stores[lower].loan is not none
   simulation.run_quietly(until: 31 * hour)
   expect simulation.network.stores[upper].pledge is none
