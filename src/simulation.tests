@@ -7,82 +7,19 @@ import ./caves {
 import ./custody { Custody }
 import ./depths { Trip }
 import ./faults { Outage }
-import ./message { MessageId }
 import ./plan { Node }
-import ./routes { Route }
+import ./runs {
+  Unanswered, actions_at, arrivals, chain, day, events_of, expect_no_turn_needed, first_offer_to,
+  has_intact, held_routes, hour, is_all_delivered, minute, replay, run_plan, run_quietly, run_text,
+}
 import ./timetable { Contact }
 
-const minute = 60
-const hour = 60 * minute
-const day = 24 * hour
-
-fn Simulation.run_quietly(edit self, until: Seconds? = none) {
-  @run(until, _ => {})
+// Does the next thing that's due, and returns what happened, or none if there's nothing left.
+pub fn step(edit simulation: Simulation) -> List<Event>? {
+  if simulation.step() { simulation.latest_events } else { none }
 }
 
-// Runs a plan to the end of the second `until`, or if that's none, until nothing more can happen.
-fn run_plan(cave: Plan, until: Seconds? = none, seed: Int = 1) -> Simulation {
-  var simulation = Simulation.new(cave, seed)
-  simulation.run_quietly(until)
-  simulation
-}
-
-fn run_text(text: Str, until: Seconds? = none, seed: Int = 1) -> Simulation {
-  run_plan(plan.parse(text), until, seed)
-}
-
-fn events_of(cave: Plan, seed: Int = 1) -> List<Event> {
-  var simulation = Simulation.new(cave, seed), events = List<Event>()
-  simulation.run(none, event => events.push(event))
-  events
-}
-
-// When each message that has arrived did so, in order of their ids.
-fn Simulation.arrivals(self) -> List<(MessageId, Seconds)> {
-  @network.stores
-    .flat_map(store => store.inbox.map((id, delivery) => (id, delivery.arrived)))
-    .sorted()
-}
-
-fn Simulation.is_all_delivered(self) -> Bool {
-  @arrivals().size == @plan.messages.size + @plan.alarms.size
-    and @network.stores.all(store => store.held.is_empty())
-}
-
-// The best route of each message that's held, with the node that holds it.
-fn Simulation.held_routes(self) -> List<(NodeId, Route?)> {
-  @network.stores.flat_map(store => store.held.map((_, custody) => {
-    (store.owner, @routes.best(forwarding.trip_of(store.owner, custody), @now))
-  }))
-}
-
-// src/jams.stet proves that mail can't jam unless some of it has to turn back up.
-fn Simulation.expect_no_turn_needed(self, may_lack_route: Bool = false) {
-  for (_, route) in @held_routes() {
-    expect route?.turnarounds == 0 or (may_lack_route and route is none)
-  }
-}
-
-// How many offers each node has made to each peer since it last heard from it, by the log alone.
-type Unanswered { counts: Map<(NodeId, NodeId), Int> = Map(), longest_run: Int = 0 }
-
-fn Unanswered.add(edit self, event: Event) {
-  match event.action {
-    :offered(_, peer, _) => {
-      @counts.increment((event.node, peer))
-      @longest_run = max(@longest_run, @counts[(event.node, peer)])
-    }
-    :considered(_, peer, _) | :heard(_, peer, _) | :heard_query(peer) | :heard_reply(peer, _) => {
-      @counts.swap_remove((event.node, peer))
-    }
-    else => {}
-  }
-}
-
-// The nodes that are waiting to hear from a peer.
-fn Unanswered.nodes(self) -> List<NodeId> { @counts.keys().map(((node, _)) => node) }
-
-const chain = "surface top slots 4\nrelay sump slots 4\nparty deep slots 4\n"
+pub fn next_time(simulation: Simulation) -> Seconds? { simulation.agenda.next_time() }
 
 test "a message waits at a relay for the next contact" {
   simulation = run_text("""
@@ -91,7 +28,7 @@ test "a message waits at a relay for the next contact" {
     contact sump top at 50s for 5s every 200s until 1h
     message deep top at 10s: hello
     """)
-  expect simulation.arrivals() == [(1, 250)] and simulation.is_all_delivered()
+  expect arrivals(simulation) == [(1, 250)] and is_all_delivered(simulation)
 }
 
 test "a contact carries one message each way in each second, urgent ones first" {
@@ -103,7 +40,7 @@ test "a contact carries one message each way in each second, urgent ones first" 
     message sump top at 3s urgent: third
     message top sump at 4s: fourth
     """)
-  expect simulation.arrivals() == [(1, 101), (3, 100), (4, 100)]
+  expect arrivals(simulation) == [(1, 101), (3, 100), (4, 100)]
   expect simulation.network.stores[1].held.keys() == [2]
 }
 
@@ -118,8 +55,8 @@ test "messages wait with their author until there's room, and then urgent ones g
     """
   var simulation = run_text(text, until: 99)
   expect simulation.authors.all_at(1).size == 2
-  simulation.run_quietly()
-  expect simulation.arrivals() == [(1, 100), (2, 102), (3, 101)]
+  run_quietly(edit simulation)
+  expect arrivals(simulation) == [(1, 100), (2, 102), (3, 101)]
 }
 
 test "of the messages that are written in one second, an urgent one gets the only slot" {
@@ -130,7 +67,7 @@ test "of the messages that are written in one second, an urgent one gets the onl
     message deep top at 1s: routine
     message deep top at 1s urgent: urgent
     """)
-  expect simulation.arrivals() == [(2, 100)]
+  expect arrivals(simulation) == [(2, 100)]
 }
 
 test "waiting messages go oldest first, however they're listed, and before a peer's" {
@@ -145,7 +82,7 @@ test "waiting messages go oldest first, however they're listed, and before a pee
     message sump top at 1s: first
     message deep top at 0s urgent: from a peer
     """)
-  expect simulation.arrivals() == [(1, 102), (2, 101), (3, 100), (4, 104)]
+  expect arrivals(simulation) == [(1, 102), (2, 101), (3, 100), (4, 104)]
 }
 
 test "two relays that fill up with messages for each other's side don't jam" {
@@ -159,7 +96,7 @@ test "two relays that fill up with messages for each other's side don't jam" {
     contact upper lower at 30s for 9s every 1m until 1h
     {"message top deep at 0s: down\nmessage deep top at 0s: up\n".repeat(5)}
     """)
-  expect simulation.is_all_delivered()
+  expect is_all_delivered(simulation)
 }
 
 test "relays in a loop don't jam when all of their messages want to go the same way round" {
@@ -170,7 +107,7 @@ test "relays in a loop don't jam when all of their messages want to go the same 
     text.add("message r{node} r{(node + 3) % 7} at 0s: onward\n".repeat(3))
   }
 
-  expect run_text(text).is_all_delivered()
+  expect is_all_delivered(run_text(text))
 }
 
 // The lower relay is tried at the surface before it's carried in, to a place below the camp.
@@ -188,7 +125,7 @@ test "a radio check at the surface doesn't make a chain of relays jam" {
     contact lower deep at 1h30m for 10s every 1h until 1d
     {"message top deep at 5h: down\nmessage deep top at 5h: up\n".repeat(6)}
     """)
-  expect simulation.is_all_delivered()
+  expect is_all_delivered(simulation)
 }
 
 test "mail that's waiting for a late entrance sets out as soon as a chain has been rigged" {
@@ -205,7 +142,7 @@ test "mail that's waiting for a late entrance sets out as soon as a chain has be
     contact lower deep at 20m for 10s every 1h until 30d
     message top deep at 1d: hello
     """)
-  expect simulation.arrivals() == [(1, 2 * day + 140 * minute)]
+  expect arrivals(simulation) == [(1, 2 * day + 140 * minute)]
 }
 
 // Writes hourly contacts from 8h to 18h, for each day from `first` up to, but not including, `end`.
@@ -230,7 +167,7 @@ test "an entrance that has yet to open doesn't hold up mail on a chain that rest
   text.add(day_shifts("top upper", 0, 30) + day_shifts("upper camp", 0, 30, "10m"))
   text.add(day_shifts("camp lower", 0, 30, "30m") + day_shifts("lower deep", 0, 30, "20m"))
   text.add("message top deep at 20d17h: Rain tonight\nmessage deep top at 20d17h: Staying at camp")
-  expect run_text(text).arrivals()
+  expect arrivals(run_text(text))
     == [(1, 21 * day + 8 * hour + 20 * minute), (2, 21 * day + 9 * hour)]
 }
 
@@ -253,30 +190,22 @@ test "an entrance that's shut for weeks doesn't jam the relays, however its cont
       message deep top at 20d: Staying at camp
       """
   )
-  expect simulation.arrivals() == [(1, 20 * day + 80 * minute), (2, 20 * day + 2 * hour)]
-}
-
-const old_bugs = embed "old_bugs/"
-
-// Runs a plan that once showed a bug, for a day. The seed is the luck that it showed it with.
-fn replay(name: Str, seed: Int = 1) -> Simulation {
-  (_, text) = old_bugs.first_where(file => file.0 == name) else panic("there's no such plan")
-  run_plan(plan.parse(text), until: day, seed)
+  expect arrivals(simulation) == [(1, 20 * day + 80 * minute), (2, 20 * day + 2 * hour)]
 }
 
 test "a busy cave doesn't jam as its links begin, all within a minute" {
-  expect replay("links_begin.plan", seed: 1_595_391_785).is_all_delivered()
+  expect is_all_delivered(replay("links_begin.plan", seed: 1_595_391_785))
 }
 
 // Each lost acknowledgment makes a spare copy, and each false alarm could turn one back.
 test "a lossy radio doesn't keep spare copies going round in circles" {
   (name, seed) = each(("false_alarms_1.plan", 769), ("false_alarms_2.plan", each(358, 2409)))
-  expect replay(name, seed).is_all_delivered()
+  expect is_all_delivered(replay(name, seed))
 }
 
 test "spare copies on a way round don't go to and fro between two nodes that both lead on" {
   set_time_limit(120s)
-  expect replay("to_and_fro.plan").is_all_delivered()
+  expect is_all_delivered(replay("to_and_fro.plan"))
 }
 
 test "a lossy radio doesn't jam a crowded ring whose relays all work" {
@@ -285,11 +214,11 @@ test "a lossy radio doesn't jam a crowded ring whose relays all work" {
   var rng = random.new(seed), cave = crowded_ring(edit rng)
   add_faults(edit cave, edit rng)
   var simulation = run_plan(cave, until: 12 * hour, seed)
-  expect simulation.arrivals().size == cave.messages.size
+  expect arrivals(simulation).size == cave.messages.size
 
   // This one's spare copies go on for longer, until each node has learned patience with each peer.
-  if seed == 98 { simulation.run_quietly(until: 14 * hour) }
-  expect simulation.is_all_delivered()
+  if seed == 98 { run_quietly(edit simulation, until: 14 * hour) }
+  expect is_all_delivered(simulation)
 }
 
 // The lower relay is down for the party's last contact there, so its message has to go back up.
@@ -309,7 +238,7 @@ test "mail that's on its way when a link closes doesn't jam a relay that has a s
     message top moving at 5h: turns back
     message upper deep at 6h: meets it
     """)
-  expect simulation.is_all_delivered()
+  expect is_all_delivered(simulation)
 }
 
 test "mail that's stranded on its way down doesn't block the way up" {
@@ -321,7 +250,7 @@ test "mail that's stranded on its way down doesn't block the way up" {
     {"message top lost at 0s: where are you?\n".repeat(5)}
     message deep top at 5m: coming out
     """)
-  expect simulation.arrivals() == [(1, 30), (6, 601)]
+  expect arrivals(simulation) == [(1, 30), (6, 601)]
 }
 
 const full_relay = """
@@ -337,11 +266,11 @@ const full_relay = """
   """
 
 test "a declined message doesn't use up every short contact with a full relay" {
-  expect run_text(full_relay).arrivals() == [(1, 1000), (2, 1060), (3, 60)]
+  expect arrivals(run_text(full_relay)) == [(1, 1000), (2, 1060), (3, 60)]
 }
 
 test "a node that crashes forgets a refusal, and has to be refused again" {
-  expect run_text(full_relay + "crash deep at 30s for 1s").arrivals()
+  expect arrivals(run_text(full_relay + "crash deep at 30s for 1s"))
     == [(1, 1000), (2, 1060), (3, 120)]
 }
 
@@ -353,7 +282,7 @@ test "a permanent contact costs nothing while there's nothing to send over it" {
     message top deep at 0s: hello
     message top deep at 0s: this one is left with no route
     """)
-  expect simulation.arrivals() == [(1, 900_000 * day)]
+  expect arrivals(simulation) == [(1, 900_000 * day)]
 }
 
 // How many turns this node has on the agenda, including any that were replaced by earlier ones.
@@ -397,11 +326,11 @@ const two_ways = """
   """
 
 test "one missed contact doesn't send a message the long way round" {
-  expect run_text(two_ways + "crash quick at 0s for 50s").arrivals() == [(1, 110)]
+  expect arrivals(run_text(two_ways + "crash quick at 0s for 50s")) == [(1, 110)]
 }
 
 test "a message goes round a relay that stays down" {
-  expect run_text(two_ways + "crash quick at 0s for 2d").arrivals() == [(1, 550)]
+  expect arrivals(run_text(two_ways + "crash quick at 0s for 2d")) == [(1, 550)]
 }
 
 // The quick relay would always be the better way, but it's down for as long as there are contacts.
@@ -420,16 +349,16 @@ const only_a_detour = """
   """
 
 test "a detour is tried again after its own peer has missed a contact" {
-  expect run_text(only_a_detour).arrivals() == [(1, 220)]
-  expect run_text(only_a_detour + "crash slow at 150s for 2s").arrivals() == [(1, 320)]
+  expect arrivals(run_text(only_a_detour)) == [(1, 220)]
+  expect arrivals(run_text(only_a_detour + "crash slow at 150s for 2s")) == [(1, 320)]
 }
 
 test "a detour is still tried when its peer has been down for over half of the timetable" {
-  expect run_text(only_a_detour + "crash slow at 0s for 13h").arrivals() == [(1, 46_920)]
+  expect arrivals(run_text(only_a_detour + "crash slow at 0s for 13h")) == [(1, 46_920)]
 }
 
 test "a message goes round a relay that stays down, however lossy the way round is" (seed: u16) {
-  expect run_text(only_a_detour + "loss 40%\ncuts 30%", seed: seed).arrivals().size == 1
+  expect arrivals(run_text(only_a_detour + "loss 40%\ncuts 30%", seed: seed)).size == 1
 }
 
 test "of several relays that are down, the first to come back soon carries the message" (
@@ -452,14 +381,8 @@ test "of several relays that are down, the first to come back soon carries the m
   }
 
   first_restart = restarts.min() else panic("there are relays")
-  arrivals = run_text(text + "message deep top at 0s: hello").arrivals()
-  expect arrivals.size == 1 and arrivals[0].1 <= first_restart + 200
-}
-
-// When a message is first offered to this node.
-fn first_offer_to(node: NodeId, text: Str) -> Seconds? {
-  events = events_of(plan.parse(text))
-  events.first_where(it => it.action is :offered(_, peer, _) and peer == node)?.time
+  arrived = arrivals(run_text(text + "message deep top at 0s: hello"))
+  expect arrived.size == 1 and arrived[0].1 <= first_restart + 200
 }
 
 test "a node that crashes forgets how long its peer has stalled, and so is later to go round it" {
@@ -485,7 +408,7 @@ test "a message goes round a node that's down, even by a way that descends and t
     """
   sump = 3
   expect first_offer_to(sump, text) == 20
-  expect run_text(text).arrivals() == [(1, 40)]
+  expect arrivals(run_text(text)) == [(1, 40)]
 }
 
 // The quick way down is by east and sump, and the other is by west. If sump is silent, the message
@@ -514,12 +437,12 @@ test "a message doesn't turn back from a relay that answers that it's full" {
       message top late at 0s: fills sump
       """
   )
-  expect simulation.arrivals() == [(1, 3 * day + 30 * minute), (2, 3 * day)]
+  expect arrivals(simulation) == [(1, 3 * day + 30 * minute), (2, 3 * day)]
 }
 
 test "a crash doesn't make a node hand a message back into a dead end" {
   text = "crash sump at 0s for 30d\ncrash top at 12h10m1s for 1s"
-  expect run_text(two_branches + text).arrivals() == [(1, 13 * hour + 30 * minute)]
+  expect arrivals(run_text(two_branches + text)) == [(1, 13 * hour + 30 * minute)]
 }
 
 test "a dead end is open again just as the guess runs out" {
@@ -531,12 +454,12 @@ test "a dead end is open again just as the guess runs out" {
       crash west at 0s for 30d
       """
   )
-  expect simulation.arrivals() == [(1, arrival + 30 * minute)]
+  expect arrivals(simulation) == [(1, arrival + 30 * minute)]
 }
 
 test "a relay that comes back after mail has turned back from it carries later mail" {
   text = "crash sump at 0s for 1d\nmessage top deep at 3d: later"
-  expect run_text(two_branches + text).arrivals()
+  expect arrivals(run_text(two_branches + text))
     == [(1, 13 * hour + 30 * minute), (2, 3 * day + 30 * minute)]
 }
 
@@ -547,7 +470,7 @@ fn add_late_message(edit cave: Plan, written: Seconds, edit rng: Rng) -> Seconds
   late = Message { id: 1, sender, recipient, written, is_urgent: rng.chance(0.5) }
   alone = run_plan(Plan { ..cave, messages: [late], outages: [] })
   cave.messages.push(Message { ..late, id: cave.messages.size + 1 })
-  alone.arrivals()[0].1
+  arrivals(alone)[0].1
 }
 
 test "once earlier outages and crowds are long over, mail arrives as if there had been none" (
@@ -561,8 +484,8 @@ test "once earlier outages and crowds are long over, mail arrives as if there ha
 
   add_urgency(edit cave, edit rng)
   add_reserves(edit cave, edit rng)
-  arrivals = List.filled_by(9, at => add_late_message(edit cave, (at + 2) * day, edit rng))
-  expect run_plan(cave, seed: seed).arrivals().last_items(9).map(((_, time)) => time) == arrivals
+  alone = List.filled_by(9, at => add_late_message(edit cave, (at + 2) * day, edit rng))
+  expect arrivals(run_plan(cave, seed: seed)).last_items(9).map(((_, time)) => time) == alone
 }
 
 // No store fills, and no mail is addressed to the relay, which writes to every node as it restarts.
@@ -580,9 +503,9 @@ test "once a relay has been heard from, mail arrives as if it had never been dow
   simulation.run(90 * minute - 1, event => unanswered.add(event))
   is_quiet =
     unanswered.nodes().is_empty() and simulation.network.stores.all(it => it.held.is_empty())
-  simulation.run_quietly()
+  run_quietly(edit simulation)
   if is_quiet {
-    expect simulation.arrivals().last() == (cave.messages.size, arrival)
+    expect arrivals(simulation).last() == (cave.messages.size, arrival)
   }
 }
 
@@ -617,7 +540,7 @@ test "whatever the outages of a node's other neighbor, mail gets round dead rela
   }
 
   [without, after] = [cave, Plan { ..cave, outages: cave.outages + outages }].map(given => {
-    run_plan(given, until: 2 * day, seed).arrivals().filter(((_, time)) => time >= day)
+    arrivals(run_plan(given, until: 2 * day, seed)).filter(((_, time)) => time >= day)
   }) else panic("there are two runs")
 
   expect after == without and not after.is_empty()
@@ -626,12 +549,12 @@ test "whatever the outages of a node's other neighbor, mail gets round dead rela
 test "a message doesn't turn back from its own recipient" {
   (top, text) = (0, two_branches + "crash deep at 0s for 3d")
   expect first_offer_to(top, text) is none
-  expect run_text(text).arrivals() == [(1, 3 * day + 30 * minute)]
+  expect arrivals(run_text(text)) == [(1, 3 * day + 30 * minute)]
 }
 
 test "a slow way round that needs no turn doesn't hide a quick one that does" {
   text = "crash sump at 0s for 30d\ncontact east deep at 6d for 1s every 7d until 20d"
-  expect run_text(two_branches + text).arrivals() == [(1, 13 * hour + 30 * minute)]
+  expect arrivals(run_text(two_branches + text)) == [(1, 13 * hour + 30 * minute)]
 }
 
 test "a message doesn't go to and fro between two dead ends, though their nodes keep forgetting" {
@@ -646,14 +569,14 @@ test "a message doesn't go to and fro between two dead ends, though their nodes 
     """
   for side in ["east", "west"] {
     text.add("relay {side} slots 2\nrelay {side}_sump slots 2\ncrash {side}_sump at 0s for 30d\n")
-    for step, link in ["top {side}", "{side} {side}_sump", "{side}_sump deep"] {
-      text.add("contact {link} at {10 + 10 * step}m for 1s every 1h until 20d\n")
+    for hop, link in ["top {side}", "{side} {side}_sump", "{side}_sump deep"] {
+      text.add("contact {link} at {10 + 10 * hop}m for 1s every 1h until 20d\n")
     }
 
     for time in 0..480 by 6 { text.add("crash {side} at {time}h for 1s\n") }
   }
 
-  expect run_text(text).arrivals() == [(1, 3 * day + 30 * minute)]
+  expect arrivals(run_text(text)) == [(1, 3 * day + 30 * minute)]
 }
 
 // Each dead relay's second contact of the day goes by while the other looks like the better way.
@@ -676,7 +599,7 @@ test "a message goes round two dead relays that take turns to be its best way" {
     crash west at 0s for 40d
     message deep top at 0s: hello
     """)
-  expect simulation.arrivals() == [(1, 67 * hour)]
+  expect arrivals(simulation) == [(1, 67 * hour)]
 }
 
 test "a message that has turned back gets past one that's still heading for the dead end" {
@@ -696,7 +619,7 @@ test "a message that has turned back gets past one that's still heading for the 
     crash sump at 0s for 30d
     {"message deep top at 0s: hello\n".repeat(each(2, 3))}
     """)
-  expect simulation.is_all_delivered()
+  expect is_all_delivered(simulation)
 }
 
 // The order of depth puts the junction above the west branch, so the way round has a turn in it.
@@ -720,7 +643,7 @@ test "a message whose guess runs out goes on round if the way back to the dead e
     message deep top at 605m: up
     {[157, 304, 559, 1641, 1668].map(time => "message top deep at {time}m: down").join("\n")}
     """)
-  expect simulation.is_all_delivered()
+  expect is_all_delivered(simulation)
 }
 
 // Only the junction knows that its own message, for the surface, is going round the sump.
@@ -747,7 +670,7 @@ test "the node that finds a relay silent lends its free slot to mail that's comi
     message top deep at 23m: down
     {[4, 16, 22, 32, 45].map(time => "message top deep at {time}h: down").join("\n")}
     """)
-  expect simulation.is_all_delivered()
+  expect is_all_delivered(simulation)
 }
 
 test "messages that have no route don't stop their node from sending others" {
@@ -757,7 +680,7 @@ test "messages that have no route don't stop their node from sending others" {
     {"message top deep at 0s urgent: where are you?\n".repeat(5)}
     message top sump at 10s: hello
     """)
-  expect simulation.arrivals() == [(6, 100)]
+  expect arrivals(simulation) == [(6, 100)]
   expect simulation.network.stores[0].held.size == 2 and simulation.authors.all_at(0).size == 3
 }
 
@@ -766,9 +689,8 @@ test "a message that's saved in its last contact's last second still goes, if it
     "message deep top at 9s: just written",
     "message deep top at 1s: waits\ncrash deep at 0s for 9s",
   )
-  expect run_text("surface top slots 2\nparty deep slots 2\ncontact deep top at 9s for 1s\n{cause}")
-      .arrivals()
-    == [(1, 9)]
+  text = "surface top slots 2\nparty deep slots 2\ncontact deep top at 9s for 1s\n{cause}"
+  expect arrivals(run_text(text)) == [(1, 9)]
 }
 
 test "a crash leaves messages with their authors, whether they're waiting or were turned away" {
@@ -785,8 +707,8 @@ test "a crash leaves messages with their authors, whether they're waiting or wer
   var simulation = run_text(text, until: 899_999)
   expect simulation.authors.all_at(0).map(message => message.id).sorted() == [1, 3]
   expect simulation.network.stores[0].held.keys() == [2]
-  simulation.run_quietly()
-  expect simulation.arrivals() == [(2, 900_000), (3, 900_001)]
+  run_quietly(edit simulation)
+  expect arrivals(simulation) == [(2, 900_000), (3, 900_001)]
   expect simulation.authors.all_at(0) == [simulation.plan.messages[0]]
 }
 
@@ -807,7 +729,7 @@ test "when nothing gets through, the senders keep their messages" {
 test "every message gets through a network that has every fault" (seed: u16) {
   faults = "loss 40%\ndelays 30% up to 10m\nrepeats 30% up to 1h\ncuts 50%\ncrashes 10% up to 2m"
   simulation = run_text(busy_chain + faults, seed: seed)
-  expect simulation.arrivals().size == 12 and simulation.network.air.is_empty()
+  expect arrivals(simulation).size == 12 and simulation.network.air.is_empty()
 }
 
 test "a node that's down neither sends nor hears, and comes back with what it had saved" {
@@ -820,7 +742,7 @@ test "a node that's down neither sends nor hears, and comes back with what it ha
     crash sump at 10s for 100s
     crash sump at 20s for 132s
     """)
-  expect simulation.arrivals() == [(1, 152), (2, 250)] and simulation.crash_count == 2
+  expect arrivals(simulation) == [(1, 152), (2, 250)] and simulation.crash_count == 2
 }
 
 test "a message that's written while its node is down is saved when that restarts" {
@@ -830,7 +752,7 @@ test "a message that's written while its node is down is saved when that restart
     crash deep at 10s for 20s
     message deep top at 10s: hello
     """)
-  expect simulation.arrivals() == [(1, 30)]
+  expect arrivals(simulation) == [(1, 30)]
 }
 
 test "a node restarts once, before it saves what was written in that second" {
@@ -862,12 +784,6 @@ test "a crash between saving and replying leaves both nodes with a copy" {
   expect copy_counts == Set.of([1, 2])
 }
 
-fn Simulation.has_intact(self, message: Message) -> Bool {
-  @network.stores[message.recipient].inbox.get(message.id)?.message == message
-    or @network.stores.any(store => store.held.get(message.id)?.message == message)
-    or @authors.all_at(message.sender).has(message)
-}
-
 test "in any cave, under any faults, no message is ever missing, and all of them arrive" (
   seed: u32,
   has_faults: Bool,
@@ -878,14 +794,14 @@ test "in any cave, under any faults, no message is ever missing, and all of them
 
   // A jam would last for all 100 days of contacts, and a day is far more than a run needs.
   var simulation = Simulation.new(cave, seed)
-  while simulation.step() {
+  while step(edit simulation) is not none {
     expect simulation.now < day
     for message in simulation.plan.messages {
-      if message.written < simulation.now { expect simulation.has_intact(message) }
+      if message.written < simulation.now { expect has_intact(simulation, message) }
     }
   }
 
-  expect simulation.is_all_delivered() and simulation.network.air.is_empty()
+  expect is_all_delivered(simulation) and simulation.network.air.is_empty()
 }
 
 test "with no faults or traffic, a message arrives just when its route says" (seed: u32) {
@@ -896,7 +812,7 @@ test "with no faults or traffic, a message arrives just when its route says" (se
   heading = simulation.routes.order(message.written).first_heading(message.sender)
   trip = Trip { holder: message.sender, heading, recipient: message.recipient }
   route = simulation.routes.best(trip, message.written) else panic("the cave is connected")
-  expect simulation.arrivals() == [(1, route.arrival)] and route.turnarounds == 0
+  expect arrivals(simulation) == [(1, route.arrival)] and route.turnarounds == 0
 }
 
 // Relays could only jam if a message had to turn back up. The long outages make nodes take detours.
@@ -911,10 +827,10 @@ test "while contacts keep coming round, no message has to turn, and only a silen
   }
 
   var simulation = Simulation.new(cave, seed), unanswered = Unanswered {}
-  while simulation.step() {
+  while step(edit simulation) is some(events) {
     expect simulation.now < day
     with_silent_peers = unanswered.nodes()
-    for event in simulation.latest_events {
+    for event in events {
       unanswered.add(event)
       :offered(id, peer, _) = event.action else continue
       custody = simulation.network.stores[event.node].held[id]
@@ -924,10 +840,10 @@ test "while contacts keep coming round, no message has to turn, and only a silen
       }
     }
 
-    simulation.expect_no_turn_needed()
+    expect_no_turn_needed(simulation)
   }
 
-  expect simulation.is_all_delivered()
+  expect is_all_delivered(simulation)
 }
 
 test "whoever meets on the way in or out, what's written in between arrives without waiting" (
@@ -940,12 +856,12 @@ test "whoever meets on the way in or out, what's written in between arrives with
 
   // No hop turns back up, so more traffic couldn't have jammed it either.
   var simulation = Simulation.new(cave, seed)
-  while simulation.step() {
+  while step(edit simulation) is not none {
     expect simulation.now < 2 * day
-    simulation.expect_no_turn_needed()
+    expect_no_turn_needed(simulation)
   }
 
-  expect simulation.is_all_delivered()
+  expect is_all_delivered(simulation)
 }
 
 test "mail arrives just as it would without the links that have closed or have yet to open" (
@@ -956,8 +872,8 @@ test "mail arrives just as it would without the links that have closed or have y
   add_delay(edit cave, 90 * day)
   without = run_plan(cave, until: 91 * day)
   add_other_days_links(edit cave, edit rng)
-  expect without.is_all_delivered()
-  expect run_plan(cave, until: 91 * day).arrivals() == without.arrivals()
+  expect is_all_delivered(without)
+  expect arrivals(run_plan(cave, until: 91 * day)) == arrivals(without)
 }
 
 test "a shortcut that's closed changes no arrival, however the links' contacts are listed" (
@@ -967,16 +883,16 @@ test "a shortcut that's closed changes no arrival, however the links' contacts a
   var rng = random.new(seed)
   (cave, with_shortcut) = chain_and_shortcut(edit rng)
   without = run_plan(cave)
-  expect without.is_all_delivered()
-  expect run_plan(with_shortcut).arrivals() == without.arrivals()
+  expect is_all_delivered(without)
+  expect arrivals(run_plan(with_shortcut)) == arrivals(without)
 }
 
 // Whether some node has every slot taken, and one of them by a message that has come down to it and
 // has no way on but to climb again.
-fn Simulation.has_cornered_message(self) -> Bool {
-  @network.stores.any(store => {
+fn has_cornered_message(simulation: Simulation) -> Bool {
+  simulation.network.stores.any(store => {
     store.held.size == store.slots and store.held.any((_, custody) => {
-      route = @routes.best(forwarding.trip_of(store.owner, custody), @now)
+      route = simulation.routes.best(forwarding.trip_of(store.owner, custody), simulation.now)
       custody.heading is :down and route?.turnarounds != 0
     })
   })
@@ -988,18 +904,18 @@ test "when the cave changes under its mail, that only jams at a node with every 
   set_time_limit(120s)
   var rng = random.new(seed)
   simulation = run_plan(changing_chain(edit rng), until: 4 * hour)
-  expect simulation.is_all_delivered() or simulation.has_cornered_message()
+  expect is_all_delivered(simulation) or has_cornered_message(simulation)
 }
 
 // Looks at the routes in each minute of the first hour, while a changing tree's links change.
 fn run_without_turns(cave: Plan, until: Seconds) -> Simulation {
   var simulation = Simulation.new(cave, seed: 1)
   for now in 0..3600 by 60 {
-    simulation.run_quietly(until: now)
-    simulation.expect_no_turn_needed(may_lack_route: true)
+    run_quietly(edit simulation, until: now)
+    expect_no_turn_needed(simulation, may_lack_route: true)
   }
 
-  simulation.run_quietly(until)
+  run_quietly(edit simulation, until)
   simulation
 }
 
@@ -1016,7 +932,7 @@ test "in a cave with no loop, all mail arrives, however its links open and pause
   }
 
   if has_faults { add_faults(edit cave, edit rng) }
-  expect run_without_turns(cave, until: day).is_all_delivered()
+  expect is_all_delivered(run_without_turns(cave, until: day))
 }
 
 test "in a cave with no loop whose links close, mail only waits behind some that can never arrive" (
@@ -1027,7 +943,7 @@ test "in a cave with no loop whose links close, mail only waits behind some that
   simulation = run_without_turns(changing_tree(closing: 0.2, edit rng), until: 4 * hour)
 
   // Each message's holder, and the node that it's waiting for if it has a route.
-  waits = simulation.held_routes().map(((holder, route)) => (holder, route?.first_hop))
+  waits = held_routes(simulation).map(((holder, route)) => (holder, route?.first_hop))
 
   var blocked = Set<NodeId>()
   for _ in waits {
@@ -1048,7 +964,7 @@ test "whichever nodes stay down, all mail that has a way round with room on it a
   set_time_limit(120s)
   var rng = random.new(seed), cave = cave_with_dead_nodes(slots: 13, most_messages: 12, edit rng)
   if has_faults { add_faults(edit cave, edit rng) }
-  expect run_plan(cave, until: day).is_all_delivered()
+  expect is_all_delivered(run_plan(cave, until: day))
 }
 
 test "mail that goes round dead nodes only jams if two stores have every slot taken" (seed: u32) {
@@ -1056,13 +972,13 @@ test "mail that goes round dead nodes only jams if two stores have every slot ta
   var rng = random.new(seed)
   cave = cave_with_dead_nodes(slots: 2, most_messages: 30, edit rng)
   simulation = run_plan(cave, until: day)
-  expect simulation.is_all_delivered()
+  expect is_all_delivered(simulation)
     or simulation.network.stores.count(store => store.held.size == store.slots) >= 2
 }
 
 // The message with the guess is in a slot for going down, at a full node, so it can't be swapped.
 test "other mail is swapped to make way for a message that has turned back" {
-  expect replay("make_way.plan").is_all_delivered()
+  expect is_all_delivered(replay("make_way.plan"))
 }
 
 test "if every relay comes back, all mail arrives, and only a long silence has a slot lent" (
@@ -1075,15 +991,15 @@ test "if every relay comes back, all mail arrives, and only a long silence has a
   if has_faults { add_faults(edit cave, edit rng) }
 
   var simulation = Simulation.new(cave, seed), unanswered = Unanswered {}
-  while simulation.step() {
+  while step(edit simulation) is some(events) {
     expect simulation.now < 3 * day
-    for event in simulation.latest_events { unanswered.add(event) }
+    for event in events { unanswered.add(event) }
     if simulation.network.stores.any(store => min(store.room(:up), store.room(:down)) < 0) {
       expect unanswered.longest_run > 8
     }
   }
 
-  expect simulation.is_all_delivered()
+  expect is_all_delivered(simulation)
 }
 
 // A node only waits for the next second, or for the next opening of one of its links.
@@ -1092,7 +1008,7 @@ test "however long a run has gone on, a node has only a few turns on the agenda"
   var rng = random.new(seed)
   var simulation = Simulation.new(faulty_cave(edit rng), seed)
   for until in 0..600 by 10 {
-    simulation.run_quietly(until)
+    run_quietly(edit simulation, until)
     for node in 0..simulation.plan.nodes.size {
       expect simulation.booked_turn_count(node)
         <= simulation.routes.timetable.links_of(node).size + 1
@@ -1220,9 +1136,9 @@ test "a node's own mail only gets a reserved slot, or its last one, if it could 
   var rng = random.new(seed)
   cave = ragged_cave_with_alarm(edit rng)
   var simulation = Simulation.new(cave, seed)
-  while simulation.step() {
+  while step(edit simulation) is some(events) {
     var start = simulation.now, last_ordinary: Custody? = none
-    for Event { time, node, action } in simulation.latest_events {
+    for Event { time, node, action } in events {
       // Nothing is heard in a second until all of its offers have been made.
       if action is :considered(_, _, _) | :heard(_, _, _) | :heard_reply(_, _) { start = time + 1 }
       :posted(id) = action else continue
@@ -1249,12 +1165,12 @@ const one_alarm = """
   """
 
 test "a receipt is offered from the second after its alarm arrived, and gets none itself" {
-  expect run_text(one_alarm).arrivals() == [(1, 10), (2, 11)]
+  expect arrivals(run_text(one_alarm)) == [(1, 10), (2, 11)]
 }
 
 test "a receipt waits with its author while the node is full, and then goes before routine mail" {
   text = one_alarm + "message deep top at 0s: Menu\n".repeat(2)
-  expect run_text(text).arrivals() == [(1, 10), (2, 10), (3, 12), (4, 11)]
+  expect arrivals(run_text(text)) == [(1, 10), (2, 10), (3, 12), (4, 11)]
 }
 
 test "a party whose node crashes as an alarm arrives has its receipt just if it saw the alarm" {
@@ -1277,9 +1193,9 @@ test "under any faults, each alarm gets one receipt as it's seen, and that's nev
   cave = alarmed_cave(edit rng)
   alarms = cave.messages.filter(message => message.text == "Flood coming")
   var simulation = Simulation.new(cave, seed), due = List<Message>(), written = List<MessageId>()
-  while simulation.step() {
+  while step(edit simulation) is some(events) {
     expect simulation.now < day
-    for Event { time, node, action } in simulation.latest_events {
+    for Event { time, node, action } in events {
       if action is :wrote(id) and id > cave.messages.size { written.push(id) }
       :considered(:delivered(id), _, false) = action else continue
       at = alarms.find_where(alarm => alarm.id == id) else continue
@@ -1294,10 +1210,10 @@ test "under any faults, each alarm gets one receipt as it's seen, and that's nev
     }
 
     expect written == due.map(receipt => receipt.id)
-    expect due.all(receipt => simulation.has_intact(receipt))
+    expect due.all(receipt => has_intact(simulation, receipt))
   }
 
-  expect due.size == alarms.size and simulation.is_all_delivered()
+  expect due.size == alarms.size and is_all_delivered(simulation)
 }
 
 test "however long the outages, a crowded ring clears once every relay is back" (
@@ -1316,13 +1232,13 @@ test "however long the outages, a crowded ring clears once every relay is back" 
   if has_reserves { add_reserves(edit cave, edit rng) }
 
   simulation = run_plan(cave, until: 3 * day, seed)
-  expect simulation.is_all_delivered()
+  expect is_all_delivered(simulation)
   expect simulation.network.stores.all(store => store.has_room(:up) and store.has_room(:down))
 }
 
 // The first message turns back from the sump, and meets the second head on. If lower and upper meet
 // every six hours, lower lends a slot at 1d10m.
-const head_on = """
+pub const head_on = """
   surface top slots 3
   relay sump slots 2
   relay upper slots 2
@@ -1371,13 +1287,15 @@ test "a slot isn't kept for a link that has closed" {
     """
   var simulation = run_text(text, until: 30 * hour)
   expect simulation.network.stores[2].is_keeping_slot()
-  simulation.run_quietly(until: 31 * hour)
+  run_quietly(edit simulation, until: 31 * hour)
   expect simulation.network.stores[2].held.keys() == [3]
-  simulation.run_quietly()
-  expect simulation.is_all_delivered()
+  run_quietly(edit simulation)
+  expect is_all_delivered(simulation)
 }
 
-fn Simulation.sizes(self) -> List<Slots> { @network.stores.map(store => store.slots) }
+fn sizes(simulation: Simulation) -> List<Slots> {
+  simulation.network.stores.map(store => store.slots)
+}
 
 test "two relays that shrink while they're full of messages for each other's side don't jam" {
   cave = plan.parse("""
@@ -1393,9 +1311,9 @@ test "two relays that shrink while they're full of messages for each other's sid
     resize lower at 20s slots {each(2, 4)}
     """)
   var simulation = run_plan(cave, until: 20)
-  expect simulation.sizes() == [9, 5, 5, 9]
-  simulation.run_quietly()
-  expect simulation.is_all_delivered() and simulation.sizes() == [9, 2, cave.resizes[1].slots, 9]
+  expect sizes(simulation) == [9, 5, 5, 9]
+  run_quietly(edit simulation)
+  expect is_all_delivered(simulation) and sizes(simulation) == [9, 2, cave.resizes[1].slots, 9]
 }
 
 const one_waiting = """
@@ -1408,11 +1326,6 @@ const one_waiting = """
   message top deep at 2s: waits for a slot
 
   """
-
-// What happens in one second of a run, and at which nodes.
-fn actions_at(time: Seconds, text: Str) -> List<(NodeId, Action)> {
-  events_of(plan.parse(text)).filter(it => it.time == time).map(it => (it.node, it.action))
-}
 
 test "new slots go to waiting mail before anything is written, and not to mail with no route" {
   text = one_waiting + "message top deep at 9s urgent: just written\nresize top at 9s slots "
@@ -1479,7 +1392,7 @@ fn size_asked(cave: Plan, node: NodeId, now: Seconds) -> Slots {
 // Follows each store's size in the log, a second at a time, until all of the mail has arrived.
 fn expect_resized_and_cleared(cave: Plan, seed: Int) {
   var simulation = Simulation.new(cave, seed), logged = cave.nodes.map(node => node.slots)
-  while simulation.agenda.next_time() is some(now) {
+  while next_time(simulation) is some(now) {
     expect now < 3 * day
     simulation.run(now, event => {
       :resized(slots) = event.action else return
@@ -1489,7 +1402,7 @@ fn expect_resized_and_cleared(cave: Plan, seed: Int) {
       logged[event.node] = slots
     })
 
-    expect simulation.sizes() == logged
+    expect sizes(simulation) == logged
     for node, store in simulation.network.stores {
       asked = size_asked(cave, node, now)
       is_shrinking = store.slots > asked and store.free(:ordinary) <= 1
@@ -1497,7 +1410,7 @@ fn expect_resized_and_cleared(cave: Plan, seed: Int) {
     }
   }
 
-  expect simulation.is_all_delivered()
+  expect is_all_delivered(simulation)
   expect every node, slots in logged { slots == size_asked(cave, node, simulation.now) }
 }
 
@@ -1536,7 +1449,7 @@ test "a lender that grows releases its borrower, and leaves no jam if it shrinks
   (upper, lower) = (2, 3)
   var simulation = run_plan(cave, until: 25 * hour - 1)
   expect simulation.network.stores[lower].loan is not none
-  simulation.run_quietly(until: 31 * hour)
+  run_quietly(edit simulation, until: 31 * hour)
   expect simulation.network.stores[upper].pledge is none
   expect_resized_and_cleared(cave, seed: 1)
 }
