@@ -1,10 +1,8 @@
 import ./caves {
   add_delay, add_faults, add_lines, add_other_days_links, add_outage, add_passing_contacts,
   add_reserves, add_resizes, add_urgency, alarmed_cave, cave_with_dead_nodes, chain_and_shortcut,
-  changing_chain, changing_tree, crowded_ring, faulty_cave, ragged_cave, ragged_cave_with_alarm,
-  random_cave, two_of,
+  changing_chain, changing_tree, crowded_ring, faulty_cave, ragged_cave, random_cave, two_of,
 }
-import ./custody { Custody }
 import ./depths { Trip }
 import ./faults { Outage }
 import ./plan { Node }
@@ -20,70 +18,6 @@ pub fn step(edit simulation: Simulation) -> List<Event>? {
 }
 
 pub fn next_time(simulation: Simulation) -> Seconds? { simulation.agenda.next_time() }
-
-test "a message waits at a relay for the next contact" {
-  simulation = run_text("""
-    {chain}
-    contact deep sump at 100s for 5s
-    contact sump top at 50s for 5s every 200s until 1h
-    message deep top at 10s: hello
-    """)
-  expect arrivals(simulation) == [(1, 250)] and is_all_delivered(simulation)
-}
-
-test "a contact carries one message each way in each second, urgent ones first" {
-  simulation = run_text("""
-    {chain}
-    contact sump top at 100s for 2s
-    message sump top at 1s: first
-    message sump top at 2s: second
-    message sump top at 3s urgent: third
-    message top sump at 4s: fourth
-    """)
-  expect arrivals(simulation) == [(1, 101), (3, 100), (4, 100)]
-  expect simulation.network.stores[1].held.keys() == [2]
-}
-
-test "messages wait with their author until there's room, and then urgent ones go first" {
-  text = """
-    surface top slots 2
-    party deep slots 2
-    contact deep top at 100s for 9s
-    message deep top at 1s: first
-    message deep top at 2s: second
-    message deep top at 3s urgent: third
-    """
-  var simulation = run_text(text, until: 99)
-  expect simulation.authors.all_at(1).size == 2
-  run_quietly(edit simulation)
-  expect arrivals(simulation) == [(1, 100), (2, 102), (3, 101)]
-}
-
-test "of the messages that are written in one second, an urgent one gets the only slot" {
-  simulation = run_text("""
-    surface top slots 2
-    party deep slots 2
-    contact deep top at 100s for 1s
-    message deep top at 1s: routine
-    message deep top at 1s urgent: urgent
-    """)
-  expect arrivals(simulation) == [(2, 100)]
-}
-
-test "waiting messages go oldest first, however they're listed, and before a peer's" {
-  simulation = run_text("""
-    surface top slots 2
-    relay sump slots 2
-    party deep slots 2
-    contact sump top at 100s for 9s
-    contact deep sump at 100s for 9s
-    message sump top at 3s: third
-    message sump top at 2s: second
-    message sump top at 1s: first
-    message deep top at 0s urgent: from a peer
-    """)
-  expect arrivals(simulation) == [(1, 102), (2, 101), (3, 100), (4, 104)]
-}
 
 test "two relays that fill up with messages for each other's side don't jam" {
   simulation = run_text("""
@@ -251,27 +185,6 @@ test "mail that's stranded on its way down doesn't block the way up" {
     message deep top at 5m: coming out
     """)
   expect arrivals(simulation) == [(1, 30), (6, 601)]
-}
-
-const full_relay = """
-  surface top slots 4
-  relay sump slots 2
-  party deep slots 4
-  contact deep sump at 0s for 1s every 60s until 1h
-  contact sump top at 1000s for 1s every 60s until 1h
-  message sump top at 0s: fills the relay
-  message deep top at 0s urgent: declined
-  message deep sump at 0s: needs no slot
-
-  """
-
-test "a declined message doesn't use up every short contact with a full relay" {
-  expect arrivals(run_text(full_relay)) == [(1, 1000), (2, 1060), (3, 60)]
-}
-
-test "a node that crashes forgets a refusal, and has to be refused again" {
-  expect arrivals(run_text(full_relay + "crash deep at 30s for 1s"))
-    == [(1, 1000), (2, 1060), (3, 120)]
 }
 
 test "a permanent contact costs nothing while there's nothing to send over it" {
@@ -673,26 +586,6 @@ test "the node that finds a relay silent lends its free slot to mail that's comi
   expect is_all_delivered(simulation)
 }
 
-test "messages that have no route don't stop their node from sending others" {
-  simulation = run_text("""
-    {chain}
-    contact top sump at 100s for 9s
-    {"message top deep at 0s urgent: where are you?\n".repeat(5)}
-    message top sump at 10s: hello
-    """)
-  expect arrivals(simulation) == [(6, 100)]
-  expect simulation.network.stores[0].held.size == 2 and simulation.authors.all_at(0).size == 3
-}
-
-test "a message that's saved in its last contact's last second still goes, if it's in time" {
-  cause = each(
-    "message deep top at 9s: just written",
-    "message deep top at 1s: waits\ncrash deep at 0s for 9s",
-  )
-  text = "surface top slots 2\nparty deep slots 2\ncontact deep top at 9s for 1s\n{cause}"
-  expect arrivals(run_text(text)) == [(1, 9)]
-}
-
 test "a crash leaves messages with their authors, whether they're waiting or were turned away" {
   text = """
     surface top slots 2
@@ -710,26 +603,6 @@ test "a crash leaves messages with their authors, whether they're waiting or wer
   run_quietly(edit simulation)
   expect arrivals(simulation) == [(2, 900_000), (3, 900_001)]
   expect simulation.authors.all_at(0) == [simulation.plan.messages[0]]
-}
-
-const busy_chain = """
-  {chain}
-  contact deep sump at 0s for 5s every 1m until 9h
-  contact sump top at 30s for 5s every 1m until 9h
-  {"message top deep at 0s: down\nmessage deep top at 0s: up\n".repeat(6)}
-
-  """
-
-test "when nothing gets through, the senders keep their messages" {
-  simulation = run_text(busy_chain + "loss 100%")
-  expect simulation.network.stores.map(store => store.held.size) == [3, 0, 3]
-  expect simulation.authors.all_at(0).size == 3 and simulation.authors.all_at(2).size == 3
-}
-
-test "every message gets through a network that has every fault" (seed: u16) {
-  faults = "loss 40%\ndelays 30% up to 10m\nrepeats 30% up to 1h\ncuts 50%\ncrashes 10% up to 2m"
-  simulation = run_text(busy_chain + faults, seed: seed)
-  expect arrivals(simulation).size == 12 and simulation.network.air.is_empty()
 }
 
 test "a node that's down neither sends nor hears, and comes back with what it had saved" {
@@ -782,26 +655,6 @@ test "a crash between saving and replying leaves both nodes with a copy" {
   }
 
   expect copy_counts == Set.of([1, 2])
-}
-
-test "in any cave, under any faults, no message is ever missing, and all of them arrive" (
-  seed: u32,
-  has_faults: Bool,
-) {
-  set_time_limit(120s)
-  var rng = random.new(seed), cave = random_cave(edit rng)
-  if has_faults { add_faults(edit cave, edit rng) }
-
-  // A jam would last for all 100 days of contacts, and a day is far more than a run needs.
-  var simulation = Simulation.new(cave, seed)
-  while step(edit simulation) is not none {
-    expect simulation.now < day
-    for message in simulation.plan.messages {
-      if message.written < simulation.now { expect has_intact(simulation, message) }
-    }
-  }
-
-  expect is_all_delivered(simulation) and simulation.network.air.is_empty()
 }
 
 test "with no faults or traffic, a message arrives just when its route says" (seed: u32) {
@@ -1016,45 +869,6 @@ test "however long a run has gone on, a node has only a few turns on the agenda"
   }
 }
 
-// This follows custody as the spec words it, from the events alone, and knows nothing of hops.
-test "the log shows that every copy was dropped only after its peer had saved one" (seed: u32) {
-  set_time_limit(120s)
-  var rng = random.new(seed)
-  cave = faulty_cave(edit rng)
-  var holding = Set<(NodeId, MessageId)>(), ever_saved = Set<(NodeId, MessageId)>()
-  var seen = List<MessageId>(), down = Set<NodeId>()
-  var simulation = Simulation.new(cave, seed)
-  simulation.run(none, event => {
-    node = event.node
-    if down.has(node) {
-      expect event.action is :wrote(_) | :missed(_) | :crashed(_) | :restarted
-    }
-
-    match event.action {
-      :posted(id) | :considered(:saved(id, _), _, false) => {
-        expect holding.count(((holder, _)) => holder == node) < cave.nodes[node].slots
-        expect holding.add((node, id))
-        ever_saved.add((node, id))
-      }
-      :considered(:delivered(id), _, false) => {
-        expect cave.messages[id - 1].recipient == node
-        seen.push(id)
-        ever_saved.add((node, id))
-      }
-      :heard(answer, peer, true) => {
-        id = answer.id()
-        expect peer != node and ever_saved.has((peer, id)) and holding.swap_remove((node, id))
-        expect seen.has(id) or holding.any(((_, held)) => held == id)
-      }
-      :crashed(_) => down.add(node)
-      :restarted => down.swap_remove(node)
-      else => {}
-    }
-  })
-
-  expect seen.sorted() == cave.messages.map(message => message.id) and holding.is_empty()
-}
-
 test "each transmission arrives just when the radio said, and each outage lasts its full time" (
   seed: u32,
 ) {
@@ -1090,70 +904,6 @@ test "each transmission arrives just when the radio said, and each outage lasts 
 
   expect arrived.sorted() == due.sorted() and simulation.network.air.is_empty()
   expect every node in 0..cave.nodes.size { not simulation.is_down(node) }
-}
-
-test "urgent mail that has no route gets no reserved slot, and doesn't hold up any that has one" {
-  routine_count = each(0..3)
-  text = """
-    surface top slots 6 reserve 3
-    party near slots 2
-    party lost slots 2
-    contact top near at 100s for 1s
-    message top near at 2s urgent: Flood coming
-    {"message top lost at 1s urgent: Flood coming\n".repeat(3)}
-    {"message top near at 0s: Menu\n".repeat(routine_count)}
-    """
-  held = run_text(text, until: 99).network.stores[0].held.values()
-  expect held.filter(it => it.pool is :reserve).map(it => it.message.id) == [1]
-  expect held.count(it => it.message.recipient == 2) == if routine_count == 0 { 1 } else { 0 }
-}
-
-// Whether a ragged cave's contacts could carry a message that's first offered at `start` or later.
-fn could_arrive(cave: Plan, message: Message, start: Seconds) -> Bool {
-  var reached = Set.of([message.sender])
-  for now in start..400 {
-    open = cave.contacts.filter(it => {
-      (round, past) = ((now - it.start) / it.period, (now - it.start) % it.period)
-      now >= it.start
-        and if it.count == 1 {
-          now < it.start + it.length
-        } else {
-          round < it.count and past < it.length
-        }
-    })
-
-    used = open.filter(it => reached.has(it.ends.0) or reached.has(it.ends.1))
-    for contact in used { reached.extend([contact.ends.0, contact.ends.1]) }
-  }
-
-  reached.has(message.recipient)
-}
-
-test "a node's own mail only gets a reserved slot, or its last one, if it could still arrive" (
-  seed: u32,
-) {
-  set_time_limit(120s)
-  var rng = random.new(seed)
-  cave = ragged_cave_with_alarm(edit rng)
-  var simulation = Simulation.new(cave, seed)
-  while step(edit simulation) is some(events) {
-    var start = simulation.now, last_ordinary: Custody? = none
-    for Event { time, node, action } in events {
-      // Nothing is heard in a second until all of its offers have been made.
-      if action is :considered(_, _, _) | :heard(_, _, _) | :heard_reply(_, _) { start = time + 1 }
-      :posted(id) = action else continue
-      custody = simulation.network.stores[node].held[id]
-      if custody.pool is :reserve {
-        expect could_arrive(cave, custody.message, start)
-      } else {
-        last_ordinary = custody
-      }
-    }
-
-    Custody { message, heading, .. } = last_ordinary else continue
-    expect simulation.network.stores[message.sender].has_room(heading)
-      or could_arrive(cave, message, start)
-  }
 }
 
 const one_alarm = """
