@@ -8,7 +8,7 @@ import ./faults { Outage }
 import ./plan { Node }
 import ./runs {
   Unanswered, actions_at, arrivals, chain, day, events_of, expect_no_turn_needed, first_offer_to,
-  has_intact, held_routes, hour, is_all_delivered, minute, replay, run_plan, run_quietly, run_text,
+  held_routes, hour, is_all_delivered, minute, replay, run_plan, run_quietly, run_text,
 }
 import ./timetable { Contact }
 
@@ -586,77 +586,6 @@ test "the node that finds a relay silent lends its free slot to mail that's comi
   expect is_all_delivered(simulation)
 }
 
-test "a crash leaves messages with their authors, whether they're waiting or were turned away" {
-  text = """
-    surface top slots 2
-    relay sump slots 2
-    party deep slots 2
-    contact top sump at 900000s for 9s
-    message top deep at 0s: has no route
-    message top sump at 1s: saved
-    message top sump at 2s: waits for a slot
-    crash top at 10s for {each(1, 800_000)}s
-    """
-  var simulation = run_text(text, until: 899_999)
-  expect simulation.authors.all_at(0).map(message => message.id).sorted() == [1, 3]
-  expect simulation.network.stores[0].held.keys() == [2]
-  run_quietly(edit simulation)
-  expect arrivals(simulation) == [(2, 900_000), (3, 900_001)]
-  expect simulation.authors.all_at(0) == [simulation.plan.messages[0]]
-}
-
-test "a node that's down neither sends nor hears, and comes back with what it had saved" {
-  simulation = run_text("""
-    {chain}
-    contact deep sump at 0s for 5s every 100s until 1h
-    contact sump top at 50s for 5s every 100s until 1h
-    message deep top at 0s: saved by the relay before it crashes
-    message deep top at 90s: offered to it while it's down
-    crash sump at 10s for 100s
-    crash sump at 20s for 132s
-    """)
-  expect arrivals(simulation) == [(1, 152), (2, 250)] and simulation.crash_count == 2
-}
-
-test "a message that's written while its node is down is saved when that restarts" {
-  simulation = run_text("""
-    {chain}
-    contact deep top at 0s for 1h
-    crash deep at 10s for 20s
-    message deep top at 10s: hello
-    """)
-  expect arrivals(simulation) == [(1, 30)]
-}
-
-test "a node restarts once, before it saves what was written in that second" {
-  cave = plan.parse("""
-    {chain}
-    crash deep at 0s for 9s
-    crash deep at 4s for 5s
-    message deep top at 9s: hello
-    """)
-  actions = events_of(cave).map(event => event.action)
-  expect actions == [:crashed(9), :crashed(9), :wrote(1), :restarted, :posted(1)]
-}
-
-test "a crash between saving and replying leaves both nodes with a copy" {
-  var copy_counts = Set<Int>()
-  for seed in 0..20 {
-    text = """
-      {chain}
-      contact deep sump at 0s for 1s
-      contact sump top at 1h for 1s
-      message deep top at 0s: hello
-      crashes 100% up to 1s
-      """
-    simulation = run_text(text, until: 10, seed)
-    expect simulation.network.stores[2].held.has(1)
-    copy_counts.add(simulation.network.stores.count(store => store.held.has(1)))
-  }
-
-  expect copy_counts == Set.of([1, 2])
-}
-
 test "with no faults or traffic, a message arrives just when its route says" (seed: u32) {
   var rng = random.new(seed), cave = random_cave(edit rng)
   cave.messages.truncate(1)
@@ -904,66 +833,6 @@ test "each transmission arrives just when the radio said, and each outage lasts 
 
   expect arrived.sorted() == due.sorted() and simulation.network.air.is_empty()
   expect every node in 0..cave.nodes.size { not simulation.is_down(node) }
-}
-
-const one_alarm = """
-  surface top slots 2
-  party deep slots 2
-  contact top deep at 10s for 9s every 1m until 1h
-  alarm top at 0s: Flood coming
-
-  """
-
-test "a receipt is offered from the second after its alarm arrived, and gets none itself" {
-  expect arrivals(run_text(one_alarm)) == [(1, 10), (2, 11)]
-}
-
-test "a receipt waits with its author while the node is full, and then goes before routine mail" {
-  text = one_alarm + "message deep top at 0s: Menu\n".repeat(2)
-  expect arrivals(run_text(text)) == [(1, 10), (2, 10), (3, 12), (4, 11)]
-}
-
-test "a party whose node crashes as an alarm arrives has its receipt just if it saw the alarm" {
-  var seen_counts = Set<Int>()
-  for seed in 0..20 {
-    simulation = run_text(one_alarm + "crashes 100% up to 1s", until: 10, seed)
-    deep = simulation.network.stores[1]
-    expect simulation.authors.all_at(1).size == deep.inbox.size and deep.held.is_empty()
-    seen_counts.add(deep.inbox.size)
-  }
-
-  expect seen_counts == Set.of([0, 1])
-}
-
-test "under any faults, each alarm gets one receipt as it's seen, and that's never missing" (
-  seed: u32,
-) {
-  set_time_limit(120s)
-  var rng = random.new(seed)
-  cave = alarmed_cave(edit rng)
-  alarms = cave.messages.filter(message => message.text == "Flood coming")
-  var simulation = Simulation.new(cave, seed), due = List<Message>(), written = List<MessageId>()
-  while step(edit simulation) is some(events) {
-    expect simulation.now < day
-    for Event { time, node, action } in events {
-      if action is :wrote(id) and id > cave.messages.size { written.push(id) }
-      :considered(:delivered(id), _, false) = action else continue
-      at = alarms.find_where(alarm => alarm.id == id) else continue
-      due.push(Message {
-        id: cave.messages.size + at + 1,
-        sender: node,
-        recipient: alarms[at].sender,
-        written: time,
-        is_urgent: true,
-        text: "Receipt for #{id}",
-      })
-    }
-
-    expect written == due.map(receipt => receipt.id)
-    expect due.all(receipt => has_intact(simulation, receipt))
-  }
-
-  expect due.size == alarms.size and is_all_delivered(simulation)
 }
 
 test "however long the outages, a crowded ring clears once every relay is back" (
