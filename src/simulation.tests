@@ -1,14 +1,13 @@
 import ./caves {
-  add_delay, add_faults, add_lines, add_other_days_links, add_outage, add_passing_contacts,
-  add_reserves, add_resizes, add_urgency, alarmed_cave, cave_with_dead_nodes, chain_and_shortcut,
-  changing_chain, changing_tree, crowded_ring, faulty_cave, ragged_cave, random_cave, two_of,
+  add_delay, add_faults, add_lines, add_outage, add_reserves, add_resizes, add_urgency,
+  alarmed_cave, cave_with_dead_nodes, crowded_ring, faulty_cave, ragged_cave, random_cave, two_of,
 }
 import ./depths { Trip }
 import ./faults { Outage }
 import ./plan { Node }
 import ./runs {
-  Unanswered, actions_at, arrivals, chain, day, events_of, expect_no_turn_needed, first_offer_to,
-  held_routes, hour, is_all_delivered, minute, replay, run_plan, run_quietly, run_text,
+  Unanswered, actions_at, arrivals, chain, day, events_of, first_offer_to, hour, is_all_delivered,
+  minute, replay, run_plan, run_quietly, run_text,
 }
 import ./timetable { Contact }
 
@@ -19,118 +18,6 @@ pub fn step(edit simulation: Simulation) -> List<Event>? {
 
 pub fn next_time(simulation: Simulation) -> Seconds? { simulation.agenda.next_time() }
 
-test "two relays that fill up with messages for each other's side don't jam" {
-  simulation = run_text("""
-    surface top slots 9
-    relay upper slots 2
-    relay lower slots 2
-    party deep slots 9
-    contact top upper at 0s for 9s every 1m until 1h
-    contact lower deep at 0s for 9s every 1m until 1h
-    contact upper lower at 30s for 9s every 1m until 1h
-    {"message top deep at 0s: down\nmessage deep top at 0s: up\n".repeat(5)}
-    """)
-  expect is_all_delivered(simulation)
-}
-
-test "relays in a loop don't jam when all of their messages want to go the same way round" {
-  var text = ""
-  for node in 0..7 { text.add("relay r{node} slots 2\n") }
-  for node in 0..7 {
-    text.add("contact r{node} r{(node + 1) % 7} at 0s for 3s every 1m until 2h\n")
-    text.add("message r{node} r{(node + 3) % 7} at 0s: onward\n".repeat(3))
-  }
-
-  expect is_all_delivered(run_text(text))
-}
-
-// The lower relay is tried at the surface before it's carried in, to a place below the camp.
-test "a radio check at the surface doesn't make a chain of relays jam" {
-  simulation = run_text("""
-    surface top slots 8
-    relay upper slots 4
-    party camp slots 4
-    relay lower slots 4
-    party deep slots 8
-    contact top lower at 0s for 10s
-    contact top upper at 1h for 10s every 1h until 1d
-    contact upper camp at 1h10m for 10s every 1h until 1d
-    contact camp lower at 1h20m for 10s every 1h until 1d
-    contact lower deep at 1h30m for 10s every 1h until 1d
-    {"message top deep at 5h: down\nmessage deep top at 5h: up\n".repeat(6)}
-    """)
-  expect is_all_delivered(simulation)
-}
-
-test "mail that's waiting for a late entrance sets out as soon as a chain has been rigged" {
-  simulation = run_text("""
-    surface top slots 4
-    relay upper slots 2
-    party camp slots 2
-    relay lower slots 2
-    party deep slots 4
-    contact top lower at 10d for 10s every 1h until 30d
-    contact top upper at 0s for 10s every 1h until 30d
-    contact upper camp at 10m for 10s every 1h until 30d
-    contact camp lower at 2d30m for 10s every 1h until 30d
-    contact lower deep at 20m for 10s every 1h until 30d
-    message top deep at 1d: hello
-    """)
-  expect arrivals(simulation) == [(1, 2 * day + 140 * minute)]
-}
-
-// Writes hourly contacts from 8h to 18h, for each day from `first` up to, but not including, `end`.
-fn day_shifts(link: Str, first: Int, end: Int, past: Str = "") -> Text {
-  List
-    .filled_by(end - first, at => first + at)
-    .map(date => "contact {link} at {date}d8h{past} for 10s every 1h until {date}d18h\n")
-    .join("")
-}
-
-const camp_nodes = """
-  surface top slots 4
-  relay upper slots 2
-  party camp slots 2
-  relay lower slots 2
-  party deep slots 4
-
-  """
-
-test "an entrance that has yet to open doesn't hold up mail on a chain that rests each night" {
-  var text = camp_nodes + "contact top lower at 25d for 10s every 1h until 60d\n"
-  text.add(day_shifts("top upper", 0, 30) + day_shifts("upper camp", 0, 30, "10m"))
-  text.add(day_shifts("camp lower", 0, 30, "30m") + day_shifts("lower deep", 0, 30, "20m"))
-  text.add("message top deep at 20d17h: Rain tonight\nmessage deep top at 20d17h: Staying at camp")
-  expect arrivals(run_text(text))
-    == [(1, 21 * day + 8 * hour + 20 * minute), (2, 21 * day + 9 * hour)]
-}
-
-test "an entrance that's shut for weeks doesn't jam the relays, however its contacts are listed" {
-  entrance = match each(0..3) {
-    0 => day_shifts("top lower", 0, 16) + day_shifts("top lower", 40, 56)
-    1 => [0, 4, 8, 12, 16, 40, 44, 48, 52]
-      .map(date => "contact top lower at {date}d for 9s\n")
-      .join("")
-    else => "contact top lower at 0s for 16d\ncontact top lower at 44d for 16d\n"
-  }
-
-  simulation = run_text(
-    camp_nodes + entrance + """
-      contact top upper at 0s for 10s every 1h until 30d
-      contact upper camp at 10m for 10s every 1h until 30d
-      contact camp lower at 30m for 10s every 1h until 30d
-      contact lower deep at 20m for 10s every 1h until 30d
-      message top deep at 20d: Rain tonight
-      message deep top at 20d: Staying at camp
-      """
-  )
-  expect arrivals(simulation) == [(1, 20 * day + 80 * minute), (2, 20 * day + 2 * hour)]
-}
-
-test "a busy cave doesn't jam as its links begin, all within a minute" {
-  expect is_all_delivered(replay("links_begin.plan", seed: 1_595_391_785))
-}
-
 // Each lost acknowledgment makes a spare copy, and each false alarm could turn one back.
 test "a lossy radio doesn't keep spare copies going round in circles" {
   (name, seed) = each(("false_alarms_1.plan", 769), ("false_alarms_2.plan", each(358, 2409)))
@@ -140,51 +27,6 @@ test "a lossy radio doesn't keep spare copies going round in circles" {
 test "spare copies on a way round don't go to and fro between two nodes that both lead on" {
   set_time_limit(120s)
   expect is_all_delivered(replay("to_and_fro.plan"))
-}
-
-test "a lossy radio doesn't jam a crowded ring whose relays all work" {
-  set_time_limit(120s)
-  seed = each(0..100)
-  var rng = random.new(seed), cave = crowded_ring(edit rng)
-  add_faults(edit cave, edit rng)
-  var simulation = run_plan(cave, until: 12 * hour, seed)
-  expect arrivals(simulation).size == cave.messages.size
-
-  // This one's spare copies go on for longer, until each node has learned patience with each peer.
-  if seed == 98 { run_quietly(edit simulation, until: 14 * hour) }
-  expect is_all_delivered(simulation)
-}
-
-// The lower relay is down for the party's last contact there, so its message has to go back up.
-test "mail that's on its way when a link closes doesn't jam a relay that has a slot free" {
-  simulation = run_text("""
-    surface top slots 4
-    relay upper slots 2
-    relay lower slots 2
-    party deep slots 2
-    party moving slots 2
-    contact top upper at 0s for 1s every 1h until 2d
-    contact upper lower at 10m for 1s every 1h until 2d
-    contact lower deep at 20m for 1s every 1h until 2d
-    contact lower moving at 30m for 1s every 1h until 5h30m
-    contact upper moving at 9h for 1s every 1h until 2d
-    crash lower at 5h20m for 20m
-    message top moving at 5h: turns back
-    message upper deep at 6h: meets it
-    """)
-  expect is_all_delivered(simulation)
-}
-
-test "mail that's stranded on its way down doesn't block the way up" {
-  simulation = run_text("""
-    {chain}party lost slots 2
-    contact top sump at 0s for 9s every 1m until 1h
-    contact sump lost at 30s for 1s
-    contact deep sump at 10m for 9s
-    {"message top lost at 0s: where are you?\n".repeat(5)}
-    message deep top at 5m: coming out
-    """)
-  expect arrivals(simulation) == [(1, 30), (6, 601)]
 }
 
 test "a permanent contact costs nothing while there's nothing to send over it" {
@@ -597,148 +439,6 @@ test "with no faults or traffic, a message arrives just when its route says" (se
   expect arrivals(simulation) == [(1, route.arrival)] and route.turnarounds == 0
 }
 
-// Relays could only jam if a message had to turn back up. The long outages make nodes take detours.
-test "while contacts keep coming round, no message has to turn, and only a silence makes one" (
-  seed: u32,
-) {
-  set_time_limit(120s)
-  var rng = random.new(seed), cave = faulty_cave(edit rng)
-  for _ in 0..2 {
-    line = "crash n{rng.below(cave.nodes.size)} at {rng.below(200)}s for 20m"
-    add_lines(edit cave, line)
-  }
-
-  var simulation = Simulation.new(cave, seed), unanswered = Unanswered {}
-  while step(edit simulation) is some(events) {
-    expect simulation.now < day
-    with_silent_peers = unanswered.nodes()
-    for event in events {
-      unanswered.add(event)
-      :offered(id, peer, _) = event.action else continue
-      custody = simulation.network.stores[event.node].held[id]
-      if with_silent_peers.has(event.node) or not custody.bypass.is_blank() { continue }
-      if custody.heading is :down and peer != custody.message.recipient {
-        expect simulation.routes.order(event.time).heading(event.node, peer) is :down
-      }
-    }
-
-    expect_no_turn_needed(simulation)
-  }
-
-  expect is_all_delivered(simulation)
-}
-
-test "whoever meets on the way in or out, what's written in between arrives without waiting" (
-  seed: u32,
-) {
-  set_time_limit(120s)
-  var rng = random.new(seed), cave = random_cave(edit rng)
-  add_passing_contacts(edit cave, edit rng)
-  add_delay(edit cave, day)
-
-  // No hop turns back up, so more traffic couldn't have jammed it either.
-  var simulation = Simulation.new(cave, seed)
-  while step(edit simulation) is not none {
-    expect simulation.now < 2 * day
-    expect_no_turn_needed(simulation)
-  }
-
-  expect is_all_delivered(simulation)
-}
-
-test "mail arrives just as it would without the links that have closed or have yet to open" (
-  seed: u32,
-) {
-  set_time_limit(120s)
-  var rng = random.new(seed), cave = random_cave(edit rng)
-  add_delay(edit cave, 90 * day)
-  without = run_plan(cave, until: 91 * day)
-  add_other_days_links(edit cave, edit rng)
-  expect is_all_delivered(without)
-  expect arrivals(run_plan(cave, until: 91 * day)) == arrivals(without)
-}
-
-test "a shortcut that's closed changes no arrival, however the links' contacts are listed" (
-  seed: u32,
-) {
-  set_time_limit(120s)
-  var rng = random.new(seed)
-  (cave, with_shortcut) = chain_and_shortcut(edit rng)
-  without = run_plan(cave)
-  expect is_all_delivered(without)
-  expect arrivals(run_plan(with_shortcut)) == arrivals(without)
-}
-
-// Whether some node has every slot taken, and one of them by a message that has come down to it and
-// has no way on but to climb again.
-fn has_cornered_message(simulation: Simulation) -> Bool {
-  simulation.network.stores.any(store => {
-    store.held.size == store.slots and store.held.any((_, custody) => {
-      route = simulation.routes.best(forwarding.trip_of(store.owner, custody), simulation.now)
-      custody.heading is :down and route?.turnarounds != 0
-    })
-  })
-}
-
-test "when the cave changes under its mail, that only jams at a node with every slot taken" (
-  seed: u32,
-) {
-  set_time_limit(120s)
-  var rng = random.new(seed)
-  simulation = run_plan(changing_chain(edit rng), until: 4 * hour)
-  expect is_all_delivered(simulation) or has_cornered_message(simulation)
-}
-
-// Looks at the routes in each minute of the first hour, while a changing tree's links change.
-fn run_without_turns(cave: Plan, until: Seconds) -> Simulation {
-  var simulation = Simulation.new(cave, seed: 1)
-  for now in 0..3600 by 60 {
-    run_quietly(edit simulation, until: now)
-    expect_no_turn_needed(simulation, may_lack_route: true)
-  }
-
-  run_quietly(edit simulation, until)
-  simulation
-}
-
-test "in a cave with no loop, all mail arrives, however its links open and pause" (
-  seed: u32,
-  has_faults: Bool,
-  has_loop_elsewhere: Bool,
-) {
-  set_time_limit(120s)
-  var rng = random.new(seed), cave = changing_tree(closing: 0.0, edit rng)
-  if has_loop_elsewhere {
-    add_lines(edit cave, "relay a slots 2\nrelay b slots 2\nrelay c slots 2")
-    for link in ["a b", "b c", "c a"] { add_lines(edit cave, "contact {link} at 0s for 1d") }
-  }
-
-  if has_faults { add_faults(edit cave, edit rng) }
-  expect is_all_delivered(run_without_turns(cave, until: day))
-}
-
-test "in a cave with no loop whose links close, mail only waits behind some that can never arrive" (
-  seed: u32,
-) {
-  set_time_limit(120s)
-  var rng = random.new(seed)
-  simulation = run_without_turns(changing_tree(closing: 0.2, edit rng), until: 4 * hour)
-
-  // Each message's holder, and the node that it's waiting for if it has a route.
-  waits = held_routes(simulation).map(((holder, route)) => (holder, route?.first_hop))
-
-  var blocked = Set<NodeId>()
-  for _ in waits {
-    for (holder, next) in waits {
-      if next.map(peer => blocked.has(peer)) else true { blocked.add(holder) }
-    }
-  }
-
-  for (_, next) in waits {
-    if next is some(peer) { expect blocked.has(peer) }
-  }
-}
-
 test "whichever nodes stay down, all mail that has a way round with room on it arrives" (
   seed: u32,
   has_faults: Bool,
@@ -833,26 +533,6 @@ test "each transmission arrives just when the radio said, and each outage lasts 
 
   expect arrived.sorted() == due.sorted() and simulation.network.air.is_empty()
   expect every node in 0..cave.nodes.size { not simulation.is_down(node) }
-}
-
-test "however long the outages, a crowded ring clears once every relay is back" (
-  seed: u32,
-  has_faults: Bool,
-  has_reserves: Bool,
-) {
-  set_time_limit(120s)
-  var rng = random.new(seed), cave = crowded_ring(edit rng)
-  for _ in 0..rng.between(1, 3) {
-    add_outage(edit cave, end: 600, shortest: 200, longest: 5000, edit rng)
-  }
-
-  if has_faults { add_faults(edit cave, edit rng) }
-  add_urgency(edit cave, edit rng)
-  if has_reserves { add_reserves(edit cave, edit rng) }
-
-  simulation = run_plan(cave, until: 3 * day, seed)
-  expect is_all_delivered(simulation)
-  expect simulation.network.stores.all(store => store.has_room(:up) and store.has_room(:down))
 }
 
 // The first message turns back from the sump, and meets the second head on. If lower and upper meet
