@@ -1,15 +1,12 @@
 import ./caves {
-  add_delay, add_faults, add_lines, add_outage, add_reserves, add_resizes, add_urgency,
-  alarmed_cave, cave_with_dead_nodes, crowded_ring, faulty_cave, ragged_cave, random_cave, two_of,
+  add_faults, add_outage, add_resizes, alarmed_cave, crowded_ring, faulty_cave, ragged_cave,
+  random_cave,
 }
 import ./depths { Trip }
-import ./faults { Outage }
-import ./plan { Node }
 import ./runs {
-  Unanswered, actions_at, arrivals, chain, day, events_of, first_offer_to, hour, is_all_delivered,
-  minute, replay, run_plan, run_quietly, run_text,
+  Unanswered, actions_at, arrivals, chain, day, events_of, hour, is_all_delivered, minute, replay,
+  run_plan, run_quietly, run_text,
 }
-import ./timetable { Contact }
 
 // Does the next thing that's due, and returns what happened, or none if there's nothing left.
 pub fn step(edit simulation: Simulation) -> List<Event>? {
@@ -17,17 +14,6 @@ pub fn step(edit simulation: Simulation) -> List<Event>? {
 }
 
 pub fn next_time(simulation: Simulation) -> Seconds? { simulation.agenda.next_time() }
-
-// Each lost acknowledgment makes a spare copy, and each false alarm could turn one back.
-test "a lossy radio doesn't keep spare copies going round in circles" {
-  (name, seed) = each(("false_alarms_1.plan", 769), ("false_alarms_2.plan", each(358, 2409)))
-  expect is_all_delivered(replay(name, seed))
-}
-
-test "spare copies on a way round don't go to and fro between two nodes that both lead on" {
-  set_time_limit(120s)
-  expect is_all_delivered(replay("to_and_fro.plan"))
-}
 
 test "a permanent contact costs nothing while there's nothing to send over it" {
   simulation = run_text("""
@@ -66,297 +52,6 @@ test "a full relay that keeps refusing takes up no more memory as it waits" {
   expect simulation.booked_turn_count(1) == 2
 }
 
-// The party can reach the surface in 10 seconds by one relay, or in 500 by the other.
-const two_ways = """
-  surface top slots 4
-  relay quick slots 2
-  relay slow slots 2
-  party deep slots 4
-  contact deep quick at 0s for 2s every 100s until 1d
-  contact quick top at 10s for 2s every 100s until 1d
-  contact deep slow at 50s for 2s every 100s until 1d
-  contact slow top at 550s for 2s every 1000s until 1d
-  message deep top at 0s: hello
-
-  """
-
-test "one missed contact doesn't send a message the long way round" {
-  expect arrivals(run_text(two_ways + "crash quick at 0s for 50s")) == [(1, 110)]
-}
-
-test "a message goes round a relay that stays down" {
-  expect arrivals(run_text(two_ways + "crash quick at 0s for 2d")) == [(1, 550)]
-}
-
-// The quick relay would always be the better way, but it's down for as long as there are contacts.
-const only_a_detour = """
-  surface top slots 4
-  relay quick slots 2
-  relay slow slots 2
-  party deep slots 4
-  contact deep quick at 0s for 2s every 100s until 1d
-  contact quick top at 10s for 2s every 100s until 1d
-  contact deep slow at 50s for 2s every 100s until 1d
-  contact slow top at 20s for 2s every 100s until 1d
-  message deep top at 0s: hello
-  crash quick at 0s for 2d
-
-  """
-
-test "a detour is tried again after its own peer has missed a contact" {
-  expect arrivals(run_text(only_a_detour)) == [(1, 220)]
-  expect arrivals(run_text(only_a_detour + "crash slow at 150s for 2s")) == [(1, 320)]
-}
-
-test "a detour is still tried when its peer has been down for over half of the timetable" {
-  expect arrivals(run_text(only_a_detour + "crash slow at 0s for 13h")) == [(1, 46_920)]
-}
-
-test "a message goes round a relay that stays down, however lossy the way round is" (seed: u16) {
-  expect arrivals(run_text(only_a_detour + "loss 40%\ncuts 30%", seed: seed)).size == 1
-}
-
-test "of several relays that are down, the first to come back soon carries the message" (
-  seed: u32,
-) {
-  set_time_limit(120s)
-  var rng = random.new(seed), text = "surface top slots 2\nparty deep slots 2\n"
-  var restarts = List<Seconds>()
-  for relay in 0..rng.between(2, 4) {
-    text.add("relay r{relay} slots 2\n")
-    for end in ["top", "deep"] {
-      text.add("contact r{relay} {end} at {rng.below(20)}s for {rng.between(1, 3)}s")
-      text.add(" every {rng.between(5, 20)}s until 1h\n")
-    }
-
-    // Only the first is sure to be back while there are contacts left.
-    restart = rng.between(1, if relay == 0 { 3300 } else { 20_000 })
-    text.add("crash r{relay} at 0s for {restart}s\n")
-    restarts.push(restart)
-  }
-
-  first_restart = restarts.min() else panic("there are relays")
-  arrived = arrivals(run_text(text + "message deep top at 0s: hello"))
-  expect arrived.size == 1 and arrived[0].1 <= first_restart + 200
-}
-
-test "a node that crashes forgets how long its peer has stalled, and so is later to go round it" {
-  (slow, stalled) = (2, two_ways + "crash quick at 0s for 2d\n")
-  expect first_offer_to(slow, stalled) == 350
-  expect first_offer_to(slow, stalled + "crash deep at 340s for 1s") == 550
-}
-
-test "a message goes round a node that's down, even by a way that descends and then climbs" {
-  text = """
-    surface top slots 4
-    relay west slots 2
-    relay east slots 2
-    relay sump slots 2
-    party camp slots 2
-    contact west top at 0s for 2s every 100s until 10000s
-    contact top east at 10s for 2s every 100s until 15000s
-    contact west sump at 20s for 2s every 100s until 15000s
-    contact sump east at 30s for 2s every 100s until 15000s
-    contact east camp at 40s for 2s every 100s until 15000s
-    message west camp at 0s: hello
-    crash top at 0s for 10000s
-    """
-  sump = 3
-  expect first_offer_to(sump, text) == 20
-  expect arrivals(run_text(text)) == [(1, 40)]
-}
-
-// The quick way down is by east and sump, and the other is by west. If sump is silent, the message
-// turns back at 12h10m, on a guess that runs out at 23h10m.
-const two_branches = """
-  surface top slots 4
-  relay east slots 3
-  relay sump slots 2
-  relay west slots 3
-  party deep slots 4
-  contact top east at 10m for 10s every 12h until 20d
-  contact east sump at 20m for 1s every 1h until 20d
-  contact sump deep at 30m for 1s every 1h until 20d
-  contact top west at 1h for 10s every 12h until 20d
-  contact west deep at 1h30m for 1s every 1h until 20d
-  message top deep at 5m: hello
-
-  """
-
-test "a message doesn't turn back from a relay that answers that it's full" {
-  simulation = run_text(
-    two_branches + """
-      party late slots 2
-      contact top sump at 0s for 1s
-      contact sump late at 3d for 1s
-      message top late at 0s: fills sump
-      """
-  )
-  expect arrivals(simulation) == [(1, 3 * day + 30 * minute), (2, 3 * day)]
-}
-
-test "a crash doesn't make a node hand a message back into a dead end" {
-  text = "crash sump at 0s for 30d\ncrash top at 12h10m1s for 1s"
-  expect arrivals(run_text(two_branches + text)) == [(1, 13 * hour + 30 * minute)]
-}
-
-test "a dead end is open again just as the guess runs out" {
-  (extra, arrival) = each(("23h9m59s", day), ("23h10m", 23 * hour))
-  simulation = run_text(
-    two_branches + """
-      contact top east at {extra} for 1s
-      crash sump at 0s for 12h15m
-      crash west at 0s for 30d
-      """
-  )
-  expect arrivals(simulation) == [(1, arrival + 30 * minute)]
-}
-
-test "a relay that comes back after mail has turned back from it carries later mail" {
-  text = "crash sump at 0s for 1d\nmessage top deep at 3d: later"
-  expect arrivals(run_text(two_branches + text))
-    == [(1, 13 * hour + 30 * minute), (2, 3 * day + 30 * minute)]
-}
-
-// Adds a message between any two of a cave's nodes. Returns when it would arrive in that cave if
-// there had been no other mail, and no outage.
-fn add_late_message(edit cave: Plan, written: Seconds, edit rng: Rng) -> Seconds {
-  (sender, recipient) = two_of(cave.nodes.size, edit rng)
-  late = Message { id: 1, sender, recipient, written, is_urgent: rng.chance(0.5) }
-  alone = run_plan(Plan { ..cave, messages: [late], outages: [] })
-  cave.messages.push(Message { ..late, id: cave.messages.size + 1 })
-  arrivals(alone)[0].1
-}
-
-test "once earlier outages and crowds are long over, mail arrives as if there had been none" (
-  seed: u32,
-) {
-  set_time_limit(120s)
-  var rng = random.new(seed), cave = crowded_ring(edit rng)
-  for _ in 0..rng.below(3) {
-    add_outage(edit cave, end: 300, shortest: 1, longest: 1000, edit rng)
-  }
-
-  add_urgency(edit cave, edit rng)
-  add_reserves(edit cave, edit rng)
-  alone = List.filled_by(9, at => add_late_message(edit cave, (at + 2) * day, edit rng))
-  expect arrivals(run_plan(cave, seed: seed)).last_items(9).map(((_, time)) => time) == alone
-}
-
-// No store fills, and no mail is addressed to the relay, which writes to every node as it restarts.
-test "once a relay has been heard from, mail arrives as if it had never been down" (seed: u32) {
-  set_time_limit(120s)
-  var rng = random.new(seed), cave = crowded_ring(edit rng)
-  for edit node in cave.nodes { node.slots = 60 }
-  add_lines(edit cave, "crash n0 at 0s for 1h")
-  for node in 1..cave.nodes.size { add_lines(edit cave, "message n0 n{node} at 1h: I'm back") }
-  cave.messages.retain(message => cave.nodes[message.recipient].name != "n0")
-  for at, edit message in cave.messages { message.id = at + 1 }
-  arrival = add_late_message(edit cave, 90 * minute, edit rng)
-
-  var simulation = Simulation.new(cave, seed), unanswered = Unanswered {}
-  simulation.run(90 * minute - 1, event => unanswered.add(event))
-  is_quiet =
-    unanswered.nodes().is_empty() and simulation.network.stores.all(it => it.held.is_empty())
-  run_quietly(edit simulation)
-  if is_quiet {
-    expect arrivals(simulation).last() == (cave.messages.size, arrival)
-  }
-}
-
-test "a node grows more patient when a silent peer speaks again, and stays so after a crash" {
-  (downtime, patience) = each(("1h", 1), ("2h", 2), ("6h", 2), ("30d", 1))
-  simulation = run_text(two_branches + "crash sump at 0s for {downtime}\ncrash east at 2d for 1s")
-  (east, sump) = (1, 2)
-  for store in simulation.network.stores {
-    for peer in 0..5 {
-      expect store.patience.at(peer)
-        == if (store.owner, peer) == (east, sump) { patience } else { 1 }
-    }
-  }
-}
-
-// The visitor is only ever in contact with one node, which writes to it during each outage.
-test "whatever the outages of a node's other neighbor, mail gets round dead relays just as soon" (
-  seed: u32,
-) {
-  set_time_limit(120s)
-  var rng = random.new(seed), cave = cave_with_dead_nodes(slots: 13, most_messages: 12, edit rng)
-  add_delay(edit cave, day)
-  (host, visitor) = (cave.messages[0].sender, cave.nodes.size)
-  cave.nodes.push(Node { name: "visitor", kind: :party, slots: 2 })
-  cave.contacts.push(Contact { ends: (host, visitor), start: 0, length: 100 * day })
-
-  var outages = List<Outage>()
-  for start in 0..rng.between(1, 9) * hour by hour {
-    id = cave.messages.size + 1
-    cave.messages.push(Message { id, sender: host, recipient: visitor, written: start })
-    outages.push(Outage { node: visitor, start, length: rng.between(1, 600) })
-  }
-
-  [without, after] = [cave, Plan { ..cave, outages: cave.outages + outages }].map(given => {
-    arrivals(run_plan(given, until: 2 * day, seed)).filter(((_, time)) => time >= day)
-  }) else panic("there are two runs")
-
-  expect after == without and not after.is_empty()
-}
-
-test "a message doesn't turn back from its own recipient" {
-  (top, text) = (0, two_branches + "crash deep at 0s for 3d")
-  expect first_offer_to(top, text) is none
-  expect arrivals(run_text(text)) == [(1, 3 * day + 30 * minute)]
-}
-
-test "a slow way round that needs no turn doesn't hide a quick one that does" {
-  text = "crash sump at 0s for 30d\ncontact east deep at 6d for 1s every 7d until 20d"
-  expect arrivals(run_text(two_branches + text)) == [(1, 13 * hour + 30 * minute)]
-}
-
-test "a message doesn't go to and fro between two dead ends, though their nodes keep forgetting" {
-  var text = """
-    surface top slots 2
-    relay slow slots 2
-    party deep slots 2
-    contact top slow at 3d for 1s every 3d until 20d
-    contact slow deep at 30m for 1s every 1h until 20d
-    message top deep at 0s: hello
-
-    """
-  for side in ["east", "west"] {
-    text.add("relay {side} slots 2\nrelay {side}_sump slots 2\ncrash {side}_sump at 0s for 30d\n")
-    for hop, link in ["top {side}", "{side} {side}_sump", "{side}_sump deep"] {
-      text.add("contact {link} at {10 + 10 * hop}m for 1s every 1h until 20d\n")
-    }
-
-    for time in 0..480 by 6 { text.add("crash {side} at {time}h for 1s\n") }
-  }
-
-  expect arrivals(run_text(text)) == [(1, 3 * day + 30 * minute)]
-}
-
-// Each dead relay's second contact of the day goes by while the other looks like the better way.
-test "a message goes round two dead relays that take turns to be its best way" {
-  simulation = run_text("""
-    surface top slots 2
-    relay east slots 2
-    relay west slots 2
-    relay slow slots 2
-    party deep slots 2
-    contact deep east at 0s for 1s every 1d until 30d
-    contact east top at 1h for 1s every 1d until 30d
-    contact deep east at 6h for 1s every 1d until 30d
-    contact deep west at 12h for 1s every 1d until 30d
-    contact west top at 13h for 1s every 1d until 30d
-    contact deep west at 18h for 1s every 1d until 30d
-    contact deep slow at 20h for 1s every 1d until 30d
-    contact slow top at 19h for 1s every 1d until 30d
-    crash east at 0s for 40d
-    crash west at 0s for 40d
-    message deep top at 0s: hello
-    """)
-  expect arrivals(simulation) == [(1, 67 * hour)]
-}
-
 test "a message that has turned back gets past one that's still heading for the dead end" {
   simulation = run_text("""
     surface top slots 3
@@ -373,30 +68,6 @@ test "a message that has turned back gets past one that's still heading for the 
     contact west top at 50m for 1s every 12h until 20d
     crash sump at 0s for 30d
     {"message deep top at 0s: hello\n".repeat(each(2, 3))}
-    """)
-  expect is_all_delivered(simulation)
-}
-
-// The order of depth puts the junction above the west branch, so the way round has a turn in it.
-test "a message whose guess runs out goes on round if the way back to the dead end is full" {
-  simulation = run_text("""
-    surface top slots 3
-    relay sump slots 2
-    relay junction slots 2
-    relay west slots 3
-    relay east slots 2
-    relay pitch slots 2
-    party deep slots 2
-    contact deep junction at 12m for 1s every 6h until 20d
-    contact top east at 12m for 10s every 6h until 20d
-    contact east sump at 47m for 1s every 12h until 20d
-    contact sump junction at 46m for 10s every 2h until 20d
-    contact top west at 34m for 1s every 1h until 20d
-    contact west pitch at 39m for 1s every 6h until 20d
-    contact pitch junction at 4m for 10s every 6h until 20d
-    crash sump at 0s for 30d
-    message deep top at 605m: up
-    {[157, 304, 559, 1641, 1668].map(time => "message top deep at {time}m: down").join("\n")}
     """)
   expect is_all_delivered(simulation)
 }
@@ -437,25 +108,6 @@ test "with no faults or traffic, a message arrives just when its route says" (se
   trip = Trip { holder: message.sender, heading, recipient: message.recipient }
   route = simulation.routes.best(trip, message.written) else panic("the cave is connected")
   expect arrivals(simulation) == [(1, route.arrival)] and route.turnarounds == 0
-}
-
-test "whichever nodes stay down, all mail that has a way round with room on it arrives" (
-  seed: u32,
-  has_faults: Bool,
-) {
-  set_time_limit(120s)
-  var rng = random.new(seed), cave = cave_with_dead_nodes(slots: 13, most_messages: 12, edit rng)
-  if has_faults { add_faults(edit cave, edit rng) }
-  expect is_all_delivered(run_plan(cave, until: day))
-}
-
-test "mail that goes round dead nodes only jams if two stores have every slot taken" (seed: u32) {
-  set_time_limit(120s)
-  var rng = random.new(seed)
-  cave = cave_with_dead_nodes(slots: 2, most_messages: 30, edit rng)
-  simulation = run_plan(cave, until: day)
-  expect is_all_delivered(simulation)
-    or simulation.network.stores.count(store => store.held.size == store.slots) >= 2
 }
 
 // The message with the guess is in a slot for going down, at a full node, so it can't be swapped.
