@@ -8,14 +8,14 @@ import ../message { NodeId, Seconds }
 import ../plan { Plan }
 import ../runs {
   Unanswered, arrivals, chain, day, expect_no_turn_needed, held_routes, hour, is_all_delivered,
-  run_plan, run_quietly, run_text,
+  minute, run_plan, run_quietly, run_text,
 }
 import ../simulation { Simulation, step }
 
 // Looks at the routes in each minute of the first hour, while a changing tree's links change.
 fn run_without_turns(cave: Plan, until: Seconds) -> Simulation {
   var simulation = Simulation.new(cave, seed: 1)
-  for now in 0..3600 by 60 {
+  for now in 0..hour by minute {
     run_quietly(edit simulation, until: now)
     expect_no_turn_needed(simulation, may_lack_route: true)
   }
