@@ -154,28 +154,32 @@ fn expect_report(arguments: Str, input: Str, report: Str) {
   })
 }
 
-test "an entrance that has shut doesn't jam the relays" with scenarios {
-  input = """
+// A chain of relays, whose lower part is rigged at `rigged`, and a second entrance that meets the
+// lower relay at the given times. A message sets out each way at `written`.
+fn with_second_entrance(entrance: Str, written: Str, rigged: Str = "") -> Text {
+  """
     surface top slots 4
     relay upper slots 2
     party camp slots 2
     relay lower slots 2
     party deep slots 4
-    contact top lower at 0s for 10s every 1h until 16d
+    contact top lower {entrance}
     contact top upper at 0s for 10s every 1h until 30d
     contact upper camp at 10m for 10s every 1h until 30d
-    contact camp lower at 30m for 10s every 1h until 30d
-    contact lower deep at 20m for 10s every 1h until 30d
-    message top deep at 20d: Rain tonight
-    message deep top at 20d: Staying at camp
+    contact camp lower at {rigged}30m for 10s every 1h until 30d
+    contact lower deep at {rigged}20m for 10s every 1h until 30d
+    message top deep at {written}: Rain tonight
+    message deep top at {written}: Staying at camp
     """
-  expect_report("--until 21d", input, """
-    By 21d, 2 of 2 messages arrived.
+}
+
+// Expects both of those messages to have gone by the chain, and none of their offers to be refused.
+fn expect_both_arrived(until: Str, input: Str, rows: Str) {
+  expect_report("--until {until}", input, """
+    By {until}, 2 of 2 messages arrived.
 
     Arrived
-    #  From  To    Written  Arrived   Text
-    1  top   deep  20d      20d1h20m  Rain tonight
-    2  deep  top   20d      20d2h     Staying at camp
+    {rows}
 
     Stores
     Node   Used  Holds
@@ -190,94 +194,44 @@ test "an entrance that has shut doesn't jam the relays" with scenarios {
     """)
 }
 
-test "a relay that waited at the surface doesn't jam the others once it's carried in"
+test "an entrance that has shut doesn't jam the relays, even one that waited at the surface"
     with scenarios {
-  input = """
-    surface top slots 4
-    relay upper slots 2
-    party camp slots 2
-    relay lower slots 2
-    party deep slots 4
-    contact top lower at 0s for 10s every 1h until 16d
-    contact top upper at 0s for 10s every 1h until 30d
-    contact upper camp at 10m for 10s every 1h until 30d
-    contact camp lower at 17d30m for 10s every 1h until 30d
-    contact lower deep at 17d20m for 10s every 1h until 30d
-    message top deep at 20d: Rain tonight
-    message deep top at 20d: Staying at camp
-    """
-  expect_report("--until 21d", input, """
-    By 21d, 2 of 2 messages arrived.
-
-    Arrived
+  rigged = each("", "17d")
+  input = with_second_entrance("at 0s for 10s every 1h until 16d", written: "20d", rigged)
+  expect_both_arrived("21d", input, """
     #  From  To    Written  Arrived   Text
     1  top   deep  20d      20d1h20m  Rain tonight
     2  deep  top   20d      20d2h     Staying at camp
-
-    Stores
-    Node   Used  Holds
-    top    0/4   nothing
-    upper  0/2   nothing
-    camp   0/2   nothing
-    lower  0/2   nothing
-    deep   0/4   nothing
-
-    16 transmissions: 0 lost, 0 out of contact, 0 delayed, 0 repeated. 0 crashes.
-
     """)
 }
 
 test "mail doesn't wait for an entrance that has yet to open" with scenarios {
-  input = """
-    surface top slots 4
-    relay upper slots 2
-    party camp slots 2
-    relay lower slots 2
-    party deep slots 4
-    contact top lower at 10d for 10s every 1h until 30d
-    contact top upper at 0s for 10s every 1h until 30d
-    contact upper camp at 10m for 10s every 1h until 30d
-    contact camp lower at 30m for 10s every 1h until 30d
-    contact lower deep at 20m for 10s every 1h until 30d
-    message top deep at 1d: Rain tonight
-    message deep top at 1d: Staying at camp
-    """
-  expect_report("--until 2d", input, """
-    By 2d, 2 of 2 messages arrived.
-
-    Arrived
+  input = with_second_entrance("at 10d for 10s every 1h until 30d", written: "1d")
+  expect_both_arrived("2d", input, """
     #  From  To    Written  Arrived  Text
     1  top   deep  1d       1d1h20m  Rain tonight
     2  deep  top   1d       1d2h     Staying at camp
-
-    Stores
-    Node   Used  Holds
-    top    0/4   nothing
-    upper  0/2   nothing
-    camp   0/2   nothing
-    lower  0/2   nothing
-    deep   0/4   nothing
-
-    16 transmissions: 0 lost, 0 out of contact, 0 delayed, 0 repeated. 0 crashes.
-
     """)
 }
 
+// The quick way is by east and sump, and the other is by west.
+const two_ways_down = """
+  surface top slots 4
+  relay east slots 3
+  relay sump slots 3
+  relay west slots 3
+  party deep slots 4
+  contact top east at 10m for 1s every 12h until 5d
+  contact east sump at 20m for 1s every 1h until 5d
+  contact sump deep at 30m for 1s every 1h until 5d
+  contact top west at 1h for 1s every 12h until 5d
+  contact west deep at 1h30m for 1s every 1h until 5d
+  message top deep at 5m urgent: Flood coming, get high
+
+  """
+
 test "mail turns back from a relay that stays down, and goes round it" with scenarios {
-  input = """
-    surface top slots 4
-    relay east slots 3
-    relay sump slots 3
-    relay west slots 3
-    party deep slots 4
-    contact top east at 10m for 1s every 12h until 5d
-    contact east sump at 20m for 1s every 1h until 5d
-    contact sump deep at 30m for 1s every 1h until 5d
-    contact top west at 1h for 1s every 12h until 5d
-    contact west deep at 1h30m for 1s every 1h until 5d
-    crash sump at 0s for 30d
-    message top deep at 5m urgent: Flood coming, get high
-    """
+  input = two_ways_down + "crash sump at 0s for 30d"
   expect_report("--until 1d", input, """
     By 1d, 1 of 1 message arrived.
 
@@ -374,20 +328,7 @@ test "mail on its way up turns back too, urgent messages first" with scenarios {
 }
 
 test "a relay that comes back before its mail has turned back carries it" with scenarios {
-  input = """
-    surface top slots 4
-    relay east slots 3
-    relay sump slots 3
-    relay west slots 3
-    party deep slots 4
-    contact top east at 10m for 1s every 12h until 5d
-    contact east sump at 20m for 1s every 1h until 5d
-    contact sump deep at 30m for 1s every 1h until 5d
-    contact top west at 1h for 1s every 12h until 5d
-    contact west deep at 1h30m for 1s every 1h until 5d
-    crash sump at 0s for 6h
-    message top deep at 5m urgent: Flood coming, get high
-    """
+  input = two_ways_down + "crash sump at 0s for 6h"
   expect_report("--until 1d", input, """
     By 1d, 1 of 1 message arrived.
 
@@ -1080,21 +1021,24 @@ test "a chain with two surfaces doesn't jam when one of its links first opens at
   })
 }
 
+// The first message goes round by west while sump is down, though that takes a week.
+const early_outage = """
+  surface top slots 4
+  relay sump slots 4
+  relay west slots 4
+  party deep slots 4
+  contact deep west at 10m for 10s every 1h until 90d
+  contact deep sump at 30m for 10s every 1h until 90d
+  contact sump top at 40m for 10s every 1h until 90d
+  contact west top at 0s for 10s every 7d until 90d
+  crash sump at 0s for 4d
+  message deep top at 1h: At camp
+
+  """
+
 test "mail doesn't avoid a relay that has been heard from since its outage" with scenarios {
-  input = """
-    surface top slots 4
-    relay sump slots 4
-    relay west slots 4
-    party deep slots 4
-    contact deep west at 10m for 10s every 1h until 90d
-    contact deep sump at 30m for 10s every 1h until 90d
-    contact sump top at 40m for 10s every 1h until 90d
-    contact west top at 0s for 10s every 7d until 90d
-    crash sump at 0s for 4d
-    message deep top at 1h: At camp
-    message top deep at 4d2h: Menu
-    message deep top at 5d urgent: Water rising
-    """
+  input =
+    early_outage + "message top deep at 4d2h: Menu\nmessage deep top at 5d urgent: Water rising"
   expect_report("--until 8d", input, """
     By 8d, 3 of 3 messages arrived.
 
@@ -1117,19 +1061,7 @@ test "mail doesn't avoid a relay that has been heard from since its outage" with
 }
 
 test "mail doesn't avoid a relay for an outage that ended weeks ago" with scenarios {
-  input = """
-    surface top slots 4
-    relay sump slots 4
-    relay west slots 4
-    party deep slots 4
-    contact deep west at 10m for 10s every 1h until 90d
-    contact deep sump at 30m for 10s every 1h until 90d
-    contact sump top at 40m for 10s every 1h until 90d
-    contact west top at 0s for 10s every 7d until 90d
-    crash sump at 0s for 4d
-    message deep top at 1h: At camp
-    message deep top at 32d urgent: Water rising
-    """
+  input = early_outage + "message deep top at 32d urgent: Water rising"
   expect_report("--until 36d", input, """
     By 36d, 2 of 2 messages arrived.
 
@@ -1215,7 +1147,8 @@ test "one neighbor's outages don't keep mail waiting at another that's dead" wit
     """)
 }
 
-test "the time due allows for a change in the order of depth" with scenarios {
+test "the time due allows for a change in the order of depth, and the message arrives then"
+    with scenarios {
   input = """
     surface top slots 4
     relay sump slots 4
@@ -1244,20 +1177,7 @@ test "the time due allows for a change in the order of depth" with scenarios {
     0 transmissions: 0 lost, 0 out of contact, 0 delayed, 0 repeated. 0 crashes.
 
     """)
-}
 
-test "a message that waits for links to open arrives when it was due" with scenarios {
-  input = """
-    surface top slots 4
-    relay sump slots 4
-    relay west slots 4
-    party deep slots 4
-    contact sump west at 2d for 10s every 1h until 30d
-    contact top west at 3d for 10s every 1h until 30d
-    contact top deep at 4d for 10s every 1h until 30d
-    contact top sump at 9d for 10s every 1h until 30d
-    message sump deep at 0s: Need rope
-    """
   expect_report("--until 5d", input, """
     By 5d, 1 of 1 message arrived.
 
