@@ -17,6 +17,139 @@ fn with_tool(scene: fn()) {
   scenarios.run(main, autostart: false, files: [("trip", trip)], scene)
 }
 
+fn expect_report(arguments: Str, input: Str, report: Str) {
+  with_tool(() => {
+    expect run_command(arguments, input: input) == CommandResult { stdout: report }
+  })
+}
+
+// ---- The command ----
+
+test "a plan is read from a file, with its comments, and the later of two faults counts"
+    with scenarios {
+  file = """
+    # Day one: the sump is rigged.
+    surface top  slots 4
+    relay   sump slots 2  # one slot each way
+    party   deep slots 4
+
+    contact deep sump at 1h for 2s every 1h until 2h
+    contact sump top at 1h30m for 1s
+    message deep top at 10m: Rope #3 is cut: send another
+    message deep top at 20m urgent: Water rising
+    loss 100%
+    loss 0%
+    """
+  expected = """
+    By 1h30m1s, 1 of 2 messages arrived.
+
+    Arrived
+    #  From  To   Written  Arrived  Text
+    2  deep  top  20m      1h30m    [urgent] Water rising
+
+    Not arrived
+    #  From  To   Written  Where                    Text
+    1  deep  top  10m      held by deep (no route)  Rope #3 is cut: send another
+
+    Stores
+    Node  Used  Holds
+    top   0/4   nothing
+    sump  0/2   nothing
+    deep  1/4   #1
+
+    6 transmissions: 0 lost, 0 out of contact, 0 delayed, 0 repeated. 0 crashes.
+
+    """
+  scenarios.run(main, autostart: false, files: [("trip.plan", file)], () => {
+    expect run_command("trip.plan") == CommandResult { stdout: expected }
+  })
+}
+
+test "an empty plan has nothing to report" with scenarios {
+  with_tool(() => {
+    expect run_command("", input: "").stdout == """
+      By 0s, 0 of 0 messages arrived.
+
+      0 transmissions: 0 lost, 0 out of contact, 0 delayed, 0 repeated. 0 crashes.
+
+      """
+  })
+}
+
+test "a seed repeats its run, and another seed gives another" with scenarios {
+  input = "{trip}\nloss 50%\ndelays 50% up to 9s"
+  with_tool(() => {
+    first = run_command("--seed 1", input: input)
+    expect first.exit_code == 0 and run_command("", input: input) == first
+    expect run_command("--seed 2", input: input) != first
+  })
+}
+
+test "each kind of mistake has its exit code" with scenarios {
+  with_tool(() => {
+    expect run_command("", input: "\nrelay sump")
+      == CommandResult { exit_code: 1, stderr: "relay: line 2: expected \"slots\"\n" }
+    expect run_command("missing")
+      == CommandResult { exit_code: 2, stderr: "relay: \"missing\": no such file or folder\n" }
+    expect run_command("trip --until soon").exit_code == 2
+  })
+}
+
+test "an --until that isn't a time is a wrong option, and is named" with scenarios {
+  with_tool(() => {
+    result = run_command("--until soon", input: "surface top slots 2\n")
+    expect result.exit_code == 2 and result.stdout == "" and result.stderr.contains("--until")
+  })
+}
+
+// ---- Mistakes in a plan ----
+
+test "a reserve that leaves one ordinary slot is a mistake" with scenarios {
+  with_tool(() => {
+    problem = "a reserve needs at least 2 slots, and has to leave at least 2 ordinary ones"
+    expect run_command("", input: "surface top slots 4 reserve 2\nrelay sump slots 5 reserve 4\n")
+      == CommandResult { exit_code: 1, stderr: "relay: line 2: {problem}\n" }
+  })
+}
+
+test "an alarm with nobody to warn is a mistake" with scenarios {
+  input = """
+    surface top slots 4
+    party deep slots 4
+    alarm top at 1h: Flood coming
+    alarm deep at 2h: Rockfall
+    contact top deep at 3h for 10s
+    """
+  with_tool(() => {
+    expect run_command("", input: input)
+      == CommandResult { exit_code: 1, stderr: "relay: line 4: this alarm has no party to warn\n" }
+  })
+}
+
+test "a resize that leaves under 2 ordinary slots is a mistake on its line" with scenarios {
+  with_reserve = """
+    surface top slots 4
+    relay sump slots 6 reserve 2
+    resize sump at 1h slots 4
+    resize sump at 2h slots 3
+    """
+  without = """
+    surface top slots 4
+    resize top at 1h slots 2
+    resize top at 2h slots 1
+    """
+  (input, problem) = each(
+    (with_reserve, "4: a resize has to leave at least 2 ordinary slots beside the reserve of 2"),
+    (without, "3: a node needs at least 2 slots, one for each direction, and at most 2^56"),
+  )
+  with_tool(() => {
+    expect run_command("", input: input)
+      == CommandResult { exit_code: 1, stderr: "relay: line {problem}\n" }
+  })
+}
+
+// ---- The report and the log ----
+
 test "the report shows what arrived, and who holds the rest" with scenarios {
   expected = """
     By 5h, 1 of 4 messages arrived.
@@ -71,36 +204,6 @@ test "--until shows a run partway through" with scenarios {
   })
 }
 
-test "an empty plan has nothing to report" with scenarios {
-  with_tool(() => {
-    expect run_command("", input: "").stdout == """
-      By 0s, 0 of 0 messages arrived.
-
-      0 transmissions: 0 lost, 0 out of contact, 0 delayed, 0 repeated. 0 crashes.
-
-      """
-  })
-}
-
-test "each kind of mistake has its exit code" with scenarios {
-  with_tool(() => {
-    expect run_command("", input: "\nrelay sump")
-      == CommandResult { exit_code: 1, stderr: "relay: line 2: expected \"slots\"\n" }
-    expect run_command("missing")
-      == CommandResult { exit_code: 2, stderr: "relay: \"missing\": no such file or folder\n" }
-    expect run_command("trip --until soon").exit_code == 2
-  })
-}
-
-test "a seed repeats its run, and another seed gives another" with scenarios {
-  input = "{trip}\nloss 50%\ndelays 50% up to 9s"
-  with_tool(() => {
-    first = run_command("--seed 1", input: input)
-    expect first.exit_code == 0 and run_command("", input: input) == first
-    expect run_command("--seed 2", input: input) != first
-  })
-}
-
 test "the report marks a node that's down" with scenarios {
   with_tool(() => {
     result = run_command("--until 45m", input: "{trip}\ncrash deep at 40m for 1h")
@@ -148,11 +251,262 @@ test "--log tells each message's story before the report" with scenarios {
   })
 }
 
-fn expect_report(arguments: Str, input: Str, report: Str) {
-  with_tool(() => {
-    expect run_command(arguments, input: input) == CommandResult { stdout: report }
-  })
+test "the time due allows for a change in the order of depth, and the message arrives then"
+    with scenarios {
+  input = """
+    surface top slots 4
+    relay sump slots 4
+    relay west slots 4
+    party deep slots 4
+    contact sump west at 2d for 10s every 1h until 30d
+    contact top west at 3d for 10s every 1h until 30d
+    contact top deep at 4d for 10s every 1h until 30d
+    contact top sump at 9d for 10s every 1h until 30d
+    message sump deep at 0s: Need rope
+    """
+  expect_report("--until 1h", input, """
+    By 1h, 0 of 1 message arrived.
+
+    Not arrived
+    #  From  To    Written  Where                          Text
+    1  sump  deep  0s       held by sump (due 4d at best)  Need rope
+
+    Stores
+    Node  Used  Holds
+    top   0/4   nothing
+    sump  1/4   #1
+    west  0/4   nothing
+    deep  0/4   nothing
+
+    0 transmissions: 0 lost, 0 out of contact, 0 delayed, 0 repeated. 0 crashes.
+
+    """)
+
+  expect_report("--until 5d", input, """
+    By 5d, 1 of 1 message arrived.
+
+    Arrived
+    #  From  To    Written  Arrived  Text
+    1  sump  deep  0s       4d       Need rope
+
+    Stores
+    Node  Used  Holds
+    top   0/4   nothing
+    sump  0/4   nothing
+    west  0/4   nothing
+    deep  0/4   nothing
+
+    6 transmissions: 0 lost, 0 out of contact, 0 delayed, 0 repeated. 0 crashes.
+
+    """)
 }
+
+// ---- Radio faults ----
+
+test "a lost offer is made again in the next second" with scenarios {
+  input = """
+    surface top slots 2
+    party deep slots 2
+    contact deep top at 1m for 2s every 1m until 2m
+    message deep top at 0s: At camp
+    loss 100%
+    """
+  expect_report("--until 90s --log", input, """
+    0s          deep is handed #1 by its author
+    0s          deep saves #1
+    1m          deep offers #1 to top (lost)
+    1m1s        deep offers #1 to top (lost)
+
+    By 1m30s, 0 of 1 message arrived.
+
+    Not arrived
+    #  From  To   Written  Where                          Text
+    1  deep  top  0s       held by deep (due 2m at best)  At camp
+
+    Stores
+    Node  Used  Holds
+    top   0/2   nothing
+    deep  1/2   #1
+
+    2 transmissions: 2 lost, 0 out of contact, 0 delayed, 0 repeated. 0 crashes.
+
+    """)
+}
+
+test "an offer that's delayed past the end of its contact is saved, and gets no answer"
+    with scenarios {
+  input = """
+    surface top slots 2
+    relay sump slots 2
+    party deep slots 2
+    contact deep sump at 1m for 1s every 1h until 3h
+    contact sump top at 30m for 1s every 1h until 3h
+    message deep top at 0s: At camp
+    delays 100% up to 1s
+    """
+  expect_report("--until 10m --log", input, """
+    0s          deep is handed #1 by its author
+    0s          deep saves #1
+    1m          deep offers #1 to sump (delayed 1s)
+    1m1s        sump saves #1 from deep
+    1m1s        sump sends deep its acknowledgment of #1 (out of contact)
+
+    By 10m, 0 of 1 message arrived.
+
+    Not arrived
+    #  From  To   Written  Where                                                                Text
+    1  deep  top  0s       held by sump (due 30m at best) and held by deep (due 1h30m at best)  At camp
+
+    Stores
+    Node  Used  Holds
+    top   0/2   nothing
+    sump  1/2   #1
+    deep  1/2   #1
+
+    2 transmissions: 0 lost, 1 out of contact, 1 delayed, 0 repeated. 0 crashes.
+
+    """)
+}
+
+test "a repeated offer is answered again, and its message is received once" with scenarios {
+  input = """
+    surface top slots 2
+    party deep slots 2
+    contact deep top at 1m for 5s
+    message deep top at 0s: At camp
+    repeats 100% up to 1s
+    """
+  expect_report("--until 2m --log", input, """
+    0s          deep is handed #1 by its author
+    0s          deep saves #1
+    1m          deep offers #1 to top (repeated 1s later)
+    1m          top receives #1 from deep
+    1m          top sends deep its acknowledgment of #1 (repeated 1s later)
+    1m          deep hears top's acknowledgment of #1, and drops its copy
+    1m1s        top has already received #1 from deep
+    1m1s        top sends deep its acknowledgment of #1 (repeated 1s later)
+    1m1s        deep hears top's acknowledgment of #1
+    1m1s        deep hears top's acknowledgment of #1
+    1m2s        deep hears top's acknowledgment of #1
+
+    By 2m, 1 of 1 message arrived.
+
+    Arrived
+    #  From  To   Written  Arrived  Text
+    1  deep  top  0s       1m       At camp
+
+    Stores
+    Node  Used  Holds
+    top   0/2   nothing
+    deep  0/2   nothing
+
+    3 transmissions: 0 lost, 0 out of contact, 0 delayed, 3 repeated. 0 crashes.
+
+    """)
+}
+
+test "a contact that's cut in its first second carries nothing" with scenarios {
+  input = """
+    surface top slots 2
+    party deep slots 2
+    contact deep top at 1h for 1s every 1h until 3h
+    message deep top at 10m urgent: Water rising
+    cuts 100%
+    """
+  expect_report("--until 5h --seed 7", input, """
+    By 5h, 0 of 1 message arrived.
+
+    Not arrived
+    #  From  To   Written  Where                    Text
+    1  deep  top  10m      held by deep (no route)  [urgent] Water rising
+
+    Stores
+    Node  Used  Holds
+    top   0/2   nothing
+    deep  1/2   #1
+
+    3 transmissions: 0 lost, 3 out of contact, 0 delayed, 0 repeated. 0 crashes.
+
+    """)
+}
+
+// ---- A node's own mail ----
+
+test "a message that has just missed its last contact doesn't take its node's last slot"
+    with scenarios {
+  input = """
+    surface top slots 4
+    party deep slots 2
+    party survey slots 2
+    contact deep survey at 1h for 1s
+    contact deep top at 2h for 10s every 1h until 9h
+    message deep survey at 10m: Need rope
+    message deep survey at 20m: Need bolts
+    message deep top at 90m urgent: Water rising
+    """
+  expect_report("--until 3h", input, """
+    By 3h, 2 of 3 messages arrived.
+
+    Arrived
+    #  From  To      Written  Arrived  Text
+    1  deep  survey  10m      1h       Need rope
+    3  deep  top     1h30m    2h       [urgent] Water rising
+
+    Not arrived
+    #  From  To      Written  Where                                   Text
+    2  deep  survey  20m      with its author (deep hasn't saved it)  Need bolts
+
+    Stores
+    Node    Used  Holds
+    top     0/4   nothing
+    deep    0/2   nothing
+    survey  0/2   nothing
+
+    4 transmissions: 0 lost, 0 out of contact, 0 delayed, 0 repeated. 0 crashes.
+
+    """)
+}
+
+test "a receipt that has just missed its last contact doesn't take a reserved slot" with scenarios {
+  input = """
+    surface top slots 4
+    party deep slots 4 reserve 2
+    party survey slots 2
+    contact survey deep at 1h for 1s
+    contact deep top at 2h for 1s
+    alarm survey at 10m: Flood
+    message deep top at 80m: Menu
+    message deep top at 90m urgent: Water rising
+    """
+  expect_report("--until 3h", input, """
+    By 3h, 2 of 4 messages arrived.
+
+    Arrived
+    #  From    To    Written  Arrived  Text
+    1  survey  deep  10m      1h       [urgent] Flood
+    3  deep    top   1h30m    2h       [urgent] Water rising
+
+    Not arrived
+    #  From  To      Written  Where                                   Text
+    2  deep  top     1h20m    held by deep (no route)                 Menu
+    4  deep  survey  1h       with its author (deep hasn't saved it)  [urgent] Receipt for #1
+
+    Roll call
+    #  Party  Warned  Confirmed
+    1  deep   1h      no
+
+    Stores
+    Node    Used  Holds
+    top     0/4   nothing
+    deep    1/4   #2
+    survey  0/2   nothing
+
+    4 transmissions: 0 lost, 0 out of contact, 0 delayed, 0 repeated. 0 crashes.
+
+    """)
+}
+
+// ---- Links that open and close ----
 
 // A chain of relays, whose lower part is rigged at `rigged`, and a second entrance that meets the
 // lower relay at the given times. A message sets out each way at `written`.
@@ -214,6 +568,30 @@ test "mail doesn't wait for an entrance that has yet to open" with scenarios {
     """)
 }
 
+test "a chain with two surfaces doesn't jam when one of its links first opens at noon"
+    with scenarios {
+  input = """
+    surface top slots 2
+    surface east slots 2
+    relay sump slots 2
+    party deep slots 2
+    contact deep top at 0s for 10s every 1h until 30d
+    contact top sump at 12h for 10s every 1d until 30d
+    contact sump east at 0s for 10s every 1h until 30d
+    message east deep at 1h: Menu
+    message sump deep at 1h: Battery low
+    message deep east at 1h urgent: Water rising
+    """
+  with_tool(() => {
+    report = run_command("--until 12h10s", input: input).stdout
+    expect report.starts_with("By 12h10s, 3 of 3 messages arrived.\n")
+    expect report
+      == run_command("--until 12h10s", input: input.replace("surface east", "relay east")).stdout
+  })
+}
+
+// ---- Silent relays ----
+
 // The quick way is by east and sump, and the other is by west.
 const two_ways_down = """
   surface top slots 4
@@ -248,6 +626,28 @@ test "mail turns back from a relay that stays down, and goes round it" with scen
     deep         0/4   nothing
 
     20 transmissions: 0 lost, 0 out of contact, 0 delayed, 0 repeated. 1 crash.
+
+    """)
+}
+
+test "a relay that comes back before its mail has turned back carries it" with scenarios {
+  input = two_ways_down + "crash sump at 0s for 6h"
+  expect_report("--until 1d", input, """
+    By 1d, 1 of 1 message arrived.
+
+    Arrived
+    #  From  To    Written  Arrived  Text
+    1  top   deep  5m       6h30m    [urgent] Flood coming, get high
+
+    Stores
+    Node  Used  Holds
+    top   0/4   nothing
+    east  0/3   nothing
+    sump  0/3   nothing
+    west  0/3   nothing
+    deep  0/4   nothing
+
+    12 transmissions: 0 lost, 0 out of contact, 0 delayed, 0 repeated. 1 crash.
 
     """)
 }
@@ -327,28 +727,6 @@ test "mail on its way up turns back too, urgent messages first" with scenarios {
     """)
 }
 
-test "a relay that comes back before its mail has turned back carries it" with scenarios {
-  input = two_ways_down + "crash sump at 0s for 6h"
-  expect_report("--until 1d", input, """
-    By 1d, 1 of 1 message arrived.
-
-    Arrived
-    #  From  To    Written  Arrived  Text
-    1  top   deep  5m       6h30m    [urgent] Flood coming, get high
-
-    Stores
-    Node  Used  Holds
-    top   0/4   nothing
-    east  0/3   nothing
-    sump  0/3   nothing
-    west  0/3   nothing
-    deep  0/4   nothing
-
-    12 transmissions: 0 lost, 0 out of contact, 0 delayed, 0 repeated. 1 crash.
-
-    """)
-}
-
 test "mail with no way round waits for the relay to come back" with scenarios {
   input = """
     surface top slots 4
@@ -379,6 +757,212 @@ test "mail with no way round waits for the relay to come back" with scenarios {
 
     """)
 }
+
+// The first message goes round by west while sump is down, though that takes a week.
+const early_outage = """
+  surface top slots 4
+  relay sump slots 4
+  relay west slots 4
+  party deep slots 4
+  contact deep west at 10m for 10s every 1h until 90d
+  contact deep sump at 30m for 10s every 1h until 90d
+  contact sump top at 40m for 10s every 1h until 90d
+  contact west top at 0s for 10s every 7d until 90d
+  crash sump at 0s for 4d
+  message deep top at 1h: At camp
+
+  """
+
+test "mail doesn't avoid a relay that has been heard from since its outage" with scenarios {
+  input =
+    early_outage + "message top deep at 4d2h: Menu\nmessage deep top at 5d urgent: Water rising"
+  expect_report("--until 8d", input, """
+    By 8d, 3 of 3 messages arrived.
+
+    Arrived
+    #  From  To    Written  Arrived  Text
+    1  deep  top   1h       7d       At camp
+    2  top   deep  4d2h     4d3h30m  Menu
+    3  deep  top   5d       5d40m    [urgent] Water rising
+
+    Stores
+    Node  Used  Holds
+    top   0/4   nothing
+    sump  0/4   nothing
+    west  0/4   nothing
+    deep  0/4   nothing
+
+    852 transmissions: 0 lost, 0 out of contact, 0 delayed, 0 repeated. 1 crash.
+
+    """)
+}
+
+test "mail doesn't avoid a relay for an outage that ended weeks ago" with scenarios {
+  input = early_outage + "message deep top at 32d urgent: Water rising"
+  expect_report("--until 36d", input, """
+    By 36d, 2 of 2 messages arrived.
+
+    Arrived
+    #  From  To   Written  Arrived  Text
+    1  deep  top  1h       7d       At camp
+    2  deep  top  32d      32d40m   [urgent] Water rising
+
+    Stores
+    Node  Used  Holds
+    top   0/4   nothing
+    sump  0/4   nothing
+    west  0/4   nothing
+    deep  0/4   nothing
+
+    848 transmissions: 0 lost, 0 out of contact, 0 delayed, 0 repeated. 1 crash.
+
+    """)
+}
+
+test "one neighbor's outages don't keep mail waiting at another that's dead" with scenarios {
+  input = """
+    surface top slots 4
+    relay sump slots 4
+    relay west slots 4
+    relay camp slots 4
+    party deep slots 4
+    party survey slots 4
+    contact deep camp at 10m for 10s every 1h until 90d
+    contact camp sump at 20m for 2s every 6h until 90d
+    contact sump top at 30m for 10s every 1h until 90d
+    contact deep west at 40m for 10s every 1h until 90d
+    contact west top at 50m for 10s every 12h until 90d
+    contact camp survey at 0s for 90d
+    crash sump at 11d for 200d
+    message deep top at 12d5h urgent: Water rising
+    crash survey at 1d for 10m
+    message camp survey at 1d: Weather
+    crash survey at 2d for 10m
+    message camp survey at 2d: Weather
+    crash survey at 3d for 10m
+    message camp survey at 3d: Weather
+    crash survey at 4d for 10m
+    message camp survey at 4d: Weather
+    crash survey at 5d for 10m
+    message camp survey at 5d: Weather
+    crash survey at 6d for 10m
+    message camp survey at 6d: Weather
+    crash survey at 7d for 10m
+    message camp survey at 7d: Weather
+    crash survey at 8d for 10m
+    message camp survey at 8d: Weather
+    crash survey at 9d for 10m
+    message camp survey at 9d: Weather
+    """
+  expect_report("--until 14d", input, """
+    By 14d, 10 of 10 messages arrived.
+
+    Arrived
+    #   From  To      Written  Arrived  Text
+    1   deep  top     12d5h    13d50m   [urgent] Water rising
+    2   camp  survey  1d       1d10m    Weather
+    3   camp  survey  2d       2d10m    Weather
+    4   camp  survey  3d       3d10m    Weather
+    5   camp  survey  4d       4d10m    Weather
+    6   camp  survey  5d       5d10m    Weather
+    7   camp  survey  6d       6d10m    Weather
+    8   camp  survey  7d       7d10m    Weather
+    9   camp  survey  8d       8d10m    Weather
+    10  camp  survey  9d       9d10m    Weather
+
+    Stores
+    Node         Used  Holds
+    top          0/4   nothing
+    sump (down)  0/4   nothing
+    west         0/4   nothing
+    camp         0/4   nothing
+    deep         0/4   nothing
+    survey       0/4   nothing
+
+    5,432 transmissions: 0 lost, 0 out of contact, 0 delayed, 0 repeated. 10 crashes.
+
+    """)
+}
+
+// ---- Swaps ----
+
+test "two messages that meet head on beside a dead relay are swapped, and both arrive"
+    with scenarios {
+  input = """
+    surface top slots 3
+    relay sump slots 2
+    relay upper slots 2
+    relay lower slots 2
+    relay west slots 2
+    party deep slots 3
+    contact deep lower at 0s for 1s every 12h until 9d
+    contact lower upper at 10m for 1s every 6h until 9d
+    contact upper sump at 20m for 1s every 1h until 9d
+    contact sump top at 30m for 1s every 1h until 9d
+    contact deep west at 40m for 1s every 1h until 9d
+    contact west top at 50m for 1s every 12h until 9d
+    crash sump at 0s for 30d
+    message deep top at 0s: Need rope
+    message lower top at 1h: Battery low
+    """
+  expect_report("--until 9d", input, """
+    By 9d, 2 of 2 messages arrived.
+
+    Arrived
+    #  From   To   Written  Arrived   Text
+    1  deep   top  0s       1d12h50m  Need rope
+    2  lower  top  1h       2d50m     Battery low
+
+    Stores
+    Node         Used  Holds
+    top          0/3   nothing
+    sump (down)  0/2   nothing
+    upper        0/2   nothing
+    lower        0/2   nothing
+    west         0/2   nothing
+    deep         0/3   nothing
+
+    64 transmissions: 0 lost, 0 out of contact, 0 delayed, 0 repeated. 1 crash.
+
+    """)
+}
+
+test "a slot that was lent leaves no jam once both relays are back" with scenarios {
+  input = """
+    surface top slots 2
+    relay r0 slots 2
+    relay r1 slots 2
+    relay r2 slots 2
+    relay r3 slots 2
+    relay r4 slots 2
+    relay r5 slots 2
+    party deep slots 2
+    contact top r0 at 31s for 10s every 1h until 20d
+    contact r0 r1 at 16m25s for 10s every 1h until 20d
+    contact r1 r2 at 47m26s for 10s every 1h until 20d
+    contact r2 deep at 47m47s for 10s every 1h until 20d
+    contact deep r3 at 22m9s for 10s every 1h until 20d
+    contact r3 r4 at 22m45s for 10s every 1h until 20d
+    contact r4 r5 at 23m3s for 10s every 1h until 20d
+    contact r5 top at 55m17s for 10s every 1h until 20d
+    message r2 r4 at 1d1h1m29s: x
+    message r1 r5 at 1d31m58s urgent: x
+    message r2 top at 1d1h47m13s: x
+    message r5 r1 at 1d22m36s: x
+    message top r2 at 1d1m5s: x
+    message deep top at 1d54m3s: x
+    message r0 r2 at 1d51m58s: x
+    message top deep at 1d18m23s: x
+    crash r0 at 1d41m6s for 3h54m47s
+    crash r3 at 1d28m10s for 16h35m17s
+    """
+  with_tool(() => {
+    report = run_command("--until 8d", input: input).stdout
+    expect report.starts_with("By 8d, 8 of 8 messages arrived.\n")
+  })
+}
+
+// ---- Reserves ----
 
 test "a reserve gets urgent mail past routine mail" with scenarios {
   input = """
@@ -457,14 +1041,6 @@ test "urgent mail takes an ordinary slot when the reserve has none for it" with 
     """)
 }
 
-test "a reserve that leaves one ordinary slot is a mistake" with scenarios {
-  with_tool(() => {
-    problem = "a reserve needs at least 2 slots, and has to leave at least 2 ordinary ones"
-    expect run_command("", input: "surface top slots 4 reserve 2\nrelay sump slots 5 reserve 4\n")
-      == CommandResult { exit_code: 1, stderr: "relay: line 2: {problem}\n" }
-  })
-}
-
 test "a reserve's refusals of routine mail don't send urgent mail on a detour" with scenarios {
   input = """
     surface top slots 8
@@ -506,19 +1082,7 @@ test "a reserve's refusals of routine mail don't send urgent mail on a detour" w
     """)
 }
 
-test "an alarm with nobody to warn is a mistake" with scenarios {
-  input = """
-    surface top slots 4
-    party deep slots 4
-    alarm top at 1h: Flood coming
-    alarm deep at 2h: Rockfall
-    contact top deep at 3h for 10s
-    """
-  with_tool(() => {
-    expect run_command("", input: input)
-      == CommandResult { exit_code: 1, stderr: "relay: line 4: this alarm has no party to warn\n" }
-  })
-}
+// ---- Alarms ----
 
 test "an alarm warns every party, even one that's declared later, and each confirms"
     with scenarios {
@@ -658,40 +1222,7 @@ test "the roll call shows receipts on their way, and alarms that have yet to be 
     """)
 }
 
-test "a slot that was lent leaves no jam once both relays are back" with scenarios {
-  input = """
-    surface top slots 2
-    relay r0 slots 2
-    relay r1 slots 2
-    relay r2 slots 2
-    relay r3 slots 2
-    relay r4 slots 2
-    relay r5 slots 2
-    party deep slots 2
-    contact top r0 at 31s for 10s every 1h until 20d
-    contact r0 r1 at 16m25s for 10s every 1h until 20d
-    contact r1 r2 at 47m26s for 10s every 1h until 20d
-    contact r2 deep at 47m47s for 10s every 1h until 20d
-    contact deep r3 at 22m9s for 10s every 1h until 20d
-    contact r3 r4 at 22m45s for 10s every 1h until 20d
-    contact r4 r5 at 23m3s for 10s every 1h until 20d
-    contact r5 top at 55m17s for 10s every 1h until 20d
-    message r2 r4 at 1d1h1m29s: x
-    message r1 r5 at 1d31m58s urgent: x
-    message r2 top at 1d1h47m13s: x
-    message r5 r1 at 1d22m36s: x
-    message top r2 at 1d1m5s: x
-    message deep top at 1d54m3s: x
-    message r0 r2 at 1d51m58s: x
-    message top deep at 1d18m23s: x
-    crash r0 at 1d41m6s for 3h54m47s
-    crash r3 at 1d28m10s for 16h35m17s
-    """
-  with_tool(() => {
-    report = run_command("--until 8d", input: input).stdout
-    expect report.starts_with("By 8d, 8 of 8 messages arrived.\n")
-  })
-}
+// ---- Resizes ----
 
 test "a relay that grows takes more mail from that second" with scenarios {
   input = """
@@ -756,6 +1287,44 @@ test "a relay that shrinks takes less mail" with scenarios {
     deep  1/4   #3
 
     14 transmissions: 0 lost, 0 out of contact, 0 delayed, 0 repeated. 0 crashes.
+
+    """)
+}
+
+test "a crowded relay that shrinks keeps its mail, and gives up slots as that leaves"
+    with scenarios {
+  input = """
+    surface top slots 4
+    relay sump slots 6
+    party deep slots 6
+    contact deep sump at 1h for 4s
+    contact sump top at 3h for 1s every 1h until 9h
+    message deep top at 10m: At camp
+    message deep top at 20m: Need rope
+    message deep top at 30m: Need bolts
+    message deep top at 40m urgent: Water rising
+    resize sump at 2h slots 2
+    """
+  expect_report("--until 4h30m", input, """
+    By 4h30m, 2 of 4 messages arrived.
+
+    Arrived
+    #  From  To   Written  Arrived  Text
+    1  deep  top  10m      4h       At camp
+    4  deep  top  40m      3h       [urgent] Water rising
+
+    Not arrived
+    #  From  To   Written  Where                          Text
+    2  deep  top  20m      held by sump (due 5h at best)  Need rope
+    3  deep  top  30m      held by sump (due 5h at best)  Need bolts
+
+    Stores
+    Node  Used  Holds
+    top   0/4   nothing
+    sump  2/3   #2, #3
+    deep  0/6   nothing
+
+    12 transmissions: 0 lost, 0 out of contact, 0 delayed, 0 repeated. 0 crashes.
 
     """)
 }
@@ -901,551 +1470,4 @@ test "a later time replaces an earlier resize, and so does a later line for the 
     2 transmissions: 0 lost, 0 out of contact, 0 delayed, 0 repeated. 0 crashes.
 
     """)
-}
-
-test "a resize that leaves under 2 ordinary slots is a mistake on its line" with scenarios {
-  with_reserve = """
-    surface top slots 4
-    relay sump slots 6 reserve 2
-    resize sump at 1h slots 4
-    resize sump at 2h slots 3
-    """
-  without = """
-    surface top slots 4
-    resize top at 1h slots 2
-    resize top at 2h slots 1
-    """
-  (input, problem) = each(
-    (with_reserve, "4: a resize has to leave at least 2 ordinary slots beside the reserve of 2"),
-    (without, "3: a node needs at least 2 slots, one for each direction, and at most 2^56"),
-  )
-  with_tool(() => {
-    expect run_command("", input: input)
-      == CommandResult { exit_code: 1, stderr: "relay: line {problem}\n" }
-  })
-}
-
-test "a message that has just missed its last contact doesn't take its node's last slot"
-    with scenarios {
-  input = """
-    surface top slots 4
-    party deep slots 2
-    party survey slots 2
-    contact deep survey at 1h for 1s
-    contact deep top at 2h for 10s every 1h until 9h
-    message deep survey at 10m: Need rope
-    message deep survey at 20m: Need bolts
-    message deep top at 90m urgent: Water rising
-    """
-  expect_report("--until 3h", input, """
-    By 3h, 2 of 3 messages arrived.
-
-    Arrived
-    #  From  To      Written  Arrived  Text
-    1  deep  survey  10m      1h       Need rope
-    3  deep  top     1h30m    2h       [urgent] Water rising
-
-    Not arrived
-    #  From  To      Written  Where                                   Text
-    2  deep  survey  20m      with its author (deep hasn't saved it)  Need bolts
-
-    Stores
-    Node    Used  Holds
-    top     0/4   nothing
-    deep    0/2   nothing
-    survey  0/2   nothing
-
-    4 transmissions: 0 lost, 0 out of contact, 0 delayed, 0 repeated. 0 crashes.
-
-    """)
-}
-
-test "a receipt that has just missed its last contact doesn't take a reserved slot" with scenarios {
-  input = """
-    surface top slots 4
-    party deep slots 4 reserve 2
-    party survey slots 2
-    contact survey deep at 1h for 1s
-    contact deep top at 2h for 1s
-    alarm survey at 10m: Flood
-    message deep top at 80m: Menu
-    message deep top at 90m urgent: Water rising
-    """
-  expect_report("--until 3h", input, """
-    By 3h, 2 of 4 messages arrived.
-
-    Arrived
-    #  From    To    Written  Arrived  Text
-    1  survey  deep  10m      1h       [urgent] Flood
-    3  deep    top   1h30m    2h       [urgent] Water rising
-
-    Not arrived
-    #  From  To      Written  Where                                   Text
-    2  deep  top     1h20m    held by deep (no route)                 Menu
-    4  deep  survey  1h       with its author (deep hasn't saved it)  [urgent] Receipt for #1
-
-    Roll call
-    #  Party  Warned  Confirmed
-    1  deep   1h      no
-
-    Stores
-    Node    Used  Holds
-    top     0/4   nothing
-    deep    1/4   #2
-    survey  0/2   nothing
-
-    4 transmissions: 0 lost, 0 out of contact, 0 delayed, 0 repeated. 0 crashes.
-
-    """)
-}
-
-test "a chain with two surfaces doesn't jam when one of its links first opens at noon"
-    with scenarios {
-  input = """
-    surface top slots 2
-    surface east slots 2
-    relay sump slots 2
-    party deep slots 2
-    contact deep top at 0s for 10s every 1h until 30d
-    contact top sump at 12h for 10s every 1d until 30d
-    contact sump east at 0s for 10s every 1h until 30d
-    message east deep at 1h: Menu
-    message sump deep at 1h: Battery low
-    message deep east at 1h urgent: Water rising
-    """
-  with_tool(() => {
-    report = run_command("--until 12h10s", input: input).stdout
-    expect report.starts_with("By 12h10s, 3 of 3 messages arrived.\n")
-    expect report
-      == run_command("--until 12h10s", input: input.replace("surface east", "relay east")).stdout
-  })
-}
-
-// The first message goes round by west while sump is down, though that takes a week.
-const early_outage = """
-  surface top slots 4
-  relay sump slots 4
-  relay west slots 4
-  party deep slots 4
-  contact deep west at 10m for 10s every 1h until 90d
-  contact deep sump at 30m for 10s every 1h until 90d
-  contact sump top at 40m for 10s every 1h until 90d
-  contact west top at 0s for 10s every 7d until 90d
-  crash sump at 0s for 4d
-  message deep top at 1h: At camp
-
-  """
-
-test "mail doesn't avoid a relay that has been heard from since its outage" with scenarios {
-  input =
-    early_outage + "message top deep at 4d2h: Menu\nmessage deep top at 5d urgent: Water rising"
-  expect_report("--until 8d", input, """
-    By 8d, 3 of 3 messages arrived.
-
-    Arrived
-    #  From  To    Written  Arrived  Text
-    1  deep  top   1h       7d       At camp
-    2  top   deep  4d2h     4d3h30m  Menu
-    3  deep  top   5d       5d40m    [urgent] Water rising
-
-    Stores
-    Node  Used  Holds
-    top   0/4   nothing
-    sump  0/4   nothing
-    west  0/4   nothing
-    deep  0/4   nothing
-
-    852 transmissions: 0 lost, 0 out of contact, 0 delayed, 0 repeated. 1 crash.
-
-    """)
-}
-
-test "mail doesn't avoid a relay for an outage that ended weeks ago" with scenarios {
-  input = early_outage + "message deep top at 32d urgent: Water rising"
-  expect_report("--until 36d", input, """
-    By 36d, 2 of 2 messages arrived.
-
-    Arrived
-    #  From  To   Written  Arrived  Text
-    1  deep  top  1h       7d       At camp
-    2  deep  top  32d      32d40m   [urgent] Water rising
-
-    Stores
-    Node  Used  Holds
-    top   0/4   nothing
-    sump  0/4   nothing
-    west  0/4   nothing
-    deep  0/4   nothing
-
-    848 transmissions: 0 lost, 0 out of contact, 0 delayed, 0 repeated. 1 crash.
-
-    """)
-}
-
-test "one neighbor's outages don't keep mail waiting at another that's dead" with scenarios {
-  input = """
-    surface top slots 4
-    relay sump slots 4
-    relay west slots 4
-    relay camp slots 4
-    party deep slots 4
-    party survey slots 4
-    contact deep camp at 10m for 10s every 1h until 90d
-    contact camp sump at 20m for 2s every 6h until 90d
-    contact sump top at 30m for 10s every 1h until 90d
-    contact deep west at 40m for 10s every 1h until 90d
-    contact west top at 50m for 10s every 12h until 90d
-    contact camp survey at 0s for 90d
-    crash sump at 11d for 200d
-    message deep top at 12d5h urgent: Water rising
-    crash survey at 1d for 10m
-    message camp survey at 1d: Weather
-    crash survey at 2d for 10m
-    message camp survey at 2d: Weather
-    crash survey at 3d for 10m
-    message camp survey at 3d: Weather
-    crash survey at 4d for 10m
-    message camp survey at 4d: Weather
-    crash survey at 5d for 10m
-    message camp survey at 5d: Weather
-    crash survey at 6d for 10m
-    message camp survey at 6d: Weather
-    crash survey at 7d for 10m
-    message camp survey at 7d: Weather
-    crash survey at 8d for 10m
-    message camp survey at 8d: Weather
-    crash survey at 9d for 10m
-    message camp survey at 9d: Weather
-    """
-  expect_report("--until 14d", input, """
-    By 14d, 10 of 10 messages arrived.
-
-    Arrived
-    #   From  To      Written  Arrived  Text
-    1   deep  top     12d5h    13d50m   [urgent] Water rising
-    2   camp  survey  1d       1d10m    Weather
-    3   camp  survey  2d       2d10m    Weather
-    4   camp  survey  3d       3d10m    Weather
-    5   camp  survey  4d       4d10m    Weather
-    6   camp  survey  5d       5d10m    Weather
-    7   camp  survey  6d       6d10m    Weather
-    8   camp  survey  7d       7d10m    Weather
-    9   camp  survey  8d       8d10m    Weather
-    10  camp  survey  9d       9d10m    Weather
-
-    Stores
-    Node         Used  Holds
-    top          0/4   nothing
-    sump (down)  0/4   nothing
-    west         0/4   nothing
-    camp         0/4   nothing
-    deep         0/4   nothing
-    survey       0/4   nothing
-
-    5,432 transmissions: 0 lost, 0 out of contact, 0 delayed, 0 repeated. 10 crashes.
-
-    """)
-}
-
-test "the time due allows for a change in the order of depth, and the message arrives then"
-    with scenarios {
-  input = """
-    surface top slots 4
-    relay sump slots 4
-    relay west slots 4
-    party deep slots 4
-    contact sump west at 2d for 10s every 1h until 30d
-    contact top west at 3d for 10s every 1h until 30d
-    contact top deep at 4d for 10s every 1h until 30d
-    contact top sump at 9d for 10s every 1h until 30d
-    message sump deep at 0s: Need rope
-    """
-  expect_report("--until 1h", input, """
-    By 1h, 0 of 1 message arrived.
-
-    Not arrived
-    #  From  To    Written  Where                          Text
-    1  sump  deep  0s       held by sump (due 4d at best)  Need rope
-
-    Stores
-    Node  Used  Holds
-    top   0/4   nothing
-    sump  1/4   #1
-    west  0/4   nothing
-    deep  0/4   nothing
-
-    0 transmissions: 0 lost, 0 out of contact, 0 delayed, 0 repeated. 0 crashes.
-
-    """)
-
-  expect_report("--until 5d", input, """
-    By 5d, 1 of 1 message arrived.
-
-    Arrived
-    #  From  To    Written  Arrived  Text
-    1  sump  deep  0s       4d       Need rope
-
-    Stores
-    Node  Used  Holds
-    top   0/4   nothing
-    sump  0/4   nothing
-    west  0/4   nothing
-    deep  0/4   nothing
-
-    6 transmissions: 0 lost, 0 out of contact, 0 delayed, 0 repeated. 0 crashes.
-
-    """)
-}
-
-test "a plan is read from a file, with its comments, and the later of two faults counts"
-    with scenarios {
-  file = """
-    # Day one: the sump is rigged.
-    surface top  slots 4
-    relay   sump slots 2  # one slot each way
-    party   deep slots 4
-
-    contact deep sump at 1h for 2s every 1h until 2h
-    contact sump top at 1h30m for 1s
-    message deep top at 10m: Rope #3 is cut: send another
-    message deep top at 20m urgent: Water rising
-    loss 100%
-    loss 0%
-    """
-  expected = """
-    By 1h30m1s, 1 of 2 messages arrived.
-
-    Arrived
-    #  From  To   Written  Arrived  Text
-    2  deep  top  20m      1h30m    [urgent] Water rising
-
-    Not arrived
-    #  From  To   Written  Where                    Text
-    1  deep  top  10m      held by deep (no route)  Rope #3 is cut: send another
-
-    Stores
-    Node  Used  Holds
-    top   0/4   nothing
-    sump  0/2   nothing
-    deep  1/4   #1
-
-    6 transmissions: 0 lost, 0 out of contact, 0 delayed, 0 repeated. 0 crashes.
-
-    """
-  scenarios.run(main, autostart: false, files: [("trip.plan", file)], () => {
-    expect run_command("trip.plan") == CommandResult { stdout: expected }
-  })
-}
-
-test "a lost offer is made again in the next second" with scenarios {
-  input = """
-    surface top slots 2
-    party deep slots 2
-    contact deep top at 1m for 2s every 1m until 2m
-    message deep top at 0s: At camp
-    loss 100%
-    """
-  expect_report("--until 90s --log", input, """
-    0s          deep is handed #1 by its author
-    0s          deep saves #1
-    1m          deep offers #1 to top (lost)
-    1m1s        deep offers #1 to top (lost)
-
-    By 1m30s, 0 of 1 message arrived.
-
-    Not arrived
-    #  From  To   Written  Where                          Text
-    1  deep  top  0s       held by deep (due 2m at best)  At camp
-
-    Stores
-    Node  Used  Holds
-    top   0/2   nothing
-    deep  1/2   #1
-
-    2 transmissions: 2 lost, 0 out of contact, 0 delayed, 0 repeated. 0 crashes.
-
-    """)
-}
-
-test "an offer that's delayed past the end of its contact is saved, and gets no answer"
-    with scenarios {
-  input = """
-    surface top slots 2
-    relay sump slots 2
-    party deep slots 2
-    contact deep sump at 1m for 1s every 1h until 3h
-    contact sump top at 30m for 1s every 1h until 3h
-    message deep top at 0s: At camp
-    delays 100% up to 1s
-    """
-  expect_report("--until 10m --log", input, """
-    0s          deep is handed #1 by its author
-    0s          deep saves #1
-    1m          deep offers #1 to sump (delayed 1s)
-    1m1s        sump saves #1 from deep
-    1m1s        sump sends deep its acknowledgment of #1 (out of contact)
-
-    By 10m, 0 of 1 message arrived.
-
-    Not arrived
-    #  From  To   Written  Where                                                                Text
-    1  deep  top  0s       held by sump (due 30m at best) and held by deep (due 1h30m at best)  At camp
-
-    Stores
-    Node  Used  Holds
-    top   0/2   nothing
-    sump  1/2   #1
-    deep  1/2   #1
-
-    2 transmissions: 0 lost, 1 out of contact, 1 delayed, 0 repeated. 0 crashes.
-
-    """)
-}
-
-test "a repeated offer is answered again, and its message is received once" with scenarios {
-  input = """
-    surface top slots 2
-    party deep slots 2
-    contact deep top at 1m for 5s
-    message deep top at 0s: At camp
-    repeats 100% up to 1s
-    """
-  expect_report("--until 2m --log", input, """
-    0s          deep is handed #1 by its author
-    0s          deep saves #1
-    1m          deep offers #1 to top (repeated 1s later)
-    1m          top receives #1 from deep
-    1m          top sends deep its acknowledgment of #1 (repeated 1s later)
-    1m          deep hears top's acknowledgment of #1, and drops its copy
-    1m1s        top has already received #1 from deep
-    1m1s        top sends deep its acknowledgment of #1 (repeated 1s later)
-    1m1s        deep hears top's acknowledgment of #1
-    1m1s        deep hears top's acknowledgment of #1
-    1m2s        deep hears top's acknowledgment of #1
-
-    By 2m, 1 of 1 message arrived.
-
-    Arrived
-    #  From  To   Written  Arrived  Text
-    1  deep  top  0s       1m       At camp
-
-    Stores
-    Node  Used  Holds
-    top   0/2   nothing
-    deep  0/2   nothing
-
-    3 transmissions: 0 lost, 0 out of contact, 0 delayed, 3 repeated. 0 crashes.
-
-    """)
-}
-
-test "a contact that's cut in its first second carries nothing" with scenarios {
-  input = """
-    surface top slots 2
-    party deep slots 2
-    contact deep top at 1h for 1s every 1h until 3h
-    message deep top at 10m urgent: Water rising
-    cuts 100%
-    """
-  expect_report("--until 5h --seed 7", input, """
-    By 5h, 0 of 1 message arrived.
-
-    Not arrived
-    #  From  To   Written  Where                    Text
-    1  deep  top  10m      held by deep (no route)  [urgent] Water rising
-
-    Stores
-    Node  Used  Holds
-    top   0/2   nothing
-    deep  1/2   #1
-
-    3 transmissions: 0 lost, 3 out of contact, 0 delayed, 0 repeated. 0 crashes.
-
-    """)
-}
-
-test "a crowded relay that shrinks keeps its mail, and gives up slots as that leaves"
-    with scenarios {
-  input = """
-    surface top slots 4
-    relay sump slots 6
-    party deep slots 6
-    contact deep sump at 1h for 4s
-    contact sump top at 3h for 1s every 1h until 9h
-    message deep top at 10m: At camp
-    message deep top at 20m: Need rope
-    message deep top at 30m: Need bolts
-    message deep top at 40m urgent: Water rising
-    resize sump at 2h slots 2
-    """
-  expect_report("--until 4h30m", input, """
-    By 4h30m, 2 of 4 messages arrived.
-
-    Arrived
-    #  From  To   Written  Arrived  Text
-    1  deep  top  10m      4h       At camp
-    4  deep  top  40m      3h       [urgent] Water rising
-
-    Not arrived
-    #  From  To   Written  Where                          Text
-    2  deep  top  20m      held by sump (due 5h at best)  Need rope
-    3  deep  top  30m      held by sump (due 5h at best)  Need bolts
-
-    Stores
-    Node  Used  Holds
-    top   0/4   nothing
-    sump  2/3   #2, #3
-    deep  0/6   nothing
-
-    12 transmissions: 0 lost, 0 out of contact, 0 delayed, 0 repeated. 0 crashes.
-
-    """)
-}
-
-test "two messages that meet head on beside a dead relay are swapped, and both arrive"
-    with scenarios {
-  input = """
-    surface top slots 3
-    relay sump slots 2
-    relay upper slots 2
-    relay lower slots 2
-    relay west slots 2
-    party deep slots 3
-    contact deep lower at 0s for 1s every 12h until 9d
-    contact lower upper at 10m for 1s every 6h until 9d
-    contact upper sump at 20m for 1s every 1h until 9d
-    contact sump top at 30m for 1s every 1h until 9d
-    contact deep west at 40m for 1s every 1h until 9d
-    contact west top at 50m for 1s every 12h until 9d
-    crash sump at 0s for 30d
-    message deep top at 0s: Need rope
-    message lower top at 1h: Battery low
-    """
-  expect_report("--until 9d", input, """
-    By 9d, 2 of 2 messages arrived.
-
-    Arrived
-    #  From   To   Written  Arrived   Text
-    1  deep   top  0s       1d12h50m  Need rope
-    2  lower  top  1h       2d50m     Battery low
-
-    Stores
-    Node         Used  Holds
-    top          0/3   nothing
-    sump (down)  0/2   nothing
-    upper        0/2   nothing
-    lower        0/2   nothing
-    west         0/2   nothing
-    deep         0/3   nothing
-
-    64 transmissions: 0 lost, 0 out of contact, 0 delayed, 0 repeated. 1 crash.
-
-    """)
-}
-
-test "an --until that isn't a time is a wrong option, and is named" with scenarios {
-  with_tool(() => {
-    result = run_command("--until soon", input: "surface top slots 2\n")
-    expect result.exit_code == 2 and result.stdout == "" and result.stderr.contains("--until")
-  })
 }
