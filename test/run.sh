@@ -1,13 +1,20 @@
 #!/bin/sh
-# Runs the built program, $PROGRAM, on the example plan and on a large one. It starts in an empty
+# Runs the built program, $PROGRAM, on the example plans and on large ones. It starts in an empty
 # folder.
 set -eu
 
-example="$(dirname "$0")/../examples/flood.plan"
+project="$(dirname "$0")/.."
+example="$project/examples/flood.plan"
 
 expect_text() {
   grep -qF -- "$2" "$1" || { echo "expected '$2' in $1, but got: $(head -20 "$1")"; exit 1; }
 }
+
+# README.md shows its example's plan and report just as they are.
+readme_block() { sed -n "/^\`\`\`$1\$/,/^\`\`\`\$/p" "$project/README.md" | sed '1d;$d'; }
+readme_block plan | diff - "$project/examples/trip.plan"
+"$PROGRAM" "$project/examples/trip.plan" > out
+readme_block report | diff - out
 
 "$PROGRAM" "$example" > out
 expect_text out '5 of 6 messages arrived.'
