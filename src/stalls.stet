@@ -132,7 +132,9 @@ pub fn Stalls.note_refused_by_peer(edit self, has_reserve: Bool) {
 }
 
 pub fn Stalls.note_accepted_by_peer(edit self) {
-  self = Stalls { last_heard: @last_heard, unanswered: @unanswered }
+  @unaccepted.clear()
+  @tried.clear()
+  @is_reserving = false
 }
 
 // How long the peer has kept mail waiting. If it has a reserve, its refusals of routine mail say
